@@ -1,0 +1,82 @@
+// Age bands, as registers and donors write them.
+import json { Json }
+
+// A band such as "60+" ends at an age that nobody reaches.
+pub const no_limit = 150
+
+pub type Age = Int where 0 <= it <= no_limit
+
+// Whole years from `from` up to but not including `until`, so "5–17" has an `until` of 18.
+pub data Ages { from: Age, until: Age } where from < until
+Ages is Json
+
+pub const all_ages = Ages { from: 0, until: no_limit }
+
+pub fn Ages.contains(self, other: Ages) -> Bool { @from <= other.from and other.until <= @until }
+
+pub fn Ages.meets(self, other: Ages) -> Bool { @from < other.until and other.from < @until }
+
+pub fn Ages.label(self) -> Text {
+  if @until == no_limit { return "{@from}+" }
+  if @until == @from + 1 { "{@from}" } else { "{@from}–{@until - 1}" }
+}
+
+// Bands from youngest to oldest, of which no two share an age. There may be gaps between them.
+pub type Bands = List<Ages> where are_in_order(it)
+
+pub fn are_in_order(bands: [Ages]) -> Bool {
+  for i in 1..bands.size {
+    if bands[i - 1].until > bands[i].from { return false }
+  }
+
+  true
+}
+
+pub fn write_bands(bands: [Ages]) -> Text { bands.map(band => band.label()).join(", ") }
+
+pub type BandsError = unreadable(Text) | overlapping(Ages, Ages)
+
+// Reads a list such as "<5, 5-17, 18+". Blank text means that ages weren't recorded.
+pub fn read_bands(text: Str) -> Bands {
+  var bands = List<Ages>()
+  for part in text.replace(";", ",").split(',') {
+    if part.is_blank() { continue }
+    bands.push(read_band(part) else fail BandsError.unreadable(part.trim()))
+  }
+
+  bands.sort_by(band => band.from)
+  for i in 1..bands.size {
+    if bands[i - 1].until > bands[i].from { fail BandsError.overlapping(bands[i - 1], bands[i]) }
+  }
+
+  bands
+}
+
+fn read_band(written: Str) -> Ages? {
+  text = written.lower_ascii().replace("–", "-").replace("to", "-").replace("under", "<")
+  if text.trim().strip_prefix("<") is some(limit) { return span(0, try read_age(limit)) }
+  if text.trim().strip_suffix("+") is some(first) { return span(try read_age(first), no_limit) }
+
+  (first, last) = text.cut('-')
+  span(try read_age(first), (try read_age(last else first)) + 1)
+}
+
+fn read_age(text: Str) -> Age? { Age.of(try text.trim().to_int()) }
+
+fn span(from: Age, until: Int) -> Ages? {
+  if from < until <= no_limit { Ages { from, until } } else { none }
+}
+
+// The finest bands that cut through none of the given ones. Bands that share an age are joined.
+pub fn shared_bands(given: [Ages]) -> Bands {
+  var joined = List<Ages>()
+  for band in given.sorted_by(band => band.from) {
+    if joined.last() is some(last) and band.from < last.until {
+      joined[joined.size - 1] = Ages { from: last.from, until: max(last.until, band.until) }
+    } else {
+      joined.push(band)
+    }
+  }
+
+  joined
+}

@@ -1,0 +1,39 @@
+fn tidied(text: Str) -> Text { write_bands(read_bands(text)) }
+
+test "bands are read as people write them, and put in order" {
+  expect tidied("0-4, 5–17, 18 to 59, 60+") == "0–4, 5–17, 18–59, 60+"
+  expect tidied(" 18 + ; Under 5,") == "0–4, 18+"
+  expect tidied("<1, 1, 2-4") == "0, 1, 2–4"
+  expect tidied("  ") == ""
+}
+
+test "what isn't a band is refused" {
+  expect read_bands(
+    each("adults", "9-5", "<0", "5-", "-5", "1-2-3", "150+", "0-150", "0.5-4")
+  ) fails BandsError.unreadable(_)
+}
+
+test "bands that share an age are refused" {
+  expect read_bands(each("0-5, 5-17", "18+, 60+", "3, 3")) fails BandsError.overlapping(_, _)
+}
+
+test "written bands read back the same" (given: List<Ages>) {
+  bands = shared_bands(given)
+  expect read_bands(write_bands(bands)) == bands
+}
+
+test "mismatched bands are joined just where they cross" {
+  given = read_bands("0-4, 5-17, 18-59, 60+") + read_bands("0-1, 2-4, 15-24")
+  expect write_bands(shared_bands(given)) == "0–4, 5–59, 60+"
+}
+
+test "every given band fits in exactly one shared band" (given: List<Ages>) {
+  shared = shared_bands(given)
+  expect given.all(band => shared.count(wide => wide.contains(band)) == 1)
+}
+
+test "a shared band couldn't be cut without cutting a given one" (given: List<Ages>) {
+  for band in shared_bands(given) {
+    for cut in band.from + 1..band.until { expect given.any(it => it.from < cut < it.until) }
+  }
+}
