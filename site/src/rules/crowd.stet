@@ -1,0 +1,59 @@
+// What the bounds are bounds on. Nobody has a list of the real people who came, so the page never
+// runs this file. The proofs use it to speak of every list that would agree with the evidence.
+import ./ages { no_limit }
+import ./evidence { Evidence }
+import ./register { Kind, Line, Sex }
+
+// `lines` has each register that the person is on, by its position, and their line in it.
+pub data Person { sex: Sex, age: Int, lines: Map<Int, Int> } where 0 <= age < no_limit
+
+pub spec fn Person.is_on(self, register: Int) -> Bool { @lines.has(register) }
+
+pub spec fn Person.fits(self, line: Line) -> Bool {
+  (line.sex == :unknown or line.sex == @sex)
+    and if line.ages is some(ages) { ages.from <= @age < ages.until } else { true }
+}
+
+// Whether each line of a register counts just the people who are on it, and describes them truly.
+pub spec fn is_counted(crowd: [Person], register: Int, lines: [Line]) -> Bool {
+  (every at, line in lines {
+    crowd.count(person => person.lines.get(register) == at) == line.people
+  })
+    and every person in crowd {
+      if person.lines.get(register) is some(at) { 0 <= at < lines.size and person.fits(lines[at]) }
+    }
+}
+
+pub spec fn on_both(crowd: [Person], a: Int, b: Int) -> Int {
+  crowd.count(person => person.is_on(a) and person.is_on(b))
+}
+
+// Whether these could be the different people who were reached in the village.
+pub spec fn agrees(crowd: [Person], evidence: Evidence) -> Bool {
+  crowd.size <= evidence.population
+    and (every person in crowd {
+      any at in 0..evidence.registers.size { person.is_on(at) }
+    })
+    and (every at, register in evidence.registers { is_counted(crowd, at, register.lines) })
+    and every overlap in evidence.overlaps {
+      overlap.least <= on_both(crowd, overlap.first, overlap.second) <= overlap.most
+    }
+}
+
+// Whether the person is on one of these lines, and that line is of this kind.
+pub spec fn Person.is_listed(self, register: Int, lines: [Line], kind: Kind) -> Bool {
+  at = @lines.get(register) else return false
+  0 <= at < lines.size and kind.covers(lines[at])
+}
+
+// Adding up some of a register's lines gives the number of people who are on those lines.
+pub proof fn lines_add_up(crowd: [Person], register: Int, lines: [Line], kind: Kind) {
+  require every at, line in lines {
+    crowd.count(person => person.lines.get(register) == at) == line.people
+  }
+
+  claim crowd.count(person => person.is_listed(register, lines, kind))
+    == lines.sum(line => if kind.covers(line) { line.people } else { 0 })
+
+  if lines.size > 0 { lines_add_up(crowd, register, lines[..lines.size - 1], kind) }
+}

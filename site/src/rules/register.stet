@@ -1,0 +1,45 @@
+// A register is the count that was taken at one activity in one village.
+import json { Json }
+import ./ages { Ages, all_ages }
+
+// The limit is more than everyone alive.
+pub type Headcount = Int where 0 <= it <= 10_000_000_000, "Enter a whole number of people."
+
+pub table Sex | label: Str {
+  female      | "Female"
+  male        | "Male"
+  unknown     | "Other or unknown"
+}
+
+// One box of a register. `ages` is none if they weren't recorded.
+pub data Line { sex: Sex, ages: Ages?, people: Headcount }
+
+// Each person is on just one of its lines.
+pub data Register { activity: Int, lines: List<Line> }
+Register is Json
+
+// A kind of person, such as girls under five. A `sex` of none takes in everyone.
+pub data Kind { sex: Sex? = none, ages: Ages = all_ages } where sex != some(:unknown)
+
+pub const anyone = Kind {}
+
+// Whether everyone on the line is certainly of this kind. What wasn't recorded is never assumed.
+pub fn Kind.covers(self, line: Line) -> Bool {
+  (@sex is none or @sex == line.sex) and @ages.contains(line.ages else all_ages)
+}
+
+// Whether one person could be of both kinds.
+pub fn Kind.meets(self, other: Kind) -> Bool {
+  (@sex is none or other.sex is none or @sex == other.sex) and @ages.meets(other.ages)
+}
+
+pub fn Register.attendance(self) -> Int {
+  claim result == @lines.sum(line => line.people) and result >= 0
+
+  @lines.sum(line => line.people)
+}
+
+// How many of those who came are certainly of this kind.
+pub fn Register.count(self, kind: Kind) -> Int {
+  @lines.sum(line => if kind.covers(line) { line.people } else { 0 })
+}
