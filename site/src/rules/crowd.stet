@@ -9,6 +9,10 @@ pub data Person { sex: Sex, age: Int, lines: Map<Int, Int> } where 0 <= age < no
 
 pub spec fn Person.is_on(self, register: Int) -> Bool { @lines.has(register) }
 
+pub spec fn Person.is_of(self, kind: Kind) -> Bool {
+  (kind.sex is none or kind.sex == @sex) and kind.ages.from <= @age < kind.ages.until
+}
+
 pub spec fn Person.fits(self, line: Line) -> Bool {
   (line.sex == :unknown or line.sex == @sex)
     and if line.ages is some(ages) { ages.from <= @age < ages.until } else { true }

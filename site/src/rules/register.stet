@@ -28,6 +28,10 @@ pub fn Kind.covers(self, line: Line) -> Bool {
   (@sex is none or @sex == line.sex) and @ages.contains(line.ages else all_ages)
 }
 
+pub fn Kind.includes(self, other: Kind) -> Bool {
+  (@sex is none or @sex == other.sex) and @ages.contains(other.ages)
+}
+
 // Whether one person could be of both kinds.
 pub fn Kind.meets(self, other: Kind) -> Bool {
   (@sex is none or other.sex is none or @sex == other.sex) and @ages.meets(other.ages)

@@ -1,0 +1,78 @@
+import ./ages { Ages, all_ages }
+import ./register { Line, Sex }
+import ./samples { Comparison, Villager, line, overlap, survey, village }
+
+fn fewest(registers: [List<Line>]) -> Int { lower_bound(village(9999, registers)).people }
+
+test "with nothing else known, the largest register could hold everyone" {
+  expect fewest([[line(70)], [line(30), line(50)]]) == 80
+  expect fewest([]) == 0
+  expect fewest([[], [line(0)]]) == 0
+}
+
+test "women can't be the men at another activity, nor children the adults" {
+  expect fewest([[line(90, :female), line(10, :male)], [line(20, :female), line(60, :male)]]) == 150
+  expect fewest([[line(40, band: "0-4")], [line(70, band: "5+")]]) == 110
+}
+
+test "bands that share even one year could hold the same people" {
+  expect fewest([[line(40, band: "0-5")], [line(70, band: "5+")]]) == 70
+}
+
+test "someone of unknown age or sex could be anyone" {
+  expect fewest([[line(40, :female, "0-4")], [line(70, :female)], [line(60, band: "18+")]]) == 100
+}
+
+test "a band that crosses two others is weighed against both together" {
+  clinic = [line(30, :female, "5-17"), line(40, :female, "18-59"), line(9, :female, "60+")]
+  expect fewest([clinic, [line(69, :female, "15-24")]]) == 79
+  expect fewest([clinic, [line(75, :female, "15-24")]]) == 84
+}
+
+test "a limit on repeats raises the bound" {
+  registers: List<List<Line>> = [[line(100)], [line(80, band: "18+")], [line(50, band: "0-4")]]
+  expect lower_bound(village(999, registers, [overlap(0, 1, most: 30)])).people == 150
+  expect lower_bound(village(999, registers, [
+    overlap(0, 1, most: 0),
+    overlap(2, 0, most: 0),
+  ])).people == 230
+}
+
+test "a real crowd is never below the bound" (villagers: List<Villager>, pairs: List<Comparison>) {
+  expect lower_bound(survey(villagers, pairs)).people <= villagers.count(it => it.came())
+}
+
+// Builds the smallest crowd of one sex, by giving each band the people that it still lacks at the
+// oldest age that it allows, where later bands are likeliest to be able to use them.
+fn smallest_crowd(evidence: Evidence, sex: Sex) -> Int {
+  var needs = List<(Ages, Int)>()
+  for register in evidence.registers {
+    lines = register.lines.filter(it => it.sex == sex)
+    needs.push((all_ages, lines.sum(it => it.people)))
+    for known in lines { needs.push((known.ages else continue, known.people)) }
+  }
+
+  var ages = List<Int>()
+  for (band, people) in needs.sorted_by(need => (need.0.until, -need.0.from)) {
+    while ages.count(age => band.from <= age < band.until) < people { ages.push(band.until - 1) }
+  }
+
+  ages.size
+}
+
+test "with every sex recorded and no facts, some crowd is as small as the bound" (
+  villagers: List<Villager>,
+) {
+  recorded = villagers.map(villager => {
+    var changed = villager
+    for edit visit in changed.visits {
+      if visit is :without_sex | :without_either { visit = :counted }
+    }
+
+    changed
+  })
+
+  evidence = survey(recorded, [])
+  expect lower_bound(evidence).people
+    == smallest_crowd(evidence, :female) + smallest_crowd(evidence, :male)
+}

@@ -1,0 +1,113 @@
+// Looks for the groups that give the best lower bound. Nothing here is trusted: a poor choice can
+// make the bound weak, but not wrong.
+import ./ages { Age, Ages, all_ages }
+import ./evidence { Evidence }
+import ./groups { Group, fewest_added }
+import ./register { Kind, Sex }
+
+type Choice { people: Int = 0, groups: List<Group> = [] }
+
+fn Choice.plus(self, other: Choice) -> Choice {
+  Choice { people: @people + other.people, groups: @groups + other.groups }
+}
+
+// A tie goes to the shorter argument, which is the easier one to read.
+fn Choice.keep_better(edit self, take other: Choice) {
+  if (other.people, -other.groups.size) > (@people, -@groups.size) { self = other }
+}
+
+// Chooses among people of one kind. The ages are cut into stretches, and each stretch is counted
+// either as a whole or by sex, whichever shows more people.
+pub fn choose_groups(evidence: Evidence, kind: Kind) -> List<Group> {
+  cuts = cuts_within(evidence, kind.ages)
+  var stretches = each_stretch(evidence, kind.sex, cuts)
+  if kind.sex is none {
+    women = best_cuts(each_stretch(evidence, :female, cuts))
+    men = best_cuts(each_stretch(evidence, :male, cuts))
+    for end in 1..cuts.size {
+      for start in 0..end {
+        stretches[end][start].keep_better(women[end][start].plus(men[end][start]))
+      }
+    }
+  }
+
+  best_cuts(stretches)[cuts.size - 1][0].groups
+}
+
+// The ages at which some register starts or ends a band, in order.
+fn cuts_within(evidence: Evidence, ages: Ages) -> List<Age> {
+  var cuts: List<Age> = [ages.from, ages.until]
+  for register in evidence.registers {
+    for line in register.lines {
+      band = line.ages else continue
+      for cut in [band.from, band.until] {
+        if ages.from < cut < ages.until and not cuts.has(cut) { cuts.push(cut) }
+      }
+    }
+  }
+
+  cuts.sorted()
+}
+
+// The choice for the ages from cuts[start] to cuts[end] is at [end][start].
+type Stretches = List<List<Choice>>
+
+fn each_stretch(evidence: Evidence, sex: Sex?, cuts: [Age]) -> Stretches {
+  List.filled_by(cuts.size, end => List.filled_by(end, start => {
+    best_registers(evidence, Kind { sex, ages: Ages { from: cuts[start], until: cuts[end] } })
+  }))
+}
+
+// Improves each stretch by cutting it in two, wherever the two parts show more people.
+fn best_cuts(take uncut: Stretches) -> Stretches {
+  var best = uncut
+  for end in 2..best.size {
+    for start in reverse 0..end {
+      for middle in start + 1..end {
+        halves = best[middle][start].plus(best[end][middle])
+        best[end][start].keep_better(halves)
+      }
+    }
+  }
+
+  best
+}
+
+// Starts from each register in turn, and adds any others that must bring someone new.
+fn best_registers(evidence: Evidence, kind: Kind) -> Choice {
+  var candidates = List<Group>()
+  for register in 0..evidence.registers.size {
+    candidates.push(narrowest_group(evidence, register, kind) else continue)
+  }
+
+  candidates.sort_by(group => -group.size_in(evidence))
+  var best = Choice {}
+  for first in candidates {
+    var choice = Choice { people: first.size_in(evidence), groups: [first] }
+    for group in candidates {
+      added = fewest_added(evidence, choice.groups, group)
+      if added > 0 {
+        choice = choice.plus(Choice { people: added, groups: [group] })
+      }
+    }
+
+    best.keep_better(choice)
+  }
+
+  best
+}
+
+// A register's people of one kind, described as narrowly as their lines allow, or none if it has
+// none.
+fn narrowest_group(evidence: Evidence, register: Size, kind: Kind) -> Group? {
+  lines = evidence.registers[register].lines.filter(line => line.people > 0 and kind.covers(line))
+  sex = (try lines.first()).sex
+  bands = lines.map(line => line.ages else all_ages)
+  ages = Ages {
+    from: try bands.map(it => it.from).min(),
+    until: try bands.map(it => it.until).max(),
+  }
+
+  is_one_sex = sex != :unknown and lines.all(line => line.sex == sex)
+  Group { register, kind: Kind { sex: if is_one_sex { sex } else { none }, ages } }
+}
