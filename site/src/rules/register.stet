@@ -14,6 +14,20 @@ pub table Sex | label: Str {
 // One box of a register. `ages` is none if they weren't recorded.
 pub data Line { sex: Sex, ages: Ages?, people: Headcount }
 
+// The band that certainly holds everyone on the line, if there is one.
+pub fn Line.band_among(self, bands: [Ages]) -> Ages? {
+  claim if result is some(band) {
+    bands.has(band) and @ages is some(ages) and band.contains(ages)
+  }
+
+  claim if result is none and @ages is some(ages) {
+    every band in bands { not band.contains(ages) }
+  }
+
+  ages = try @ages
+  bands.first_where(band => band.contains(ages))
+}
+
 // Each person is on just one of its lines.
 pub data Register { activity: Int, lines: List<Line> }
 Register is Json

@@ -73,28 +73,28 @@ fn best_cuts(take uncut: Stretches) -> Stretches {
   best
 }
 
-// Starts from each register in turn, and adds any others that must bring someone new.
+// Tries starting from each register in turn, since the largest isn't always in the best choice.
 fn best_registers(evidence: Evidence, kind: Kind) -> Choice {
   var candidates = List<Group>()
   for register in 0..evidence.registers.size {
     candidates.push(narrowest_group(evidence, register, kind) else continue)
   }
 
-  candidates.sort_by(group => -group.size_in(evidence))
   var best = Choice {}
-  for first in candidates {
-    var choice = Choice { people: first.size_in(evidence), groups: [first] }
-    for group in candidates {
-      added = fewest_added(evidence, choice.groups, group)
-      if added > 0 {
-        choice = choice.plus(Choice { people: added, groups: [group] })
-      }
-    }
-
-    best.keep_better(choice)
-  }
+  for first in candidates { best.keep_better(grow_from(evidence, first, candidates)) }
 
   best
+}
+
+// Keeps adding the group that must bring the most new people, until none brings any.
+fn grow_from(evidence: Evidence, first: Group, candidates: [Group]) -> Choice {
+  var choice = Choice { people: first.size_in(evidence), groups: [first] }
+  loop {
+    group = candidates.max_by(it => fewest_added(evidence, choice.groups, it)) else return choice
+    added = fewest_added(evidence, choice.groups, group)
+    if added <= 0 or choice.groups.has(group) { return choice }
+    choice = choice.plus(Choice { people: added, groups: [group] })
+  }
 }
 
 // A register's people of one kind, described as narrowly as their lines allow, or none if it has

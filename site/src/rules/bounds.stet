@@ -1,0 +1,61 @@
+// Both bounds for one village, or the reason why its figures can't all be true.
+import ./crowd { Person, agrees }
+import ./evidence { Evidence }
+import ./lower { Lower, lower_bound }
+import ./upper { Upper, upper_bound }
+
+// Registers are named by their positions.
+pub type Conflict =
+  | no_population
+  | overfull(register: Size)
+  | facts_disagree(first: Size, second: Size, least: Int, most: Int)
+  | too_many_repeats(first: Size, second: Size, least: Int, room: Int)
+  | too_many_people(least: Int, most: Int)
+
+pub type Bounds {
+  pub readonly evidence: Evidence,
+  pub readonly lower: Lower,
+  pub readonly upper: Upper,
+}
+  claim 0 <= @lower.people <= @upper.people <= @evidence.population
+  claim every register in @evidence.registers {
+    @lower.people >= register.lines.sum(line => line.people)
+  }
+
+pub fn Bounds.of(evidence: Evidence) -> Bounds fails Conflict {
+  claim if succeeds { identical(result.evidence, evidence) }
+  claim if succeeds {
+    every crowd: List<Person> {
+      if agrees(crowd, evidence) { result.lower.people <= crowd.size <= result.upper.people }
+    }
+  }
+
+  for at, register in evidence.registers {
+    if register.attendance() > evidence.population { fail Conflict.overfull(at) }
+  }
+
+  for overlap in evidence.overlaps { check_pair(evidence, overlap.first, overlap.second) }
+
+  (lower, upper) = (lower_bound(evidence), upper_bound(evidence))
+  if lower.people > upper.people { fail Conflict.too_many_people(lower.people, upper.people) }
+  Bounds { evidence, lower, upper }
+}
+
+fn check_pair(evidence: Evidence, first: Size, second: Size) fails Conflict {
+  least = evidence.least_shared(first, second)
+  room = room_for_repeats(evidence, first, second)
+  if least > room { fail Conflict.too_many_repeats(first, second, least, room) }
+
+  most = evidence.most_shared(first, second, room)
+  if least > most { fail Conflict.facts_disagree(first, second, least, most) }
+}
+
+// The most people who could be on both registers, going only by their counts of each age and sex.
+pub fn room_for_repeats(evidence: Evidence, first: Size, second: Size) -> Int {
+  pair = Evidence {
+    population: evidence.population,
+    registers: [evidence.registers[first], evidence.registers[second]],
+  }
+
+  pair.attendance() - lower_bound(pair).people
+}

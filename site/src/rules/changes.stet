@@ -1,0 +1,130 @@
+// Every way in which the form's villages, activities, counts and facts can be changed.
+import unicode
+import ./ages { Ages, Bands }
+import ./form { Activity, Fact, Form, Village, Year, are_distinct }
+import ./register { Headcount, Line, Register }
+
+pub type Refusal = blank_name | name_taken(Text) | too_many_people
+
+pub fn add_village(edit form: Form, name: Str, population: Headcount?) -> ignorable Int {
+  checked = check_name(name, form.villages.map(it => it.name))
+  id = next_id(edit form)
+  form.villages.push(Village { id, name: checked, population })
+  id
+}
+
+pub fn rename_village(edit form: Form, id: Int, name: Str) {
+  checked = check_name(name, form.villages.filter(it => it.id != id).map(it => it.name))
+  for edit village in form.villages {
+    if village.id == id { village.name = checked }
+  }
+}
+
+pub fn set_population(edit form: Form, id: Int, population: Headcount?) {
+  for edit village in form.villages {
+    if village.id == id { village.population = population }
+  }
+}
+
+pub fn remove_village(edit form: Form, id: Int) {
+  form.villages.retain(village => village.id != id)
+  form.facts.retain(fact => fact.village != id)
+}
+
+pub fn add_activity(edit form: Form, name: Str, bands: Bands) -> ignorable Int {
+  checked = check_name(name, form.activities.map(it => it.name))
+  id = next_id(edit form)
+  form.activities.push(Activity { id, name: checked, bands })
+  id
+}
+
+pub fn rename_activity(edit form: Form, id: Int, name: Str) {
+  checked = check_name(name, form.activities.filter(it => it.id != id).map(it => it.name))
+  for edit activity in form.activities {
+    if activity.id == id { activity.name = checked }
+  }
+}
+
+pub fn remove_activity(edit form: Form, id: Int) {
+  form.activities.retain(activity => activity.id != id)
+  form.facts.retain(fact => fact.first != id and fact.second != id)
+  for edit village in form.villages { village.registers.retain(it => it.activity != id) }
+}
+
+// Changes the bands of an activity's registers, and moves its counts to suit.
+pub fn set_bands(edit form: Form, id: Int, bands: Bands) {
+  var villages = form.villages
+  for edit village in villages {
+    for edit register in village.registers {
+      if register.activity == id { register.lines = rebanded(register.lines, bands) }
+    }
+  }
+
+  form.villages = villages
+  for edit activity in form.activities {
+    if activity.id == id { activity.bands = bands }
+  }
+}
+
+// A count goes to the new band that holds its old one. If none does, its ages become unknown.
+fn rebanded(lines: [Line], bands: [Ages]) -> List<Line> {
+  claim if succeeds {
+    result.sum(line => line.people) == lines.sum(line => line.people)
+  }
+
+  var moved = List<Line>()
+  for line in lines {
+    ages = line.band_among(bands)
+    if moved.find_where(it => it.sex == line.sex and it.ages == ages) is some(at) {
+      moved[at].people =
+        Headcount.of(moved[at].people + line.people) else fail Refusal.too_many_people
+    } else {
+      moved.push(Line { ..line, ages })
+    }
+  }
+
+  moved
+}
+
+// Fills in one box of a register. It does nothing if the form no longer has that box.
+pub fn set_count(edit form: Form, village_id: Int, activity_id: Int, line: Line) {
+  activity = form.activity(activity_id) else return
+  if line.ages is some(ages) and not activity.bands.has(ages) { return }
+
+  edit village = form.villages[form.villages.find_where(it => it.id == village_id) else return]
+  var register = village.register(activity_id)
+  register.lines.retain(it => it.sex != line.sex or it.ages != line.ages)
+  if line.people > 0 { register.lines.push(line) }
+  village.registers.retain(it => it.activity != activity_id)
+  if not register.lines.is_empty() { village.registers.push(register) }
+}
+
+pub fn add_fact(edit form: Form, fact: Fact) {
+  if not form.knows_parts_of(fact) { return }
+  id = next_id(edit form)
+  form.facts.push(Fact { ..fact, id })
+}
+
+pub fn remove_fact(edit form: Form, id: Int) { form.facts.retain(fact => fact.id != id) }
+
+// Keeps the villages and activities, and clears all that was counted or claimed.
+pub fn start_next_quarter(edit form: Form) {
+  if form.quarter == 4 and form.year is some(year) { form.year = Year.of(year + 1) }
+  form.quarter = form.quarter % 4 + 1
+  form.facts.clear()
+  form.headline = none
+  for edit village in form.villages { village.registers.clear() }
+}
+
+// A village that was listed twice would have its people counted twice.
+fn check_name(typed: Str, others: List<Text>) -> Text {
+  name: Text = unicode.trim(typed)
+  if name.is_empty() { fail Refusal.blank_name }
+  if not are_distinct(others + [name]) { fail Refusal.name_taken(name) }
+  name
+}
+
+fn next_id(edit form: Form) -> Int {
+  form.last_id += 1
+  form.last_id
+}

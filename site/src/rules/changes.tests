@@ -1,0 +1,112 @@
+import json
+import ./ages { read_bands }
+import ./form { read_form }
+import ./samples { Sixth, line }
+
+// Village 1 has counts for activities 2 and 3, and fact 4 is about them.
+fn small_form() -> Form {
+  var form = Form()
+  add_village(edit form, "Éden", 500)
+  add_activity(edit form, "Clinic", read_bands("0-4, 5-17, 18+"))
+  add_activity(edit form, "Seeds", [])
+  for count in [
+    line(7, :male, "0-4"), line(20, :male, "5-17"), line(100, :male, "18+"), line(3, :male),
+  ] {
+    set_count(edit form, 1, 2, count)
+  }
+
+  set_count(edit form, 1, 3, line(40))
+  add_fact(edit form, Fact { share: :at_least, people: 5, first: 2, second: 3, village: 1 })
+  form
+}
+
+test "a name can't be blank, or the same as another however it's typed" {
+  var form = small_form()
+  expect add_village(edit form, " ", 9) fails Refusal.blank_name
+  expect add_village(edit form, " éDEN ", 9) fails Refusal.name_taken("éDEN")
+  expect rename_activity(edit form, 3, "clinic") fails Refusal.name_taken("clinic")
+  expect form == small_form()
+  rename_village(edit form, 1, "ÉDEN")
+  expect form.villages[0].name == "ÉDEN"
+}
+
+test "a count replaces the one in its own box" {
+  var form = small_form()
+  set_count(edit form, 1, 2, line(1, :male, "18+"))
+  set_count(edit form, 1, 2, line(2, :female, "18+"))
+  expect form.villages[0].register(2).attendance() == 33
+}
+
+test "new bands take in the counts that fit, and the rest become unknown" {
+  var form = small_form()
+  set_bands(edit form, 2, read_bands("0-17, 18-59, 60+"))
+  expect form.villages[0].register(2).lines == [line(27, :male, "0-17"), line(103, :male)]
+}
+
+test "facts go with their village or activity" {
+  var form = small_form()
+  if each(true, false) {
+    remove_village(edit form, 1)
+  } else {
+    remove_activity(edit form, each(2, 3))
+  }
+
+  expect form.facts.is_empty()
+}
+
+test "the next quarter keeps the places and activities, and nothing that was counted" {
+  var form = Form { ..small_form(), quarter: 4, year: 2026, headline: 150 }
+  start_next_quarter(edit form)
+  expect form.period() == "Q1 2027" and form.headline is none and form.facts.is_empty()
+  expect form.villages == [Village { id: 1, name: "Éden", population: 500 }]
+  expect form.activities == small_form().activities
+  start_next_quarter(edit form)
+  expect form.period() == "Q2 2027"
+}
+
+test "a file whose parts don't fit together is refused" {
+  saved = json.encode(small_form())
+  (right, wrong) = each(
+    (`"activity":3`, `"activity":9`),
+    (`"second":3`, `"second":2`),
+    (`"village":1`, `"village":7`),
+    (`"last_id":4`, `"last_id":3`),
+    (`"people":40`, `"people":-40`),
+    (`"ages":{"from":0`, `"ages":{"from":1`),
+    ("Seeds", "clinic"),
+  )
+  expect read_form(saved.replace(right, wrong)) is none
+  expect read_form("\{}") is none
+}
+
+type Change =
+  | village(Sixth)
+  | activity(Sixth)
+  | drop_village(Sixth)
+  | drop_activity(Sixth)
+  | reband(Sixth, Bool)
+  | count(Sixth, Sixth, u8)
+  | fact(Sixth, Sixth?)
+
+fn apply(edit form: Form, change: Change) {
+  match change {
+    :village(n) => add_village(edit form, "V{n}", 100)
+    :activity(n) => add_activity(edit form, "A{n}", read_bands("0-4"))
+    :drop_village(id) => remove_village(edit form, id)
+    :drop_activity(id) => remove_activity(edit form, id)
+    :reband(id, is_wide) =>
+      set_bands(edit form, id, read_bands(if is_wide { "0-17" } else { "0-2" }))
+    :count(village, activity, n) => set_count(edit form, village, activity, line(n, :male, "0-4"))
+    :fact(first, village) =>
+      add_fact(edit form, Fact { share: :nobody, first, second: first + 1, village })
+  }
+}
+
+test "after any changes, the form can be saved and read back" (changes: List<Change>) {
+  var form = small_form()
+  for change in changes {
+    apply(edit form, change) catch Refusal(_) {}
+  }
+
+  expect read_form(json.encode(form)) == form
+}

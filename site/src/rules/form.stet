@@ -1,0 +1,100 @@
+// What the field officer enters. This is also what's saved, in the browser and in files.
+import json { Json }
+import unicode
+import ./ages { Bands }
+import ./register { Headcount, Register }
+
+pub type Quarter = Int where 1 <= it <= 4
+pub type Year = Int where 1000 <= it <= 9999, "Enter a year, such as 2027."
+
+// An activity that wasn't held in the village has no register there.
+pub data Village { key id: Int, name: Text, population: Headcount?, registers: List<Register> = [] }
+
+pub data Activity { key id: Int, name: Text, bands: Bands }
+
+// How many of those at one activity were also at another.
+pub table Share | label: Str | has_number: Bool {
+  exactly       | "Exactly"  | true
+  at_least      | "At least" | true
+  at_most       | "At most"  | true
+  everyone      | "Everyone" | false
+  nobody        | "Nobody"   | false
+}
+
+// Something known about repeat attendance. With no `village`, it's true of every one.
+pub data Fact {
+  key id: Int = 0,
+  share: Share,
+  people: Headcount = 0,
+  first: Int,
+  second: Int,
+  village: Int? = none,
+  source: Text = "",
+} where first != second and (village is not none or not share.has_number)
+
+// With no `report_bands`, the report uses the finest bands that fit every register.
+pub data Form {
+  project: Text = "",
+  district: Text = "",
+  officer: Text = "",
+  quarter: Quarter = 1,
+  year: Year? = none,
+  villages: List<Village>,
+  activities: List<Activity>,
+  facts: List<Fact> = [],
+  report_bands: Bands? = none,
+  headline: Headcount? = none,
+  last_id: u32 = 0,
+}
+
+Form is Json
+
+pub fn Form.new() -> Form { Form { villages: [], activities: [] } }
+
+pub fn Village.register(self, activity: Int) -> Register {
+  @registers.first_where(register => register.activity == activity)
+    else Register { activity, lines: [] }
+}
+
+pub fn Form.village(self, id: Int) -> read Village? { @villages.first_where(it => it.id == id) }
+
+pub fn Form.activity(self, id: Int) -> read Activity? { @activities.first_where(it => it.id == id) }
+
+pub fn Form.period(self) -> Text {
+  if @year is some(year) { "Q{@quarter} {year}" } else { "Q{@quarter}" }
+}
+
+// Reads a saved form. One that was changed by hand could hold counts that the page has no box for,
+// so its parts have to fit together.
+pub fn read_form(text: Str) -> Form? {
+  form = try json.try_decode<Form>(text)
+  if form.is_whole() { form } else { none }
+}
+
+pub fn Form.is_whole(self) -> Bool {
+  ids = @villages.map(it => it.id) + @activities.map(it => it.id) + @facts.map(it => it.id)
+  Set.of(ids).size == ids.size
+    and ids.all(id => id <= @last_id)
+    and are_distinct(@villages.map(it => it.name))
+    and are_distinct(@activities.map(it => it.name))
+    and @villages.all(village => @has_boxes_for(village))
+    and @facts.all(fact => @knows_parts_of(fact))
+}
+
+pub fn are_distinct(names: [Text]) -> Bool {
+  Set.of(names.map(name => unicode.name_key(name))).size == names.size
+}
+
+fn Form.has_boxes_for(self, village: Village) -> Bool {
+  Set.of(village.registers.map(it => it.activity)).size == village.registers.size
+    and village.registers.all(register => {
+      activity = @activity(register.activity) else return false
+      Set.of(register.lines.map(line => (line.sex, line.ages))).size == register.lines.size
+        and register.lines.all(line => activity.bands.has(line.ages else return true))
+    })
+}
+
+pub fn Form.knows_parts_of(self, fact: Fact) -> Bool {
+  if fact.village is some(id) and @village(id) is none { return false }
+  @activity(fact.first) is not none and @activity(fact.second) is not none
+}
