@@ -21,14 +21,12 @@ pub type Bounds {
   claim every register in @evidence.registers {
     @lower.people >= register.lines.sum(line => line.people)
   }
+  claim every crowd: List<Person> {
+    if agrees(crowd, @evidence) { @lower.people <= crowd.size <= @upper.people }
+  }
 
 pub fn Bounds.of(evidence: Evidence) -> Bounds fails Conflict {
   claim if succeeds { identical(result.evidence, evidence) }
-  claim if succeeds {
-    every crowd: List<Person> {
-      if agrees(crowd, evidence) { result.lower.people <= crowd.size <= result.upper.people }
-    }
-  }
 
   for at, register in evidence.registers {
     if register.attendance() > evidence.population { fail Conflict.overfull(at) }

@@ -1,0 +1,50 @@
+import ./changes { add_activity, add_fact, add_village, set_count, set_population }
+import ./example { example }
+import ./form { Share }
+import ./samples { line }
+
+test "the example's bounds are those worked out by hand" {
+  reach = reach_of(example) else panic("it has no problems")
+  expect reach.places.map(it => (it.bounds.lower.people, it.bounds.upper.people))
+    == [(980, 1110), (540, 700), (335, 560), (125, 125)]
+  expect (reach.lower, reach.upper, reach.population, reach.attendance) == (1980, 2495, 2850, 3340)
+}
+
+test "a village where nobody came isn't a place served, and needs no population" {
+  var form = example
+  add_village(edit form, "Far Hill", each(some(5000), none))
+  expect reach_of(form) == reach_of(example) and problems_in(form).is_empty()
+}
+
+test "there are no totals until every village is in order" {
+  var form = example
+  set_population(edit form, 2, none)
+  set_population(edit form, 4, 79)
+  expect reach_of(form) is none
+  expect problems_in(form)
+    == [Problem { id: 2, conflict: :no_population }, Problem { id: 4, conflict: :overfull(1) }]
+}
+
+// Each of two villages had 30 people at the first activity and 100 at the second.
+fn bounds_given(share: Share, village: Int?) -> (Int, Int)? {
+  var form = Form()
+  villages = [add_village(edit form, "North", 999), add_village(edit form, "South", 999)]
+  (first, second) = (add_activity(edit form, "Talk", []), add_activity(edit form, "Meal", []))
+  for id in villages {
+    set_count(edit form, id, first, line(30))
+    set_count(edit form, id, second, line(100))
+  }
+
+  add_fact(edit form, Fact { share, people: 10, first, second, village })
+  reach_of(form).map(reach => (reach.lower, reach.upper))
+}
+
+test "each kind of fact moves the right bound, in the villages that it's about" {
+  expect bounds_given(:exactly, 1) == (220, 250)
+  expect bounds_given(:at_least, 1) == (200, 250)
+  expect bounds_given(:at_most, 1) == (220, 260)
+  expect bounds_given(:everyone, 1) == (200, 230)
+  expect bounds_given(:nobody, 1) == (230, 260)
+  expect bounds_given(:everyone, none) == (200, 200)
+  expect bounds_given(:nobody, none) == (260, 260)
+}
