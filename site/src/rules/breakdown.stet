@@ -1,0 +1,89 @@
+// Totals broken down by age and sex. No count is ever shared out between bands by guesswork.
+import ./ages { Ages, Bands, shared_bands }
+import ./form { Form }
+import ./lower { lower_bound_among }
+import ./reach { Reach }
+import ./register { Kind, Line, Sex }
+
+pub fn all_lines(form: Form) -> List<Line> {
+  form.villages.flat_map(village => village.registers.flat_map(register => register.lines))
+}
+
+// The finest bands that cut through no count.
+pub fn fitted_bands(form: Form) -> Bands {
+  shared_bands(all_lines(form).filter(line => line.people > 0).filter_map(line => line.ages))
+}
+
+pub fn report_bands(form: Form) -> Bands { form.report_bands else fitted_bands(form) }
+
+pub data BySex { female: Int, male: Int, unknown: Int }
+
+pub fn BySex.total(self) -> Int { @female + @male + @unknown }
+
+// There's a row for each band. Then comes one for counts that fit in no single band, and last one
+// for unknown ages.
+pub fn attendance_by_age(lines: [Line], bands: [Ages]) -> List<BySex> {
+  claim result.size == bands.size + 2
+  claim result.sum(row => row.female + row.male + row.unknown) == lines.sum(line => line.people)
+  claim result.sum(row => row.female) == lines.sum(line => people_of(line, :female))
+  claim result.sum(row => row.male) == lines.sum(line => people_of(line, :male))
+
+  // The last row has everyone of unknown age, and nobody else.
+  claim size_of(result[bands.size + 1])
+    == lines.sum(line => if line.ages is none { line.people } else { 0 })
+
+  // A band never has more people than are known to be of its ages.
+  claim every at, band in bands {
+    size_of(result[at]) <= lines.sum(line => if is_within(line, band) { line.people } else { 0 })
+  }
+
+  var rows = List.filled(bands.size + 2, BySex { female: 0, male: 0, unknown: 0 })
+  for line in lines {
+    edit row = rows[row_for(line, bands)]
+    match line.sex {
+      :female => row.female += line.people
+      :male => row.male += line.people
+      :unknown => row.unknown += line.people
+    }
+  }
+
+  rows
+}
+
+fn row_for(line: Line, bands: [Ages]) -> Int {
+  ages = line.ages else return bands.size + 1
+  bands.find_where(band => band.contains(ages)) else bands.size
+}
+
+spec fn people_of(line: Line, sex: Sex) -> Int {
+  if line.sex == sex { line.people } else { 0 }
+}
+
+spec fn size_of(row: BySex) -> Int { row.female + row.male + row.unknown }
+
+spec fn is_within(line: Line, band: Ages) -> Bool {
+  line.ages is some(ages) and band.from <= ages.from and ages.until <= band.until
+}
+
+// How many people are certainly of each kind, and how many more can't be placed.
+pub data Split { known: List<Int>, unknown: Int }
+
+// Breaks down the lower bound. No person may be of two of the kinds.
+pub fn people_by(reach: Reach, kinds: [Kind]) -> Split {
+  claim result.known.size == kinds.size
+  claim result.known.sum() + result.unknown == reach.lower
+  claim result.unknown >= 0 and every people in result.known { people >= 0 }
+
+  var known = List<Int>(), unknown = reach.lower
+  for kind in kinds {
+    certain = reach.places.sum(place => lower_bound_among(place.bounds.evidence, kind).people)
+
+    // The search for the total tries these kinds too, so there's enough left. That's only tested,
+    // and this keeps the parts from passing their total whatever the search does.
+    people = min(certain, unknown)
+    known.push(people)
+    unknown -= people
+  }
+
+  Split { known, unknown }
+}
