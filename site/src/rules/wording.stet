@@ -1,0 +1,59 @@
+// The sentences in which the page gives its findings.
+import ./bounds { Conflict }
+import ./form { Form, Village }
+import ./headline { judge }
+import ./reach { Reach }
+
+pub fn people(count: Int) -> Text { count.with_noun("person", "people") }
+
+pub fn range(lower: Int, upper: Int) -> Text {
+  if lower == upper {
+    lower.with_commas()
+  } else {
+    "{lower.with_commas()} to {upper.with_commas()}"
+  }
+}
+
+pub fn explain_verdict(headline: Int, reach: Reach) -> Text {
+  (lower, upper) = (reach.lower.with_commas(), reach.upper.with_commas())
+  too_many = "The most you could have reached is {upper}, so this is at least "
+    + "{(headline - reach.upper).with_commas()} too many."
+  cause = if headline == reach.attendance {
+    " It adds up attendances, which counts some people more than once."
+  } else {
+    ""
+  }
+
+  match judge(headline, reach) {
+    :too_low => "Even with every possible repeat you reached {lower}, so this leaves out at least "
+      + "{people(reach.lower - headline)}."
+    :certain => "Your registers show at least this many different people."
+    :possible => "You can be sure of {lower}. The other {(headline - reach.lower).with_commas()} "
+      + "may have been counted already."
+    :too_high => "{too_many}{cause}"
+    :above_population => "The villages served have {people(reach.population)}. {too_many}{cause}"
+  }
+}
+
+pub fn explain_conflict(form: Form, village: Village, conflict: Conflict) -> Text {
+  names = form.activities.map(activity => activity.name)
+  population = village.population else 0
+
+  match conflict {
+    :no_population => "Enter its population, since people attended there."
+    :overfull(at) =>
+      "{names[at]} counted {people(village.register(form.activities[at].id).attendance())}, "
+        + "but the population is {population.with_commas()}. Count each person once, in the village where they live."
+    :facts_disagree(first, second, least, most) => "One fact puts at least {people(least)} at both "
+      + "{names[first]} and {names[second]}, and another at most {most.with_commas()}."
+    :too_many_repeats(first, second, least, room) =>
+      "A fact puts {people(least)} at both {names[first]} and "
+        + "{names[second]}, but their counts by age and sex leave room for {room.with_commas()}."
+    :too_many_people(least, most) if most == population =>
+      "The registers need at least {people(least)}, "
+        + "but the population is {most.with_commas()}."
+    :too_many_people(least, most) =>
+      "The facts about repeats can't all be true. They need at least "
+        + "{people(least)}, and allow at most {most.with_commas()}."
+  }
+}
