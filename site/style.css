@@ -14,6 +14,9 @@
 
 body { background: var(--paper) }
 
+/* Everything is spaced by its parent's gap. */
+:where(.top, .desk) :where(h1, h2, h3, h4, p, ul, ol, dl, dt, dd) { margin: 0 }
+
 /* The frame */
 
 .top {
@@ -105,3 +108,75 @@ body { background: var(--paper) }
 .possible { background: var(--possible) }
 .claimed { background: var(--foreground) }
 .claimed.challenged { background: var(--alarm) }
+
+.legend {
+  display: flex;
+  flex-wrap: wrap;
+  gap: 0.25rem 1.25rem;
+  padding: 0;
+  list-style: none;
+  font-size: 0.8rem;
+  color: var(--muted-foreground);
+  print-color-adjust: exact;
+
+  li { display: flex; align-items: center; gap: 0.4rem; margin: 0 }
+  i { flex: none; width: 0.75rem; height: 0.75rem; border-radius: 50% }
+}
+
+/* Entering things */
+
+.sheet { outline: none }
+.sheet h2 { font: 700 1.5rem var(--font-heading) }
+.sheet hgroup p { max-width: none; margin-top: 0.25rem }
+
+.fields {
+  display: flex;
+  flex-flow: row wrap;
+  align-items: end;
+  gap: 0.75rem;
+
+  > label { flex: 1 1 7rem; min-width: 0 }
+  > .grow { flex: 3 1 12rem }
+  > button { align-self: end }
+  input, select { width: 100% }
+}
+
+/* A name reads as a heading until it's pointed at. */
+.title {
+  display: flex;
+  align-items: center;
+  gap: 0.25rem;
+
+  input { flex: 1; width: 0; padding-inline: 0.25rem; font: 700 1.1rem var(--font-heading); text-overflow: ellipsis }
+  input:not(:hover, :focus) { border-color: transparent; background: none; box-shadow: none }
+}
+
+.input { white-space: nowrap }
+.input input { min-width: 0; width: 100% }
+
+.villages {
+  display: grid;
+  grid-template-columns: repeat(auto-fill, minmax(min(10rem, 45%), 1fr));
+  gap: 0.75rem;
+  padding: 0;
+  list-style: none;
+
+  > li {
+    display: grid;
+    grid-template-columns: minmax(0, 1fr);
+    align-content: start;
+    gap: 0.6rem;
+    margin: 0;
+    padding: 0.5rem 0.75rem 0.75rem;
+    border: 1px solid var(--border);
+    border-radius: 0.5rem;
+  }
+}
+
+.dots {
+  display: grid;
+  grid-template-columns: repeat(10, 1fr);
+  gap: 3px;
+
+  i { aspect-ratio: 1; border-radius: 50%; transition: background-color 0.3s }
+}

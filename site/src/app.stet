@@ -1,6 +1,9 @@
 import icons { Icon }
 import site
+import widgets/toasts
+import widgets/tooltips
 import ./views/summary { Summary }
+import ./views/villages { Villages }
 
 const config = site.Config { base: "./" }
 
@@ -12,7 +15,9 @@ view Page() {
     </header>
     <div class="desk">
       <Summary/>
-      <main></main>
+      <main class="stack"><Villages/></main>
     </div>
+    <toasts.ToastList/>
+    <tooltips.Tooltips/>
   </div>
 }

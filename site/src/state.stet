@@ -1,8 +1,11 @@
 // The form that's open, and what follows from it.
 import storage
+import widgets/toasts
+import ./rules/changes { Refusal }
 import ./rules/example { example }
 import ./rules/form { Form, read_form }
 import ./rules/reach { problems_in, reach_of }
+import ./rules/wording
 
 live saved = storage.slot("people-reached", example, from_text: read_form)
 
@@ -16,4 +19,14 @@ pub fn change<E>(make_change: fn(edit Form) fails E) fails E {
   make_change(edit changed)
   if changed == @form { return }
   @saved.set(changed)
+}
+
+// The same, but if the change is refused, the person is told why.
+pub fn attempt(make_change: fn(edit Form) fails Refusal) -> ignorable Bool {
+  change(make_change) catch refusal {
+    toasts.show(wording.explain_refusal(refusal), kind: :error)
+    return false
+  }
+
+  true
 }

@@ -1,5 +1,6 @@
 // The sentences in which the page gives its findings.
 import ./bounds { Conflict }
+import ./changes { Refusal }
 import ./form { Form, Village }
 import ./headline { judge }
 import ./reach { Reach }
@@ -55,5 +56,13 @@ pub fn explain_conflict(form: Form, village: Village, conflict: Conflict) -> Tex
     :too_many_people(least, most) =>
       "The facts about repeats can't all be true. They need at least "
         + "{people(least)}, and allow at most {most.with_commas()}."
+  }
+}
+
+pub fn explain_refusal(refusal: Refusal) -> Text {
+  match refusal {
+    :blank_name => "Give it a name."
+    :name_taken(name) => "“{name}” is already on the form."
+    :too_many_people => "Those bands would put more people in one box than are alive."
   }
 }

@@ -53,7 +53,7 @@ view HeadlineCheck(reach: Reach) {
         value={state.form.headline}
         on.change={state.change(form => form.headline = value)}
       />
-      "people reached"
+      <span>"people reached"</span>
     </span>
   </label>
   <div role="status">

@@ -1,0 +1,12 @@
+// Steps that several page tests take.
+import test_tabs { BrowserTab, css }
+
+// Types in a field and leaves it, which is when the page takes what was typed.
+pub fn enter(tab: BrowserTab, label: Str, text: Str) {
+  tab.type(label, text)
+  tab.press("tab")
+}
+
+pub fn range(tab: BrowserTab) -> Text { tab.texts(css(".summary .range")).join("") }
+
+pub fn problems(tab: BrowserTab) -> List<Text> { tab.texts(css(".summary .problem")) }

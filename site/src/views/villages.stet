@@ -1,0 +1,155 @@
+// The first part of the form: the project, and the villages where it works.
+import icons { Icon }
+import ../rules/bounds { Bounds }
+import ../rules/changes
+import ../rules/form { Village }
+import ../rules/reach { is_served }
+import ../rules/register { Headcount }
+import ../rules/wording
+import ../state
+
+pub view Villages() {
+  <section class="sheet" tabindex="-1">
+    <hgroup>
+      <h2>"Villages"</h2>
+      <p>
+        "You can't reach more people than live somewhere. If people from several villages attend together, enter those villages as one place."
+      </p>
+    </hgroup>
+    if not state.form.villages.is_empty() {
+      <ul class="villages">
+        for village in state.form.villages { <VillageCard village={village}/> }
+      </ul>
+      <ul class="legend">
+        <li><i class="certain"></i>"Certainly reached"</li>
+        <li><i class="possible"></i>"Possibly reached"</li>
+        <li><i class="residents"></i>"Not reached"</li>
+        <li>"A dot is 1% of a village."</li>
+      </ul>
+    }
+    <NewVillage/>
+  </section>
+  <Project/>
+}
+
+view VillageCard(village: Village) {
+  live place = state.reach?.places.first_where(it => it.id == village.id)
+
+  <li>
+    <div class="title">
+      <input
+        aria-label="Name of {village.name}"
+        value={village.name}
+        on.change={state.attempt(form => changes.rename_village(edit form, village.id, value))}
+      />
+      <button
+        class="ghost icon"
+        aria-label="Remove {village.name}"
+        data-tip="Remove, with its counts"
+        on.click={state.change(form => changes.remove_village(edit form, village.id))}
+      >
+        <Icon name={icons.trash_2}/>
+      </button>
+    </div>
+    <span class="input">
+      <input
+        aria-label="Population of {village.name}"
+        inputmode="numeric"
+        value={village.population}
+        on.change={state.change(form => changes.set_population(edit form, village.id, value))}
+      />
+      <span>"live here"</span>
+    </span>
+    if @place is some(place) {
+      <Dots bounds={place.bounds}/>
+      <p class="reached">
+        <b>{wording.range(place.bounds.lower.people, place.bounds.upper.people)}</b>" reached"
+      </p>
+    } else if state.problems.any(problem => problem.id == village.id) {
+      <p class="reached danger">"Its figures need a look"</p>
+    } else if is_served(village) {
+      <p class="reached muted">"Waiting for another village"</p>
+    } else {
+      <p class="reached muted">"No attendance yet"</p>
+    }
+  </li>
+}
+
+// The rounding is outward, so that the picture never looks surer than the figures are.
+view Dots(bounds: Bounds) {
+  live certain = bounds.lower.people * 100 / bounds.evidence.population
+  live possible = (bounds.upper.people * 100).ceil_div(bounds.evidence.population)
+
+  <div class="dots" role="img" aria-label="{@certain}% to {@possible}% of the village">
+    for dot in 0..100 {
+      <i
+        class={
+          if dot < @certain {
+            "certain"
+          } else if dot < @possible {
+            "possible"
+          } else {
+            "residents"
+          }
+        }
+      ></i>
+    }
+  </div>
+}
+
+view NewVillage() {
+  var name = ""
+  var population: Headcount? = none
+
+  fn add() {
+    if not state.attempt(form => changes.add_village(edit form, @name, @population)) { return }
+    (@name, @population) = ("", none)
+    Window.focus("new-village")
+  }
+
+  <form class="fields" on.submit={add()}>
+    <label class="grow">
+      "New village" <input id="new-village" autocomplete="off" value={edit @name}/>
+    </label>
+    <label>
+      "Population" <input inputmode="numeric" autocomplete="off" value={edit @population}/>
+    </label>
+    <button><Icon name={icons.plus}/>"Add village"</button>
+  </form>
+}
+
+view Project() {
+  <section class="sheet">
+    <h2>"Project and quarter"</h2>
+    <div class="fields">
+      <label class="grow">
+        "Project"
+        <input value={state.form.project} on.change={state.change(form => form.project = value)}/>
+      </label>
+      <label class="grow">
+        "District"
+        <input value={state.form.district} on.change={state.change(form => form.district = value)}/>
+      </label>
+    </div>
+    <div class="fields">
+      <label class="grow">
+        "Field officer"
+        <input value={state.form.officer} on.change={state.change(form => form.officer = value)}/>
+      </label>
+      <label>
+        "Quarter"
+        <select value={state.form.quarter} on.change={state.change(form => form.quarter = value)}>
+          for quarter in 1..=4 { <option value="{quarter}">"Q{quarter}"</option> }
+        </select>
+      </label>
+      <label>
+        "Year"
+        <input
+          inputmode="numeric"
+          value={state.form.year}
+          on.change={state.change(form => form.year = value)}
+        />
+      </label>
+    </div>
+  </section>
+}
