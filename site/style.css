@@ -66,6 +66,27 @@ body { background: var(--paper) }
   color: var(--muted-foreground);
 }
 
+main { outline: none }
+main, [role=tabpanel] { grid-template-columns: minmax(0, 1fr) }
+[role=tabpanel] { margin: 0; padding: 0 }
+.next { justify-self: end; align-self: end }
+
+[role=tab] {
+  counter-increment: part;
+
+  &::before {
+    content: counter(part);
+    width: 1.35rem;
+    border-radius: 50%;
+    background: var(--neutral);
+    color: var(--foreground);
+    font-size: 0.75rem;
+    line-height: 1.35rem;
+  }
+
+  &[aria-selected=true]::before { background: var(--certain); color: var(--card) }
+}
+
 /* The result */
 
 .range {
@@ -180,3 +201,21 @@ body { background: var(--paper) }
 
   i { aspect-ratio: 1; border-radius: 50%; transition: background-color 0.3s }
 }
+
+.rows {
+  padding: 0;
+  list-style: none;
+
+  > li { display: flex; align-items: center; gap: 0.5rem; margin: 0; padding-block: 0.5rem; border-bottom: 1px solid var(--border) }
+  > li > :first-child { flex: 1; min-width: 0 }
+  small { display: block; color: var(--muted-foreground) }
+}
+
+.activity > input { width: 42% }
+
+/* Tables */
+
+th { white-space: normal }
+.registers td button { width: 100%; min-width: 3.5rem; justify-content: end; font-variant-numeric: tabular-nums }
+.register { grid-template-columns: minmax(0, 1fr) }
+.register td input { width: 100%; min-width: 3rem; text-align: end }

@@ -1,11 +1,21 @@
 import icons { Icon }
 import site
+import widgets/dialog
+import widgets/tabs
 import widgets/toasts
 import widgets/tooltips
+import ./views/attendance { Attendance }
 import ./views/summary { Summary }
 import ./views/villages { Villages }
 
 const config = site.Config { base: "./" }
+
+table Part   | label: Str {
+  villages   | "Villages"
+  attendance | "Attendance"
+}
+
+var part = Part.villages
 
 view Page() {
   <div class="app">
@@ -15,9 +25,41 @@ view Page() {
     </header>
     <div class="desk">
       <Summary/>
-      <main class="stack"><Villages/></main>
+      <Parts/>
     </div>
+    <dialog.ConfirmDialog/>
     <toasts.ToastList/>
     <tooltips.Tooltips/>
   </div>
+}
+
+view Parts() {
+  fn go_on(next: Part) {
+    @part = next
+    Window.focus("parts-top")
+    Window.scroll_to("parts-top")
+  }
+
+  <main id="parts-top" class="stack" tabindex="-1">
+    <tabs.Tabs
+      id="parts"
+      aria-label="Parts of the form"
+      items={Part.all}
+      selected={@part}
+      on.select={@part = value}
+    >
+      view label(item) { {item.label} }
+    </tabs.Tabs>
+    <tabs.Panel id="parts" class="stack">
+      match @part {
+        :villages => <Villages/>
+        :attendance => <Attendance/>
+      }
+    </tabs.Panel>
+    if Part.all.get(Int(@part) + 1) is some(next) {
+      <button class="primary next" on.click={go_on(next)}>
+        "Next: {next.label}"<Icon name={icons.arrow_right}/>
+      </button>
+    }
+  </main>
 }

@@ -66,6 +66,12 @@ pub fn set_bands(edit form: Form, id: Int, bands: Bands) {
   }
 }
 
+// How many people's ages would become unknown if an activity had these bands.
+pub fn ages_lost(form: Form, id: Int, bands: Bands) -> Int {
+  lines = form.villages.flat_map(village => village.register(id).lines)
+  lines.filter(it => it.ages is not none and it.band_among(bands) is none).sum(it => it.people)
+}
+
 // A count goes to the new band that holds its old one. If none does, its ages become unknown.
 fn rebanded(lines: [Line], bands: [Ages]) -> List<Line> {
   claim if succeeds {

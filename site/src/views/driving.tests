@@ -1,5 +1,5 @@
 // Steps that several page tests take.
-import test_tabs { BrowserTab, css }
+import test_tabs { BrowserTab, css, open_tab, role }
 
 // Types in a field and leaves it, which is when the page takes what was typed.
 pub fn enter(tab: BrowserTab, label: Str, text: Str) {
@@ -10,3 +10,10 @@ pub fn enter(tab: BrowserTab, label: Str, text: Str) {
 pub fn range(tab: BrowserTab) -> Text { tab.texts(css(".summary .range")).join("") }
 
 pub fn problems(tab: BrowserTab) -> List<Text> { tab.texts(css(".summary .problem")) }
+
+// Opens the example at one part of the form.
+pub fn open_part(label: Str) -> BrowserTab {
+  tab = open_tab("/")
+  tab.click(role(:tab, label))
+  tab
+}

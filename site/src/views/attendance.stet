@@ -1,0 +1,75 @@
+// The second part of the form: the activities, and how many came to each in each village.
+import fields
+import icons { Icon }
+import extra/data_table
+import ../rules/ages { write_bands }
+import ../rules/form { Activity, Village }
+import ../state
+import ./activities { Activities }
+import ./register_dialog { RegisterDialog }
+
+pub data VillageRow { id: Int, name: Text }
+pub VillageRow is fields.Fields
+
+pub view Attendance() {
+  <section class="sheet">
+    <hgroup>
+      <h2>"Attendance"</h2>
+      <p>"Each box is one register. Open it to enter its counts by age and sex."</p>
+    </hgroup>
+    if state.form.villages.is_empty() {
+      <p class="empty">"Add a village first, in step 1."</p>
+    } else if state.form.activities.is_empty() {
+      <p class="empty">"Add an activity below, and each village will get a register for it."</p>
+    } else {
+      <Registers/>
+    }
+  </section>
+  <Activities/>
+}
+
+view Registers() {
+  // The ids of the village and the activity whose register is open.
+  var opened: (Int, Int)? = none
+
+  live rows = state.form.villages.map(village => VillageRow { id: village.id, name: village.name })
+  live columns = [data_table.column("name", "Village")] + state.form.activities.map(
+    it => data_table.column("{it.id}", it.name, numeric: true, has_data: false)
+  )
+  live table = data_table.table(@rows, row => "{row.id}", @columns, is_paged: false)
+
+  <data_table.Table table={@table} label="Registers" cards={false} class="registers pin-first">
+    view cell(row, field) {
+      village = state.form.village(row.id) else return
+      if field.to_int() is some(id) and state.form.activity(id) is some(activity) {
+        <RegisterButton village={village} activity={activity} on.open={@opened = (row.id, id)}/>
+      } else {
+        {row.name}
+      }
+    }
+  </data_table.Table>
+  if @opened is some((village_id, activity_id)) {
+    village = state.form.village(village_id) else return
+    activity = state.form.activity(activity_id) else return
+    // If another tab changes the bands, the draft starts over with the new boxes.
+    <RegisterDialog
+      key={write_bands(activity.bands)}
+      village={village}
+      activity={activity}
+      on.close={@opened = none}
+    />
+  }
+}
+
+view RegisterButton(village: Village, activity: Activity, on.open) {
+  live attendance = village.register(activity.id).attendance()
+
+  <button
+    class.ghost={@attendance == 0}
+    aria-label="{activity.name} in {village.name}"
+    aria-description="{@attendance} counted"
+    on.click={on.open()}
+  >
+    if @attendance == 0 { <Icon name={icons.plus}/> } else { {@attendance.with_commas()} }
+  </button>
+}

@@ -1,0 +1,93 @@
+import test_tabs { css, open_tab }
+import ./driving { enter, open_part, problems, range }
+
+with test_tabs
+
+test "each register's total is under its activity and beside its village" {
+  tab = open_part("Attendance")
+  expect tab.texts(css(".registers td button")).join("|")
+    == "720|410|180|100|300|390|235|110|50|160|250|140|70||100||80|45||"
+}
+
+test "a register opens with its counts, adds them up, and saves them" {
+  tab = open_part("Attendance")
+  tab.click("Cash grants in Old Ferry")
+  expect tab.value("Male, 18–59") == "15" and tab.value("Female, Age unknown") == ""
+  tab.type("Male, 18–59", "")
+  tab.type("Female, 60+", "40")
+  tab.type("Other or unknown, Age unknown", "7")
+  expect tab.texts(css(".total")) == ["102 people on this register"]
+  tab.click("Save counts")
+
+  // The seven of unknown age could be children who were screened.
+  expect range(tab) == "1,995 to 2,517"
+}
+
+test "a half-filled register that's abandoned changes nothing" {
+  tab = open_part("Attendance")
+  tab.click("Cash grants in Old Ferry")
+  tab.type("Male, 18–59", "99")
+  if each(true, false) { tab.click("Cancel") } else { tab.press("escape") }
+  expect range(tab) == "1,980 to 2,495"
+  tab.click("Cash grants in Old Ferry")
+  expect tab.value("Male, 18–59") == "15"
+}
+
+test "a count that isn't a number of people isn't saved" {
+  tab = open_part("Attendance")
+  tab.click("Cash grants in Old Ferry")
+  tab.type("Male, 18–59", each("-3", "2.5", "ten", "99999999999"))
+  tab.click("Save counts")
+  expect tab.is_visible("Save counts") and range(tab) == "1,980 to 2,495"
+}
+
+test "a register that's larger than its village is flagged, and stops the range" {
+  tab = open_part("Attendance")
+  tab.click("Seed fair in Old Ferry")
+  tab.type("Female, Age unknown", "301")
+  expect tab.has_text(css(".total"), "but the population is 300")
+  tab.click("Save counts")
+  expect problems(tab)[0].starts_with("Old Ferry: Seed fair counted 301 people")
+}
+
+test "a new activity gets boxes for its own bands" {
+  tab = open_part("Attendance")
+  tab.type("New activity", "Literacy")
+  tab.type("Its age bands", "10-20, 20+")
+  tab.click("Add activity")
+  expect tab.is_visible("10–20 and 20+ share an age. Each age can be in only one band.")
+  tab.type("Its age bands", "10-14, 15+")
+  tab.click("Add activity")
+  tab.click("Literacy in Old Ferry")
+  tab.type("Male, 10–14", "12")
+  tab.press("enter")
+  expect range(tab) == "1,992 to 2,507"
+}
+
+test "bands that would lose known ages have to be confirmed" {
+  tab = open_part("Attendance")
+  enter(tab, "Age bands of Nutrition screening", "0-1, 2-4")
+  expect tab.is_visible("Forget the ages of 405 people?")
+  tab.click("Cancel")
+  expect tab.value("Age bands of Nutrition screening") == "0–4"
+  enter(tab, "Age bands of Nutrition screening", "0-1, 2-4")
+  tab.click("Change the bands")
+  tab.click("Nutrition screening in Kalemba")
+  expect tab.value("Female, Age unknown") == "95" and tab.value("Female, 0–1") == ""
+}
+
+test "an activity that's removed takes its counts and facts with it" {
+  tab = open_part("Attendance")
+  tab.click("Remove Seed fair")
+  expect range(tab) == "1,980 to 2,295"
+}
+
+test "a register that's open in one tab is saved on top of another tab's work" {
+  tab = open_part("Attendance")
+  tab.click("Cash grants in Old Ferry")
+  tab.type("Male, 18–59", "25")
+  other = open_tab("/")
+  other.click("Remove Kalemba")
+  tab.click("Save counts")
+  expect range(tab) == "1,010 to 1,395" and range(other) == "1,010 to 1,395"
+}

@@ -1,0 +1,88 @@
+// The counts for one activity in one village. They're a draft until they're saved.
+import fields
+import extra/data_table
+import widgets/dialog
+import ../rules/ages { Ages }
+import ../rules/changes
+import ../rules/form { Activity, Village }
+import ../rules/register { Headcount, Line, Register, Sex }
+import ../rules/wording
+import ../state
+
+pub data AgeRow { at: Int, label: Text }
+pub AgeRow is fields.Fields
+
+// One row of the draft. It has a count for each sex, which is none while its box is blank.
+data Boxes { ages: Ages?, people: List<Headcount?> }
+
+fn boxes_for(register: Register, bands: [Ages]) -> List<Boxes> {
+  rows: List<Ages?> = bands.map(band => some(band)) + [none]
+  rows.map(ages => Boxes {
+    ages,
+    people: Sex.all.map(
+      sex => register.lines.first_where(it => it.sex == sex and it.ages == ages)?.people
+    ),
+  })
+}
+
+pub view RegisterDialog(village: Village, activity: Activity, on.close) {
+  var draft = boxes_for(village.register(activity.id), activity.bands)
+
+  live total = @draft.sum(row => row.people.sum(people => people else 0))
+  live rows = List.filled_by(@draft.size, at => AgeRow {
+    at,
+    label: @draft[at].ages?.label() else "Age unknown",
+  })
+
+  live columns = [data_table.column("label", "Age", sortable: false)]
+    + Sex.all.map(sex => data_table.column(sex.name, sex.label, numeric: true, has_data: false))
+  live table = data_table.table(@rows, row => row.label, @columns, is_paged: false)
+
+  fn save() {
+    if @draft == boxes_for(village.register(activity.id), activity.bands) { return on.close() }
+    state.change(form => {
+      for row in @draft {
+        for sex in Sex.all {
+          line = Line { sex, ages: row.ages, people: row.people[Int(sex)] else 0 }
+          changes.set_count(edit form, village.id, activity.id, line)
+        }
+      }
+    })
+
+    on.close()
+  }
+
+  <dialog.AlertDialog aria-label="Register" on.close={on.close()}>
+    <form class="register" on.submit={save()}>
+      <hgroup>
+        <h2>"{activity.name} in {village.name}"</h2>
+        <p>"Count each person once, however often they came. Don't guess an age."</p>
+      </hgroup>
+      <data_table.Table table={@table} label="Counts by age and sex" cards={false}>
+        view cell(row, field) {
+          if Sex.from_name(field) is some(sex) {
+            <input
+              aria-label="{sex.label}, {row.label}"
+              inputmode="numeric"
+              autocomplete="off"
+              autofocus={row.at == 0 and sex == :female}
+              value={edit @draft[row.at].people[Int(sex)]}
+            />
+          } else {
+            {row.label}
+          }
+        }
+      </data_table.Table>
+      <p class="total">
+        <b>{wording.people(@total)}</b>" on this register"
+        if village.population is some(population) and @total > population {
+          <span class="danger">", but the population is {population.with_commas()}"</span>
+        }
+      </p>
+      <footer>
+        <button class="primary">"Save counts"</button>
+        <button type="button" on.click={on.close()}>"Cancel"</button>
+      </footer>
+    </form>
+  </dialog.AlertDialog>
+}
