@@ -212,6 +212,7 @@ main, [role=tabpanel] { grid-template-columns: minmax(0, 1fr) }
 }
 
 .activity > input { width: 42% }
+.new-fact { max-width: none }
 
 /* Tables */
 

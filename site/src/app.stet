@@ -5,6 +5,7 @@ import widgets/tabs
 import widgets/toasts
 import widgets/tooltips
 import ./views/attendance { Attendance }
+import ./views/repeats { Repeats }
 import ./views/summary { Summary }
 import ./views/villages { Villages }
 
@@ -13,6 +14,7 @@ const config = site.Config { base: "./" }
 table Part   | label: Str {
   villages   | "Villages"
   attendance | "Attendance"
+  repeats    | "Repeats"
 }
 
 var part = Part.villages
@@ -54,6 +56,7 @@ view Parts() {
       match @part {
         :villages => <Villages/>
         :attendance => <Attendance/>
+        :repeats => <Repeats/>
       }
     </tabs.Panel>
     if Part.all.get(Int(@part) + 1) is some(next) {

@@ -1,7 +1,7 @@
 // The sentences in which the page gives its findings.
 import ./bounds { Conflict }
 import ./changes { Refusal }
-import ./form { Form, Village }
+import ./form { Fact, Form, Village }
 import ./headline { judge }
 import ./reach { Reach }
 
@@ -65,4 +65,23 @@ pub fn explain_refusal(refusal: Refusal) -> Text {
     :name_taken(name) => "“{name}” is already on the form."
     :too_many_people => "Those bands would put more people in one box than are alive."
   }
+}
+
+pub fn state_fact(form: Form, fact: Fact) -> Text {
+  who = if fact.share.has_number {
+    "{fact.share.label} {people(fact.people)}"
+  } else {
+    "{fact.share.label}"
+  }
+
+  place = if fact.village is some(id) { village_name(form, id) } else { "every village" }
+  "In {place}, {who.lower_ascii()} at {activity_name(form, fact.first)} also came to {activity_name(form, fact.second)}."
+}
+
+pub fn village_name(form: Form, id: Int) -> Text {
+  form.village(id)?.name else panic("a form names only its own villages")
+}
+
+pub fn activity_name(form: Form, id: Int) -> Text {
+  form.activity(id)?.name else panic("a form names only its own activities")
 }

@@ -1,0 +1,67 @@
+import test_tabs { BrowserTab, css }
+import ./driving { open_part, problems, range }
+
+with test_tabs
+
+fn choose(tab: BrowserTab, share: Str, first: Str, second: Str) {
+  tab.type("How many", share)
+  tab.type("Who came to", first)
+  tab.type("Also came to", second)
+}
+
+test "the facts are listed as sentences, and removing one widens the range" {
+  tab = open_part("Repeats")
+  sentences = tab.texts(css(".facts p"))
+  expect sentences == [
+    "In Kalemba, exactly 300 people at Cash grants also came to Hygiene sessions.",
+    "In Kalemba, at least 200 people at Seed fair also came to Hygiene sessions.",
+    "In every village, everyone at Youth training also came to Hygiene sessions.",
+  ]
+  tab.click("Remove: {sentences[0]}")
+  expect range(tab) == "1,920 to 2,585"
+}
+
+test "answering the most open question narrows the range" {
+  tab = open_part("Repeats")
+  expect tab.texts(css(".questions p"))[0]
+    == "In Tessero, how many came to both Hygiene sessions and Cash grants?"
+
+  // That's 85 + 10 women and 25 + 5 men.
+  expect tab.texts(css(".questions small"))[0] == "Those two registers allow 0 to 125."
+  tab.click("Answer for Tessero")
+  tab.type("People", "100")
+  tab.click("Add fact")
+  expect range(tab) == "2,005 to 2,395"
+}
+
+test "a fact about every village is added once, however often the button is pressed" {
+  tab = open_part("Repeats")
+  choose(tab, "Nobody", "Seed fair", "Nutrition screening")
+  tab.double_click("Add fact")
+  expect tab.texts(css(".facts p"))[3..]
+    == ["In every village, nobody at Seed fair also came to Nutrition screening."]
+}
+
+test "a half-filled fact says what it lacks" {
+  tab = open_part("Repeats")
+  choose(tab, "At most", "Seed fair", "Seed fair")
+  tab.click("Add fact")
+  expect tab.is_visible("Choose two different activities.")
+  tab.type("Also came to", "Cash grants")
+  tab.click("Add fact")
+  expect tab.is_visible("Choose the village where that number was counted.")
+  tab.type("In", "Mwanda")
+  tab.click("Add fact")
+  expect tab.is_visible("Say how many people.") and tab.count(css(".facts li")) == 3
+}
+
+test "a fact that the ages rule out is challenged" {
+  tab = open_part("Repeats")
+  choose(tab, "Everyone", "Nutrition screening", "Cash grants")
+  tab.type("In", "Old Ferry")
+  tab.click("Add fact")
+  expect problems(tab) == [
+    "Old Ferry: A fact puts 45 people at both Nutrition screening and Cash grants, but their "
+      + "counts by age and sex leave room for 0.",
+  ]
+}
