@@ -216,7 +216,26 @@ main, [role=tabpanel] { grid-template-columns: minmax(0, 1fr) }
 
 /* Tables */
 
-th { white-space: normal }
+.sheet table { --row-background: var(--card); --background: var(--card) }
+.sheet th, .sheet th * { white-space: normal }
+.sheet :is(th, td) { padding-inline: 0.4rem }
+.registers { max-height: 70dvh }
 .registers td button { width: 100%; min-width: 3.5rem; justify-content: end; font-variant-numeric: tabular-nums }
 .register { grid-template-columns: minmax(0, 1fr) }
 .register td input { width: 100%; min-width: 3rem; text-align: end }
+.figures tr:has(.sum) { --row-background: var(--muted); font-weight: 700 }
+
+/* Age bands */
+
+.ladder {
+  display: grid;
+  grid-template-columns: fit-content(10rem) 1fr;
+  align-items: center;
+  gap: 0.4rem 1rem;
+
+  dd { position: relative; height: 1.75rem; border-radius: 0.3rem; background: var(--muted); line-height: 1.75rem }
+  small { padding-inline: 0.5rem; color: var(--muted-foreground) }
+  span { position: absolute; overflow: hidden; border-inline-end: 2px solid var(--card); border-radius: 0.3rem; font-size: 0.75rem; font-weight: 600; text-align: center; white-space: nowrap }
+  .certain { color: var(--card) }
+  .tally { color: #201500 }
+}

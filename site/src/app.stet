@@ -4,6 +4,7 @@ import widgets/dialog
 import widgets/tabs
 import widgets/toasts
 import widgets/tooltips
+import ./views/age_bands { AgeBands }
 import ./views/attendance { Attendance }
 import ./views/repeats { Repeats }
 import ./views/summary { Summary }
@@ -15,6 +16,7 @@ table Part   | label: Str {
   villages   | "Villages"
   attendance | "Attendance"
   repeats    | "Repeats"
+  age_bands  | "Age bands"
 }
 
 var part = Part.villages
@@ -57,6 +59,7 @@ view Parts() {
         :villages => <Villages/>
         :attendance => <Attendance/>
         :repeats => <Repeats/>
+        :age_bands => <AgeBands/>
       }
     </tabs.Panel>
     if Part.all.get(Int(@part) + 1) is some(next) {

@@ -6,6 +6,7 @@ import ../rules/ages { write_bands }
 import ../rules/form { Activity, Village }
 import ../state
 import ./activities { Activities }
+import ./figures { one_page }
 import ./register_dialog { RegisterDialog }
 
 pub data VillageRow { id: Int, name: Text }
@@ -33,10 +34,11 @@ view Registers() {
   var opened: (Int, Int)? = none
 
   live rows = state.form.villages.map(village => VillageRow { id: village.id, name: village.name })
-  live columns = [data_table.column("name", "Village")] + state.form.activities.map(
-    it => data_table.column("{it.id}", it.name, numeric: true, has_data: false)
-  )
-  live table = data_table.table(@rows, row => "{row.id}", @columns, is_paged: false)
+  live columns = [data_table.column("name", "Village", sortable: false)]
+    + state.form.activities.map(
+      it => data_table.column("{it.id}", it.name, numeric: true, has_data: false)
+    )
+  live table = data_table.table(@rows, row => "{row.id}", @columns, query: one_page(@rows.size))
 
   <data_table.Table table={@table} label="Registers" cards={false} class="registers pin-first">
     view cell(row, field) {

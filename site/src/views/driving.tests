@@ -17,3 +17,10 @@ pub fn open_part(label: Str) -> BrowserTab {
   tab.click(role(:tab, label))
   tab
 }
+
+// Each row of a table, with bars between its cells.
+pub fn table_rows(tab: BrowserTab, title: Str) -> List<Text> {
+  table = "table[aria-label='{title}']"
+  cells = tab.texts(css("{table} td > span"))
+  cells.chunks(tab.count(css("{table} th"))).map(row => row.join(" | "))
+}

@@ -8,6 +8,7 @@ import ../rules/form { Activity, Village }
 import ../rules/register { Headcount, Line, Register, Sex }
 import ../rules/wording
 import ../state
+import ./figures { one_page }
 
 pub data AgeRow { at: Int, label: Text }
 pub AgeRow is fields.Fields
@@ -36,7 +37,7 @@ pub view RegisterDialog(village: Village, activity: Activity, on.close) {
 
   live columns = [data_table.column("label", "Age", sortable: false)]
     + Sex.all.map(sex => data_table.column(sex.name, sex.label, numeric: true, has_data: false))
-  live table = data_table.table(@rows, row => row.label, @columns, is_paged: false)
+  live table = data_table.table(@rows, row => row.label, @columns, query: one_page(@rows.size))
 
   fn save() {
     if @draft == boxes_for(village.register(activity.id), activity.bands) { return on.close() }
