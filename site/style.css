@@ -239,3 +239,24 @@ main, [role=tabpanel] { grid-template-columns: minmax(0, 1fr) }
   .certain { color: var(--card) }
   .tally { color: #201500 }
 }
+
+/* The report */
+
+.report {
+  gap: 1.75rem;
+  padding: clamp(1rem, 4vw, 2.75rem);
+
+  section { display: grid; grid-template-columns: minmax(0, 1fr); gap: 0.75rem }
+  h2 { font-size: 2rem }
+  h3 { font: 700 1.25rem var(--font-heading) }
+}
+
+.finding { padding-inline-start: 1rem; border-inline-start: 4px solid var(--certain); font: 1.4rem/1.35 var(--font-heading) }
+.track.tall { height: 1.75rem }
+
+.pair {
+  display: grid;
+  grid-template-columns: repeat(auto-fit, minmax(min(16rem, 100%), 1fr));
+  align-items: start;
+  gap: 1rem 2rem;
+}

@@ -7,6 +7,7 @@ import widgets/tooltips
 import ./views/age_bands { AgeBands }
 import ./views/attendance { Attendance }
 import ./views/repeats { Repeats }
+import ./views/report { Report }
 import ./views/summary { Summary }
 import ./views/villages { Villages }
 
@@ -17,6 +18,7 @@ table Part   | label: Str {
   attendance | "Attendance"
   repeats    | "Repeats"
   age_bands  | "Age bands"
+  report     | "Report"
 }
 
 var part = Part.villages
@@ -60,6 +62,7 @@ view Parts() {
         :attendance => <Attendance/>
         :repeats => <Repeats/>
         :age_bands => <AgeBands/>
+        :report => <Report/>
       }
     </tabs.Panel>
     if Part.all.get(Int(@part) + 1) is some(next) {

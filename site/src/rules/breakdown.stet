@@ -6,7 +6,15 @@ import ./reach { Reach }
 import ./register { Kind, Line, Sex }
 
 pub fn all_lines(form: Form) -> List<Line> {
-  form.villages.flat_map(village => village.registers.flat_map(register => register.lines))
+  claim result.sum(line => line.people)
+    == form.villages.sum(village => village.registers.sum(it => it.lines.sum(line => line.people)))
+
+  var lines = List<Line>()
+  for village in form.villages {
+    for register in village.registers { lines.extend(register.lines) }
+  }
+
+  lines
 }
 
 // The finest bands that cut through no count.

@@ -15,6 +15,26 @@ pub fn range(lower: Int, upper: Int) -> Text {
   }
 }
 
+pub fn state_finding(form: Form, reach: Reach) -> Text {
+  project: Str = if form.project.is_blank() { "the project" } else { form.project.trim() }
+  reached = if reach.lower == reach.upper {
+    "exactly {people(reach.lower)}"
+  } else {
+    "at least {reach.lower.with_commas()} and at most {reach.upper.with_commas()} different people"
+  }
+
+  "In {form.period()}, {project} reached {reached}, in {reach.places.size.with_noun("village", "villages")} "
+    + "with a population of {reach.population.with_commas()}."
+}
+
+pub fn explain_overlap(reach: Reach) -> Text {
+  total = "The registers add up to {reach.attendance.with_noun("attendance", "attendances")}."
+  if reach.lower == reach.attendance { return "{total} Nobody can have been counted twice." }
+
+  repeats = range(reach.attendance - reach.upper, reach.attendance - reach.lower)
+  "{total} That counts a person once for each activity that they came to, and such repeats make up {repeats} of it."
+}
+
 pub fn explain_verdict(headline: Int, reach: Reach) -> Text {
   (lower, upper) = (reach.lower.with_commas(), reach.upper.with_commas())
   too_many = "The most you could have reached is {upper}, so this is at least "

@@ -1,0 +1,65 @@
+import test_tabs { css, role }
+import ./driving { enter, open_part, table_rows }
+
+with test_tabs
+
+test "the report gives the finding, challenges the headline and explains the overlap" {
+  tab = open_part("Report")
+  expect tab.texts(css(".finding")) == [
+    "In Q4 2026, Lower River Recovery reached at least 1,980 and at most 2,495 different people, "
+      + "in 4 villages with a population of 2,850.",
+  ]
+  expect tab.texts(css(".report .verdict strong")) == ["More people than live there"]
+  expect tab.has_text(css(".overlap > p"), "such repeats make up 845 to 1,360 of it.")
+  expect tab.texts(css(".overlap .legend li"))
+    == ["Different people: 1,980", "Could be either: 515", "Repeats: 845"]
+  for (bar, width) in [("certain", "59.3%"), ("possible", "15.4%"), ("tally", "25.3%")] {
+    expect (tab.attribute(css(".overlap span.{bar}"), "style") else "").contains("width: {width}")
+  }
+
+  expect tab.texts(css(".known li"))[1].ends_with("Hygiene sessions. (Show of hands at the fair)")
+}
+
+test "every table has the figures that were worked out by hand" {
+  tab = open_part("Report")
+  expect table_rows(tab, "People by village") == [
+    "Kalemba | 1,200 | 1,710 | 980 | 1,110",
+    "Mwanda | 700 | 945 | 540 | 700",
+    "Tessero | 650 | 560 | 335 | 560",
+    "Old Ferry | 300 | 125 | 125 | 125",
+    "Total | 2,850 | 3,340 | 1,980 | 2,495",
+  ]
+  expect table_rows(tab, "The lower bound by age")
+    == ["0–4 | 405", "5–17 | 575", "18–59 | 785", "60+ | 165", "Band unknown | 50", "Total | 1,980"]
+  expect table_rows(tab, "The lower bound by sex")
+    == ["Female | 1,152", "Male | 768", "Other or unknown | 60", "Total | 1,980"]
+  expect table_rows(tab, "Attendances by activity") == [
+    "Hygiene sessions | 1,360",
+    "Cash grants | 865",
+    "Nutrition screening | 405",
+    "Youth training | 150",
+    "Seed fair | 560",
+    "Total | 3,340",
+  ]
+  expect table_rows(tab, "Attendances by age and sex").last()
+    == "Total | 1,917 | 1,263 | 160 | 3,340"
+}
+
+test "the project's details go in the report" {
+  tab = open_part("Villages")
+  enter(tab, "Project", " ")
+  enter(tab, "District", "Upland")
+  enter(tab, "Field officer", "Ines")
+  tab.type("Quarter", "Q2")
+  enter(tab, "Year", "2027")
+  tab.click(role(:tab, "Report"))
+  expect tab.texts(css(".byline")) == ["Upland · Ines"]
+  expect tab.has_text(css(".finding"), "In Q2 2027, the project reached")
+}
+
+test "there's no report while the figures contradict each other" {
+  tab = open_part("Villages")
+  enter(tab, "Population of Mwanda", "500")
+  tab.click(role(:tab, "Report"))
+  expect not tab.is_visible(css(".finding")) and tab.is_visible(css("main .problem"))
+}
