@@ -223,7 +223,8 @@ main, [role=tabpanel] { grid-template-columns: minmax(0, 1fr) }
 .registers td button { width: 100%; min-width: 3.5rem; justify-content: end; font-variant-numeric: tabular-nums }
 .register { grid-template-columns: minmax(0, 1fr) }
 .register td input { width: 100%; min-width: 3rem; text-align: end }
-.figures tr:has(.sum) { --row-background: var(--muted); font-weight: 700 }
+.figures :is(tr, td) { height: auto; padding-block: 0.35rem }
+.figures tr:has(.sum) td { border-top: 1px solid var(--foreground); font-weight: 700 }
 
 /* Age bands */
 
@@ -259,4 +260,18 @@ main, [role=tabpanel] { grid-template-columns: minmax(0, 1fr) }
   grid-template-columns: repeat(auto-fit, minmax(min(16rem, 100%), 1fr));
   align-items: start;
   gap: 1rem 2rem;
+}
+
+.working {
+  padding: 1rem;
+  border: 1px solid var(--border);
+  border-radius: 0.5rem;
+
+  h4 { margin-bottom: 0.5rem; font: 700 1.1rem var(--font-heading) }
+  .pair { align-items: stretch }
+  ol { display: flex; flex-direction: column; gap: 0.45rem; padding: 0; font-size: 0.82rem }
+  li { display: grid; grid-template-columns: 1fr auto; gap: 0.1rem 0.5rem; margin: 0 }
+  small { grid-column: 1 / -1; font-size: 0.75rem; color: var(--muted-foreground) }
+  .track { height: 0.45rem; overflow: hidden; background: var(--muted) }
+  .result { margin-top: auto; padding-top: 0.4rem; border-top: 1px solid var(--foreground); font-size: 1rem; font-weight: 600 }
 }

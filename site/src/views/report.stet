@@ -7,6 +7,7 @@ import ../state
 import ./figures { Figures }
 import ./scale { percent }
 import ./summary { Problems, VerdictBox }
+import ./village_working { VillageWorking }
 
 pub view Report() {
   match state.reach {
@@ -20,6 +21,7 @@ pub view Report() {
         <Finding form={state.form} reach={reach}/>
         <Overlap form={state.form} reach={reach}/>
         <Breakdowns form={state.form} reach={reach}/>
+        <Working form={state.form} reach={reach}/>
         <Assumptions/>
       </article>
     }
@@ -97,6 +99,16 @@ view Breakdowns(form: Form, reach: Reach) {
     </p>
     <Figures table={tables.attendance_by_age_and_sex(form)}/>
     <Figures table={tables.attendance_by_activity(form)}/>
+  </section>
+}
+
+view Working(form: Form, reach: Reach) {
+  <section>
+    <h3>"The working, village by village"</h3>
+    <p>
+      "The first sum counts only those who must be different people. The second takes everyone to be new, unless they're known to be a repeat. Repeats are in amber."
+    </p>
+    for place in reach.places { <VillageWorking form={form} place={place}/> }
   </section>
 }
 
