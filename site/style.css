@@ -33,6 +33,19 @@ body { background: var(--paper) }
   > p { color: var(--muted-foreground) }
 }
 
+.toolbar { display: flex; gap: 0.25rem; margin-inline-start: auto }
+
+.welcome {
+  display: flex;
+  flex-wrap: wrap;
+  align-items: center;
+  gap: 0.5rem 1rem;
+  padding: 0.75rem max(1rem, (100% - 78rem) / 2);
+  background: var(--selected);
+
+  p { flex: 1 1 20rem; margin: 0; max-width: none }
+}
+
 .desk {
   display: grid;
   grid-template-columns: minmax(0, 1fr);
@@ -43,7 +56,11 @@ body { background: var(--paper) }
   padding: 1.5rem 1rem 4rem;
 }
 
+.glance { position: sticky; bottom: 0; z-index: 5; width: 100%; height: 2.75rem; border-radius: 0 }
+html { scroll-padding-bottom: 3.5rem }
+
 @media screen and (min-width: 62rem) {
+  .glance { display: none }
   .desk { grid-template: "form summary" / minmax(0, 1fr) 23rem }
   .desk > main { grid-area: form }
   .summary { grid-area: summary; position: sticky; top: 1rem; max-height: calc(100dvh - 2rem); overflow-y: auto }
@@ -66,10 +83,8 @@ body { background: var(--paper) }
   color: var(--muted-foreground);
 }
 
-main { outline: none }
 main, [role=tabpanel] { grid-template-columns: minmax(0, 1fr) }
 [role=tabpanel] { margin: 0; padding: 0 }
-.next { justify-self: end; align-self: end }
 
 [role=tab] {
   counter-increment: part;
@@ -200,6 +215,7 @@ main, [role=tabpanel] { grid-template-columns: minmax(0, 1fr) }
   gap: 3px;
 
   i { aspect-ratio: 1; border-radius: 50%; transition: background-color 0.3s }
+  .blank { box-shadow: inset 0 0 0 1px var(--neutral) }
 }
 
 .rows {

@@ -8,7 +8,8 @@ import ./views/age_bands { AgeBands }
 import ./views/attendance { Attendance }
 import ./views/repeats { Repeats }
 import ./views/report { Report }
-import ./views/summary { Summary }
+import ./views/summary { Glance, Summary }
+import ./views/toolbar { Toolbar, Welcome }
 import ./views/villages { Villages }
 
 const config = site.Config { base: "./" }
@@ -28,11 +29,14 @@ view Page() {
     <header class="top">
       <h1><Icon name={icons.blend}/>"People Reached"</h1>
       <p class="wide-only">"Count people, not attendances"</p>
+      <Toolbar/>
     </header>
+    <Welcome/>
     <div class="desk">
-      <Summary/>
       <Parts/>
+      <Summary/>
     </div>
+    <Glance/>
     <dialog.ConfirmDialog/>
     <toasts.ToastList/>
     <tooltips.Tooltips/>
@@ -40,13 +44,7 @@ view Page() {
 }
 
 view Parts() {
-  fn go_on(next: Part) {
-    @part = next
-    Window.focus("parts-top")
-    Window.scroll_to("parts-top")
-  }
-
-  <main id="parts-top" class="stack" tabindex="-1">
+  <main class="stack">
     <tabs.Tabs
       id="parts"
       aria-label="Parts of the form"
@@ -65,10 +63,5 @@ view Parts() {
         :report => <Report/>
       }
     </tabs.Panel>
-    if Part.all.get(Int(@part) + 1) is some(next) {
-      <button class="primary next" on.click={go_on(next)}>
-        "Next: {next.label}"<Icon name={icons.arrow_right}/>
-      </button>
-    }
   </main>
 }

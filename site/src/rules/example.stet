@@ -15,6 +15,7 @@ fn build_example() -> Form {
     quarter: 4,
     year: 2026,
     headline: 3340,
+    is_example: true,
   }
 
   kalemba = add_village(edit form, "Kalemba", 1200)

@@ -44,6 +44,7 @@ pub data Form {
   facts: List<Fact> = [],
   report_bands: Bands? = none,
   headline: Headcount? = none,
+  is_example: Bool = false,
   last_id: u32 = 0,
 }
 

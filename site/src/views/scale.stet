@@ -21,15 +21,15 @@ pub view Scale(reach: Reach, headline: Int?) {
       <span class="certain" style.width="{percent(reach.lower, @longest)}%"></span>
       <span class="possible" style.width="{percent(reach.upper - reach.lower, @longest)}%"></span>
     </Bar>
-    if headline is some(claimed) {
-      <Bar label="Headline" figure={claimed.with_commas()}>
+    <Bar label="Headline" figure={headline?.with_commas() else "None yet"}>
+      if headline is some(claimed) {
         <span
           class="claimed"
           class.challenged={judge(claimed, reach).is_challenged}
           style.width="{percent(claimed, @longest)}%"
         ></span>
-      </Bar>
-    }
+      }
+    </Bar>
   </dl>
 }
 

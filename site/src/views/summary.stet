@@ -8,7 +8,7 @@ import ../state
 import ./scale { Scale }
 
 pub view Summary() {
-  <aside class="summary" aria-label="Result">
+  <aside id="summary" class="summary" aria-label="Result">
     <h2 class="eyebrow">"Different people reached"</h2>
     match state.reach {
       none => <Problems/>
@@ -24,6 +24,20 @@ pub view Summary() {
   </aside>
 }
 
+// On a narrow screen the summary is under the form, so this keeps the range in sight.
+pub view Glance() {
+  <button class="glance primary" on.click={Window.scroll_to("summary")}>
+    if state.reach is some(reach) {
+      <span>"People reached: "<b>{wording.range(reach.lower, reach.upper)}</b></span>
+      if state.form.headline is some(headline) and judge(headline, reach).is_challenged {
+        <span class="badge danger">"Check headline"</span>
+      }
+    } else {
+      "The figures have a problem"
+    }
+  </button>
+}
+
 pub view Problems() {
   <div class="verdict challenged" role="alert">
     <strong><Icon name={icons.triangle_alert}/>"No range until this is put right"</strong>
@@ -37,11 +51,6 @@ pub view Problems() {
 }
 
 view HeadlineCheck(reach: Reach) {
-  fn use_lower_bound() {
-    state.change(form => form.headline = Headcount.of(reach.lower))
-    Window.focus("headline")
-  }
-
   <label>
     "Your headline"
     <span class="input">
@@ -56,6 +65,9 @@ view HeadlineCheck(reach: Reach) {
       <span>"people reached"</span>
     </span>
   </label>
+  <button on.click={state.change(form => form.headline = Headcount.of(reach.lower))}>
+    "Say “at least {reach.lower.with_commas()}”"
+  </button>
   <div role="status">
     if state.form.headline is some(headline) {
       <VerdictBox headline={headline} reach={reach}/>
@@ -63,9 +75,6 @@ view HeadlineCheck(reach: Reach) {
       <p class="muted">"Type the number that you plan to publish, and press Enter to check it."</p>
     }
   </div>
-  if state.form.headline != Headcount.of(reach.lower) {
-    <button on.click={use_lower_bound()}>"Say “at least {reach.lower.with_commas()}”"</button>
-  }
 }
 
 pub view VerdictBox(headline: Int, reach: Reach) {

@@ -60,41 +60,43 @@ view VillageCard(village: Village) {
       />
       <span>"live here"</span>
     </span>
+    <Dots bounds={@place?.bounds}/>
     if @place is some(place) {
-      <Dots bounds={place.bounds}/>
       <p class="reached">
         <b>{wording.range(place.bounds.lower.people, place.bounds.upper.people)}</b>" reached"
       </p>
     } else if state.problems.any(problem => problem.id == village.id) {
-      <p class="reached danger">"Its figures need a look"</p>
+      <p class="reached danger">"Check its figures"</p>
     } else if is_served(village) {
-      <p class="reached muted">"Waiting for another village"</p>
+      <p class="reached muted">"No range yet"</p>
     } else {
       <p class="reached muted">"No attendance yet"</p>
     }
   </li>
 }
 
-// The rounding is outward, so that the picture never looks surer than the figures are.
-view Dots(bounds: Bounds) {
-  live certain = bounds.lower.people * 100 / bounds.evidence.population
-  live possible = (bounds.upper.people * 100).ceil_div(bounds.evidence.population)
+// The dots are drawn even with no bounds, so that nothing moves under the pointer when those go.
+view Dots(bounds: Bounds?) {
+  live shares = bounds.map(percent_reached)
 
-  <div class="dots" role="img" aria-label="{@certain}% to {@possible}% of the village">
-    for dot in 0..100 {
-      <i
-        class={
-          if dot < @certain {
-            "certain"
-          } else if dot < @possible {
-            "possible"
-          } else {
-            "residents"
-          }
-        }
-      ></i>
-    }
+  <div
+    class="dots"
+    role="img"
+    aria-label={@shares.map(it => "{it.0}% to {it.1}% of the village") else "No range yet"}
+  >
+    for dot in 0..100 { <i class={dot_class(dot, @shares)}></i> }
   </div>
+}
+
+// The rounding is outward, so that the picture never looks surer than the figures are.
+fn percent_reached(bounds: Bounds) -> (Int, Int) {
+  population = bounds.evidence.population
+  (bounds.lower.people * 100 / population, (bounds.upper.people * 100).ceil_div(population))
+}
+
+fn dot_class(dot: Int, shares: (Int, Int)?) -> Literal {
+  (certain, possible) = shares else return "blank"
+  if dot < certain { "certain" } else if dot < possible { "possible" } else { "residents" }
 }
 
 view NewVillage() {

@@ -1,0 +1,119 @@
+// What can be done with the form as a whole: undo, save, open and start again.
+import browser
+import icons { Icon }
+import json
+import locale
+import uploads
+import widgets/dialog
+import widgets/menus
+import widgets/toasts
+import ../rules/changes
+import ../rules/example { example }
+import ../rules/form { Form, Year, read_form }
+import ../state
+
+pub view Toolbar() {
+  <div class="toolbar">
+    <button
+      class="ghost icon"
+      aria-label="Undo"
+      data-tip="Undo"
+      disabled={not state.can_undo}
+      on.click={state.step_back()}
+    >
+      <Icon name={icons.undo_2}/>
+    </button>
+    <button
+      class="ghost icon"
+      aria-label="Redo"
+      data-tip="Redo"
+      disabled={not state.can_redo}
+      on.click={state.step_forward()}
+    >
+      <Icon name={icons.redo_2}/>
+    </button>
+    <uploads.FileButton
+      class="ghost icon"
+      aria-label="Open a saved form"
+      data-tip="Open a saved form"
+      accept=".json"
+      multiple={false}
+      on.files={for file in value { open_file(file) }}
+    >
+      <Icon name={icons.folder_open}/>
+    </uploads.FileButton>
+    <menus.Menu>
+      view label() { "Form" <Icon name={icons.chevron_down}/> }
+      <menus.MenuItem on.click={save_file()}>"Save to a file"</menus.MenuItem>
+      <menus.MenuItem on.click={start_next_quarter()}>"Start the next quarter"</menus.MenuItem>
+      <menus.MenuItem on.click={start_blank()}>"Start a blank form"</menus.MenuItem>
+      <menus.MenuItem on.click={replace_form(example, "Show the example?")}>
+        "Show the example"
+      </menus.MenuItem>
+    </menus.Menu>
+  </div>
+}
+
+pub view Welcome() {
+  if not state.form.is_example { return }
+  <div class="welcome">
+    <p>
+      if state.is_unreadable {
+        <b>"The form that was saved in this browser couldn't be read, so this is the example."</b>
+      } else {
+        <b>"Add up attendance, and you can “reach” more people than live there."</b>
+        " This project is made up. Change any figure to see the range move."
+      }
+    </p>
+    <button class="primary" on.click={start_blank()}>"Start your own form"</button>
+    <button class="ghost" on.click={state.change(form => form.is_example = false)}>"Hide"</button>
+  </div>
+}
+
+pub fn file_name(extension: Str) -> Text {
+  "people-reached-{state.form.period().replace(" ", "-")}.{extension}"
+}
+
+fn save_file() {
+  Files.download(File([json.encode(state.form)], file_name("json")))
+}
+
+action open_file(file: File) {
+  queue if running
+
+  text = await Files.read_text(file)
+  if text is some(saved) and read_form(saved) is some(opened) {
+    replace_form(opened, "Open this file?")
+  } else {
+    toasts.show("That file isn't a form that this page saved.", kind: :error)
+  }
+}
+
+fn start_blank() {
+  var blank = Form()
+  if locale.local_date(Clock.now()) is some(today) {
+    blank.quarter = (Int(today.month) + 2) / 3
+    blank.year = Year.of(today.year)
+  }
+
+  replace_form(blank, "Start a blank form?")
+}
+
+fn start_next_quarter() {
+  var next = copy state.form
+  changes.start_next_quarter(edit next)
+  replace_form(next, "Start {next.period()}, with the same villages and activities?")
+}
+
+action replace_form(next: Form, question: Text) {
+  skip if running
+
+  if state.form != example {
+    detail = "It replaces the form that's open. To keep that one, save it to a file first."
+    if not await dialog.confirm(question, detail, accept: "Replace", is_destructive: true) {
+      return
+    }
+  }
+
+  state.change(form => form = copy next)
+}

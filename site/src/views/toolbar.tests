@@ -1,0 +1,71 @@
+import test_tabs { BrowserTab, css, open_tab, role }
+import ./driving { enter, range }
+
+with test_tabs
+
+fn pick(tab: BrowserTab, item: Str) {
+  tab.click("Form")
+  tab.click(role(:menuitem, item))
+}
+
+fn open_file_of(tab: BrowserTab, bytes: [u8]) {
+  tab.add_file("form.json", "application/json", bytes)
+  tab.type("Open a saved form", "form.json")
+}
+
+test "Undo brings back a village with its counts and facts, and Redo removes it again" {
+  tab = open_tab("/")
+  expect tab.is_disabled("Undo")
+  tab.click("Remove Kalemba")
+  tab.click("Undo")
+  expect range(tab) == "1,980 to 2,495"
+  tab.click("Redo")
+  expect range(tab) == "1,000 to 1,385"
+}
+
+test "Undo can't erase what another tab has done" {
+  (tab, other) = (open_tab("/"), open_tab("/"))
+  tab.click("Remove Kalemba")
+  other.click("Remove Mwanda")
+  expect range(tab) == "460 to 685" and tab.is_disabled("Undo")
+}
+
+test "a form that has been changed isn't replaced without asking" {
+  tab = open_tab("/")
+  enter(tab, "Population of Mwanda", "600")
+  pick(tab, each("Start a blank form", "Start the next quarter", "Show the example"))
+  tab.click("Cancel")
+  expect range(tab) == "1,980 to 2,395"
+}
+
+test "the next quarter has the same villages, and no counts" {
+  tab = open_tab("/")
+  pick(tab, "Start the next quarter")
+  expect (tab.value("Quarter"), tab.value("Year")) == ("1", "2027")
+  expect tab.value("Population of Mwanda") == "700" and range(tab) == ""
+}
+
+test "a saved file opens in another browser" {
+  tab = open_tab("/")
+  tab.click("Remove Kalemba")
+  pick(tab, "Save to a file")
+  file = tab.downloads()[0]
+  expect file.name == "people-reached-Q4-2026.json"
+  office = open_tab("/", browser: "office")
+  open_file_of(office, file.body)
+  expect range(office) == "1,000 to 1,385"
+}
+
+test "any other file is refused" {
+  tab = open_tab("/")
+  open_file_of(tab, each("\{}", "village,population").bytes)
+  expect tab.is_visible("That file isn't a form that this page saved.")
+  expect range(tab) == "1,980 to 2,495"
+}
+
+test "the page says so if what it saved can't be read" {
+  tab = open_tab("/")
+  tab.store(:local, "people-reached", "damaged")
+  tab.reload()
+  expect tab.has_text(css(".welcome"), "couldn't be read")
+}
