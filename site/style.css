@@ -291,3 +291,31 @@ main, [role=tabpanel] { grid-template-columns: minmax(0, 1fr) }
   .track { height: 0.45rem; overflow: hidden; background: var(--muted) }
   .result { margin-top: auto; padding-top: 0.4rem; border-top: 1px solid var(--foreground); font-size: 1rem; font-weight: 600 }
 }
+
+/* A phone */
+
+@media screen and (max-width: 36rem) {
+  .top { gap: 0.25rem }
+  .top h1 { font-size: 1.1rem }
+  .top h1 svg, [role=tab]::before { display: none }
+  .toolbar { gap: 0 }
+  [role=tablist] { justify-content: space-between; gap: 0 }
+  .rows > .activity { flex-wrap: wrap }
+  .rows > .activity > .title { flex-basis: 100% }
+  .activity > input { flex: 1 }
+  .ladder { grid-template-columns: 1fr; gap: 0.15rem }
+  .sheet :is(table, th), .reached { font-size: 0.75rem }
+  .figures .wrap { min-width: 4rem }
+  .sheet :is(th, td) { padding-inline: 0.2rem }
+}
+
+/* Paper */
+
+@media print {
+  body { background: none }
+  .top, .welcome, .summary, .glance, .sharing, [role=tablist] { display: none }
+  .desk, main, [role=tabpanel], .report { display: block; padding: 0; border: 0 }
+  .report > * { margin-bottom: 1.5rem }
+  .report section:not(:has(.working)), .working { break-inside: avoid }
+  .report h3, .report h3 + p { break-after: avoid }
+}

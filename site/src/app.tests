@@ -1,4 +1,4 @@
-import test_tabs { BrowserTab, browser_only, css, open_tab, role }
+import test_tabs { BrowserTab, css, open_tab, role }
 import ./views/driving { range }
 
 with test_tabs
@@ -43,11 +43,13 @@ test "every part of a blank form says what to do" {
 }
 
 test "nothing moves from under the pointer when a field is left" {
-  browser_only()
   tab = open_tab("/")
+  before = tab.bounding_box("Add village")
   tab.type("Your headline", " ")
   tab.click(role(:tab, "Villages"))
   tab.type("Population of Mwanda", "1")
+  tab.press("tab")
+  expect tab.bounding_box("Add village") == before
   tab.click("Add village")
   expect tab.is_visible("Give it a name.")
 }
@@ -57,4 +59,20 @@ test "clicking and typing at random never breaks the page" {
   tab = open_tab("/")
   tab.click(role(:tab, Part.all[each(0..5)].label))
   tab.run_random_steps(40)
+}
+
+test "every part fits a phone, and so does a register" {
+  set_time_limit(120s)
+  tab = open_tab("/")
+  tab.resize(360, 740)
+  for shown in Part.all {
+    tab.click(role(:tab, shown.label))
+    expect not tab.overflows_horizontally(css("html"))
+  }
+
+  expect not tab.overflows_horizontally(css(".overlap .figures"))
+  tab.click(role(:tab, "Attendance"))
+  tab.click("Hygiene sessions in Kalemba")
+  box = tab.bounding_box("Other or unknown, 60+")
+  expect box.x + box.width < 360
 }

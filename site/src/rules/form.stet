@@ -65,6 +65,10 @@ pub fn Form.period(self) -> Text {
   if @year is some(year) { "Q{@quarter} {year}" } else { "Q{@quarter}" }
 }
 
+pub fn Form.file_name(self, extension: Str) -> Text {
+  "people-reached-{@period().replace(" ", "-")}.{extension}"
+}
+
 // Reads a saved form. One that was changed by hand could hold counts that the page has no box for,
 // so its parts have to fit together.
 pub fn read_form(text: Str) -> Form? {

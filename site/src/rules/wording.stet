@@ -15,6 +15,17 @@ pub fn range(lower: Int, upper: Int) -> Text {
   }
 }
 
+// The report in a few paragraphs. A challenge to the headline goes wherever the headline does.
+pub fn summarize(form: Form, reach: Reach) -> List<Text> {
+  var paragraphs: List<Text> = [state_finding(form, reach), explain_overlap(reach)]
+  if form.headline is some(headline) {
+    verdict = "{judge(headline, reach).title}. {explain_verdict(headline, reach)}"
+    paragraphs.push("The proposed headline is {people(headline)}. {verdict}")
+  }
+
+  paragraphs
+}
+
 pub fn state_finding(form: Form, reach: Reach) -> Text {
   project: Str = if form.project.is_blank() { "the project" } else { form.project.trim() }
   reached = if reach.lower == reach.upper {

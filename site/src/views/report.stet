@@ -6,6 +6,7 @@ import ../rules/wording
 import ../state
 import ./figures { Figures }
 import ./scale { percent }
+import ./sharing { Sharing }
 import ./summary { Problems, VerdictBox }
 import ./village_working { VillageWorking }
 
@@ -17,6 +18,7 @@ pub view Report() {
       <p class="empty">"There's nothing to report until some attendance is entered."</p>
     </section>
     some(reach) => {
+      <Sharing form={state.form} reach={reach}/>
       <article class="sheet report">
         <Finding form={state.form} reach={reach}/>
         <Overlap form={state.form} reach={reach}/>

@@ -70,12 +70,8 @@ pub view Welcome() {
   </div>
 }
 
-pub fn file_name(extension: Str) -> Text {
-  "people-reached-{state.form.period().replace(" ", "-")}.{extension}"
-}
-
 fn save_file() {
-  Files.download(File([json.encode(state.form)], file_name("json")))
+  Files.download(File([json.encode(state.form)], state.form.file_name("json")))
 }
 
 action open_file(file: File) {
