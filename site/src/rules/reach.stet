@@ -52,8 +52,8 @@ pub fn reach_of(form: Form) -> Reach? {
       reach.lower >= form.villages[..at].sum(it => attendance_at(it, activity.id))
     }
 
-    if not is_served(village) { continue }
-    bounds = bounds_of(form, village) catch Conflict(_) { return none }
+    found = bounds_of(form, village) catch Conflict(_) { return none }
+    bounds = found else continue
     reach.add(Place { id: village.id, name: village.name, bounds })
   }
 
@@ -70,7 +70,6 @@ pub proof fn totals_hold_everyone(reach: Reach, crowds: [List<Person>]) {
 pub fn problems_in(form: Form) -> List<Problem> {
   var problems = List<Problem>()
   for village in form.villages {
-    if not is_served(village) { continue }
     _ = bounds_of(form, village) catch conflict {
       problems.push(Problem { id: village.id, conflict })
     }
@@ -96,17 +95,26 @@ spec fn attendance_at(village: Village, activity: Int) -> Int {
   register.lines.sum(line => line.people)
 }
 
-// Every activity gets a register, even an empty one, so that they have the same positions.
-fn bounds_of(form: Form, village: Village) -> Bounds fails Conflict {
-  claim if succeeds { village.population == result.evidence.population }
-  claim if succeeds {
-    every activity in form.activities { result.lower.people >= attendance_at(village, activity.id) }
+// Gives none for a village where nobody came.
+fn bounds_of(form: Form, village: Village) -> Bounds? fails Conflict {
+  claim if succeeds { (result is none) == not is_served(village) }
+  claim if succeeds and result is some(bounds) {
+    village.population == bounds.evidence.population and every activity in form.activities {
+      bounds.lower.people >= attendance_at(village, activity.id)
+    }
   }
 
+  overlaps = form.facts.filter_map(fact => overlap_of(form, village, fact))
+  if not is_served(village) {
+    overlap = try overlaps.first_where(it => it.least > 0)
+    fail Conflict.too_many_repeats(overlap.first, overlap.second, overlap.least, 0)
+  }
+
+  // Every activity gets a register, even an empty one, so that they have the same positions.
   Bounds.of(Evidence {
     population: village.population else fail Conflict.no_population,
     registers: form.activities.map(activity => village.register(activity.id)),
-    overlaps: form.facts.filter_map(fact => overlap_of(form, village, fact)),
+    overlaps,
   })
 }
 

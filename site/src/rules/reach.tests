@@ -16,6 +16,14 @@ test "a village where nobody came isn't a place served, and needs no population"
   expect reach_of(form) == reach_of(example) and problems_in(form).is_empty()
 }
 
+test "a fact can't have people in a village where nobody came" {
+  var form = example
+  id = add_village(edit form, "Far Hill", 500)
+  add_fact(edit form, Fact { ..example.facts[0], village: id })
+  expect reach_of(form) is none
+  expect problems_in(form) == [Problem { id, conflict: :too_many_repeats(1, 0, 300, 0) }]
+}
+
 test "there are no totals until every village is in order" {
   var form = example
   set_population(edit form, 2, none)

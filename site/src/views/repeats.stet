@@ -2,7 +2,7 @@
 import icons { Icon }
 import widgets/toasts
 import ../rules/changes
-import ../rules/form { Fact, Share }
+import ../rules/form { Fact, Form, Share }
 import ../rules/questions { Question, open_questions }
 import ../rules/register { Headcount }
 import ../rules/wording { activity_name, village_name }
@@ -25,10 +25,15 @@ table Gap    | advice: Str {
   people     | "Say how many people."
 }
 
-fn Draft.to_fact(self) -> Fact {
+// What was chosen may have left the form since, by Undo or in another tab.
+fn Draft.to_fact(self, form: Form) -> Fact {
   first = @first else fail Gap.activities
   second = @second else fail Gap.activities
-  if first == second { fail Gap.activities }
+  if first == second or form.activity(first) is none or form.activity(second) is none {
+    fail Gap.activities
+  }
+
+  if @village is some(id) and form.village(id) is none { fail Gap.village }
   if @share.has_number and @village is none { fail Gap.village }
   people = if @share.has_number { @people else fail Gap.people } else { 0 }
   Fact { share: @share, people, first, second, village: @village, source: @source.trim() }
@@ -79,7 +84,7 @@ view Facts() {
 
 view NewFact(edit draft: Draft) {
   fn add() {
-    fact = @draft.to_fact() catch gap { return toasts.show(gap.advice, kind: :error) }
+    fact = @draft.to_fact(state.form) catch gap { return toasts.show(gap.advice, kind: :error) }
     state.change(form => changes.add_fact(edit form, fact))
     @draft = Draft {}
   }

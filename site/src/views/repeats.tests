@@ -1,4 +1,4 @@
-import test_tabs { BrowserTab, css }
+import test_tabs { BrowserTab, css, open_tab }
 import ./driving { open_part, problems, range }
 
 with test_tabs
@@ -53,6 +53,16 @@ test "a half-filled fact says what it lacks" {
   tab.type("In", "Mwanda")
   tab.click("Add fact")
   expect tab.is_visible("Say how many people.") and tab.count(css(".facts li")) == 3
+}
+
+test "a fact whose village has gone meanwhile isn't dropped in silence" {
+  tab = open_part("Repeats")
+  tab.click("Answer for Tessero")
+  tab.type("People", "100")
+  open_tab("/").click("Remove Tessero")
+  tab.click("Add fact")
+  expect tab.is_visible("Choose the village where that number was counted.")
+  expect tab.value("People") == "100"
 }
 
 test "a fact that the ages rule out is challenged" {
