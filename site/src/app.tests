@@ -1,5 +1,10 @@
+import json
 import test_tabs { BrowserTab, css, open_tab, role }
-import ./views/driving { range }
+import ./rules/ages { read_bands }
+import ./rules/changes { add_activity, add_village, set_count }
+import ./rules/form { Form }
+import ./rules/register { Line, Sex }
+import ./views/driving { range, table_rows }
 
 with test_tabs
 
@@ -75,4 +80,35 @@ test "every part fits a phone, and so does a register" {
   tab.click("Hygiene sessions in Kalemba")
   box = tab.bounding_box("Other or unknown, 60+")
   expect box.x + box.width < 360
+}
+
+// Forty villages each had twelve activities, whose bands cross, with ten people in every box.
+fn district() -> Form {
+  schemes = ["0-4, 5-17, 18-59, 60+", "0-1, 2-14, 15-24, 25-49, 50+", "0-5, 6-11, 12-17, 18+"]
+  var form = Form()
+  for n in 0..12 {
+    add_activity(edit form, "Activity {n}", read_bands(schemes[n % 3]))
+  }
+
+  for n in 0..40 {
+    village = add_village(edit form, "Village {n}", 1000)
+    for activity in copy form.activities {
+      for ages in activity.bands {
+        for sex in [Sex.female, Sex.male] {
+          set_count(edit form, village, activity.id, Line { sex, ages, people: 10 })
+        }
+      }
+    }
+  }
+
+  form
+}
+
+test "a whole district's report has every village" {
+  set_time_limit(120s)
+  tab = open_tab("/")
+  tab.store(:local, "people-reached", json.encode(district()))
+  tab.click(role(:tab, "Report"))
+  rows = table_rows(tab, "People by village")
+  expect rows.size == 41 and rows[40] == "Total | 40,000 | 41,600 | 4,000 | 40,000"
 }

@@ -89,6 +89,12 @@ fn best_registers(evidence: Evidence, kind: Kind) -> Choice {
 // Keeps adding the group that must bring the most new people, until none brings any.
 fn grow_from(evidence: Evidence, first: Group, candidates: [Group]) -> Choice {
   var choice = Choice { people: first.size_in(evidence), groups: [first] }
+
+  // With no fact to go on, this would find nothing that cutting by age and sex doesn't.
+  if not evidence.overlaps.any(it => it.first == first.register or it.second == first.register) {
+    return choice
+  }
+
   loop {
     group = candidates.max_by(it => fewest_added(evidence, choice.groups, it)) else return choice
     added = fewest_added(evidence, choice.groups, group)
