@@ -4,7 +4,7 @@ import ./reach { Reach }
 pub table Verdict  | is_challenged: Bool | title: Str {
   too_low          | true                | "Fewer than your own registers show"
   certain          | false               | "Safe to publish"
-  possible         | false               | "Possible, but not proven"
+  possible         | false               | "In range, but not proven"
   too_high         | true                | "More than your registers allow"
   above_population | true                | "More people than live there"
 }

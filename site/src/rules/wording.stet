@@ -57,7 +57,7 @@ pub fn explain_verdict(headline: Int, reach: Reach) -> Text {
   }
 
   match judge(headline, reach) {
-    :too_low => "Even with every possible repeat you reached {lower}, so this leaves out at least "
+    :too_low => "However many came twice, you reached {lower} or more, so this leaves out at least "
       + "{people(reach.lower - headline)}."
     :certain => "Your registers show at least this many different people."
     :possible => "You can be sure of {lower}. The other {(headline - reach.lower).with_commas()} "

@@ -121,7 +121,7 @@ view Assumptions() {
       <li>"Each person is on a register once, and in the village where they live."</li>
       <li>"A person has the same age and sex on every register that records them."</li>
       <li>
-        "The counts, populations and facts are right. If so, the true number is in the range. The range says what's possible, and not what's likely."
+        "The counts, populations and facts are right. If so, the true number is in the range. The range doesn't say which number in it is likeliest."
       </li>
     </ul>
   </section>

@@ -19,8 +19,8 @@ test "a headline is challenged just when it's outside the range" {
     ("0", "Fewer than your own registers show", true),
     ("1979", "Fewer than your own registers show", true),
     ("1980", "Safe to publish", false),
-    ("1981", "Possible, but not proven", false),
-    ("2,495", "Possible, but not proven", false),
+    ("1981", "In range, but not proven", false),
+    ("2,495", "In range, but not proven", false),
     ("2496", "More than your registers allow", true),
     ("2850", "More than your registers allow", true),
     ("2851", "More people than live there", true),
@@ -42,7 +42,7 @@ test "a verdict says how far out the headline is, and why" {
   tab.press("enter")
   expect tab.has_text(
     css(".verdict p"),
-    "you reached 1,980, so this leaves out at least 80 people.",
+    "you reached 1,980 or more, so this leaves out at least 80 people.",
   )
   tab.type("Your headline", "2000")
   tab.press("enter")
