@@ -44,16 +44,19 @@ These are proved for every input. A proof says nothing of a call that panics or 
 | Rule | In site/src/rules |
 |-|-|
 | The upper bound never exceeds the population of the villages where anyone attended. | reach.stet |
-| The lower bound is never below any one activity's attendance, nor above the upper bound. | reach.stet |
+| The lower bound is never below any one activity's attendance, in one village or over them all. | reach.stet |
 | **The true number is in the range.** Every list of real people that agrees with each village's registers, population and limits on repeats is of a size between the bounds. | crowd.stet says what "agrees" means, and lower.stet, upper.stet and reach.stet prove it |
 | A headline is challenged exactly when it's outside the range. | headline.stet |
 | Each column of a report's table adds up to its total. The villages add up to both bounds, the ages and the sexes each add up to the lower bound, and attendances by age and sex add up to all that was entered. | tables.stet |
 | The last row of attendances by age has every count of unknown age, and no other. A band never has more people than are known to be of its ages. | breakdown.stet |
 | Moving a register's counts to new bands keeps its total. | changes.stet |
 
+That the lower bound isn't above the upper is checked on every call, and if it is, there's no range.
+
 These are only tested.
 
-- Turning a fact, such as "everyone also came", into limits on repeats.
+- Gathering each village's registers from the form, and turning a fact, such as "everyone also
+  came", into limits on repeats.
 - That honest figures get a range and aren't refused. This is tried on generated crowds.
 - That the range is narrow. With every sex recorded and no facts, the lower bound matches the
   smallest crowd that a separate model can build. Facts that tie three or more activities together

@@ -99,6 +99,8 @@ proof fn steps_count_everyone(crowd: [Person], evidence: Evidence, steps: [Step]
   steps_count_everyone(crowd, evidence, before)
   lines_add_up(crowd, last.register, evidence.registers[last.register].lines, anyone)
   prove crowd.count(person => person.is_on(last.register)) == last.attendance
+
+  // The repeats that the last step takes off really were counted by an earlier one.
   prove crowd.count(person => is_on_any(person, before) and person.is_on(last.register))
     >= last.repeats
 }
