@@ -12,7 +12,7 @@
   --alarm: light-dark(#c2412d, #f08470);
 }
 
-body { background: var(--paper) }
+html, body { background: var(--paper) }
 
 /* Everything is spaced by its parent's gap. */
 :where(.top, .desk) :where(h1, h2, h3, h4, p, ul, ol, dl, dt, dd) { margin: 0 }
@@ -312,7 +312,7 @@ main, [role=tabpanel] { grid-template-columns: minmax(0, 1fr) }
 /* Paper */
 
 @media print {
-  body { background: none }
+  html, body { background: none }
   .top, .welcome, .summary, .glance, .sharing, [role=tablist] { display: none }
   .desk, main, [role=tabpanel], .report { display: block; padding: 0; border: 0 }
   .report > * { margin-bottom: 1.5rem }

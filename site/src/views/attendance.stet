@@ -19,7 +19,7 @@ pub view Attendance() {
       <p>"Each box is one register. Open it to enter its counts by age and sex."</p>
     </hgroup>
     if state.form.villages.is_empty() {
-      <p class="empty">"Add a village first, in step 1."</p>
+      <p class="empty">"Add a village first, under Villages."</p>
     } else if state.form.activities.is_empty() {
       <p class="empty">"Add an activity below, and each village will get a register for it."</p>
     } else {

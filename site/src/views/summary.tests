@@ -65,3 +65,14 @@ test "a blank headline gets no verdict, and nonsense changes nothing" {
   tab.press("enter")
   expect not tab.is_visible(css(".verdict"))
 }
+
+test "on a phone, a bar keeps the range and any challenge in sight" {
+  tab = open_tab("/")
+  tab.resize(360, 740)
+  expect tab.texts(css(".glance > span")) == ["People reached: 1,980 to 2,495", "Check headline"]
+  tab.click("Say “at least 1,980”")
+  expect tab.texts(css(".glance > span")) == ["People reached: 1,980 to 2,495"]
+  tab.type("Population of Mwanda", "1")
+  tab.press("enter")
+  expect tab.texts(css(".glance")) == ["The figures have a problem"]
+}
