@@ -39,7 +39,9 @@ test "a count replaces the one in its own box" {
 
 test "new bands take in the counts that fit, and the rest become unknown" {
   var form = small_form()
-  set_bands(edit form, 2, read_bands("0-17, 18-59, 60+"))
+  bands = read_bands("0-17, 18-59, 60+")
+  expect ages_lost(form, 2, bands) == 100
+  set_bands(edit form, 2, bands)
   expect form.villages[0].register(2).lines == [line(27, :male, "0-17"), line(103, :male)]
 }
 

@@ -63,3 +63,15 @@ test "there's no report while the figures contradict each other" {
   tab.click(role(:tab, "Report"))
   expect not tab.is_visible(css(".finding")) and tab.is_visible(css("main .problem"))
 }
+
+test "the report says that nobody was counted twice only when that's certain" {
+  tab = open_part("Villages")
+  tab.click("Remove Kalemba")
+  tab.click("Remove Mwanda")
+  tab.click("Remove Tessero")
+  tab.click(role(:tab, "Report"))
+  expect tab.has_text(css(".finding"), "reached exactly 125 people, in 1 village")
+  expect tab.has_text(css(".overlap > p"), "Nobody can have been counted twice.")
+  tab.click("Undo")
+  expect tab.has_text(css(".overlap > p"), "such repeats make up 0 to 225 of it.")
+}

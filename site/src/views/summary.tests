@@ -13,6 +13,13 @@ test "the bars have the totals, on one scale" {
   }
 }
 
+test "a headline that's larger than everything else sets the scale" {
+  tab = open_tab("/")
+  tab.type("Your headline", "6680")
+  tab.press("enter")
+  expect (tab.attribute(css(".scale .tally"), "style") else "").contains("width: 50%")
+}
+
 test "a headline is challenged just when it's outside the range" {
   tab = open_tab("/")
   for (headline, title, is_challenged) in [

@@ -24,6 +24,7 @@ test "the working takes off what's known to repeat" {
   // The repeats run from 420 to 720, on a scale of 1,110.
   style = tab.attribute(css("{second} .tally"), "style") else ""
   expect style.contains("margin-left: 37.8%") and style.contains("width: 27%")
+  expect (tab.attribute(css("{second} .possible"), "style") else "").contains("width: 9.9%")
 }
 
 test "the working names the groups that must be different people" {
