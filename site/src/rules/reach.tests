@@ -1,4 +1,5 @@
 import ./changes { add_activity, add_fact, add_village, set_count, set_population }
+import ./districts { Inquiry, Resident, honest_form }
 import ./example { example }
 import ./form { Share }
 import ./samples { line }
@@ -55,4 +56,57 @@ test "each kind of fact moves the right bound, in the villages that it's about" 
   expect bounds_given(:nobody, 1) == (230, 260)
   expect bounds_given(:everyone, none) == (200, 200)
   expect bounds_given(:nobody, none) == (260, 260)
+}
+
+test "a fact counts, whichever two of a dozen activities it's about" {
+  var form = Form()
+  village = add_village(edit form, "North", 999)
+  for n in 0..12 {
+    set_count(edit form, village, add_activity(edit form, "A{n}", []), line(30))
+  }
+
+  for first in form.activities {
+    for second in form.activities.filter(it => it.id != first.id) {
+      fact = Fact { share: :exactly, people: 10, first: first.id, second: second.id, village }
+      var told = copy form
+      add_fact(edit told, fact)
+      expect reach_of(told).map(reach => (reach.lower, reach.upper)) == (50, 350)
+    }
+  }
+}
+
+test "an honest form gets a range that holds the true number, in each village and in all" (
+  residents: List<Resident>,
+  inquiries: List<Inquiry>,
+) {
+  form = honest_form(residents, inquiries)
+  expect problems_in(form) == []
+  reach = reach_of(form) else panic("it has no problems")
+  expect reach.lower <= residents.count(it => it.came()) <= reach.upper
+
+  for at, village in form.villages {
+    real = residents.count(it => it.village == at and it.came())
+    match reach.places.first_where(it => it.id == village.id) {
+      some(place) => expect 0 < place.bounds.lower.people <= real <= place.bounds.upper.people
+      none => expect real == 0
+    }
+  }
+}
+
+test "each fact narrows the range as far as it would alone" (
+  residents: List<Resident>,
+  inquiries: List<Inquiry>,
+) {
+  form = honest_form(residents, inquiries)
+  for place in (reach_of(form) else panic("it's honest")).places {
+    village = form.village(place.id) else panic("a place is a village")
+    attendance = village.registers.sum(it => it.attendance())
+    for fact in form.facts.filter(it => (it.village else place.id) == place.id) {
+      first = village.register(fact.first).attendance()
+      second = village.register(fact.second).attendance()
+      repeats = if fact.share == :everyone { first } else { fact.people }
+      if fact.share != :at_most { expect place.bounds.upper.people <= attendance - repeats }
+      if fact.share != :at_least { expect place.bounds.lower.people >= first + second - repeats }
+    }
+  }
 }
