@@ -26,6 +26,9 @@ pub fn change<E>(make_change: fn(edit Form) fails E) fails E {
   var changed = copy @form
   make_change(edit changed)
   if changed == @form { return }
+
+  // The proofs rely on this, and a form that isn't whole couldn't be read back once it was saved.
+  if not changed.is_whole() { panic("a change keeps the form whole") }
   @history.record(@form)
   @saved.set(changed)
 }

@@ -7,6 +7,8 @@ import ./register { Headcount, Line, Register }
 pub type Refusal = blank_name | name_taken(Text) | too_many_people
 
 pub fn add_village(edit form: Form, name: Str, population: Headcount?) -> ignorable Int {
+  claim if (old form).holds_together() { form.holds_together() }
+
   checked = check_name(name, form.villages.map(it => it.name))
   id = next_id(edit form)
   form.villages.push(Village { id, name: checked, population })
@@ -14,6 +16,8 @@ pub fn add_village(edit form: Form, name: Str, population: Headcount?) -> ignora
 }
 
 pub fn rename_village(edit form: Form, id: Int, name: Str) {
+  claim if (old form).holds_together() { form.holds_together() }
+
   checked = check_name(name, form.villages.filter(it => it.id != id).map(it => it.name))
   for edit village in form.villages {
     if village.id == id { village.name = checked }
@@ -21,17 +25,23 @@ pub fn rename_village(edit form: Form, id: Int, name: Str) {
 }
 
 pub fn set_population(edit form: Form, id: Int, population: Headcount?) {
+  claim if (old form).holds_together() { form.holds_together() }
+
   for edit village in form.villages {
     if village.id == id { village.population = population }
   }
 }
 
 pub fn remove_village(edit form: Form, id: Int) {
+  claim if (old form).holds_together() { form.holds_together() }
+
   form.villages.retain(village => village.id != id)
   form.facts.retain(fact => fact.village != id)
 }
 
 pub fn add_activity(edit form: Form, name: Str, bands: Bands) -> ignorable Int {
+  claim if (old form).holds_together() { form.holds_together() }
+
   checked = check_name(name, form.activities.map(it => it.name))
   id = next_id(edit form)
   form.activities.push(Activity { id, name: checked, bands })
@@ -39,6 +49,8 @@ pub fn add_activity(edit form: Form, name: Str, bands: Bands) -> ignorable Int {
 }
 
 pub fn rename_activity(edit form: Form, id: Int, name: Str) {
+  claim if (old form).holds_together() { form.holds_together() }
+
   checked = check_name(name, form.activities.filter(it => it.id != id).map(it => it.name))
   for edit activity in form.activities {
     if activity.id == id { activity.name = checked }
@@ -46,6 +58,8 @@ pub fn rename_activity(edit form: Form, id: Int, name: Str) {
 }
 
 pub fn remove_activity(edit form: Form, id: Int) {
+  claim if (old form).holds_together() { form.holds_together() }
+
   form.activities.retain(activity => activity.id != id)
   form.facts.retain(fact => fact.first != id and fact.second != id)
   for edit village in form.villages { village.registers.retain(it => it.activity != id) }
@@ -53,6 +67,8 @@ pub fn remove_activity(edit form: Form, id: Int) {
 
 // Changes the bands of an activity's registers, and moves its counts to suit.
 pub fn set_bands(edit form: Form, id: Int, bands: Bands) {
+  claim if (old form).holds_together() { form.holds_together() }
+
   var villages = form.villages
   for edit village in villages {
     for edit register in village.registers {
@@ -94,6 +110,8 @@ fn rebanded(lines: [Line], bands: [Ages]) -> List<Line> {
 
 // Fills in one box of a register. It does nothing if the form no longer has that box.
 pub fn set_count(edit form: Form, village_id: Int, activity_id: Int, line: Line) {
+  claim if (old form).holds_together() { form.holds_together() }
+
   activity = form.activity(activity_id) else return
   if line.ages is some(ages) and not activity.bands.has(ages) { return }
 
@@ -106,15 +124,23 @@ pub fn set_count(edit form: Form, village_id: Int, activity_id: Int, line: Line)
 }
 
 pub fn add_fact(edit form: Form, fact: Fact) {
+  claim if (old form).holds_together() { form.holds_together() }
+
   if not form.knows_parts_of(fact) { return }
   id = next_id(edit form)
   form.facts.push(Fact { ..fact, id })
 }
 
-pub fn remove_fact(edit form: Form, id: Int) { form.facts.retain(fact => fact.id != id) }
+pub fn remove_fact(edit form: Form, id: Int) {
+  claim if (old form).holds_together() { form.holds_together() }
+
+  form.facts.retain(fact => fact.id != id)
+}
 
 // Keeps the villages and activities, and clears all that was counted or claimed.
 pub fn start_next_quarter(edit form: Form) {
+  claim if (old form).holds_together() { form.holds_together() }
+
   if form.quarter == 4 and form.year is some(year) { form.year = Year.of(year + 1) }
   form.quarter = form.quarter % 4 + 1
   form.facts.clear()

@@ -1,5 +1,6 @@
 import json
 import ./ages { read_bands }
+import ./example { example }
 import ./form { read_form }
 import ./samples { Sixth, line }
 
@@ -81,6 +82,21 @@ test "a file whose parts don't fit together is refused" {
   expect read_form("\{}") is none
 }
 
+test "a file is refused if it would count a village, an activity or a box twice" {
+  var form = small_form()
+  match each("village", "activity", "register", "box") {
+    "village" => form.villages.push(Village { ..form.villages[0], name: "Twin" })
+    "activity" => form.activities.push(Activity { ..form.activities[0], name: "Twin" })
+    "register" => form.villages[0].registers.push(Register { activity: 3, lines: [line(1, :male)] })
+    else => form.villages[0].registers[1].lines.push(line(1))
+  }
+
+  expect read_form(json.encode(form)) is none
+}
+
+// The page opens on it without checking it.
+test "the example is whole" { expect example.is_whole() }
+
 type Change =
   | village(Sixth)
   | activity(Sixth)
@@ -89,6 +105,11 @@ type Change =
   | reband(Sixth, Bool)
   | count(Sixth, Sixth, u8)
   | fact(Sixth, Sixth?)
+  | drop_fact(Sixth)
+  | name_village(Sixth, Sixth)
+  | name_activity(Sixth, Sixth)
+  | population(Sixth, Headcount?)
+  | next_quarter
 
 fn apply(edit form: Form, change: Change) {
   match change {
@@ -101,6 +122,11 @@ fn apply(edit form: Form, change: Change) {
     :count(village, activity, n) => set_count(edit form, village, activity, line(n, :male, "0-4"))
     :fact(first, village) =>
       add_fact(edit form, Fact { share: :nobody, first, second: first + 1, village })
+    :drop_fact(id) => remove_fact(edit form, id)
+    :name_village(id, n) => rename_village(edit form, id, "v{n}")
+    :name_activity(id, n) => rename_activity(edit form, id, "a{n}")
+    :population(id, people) => set_population(edit form, id, people)
+    :next_quarter => start_next_quarter(edit form)
   }
 }
 

@@ -9,7 +9,13 @@ const village_count = 3
 
 // The activities' bands cross each other, or leave gaps, or are missing.
 const schemes: List<Text> = [
-  "0-4, 5-17, 18-59, 60+", "0-14, 15-24, 25+", "", "0-4", "0-17, 18+", "15-24, 60+", "5+",
+  "0-4, 5-17, 18-59, 60+",
+  "0-14, 15-24, 25+",
+  "",
+  "0-4",
+  "0-17, 18+",
+  "15-24, 60+",
+  "5+",
   "0-4, 5-17, 18+",
 ]
 
@@ -32,7 +38,9 @@ pub data Inquiry { share: Share, first: Eighth, second: Eighth, village: Third?,
 
 pub fn Resident.age(self) -> Int { sample_ages[@age_choice] }
 
-pub fn Resident.sex(self) -> Sex { if @is_female { :female } else { :male } }
+pub fn Resident.sex(self) -> Sex {
+  if @is_female { :female } else { :male }
+}
 
 fn Resident.visit(self, activity: Int) -> Visit {
   @visits.first_where(visit => visit.0 == activity).map(visit => visit.1) else :absent
@@ -71,7 +79,9 @@ pub fn honest_form(residents: [Resident], inquiries: [Inquiry]) -> Form {
     }
   }
 
-  for inquiry in inquiries { add_fact(edit form, finding(form, residents, inquiry) else continue) }
+  for inquiry in inquiries {
+    add_fact(edit form, finding(form, residents, inquiry) else continue)
+  }
 
   form
 }
@@ -87,7 +97,8 @@ fn count_in(edit form: Form, resident: Resident, activity: Int) {
 fn finding(form: Form, residents: [Resident], inquiry: Inquiry) -> Fact? {
   if inquiry.first == inquiry.second { return none }
   village = if inquiry.share.has_number { some(inquiry.village else 0) } else { inquiry.village }
-  asked = residents.filter(it => it.came_to(inquiry.first) and (village else it.village) == it.village)
+  asked =
+    residents.filter(it => it.came_to(inquiry.first) and (village else it.village) == it.village)
   both = asked.count(it => it.came_to(inquiry.second))
   people = match inquiry.share {
     :exactly => both

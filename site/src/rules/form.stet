@@ -50,7 +50,33 @@ pub data Form {
 
 Form is Json
 
-pub fn Form.new() -> Form { Form { villages: [], activities: [] } }
+// What the rules rely on. No two villages or activities have the same id, and no new one will.
+// Each count belongs to just one activity, and each fact is about activities that are on the form.
+pub spec fn Form.holds_together(self) -> Bool {
+  @villages.all_distinct(it => it.id)
+    and @activities.all_distinct(it => it.id)
+    and (every village in @villages { village.id <= @last_id })
+    and (every activity in @activities { activity.id <= @last_id })
+    and (every village in @villages { village.counts_only(@activities) })
+    and every fact in @facts {
+      has_id(@activities, fact.first) and has_id(@activities, fact.second)
+    }
+}
+
+pub spec fn Village.counts_only(self, activities: [Activity]) -> Bool {
+  @registers.all_distinct(it => it.activity)
+    and every register in @registers { has_id(activities, register.activity) }
+}
+
+pub spec fn has_id(activities: [Activity], id: Int) -> Bool {
+  any activity in activities { activity.id == id }
+}
+
+pub fn Form.new() -> Form {
+  claim result.holds_together()
+
+  Form { villages: [], activities: [] }
+}
 
 pub fn Village.register(self, activity: Int) -> Register {
   @registers.first_where(register => register.activity == activity)
@@ -72,11 +98,15 @@ pub fn Form.file_name(self, extension: Str) -> Text {
 // Reads a saved form. One that was changed by hand could hold counts that the page has no box for,
 // so its parts have to fit together.
 pub fn read_form(text: Str) -> Form? {
+  claim if result is some(opened) { opened.holds_together() }
+
   form = try json.try_decode<Form>(text)
   if form.is_whole() { form } else { none }
 }
 
 pub fn Form.is_whole(self) -> Bool {
+  claim if result { @holds_together() }
+
   ids = @villages.map(it => it.id) + @activities.map(it => it.id) + @facts.map(it => it.id)
   Set.of(ids).size == ids.size
     and ids.all(id => id <= @last_id)
@@ -91,6 +121,8 @@ pub fn are_distinct(names: [Text]) -> Bool {
 }
 
 fn Form.has_boxes_for(self, village: Village) -> Bool {
+  claim if result { village.counts_only(@activities) }
+
   Set.of(village.registers.map(it => it.activity)).size == village.registers.size
     and village.registers.all(register => {
       activity = @activity(register.activity) else return false
