@@ -32,6 +32,12 @@ pub fn are_in_order(bands: [Ages]) -> Bool {
   true
 }
 
+pub proof fn share_no_age(bands: Bands) {
+  claim every later in 0..bands.size {
+    every earlier in 0..later { bands[earlier].until <= bands[later].from }
+  }
+}
+
 pub fn write_bands(bands: [Ages]) -> Text { bands.map(band => band.label()).join(", ") }
 
 pub type BandsError = unreadable(Text) | overlapping(Ages, Ages)

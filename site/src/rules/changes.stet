@@ -1,8 +1,8 @@
 // Every way in which the form's villages, activities, counts and facts can be changed.
 import unicode
-import ./ages { Ages, Bands }
+import ./ages { Ages, Bands, share_no_age }
 import ./form { Activity, Fact, Form, Village, Year, are_distinct }
-import ./register { Headcount, Line, Register }
+import ./register { Headcount, Line, Register, Sex, people_where }
 
 pub type Refusal = blank_name | name_taken(Text) | too_many_people
 
@@ -68,17 +68,37 @@ pub fn remove_activity(edit form: Form, id: Int) {
 // Changes the bands of an activity's registers, and moves its counts to suit.
 pub fn set_bands(edit form: Form, id: Int, bands: Bands) {
   claim if (old form).holds_together() { form.holds_together() }
+  claim if fails { identical(form, old form) }
+  claim identical(form, Form { ..old form, villages: form.villages, activities: form.activities })
+  claim if succeeds {
+    form.activities
+      == (old form).activities.map(it => if it.id == id { Activity { ..it, bands } } else { it })
+  }
+
+  claim form.villages.size == (old form).villages.size
+  claim if succeeds {
+    every at, village in form.villages { is_rebanded((old form).villages[at], village, id, bands) }
+  }
 
   var villages = form.villages
-  for edit village in villages {
-    for edit register in village.registers {
-      if register.activity == id { register.lines = rebanded(register.lines, bands) }
-    }
+  for at, edit village in villages {
+    invariant villages.size == form.villages.size and villages[at..] == form.villages[at..]
+    invariant every done in 0..at { is_rebanded(form.villages[done], villages[done], id, bands) }
+
+    reband_village(edit village, id, bands)
   }
 
   form.villages = villages
   for edit activity in form.activities {
     if activity.id == id { activity.bands = bands }
+  }
+}
+
+fn reband_village(edit village: Village, id: Int, bands: Bands) {
+  claim if succeeds { is_rebanded(old village, village, id, bands) }
+
+  for edit register in village.registers {
+    if register.activity == id { register.lines = rebanded(register.lines, bands) }
   }
 }
 
@@ -89,13 +109,14 @@ pub fn ages_lost(form: Form, id: Int, bands: Bands) -> Int {
 }
 
 // A count goes to the new band that holds its old one. If none does, its ages become unknown.
-fn rebanded(lines: [Line], bands: [Ages]) -> List<Line> {
-  claim if succeeds {
-    result.sum(line => line.people) == lines.sum(line => line.people)
-  }
+fn rebanded(lines: [Line], bands: Bands) -> List<Line> {
+  claim if succeeds { are_moved(lines, result, bands) }
 
+  proof share_no_age(bands)
   var moved = List<Line>()
-  for line in lines {
+  for done, line in lines {
+    invariant are_moved(lines[..done], moved, bands)
+
     ages = line.band_among(bands)
     if moved.find_where(it => it.sex == line.sex and it.ages == ages) is some(at) {
       moved[at].people =
@@ -106,6 +127,38 @@ fn rebanded(lines: [Line], bands: [Ages]) -> List<Line> {
   }
 
   moved
+}
+
+// Whether the activity's counts have moved to the bands, and nothing else in the village has
+// changed.
+pub spec fn is_rebanded(before: Village, after: Village, activity: Int, bands: [Ages]) -> Bool {
+  after == Village { ..before, registers: after.registers }
+    and after.registers.size == before.registers.size
+    and every at, was in before.registers {
+      now = after.registers[at]
+      if was.activity == activity {
+        now.activity == activity and are_moved(was.lines, now.lines, bands)
+      } else {
+        now == was
+      }
+    }
+}
+
+pub spec fn are_moved(before: [Line], after: [Line], bands: [Ages]) -> Bool {
+  after.sum(line => line.people) == before.sum(line => line.people)
+    and (every line in after {
+      if line.ages is some(ages) { bands.has(ages) }
+    })
+    and every sex: Sex {
+      // A band has just those of each sex who were known to be of its ages.
+      (every band in bands {
+        people_where(after, sex, line => line.ages == band)
+          == people_where(before, sex, line => line.is_within(band))
+      })
+        // Everyone else is of unknown age, which includes all who were before.
+        and people_where(after, sex, line => line.ages is none)
+          == people_where(before, sex, line => not bands.any(band => line.is_within(band)))
+    }
 }
 
 // Fills in one box of a register. It does nothing if the form no longer has that box.

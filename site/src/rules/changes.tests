@@ -1,7 +1,9 @@
 import json
 import ./ages { read_bands }
+import ./districts { Eighth, Inquiry, Resident, honest_form }
 import ./example { example }
 import ./form { read_form }
+import ./reach { reach_of }
 import ./samples { Sixth, line }
 
 // Village 1 has counts for activities 2 and 3, and fact 4 is about them.
@@ -44,6 +46,45 @@ test "new bands take in the counts that fit, and the rest become unknown" {
   expect ages_lost(form, 2, bands) == 100
   set_bands(edit form, 2, bands)
   expect form.villages[0].register(2).lines == [line(27, :male, "0-17"), line(103, :male)]
+}
+
+test "an unknown age stays unknown and a sex is kept, even if there's just one band" {
+  var form = small_form()
+  set_count(edit form, 1, 2, line(9, :female, "5-17"))
+  band = each("0-17", "0+")
+  set_bands(edit form, 3, read_bands(band))
+  expect form.villages[0].register(3).lines == [line(40)]
+  set_bands(edit form, 2, read_bands("0+"))
+  expect form.villages[0].register(2).lines
+    == [line(127, :male, "0+"), line(3, :male), line(9, :female, "0+")]
+}
+
+test "bands that would overfill a box are refused, and change nothing" {
+  var form = small_form()
+  set_count(edit form, 1, 2, line(10_000_000_000, :male, "0-4"))
+  before = copy form
+  expect set_bands(edit form, 2, read_bands("0-17")) fails Refusal.too_many_people
+  expect form == before
+}
+
+fn of_unknown_age(form: Form) -> Int {
+  lines = form.villages.flat_map(village => village.registers.flat_map(it => it.lines))
+  lines.filter(it => it.ages is none).sum(it => it.people)
+}
+
+test "new bands lose just the ages that were warned of, and leave an honest form honest" (
+  residents: List<Resident>,
+  inquiries: List<Inquiry>,
+  activity: Eighth,
+) {
+  var form = honest_form(residents, inquiries)
+  id = form.activities[activity].id
+  bands = read_bands(each("", "0-17", "0+", "0-4, 5-24, 25+"))
+  expected = of_unknown_age(form) + ages_lost(form, id, bands)
+  set_bands(edit form, id, bands)
+  expect of_unknown_age(form) == expected
+  reach = reach_of(form) else panic("it's still honest")
+  expect reach.lower <= residents.count(it => it.came()) <= reach.upper
 }
 
 test "facts go with their village or activity" {

@@ -14,6 +14,16 @@ pub table Sex | label: Str {
 // One box of a register. `ages` is none if they weren't recorded.
 pub data Line { sex: Sex, ages: Ages?, people: Headcount }
 
+// Whether everyone on the line is known to be of these ages.
+pub spec fn Line.is_within(self, band: Ages) -> Bool {
+  @ages is some(ages) and band.from <= ages.from and ages.until <= band.until
+}
+
+// How many people of one sex are on the chosen lines.
+pub spec fn people_where(lines: [Line], sex: Sex, is_chosen: fn(Line) -> Bool) -> Int {
+  lines.sum(line => if line.sex == sex and is_chosen(line) { line.people } else { 0 })
+}
+
 // The band that certainly holds everyone on the line, if there is one.
 pub fn Line.band_among(self, bands: [Ages]) -> Ages? {
   claim if result is some(band) {
