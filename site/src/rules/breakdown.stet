@@ -1,11 +1,12 @@
 // Totals broken down by age and sex. No count is ever shared out between bands by guesswork.
-import ./ages { Ages, Bands, shared_bands }
+import ./ages { Ages, Bands, share_no_age, shared_bands }
 import ./form { Form }
 import ./lower { lower_bound_among }
 import ./reach { Reach }
-import ./register { Kind, Line, Sex }
+import ./register { Kind, Line, Sex, people_where }
 
 pub fn all_lines(form: Form) -> List<Line> {
+  claim result == form.villages.flat_map(village => village.registers.flat_map(it => it.lines))
   claim result.sum(line => line.people)
     == form.villages.sum(village => village.registers.sum(it => it.lines.sum(line => line.people)))
 
@@ -30,7 +31,7 @@ pub fn BySex.total(self) -> Int { @female + @male + @unknown }
 
 // There's a row for each band. Then comes one for counts that fit in no single band, and last one
 // for unknown ages.
-pub fn attendance_by_age(lines: [Line], bands: [Ages]) -> List<BySex> {
+pub fn attendance_by_age(lines: [Line], bands: Bands) -> List<BySex> {
   claim result.size == bands.size + 2
   claim result.sum(row => row.female + row.male + row.unknown) == lines.sum(line => line.people)
   claim result.sum(row => row.female) == lines.sum(line => people_of(line, :female))
@@ -42,11 +43,17 @@ pub fn attendance_by_age(lines: [Line], bands: [Ages]) -> List<BySex> {
 
   // A band never has more people than are known to be of its ages.
   claim every at, band in bands {
-    size_of(result[at]) <= lines.sum(line => if is_within(line, band) { line.people } else { 0 })
+    size_of(result[at]) <= lines.sum(line => if line.is_within(band) { line.people } else { 0 })
   }
 
+  claim every sex: Sex { are_rows_of(lines, bands, sex, result.map(row => row.of(sex))) }
+
+  proof share_no_age(bands)
   var rows = List.filled(bands.size + 2, BySex { female: 0, male: 0, unknown: 0 })
-  for line in lines {
+  for done, line in lines {
+    invariant rows.size == bands.size + 2
+    invariant every sex: Sex { are_rows_of(lines[..done], bands, sex, rows.map(row => row.of(sex))) }
+
     edit row = rows[row_for(line, bands)]
     match line.sex {
       :female => row.female += line.people
@@ -69,8 +76,21 @@ spec fn people_of(line: Line, sex: Sex) -> Int {
 
 spec fn size_of(row: BySex) -> Int { row.female + row.male + row.unknown }
 
-spec fn is_within(line: Line, band: Ages) -> Bool {
-  line.ages is some(ages) and band.from <= ages.from and ages.until <= band.until
+pub spec fn BySex.of(self, sex: Sex) -> Int {
+  match sex {
+    :female => @female
+    :male => @male
+    :unknown => @unknown
+  }
+}
+
+// Whether each count of one sex is in the row where it belongs.
+pub spec fn are_rows_of(lines: [Line], bands: [Ages], sex: Sex, rows: [Int]) -> Bool {
+  rows.size == bands.size + 2
+    and (every at, band in bands { rows[at] == people_where(lines, sex, it => it.is_within(band)) })
+    and rows[bands.size]
+      == people_where(lines, sex, it => it.ages is not none and not bands.any(band => it.is_within(band)))
+    and rows[bands.size + 1] == people_where(lines, sex, it => it.ages is none)
 }
 
 // How many people are certainly of each kind, and how many more can't be placed.

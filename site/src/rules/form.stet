@@ -2,7 +2,7 @@
 import json { Json }
 import unicode
 import ./ages { Bands }
-import ./register { Headcount, Register }
+import ./register { Headcount, Line, Register }
 
 pub type Quarter = Int where 1 <= it <= 4
 pub type Year = Int where 1000 <= it <= 9999, "Enter a year, such as 2027."
@@ -78,7 +78,41 @@ pub fn Form.new() -> Form {
   Form { villages: [], activities: [] }
 }
 
+// The lines of the village's register for an activity, if it has one.
+pub spec fn Village.lines_at(self, activity: Int) -> [Line] {
+  register = @registers.first_where(it => it.activity == activity) else return []
+  register.lines
+}
+
+pub spec fn Village.attendance_at(self, activity: Int) -> Int {
+  @lines_at(activity).sum(line => line.people)
+}
+
+// Every count on the form, added up.
+pub spec fn Form.all_entered(self) -> Int { @villages.sum(village => village.all_entered()) }
+
+pub spec fn Village.all_entered(self) -> Int {
+  @registers.sum(it => it.lines.sum(line => line.people))
+}
+
+// Going through the activities finds each of a village's counts just once.
+pub proof fn activities_cover(village: Village, activities: [Activity]) {
+  require activities.all_distinct(it => it.id) and village.counts_only(activities)
+  claim activities.sum(it => village.attendance_at(it.id))
+    == village.all_entered()
+
+  sum_by_rows_or_columns(
+    activities,
+    village.registers,
+    (activity, register) => if register.activity == activity.id { register.lines.sum(line => line.people) } else { 0 },
+    activity => village.attendance_at(activity.id),
+    register => register.lines.sum(line => line.people),
+  )
+}
+
 pub fn Village.register(self, activity: Int) -> Register {
+  claim result.activity == activity and result.lines == @lines_at(activity)
+
   @registers.first_where(register => register.activity == activity)
     else Register { activity, lines: [] }
 }

@@ -3,7 +3,7 @@
 import ./bounds { Bounds, Conflict }
 import ./crowd { Person, agrees }
 import ./evidence { Evidence, Overlap }
-import ./form { Fact, Form, Village }
+import ./form { Fact, Form, Village, activities_cover }
 
 pub data Place { key id: Int, name: Text, bounds: Bounds }
 
@@ -41,17 +41,25 @@ pub fn reach_of(form: Form) -> Reach? {
   // The lower bound is never below any one activity's attendance, over all its villages.
   claim if result is some(reach) {
     every activity in form.activities {
-      reach.lower >= form.villages.sum(village => attendance_at(village, activity.id))
+      reach.lower >= form.villages.sum(village => village.attendance_at(activity.id))
     }
   }
+
+  // Every count on the form is in the total of attendances, just once.
+  claim if form.holds_together() and result is some(reach) { reach.attendance == form.all_entered() }
 
   var reach = Reach {}
   for at, village in form.villages {
     invariant reach.population == form.villages[..at].sum(population_served)
-    invariant every activity in form.activities {
-      reach.lower >= form.villages[..at].sum(it => attendance_at(it, activity.id))
+    invariant if form.holds_together() {
+      reach.attendance == form.villages[..at].sum(it => it.all_entered())
     }
 
+    invariant every activity in form.activities {
+      reach.lower >= form.villages[..at].sum(it => it.attendance_at(activity.id))
+    }
+
+    proof if form.holds_together() { activities_cover(village, form.activities) }
     found = bounds_of(form, village) catch Conflict(_) { return none }
     bounds = found else continue
     reach.add(Place { id: village.id, name: village.name, bounds })
@@ -90,18 +98,18 @@ spec fn population_served(village: Village) -> Int {
   if has_anyone { village.population else 0 } else { 0 }
 }
 
-spec fn attendance_at(village: Village, activity: Int) -> Int {
-  register = village.registers.first_where(it => it.activity == activity) else return 0
-  register.lines.sum(line => line.people)
-}
-
 // Gives none for a village where nobody came.
 fn bounds_of(form: Form, village: Village) -> Bounds? fails Conflict {
   claim if succeeds { (result is none) == not is_served(village) }
   claim if succeeds and result is some(bounds) {
     village.population == bounds.evidence.population and every activity in form.activities {
-      bounds.lower.people >= attendance_at(village, activity.id)
+      bounds.lower.people >= village.attendance_at(activity.id)
     }
+  }
+
+  claim if succeeds and result is some(bounds) {
+    bounds.evidence.registers.sum(it => it.lines.sum(line => line.people))
+      == form.activities.sum(it => village.attendance_at(it.id))
   }
 
   overlaps = form.facts.filter_map(fact => overlap_of(form, village, fact))

@@ -1,8 +1,8 @@
 // The report's tables, as they're shown and exported.
 import fields
-import ./breakdown { all_lines, attendance_by_age, people_by, report_bands }
-import ./form { Form }
-import ./reach { Reach }
+import ./breakdown { all_lines, are_rows_of, attendance_by_age, people_by, report_bands }
+import ./form { Form, activities_cover }
+import ./reach { Reach, reach_of }
 import ./register { Kind, Sex }
 
 pub data Row { label: Text, figures: List<Int>, is_total: Bool = false }
@@ -36,8 +36,20 @@ pub fn attendance_by_age_and_sex(form: Form) -> Table {
     row.figures[0] + row.figures[1] + row.figures[2] == row.figures[3]
   }
 
-  claim result.totals[3]
-    == form.villages.sum(village => village.registers.sum(it => it.lines.sum(line => line.people)))
+  claim result.totals[3] == form.all_entered()
+
+  // Each count is under its sex, in the row that has the name of its band.
+  claim result.headings == ["Female", "Male", "Other or unknown", "All"]
+  claim result.rows.map(row => row.label)
+    == report_bands(form).map(band => band.label()) + ["In no single band", "Age unknown"]
+  claim every column, sex in [Sex.female, Sex.male, Sex.unknown] {
+    are_rows_of(
+      all_lines(form),
+      report_bands(form),
+      sex,
+      result.rows.map(row => row.figures[column]),
+    )
+  }
 
   bands = report_bands(form)
   labels = bands.map(band => band.label()) + ["In no single band", "Age unknown"]
@@ -50,6 +62,28 @@ pub fn attendance_by_age_and_sex(form: Form) -> Table {
 }
 
 pub fn attendance_by_activity(form: Form) -> Table {
+  claim result.rows.size == form.activities.size
+  claim every at, activity in form.activities {
+    result.rows[at].label == activity.name
+      and result.rows[at].figures == [form.villages.sum(it => it.attendance_at(activity.id))]
+  }
+
+  claim if form.holds_together() { result.totals == [form.all_entered()] } by {
+    prove every village in form.villages {
+      village.all_entered() == form.activities.sum(it => village.attendance_at(it.id))
+    } by {
+      activities_cover(village, form.activities)
+    }
+
+    sum_by_rows_or_columns(
+      form.activities,
+      form.villages,
+      (activity, village) => village.attendance_at(activity.id),
+      activity => form.villages.sum(it => it.attendance_at(activity.id)),
+      village => village.all_entered(),
+    )
+  }
+
   rows = form.activities.map(activity => Row {
     label: activity.name,
     figures: [form.villages.sum(village => village.register(activity.id).attendance())],
@@ -72,6 +106,22 @@ pub fn people_by_village(reach: Reach) -> Table {
   })
 
   Table("People by village", "Village", ["Population", "Attendances", "At least", "At most"], rows)
+}
+
+// The report's three totals of attendances are the same number.
+pub proof fn attendances_agree(form: Form) {
+  require form.holds_together()
+  claim if attendance_by_age_and_sex(form) returns by_age {
+    if attendance_by_activity(form) returns by_activity {
+      by_activity.totals[0] == by_age.totals[3]
+    }
+  }
+
+  claim if attendance_by_age_and_sex(form) returns by_age {
+    if reach_of(form) returns some(reach) and people_by_village(reach) returns by_village {
+      by_village.totals[1] == by_age.totals[3]
+    }
+  }
 }
 
 pub fn people_by_age(form: Form, reach: Reach) -> Table {
