@@ -1,5 +1,5 @@
 // Both bounds for one village, or the reason why its figures can't all be true.
-import ./crowd { Person, agrees }
+import ./crowd { Person, agrees, on_both, pair_agrees, registers_add_up }
 import ./evidence { Evidence }
 import ./lower { Lower, lower_bound }
 import ./upper { Upper, upper_bound }
@@ -28,6 +28,19 @@ pub type Bounds {
 pub fn Bounds.of(evidence: Evidence) -> Bounds fails Conflict {
   claim if succeeds { identical(result.evidence, evidence) }
 
+  // Figures that could be true are never refused.
+  claim every crowd: List<Person> {
+    if agrees(crowd, evidence) { succeeds }
+  }
+
+  prove every crowd: List<Person> {
+    if agrees(crowd, evidence) {
+      every register in evidence.registers { register.lines.sum(line => line.people) <= crowd.size }
+    }
+  } by {
+    registers_add_up(crowd, evidence)
+  }
+
   for at, register in evidence.registers {
     if register.attendance() > evidence.population { fail Conflict.overfull(at) }
   }
@@ -40,6 +53,10 @@ pub fn Bounds.of(evidence: Evidence) -> Bounds fails Conflict {
 }
 
 fn check_pair(evidence: Evidence, first: Size, second: Size) fails Conflict {
+  claim every crowd: List<Person> {
+    if agrees(crowd, evidence) { succeeds }
+  }
+
   least = evidence.least_shared(first, second)
   room = room_for_repeats(evidence, first, second)
   if least > room { fail Conflict.too_many_repeats(first, second, least, room) }
@@ -50,10 +67,25 @@ fn check_pair(evidence: Evidence, first: Size, second: Size) fails Conflict {
 
 // The most people who could be on both registers, going only by their counts of each age and sex.
 pub fn room_for_repeats(evidence: Evidence, first: Size, second: Size) -> Int {
+  claim every crowd: List<Person> {
+    if agrees(crowd, evidence) { on_both(crowd, first, second) <= result }
+  }
+
   pair = Evidence {
     population: evidence.population,
     registers: [evidence.registers[first], evidence.registers[second]],
   }
 
-  pair.attendance() - lower_bound(pair).people
+  fewest = lower_bound(pair).people
+  prove every crowd: List<Person> {
+    if agrees(crowd, evidence) {
+      on_both(crowd, first, second) + fewest
+        <= pair.registers.sum(it => it.lines.sum(line => line.people))
+    }
+  } by {
+    pair_agrees(crowd, evidence, first, second, pair)
+    registers_add_up(crowd, evidence)
+  }
+
+  pair.attendance() - fewest
 }

@@ -2,7 +2,7 @@
 // runs this file. The proofs use it to speak of every list that would agree with the evidence.
 import ./ages { no_limit }
 import ./evidence { Evidence }
-import ./register { Kind, Line, Sex }
+import ./register { Kind, Line, Sex, anyone }
 
 // `lines` has each register that the person is on, by its position, and their line in it.
 pub data Person { sex: Sex, age: Int, lines: Map<Int, Int> } where 0 <= age < no_limit
@@ -60,4 +60,57 @@ pub proof fn lines_add_up(crowd: [Person], register: Int, lines: [Line], kind: K
     == lines.sum(line => if kind.covers(line) { line.people } else { 0 })
 
   if lines.size > 0 { lines_add_up(crowd, register, lines[..lines.size - 1], kind) }
+}
+
+// Adding up all of a register's lines gives the number of people who are on it.
+pub proof fn register_adds_up(crowd: [Person], register: Int, lines: [Line]) {
+  require is_counted(crowd, register, lines)
+  claim crowd.count(person => person.is_on(register)) == lines.sum(line => line.people)
+
+  lines_add_up(crowd, register, lines, anyone)
+}
+
+pub proof fn registers_add_up(crowd: [Person], evidence: Evidence) {
+  require agrees(crowd, evidence)
+  claim every at, register in evidence.registers {
+    crowd.count(person => person.is_on(at)) == register.lines.sum(line => line.people)
+  } by {
+    register_adds_up(crowd, at, register.lines)
+  }
+}
+
+// Those who are on either of two registers agree with the evidence that has only those two.
+pub proof fn pair_agrees(
+  crowd: List<Person>,
+  evidence: Evidence,
+  first: Size,
+  second: Size,
+  pair: Evidence,
+) {
+  require agrees(crowd, evidence)
+  require first < evidence.registers.size and second < evidence.registers.size
+  require pair.registers == [evidence.registers[first], evidence.registers[second]]
+  require pair.population == evidence.population and pair.overlaps.size == 0
+  claim any few: List<Person> {
+    agrees(few, pair) and few.size == crowd.count(it => it.is_on(first) or it.is_on(second))
+  }
+
+  chosen = crowd.filter(it => it.is_on(first) or it.is_on(second))
+  few = chosen.map(it => seen_in_pair(it, first, second))
+  prove is_counted(few, 0, pair.registers[0].lines)
+  prove is_counted(few, 1, pair.registers[1].lines)
+  prove agrees(few, pair)
+}
+
+// The same person, with two of the registers numbered 0 and 1.
+fn seen_in_pair(person: Person, first: Size, second: Size) -> Person {
+  claim never panics
+  claim result.sex == person.sex and result.age == person.age
+  claim result.lines.get(0) == person.lines.get(first)
+  claim result.lines.get(1) == person.lines.get(second)
+
+  var lines = Map<Int, Int>()
+  if person.lines.get(first) is some(at) { lines[0] = at }
+  if person.lines.get(second) is some(at) { lines[1] = at }
+  Person { ..person, lines }
 }
