@@ -1,9 +1,10 @@
 // The bounds for a whole form. People are counted in the village where they live, so no two
 // villages share anyone, and their bounds add up.
 import ./bounds { Bounds, Conflict }
-import ./crowd { Person, agrees }
+import ./census { Census, are_counted, came_to, could_be, counts_show_someone, is_about, is_true }
+import ./crowd { Person, agrees, on_both, register_adds_up }
 import ./evidence { Evidence, Overlap }
-import ./form { Fact, Form, Village, activities_cover }
+import ./form { Fact, Form, Village, activities_cover, has_id }
 
 pub data Place { key id: Int, name: Text, bounds: Bounds }
 
@@ -48,11 +49,25 @@ pub fn reach_of(form: Form) -> Reach? {
   // Every count on the form is in the total of attendances, just once.
   claim if form.holds_together() and result is some(reach) { reach.attendance == form.all_entered() }
 
+  // Whoever really came, if the form is true of them, it gets a range that holds their number.
+  claim every census: Census {
+    if form.holds_together() and census.bears_out(form) {
+      result is some(reach)
+        and reach.lower <= form.villages.sum(it => census.crowd_in(it.id).size) <= reach.upper
+    }
+  }
+
   var reach = Reach {}
   for at, village in form.villages {
     invariant reach.population == form.villages[..at].sum(population_served)
     invariant if form.holds_together() {
       reach.attendance == form.villages[..at].sum(it => it.all_entered())
+    }
+
+    invariant every census: Census {
+      if form.holds_together() and census.bears_out(form) {
+        reach.lower <= form.villages[..at].sum(it => census.crowd_in(it.id).size) <= reach.upper
+      }
     }
 
     invariant every activity in form.activities {
@@ -100,6 +115,7 @@ spec fn population_served(village: Village) -> Int {
 
 // Gives none for a village where nobody came.
 fn bounds_of(form: Form, village: Village) -> Bounds? fails Conflict {
+  proved require form.villages.has(village)
   claim if succeeds { (result is none) == not is_served(village) }
   claim if succeeds and result is some(bounds) {
     village.population == bounds.evidence.population and every activity in form.activities {
@@ -112,7 +128,28 @@ fn bounds_of(form: Form, village: Village) -> Bounds? fails Conflict {
       == form.activities.sum(it => village.attendance_at(it.id))
   }
 
-  overlaps = form.facts.filter_map(fact => overlap_of(form, village, fact))
+  // The evidence says just what the form does, so no count or fact is lost, and none is made up.
+  claim every crowd: List<Person> {
+    if form.holds_together() and succeeds and result is some(bounds) {
+      agrees(crowd, bounds.evidence) == could_be(crowd, form, village)
+    }
+  }
+
+  claim every crowd: List<Person> {
+    if form.holds_together() and could_be(crowd, form, village) {
+      succeeds and (result is none) == (crowd.size == 0)
+    }
+  }
+
+  prove every crowd: List<Person> {
+    if form.holds_together() and could_be(crowd, form, village) {
+      is_served(village) == (crowd.size > 0)
+    }
+  } by {
+    counts_show_someone(crowd, form, village)
+  }
+
+  overlaps = overlaps_in(form, village)
   if not is_served(village) {
     overlap = try overlaps.first_where(it => it.least > 0)
     fail Conflict.too_many_repeats(overlap.first, overlap.second, overlap.least, 0)
@@ -126,8 +163,35 @@ fn bounds_of(form: Form, village: Village) -> Bounds? fails Conflict {
   })
 }
 
+fn overlaps_in(form: Form, village: Village) -> List<Overlap> {
+  claim every crowd: List<Person> {
+    if form.holds_together() and are_counted(crowd, form, village) {
+      (every overlap in result { is_kept(overlap, crowd) })
+        == every fact in form.facts {
+          if is_about(fact, village) { is_true(fact, crowd, form) }
+        }
+    }
+  }
+
+  form.facts.filter_map(fact => overlap_of(form, village, fact))
+}
+
+spec fn is_kept(overlap: Overlap, crowd: [Person]) -> Bool {
+  overlap.least <= on_both(crowd, overlap.first, overlap.second) <= overlap.most
+}
+
 // What a fact says about one village, if it's about that village.
 fn overlap_of(form: Form, village: Village, fact: Fact) -> Overlap? {
+  claim if has_id(form.activities, fact.first) and has_id(form.activities, fact.second) {
+    (result is not none) == is_about(fact, village)
+  }
+
+  claim every crowd: List<Person> {
+    if result is some(overlap) and form.holds_together() and are_counted(crowd, form, village) {
+      is_kept(overlap, crowd) == is_true(fact, crowd, form)
+    }
+  }
+
   if fact.village is some(id) and id != village.id { return none }
 
   everyone = village.register(fact.first).attendance()
@@ -141,5 +205,17 @@ fn overlap_of(form: Form, village: Village, fact: Fact) -> Overlap? {
 
   first = try form.activities.find_where(it => it.id == fact.first)
   second = try form.activities.find_where(it => it.id == fact.second)
+  prove every crowd: List<Person> {
+    if form.holds_together() and are_counted(crowd, form, village) {
+      (every person in crowd {
+        came_to(person, form, fact.first) == person.is_on(first)
+          and came_to(person, form, fact.second) == person.is_on(second)
+      })
+        and crowd.count(person => person.is_on(first)) == everyone
+    }
+  } by {
+    register_adds_up(crowd, first, village.lines_at(fact.first))
+  }
+
   Overlap { first, second, least, most }
 }
