@@ -47,7 +47,9 @@ pub fn reach_of(form: Form) -> Reach? {
   }
 
   // Every count on the form is in the total of attendances, just once.
-  claim if form.holds_together() and result is some(reach) { reach.attendance == form.all_entered() }
+  claim if form.holds_together() and result is some(reach) {
+    reach.attendance == form.all_entered()
+  }
 
   // Whoever really came, if the form is true of them, it gets a range that holds their number.
   claim every census: Census {
@@ -56,6 +58,8 @@ pub fn reach_of(form: Form) -> Reach? {
         and reach.lower <= form.villages.sum(it => census.crowd_in(it.id).size) <= reach.upper
     }
   }
+
+  claim (result is none) == any village in form.villages { has_problem(form, village) }
 
   var reach = Reach {}
   for at, village in form.villages {
@@ -91,6 +95,18 @@ pub proof fn totals_hold_everyone(reach: Reach, crowds: [List<Person>]) {
 }
 
 pub fn problems_in(form: Form) -> List<Problem> {
+  claim result.map(problem => problem.id)
+    == form.villages.filter(village => has_problem(form, village)).map(village => village.id)
+
+  // No village is blamed while its figures could be true.
+  claim every crowd: List<Person> {
+    every village in form.villages {
+      if form.holds_together() and could_be(crowd, form, village) {
+        every problem in result { problem.id != village.id }
+      }
+    }
+  }
+
   var problems = List<Problem>()
   for village in form.villages {
     _ = bounds_of(form, village) catch conflict {
@@ -100,6 +116,18 @@ pub fn problems_in(form: Form) -> List<Problem> {
 
   problems
 }
+
+// A form has either a range or a problem to show, and never both. The page lists a problem under
+// its village's name, so that has to be on the form.
+pub proof fn no_range_has_a_reason(form: Form) {
+  claim if reach_of(form) returns reach and problems_in(form) returns problems {
+    (reach is none) == (problems.size > 0) and every problem in problems {
+      any village in form.villages { village.id == problem.id }
+    }
+  }
+}
+
+spec fn has_problem(form: Form, village: Village) -> Bool { bounds_of(form, village) fails _ }
 
 pub fn is_served(village: Village) -> Bool {
   village.registers.any(register => register.lines.any(line => line.people > 0))
@@ -115,7 +143,6 @@ spec fn population_served(village: Village) -> Int {
 
 // Gives none for a village where nobody came.
 fn bounds_of(form: Form, village: Village) -> Bounds? fails Conflict {
-  proved require form.villages.has(village)
   claim if succeeds { (result is none) == not is_served(village) }
   claim if succeeds and result is some(bounds) {
     village.population == bounds.evidence.population and every activity in form.activities {
@@ -136,13 +163,13 @@ fn bounds_of(form: Form, village: Village) -> Bounds? fails Conflict {
   }
 
   claim every crowd: List<Person> {
-    if form.holds_together() and could_be(crowd, form, village) {
+    if form.holds_together() and form.villages.has(village) and could_be(crowd, form, village) {
       succeeds and (result is none) == (crowd.size == 0)
     }
   }
 
   prove every crowd: List<Person> {
-    if form.holds_together() and could_be(crowd, form, village) {
+    if form.holds_together() and form.villages.has(village) and could_be(crowd, form, village) {
       is_served(village) == (crowd.size > 0)
     }
   } by {
@@ -166,10 +193,9 @@ fn bounds_of(form: Form, village: Village) -> Bounds? fails Conflict {
 fn overlaps_in(form: Form, village: Village) -> List<Overlap> {
   claim every crowd: List<Person> {
     if form.holds_together() and are_counted(crowd, form, village) {
-      (every overlap in result { is_kept(overlap, crowd) })
-        == every fact in form.facts {
-          if is_about(fact, village) { is_true(fact, crowd, form) }
-        }
+      (every overlap in result { is_kept(overlap, crowd) }) == every fact in form.facts {
+        if is_about(fact, village) { is_true(fact, crowd, form) }
+      }
     }
   }
 
@@ -210,8 +236,7 @@ fn overlap_of(form: Form, village: Village, fact: Fact) -> Overlap? {
       (every person in crowd {
         came_to(person, form, fact.first) == person.is_on(first)
           and came_to(person, form, fact.second) == person.is_on(second)
-      })
-        and crowd.count(person => person.is_on(first)) == everyone
+      }) and crowd.count(person => person.is_on(first)) == everyone
     }
   } by {
     register_adds_up(crowd, first, village.lines_at(fact.first))

@@ -1,8 +1,9 @@
 import ./changes { add_activity, add_fact, add_village, set_count, set_population }
-import ./districts { Inquiry, Resident, honest_form }
+import ./districts { Eighth, Inquiry, Resident, Third, honest_form }
 import ./example { example }
 import ./form { Share }
-import ./samples { line }
+import ./samples { Quarter, line }
+import ./wording { explain_conflict }
 
 test "the example's bounds are those worked out by hand" {
   reach = reach_of(example) else panic("it has no problems")
@@ -108,5 +109,35 @@ test "each fact narrows the range as far as it would alone" (
       if fact.share != :at_most { expect place.bounds.upper.people <= attendance - repeats }
       if fact.share != :at_least { expect place.bounds.lower.people >= first + second - repeats }
     }
+  }
+}
+
+type Slip = population(Third, Quarter?) | fact(Third, Share, Quarter, Eighth, Eighth)
+
+test "a form with slips in it has a range, or else a problem in a village that has a slip" (
+  residents: List<Resident>,
+  inquiries: List<Inquiry>,
+  slips: List<Slip>,
+) {
+  var form = honest_form(residents, inquiries), spoiled = Set<Int>()
+  ids = form.activities.map(it => it.id)
+  for slip in slips {
+    (:population(at, _) | :fact(at, _, _, _, _)) = slip
+    village = copy form.villages[at].id
+    spoiled.add(village)
+    match slip {
+      :population(_, people) => set_population(edit form, village, people)
+      :fact(_, share, people, a, b) => if a != b {
+        add_fact(edit form, Fact { share, people, first: ids[a], second: ids[b], village })
+      }
+    }
+  }
+
+  problems = problems_in(form)
+  expect (reach_of(form) is none) == not problems.is_empty()
+  for problem in problems {
+    village = form.village(problem.id) else panic("the page lists it under its village")
+    expect spoiled.has(village.id)
+    expect not explain_conflict(form, village, problem.conflict).is_blank()
   }
 }
