@@ -1,9 +1,11 @@
 // Totals broken down by age and sex. No count is ever shared out between bands by guesswork.
 import ./ages { Ages, Bands, share_no_age, shared_bands }
+import ./census { Census, has_anyone }
+import ./crowd { Person, agrees }
 import ./form { Form }
 import ./lower { lower_bound_among }
 import ./reach { Reach }
-import ./register { Kind, Line, Sex, people_where }
+import ./register { Kind, Line, Sex, people_where, recorded_as }
 
 pub fn all_lines(form: Form) -> List<Line> {
   claim result == form.villages.flat_map(village => village.registers.flat_map(it => it.lines))
@@ -102,9 +104,22 @@ pub fn people_by(reach: Reach, kinds: [Kind]) -> Split {
   claim result.known.sum() + result.unknown == reach.lower
   claim result.unknown >= 0 and every people in result.known { people >= 0 }
 
+  claim every form: Form {
+    if reach.is_of(form) {
+      every at, kind in kinds { is_fair_share(result.known[at], kind, form, result.unknown) }
+    }
+  }
+
   var known = List<Int>(), unknown = reach.lower
-  for kind in kinds {
-    certain = reach.places.sum(place => lower_bound_among(place.bounds.evidence, kind).people)
+  for done, kind in kinds {
+    invariant known.size == done and unknown >= 0
+    invariant every form: Form {
+      if reach.is_of(form) {
+        every at, people in known { is_fair_share(people, kinds[at], form, unknown) }
+      }
+    }
+
+    certain = certainly_of(reach, kind)
 
     // The search for the total tries these kinds too, so there's enough left. That's only tested,
     // and this keeps the parts from passing their total whatever the search does.
@@ -114,4 +129,53 @@ pub fn people_by(reach: Reach, kinds: [Kind]) -> Split {
   }
 
   Split { known, unknown }
+}
+
+// Whether a kind of person can be given this much of the lower bound, with `unplaced` left over.
+pub spec fn is_fair_share(people: Int, kind: Kind, form: Form, unplaced: Int) -> Bool {
+  is_no_guess(people, kind, form) and (unplaced == 0 or has_all_recorded(people, kind, form))
+}
+
+// Whatever the unrecorded ages and sexes really are, at least this many people are of the kind.
+pub spec fn is_no_guess(people: Int, kind: Kind, form: Form) -> Bool {
+  every census: Census {
+    if census.bears_out(form) { people <= census.count(form, kind) }
+  }
+}
+
+// No one activity recorded more people of the kind than this.
+pub spec fn has_all_recorded(people: Int, kind: Kind, form: Form) -> Bool {
+  every activity in form.activities {
+    people >= form.villages.sum(village => recorded_as(village.lines_at(activity.id), kind))
+  }
+}
+
+fn certainly_of(reach: Reach, kind: Kind) -> Int {
+  claim result >= 0
+  claim every form: Form {
+    if reach.is_of(form) { is_no_guess(result, kind, form) and has_all_recorded(result, kind, form) }
+  }
+
+  var certain = 0
+  for done, place in reach.places {
+    invariant every form: Form {
+      every census: Census {
+        if reach.is_of(form) and census.bears_out(form) {
+          certain <= form.villages.filter(has_anyone)[..done].sum(village => census.crowd_in(village.id).count(person => person.is_of(kind)))
+        }
+      }
+    }
+
+    invariant every form: Form {
+      if reach.is_of(form) {
+        every activity in form.activities {
+          certain >= form.villages.filter(has_anyone)[..done].sum(village => recorded_as(village.lines_at(activity.id), kind))
+        }
+      }
+    }
+
+    certain += lower_bound_among(place.bounds.evidence, kind).people
+  }
+
+  certain
 }

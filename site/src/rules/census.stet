@@ -2,6 +2,7 @@
 // shares no code with the way that they're gathered into evidence. The page never runs this file.
 import ./crowd { Person, is_counted }
 import ./form { Fact, Form, Village }
+import ./register { Kind }
 
 // The different people who really came, under the id of their village. Their registers are
 // numbered as the form's activities are.
@@ -11,6 +12,11 @@ pub spec fn Census.crowd_in(self, village: Int) -> [Person] { @crowds.get(villag
 
 pub spec fn Census.bears_out(self, form: Form) -> Bool {
   every village in form.villages { could_be(@crowd_in(village.id), form, village) }
+}
+
+// How many people of one kind really came.
+pub spec fn Census.count(self, form: Form, kind: Kind) -> Int {
+  form.villages.sum(village => @crowd_in(village.id).count(person => person.is_of(kind)))
 }
 
 // Whether these could be the different people who were reached in the village.
@@ -50,10 +56,14 @@ pub spec fn came_to(person: Person, form: Form, activity: Int) -> Bool {
   any at, listed in form.activities { listed.id == activity and person.is_on(at) }
 }
 
+pub spec fn has_anyone(village: Village) -> Bool {
+  any register in village.registers {
+    any line in register.lines { line.people > 0 }
+  }
+}
+
 // Someone came just if some count is above zero.
 pub proof fn counts_show_someone(crowd: [Person], form: Form, village: Village) {
   require form.holds_together() and form.villages.has(village) and could_be(crowd, form, village)
-  claim (crowd.size > 0) == any register in village.registers {
-    any line in register.lines { line.people > 0 }
-  }
+  claim (crowd.size > 0) == has_anyone(village)
 }

@@ -1,7 +1,7 @@
 // The bounds for a whole form. People are counted in the village where they live, so no two
 // villages share anyone, and their bounds add up.
 import ./bounds { Bounds, Conflict }
-import ./census { Census, are_counted, came_to, could_be, counts_show_someone, is_about, is_true }
+import ./census { Census, are_counted, came_to, could_be, counts_show_someone, has_anyone, is_about, is_true }
 import ./crowd { Person, agrees, on_both, register_adds_up }
 import ./evidence { Evidence, Overlap }
 import ./form { Fact, Form, Village, activities_cover, has_id }
@@ -34,6 +34,31 @@ fn Reach.add(edit self, take place: Place) {
   @places.push(place)
 }
 
+// Whether the places are the form's villages where anyone came, each with its own figures.
+pub spec fn Reach.is_of(self, form: Form) -> Bool {
+  form.holds_together() and stand_for(@places, form, form.villages.filter(has_anyone))
+}
+
+pub spec fn stand_for(places: [Place], form: Form, villages: [Village]) -> Bool {
+  places.size == villages.size
+    and every at, place in places {
+      place.id == villages[at].id
+        and place.name == villages[at].name
+        and says_the_same(place.bounds.evidence, form, villages[at])
+    }
+}
+
+// Whether the evidence says just what the form does, with no count or fact lost, and none made up.
+pub spec fn says_the_same(evidence: Evidence, form: Form, village: Village) -> Bool {
+  village.population == evidence.population
+    and evidence.registers.size == form.activities.size
+    and (every at, activity in form.activities {
+      evidence.registers[at].activity == activity.id
+        and evidence.registers[at].lines == village.lines_at(activity.id)
+    })
+    and every crowd: List<Person> { agrees(crowd, evidence) == could_be(crowd, form, village) }
+}
+
 // Gives none while any village has a problem, since a total that left it out would be wrong.
 pub fn reach_of(form: Form) -> Reach? {
   // The upper bound never exceeds the population of the places served.
@@ -61,6 +86,8 @@ pub fn reach_of(form: Form) -> Reach? {
 
   claim (result is none) == any village in form.villages { has_problem(form, village) }
 
+  claim if form.holds_together() and result is some(reach) { reach.is_of(form) }
+
   var reach = Reach {}
   for at, village in form.villages {
     invariant reach.population == form.villages[..at].sum(population_served)
@@ -72,6 +99,10 @@ pub fn reach_of(form: Form) -> Reach? {
       if form.holds_together() and census.bears_out(form) {
         reach.lower <= form.villages[..at].sum(it => census.crowd_in(it.id).size) <= reach.upper
       }
+    }
+
+    invariant if form.holds_together() {
+      stand_for(reach.places, form, form.villages[..at].filter(has_anyone))
     }
 
     invariant every activity in form.activities {
@@ -134,11 +165,7 @@ pub fn is_served(village: Village) -> Bool {
 }
 
 spec fn population_served(village: Village) -> Int {
-  has_anyone = any register in village.registers {
-    any line in register.lines { line.people > 0 }
-  }
-
-  if has_anyone { village.population else 0 } else { 0 }
+  if has_anyone(village) { village.population else 0 } else { 0 }
 }
 
 // Gives none for a village where nobody came.
@@ -155,11 +182,8 @@ fn bounds_of(form: Form, village: Village) -> Bounds? fails Conflict {
       == form.activities.sum(it => village.attendance_at(it.id))
   }
 
-  // The evidence says just what the form does, so no count or fact is lost, and none is made up.
-  claim every crowd: List<Person> {
-    if form.holds_together() and succeeds and result is some(bounds) {
-      agrees(crowd, bounds.evidence) == could_be(crowd, form, village)
-    }
+  claim if form.holds_together() and succeeds and result is some(bounds) {
+    says_the_same(bounds.evidence, form, village)
   }
 
   claim every crowd: List<Person> {

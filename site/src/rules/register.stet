@@ -49,7 +49,18 @@ pub const anyone = Kind {}
 
 // Whether everyone on the line is certainly of this kind. What wasn't recorded is never assumed.
 pub fn Kind.covers(self, line: Line) -> Bool {
+  claim result == line.is_recorded_as(self)
+
   (@sex is none or @sex == line.sex) and @ages.contains(line.ages else all_ages)
+}
+
+pub spec fn Line.is_recorded_as(self, kind: Kind) -> Bool {
+  (kind.sex is none or kind.sex == @sex) and (kind.ages == all_ages or @is_within(kind.ages))
+}
+
+// How many people the lines record as being of this kind.
+pub spec fn recorded_as(lines: [Line], kind: Kind) -> Int {
+  lines.sum(line => if line.is_recorded_as(kind) { line.people } else { 0 })
 }
 
 pub fn Kind.includes(self, other: Kind) -> Bool {

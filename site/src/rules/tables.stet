@@ -1,6 +1,8 @@
 // The report's tables, as they're shown and exported.
 import fields
-import ./breakdown { all_lines, are_rows_of, attendance_by_age, people_by, report_bands }
+import ./breakdown {
+  all_lines, are_rows_of, attendance_by_age, is_fair_share, people_by, report_bands,
+}
 import ./form { Form, activities_cover }
 import ./reach { Reach, reach_of }
 import ./register { Kind, Sex }
@@ -94,6 +96,10 @@ pub fn attendance_by_activity(form: Form) -> Table {
 
 pub fn people_by_village(reach: Reach) -> Table {
   claim result.totals == [reach.population, reach.attendance, reach.lower, reach.upper]
+  claim result.rows.map(row => row.label) == reach.places.map(place => place.name)
+  claim every at, place in reach.places {
+    result.rows[at].figures[2..] == [place.bounds.lower.people, place.bounds.upper.people]
+  }
 
   rows = reach.places.map(place => Row {
     label: place.name,
@@ -126,6 +132,11 @@ pub proof fn attendances_agree(form: Form) {
 
 pub fn people_by_age(form: Form, reach: Reach) -> Table {
   claim result.totals == [reach.lower]
+  claim result.rows.map(row => row.label)
+    == report_bands(form).map(band => band.label()) + ["Band unknown"]
+  claim if reach.is_of(form) {
+    are_fair_shares(result.rows, report_bands(form).map(ages => Kind { ages }), form)
+  }
 
   bands = report_bands(form)
   rows = split_rows(
@@ -139,15 +150,34 @@ pub fn people_by_age(form: Form, reach: Reach) -> Table {
 
 pub fn people_by_sex(reach: Reach) -> Table {
   claim result.totals == [reach.lower]
+  claim result.rows.map(row => row.label) == ["Female", "Male", "Other or unknown"]
+  claim every form: Form {
+    if reach.is_of(form) {
+      are_fair_shares(result.rows, [Kind { sex: :female }, Kind { sex: :male }], form)
+    }
+  }
 
   kinds = [Kind { sex: :female }, Kind { sex: :male }]
   rows = split_rows(reach, kinds, [Sex.female.label, Sex.male.label], Sex.unknown.label)
   Table("The lower bound by sex", "Sex", ["People"], rows)
 }
 
+// There's a row for each kind, and a last one for those who can't be placed.
+pub spec fn are_fair_shares(rows: [Row], kinds: [Kind], form: Form) -> Bool {
+  rows.size == kinds.size + 1
+    and (every row in rows { row.figures.size == 1 and row.figures[0] >= 0 })
+    and every at, kind in kinds {
+      is_fair_share(rows[at].figures[0], kind, form, rows[kinds.size].figures[0])
+    }
+}
+
 fn split_rows(reach: Reach, kinds: [Kind], labels: List<Text>, rest_label: Str) -> List<Row> {
   claim every row in result { row.figures.size == 1 }
   claim result.sum(row => row.figures[0]) == reach.lower
+  claim if labels.size == kinds.size { result.map(row => row.label) == labels + [rest_label] }
+  claim every form: Form {
+    if reach.is_of(form) { are_fair_shares(result, kinds, form) }
+  }
 
   split = people_by(reach, kinds)
   var rows = List<Row>()

@@ -1,5 +1,7 @@
 import ./ages { read_bands }
 import ./districts { Inquiry, Resident, honest_form }
+import ./example { example }
+import ./register { Line }
 
 test "all three totals of attendances count each visit once" (
   residents: List<Resident>,
@@ -37,4 +39,52 @@ test "each visit is under its sex, and in a band only if its own band fits there
   for row in attendance_by_age_and_sex(form).rows {
     expect row.figures[..3] == Sex.all.map(sex => expected.get((row.label, sex)) else 0)
   }
+}
+
+test "a band has no more people than were recorded in it, and no fewer than at one activity" (
+  residents: List<Resident>,
+  inquiries: List<Inquiry>,
+) {
+  bands = read_bands(each("0-4, 5-17, 18-59, 60+", "0-24, 25+", "5-17"))
+  form = Form { ..honest_form(residents, inquiries), report_bands: bands }
+  rows = people_by_age(form, reach_of(form) else panic("it's honest")).rows
+  for at, band in bands {
+    expect_share(rows[at].figures[0], form, residents, box => {
+      box.ages is some(ages) and band.from <= ages.from and ages.until <= band.until
+    })
+  }
+}
+
+test "a sex has no more people than were recorded as it, and no fewer than at one activity" (
+  residents: List<Resident>,
+  inquiries: List<Inquiry>,
+) {
+  form = honest_form(residents, inquiries)
+  rows = people_by_sex(reach_of(form) else panic("it's honest")).rows
+  expect_share(rows[0].figures[0], form, residents, box => box.sex == :female)
+  expect_share(rows[1].figures[0], form, residents, box => box.sex == :male)
+}
+
+fn expect_share(people: Int, form: Form, residents: [Resident], is_chosen: fn(Line) -> Bool) {
+  var recorded = Set<Int>()
+  for activity in 0..form.activities.size {
+    var here = 0
+    for at, resident in residents {
+      if resident.came_to(activity) and is_chosen(resident.box_at(form, activity)) {
+        here += 1
+        recorded.add(at)
+      }
+    }
+
+    expect people >= here
+  }
+
+  expect people <= recorded.size
+}
+
+test "a band for every age holds everyone, since that guesses nothing" {
+  form = Form { ..example, report_bands: read_bands("0+") }
+  reach = reach_of(form) else panic("it has no problems")
+  expect people_by_age(form, reach).rows.map(row => row.figures[0]) == [1980, 0]
+  expect attendance_by_age_and_sex(form).rows.map(row => row.figures[3]) == [2750, 0, 590]
 }
