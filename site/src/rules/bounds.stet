@@ -2,7 +2,7 @@
 import ./crowd { Person, agrees, on_both, pair_agrees, registers_add_up }
 import ./evidence { Evidence }
 import ./lower { Lower, lower_bound }
-import ./upper { Upper, upper_bound }
+import ./upper { Upper, takes_off_repeats, upper_bound }
 
 // Registers are named by their positions.
 pub type Conflict =
@@ -18,6 +18,7 @@ pub type Bounds {
   pub readonly upper: Upper,
 }
   claim 0 <= @lower.people <= @upper.people <= @evidence.population
+  claim takes_off_repeats(@upper.people, @evidence)
   claim every register in @evidence.registers {
     @lower.people >= register.lines.sum(line => line.people)
   }

@@ -17,6 +17,9 @@ pub fn Evidence.attendance(self) -> Int { @registers.sum(register => register.at
 pub fn Evidence.least_shared(self, a: Int, b: Int) -> Int {
   claim result >= 0
   claim result == 0 or any overlap in @overlaps { overlap.joins(a, b) and overlap.least == result }
+  claim every overlap in @overlaps {
+    if overlap.joins(a, b) { result >= overlap.least }
+  }
 
   var least = 0
   for overlap in @overlaps {

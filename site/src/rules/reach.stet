@@ -1,7 +1,9 @@
 // The bounds for a whole form. People are counted in the village where they live, so no two
 // villages share anyone, and their bounds add up.
 import ./bounds { Bounds, Conflict }
-import ./census { Census, are_counted, came_to, could_be, counts_show_someone, has_anyone, is_about, is_true }
+import ./census {
+  Census, are_counted, came_to, could_be, counts_show_someone, has_anyone, is_about, is_true,
+}
 import ./crowd { Person, agrees, on_both, register_adds_up }
 import ./evidence { Evidence, Overlap }
 import ./form { Fact, Form, Village, activities_cover, has_id }
@@ -40,12 +42,12 @@ pub spec fn Reach.is_of(self, form: Form) -> Bool {
 }
 
 pub spec fn stand_for(places: [Place], form: Form, villages: [Village]) -> Bool {
-  places.size == villages.size
-    and every at, place in places {
-      place.id == villages[at].id
-        and place.name == villages[at].name
-        and says_the_same(place.bounds.evidence, form, villages[at])
-    }
+  places.size == villages.size and every at, place in places {
+    place.id == villages[at].id
+      and place.name == villages[at].name
+      and says_the_same(place.bounds.evidence, form, villages[at])
+      and heeds_facts(place.bounds.upper.people, form, villages[at])
+  }
 }
 
 // Whether the evidence says just what the form does, with no count or fact lost, and none made up.
@@ -57,6 +59,24 @@ pub spec fn says_the_same(evidence: Evidence, form: Form, village: Village) -> B
         and evidence.registers[at].lines == village.lines_at(activity.id)
     })
     and every crowd: List<Person> { agrees(crowd, evidence) == could_be(crowd, form, village) }
+}
+
+// An upper bound is never above the village's attendances, less the repeats that any one fact
+// gives.
+pub spec fn heeds_facts(upper: Int, form: Form, village: Village) -> Bool {
+  upper <= village.all_entered() and every fact in form.facts {
+    if is_about(fact, village) {
+      upper <= village.all_entered() - known_repeats(fact, village)
+    }
+  }
+}
+
+pub spec fn known_repeats(fact: Fact, village: Village) -> Int {
+  match fact.share {
+    :exactly | :at_least => fact.people
+    :everyone => village.attendance_at(fact.first)
+    :at_most | :nobody => 0
+  }
 }
 
 // Gives none while any village has a problem, since a total that left it out would be wrong.
@@ -186,6 +206,15 @@ fn bounds_of(form: Form, village: Village) -> Bounds? fails Conflict {
     says_the_same(bounds.evidence, form, village)
   }
 
+  claim if form.holds_together()
+      and form.villages.has(village)
+      and succeeds
+      and result is some(bounds) {
+    heeds_facts(bounds.upper.people, form, village)
+  } by {
+    activities_cover(village, form.activities)
+  }
+
   claim every crowd: List<Person> {
     if form.holds_together() and form.villages.has(village) and could_be(crowd, form, village) {
       succeeds and (result is none) == (crowd.size == 0)
@@ -215,6 +244,12 @@ fn bounds_of(form: Form, village: Village) -> Bounds? fails Conflict {
 }
 
 fn overlaps_in(form: Form, village: Village) -> List<Overlap> {
+  claim every fact in form.facts {
+    if form.holds_together() and is_about(fact, village) {
+      any overlap in result { gives_repeats_of(overlap, fact, form, village) }
+    }
+  }
+
   claim every crowd: List<Person> {
     if form.holds_together() and are_counted(crowd, form, village) {
       (every overlap in result { is_kept(overlap, crowd) }) == every fact in form.facts {
@@ -226,12 +261,19 @@ fn overlaps_in(form: Form, village: Village) -> List<Overlap> {
   form.facts.filter_map(fact => overlap_of(form, village, fact))
 }
 
+spec fn gives_repeats_of(overlap: Overlap, fact: Fact, form: Form, village: Village) -> Bool {
+  overlap.first != overlap.second
+    and max(overlap.first, overlap.second) < form.activities.size
+    and overlap.least == known_repeats(fact, village)
+}
+
 spec fn is_kept(overlap: Overlap, crowd: [Person]) -> Bool {
   overlap.least <= on_both(crowd, overlap.first, overlap.second) <= overlap.most
 }
 
 // What a fact says about one village, if it's about that village.
 fn overlap_of(form: Form, village: Village, fact: Fact) -> Overlap? {
+  claim if result is some(overlap) { gives_repeats_of(overlap, fact, form, village) }
   claim if has_id(form.activities, fact.first) and has_id(form.activities, fact.second) {
     (result is not none) == is_about(fact, village)
   }
