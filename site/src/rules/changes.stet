@@ -164,6 +164,20 @@ pub spec fn are_moved(before: [Line], after: [Line], bands: [Ages]) -> Bool {
 // Fills in one box of a register. It does nothing if the form no longer has that box.
 pub fn set_count(edit form: Form, village_id: Int, activity_id: Int, line: Line) {
   claim if (old form).holds_together() { form.holds_together() }
+  claim identical(form, Form { ..old form, villages: form.villages })
+  claim form.villages.size == (old form).villages.size
+
+  spec has_box = (old form).activity(activity_id) is some(it)
+    and (line.ages is none or it.bands.any(band => band == line.ages))
+  claim if (old form).holds_together() {
+    every at, was in (old form).villages {
+      if was.id == village_id and has_box {
+        is_filled_in(was, form.villages[at], activity_id, line)
+      } else {
+        form.villages[at] == was
+      }
+    }
+  }
 
   activity = form.activity(activity_id) else return
   if line.ages is some(ages) and not activity.bands.has(ages) { return }
@@ -174,6 +188,15 @@ pub fn set_count(edit form: Form, village_id: Int, activity_id: Int, line: Line)
   if line.people > 0 { register.lines.push(line) }
   village.registers.retain(it => it.activity != activity_id)
   if not register.lines.is_empty() { village.registers.push(register) }
+}
+
+// Whether the line's box has its count, and nothing else in the village has changed.
+pub spec fn is_filled_in(before: Village, after: Village, activity: Int, line: Line) -> Bool {
+  others = before.lines_at(activity).filter(it => it.sex != line.sex or it.ages != line.ages)
+  after == Village { ..before, registers: after.registers }
+    and after.lines_at(activity) == others + (if line.people > 0 { [line] } else { [] })
+    and after.registers.filter(it => it.activity != activity)
+      == before.registers.filter(it => it.activity != activity)
 }
 
 pub fn add_fact(edit form: Form, fact: Fact) {
