@@ -51,8 +51,7 @@ test "new bands take in the counts that fit, and the rest become unknown" {
 test "an unknown age stays unknown and a sex is kept, even if there's just one band" {
   var form = small_form()
   set_count(edit form, 1, 2, line(9, :female, "5-17"))
-  band = each("0-17", "0+")
-  set_bands(edit form, 3, read_bands(band))
+  set_bands(edit form, 3, read_bands(each("0-17", "0+")))
   expect form.villages[0].register(3).lines == [line(40)]
   set_bands(edit form, 2, read_bands("0+"))
   expect form.villages[0].register(2).lines
@@ -121,6 +120,12 @@ test "a file whose parts don't fit together is refused" {
   )
   expect read_form(saved.replace(right, wrong)) is none
   expect read_form("\{}") is none
+}
+
+test "a file is refused if two of the report's bands share an age" {
+  saved = json.encode(Form { ..small_form(), report_bands: read_bands("0-29, 30+") })
+  expect read_form(saved) is not none
+  expect read_form(saved.replace(`"from":30`, `"from":29`)) is none
 }
 
 test "a file is refused if it would count a village, an activity or a box twice" {

@@ -76,6 +76,22 @@ test "bands that would lose known ages have to be confirmed" {
   expect tab.value("Female, Age unknown") == "95" and tab.value("Female, 0–1") == ""
 }
 
+test "one band for an activity that had none guesses nobody's age" {
+  tab = open_part("Attendance")
+  enter(tab, "Age bands of Seed fair", "18+")
+  expect range(tab) == "1,980 to 2,495"
+  tab.click("Seed fair in Kalemba")
+  expect tab.value("Male, Age unknown") == "170" and tab.value("Male, 18+") == ""
+}
+
+test "an activity keeps its counts when it's renamed, or given bands that can't be read" {
+  tab = open_part("Attendance")
+  enter(tab, "Name of Cash grants", "Vouchers")
+  enter(tab, "Age bands of Vouchers", "adults")
+  tab.click("Vouchers in Old Ferry")
+  expect tab.value("Male, 18–59") == "15" and range(tab) == "1,980 to 2,495"
+}
+
 test "an activity that's removed takes its counts and facts with it" {
   tab = open_part("Attendance")
   tab.click("Remove Seed fair")
