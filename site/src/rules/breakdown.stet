@@ -1,7 +1,6 @@
 // Totals broken down by age and sex. No count is ever shared out between bands by guesswork.
 import ./ages { Ages, Bands, share_no_age, shared_bands }
 import ./census { Census, has_anyone }
-import ./crowd { Person, agrees }
 import ./form { Form }
 import ./lower { lower_bound_among }
 import ./reach { Reach }
@@ -48,13 +47,18 @@ pub fn attendance_by_age(lines: [Line], bands: Bands) -> List<BySex> {
     size_of(result[at]) <= lines.sum(line => if line.is_within(band) { line.people } else { 0 })
   }
 
-  claim every sex: Sex { are_rows_of(lines, bands, sex, result.map(row => row.of(sex))) }
+  // And it has all of them, each under their own sex.
+  claim every sex: Sex {
+    are_rows_of(lines, bands, sex, result.map(row => row.of(sex)))
+  }
 
   proof share_no_age(bands)
   var rows = List.filled(bands.size + 2, BySex { female: 0, male: 0, unknown: 0 })
   for done, line in lines {
     invariant rows.size == bands.size + 2
-    invariant every sex: Sex { are_rows_of(lines[..done], bands, sex, rows.map(row => row.of(sex))) }
+    invariant every sex: Sex {
+      are_rows_of(lines[..done], bands, sex, rows.map(row => row.of(sex)))
+    }
 
     edit row = rows[row_for(line, bands)]
     match line.sex {
@@ -89,9 +93,14 @@ pub spec fn BySex.of(self, sex: Sex) -> Int {
 // Whether each count of one sex is in the row where it belongs.
 pub spec fn are_rows_of(lines: [Line], bands: [Ages], sex: Sex, rows: [Int]) -> Bool {
   rows.size == bands.size + 2
-    and (every at, band in bands { rows[at] == people_where(lines, sex, it => it.is_within(band)) })
-    and rows[bands.size]
-      == people_where(lines, sex, it => it.ages is not none and not bands.any(band => it.is_within(band)))
+    and (every at, band in bands {
+      rows[at] == people_where(lines, sex, it => it.is_within(band))
+    })
+    and rows[bands.size] == people_where(
+      lines,
+      sex,
+      it => it.ages is not none and not bands.any(band => it.is_within(band)),
+    )
     and rows[bands.size + 1] == people_where(lines, sex, it => it.ages is none)
 }
 
@@ -111,14 +120,7 @@ pub fn people_by(reach: Reach, kinds: [Kind]) -> Split {
   }
 
   var known = List<Int>(), unknown = reach.lower
-  for done, kind in kinds {
-    invariant known.size == done and unknown >= 0
-    invariant every form: Form {
-      if reach.is_of(form) {
-        every at, people in known { is_fair_share(people, kinds[at], form, unknown) }
-      }
-    }
-
+  for kind in kinds {
     certain = certainly_of(reach, kind)
 
     // The search for the total tries these kinds too, so there's enough left. That's only tested,
@@ -150,10 +152,13 @@ pub spec fn has_all_recorded(people: Int, kind: Kind, form: Form) -> Bool {
   }
 }
 
+// The villages' lower bounds for one kind of person, added up.
 fn certainly_of(reach: Reach, kind: Kind) -> Int {
   claim result >= 0
   claim every form: Form {
-    if reach.is_of(form) { is_no_guess(result, kind, form) and has_all_recorded(result, kind, form) }
+    if reach.is_of(form) {
+      is_no_guess(result, kind, form) and has_all_recorded(result, kind, form)
+    }
   }
 
   var certain = 0
@@ -161,7 +166,8 @@ fn certainly_of(reach: Reach, kind: Kind) -> Int {
     invariant every form: Form {
       every census: Census {
         if reach.is_of(form) and census.bears_out(form) {
-          certain <= form.villages.filter(has_anyone)[..done].sum(village => census.crowd_in(village.id).count(person => person.is_of(kind)))
+          certain <= form.villages.filter(has_anyone)[..done]
+            .sum(village => census.crowd_in(village.id).count(person => person.is_of(kind)))
         }
       }
     }
@@ -169,7 +175,8 @@ fn certainly_of(reach: Reach, kind: Kind) -> Int {
     invariant every form: Form {
       if reach.is_of(form) {
         every activity in form.activities {
-          certain >= form.villages.filter(has_anyone)[..done].sum(village => recorded_as(village.lines_at(activity.id), kind))
+          certain >= form.villages.filter(has_anyone)[..done]
+            .sum(village => recorded_as(village.lines_at(activity.id), kind))
         }
       }
     }

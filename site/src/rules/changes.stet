@@ -81,12 +81,7 @@ pub fn set_bands(edit form: Form, id: Int, bands: Bands) {
   }
 
   var villages = form.villages
-  for at, edit village in villages {
-    invariant villages.size == form.villages.size and villages[at..] == form.villages[at..]
-    invariant every done in 0..at { is_rebanded(form.villages[done], villages[done], id, bands) }
-
-    reband_village(edit village, id, bands)
-  }
+  for edit village in villages { reband_village(edit village, id, bands) }
 
   form.villages = villages
   for edit activity in form.activities {

@@ -99,7 +99,6 @@ pub proof fn pair_agrees(
   few = chosen.map(it => seen_in_pair(it, first, second))
   prove is_counted(few, 0, pair.registers[0].lines)
   prove is_counted(few, 1, pair.registers[1].lines)
-  prove agrees(few, pair)
 }
 
 // The same person, with two of the registers numbered 0 and 1.

@@ -98,13 +98,16 @@ pub spec fn Village.all_entered(self) -> Int {
 // Going through the activities finds each of a village's counts just once.
 pub proof fn activities_cover(village: Village, activities: [Activity]) {
   require activities.all_distinct(it => it.id) and village.counts_only(activities)
-  claim activities.sum(it => village.attendance_at(it.id))
-    == village.all_entered()
+  claim activities.sum(it => village.attendance_at(it.id)) == village.all_entered()
 
   sum_by_rows_or_columns(
     activities,
     village.registers,
-    (activity, register) => if register.activity == activity.id { register.lines.sum(line => line.people) } else { 0 },
+    (activity, register) => if register.activity == activity.id {
+      register.lines.sum(line => line.people)
+    } else {
+      0
+    },
     activity => village.attendance_at(activity.id),
     register => register.lines.sum(line => line.people),
   )

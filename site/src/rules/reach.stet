@@ -104,8 +104,8 @@ pub fn reach_of(form: Form) -> Reach? {
     }
   }
 
+  // There's a range unless some village has a problem, and it's made of the form's own figures.
   claim (result is none) == any village in form.villages { has_problem(form, village) }
-
   claim if form.holds_together() and result is some(reach) { reach.is_of(form) }
 
   var reach = Reach {}
@@ -215,6 +215,7 @@ fn bounds_of(form: Form, village: Village) -> Bounds? fails Conflict {
     activities_cover(village, form.activities)
   }
 
+  // Figures that could be true are never refused.
   claim every crowd: List<Person> {
     if form.holds_together() and form.villages.has(village) and could_be(crowd, form, village) {
       succeeds and (result is none) == (crowd.size == 0)
@@ -243,6 +244,7 @@ fn bounds_of(form: Form, village: Village) -> Bounds? fails Conflict {
   })
 }
 
+// The facts about a village, as limits on repeats that a crowd keeps just if the facts are true.
 fn overlaps_in(form: Form, village: Village) -> List<Overlap> {
   claim every fact in form.facts {
     if form.holds_together() and is_about(fact, village) {
