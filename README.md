@@ -36,34 +36,57 @@ The brief doesn't settle these, so this is what the page does.
 - **Sessions.** A register counts each person once. Sessions that were counted separately are
   separate activities.
 - **Birthdays.** A person is taken to have one age, in whole years, for the whole quarter.
+- **A report band of "0+".** Everyone is in it, whatever their age, so the lower bound by age puts
+  people of unknown age there too. The table of attendances still keeps them apart.
 
 ## The rules, and what's proved
 
-These are proved for every input. A proof says nothing of a call that panics or never ends.
+A form *could be true* if some real people fit its populations, its counts and its facts. census.stet
+and crowd.stet say just what that means. These rules are proved for every form that the page can hold.
 
 | Rule | In site/src/rules |
 |-|-|
 | The upper bound never exceeds the population of the villages where anyone attended. | reach.stet |
 | The lower bound is never below any one activity's attendance, in one village or over them all. | reach.stet |
-| **The true number is in the range.** Every list of real people that agrees with each village's registers, population and limits on repeats is of a size between the bounds. | crowd.stet says what "agrees" means, and lower.stet, upper.stet and reach.stet prove it |
+| **The true number is in the range.** A form that could be true gets a range, and any real people who fit it are of a number between the bounds. | reach.stet |
+| A village's bounds are worked out from just what the form says, with no count or fact lost or made up. Its upper bound is never above its attendances, less the repeats that any one fact gives. | reach.stet |
+| A form has either a range or a problem in one of its villages. A village whose figures could be true never has one. | reach.stet |
 | A headline is challenged exactly when it's outside the range. | headline.stet |
-| Each column of a report's table adds up to its total. The villages add up to both bounds, the ages and the sexes each add up to the lower bound, and attendances by age and sex add up to all that was entered. | tables.stet |
-| The last row of attendances by age has every count of unknown age, and no other. A band never has more people than are known to be of its ages. | breakdown.stet |
-| Moving a register's counts to new bands keeps its total. | changes.stet |
+| Each column of a report's table adds up to its total. The villages add up to both bounds, and the ages and the sexes each add up to the lower bound. | tables.stet |
+| Attendances by village, by activity, and by age and sex each add up to all that was entered. | tables.stet |
+| Each attendance is under its own sex, and in the row for the band that holds its ages. If none does it's "In no single band", and if they weren't recorded it's "Age unknown". | tables.stet |
+| In the lower bound by age or by sex, no band or sex has more people than really are of it, whatever the unrecorded ages and sexes are. While anyone is left in the last row, each has at least as many as any one activity recorded. | tables.stet |
+| When an activity's bands change, each count keeps its sex, and goes to the band that holds its ages, or else to unknown. An unknown age stays unknown, and no other count changes. | changes.stet |
+| A count that's entered goes in its own box, and changes no other. | changes.stet |
 
-That the lower bound isn't above the upper is checked on every call, and if it is, there's no range.
+### Where the proofs stop
 
-These are only tested.
+- A proof says nothing of a call that panics or never ends, or of what a view draws.
+- Several rules need the form to hold together: no id is used twice, and every count and fact belongs
+  to an activity. That's proved of a blank form, of any that's read, and of each function in
+  changes.stet. The example is tested, and state.stet checks it at run time after every change.
+- Facts that tie three or more activities together can contradict each other unnoticed. Such a form
+  gets a range though no real people fit it, and then the rules about real people say nothing.
+- That the lower bound isn't above the upper is checked on every call. If it is, there's no range.
 
-- Gathering each village's registers from the form, and turning a fact, such as "everyone also
-  came", into limits on repeats.
-- That honest figures get a range and aren't refused. This is tried on generated crowds.
-- That the range is narrow. With every sex recorded and no facts, the lower bound matches the
-  smallest crowd that a separate model can build. Facts that tie three or more activities together
-  can leave the range wider than it need be, and a contradiction among them can go unnoticed.
-- That each age and sex gets its right share of the lower bound, that each row has the right label,
-  and that attendances by activity and each village's working match the totals.
-- Reading age bands, and finding the finest that fit.
+### What's only tested
+
+Many of these are tried on honest forms that are filled in from generated people, in three villages
+with eight activities.
+
+- That the range is narrow, beyond the rules above. Each fact raises the lower bound at least as far
+  as it would alone. With every sex recorded and no facts, the lower bound matches the smallest crowd
+  that a separate model can build. Facts about three or more activities can leave the range wider
+  than it need be.
+- That figures which can't be true are noticed, beyond what the bounds' own rules force, and that each
+  problem is explained rightly.
+- That a band or a sex has all that one activity recorded even when the last row is empty, and never
+  more people than were recorded as being of it.
+- That real people do fit an honest form in the proofs' sense, so that those aren't about nothing.
+- That the other changes do what they say, and that new bands are accepted unless a box would
+  overflow, with a true warning of how many ages they'd lose.
+- That each village's row has its own population and attendances, and its working matches its bounds.
+- Reading and naming age bands, and finding the finest that fit.
 - All that's drawn, saved, opened, copied and downloaded, and Undo. Page tests compare the figures
   and drawings with answers that were worked out by hand. The printed layout has no test.
 
