@@ -1,7 +1,9 @@
 import ./ages { read_bands }
+import ./changes { add_activity, add_village, set_count }
 import ./districts { Inquiry, Resident, honest_form }
 import ./example { example }
 import ./register { Line }
+import ./samples { line }
 
 test "all three totals of attendances count each visit once" (
   residents: List<Resident>,
@@ -87,4 +89,18 @@ test "a band for every age holds everyone, since that guesses nothing" {
   reach = reach_of(form) else panic("it has no problems")
   expect people_by_age(form, reach).rows.map(row => row.figures[0]) == [1980, 0]
   expect attendance_by_age_and_sex(form).rows.map(row => row.figures[3]) == [2750, 0, 590]
+}
+
+test "unknown ages stay unknown when the registers' bands cross so much that only 0+ fits" {
+  var form = Form()
+  village = add_village(edit form, "North", 999)
+  clinic = add_activity(edit form, "Clinic", read_bands("0-17, 18+"))
+  youth = add_activity(edit form, "Youth club", read_bands("15-24"))
+  set_count(edit form, village, clinic, line(10, :female, "0-17"))
+  set_count(edit form, village, clinic, line(10, :female, "18+"))
+  set_count(edit form, village, youth, line(10, :female, "15-24"))
+  set_count(edit form, village, add_activity(edit form, "Fair", []), line(100))
+
+  rows = people_by_age(form, reach_of(form) else panic("it has no problems")).rows
+  expect rows.map(row => "{row.label}: {row.figures[0]}") == ["0+: 20", "Band unknown: 80"]
 }
