@@ -2,7 +2,7 @@
 // shares no code with the way that they're gathered into evidence. The page never runs this file.
 import ./crowd { Person, is_counted }
 import ./form { Fact, Form, Village }
-import ./register { Kind }
+import ./register { Kind, Line }
 
 // The different people who really came, under the id of their village. Their registers are
 // numbered as the form's activities are.
@@ -17,6 +17,15 @@ pub spec fn Census.bears_out(self, form: Form) -> Bool {
 // How many people of one kind really came.
 pub spec fn Census.count(self, form: Form, kind: Kind) -> Int {
   form.villages.sum(village => @crowd_in(village.id).count(person => person.is_of(kind)))
+}
+
+// How many different people some register has on one of the chosen lines.
+pub spec fn Census.count_recorded(self, form: Form, is_chosen: fn(Line) -> Bool) -> Int {
+  form.villages.sum(village => @crowd_in(village.id).count(person => {
+    any at, activity in form.activities {
+      person.line_on(at, village.lines_at(activity.id)) is some(line) and is_chosen(line)
+    }
+  }))
 }
 
 // Whether these could be the different people who were reached in the village.

@@ -9,6 +9,11 @@ pub data Person { sex: Sex, age: Int, lines: Map<Int, Int> } where 0 <= age < no
 
 pub spec fn Person.is_on(self, register: Int) -> Bool { @lines.has(register) }
 
+pub spec fn Person.line_on(self, register: Int, lines: [Line]) -> Line? {
+  at = @lines.get(register) else return none
+  if 0 <= at < lines.size { lines[at] } else { none }
+}
+
 pub spec fn Person.is_of(self, kind: Kind) -> Bool {
   (kind.sex is none or kind.sex == @sex) and kind.ages.from <= @age < kind.ages.until
 }

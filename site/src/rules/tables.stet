@@ -3,6 +3,7 @@ import fields
 import ./breakdown {
   all_lines, are_rows_of, attendance_by_age, is_fair_share, people_by, report_bands,
 }
+import ./census { Census }
 import ./form { Form, activities_cover }
 import ./reach { Reach, reach_of }
 import ./register { Kind, Sex }
@@ -136,6 +137,15 @@ pub fn people_by_age(form: Form, reach: Reach) -> Table {
     == report_bands(form).map(band => band.label()) + ["Band unknown"]
   claim if reach.is_of(form) {
     are_fair_shares(result.rows, report_bands(form).map(ages => Kind { ages }), form)
+  }
+
+  // Unknown ages stay unknown. A band has only people whom some register recorded as of its ages.
+  claim every census: Census {
+    if reach.is_of(form) and census.bears_out(form) {
+      every at, band in report_bands(form) {
+        result.rows[at].figures[0] <= census.count_recorded(form, line => line.is_within(band))
+      }
+    }
   }
 
   bands = report_bands(form)

@@ -47,7 +47,7 @@ test "a band has no more people than were recorded in it, and no fewer than at o
   residents: List<Resident>,
   inquiries: List<Inquiry>,
 ) {
-  bands = read_bands(each("0-4, 5-17, 18-59, 60+", "0-24, 25+", "5-17"))
+  bands = read_bands(each("0-4, 5-17, 18-59, 60+", "0-24, 25+", "5-17", "0+"))
   form = Form { ..honest_form(residents, inquiries), report_bands: bands }
   rows = people_by_age(form, reach_of(form) else panic("it's honest")).rows
   for at, band in bands {
