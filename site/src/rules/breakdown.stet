@@ -1,9 +1,11 @@
 // Totals broken down by age and sex. No count is ever shared out between bands by guesswork.
 import ./ages { Ages, Bands, share_no_age, shared_bands }
-import ./census { Census, has_anyone }
-import ./form { Form }
+import ./census { Census, could_be, has_anyone, recorded_among }
+import ./crowd { Person }
+import ./evidence { Evidence }
+import ./form { Form, Village }
 import ./lower { lower_bound_among }
-import ./reach { Reach }
+import ./reach { Reach, says_the_same }
 import ./register { Kind, Line, Sex, people_where, recorded_as }
 
 pub fn all_lines(form: Form) -> List<Line> {
@@ -138,10 +140,13 @@ pub spec fn is_fair_share(people: Int, kind: Kind, form: Form, unplaced: Int) ->
   is_no_guess(people, kind, form) and (unplaced == 0 or has_all_recorded(people, kind, form))
 }
 
-// Whatever the unrecorded ages and sexes really are, at least this many people are of the kind.
+// Whatever the unrecorded ages and sexes really are, at least this many people are of the kind, and
+// were recorded as such.
 pub spec fn is_no_guess(people: Int, kind: Kind, form: Form) -> Bool {
   every census: Census {
-    if census.bears_out(form) { people <= census.count(form, kind) }
+    if census.bears_out(form) {
+      people <= census.count(form, kind) and people <= census.count_recorded(form, kind)
+    }
   }
 }
 
@@ -173,6 +178,15 @@ fn certainly_of(reach: Reach, kind: Kind) -> Int {
     }
 
     invariant every form: Form {
+      every census: Census {
+        if reach.is_of(form) and census.bears_out(form) {
+          certain <= form.villages.filter(has_anyone)[..done]
+            .sum(village => recorded_among(census.crowd_in(village.id), form, village, kind))
+        }
+      }
+    }
+
+    invariant every form: Form {
       if reach.is_of(form) {
         every activity in form.activities {
           certain >= form.villages.filter(has_anyone)[..done]
@@ -181,8 +195,23 @@ fn certainly_of(reach: Reach, kind: Kind) -> Int {
       }
     }
 
-    certain += lower_bound_among(place.bounds.evidence, kind).people
+    certain += certainly_in(place.bounds.evidence, kind)
   }
 
   certain
+}
+
+// The same for one village.
+fn certainly_in(evidence: Evidence, kind: Kind) -> Int {
+  claim every form: Form {
+    every village: Village {
+      every crowd: List<Person> {
+        if says_the_same(evidence, form, village) and could_be(crowd, form, village) {
+          result <= recorded_among(crowd, form, village, kind)
+        }
+      }
+    }
+  }
+
+  lower_bound_among(evidence, kind).people
 }

@@ -2,7 +2,7 @@
 // shares no code with the way that they're gathered into evidence. The page never runs this file.
 import ./crowd { Person, is_counted }
 import ./form { Fact, Form, Village }
-import ./register { Kind, Line }
+import ./register { Kind }
 
 // The different people who really came, under the id of their village. Their registers are
 // numbered as the form's activities are.
@@ -19,13 +19,15 @@ pub spec fn Census.count(self, form: Form, kind: Kind) -> Int {
   form.villages.sum(village => @crowd_in(village.id).count(person => person.is_of(kind)))
 }
 
-// How many different people some register has on one of the chosen lines.
-pub spec fn Census.count_recorded(self, form: Form, is_chosen: fn(Line) -> Bool) -> Int {
-  form.villages.sum(village => @crowd_in(village.id).count(person => {
-    any at, activity in form.activities {
-      person.line_on(at, village.lines_at(activity.id)) is some(line) and is_chosen(line)
-    }
-  }))
+// How many different people some register has recorded as being of one kind.
+pub spec fn Census.count_recorded(self, form: Form, kind: Kind) -> Int {
+  form.villages.sum(village => recorded_among(@crowd_in(village.id), form, village, kind))
+}
+
+pub spec fn recorded_among(crowd: [Person], form: Form, village: Village, kind: Kind) -> Int {
+  crowd.count(person => any at, activity in form.activities {
+    person.line_on(at, village.lines_at(activity.id)) is some(line) and line.is_recorded_as(kind)
+  })
 }
 
 // Whether these could be the different people who were reached in the village.

@@ -15,7 +15,8 @@ pub spec fn Person.line_on(self, register: Int, lines: [Line]) -> Line? {
 }
 
 pub spec fn Person.is_of(self, kind: Kind) -> Bool {
-  (kind.sex is none or kind.sex == @sex) and kind.ages.from <= @age < kind.ages.until
+  (kind.sex is none or kind.sex == @sex)
+    and if kind.ages is some(ages) { ages.from <= @age < ages.until } else { true }
 }
 
 pub spec fn Person.fits(self, line: Line) -> Bool {
@@ -53,6 +54,11 @@ pub spec fn agrees(crowd: [Person], evidence: Evidence) -> Bool {
 pub spec fn Person.is_listed(self, register: Int, lines: [Line], kind: Kind) -> Bool {
   at = @lines.get(register) else return false
   0 <= at < lines.size and kind.covers(lines[at])
+}
+
+// Whether some register records the person as being of this kind.
+pub spec fn Person.is_known_as(self, evidence: Evidence, kind: Kind) -> Bool {
+  any at, register in evidence.registers { @is_listed(at, register.lines, kind) }
 }
 
 // Adding up some of a register's lines gives the number of people who are on those lines.

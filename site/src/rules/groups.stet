@@ -24,7 +24,10 @@ pub fn Group.size_in(self, evidence: Evidence) -> Int {
 pub fn fewest_in(evidence: Evidence, groups: [Group], kind: Kind) -> Int {
   proved require every group in groups { kind.includes(group.kind) }
   claim every crowd: List<Person> {
-    if agrees(crowd, evidence) { result <= crowd.count(person => person.is_of(kind)) }
+    if agrees(crowd, evidence) {
+      result <= crowd.count(person => person.is_of(kind))
+        and result <= crowd.count(person => person.is_known_as(evidence, kind))
+    }
   }
 
   var fewest = 0

@@ -29,7 +29,10 @@ pub fn lower_bound_among(evidence: Evidence, kind: Kind) -> Lower {
   }
 
   claim every crowd: List<Person> {
-    if agrees(crowd, evidence) { result.people <= crowd.count(person => person.is_of(kind)) }
+    if agrees(crowd, evidence) {
+      result.people <= crowd.count(person => person.is_of(kind))
+        and result.people <= crowd.count(person => person.is_known_as(evidence, kind))
+    }
   }
 
   var best = Lower {}

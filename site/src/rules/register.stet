@@ -42,8 +42,9 @@ pub fn Line.band_among(self, bands: [Ages]) -> Ages? {
 pub data Register { activity: Int, lines: List<Line> }
 Register is Json
 
-// A kind of person, such as girls under five. A `sex` of none takes in everyone.
-pub data Kind { sex: Sex? = none, ages: Ages = all_ages } where sex != some(:unknown)
+// A kind of person, such as girls under five. A part that's none takes in everyone, even if
+// it wasn't recorded for them. That's more than the ages "0+" do.
+pub data Kind { sex: Sex? = none, ages: Ages? = none } where sex != some(:unknown)
 
 pub const anyone = Kind {}
 
@@ -51,11 +52,12 @@ pub const anyone = Kind {}
 pub fn Kind.covers(self, line: Line) -> Bool {
   claim result == line.is_recorded_as(self)
 
-  (@sex is none or @sex == line.sex) and @ages.contains(line.ages else all_ages)
+  (@sex is none or @sex == line.sex) and @has_ages(line.ages)
 }
 
 pub spec fn Line.is_recorded_as(self, kind: Kind) -> Bool {
-  (kind.sex is none or kind.sex == @sex) and (kind.ages == all_ages or @is_within(kind.ages))
+  (kind.sex is none or kind.sex == @sex)
+    and if kind.ages is some(band) { @is_within(band) } else { true }
 }
 
 // How many people the lines record as being of this kind.
@@ -64,12 +66,20 @@ pub spec fn recorded_as(lines: [Line], kind: Kind) -> Int {
 }
 
 pub fn Kind.includes(self, other: Kind) -> Bool {
-  (@sex is none or @sex == other.sex) and @ages.contains(other.ages)
+  (@sex is none or @sex == other.sex) and @has_ages(other.ages)
 }
+
+fn Kind.has_ages(self, ages: Ages?) -> Bool {
+  band = @ages else return true
+  band.contains(ages else return false)
+}
+
+// How old someone of this kind could be.
+pub fn Kind.span(self) -> Ages { @ages else all_ages }
 
 // Whether one person could be of both kinds.
 pub fn Kind.meets(self, other: Kind) -> Bool {
-  (@sex is none or other.sex is none or @sex == other.sex) and @ages.meets(other.ages)
+  (@sex is none or other.sex is none or @sex == other.sex) and @span().meets(other.span())
 }
 
 pub fn Register.attendance(self) -> Int {

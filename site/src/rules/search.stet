@@ -3,7 +3,7 @@
 import ./ages { Age, Ages, all_ages }
 import ./evidence { Evidence }
 import ./groups { Group, fewest_added }
-import ./register { Kind, Sex }
+import ./register { Kind }
 
 type Choice { people: Int = 0, groups: List<Group> = [] }
 
@@ -19,11 +19,11 @@ fn Choice.keep_better(edit self, take other: Choice) {
 // Chooses among people of one kind. The ages are cut into stretches, and each stretch is counted
 // either as a whole or by sex, whichever shows more people.
 pub fn choose_groups(evidence: Evidence, kind: Kind) -> List<Group> {
-  cuts = cuts_within(evidence, kind.ages)
-  var stretches = each_stretch(evidence, kind.sex, cuts)
+  cuts = cuts_within(evidence, kind.span())
+  var stretches = each_stretch(evidence, kind, cuts)
   if kind.sex is none {
-    women = best_cuts(each_stretch(evidence, :female, cuts))
-    men = best_cuts(each_stretch(evidence, :male, cuts))
+    women = best_cuts(each_stretch(evidence, Kind { ..kind, sex: :female }, cuts))
+    men = best_cuts(each_stretch(evidence, Kind { ..kind, sex: :male }, cuts))
     for end in 1..cuts.size {
       for start in 0..end {
         stretches[end][start].keep_better(women[end][start].plus(men[end][start]))
@@ -52,10 +52,18 @@ fn cuts_within(evidence: Evidence, ages: Ages) -> List<Age> {
 // The choice for the ages from cuts[start] to cuts[end] is at [end][start].
 type Stretches = List<List<Choice>>
 
-fn each_stretch(evidence: Evidence, sex: Sex?, cuts: [Age]) -> Stretches {
-  List.filled_by(cuts.size, end => List.filled_by(end, start => {
-    best_registers(evidence, Kind { sex, ages: Ages { from: cuts[start], until: cuts[end] } })
+fn each_stretch(evidence: Evidence, kind: Kind, cuts: [Age]) -> Stretches {
+  var stretches = List.filled_by(cuts.size, end => List.filled_by(end, start => {
+    best_registers(evidence, Kind { ..kind, ages: Ages { from: cuts[start], until: cuts[end] } })
   }))
+
+  // People of unknown age can be counted only where the ages aren't cut at all.
+  if kind.ages is none {
+    recorded = replace(edit stretches[cuts.size - 1][0], best_registers(evidence, kind))
+    stretches[cuts.size - 1][0].keep_better(recorded)
+  }
+
+  stretches
 }
 
 // Improves each stretch by cutting it in two, wherever the two parts show more people.
@@ -115,5 +123,11 @@ fn narrowest_group(evidence: Evidence, register: Size, kind: Kind) -> Group? {
   }
 
   is_one_sex = sex != :unknown and lines.all(line => line.sex == sex)
-  Group { register, kind: Kind { sex: if is_one_sex { sex } else { none }, ages } }
+  Group {
+    register,
+    kind: Kind {
+      sex: if is_one_sex { sex } else { none },
+      ages: if ages == all_ages { kind.ages } else { ages },
+    },
+  }
 }

@@ -143,7 +143,7 @@ pub fn people_by_age(form: Form, reach: Reach) -> Table {
   claim every census: Census {
     if reach.is_of(form) and census.bears_out(form) {
       every at, band in report_bands(form) {
-        result.rows[at].figures[0] <= census.count_recorded(form, line => line.is_within(band))
+        result.rows[at].figures[0] <= census.count_recorded(form, Kind { ages: band })
       }
     }
   }

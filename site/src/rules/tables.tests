@@ -84,7 +84,7 @@ fn expect_share(people: Int, form: Form, residents: [Resident], is_chosen: fn(Li
   expect people <= recorded.size
 }
 
-test "a band for every age holds everyone, since that guesses nothing" {
+test "a band for every age holds the whole lower bound if recorded ages alone show it" {
   form = Form { ..example, report_bands: read_bands("0+") }
   reach = reach_of(form) else panic("it has no problems")
   expect people_by_age(form, reach).rows.map(row => row.figures[0]) == [1980, 0]

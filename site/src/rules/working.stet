@@ -1,5 +1,4 @@
 // The sums behind a village's bounds, set out so that a reader can check them by hand.
-import ./ages { all_ages }
 import ./bounds { Bounds }
 import ./form { Form }
 import ./groups { fewest_added }
@@ -42,5 +41,5 @@ fn name_of(form: Form, bounds: Bounds, register: Size) -> Text {
 
 fn describe(kind: Kind) -> Text {
   sex = kind.sex.map(it => ", {it.name}") else ""
-  if kind.ages == all_ages { sex } else { "{sex}, aged {kind.ages.label()}" }
+  if kind.ages is some(ages) { "{sex}, aged {ages.label()}" } else { sex }
 }

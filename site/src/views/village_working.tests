@@ -30,8 +30,8 @@ test "the working takes off what's known to repeat" {
 test "the working names the groups that must be different people" {
   tab = open_part("Report")
   expect sum(tab, "Kalemba", "lower") == [
-    "Nutrition screening, aged 0–4: 180",
     "Hygiene sessions, aged 5+: 690",
+    "Nutrition screening, aged 0–4: 180",
     "Cash grants, aged 18+: 110",
     "At least: 980",
   ]
