@@ -53,7 +53,7 @@ and crowd.stet say just what that means. These rules are proved for every form t
 | Each column of a report's table adds up to its total. The villages add up to both bounds, and the ages and the sexes each add up to the lower bound. | tables.stet |
 | Attendances by village, by activity, and by age and sex each add up to all that was entered. | tables.stet |
 | Each attendance is under its own sex, and in the row for the band that holds its ages. If none does it's "In no single band", and if they weren't recorded it's "Age unknown". | tables.stet |
-| In the lower bound by age or by sex, no band or sex has more people than really are of it and were recorded as such. So an unknown age is in no band, not even "0+". While anyone is left in the last row, each has at least as many as any one activity recorded. | tables.stet |
+| In the lower bound by age or by sex, no band or sex has more people than really are of it and were recorded as such. So an unknown age is in no band, not even "0+". Each has at least as many as any one activity recorded. | tables.stet |
 | When an activity's bands change, each count keeps its sex, and goes to the band that holds its ages, or else to unknown. An unknown age stays unknown, and no other count changes. | changes.stet |
 | A count that's entered goes in its own box, and changes no other. | changes.stet |
 
@@ -66,6 +66,8 @@ and crowd.stet say just what that means. These rules are proved for every form t
 - Facts that tie three or more activities together can contradict each other unnoticed. Such a form
   gets a range though no real people fit it, and then the rules about real people say nothing.
 - That the lower bound isn't above the upper is checked on every call. If it is, there's no range.
+- That the bands, or the sexes, don't add up to more than the lower bound is checked on every call
+  too. Only a bug in the search could make them, and the report would then stop with an error.
 
 ### What's only tested
 
@@ -78,7 +80,6 @@ with eight activities.
   than it need be.
 - That figures which can't be true are noticed, beyond what the bounds' own rules force, and that each
   problem is explained rightly.
-- That a band or a sex has all that one activity recorded even when the last row is empty.
 - That real people do fit an honest form in the proofs' sense, so that those aren't about nothing.
 - That the other changes do what they say, and that new bands are accepted unless a box would
   overflow, with a true warning of how many ages they'd lose.

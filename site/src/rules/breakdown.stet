@@ -117,17 +117,14 @@ pub fn people_by(reach: Reach, kinds: [Kind]) -> Split {
 
   claim every form: Form {
     if reach.is_of(form) {
-      every at, kind in kinds { is_fair_share(result.known[at], kind, form, result.unknown) }
+      every at, kind in kinds { is_fair_share(result.known[at], kind, form) }
     }
   }
 
   var known = List<Int>(), unknown = reach.lower
   for kind in kinds {
-    certain = certainly_of(reach, kind)
-
-    // The search for the total tries these kinds too, so there's enough left. That's only tested,
-    // and this keeps the parts from passing their total whatever the search does.
-    people = min(certain, unknown)
+    people = certainly_of(reach, kind)
+    if people > unknown { panic("the search for the total tries these kinds too") }
     known.push(people)
     unknown -= people
   }
@@ -135,9 +132,9 @@ pub fn people_by(reach: Reach, kinds: [Kind]) -> Split {
   Split { known, unknown }
 }
 
-// Whether a kind of person can be given this much of the lower bound, with `unplaced` left over.
-pub spec fn is_fair_share(people: Int, kind: Kind, form: Form, unplaced: Int) -> Bool {
-  is_no_guess(people, kind, form) and (unplaced == 0 or has_all_recorded(people, kind, form))
+// Whether a kind of person can be given this much of the lower bound.
+pub spec fn is_fair_share(people: Int, kind: Kind, form: Form) -> Bool {
+  is_no_guess(people, kind, form) and has_all_recorded(people, kind, form)
 }
 
 // Whatever the unrecorded ages and sexes really are, at least this many people are of the kind, and

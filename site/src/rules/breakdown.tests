@@ -29,7 +29,7 @@ test "the certain parts are true, and fit in their total" (
   pairs: List<Comparison>,
 ) {
   evidence = survey(villagers, pairs)
-  bands = read_bands(each("0-4, 5-17, 18-59, 60+", "0-9, 10-24, 25+"))
+  bands = read_bands(each("0-4, 5-17, 18-59, 60+", "0-9, 10-24, 25+", "0+", "5-17, 60+"))
   for ages in bands {
     real = villagers.count(it => it.came() and ages.from <= it.age() < ages.until)
     expect lower_bound_among(evidence, Kind { ages }).people <= real

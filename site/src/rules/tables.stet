@@ -176,9 +176,7 @@ pub fn people_by_sex(reach: Reach) -> Table {
 pub spec fn are_fair_shares(rows: [Row], kinds: [Kind], form: Form) -> Bool {
   rows.size == kinds.size + 1
     and (every row in rows { row.figures.size == 1 and row.figures[0] >= 0 })
-    and every at, kind in kinds {
-      is_fair_share(rows[at].figures[0], kind, form, rows[kinds.size].figures[0])
-    }
+    and every at, kind in kinds { is_fair_share(rows[at].figures[0], kind, form) }
 }
 
 fn split_rows(reach: Reach, kinds: [Kind], labels: List<Text>, rest_label: Str) -> List<Row> {
