@@ -13,6 +13,12 @@ test "what isn't a band is refused" {
   ) fails BandsError.unreadable(_)
 }
 
+test "an age has no sign, so +60 isn't taken for people of just sixty" {
+  expect read_bands(each("18-59, +60", "+5-9", "5-+9", "<+5", "0--0")) fails BandsError.unreadable(
+    _
+  )
+}
+
 test "bands that share an age are refused" {
   expect read_bands(each("0-5, 5-17", "18+, 60+", "3, 3")) fails BandsError.overlapping(_, _)
 }
