@@ -67,7 +67,7 @@ fn read_band(written: Str) -> Ages? {
   span(try read_age(first), (try read_age(last else first)) + 1)
 }
 
-fn read_age(text: Str) -> Age? { Age.of(try text.trim().to_int()) }
+fn read_age(text: Str) -> Age? { Age.of(try text.trim().parse_digits(10)) }
 
 fn span(from: Age, until: Int) -> Ages? {
   if from < until <= no_limit { Ages { from, until } } else { none }
