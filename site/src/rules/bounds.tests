@@ -44,3 +44,14 @@ test "an honest survey is never refused" (villagers: List<Villager>, pairs: List
   bounds = Bounds.of(survey(villagers, pairs))
   expect bounds.lower.people <= villagers.count(it => it.came()) <= bounds.upper.people
 }
+
+test "two registers that can share nobody are added up, though some sexes and ages are missing" {
+  registers: List<List<Line>> = [
+    [line(10, :female), line(10, band: "0-4")],
+    [line(10, :male, "18+")],
+  ]
+  expect Bounds.of(village(999, registers)).lower.people == 30
+  expect Bounds.of(village(999, registers, [
+    overlap(0, 1, least: 10),
+  ])) fails Conflict.too_many_repeats(0, 1, 10, 0)
+}
