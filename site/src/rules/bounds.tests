@@ -1,5 +1,7 @@
-import ./register { Line }
-import ./samples { Comparison, Villager, line, overlap, survey, village }
+import ./ages { Ages, all_ages }
+import ./evidence { Overlap }
+import ./register { Line, Sex }
+import ./samples { Comparison, Quarter, Villager, line, overlap, survey, village }
 
 test "a register may hold the whole village, but no more" {
   bounds = Bounds.of(village(80, [[line(10)], [line(80)]]))
@@ -54,4 +56,72 @@ test "two registers that can share nobody are added up, though some sexes and ag
   expect Bounds.of(village(999, registers, [
     overlap(0, 1, least: 10),
   ])) fails Conflict.too_many_repeats(0, 1, 10, 0)
+}
+
+// A box of a register, by the position of its band. The last position is for unknown ages.
+data Count { sex: Sex, band: Quarter, people: Quarter }
+
+fn lines_of(counts: [Count], bands: [Text]) -> List<Line> {
+  counts[..min(counts.size, 5)].map(it => line(it.people, it.sex, bands.get(it.band) else ""))
+}
+
+fn could_be_one_person(a: Line, b: Line) -> Bool {
+  ages: [Ages; 2] = [a.ages else all_ages, b.ages else all_ages]
+  (a.sex == b.sex or a.sex == :unknown or b.sex == :unknown)
+    and max(ages[0].from, ages[1].from) < min(ages[0].until, ages[1].until)
+}
+
+// Pairs off as many people as it can from two registers, one person at a time.
+fn most_pairs(first: [Line], second: [Line]) -> Int {
+  left = first.flat_map(it => List.filled(it.people, it))
+  right = second.flat_map(it => List.filled(it.people, it))
+  var partners = Map<Int, Int>()
+  for person in 0..left.size {
+    var asked = Set<Int>()
+    _ = pair_off(person, left, right, edit partners, edit asked)
+  }
+
+  partners.size
+}
+
+// Finds the person a partner, and takes one from someone else if they can find another.
+fn pair_off(
+  person: Int,
+  left: [Line],
+  right: [Line],
+  edit partners: Map<Int, Int>,
+  edit asked: Set<Int>,
+) -> Bool {
+  for at, other in right {
+    if asked.has(at) or not could_be_one_person(left[person], other) { continue }
+    asked.add(at)
+    if copy partners.get(at) is some(rival)
+        and not pair_off(rival, left, right, edit partners, edit asked) {
+      continue
+    }
+
+    partners[at] = person
+    return true
+  }
+
+  false
+}
+
+test "two activities get just the range that real people could have, or none if they couldn't" (
+  counts: (List<Count>, List<Count>),
+  fact: (Quarter, Quarter)?,
+  spare: Quarter,
+) {
+  first = lines_of(counts.0, ["0-4", "5-17", "18+"])
+  second = lines_of(counts.1, each(["0-1", "2-14", "60+"], ["0-4", "15-24", "25+"]))
+  attendance = (first + second).sum(it => it.people)
+  (least, most): (Int, Int) = fact.map(it => (Int(it.0), Int(it.0) + it.1)) else (0, 999)
+  fewest = attendance - min(most, most_pairs(first, second))
+  population = max(0, fewest + spare - 1)
+  overlaps: List<Overlap> = if fact is none { [] } else { [overlap(0, 1, least, most)] }
+
+  found = some(Bounds.of(village(population, [first, second], overlaps))) catch Conflict(_) { none }
+  largest = min(attendance - least, population)
+  expect found.map(it => (it.lower.people, it.upper.people))
+    == if fewest <= largest { some((fewest, largest)) } else { none }
 }
