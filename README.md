@@ -76,8 +76,8 @@ with eight activities.
 
 - That the range is narrow, beyond the rules above. Each fact raises the lower bound at least as far
   as it would alone. With every sex recorded and no facts, the lower bound matches the smallest crowd
-  that a separate model can build. Facts about three or more activities can leave the range wider
-  than it need be.
+  that a separate model can build. With two activities the range is exact, and figures that nobody
+  fits are refused. With more, facts or missing sexes can leave it wider than it need be.
 - That figures which can't be true are noticed, beyond what the bounds' own rules force, and that each
   problem is explained rightly.
 - That real people do fit an honest form in the proofs' sense, so that those aren't about nothing.

@@ -69,7 +69,13 @@ fn most_in_both(evidence: Evidence, a: Group, b: Group) -> Int {
     }
   }
 
-  if not a.kind.meets(b.kind) { return 0 }
+  kind = a.kind.shared_with(b.kind) else return 0
+
+  // A person is on just one line of a register, so there its own counts tell how many are in both.
+  if a.register == b.register {
+    return Group { register: a.register, kind }.size_in(evidence)
+  }
+
   evidence.most_shared(a.register, b.register, min(a.size_in(evidence), b.size_in(evidence)))
 }
 

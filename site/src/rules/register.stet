@@ -77,9 +77,17 @@ fn Kind.has_ages(self, ages: Ages?) -> Bool {
 // How old someone of this kind could be.
 pub fn Kind.span(self) -> Ages { @ages else all_ages }
 
-// Whether one person could be of both kinds.
-pub fn Kind.meets(self, other: Kind) -> Bool {
-  (@sex is none or other.sex is none or @sex == other.sex) and @span().meets(other.span())
+// The people who are of both kinds, if there can be any.
+pub fn Kind.shared_with(self, other: Kind) -> Kind? {
+  if @sex is not none and other.sex is not none and @sex != other.sex { return none }
+  (a, b) = (@span(), other.span())
+  if not a.meets(b) { return none }
+
+  ages = Ages { from: max(a.from, b.from), until: min(a.until, b.until) }
+  Kind {
+    sex: if @sex is none { other.sex } else { @sex },
+    ages: if @ages is none and other.ages is none { none } else { ages },
+  }
 }
 
 pub fn Register.attendance(self) -> Int {

@@ -3,7 +3,7 @@
 import ./ages { Age, Ages, all_ages }
 import ./evidence { Evidence }
 import ./groups { Group, fewest_added }
-import ./register { Kind }
+import ./register { Kind, Sex }
 
 type Choice { people: Int = 0, groups: List<Group> = [] }
 
@@ -21,17 +21,52 @@ fn Choice.keep_better(edit self, take other: Choice) {
 pub fn choose_groups(evidence: Evidence, kind: Kind) -> List<Group> {
   cuts = cuts_within(evidence, kind.span())
   var stretches = each_stretch(evidence, kind, cuts)
-  if kind.sex is none {
-    women = best_cuts(each_stretch(evidence, Kind { ..kind, sex: :female }, cuts))
-    men = best_cuts(each_stretch(evidence, Kind { ..kind, sex: :male }, cuts))
-    for end in 1..cuts.size {
-      for start in 0..end {
-        stretches[end][start].keep_better(women[end][start].plus(men[end][start]))
-      }
+  if kind.sex is not none { return best_of_all(stretches).groups }
+
+  women = best_cuts(each_stretch(evidence, Kind { ..kind, sex: :female }, cuts))
+  men = best_cuts(each_stretch(evidence, Kind { ..kind, sex: :male }, cuts))
+  for end in 1..cuts.size {
+    for start in 0..end {
+      stretches[end][start].keep_better(women[end][start].plus(men[end][start]))
     }
   }
 
-  best_cuts(stretches)[cuts.size - 1][0].groups
+  var best = best_of_all(stretches)
+  if kind.ages is none {
+    for register in 0..evidence.registers.size {
+      best.keep_better(with_all_of(evidence, register, :female, cuts, men))
+      best.keep_better(with_all_of(evidence, register, :male, cuts, women))
+    }
+  }
+
+  best.groups
+}
+
+// No cut by age or by sex can count both a register's women of unknown age and its children of
+// unknown sex. This takes all of one sex from it, and then for each stretch either the rest of that
+// register or the best choice of the other sex.
+fn with_all_of(
+  evidence: Evidence,
+  register: Size,
+  sex: Sex,
+  cuts: [Age],
+  other_sex: Stretches,
+) -> Choice {
+  lines = evidence.registers[register].lines
+  if not lines.any(it => it.sex == sex and it.ages is none) { return Choice {} }
+  if not lines.any(it => it.sex == :unknown and it.ages is not none) { return Choice {} }
+
+  whole = Group { register, kind: Kind { sex } }
+  var stretches = copy other_sex
+  for end in 1..cuts.size {
+    for start in 0..end {
+      rest = Group { register, kind: Kind { ages: Ages { from: cuts[start], until: cuts[end] } } }
+      people = fewest_added(evidence, [whole], rest)
+      stretches[end][start].keep_better(Choice { people, groups: [rest] })
+    }
+  }
+
+  Choice { people: whole.size_in(evidence), groups: [whole] }.plus(best_of_all(stretches))
 }
 
 // The ages at which some register starts or ends a band, in order.
@@ -79,6 +114,11 @@ fn best_cuts(take uncut: Stretches) -> Stretches {
   }
 
   best
+}
+
+fn best_of_all(take uncut: Stretches) -> Choice {
+  last = uncut.size - 1
+  best_cuts(uncut)[last][0]
 }
 
 // Tries starting from each register in turn, since the largest isn't always in the best choice.
