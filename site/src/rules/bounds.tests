@@ -42,6 +42,16 @@ test "two crowds that share nobody can't both be inside a smaller one" {
   expect Bounds.of(evidence) fails Conflict.too_many_people(80, 60)
 }
 
+test "a large activity doesn't hide that the facts about others contradict each other" {
+  // Everyone at each of the first activities came to the next, yet nobody at the first came to the
+  // last.
+  last = each(2, 3)
+  facts = List.filled_by(last, at => overlap(at, at + 1, least: 40 + 10 * at))
+    + [overlap(0, last, most: 0)]
+  evidence = village(999, [[line(40)], [line(50)], [line(60)], [line(70)], [line(500)]], facts)
+  expect Bounds.of(evidence) fails Conflict(_)
+}
+
 test "an honest survey is never refused" (villagers: List<Villager>, pairs: List<Comparison>) {
   bounds = Bounds.of(survey(villagers, pairs))
   expect bounds.lower.people <= villagers.count(it => it.came()) <= bounds.upper.people
