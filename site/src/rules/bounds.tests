@@ -135,3 +135,39 @@ test "two activities get just the range that real people could have, or none if 
   expect found.map(it => (it.lower.people, it.upper.people))
     == if fewest <= largest { some((fewest, largest)) } else { none }
 }
+
+// Tries every way in which three registers could overlap.
+fn could_all_be_true(sizes: [Quarter; 3], facts: [Overlap]) -> Bool {
+  for choice in 0..256 {
+    on_all = choice % 4
+    on_just_others = [choice / 4 % 4, choice / 16 % 4, choice / 64]
+    fits = [0, 1, 2].all(at => on_all + on_just_others.sum() - on_just_others[at] <= sizes[at])
+    if fits
+        and facts.all(
+          it => it.least <= on_all + on_just_others[3 - it.first - it.second] <= it.most
+        ) {
+      return true
+    }
+  }
+
+  false
+}
+
+test "facts about three activities are refused just if they can't all be true, whatever else was held" (
+  sizes: [Quarter; 3],
+  shared: [Quarter; 3],
+  is_exact: [Bool; 3],
+) {
+  facts = List.filled_by(3, at => {
+    (first, second) = (at, (at + 1) % 3)
+    least = min(shared[at], min(sizes[first], sizes[second]))
+    overlap(first, second, least, most: if is_exact[at] { least } else { 9 })
+  })
+
+  evidence = village(
+    999,
+    [[line(sizes[0])], [line(sizes[1])], [line(sizes[2])], [line(each(0, 500))]],
+    facts,
+  )
+  expect (Bounds.of(evidence) succeeds) == could_all_be_true(sizes, facts)
+}
