@@ -63,8 +63,10 @@ and crowd.stet say just what that means. These rules are proved for every form t
 - Several rules need the form to hold together: no id is used twice, and every count and fact belongs
   to an activity. That's proved of a blank form, of any that's read, and of each function in
   changes.stet. The example is tested, and state.stet checks it at run time after every change.
-- Facts that tie three or more activities together can contradict each other unnoticed. Such a form
-  gets a range though no real people fit it, and then the rules about real people say nothing.
+- Some contradictions go unnoticed: those that take four activities and aren't a chain of facts, such
+  as three separate groups that can't all fit in a fourth, and some among three that turn on ages, sexes
+  or the population. Such a form gets a range though no real people fit it, and then the rules about
+  real people say nothing.
 - That the lower bound isn't above the upper is checked on every call. If it is, there's no range.
 - That the bands, or the sexes, don't add up to more than the lower bound is checked on every call
   too. Only a bug in the search could make them, and the report would then stop with an error.
@@ -79,7 +81,8 @@ with eight activities.
   that a separate model can build. With two activities the range is exact, and figures that nobody
   fits are refused. With more, facts or missing sexes can leave it wider than it need be.
 - That figures which can't be true are noticed, beyond what the bounds' own rules force, and that each
-  problem is explained rightly.
+  problem is explained rightly. Facts about three activities are compared with a model that tries
+  every way in which they could overlap.
 - That real people do fit an honest form in the proofs' sense, so that those aren't about nothing.
 - That the other changes do what they say, and that new bands are accepted unless a box would
   overflow, with a true warning of how many ages they'd lose.

@@ -1,4 +1,5 @@
 // Both bounds for one village, or the reason why its figures can't all be true.
+import ./chains { chained_repeats }
 import ./crowd { Person, agrees, on_both, pair_agrees, registers_add_up }
 import ./evidence { Evidence }
 import ./lower { Lower, lower_bound }
@@ -10,6 +11,7 @@ pub type Conflict =
   | overfull(register: Size)
   | facts_disagree(first: Size, second: Size, least: Int, most: Int)
   | too_many_repeats(first: Size, second: Size, least: Int, room: Int)
+  | broken_chain(first: Size, second: Size, least: Int, most: Int)
   | too_many_people(least: Int, most: Int)
 
 pub type Bounds {
@@ -50,6 +52,8 @@ pub fn Bounds.of(evidence: Evidence) -> Bounds fails Conflict {
 
   (lower, upper) = (lower_bound(evidence), upper_bound(evidence))
   if lower.people > upper.people { fail Conflict.too_many_people(lower.people, upper.people) }
+  for first in 0..evidence.registers.size { check_chains(evidence, first) }
+
   Bounds { evidence, lower, upper }
 }
 
@@ -64,6 +68,19 @@ fn check_pair(evidence: Evidence, first: Size, second: Size) fails Conflict {
 
   most = evidence.most_shared(first, second, room)
   if least > most { fail Conflict.facts_disagree(first, second, least, most) }
+}
+
+fn check_chains(evidence: Evidence, first: Size) fails Conflict {
+  claim every crowd: List<Person> {
+    if agrees(crowd, evidence) { succeeds }
+  }
+
+  for second, least in chained_repeats(evidence, first) {
+    // What just one fact gives has been checked already.
+    if second == first or least <= evidence.least_shared(first, second) { continue }
+    most = evidence.most_shared(first, second, room_for_repeats(evidence, first, second))
+    if least > most { fail Conflict.broken_chain(first, second, least, most) }
+  }
 }
 
 // The most people who could be on both registers, going only by their counts of each age and sex.

@@ -49,7 +49,7 @@ test "a large activity doesn't hide that the facts about others contradict each 
   facts = List.filled_by(last, at => overlap(at, at + 1, least: 40 + 10 * at))
     + [overlap(0, last, most: 0)]
   evidence = village(999, [[line(40)], [line(50)], [line(60)], [line(70)], [line(500)]], facts)
-  expect Bounds.of(evidence) fails Conflict(_)
+  expect Bounds.of(evidence) fails Conflict.broken_chain(0, last, 40, 0)
 }
 
 test "an honest survey is never refused" (villagers: List<Villager>, pairs: List<Comparison>) {

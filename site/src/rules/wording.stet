@@ -81,6 +81,9 @@ pub fn explain_conflict(form: Form, village: Village, conflict: Conflict) -> Tex
     :too_many_repeats(first, second, least, room) =>
       "A fact puts {people(least)} at both {names[first]} and "
         + "{names[second]}, but their counts by age and sex leave room for {room.with_commas()}."
+    :broken_chain(first, second, least, most) =>
+      "Taken together, the facts put at least {people(least)} at both "
+        + "{names[first]} and {names[second]}, but the rest of the form allows at most {most.with_commas()}."
     :too_many_people(least, most) if most == population =>
       "The registers need at least {people(least)}, "
         + "but the population is {most.with_commas()}."
