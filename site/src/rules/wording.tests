@@ -42,3 +42,9 @@ test "a contradiction that takes several facts is pinned on two activities" {
         + "form allows at most 14.",
     ]
 }
+
+test "the registers aren't said to need more people than live there when it's a fact that does" {
+  expect problems_given([(:nobody, 0, 3, 4)], at_market: 950) == [
+    "With the facts about repeats, the registers need at least 1,010 people, but the population is 999.",
+  ]
+}
