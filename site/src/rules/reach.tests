@@ -138,6 +138,12 @@ test "a form with slips in it has a range, or else a problem in a village that h
   for problem in problems {
     village = form.village(problem.id) else panic("the page lists it under its village")
     expect spoiled.has(village.id)
-    expect not explain_conflict(form, village, problem.conflict).is_blank()
+    explanation = explain_conflict(form, village, problem.conflict)
+    expect not explanation.is_blank()
+
+    // If taking the facts away would put it right, the officer has to be told to look at them.
+    if not problems_in(Form { ..form, facts: [] }).any(it => it.id == village.id) {
+      expect explanation.contains("fact")
+    }
   }
 }
