@@ -5,10 +5,11 @@ import ./evidence { Evidence }
 import ./lower { Lower, lower_bound }
 import ./upper { Upper, takes_off_repeats, upper_bound }
 
-// Registers are named by their positions.
+// Registers are named by their positions. The first three cases would be there with no facts.
 pub type Conflict =
   | no_population
   | overfull(register: Size)
+  | crowded(least: Int)
   | facts_disagree(first: Size, second: Size, least: Int, most: Int)
   | too_many_repeats(first: Size, second: Size, least: Int, room: Int)
   | broken_chain(first: Size, second: Size, least: Int, most: Int)
@@ -51,7 +52,12 @@ pub fn Bounds.of(evidence: Evidence) -> Bounds fails Conflict {
   for overlap in evidence.overlaps { check_pair(evidence, overlap.first, overlap.second) }
 
   (lower, upper) = (lower_bound(evidence), upper_bound(evidence))
-  if lower.people > upper.people { fail Conflict.too_many_people(lower.people, upper.people) }
+  if lower.people > upper.people {
+    without_facts = lower_bound(Evidence { ..evidence, overlaps: [] }).people
+    if without_facts > evidence.population { fail Conflict.crowded(without_facts) }
+    fail Conflict.too_many_people(lower.people, upper.people)
+  }
+
   for first in 0..evidence.registers.size { check_chains(evidence, first) }
 
   Bounds { evidence, lower, upper }

@@ -11,7 +11,7 @@ test "a register may hold the whole village, but no more" {
 
 test "registers that each fit may not fit together" {
   evidence = village(100, [[line(60, :female)], [line(50, :male)]])
-  expect Bounds.of(evidence) fails Conflict.too_many_people(110, 100)
+  expect Bounds.of(evidence) fails Conflict.crowded(110)
 }
 
 test "infants can't be the adults at another activity" {

@@ -34,7 +34,14 @@ pub fn chained_repeats(evidence: Evidence, start: Size) -> List<Int> {
 }
 
 // At least `least` of those on `from` are on `to`, so only the others can drop out of the chain.
-fn follow(evidence: Evidence, start: Size, edit shared: List<Int>, from: Size, to: Size, least: Int) {
+fn follow(
+  evidence: Evidence,
+  start: Size,
+  edit shared: List<Int>,
+  from: Size,
+  to: Size,
+  least: Int,
+) {
   proved require shared.size == evidence.registers.size and are_shared(evidence, start, shared)
   proved require every crowd: List<Person> {
     if agrees(crowd, evidence) { least <= on_both(crowd, from, to) }

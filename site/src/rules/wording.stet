@@ -76,6 +76,7 @@ pub fn explain_conflict(form: Form, village: Village, conflict: Conflict) -> Tex
     :overfull(at) =>
       "{names[at]} counted {people(village.register(form.activities[at].id).attendance())}, "
         + "but the population is {population.with_commas()}. Count each person once, in the village where they live."
+    :crowded(least) => "The registers need at least {people(least)}, but the population is {population.with_commas()}."
     :facts_disagree(first, second, least, most) => "One fact puts at least {people(least)} at both "
       + "{names[first]} and {names[second]}, and another at most {most.with_commas()}."
     :too_many_repeats(first, second, least, room) =>
@@ -85,7 +86,7 @@ pub fn explain_conflict(form: Form, village: Village, conflict: Conflict) -> Tex
       "Taken together, the facts put at least {people(least)} at both "
         + "{names[first]} and {names[second]}, but the rest of the form allows at most {most.with_commas()}."
     :too_many_people(least, most) if most == population =>
-      "The registers need at least {people(least)}, "
+      "With the facts about repeats, the registers need at least {people(least)}, "
         + "but the population is {most.with_commas()}."
     :too_many_people(least, most) =>
       "The facts about repeats can't all be true. They need at least "
