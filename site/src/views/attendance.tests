@@ -107,3 +107,15 @@ test "a register that's open in one tab is saved on top of another tab's work" {
   tab.click("Save counts")
   expect range(tab) == "1,010 to 1,395" and range(other) == "1,010 to 1,395"
 }
+
+test "saving a register doesn't put back the counts that another tab has changed in it" {
+  (tab, other) = (open_part("Attendance"), open_part("Attendance"))
+  tab.click("Cash grants in Old Ferry")
+  tab.type("Male, 18–59", "25")
+  other.click("Cash grants in Old Ferry")
+  other.type("Female, 18–59", "90")
+  other.click("Save counts")
+  tab.click("Save counts")
+  other.click("Cash grants in Old Ferry")
+  expect (other.value("Female, 18–59"), other.value("Male, 18–59")) == ("90", "25")
+}

@@ -30,6 +30,27 @@ test "Undo can't erase what another tab has done" {
   expect range(tab) == "460 to 685" and tab.is_disabled("Undo")
 }
 
+test "a tab that slept through another's save doesn't erase it" {
+  (tab, other) = (open_tab("/"), open_tab("/", browser: "elsewhere"))
+  enter(tab, "Project", "Upland")
+  other.click("Remove Kalemba")
+  tab.store(:local, "people-reached", other.stored(:local, "people-reached"), is_heard: false)
+  if each(true, false) { enter(tab, "Field officer", "Ines") } else { tab.click("Undo") }
+  expect range(tab) == "1,000 to 1,385"
+  tab.reload()
+  expect range(tab) == "1,000 to 1,385"
+}
+
+test "the next quarter has a village that was added while the page was asking" {
+  (tab, other) = (open_tab("/"), open_tab("/"))
+  tab.click("Hide")
+  pick(tab, "Start the next quarter")
+  other.type("New village", "Far Hill")
+  other.click("Add village")
+  tab.click("Replace")
+  expect tab.value("Quarter") == "1" and tab.count(css(".villages li")) == 5
+}
+
 test "a form that has been changed isn't replaced without asking" {
   tab = open_tab("/")
   enter(tab, "Population of Mwanda", "600")
