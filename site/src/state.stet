@@ -21,20 +21,26 @@ pub live is_unreadable = @saved.is_unreadable
 pub live can_undo = @history.can_undo()
 pub live can_redo = @history.can_redo()
 
-// Makes a change and saves it. One that fails leaves the form as it was.
-pub fn change<E>(make_change: fn(edit Form) fails E) fails E {
-  var changed = copy @form
-  make_change(edit changed)
-  if changed == @form { return }
+// Makes a change to the newest saved form, and saves it. That may not be the one on the screen,
+// since a tab that's frozen misses the others' saves. A change that fails leaves the form as it
+// was.
+pub fn change<E>(make_change: pure fn(edit Form) fails E) fails E {
+  seen = copy @form
+  before = @saved.change(form => {
+    newest = copy form
+    make_change(edit form)
 
-  // The proofs rely on this, and a form that isn't whole couldn't be read back once it was saved.
-  if not changed.is_whole() { panic("a change keeps the form whole") }
-  @history.record(@form)
-  @saved.set(changed)
+    // The proofs rely on this, and a form that isn't whole couldn't be read back once it was saved.
+    if not form.is_whole() { panic("a change keeps the form whole") }
+    newest
+  })
+
+  if before != seen { @history.clear() }
+  if before != @form { @history.record(before) }
 }
 
 // The same, but if the change is refused, the person is told why.
-pub fn attempt(make_change: fn(edit Form) fails Refusal) -> ignorable Bool {
+pub fn attempt(make_change: pure fn(edit Form) fails Refusal) -> ignorable Bool {
   change(make_change) catch refusal {
     toasts.show(wording.explain_refusal(refusal), kind: :error)
     return false
@@ -45,10 +51,17 @@ pub fn attempt(make_change: fn(edit Form) fails Refusal) -> ignorable Bool {
 
 pub fn step_back() {
   var restored = copy @form
-  if @history.undo(edit restored) { @saved.set(restored) }
+  if @history.undo(edit restored) { restore(restored) }
 }
 
 pub fn step_forward() {
   var restored = copy @form
-  if @history.redo(edit restored) { @saved.set(restored) }
+  if @history.redo(edit restored) { restore(restored) }
+}
+
+// The history only holds if no other tab has saved since.
+fn restore(restored: Form) {
+  seen = copy @form
+  @saved.change(form => if form == seen { form = copy restored })
+  if @form != restored { @history.clear() }
 }

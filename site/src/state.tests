@@ -3,6 +3,7 @@ import test_tabs { BrowserTab, open_tab, role }
 import ./rules/ages { Ages }
 import ./rules/changes
 import ./rules/register { Line, Sex }
+import ./views/driving { range }
 
 with test_tabs
 
@@ -73,4 +74,15 @@ test "whatever another tab saves meanwhile, a change and its Undo leave that alo
 
   tab.click("Undo")
   expect saved_by(tab) == theirs
+}
+
+test "while the browser's storage is full, changes still add up and can be undone" {
+  tab = open_tab("/")
+  tab.click("Remove Tessero")
+  tab.set_storage_full(true)
+  tab.click("Remove Kalemba")
+  tab.click("Remove Mwanda")
+  expect range(tab) == "125" and tab.is_visible("Your changes couldn't be saved on this device.")
+  tab.click("Undo")
+  expect range(tab) == "665 to 825"
 }

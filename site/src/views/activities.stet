@@ -75,7 +75,8 @@ view NewActivity() {
 
   fn add() {
     bands = typed_bands(@bands_text) else return
-    if not state.attempt(form => changes.add_activity(edit form, @name, bands)) { return }
+    typed_name = copy @name
+    if not state.attempt(form => changes.add_activity(edit form, typed_name, bands)) { return }
     @name = ""
     Window.focus("new-activity")
   }

@@ -26,8 +26,20 @@ fn boxes_for(register: Register, bands: [Ages]) -> List<Boxes> {
   })
 }
 
+fn lines_in(rows: [Boxes]) -> List<Line> {
+  rows.flat_map(row => Sex.all.map(sex => Line {
+    sex,
+    ages: row.ages,
+    people: row.people[Int(sex)] else 0,
+  }))
+}
+
 pub view RegisterDialog(village: Village, activity: Activity, on.close) {
-  var draft = boxes_for(village.register(activity.id), activity.bands)
+  var as_opened = boxes_for(village.register(activity.id), activity.bands)
+  var draft = @as_opened
+
+  // Only these are saved, since another tab may have changed the other boxes.
+  live changed = lines_in(@draft).filter(line => not lines_in(@as_opened).has(line))
 
   live total = @draft.sum(row => row.people.sum(people => people else 0))
   live rows = List.filled_by(@draft.size, at => AgeRow {
@@ -40,14 +52,9 @@ pub view RegisterDialog(village: Village, activity: Activity, on.close) {
   live table = data_table.table(@rows, row => row.label, @columns, query: one_page(@rows.size))
 
   fn save() {
-    if @draft == boxes_for(village.register(activity.id), activity.bands) { return on.close() }
+    (village_id, activity_id, lines) = (village.id, activity.id, copy @changed)
     state.change(form => {
-      for row in @draft {
-        for sex in Sex.all {
-          line = Line { sex, ages: row.ages, people: row.people[Int(sex)] else 0 }
-          changes.set_count(edit form, village.id, activity.id, line)
-        }
-      }
+      for line in lines { changes.set_count(edit form, village_id, activity_id, line) }
     })
 
     on.close()

@@ -95,21 +95,30 @@ fn start_blank() {
   replace_form(blank, "Start a blank form?")
 }
 
-fn start_next_quarter() {
+action start_next_quarter() {
+  skip if running
+
   var next = copy state.form
   changes.start_next_quarter(edit next)
-  replace_form(next, "Start {next.period()}, with the same villages and activities?")
+  if not await may_replace("Start {next.period()}, with the same villages and activities?") {
+    return
+  }
+
+  // Another tab may have changed the form meanwhile, but the quarter is the one that was agreed to.
+  state.change(form => {
+    changes.start_next_quarter(edit form)
+    (form.quarter, form.year) = (next.quarter, next.year)
+  })
 }
 
 action replace_form(next: Form, question: Text) {
   skip if running
 
-  if state.form != example {
-    detail = "It replaces the form that's open. To keep that one, save it to a file first."
-    if not await dialog.confirm(question, detail, accept: "Replace", is_destructive: true) {
-      return
-    }
-  }
+  if await may_replace(question) { state.change(form => form = copy next) }
+}
 
-  state.change(form => form = copy next)
+fn may_replace(question: Str) -> Bool {
+  if state.form == example { return true }
+  detail = "It replaces the form that's open. To keep that one, save it to a file first."
+  await dialog.confirm(question, detail, accept: "Replace", is_destructive: true)
 }

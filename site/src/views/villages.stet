@@ -104,7 +104,8 @@ view NewVillage() {
   var population: Headcount? = none
 
   fn add() {
-    if not state.attempt(form => changes.add_village(edit form, @name, @population)) { return }
+    typed = (copy @name, @population)
+    if not state.attempt(form => changes.add_village(edit form, typed.0, typed.1)) { return }
     (@name, @population) = ("", none)
     Window.focus("new-village")
   }
