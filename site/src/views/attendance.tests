@@ -119,3 +119,16 @@ test "saving a register doesn't put back the counts that another tab has changed
   other.click("Cash grants in Old Ferry")
   expect (other.value("Female, 18–59"), other.value("Male, 18–59")) == ("90", "25")
 }
+
+test "the browser asks before counts that haven't been saved are left" {
+  tab = open_part("Attendance")
+  tab.click("Cash grants in Old Ferry")
+  tab.type("Male, 18–59", "25")
+  if each(true, false) {
+    tab.set_storage_full(true)
+    tab.click("Save counts")
+  }
+
+  tab.reload()
+  expect tab.browser_messages() == ["Leave site?"]
+}

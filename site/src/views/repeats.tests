@@ -1,4 +1,4 @@
-import test_tabs { BrowserTab, css, open_tab }
+import test_tabs { BrowserTab, css, open_tab, role }
 import ./driving { open_part, problems, range }
 
 with test_tabs
@@ -74,4 +74,16 @@ test "a fact that the ages rule out is challenged" {
     "Old Ferry: A fact puts 45 people at both Nutrition screening and Cash grants, but their "
       + "counts by age and sex leave room for 0.",
   ]
+}
+
+test "a half-filled fact is still there after looking up a register" {
+  tab = open_part("Repeats")
+  tab.click("Answer for Tessero")
+  tab.type("How you know", "Names compared by the clerk")
+  tab.click(role(:tab, "Attendance"))
+  tab.click(role(:tab, "Repeats"))
+  expect tab.value("How you know") == "Names compared by the clerk"
+  tab.type("People", "100")
+  tab.click("Add fact")
+  expect range(tab) == "2,005 to 2,395"
 }
