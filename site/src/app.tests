@@ -4,7 +4,7 @@ import ./rules/ages { read_bands }
 import ./rules/changes { add_activity, add_village, set_count }
 import ./rules/form { Form }
 import ./rules/register { Line, Sex }
-import ./views/driving { range, table_rows }
+import ./views/driving { open_part, range, table_rows }
 
 with test_tabs
 
@@ -45,6 +45,44 @@ test "every part of a blank form says what to do" {
     tab.click(role(:tab, shown.label))
     expect tab.is_visible(css(".empty"))
   }
+}
+
+// Every box that holds what's typed until a button is pressed, apart from a register's.
+table draft_boxes(shown: Part) -> List<Text> {
+  :villages             => ["New village", "Population"]
+  :attendance           => ["New activity", "Its age bands"]
+  :repeats              => ["People", "How you know"]
+  :age_bands or :report => []
+}
+
+test "what's typed in any part is still there after a look at another" {
+  (shown, other) = (Part.all[each(0..5)], Part.all[each(0..5)])
+  tab = open_part(shown.label)
+  expect tab.count(css("main form input")) == draft_boxes(shown).size
+  for box in draft_boxes(shown) { tab.type(box, "12") }
+
+  tab.click(role(:tab, other.label))
+  tab.click(role(:tab, shown.label))
+  for box in draft_boxes(shown) { expect tab.value(box) == "12" }
+}
+
+test "the browser asks before the page is left just while something typed isn't saved" {
+  (shown, box, button) = each(
+    (Part.villages, "New village", "Add village"),
+    (Part.attendance, "New activity", "Add activity"),
+    (Part.attendance, "Male, 18–59", "Save counts"),
+    (Part.repeats, "People", "Add fact"),
+  )
+  (is_finished, is_full) = (each(false, true), each(false, true))
+  tab = open_part(shown.label)
+  tab.set_storage_full(is_full)
+  if button == "Save counts" { tab.click("Cash grants in Old Ferry") }
+  if button == "Add fact" { tab.click("Answer for Tessero") }
+  tab.type(box, "12")
+  if is_finished { tab.click(button) }
+
+  tab.reload()
+  expect tab.browser_messages().has("Leave site?") == (is_full or not is_finished)
 }
 
 test "nothing moves from under the pointer when a field is left" {
