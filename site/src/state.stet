@@ -1,4 +1,5 @@
 // The form that's open, and what follows from it.
+import router
 import storage
 import extra/undo { History }
 import widgets/toasts
@@ -20,6 +21,16 @@ pub live problems = if @reach is none { problems_in(@form) } else { [] }
 pub live is_unreadable = @saved.is_unreadable
 pub live can_undo = @history.can_undo()
 pub live can_redo = @history.can_redo()
+
+// Has the browser ask before the page is left. A task waits on this while there's something to
+// lose.
+pub fn ask_before_leaving() { await router.ask_before_leaving("Leave without saving?") }
+
+task keep_failed_save {
+  run while @saved.has_failed
+
+  await ask_before_leaving()
+}
 
 // Makes a change to the newest saved form, and saves it. That may not be the one on the screen,
 // since a tab that's frozen misses the others' saves. A change that fails leaves the form as it

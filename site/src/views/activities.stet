@@ -69,24 +69,31 @@ action change_bands(activity: Int, text: Text) {
   state.attempt(form => changes.set_bands(edit form, activity, bands))
 }
 
-view NewActivity() {
-  var name = ""
-  var bands_text = "0–4, 5–17, 18–59, 60+"
+// These are outside their view, so that they last while another part of the form is shown.
+var new_name = ""
+var new_bands = "0–4, 5–17, 18–59, 60+"
 
+task keep_new_activity {
+  run while not @new_name.is_blank()
+
+  await state.ask_before_leaving()
+}
+
+view NewActivity() {
   fn add() {
-    bands = typed_bands(@bands_text) else return
-    typed_name = copy @name
-    if not state.attempt(form => changes.add_activity(edit form, typed_name, bands)) { return }
-    @name = ""
+    bands = typed_bands(@new_bands) else return
+    name = copy @new_name
+    if not state.attempt(form => changes.add_activity(edit form, name, bands)) { return }
+    @new_name = ""
     Window.focus("new-activity")
   }
 
   <form class="fields" on.submit={add()}>
     <label class="grow">
-      "New activity" <input id="new-activity" autocomplete="off" value={edit @name}/>
+      "New activity" <input id="new-activity" autocomplete="off" value={edit @new_name}/>
     </label>
     <label class="grow">
-      "Its age bands" <input placeholder="No ages recorded" value={edit @bands_text}/>
+      "Its age bands" <input placeholder="No ages recorded" value={edit @new_bands}/>
     </label>
     <button><Icon name={icons.plus}/>"Add activity"</button>
   </form>

@@ -51,6 +51,12 @@ pub view RegisterDialog(village: Village, activity: Activity, on.close) {
     + Sex.all.map(sex => data_table.column(sex.name, sex.label, numeric: true, has_data: false))
   live table = data_table.table(@rows, row => row.label, @columns, query: one_page(@rows.size))
 
+  task keep_counts {
+    run while not @changed.is_empty()
+
+    await state.ask_before_leaving()
+  }
+
   fn save() {
     (village_id, activity_id, lines) = (village.id, activity.id, copy @changed)
     state.change(form => {

@@ -39,9 +39,16 @@ fn Draft.to_fact(self, form: Form) -> Fact {
   Fact { share: @share, people, first, second, village: @village, source: @source.trim() }
 }
 
-pub view Repeats() {
-  var draft = Draft {}
+// This is outside its view, so that it lasts while another part of the form is shown.
+var draft = Draft {}
 
+task keep_new_fact {
+  run while @draft != Draft {}
+
+  await state.ask_before_leaving()
+}
+
+pub view Repeats() {
   fn answer(question: Question) {
     @draft = Draft { village: question.village, first: question.first, second: question.second }
     Window.focus("fact-people")
@@ -56,7 +63,7 @@ pub view Repeats() {
     if state.form.activities.size < 2 {
       <p class="empty">"It takes two activities for anyone to be counted twice."</p>
     } else {
-      <NewFact draft={edit @draft}/>
+      <NewFact/>
     }
   </section>
   <Questions on.answer={answer(value)}/>
@@ -82,7 +89,7 @@ view Facts() {
   </ul>
 }
 
-view NewFact(edit draft: Draft) {
+view NewFact() {
   fn add() {
     fact = @draft.to_fact(state.form) catch gap { return toasts.show(gap.advice, kind: :error) }
     state.change(form => changes.add_fact(edit form, fact))

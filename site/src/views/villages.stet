@@ -99,23 +99,30 @@ fn dot_class(dot: Int, shares: (Int, Int)?) -> Literal {
   if dot < certain { "certain" } else if dot < possible { "possible" } else { "residents" }
 }
 
-view NewVillage() {
-  var name = ""
-  var population: Headcount? = none
+// These are outside their view, so that they last while another part of the form is shown.
+var new_name = ""
+var new_population: Headcount? = none
 
+task keep_new_village {
+  run while not @new_name.is_blank()
+
+  await state.ask_before_leaving()
+}
+
+view NewVillage() {
   fn add() {
-    typed = (copy @name, @population)
+    typed = (copy @new_name, @new_population)
     if not state.attempt(form => changes.add_village(edit form, typed.0, typed.1)) { return }
-    (@name, @population) = ("", none)
+    (@new_name, @new_population) = ("", none)
     Window.focus("new-village")
   }
 
   <form class="fields" on.submit={add()}>
     <label class="grow">
-      "New village" <input id="new-village" autocomplete="off" value={edit @name}/>
+      "New village" <input id="new-village" autocomplete="off" value={edit @new_name}/>
     </label>
     <label>
-      "Population" <input inputmode="numeric" autocomplete="off" value={edit @population}/>
+      "Population" <input inputmode="numeric" autocomplete="off" value={edit @new_population}/>
     </label>
     <button><Icon name={icons.plus}/>"Add village"</button>
   </form>
