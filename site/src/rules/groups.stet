@@ -62,7 +62,8 @@ pub fn fewest_added(evidence: Evidence, earlier: [Group], group: Group) -> Int {
   fewest
 }
 
-fn most_in_both(evidence: Evidence, a: Group, b: Group) -> Int {
+// The most people who could be in both groups.
+pub fn most_in_both(evidence: Evidence, a: Group, b: Group) -> Int {
   claim every crowd: List<Person> {
     if agrees(crowd, evidence) {
       crowd.count(person => is_in(person, evidence, a) and is_in(person, evidence, b)) <= result

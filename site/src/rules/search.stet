@@ -2,7 +2,7 @@
 // make the bound weak, but not wrong.
 import ./ages { Age, Ages, all_ages }
 import ./evidence { Evidence }
-import ./groups { Group, fewest_added }
+import ./groups { Group, fewest_added, most_in_both }
 import ./register { Kind, Sex }
 
 type Choice { people: Int = 0, groups: List<Group> = [] }
@@ -134,6 +134,9 @@ fn best_registers(evidence: Evidence, kind: Kind) -> Choice {
   best
 }
 
+// A group that hasn't been chosen, and how many new people it must bring.
+data Offer { group: Group, added: Int }
+
 // Keeps adding the group that must bring the most new people, until none brings any.
 fn grow_from(evidence: Evidence, first: Group, candidates: [Group]) -> Choice {
   var choice = Choice { people: first.size_in(evidence), groups: [first] }
@@ -143,11 +146,15 @@ fn grow_from(evidence: Evidence, first: Group, candidates: [Group]) -> Choice {
     return choice
   }
 
+  var offers = candidates.map(group => Offer { group, added: group.size_in(evidence) })
+  var newest = copy first
   loop {
-    group = candidates.max_by(it => fewest_added(evidence, choice.groups, it)) else return choice
-    added = fewest_added(evidence, choice.groups, group)
-    if added <= 0 or choice.groups.has(group) { return choice }
-    choice = choice.plus(Choice { people: added, groups: [group] })
+    for edit offer in offers { offer.added -= most_in_both(evidence, newest, offer.group) }
+
+    offers.retain(offer => offer.added > 0 and offer.group != newest)
+    best = offers.max_by(offer => offer.added) else return choice
+    choice = choice.plus(Choice { people: best.added, groups: [best.group] })
+    newest = best.group
   }
 }
 
