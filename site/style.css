@@ -316,6 +316,6 @@ main, [role=tabpanel] { grid-template-columns: minmax(0, 1fr) }
   .top, .welcome, .summary, .glance, .sharing, [role=tablist] { display: none }
   .desk, main, [role=tabpanel], .report { display: block; padding: 0; border: 0 }
   .report > * { margin-bottom: 1.5rem }
-  .report section:not(:has(.working)), .working { break-inside: avoid }
+  .report section:not(.overlap, :has(.working)), .working { break-inside: avoid }
   .report h3, .report h3 + p { break-after: avoid }
 }

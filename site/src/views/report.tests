@@ -75,3 +75,13 @@ test "the report says that nobody was counted twice only when that's certain" {
   tab.click("Undo")
   expect tab.has_text(css(".overlap > p"), "such repeats make up 0 to 225 of it.")
 }
+
+test "on paper, the report keeps the challenge to the headline and loses the controls" {
+  tab = open_part("Report")
+  controls = [css(".toolbar"), css(".sharing"), css(".summary"), role(:tab, "Report")]
+  expect controls.all(it => tab.is_visible(it))
+  tab.set_printing(true)
+  expect not controls.any(it => tab.is_visible(it))
+  expect tab.texts(css(".verdict strong")) == ["More people than live there"]
+  expect table_rows(tab, "People by village").last() == "Total | 2,850 | 3,340 | 1,980 | 2,495"
+}
