@@ -22,7 +22,9 @@ It opens on a made-up example. Change that, or press **Start your own form**.
 5. **Report.** Print it, download its tables or copy its summary. It shows each village's working.
 
 The form is kept in this browser as you go. The **Form** menu saves it to a file, or starts the next
-quarter with the same villages and activities.
+quarter with the same villages and activities. Tabs share the one form, and each changes only what
+was edited in it. The browser asks before you leave a half-filled register, fact, village or activity,
+or a form that it had no room to save.
 
 ## Open questions
 
@@ -35,7 +37,17 @@ The brief doesn't settle these, so this is what the page does.
   for facts that it finds to be impossible.
 - **Sessions.** A register counts each person once. Sessions that were counted separately are
   separate activities.
-- **Birthdays.** A person is taken to have one age, in whole years, for the whole quarter.
+- **Birthdays.** A person is taken to have one age, in whole years, for the whole quarter. A
+  child who is 4 on one register and 5 on another can be counted twice in the lower bound.
+- **Bands that all cross.** If 15–24 is used beside 0–17 and 18+, the finest band that fits is "0+".
+  Type the donor's bands to get a breakdown, with the counts that cross them in a row of their own.
+- **The last row of the lower bound.** "Band unknown" and "Other or unknown" also hold people whose
+  age and sex were recorded, if a fact shows that they exist but not which row they're in.
+- **Removing and merging.** Removing a village or an activity, or merging an activity's bands, isn't
+  confirmed. Undo brings it back, but not after a reload or another tab's save.
+- **A browser that's killed,** as by a flat battery, can lose up to a minute of changes. Stet's
+  `:unsent` storage would keep them, but every saved form would have to move there, where an older
+  build of the page wouldn't find it.
 
 ## The rules, and what's proved
 
@@ -89,14 +101,18 @@ with eight activities.
 - That each village's row has its own population and attendances, and its working matches its bounds.
 - Reading and naming age bands, and finding the finest that fit.
 - All that's drawn, saved, opened, copied and downloaded, and Undo. Page tests compare the figures
-  and drawings with answers that were worked out by hand. The printed layout has no test.
+  and drawings with answers that were worked out by hand. What's printed is tested, but not where
+  the sheets break.
+- That a register saves just the boxes that were changed, and that no tab erases another's work. Two
+  saves within a few milliseconds of each other can still lose one.
 
 ## How the bounds are found
 
 The lower bound adds up groups who must be different people, such as infants at a clinic and adults
 at a training, less any who could be in two groups (Bonferroni's inequality). An unproved search
 picks the groups, and proved code counts them. The upper bound adds up the registers, takes off the
-known repeats without taking anyone off twice (Hunter's bound), and stops at the population.
+known repeats without taking anyone off twice (Hunter's bound), and stops at the population. Facts are
+checked in pairs of activities, along with the repeats that follow from any chain of them.
 
 The rules are in site/src/rules, the open form is in site/src/state.stet, and the views are in
 site/src/views. To check it all, run `stet prove --thorough` and `stet test --thorough --scripts`.
