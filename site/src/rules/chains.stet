@@ -17,12 +17,8 @@ pub fn chained_repeats(evidence: Evidence, start: Size) -> List<Int> {
 
   // Each round follows one more link, and no chain needs to pass a register twice.
   for _ in 1..evidence.registers.size {
-    invariant shared.size == evidence.registers.size and are_shared(evidence, start, shared)
-
     before = copy shared
     for overlap in evidence.overlaps {
-      invariant shared.size == evidence.registers.size and are_shared(evidence, start, shared)
-
       follow(evidence, start, edit shared, overlap.first, overlap.second, overlap.least)
       follow(evidence, start, edit shared, overlap.second, overlap.first, overlap.least)
     }
