@@ -41,6 +41,15 @@ test "a tab that slept through another's save doesn't erase it" {
   expect range(tab) == "1,000 to 1,385"
 }
 
+test "a tab that slept on the example asks before it replaces the form that's been saved since" {
+  (tab, other) = (open_tab("/"), open_tab("/", browser: "elsewhere"))
+  other.click("Remove Kalemba")
+  tab.store(:local, "people-reached", other.stored(:local, "people-reached"), is_heard: false)
+  pick(tab, each("Start a blank form", "Start the next quarter", "Show the example"))
+  tab.click("Cancel")
+  expect range(tab) == "1,000 to 1,385"
+}
+
 test "the next quarter has a village that was added while the page was asking" {
   (tab, other) = (open_tab("/"), open_tab("/"))
   tab.click("Hide")
