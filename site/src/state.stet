@@ -60,6 +60,12 @@ pub fn attempt(make_change: pure fn(edit Form) fails Refusal) -> ignorable Bool 
   true
 }
 
+// Whether there's nothing to lose, even in a save that this tab has missed.
+pub fn has_only_example() -> Bool {
+  change(_ => {})
+  @form == example
+}
+
 pub fn step_back() {
   var restored = copy @form
   if @history.undo(edit restored) { restore(restored) }

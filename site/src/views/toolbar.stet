@@ -118,7 +118,7 @@ action replace_form(next: Form, question: Text) {
 }
 
 fn may_replace(question: Str) -> Bool {
-  if state.form == example { return true }
+  if state.has_only_example() { return true }
   detail = "It replaces the form that's open. To keep that one, save it to a file first."
   await dialog.confirm(question, detail, accept: "Replace", is_destructive: true)
 }
