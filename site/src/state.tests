@@ -1,13 +1,13 @@
 import json
-import test_tabs { BrowserTab, open_tab, role }
+import test_tabs { BrowserTab, css, open_blank_tab, open_tab, role }
 import ./rules/ages { Ages }
 import ./rules/changes
 import ./rules/register { Line, Sex }
-import ./views/driving { range }
+import ./views/driving { enter, range }
 
 with test_tabs
 
-const key = "people-reached"
+const stored_as = "people-reached"
 
 // In the example, Old Ferry's id is 4 and that of the cash grants is 6.
 const old_ferry = 4
@@ -52,13 +52,16 @@ fn make(edit form: Form, change: Edit) {
   }
 }
 
-fn saved_by(tab: BrowserTab) -> Form? { read_form(try tab.stored(:local, key)) }
+// No other area outlasts a browser that's killed.
+fn saved_by(tab: BrowserTab) -> Form? { read_form(try tab.stored(:unsent, stored_as)) }
 
 test "whatever another tab saves meanwhile, a change and its Undo leave that alone" (
   edits: [Edit; 3],
   job: Job,
   is_heard: Bool,
+  is_older_build: Bool,
 ) {
+  set_time_limit(120s)
   var theirs = example
   for change in edits { make(edit theirs, change) }
 
@@ -67,7 +70,7 @@ test "whatever another tab saves meanwhile, a change and its Undo leave that alo
 
   tab = open_tab("/")
   begin(tab, job)
-  tab.store(:local, key, json.encode(theirs), is_heard)
+  tab.store(if is_older_build { :local } else { :unsent }, stored_as, json.encode(theirs), is_heard)
   tab.press("enter")
   expect saved_by(tab) == both
   if both == theirs { return }
@@ -85,4 +88,63 @@ test "while the browser's storage is full, changes still add up and can be undon
   expect range(tab) == "125" and tab.is_visible("Your changes couldn't be saved on this device.")
   tab.click("Undo")
   expect range(tab) == "665 to 825"
+}
+
+// The example with 777 people in Mwanda, as an older build saved it.
+fn older_save() -> Text {
+  var changed = example
+  apply(edit changed, :population)
+  json.encode(changed)
+}
+
+fn open_older_save(is_full: Bool = false) -> BrowserTab {
+  tab = open_blank_tab()
+  tab.store(:local, stored_as, older_save())
+  tab.set_storage_full(is_full)
+  tab.visit("/")
+  tab
+}
+
+test "a form that an older build saved opens, and nothing is written until it's changed" {
+  tab = open_older_save(is_full: each(false, true))
+  expect range(tab) == "1,980 to 2,572"
+  tab.click("Start your own form")
+  tab.click("Cancel")
+  tab.reload()
+  expect range(tab) == "1,980 to 2,572" and tab.browser_messages().is_empty()
+  expect tab.stored_keys(:unsent).is_empty()
+}
+
+test "an older build's form moves with its first change, and never comes back" {
+  tab = open_older_save()
+  enter(tab, "Population of Mwanda", "700")
+  expect saved_by(tab) == example and tab.stored(:local, stored_as) is none
+  if each(false, true) { tab.store(:local, stored_as, older_save()) }
+  expect range(tab) == "1,980 to 2,495"
+  tab.reload()
+  expect range(tab) == "1,980 to 2,495"
+}
+
+test "an older build's form stays where it is until there's room to move it" {
+  tab = open_older_save(is_full: true)
+  enter(tab, "Population of Mwanda", "600")
+  expect range(tab) == "1,980 to 2,395" and range(open_tab("/")) == "1,980 to 2,572"
+  tab.set_storage_full(false)
+  enter(tab, "Project", "Upland")
+  expect range(open_tab("/")) == "1,980 to 2,395" and tab.stored(:local, stored_as) is none
+}
+
+test "an older build's form doesn't stand in for a newer one that can't be read" {
+  tab = open_older_save()
+  tab.store(:unsent, stored_as, "damaged")
+  tab.reload()
+  expect range(tab) == "1,980 to 2,495" and tab.has_text(css(".welcome"), "couldn't be read")
+}
+
+test "an older build's form that can't be read isn't erased by a new one" {
+  tab = open_tab("/")
+  tab.store(:local, stored_as, "damaged")
+  enter(tab, "Project", "Upland")
+  expect tab.stored(:local, stored_as) == "damaged"
+  expect not tab.has_text(css(".welcome"), "couldn't be read")
 }
