@@ -26,6 +26,10 @@ quarter with the same villages and activities. Tabs share the one form, and each
 was edited in it. The browser asks before you leave a half-filled register, fact, village or activity,
 or a form that it had no room to save.
 
+A saved change outlasts a browser that's killed, as by a flat battery, and is back a moment after the
+page opens. A form that an older build saved opens as it is. It moves when it's first changed, which
+takes room for a second copy, and from then on older builds can't see it or change it.
+
 ## Open questions
 
 The brief doesn't settle these, so this is what the page does.
@@ -45,9 +49,6 @@ The brief doesn't settle these, so this is what the page does.
   age and sex were recorded, if a fact shows that they exist but not which row they're in.
 - **Removing and merging.** Removing a village or an activity, or merging an activity's bands, isn't
   confirmed. Undo brings it back, but not after a reload or another tab's save.
-- **A browser that's killed,** as by a flat battery, can lose up to a minute of changes. Stet's
-  `:unsent` storage would keep them, but every saved form would have to move there, where an older
-  build of the page wouldn't find it.
 
 ## The rules, and what's proved
 
@@ -103,6 +104,8 @@ with eight activities.
 - All that's drawn, saved, opened, copied and downloaded, and Undo. Page tests compare the figures
   and drawings with answers that were worked out by hand. What's printed is tested, but not where
   the sheets break.
+- That a save outlasts a kill, for which a script kills a real Chromium, and that an older build's
+  form is moved safely.
 - That a register saves just the boxes that were changed, and that no tab erases another's work. Two
   saves within a few milliseconds of each other can still lose one.
 

@@ -32,7 +32,14 @@ class Browser:
         return self
 
     def __exit__(self, *_):
-        os.killpg(self.process.pid, signal.SIGKILL)
+        if self.process.returncode is None:
+            os.killpg(self.process.pid, signal.SIGKILL)
+            self.process.wait()
+
+    def quit(self):
+        """Closes the browser in good order, so that all it has stored is on the disk."""
+        self.session = None
+        self.call("Browser.close")
         self.process.wait()
 
     def call(self, method, **params):
@@ -74,6 +81,28 @@ def a_saved_change_outlasts_a_kill(open_page):
         browser.expect("777", "1,980 to 2,572")
 
 
+def an_older_builds_form_does_not_come_back_after_a_kill(open_page):
+    lines = [{"sex": "female", "people": 100}]
+    form = {
+        "villages": [{"id": 1, "name": "Mwanda", "population": 150,
+                      "registers": [{"activity": id, "lines": lines} for id in [2, 3]]}],
+        "activities": [{"id": id, "name": f"Activity {id}", "bands": []} for id in [2, 3]],
+        "last_id": 3,
+    }
+    with open_page() as browser:
+        browser.expect("700", "1,980 to 2,495")
+        browser.evaluate(f"localStorage.setItem('people-reached', {json.dumps(json.dumps(form))})")
+        browser.quit()
+    with open_page() as browser:
+        browser.expect("150", "100 to 150")
+        browser.enter_population("180")
+        browser.expect("180", "100 to 180")
+        time.sleep(2)
+    for _ in range(2):
+        with open_page() as browser:
+            browser.expect("180", "100 to 180")
+
+
 def main():
     if not CHROMIUM:
         with open(os.environ["SKIP_FILE"], "w") as reason:
@@ -81,9 +110,9 @@ def main():
         return
 
     handler = functools.partial(QuietHandler, directory=os.environ["SITE"])
-    server = http.server.ThreadingHTTPServer(("127.0.0.1", int(os.environ["PORT"])), handler)
+    server = http.server.ThreadingHTTPServer(("127.0.0.1", 0), handler)
     threading.Thread(target=server.serve_forever, daemon=True).start()
-    for test in [a_saved_change_outlasts_a_kill]:
+    for test in [a_saved_change_outlasts_a_kill, an_older_builds_form_does_not_come_back_after_a_kill]:
         with tempfile.TemporaryDirectory(ignore_cleanup_errors=True) as profile:
             test(lambda: Browser(profile, f"http://127.0.0.1:{server.server_port}/"))
 

@@ -11,14 +11,31 @@ import ./rules/wording
 
 var history = History<Form>.new(max_steps: 100)
 
-// The history is cleared when another tab saves, or Undo would erase that tab's work.
-live saved =
-  storage.slot("people-reached", example, from_text: read_form, on.outside_change: @history.clear())
+const key = "people-reached"
+
+// Older builds kept the form here. It stays until a change to it has been saved in the new place,
+// so opening it needs no room, and writes nothing over a save that's coming back after a crash.
+live earlier = storage.slot(key, example, from_text: read_form)
+
+// After that it's out of date, and doesn't stand in even for a form that can't be read.
+var had_moved = has_moved()
+
+// Only `:unsent` outlasts a browser that's killed. The history is cleared when another tab saves,
+// or Undo would erase that tab's work.
+live saved = storage.slot(
+  key,
+  if @had_moved { example } else { @earlier.value },
+  from_text: read_form,
+  area: :unsent,
+  on.outside_change: @history.clear(),
+)
+
+fn has_moved() -> Bool { Storage.get(:unsent, key) is not none }
 
 pub live form = @saved.value
 pub live reach = reach_of(@form)
 pub live problems = if @reach is none { problems_in(@form) } else { [] }
-pub live is_unreadable = @saved.is_unreadable
+pub live is_unreadable = @saved.is_unreadable or (@saved.found is none and @earlier.is_unreadable)
 pub live can_undo = @history.can_undo()
 pub live can_redo = @history.can_redo()
 
@@ -37,6 +54,8 @@ task keep_failed_save {
 // was.
 pub fn change<E>(make_change: pure fn(edit Form) fails E) fails E {
   seen = copy @form
+  @earlier.read_again()
+  is_moving = @earlier.found is not none and not has_moved()
   before = @saved.change(form => {
     newest = copy form
     make_change(edit form)
@@ -46,6 +65,7 @@ pub fn change<E>(make_change: pure fn(edit Form) fails E) fails E {
     newest
   })
 
+  if is_moving and has_moved() { _ = Storage.set(:local, key, none) }
   if before != seen { @history.clear() }
   if before != @form { @history.record(before) }
 }
@@ -60,9 +80,15 @@ pub fn attempt(make_change: pure fn(edit Form) fails Refusal) -> ignorable Bool 
   true
 }
 
-// Whether there's nothing to lose, even in a save that this tab has missed.
+// Takes in any save that this tab has missed.
+fn catch_up() {
+  @earlier.read_again()
+  @saved.read_again()
+}
+
+// Whether there's nothing to lose.
 pub fn has_only_example() -> Bool {
-  change(_ => {})
+  catch_up()
   @form == example
 }
 

@@ -34,7 +34,7 @@ test "a tab that slept through another's save doesn't erase it" {
   (tab, other) = (open_tab("/"), open_tab("/", browser: "elsewhere"))
   enter(tab, "Project", "Upland")
   other.click("Remove Kalemba")
-  tab.store(:local, "people-reached", other.stored(:local, "people-reached"), is_heard: false)
+  tab.store(:unsent, "people-reached", other.stored(:unsent, "people-reached"), is_heard: false)
   if each(true, false) { enter(tab, "Field officer", "Ines") } else { tab.click("Undo") }
   expect range(tab) == "1,000 to 1,385"
   tab.reload()
@@ -44,10 +44,20 @@ test "a tab that slept through another's save doesn't erase it" {
 test "a tab that slept on the example asks before it replaces the form that's been saved since" {
   (tab, other) = (open_tab("/"), open_tab("/", browser: "elsewhere"))
   other.click("Remove Kalemba")
-  tab.store(:local, "people-reached", other.stored(:local, "people-reached"), is_heard: false)
+  tab.store(:unsent, "people-reached", other.stored(:unsent, "people-reached"), is_heard: false)
   pick(tab, each("Start a blank form", "Start the next quarter", "Show the example"))
   tab.click("Cancel")
   expect range(tab) == "1,000 to 1,385"
+}
+
+test "a tab that catches up in order to ask can't then undo the save that it had missed" {
+  (tab, other) = (open_tab("/"), open_tab("/", browser: "elsewhere"))
+  enter(tab, "Project", "Upland")
+  enter(other, "Population of Mwanda", "600")
+  tab.store(:unsent, "people-reached", other.stored(:unsent, "people-reached"), is_heard: false)
+  pick(tab, "Start a blank form")
+  tab.click("Cancel")
+  expect range(tab) == "1,980 to 2,395" and tab.is_disabled("Undo")
 }
 
 test "the next quarter has a village that was added while the page was asking" {
@@ -95,7 +105,7 @@ test "any other file is refused" {
 
 test "the page says so if what it saved can't be read" {
   tab = open_tab("/")
-  tab.store(:local, "people-reached", "damaged")
+  tab.store(each(:local, :unsent), "people-reached", "damaged")
   tab.reload()
   expect tab.has_text(css(".welcome"), "couldn't be read")
 }
