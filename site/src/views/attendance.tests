@@ -1,5 +1,5 @@
 import test_tabs { css, open_tab }
-import ./driving { enter, open_part, problems, range }
+import ./driving { enter, open_part, problems, question, range }
 
 with test_tabs
 
@@ -76,6 +76,37 @@ test "bands that would lose known ages have to be confirmed" {
   expect tab.value("Female, Age unknown") == "95" and tab.value("Female, 0–1") == ""
 }
 
+test "bands that would put counts in a wider band have to be confirmed" {
+  tab = open_part("Attendance")
+  tab.type("Age bands of Cash grants", "18+")
+  tab.press(each("enter", "tab"))
+  expect question(tab)
+    == "Put 865 people in wider bands? The finer ages that were entered for them would be lost."
+  tab.click("Cancel")
+  expect question(tab) == "" and range(tab) == "1,980 to 2,495"
+  expect tab.value("Age bands of Cash grants") == "18–59, 60+"
+  enter(tab, "Age bands of Cash grants", "18+")
+  tab.click("Change the bands")
+  expect range(tab) == "1,965 to 2,495" and tab.value("Age bands of Cash grants") == "18+"
+}
+
+test "bands that leave every count where it is are taken at once" {
+  tab = open_part("Attendance")
+  enter(tab, "Age bands of Cash grants", "15–17, 18–59, 60+")
+  expect question(tab) == "" and range(tab) == "1,980 to 2,495"
+  expect tab.value("Age bands of Cash grants") == "15–17, 18–59, 60+"
+}
+
+test "bands that lose some ages and widen others ask one question about both" {
+  tab = open_part("Attendance")
+  enter(tab, "Age bands of Cash grants", "15-59")
+  expect question(tab)
+    == "Forget the ages of 165 people? Their counts fit in none of the new bands, "
+      + "so their ages would become unknown. Another 700 would go in wider bands, and lose their finer ages."
+  tab.click("Change the bands")
+  expect question(tab) == "" and tab.value("Age bands of Cash grants") == "15–59"
+}
+
 test "one band for an activity that had none guesses nobody's age" {
   tab = open_part("Attendance")
   enter(tab, "Age bands of Seed fair", "18+")
@@ -92,9 +123,11 @@ test "an activity keeps its counts when it's renamed, or given bands that can't 
   expect tab.value("Male, 18–59") == "15" and range(tab) == "1,980 to 2,495"
 }
 
-test "an activity that's removed takes its counts and facts with it" {
+test "an activity that's removed takes its counts and facts with it, once that's agreed to" {
   tab = open_part("Attendance")
   tab.click("Remove Seed fair")
+  expect question(tab) == "Remove Seed fair? Its 560 attendances and 1 fact would go with it."
+  tab.click("Remove")
   expect range(tab) == "1,980 to 2,295"
 }
 

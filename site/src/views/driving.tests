@@ -7,6 +7,15 @@ pub fn enter(tab: BrowserTab, label: Str, text: Str) {
   tab.press("tab")
 }
 
+// Removes a village or an activity that has counts or facts, and agrees to lose them.
+pub fn remove(tab: BrowserTab, name: Str) {
+  tab.click("Remove {name}")
+  tab.click("Remove")
+}
+
+// What the page is asking, if anything.
+pub fn question(tab: BrowserTab) -> Text { tab.texts(css("dialog h2, dialog p")).join(" ") }
+
 pub fn range(tab: BrowserTab) -> Text { tab.texts(css(".summary .range")).join("") }
 
 pub fn problems(tab: BrowserTab) -> List<Text> { tab.texts(css(".summary .problem")) }

@@ -1,5 +1,5 @@
 import test_tabs { css, open_tab }
-import ./driving { enter, problems, range }
+import ./driving { enter, problems, question, range, remove }
 
 with test_tabs
 
@@ -48,8 +48,20 @@ test "the population caps the upper bound, and has to hold the registers" {
   expect problems(tab) == ["Mwanda: Enter its population, since people attended there."]
 }
 
-test "a village that's removed takes its people with it" {
+test "a village that's removed takes its people with it, once that's agreed to" {
   tab = open_tab("/")
   tab.click("Remove Kalemba")
+  expect question(tab) == "Remove Kalemba? Its 1,710 attendances and 2 facts would go with it."
+  tab.click("Cancel")
+  expect range(tab) == "1,980 to 2,495" and tab.is_disabled("Undo")
+  remove(tab, "Kalemba")
   expect range(tab) == "1,000 to 1,385"
+}
+
+test "a village with no counts or facts is removed at once" {
+  tab = open_tab("/")
+  tab.type("New village", "Far Hill")
+  tab.click("Add village")
+  tab.click("Remove Far Hill")
+  expect question(tab) == "" and tab.count(css(".villages li")) == 4
 }
