@@ -26,6 +26,11 @@ quarter with the same villages and activities. Tabs share the one form, and each
 was edited in it. The browser asks before you leave a half-filled register, fact, village or activity,
 or a form that it had no room to save.
 
+The page asks before it removes a village or an activity that has counts or facts, and says how many
+would go. A fact about every village goes only with one of its activities. It also asks, once, before
+new bands put a count in a wider band or make its ages unknown. If another tab enters more that would
+be lost while it's asking, nothing is changed. Undo lasts until a reload or another tab's save.
+
 A saved change outlasts a browser that's killed, as by a flat battery, and is back a moment after the
 page opens. A form that an older build saved opens as it is. It moves when it's first changed, which
 takes room for a second copy, and from then on older builds can't see it or change it.
@@ -47,8 +52,6 @@ The brief doesn't settle these, so this is what the page does.
   Type the donor's bands to get a breakdown, with the counts that cross them in a row of their own.
 - **The last row of the lower bound.** "Band unknown" and "Other or unknown" also hold people whose
   age and sex were recorded, if a fact shows that they exist but not which row they're in.
-- **Removing and merging.** Removing a village or an activity, or merging an activity's bands, isn't
-  confirmed. Undo brings it back, but not after a reload or another tab's save.
 
 ## The rules, and what's proved
 
@@ -69,6 +72,7 @@ and crowd.stet say just what that means. These rules are proved for every form t
 | In the lower bound by age or by sex, no band or sex has more people than really are of it and were recorded as such. So an unknown age is in no band, not even "0+". Each has at least as many as any one activity recorded. | tables.stet |
 | When an activity's bands change, each count keeps its sex, and goes to the band that holds its ages, or else to unknown. An unknown age stays unknown, and no other count changes. | changes.stet |
 | A count that's entered goes in its own box, and changes no other. | changes.stet |
+| Removing a village or an activity, or changing an activity's bands, loses no fact and takes no count out of its box, unless the page asked and got a yes. | losses.stet, with the claims in ../app.stet |
 
 ### Where the proofs stop
 
@@ -99,6 +103,8 @@ with eight activities.
 - That real people do fit an honest form in the proofs' sense, so that those aren't about nothing.
 - That the other changes do what they say, and that new bands are accepted unless a box would
   overflow, with a true warning of how many ages they'd lose.
+- That the question before a loss has the right numbers, isn't asked needlessly, and has its yes
+  carried out. Also that the page asks before it replaces the form, or starts the next quarter.
 - That each village's row has its own population and attendances, and its working matches its bounds.
 - Reading and naming age bands, and finding the finest that fit.
 - All that's drawn, saved, opened, copied and downloaded, and Undo. Page tests compare the figures

@@ -4,6 +4,9 @@ import widgets/dialog
 import widgets/tabs
 import widgets/toasts
 import widgets/tooltips
+import ./rules/changes
+import ./rules/losses
+import ./state
 import ./views/age_bands { AgeBands }
 import ./views/attendance { Attendance }
 import ./views/repeats { Repeats }
@@ -13,6 +16,14 @@ import ./views/toolbar { Toolbar, Welcome }
 import ./views/villages { Villages }
 
 const config = site.Config { base: "./" }
+
+// A removal or a change of bands loses no count or fact without a yes, wherever on the page it's
+// made.
+claim before state.carry_out(_, agreed) { agreed.is_empty() or dialog.confirm returned true }
+claim never uses losses.make_cut except [state.carry_out]
+claim never uses changes.remove_village except [losses.loss_from, state.carry_out]
+claim never uses changes.remove_activity except [losses.loss_from, state.carry_out]
+claim never uses changes.set_bands except [losses.loss_from, state.carry_out]
 
 table Part   | label: Str {
   villages   | "Villages"

@@ -2,10 +2,12 @@
 import router
 import storage
 import extra/undo { History }
+import widgets/dialog
 import widgets/toasts
 import ./rules/changes { Refusal }
 import ./rules/example { example }
 import ./rules/form { Form, read_form }
+import ./rules/losses { Cut, Loss }
 import ./rules/reach { problems_in, reach_of }
 import ./rules/wording
 
@@ -73,12 +75,36 @@ pub fn change<E>(make_change: pure fn(edit Form) fails E) fails E {
 // The same, but if the change is refused, the person is told why.
 pub fn attempt(make_change: pure fn(edit Form) fails Refusal) -> ignorable Bool {
   change(make_change) catch refusal {
-    toasts.show(wording.explain_refusal(refusal), kind: :error)
+    explain(refusal)
     return false
   }
 
   true
 }
+
+fn explain(refusal: Refusal) { toasts.show(wording.explain_refusal(refusal), kind: :error) }
+
+// Makes a change that could take counts or facts with it, and asks first if it would.
+pub action propose(cut: Cut) {
+  queue if running
+
+  catch_up()
+  loss = losses.loss_from(@form, cut) catch refusal { return explain(refusal) }
+  if not loss.is_empty() {
+    warning = wording.warn_of(@form, cut, loss)
+    is_sure = await dialog.confirm(
+      warning.title,
+      warning.detail,
+      accept: warning.accept,
+      is_destructive: true,
+    )
+    if not is_sure { return }
+  }
+
+  carry_out(cut, loss)
+}
+
+fn carry_out(cut: Cut, agreed: Loss) { attempt(form => losses.make_cut(edit form, cut, agreed)) }
 
 // Takes in any save that this tab has missed.
 fn catch_up() {

@@ -3,7 +3,7 @@ import test_tabs { BrowserTab, css, open_blank_tab, open_tab, role }
 import ./rules/ages { Ages }
 import ./rules/changes
 import ./rules/register { Line, Sex }
-import ./views/driving { enter, range }
+import ./views/driving { enter, range, remove }
 
 with test_tabs
 
@@ -25,7 +25,10 @@ fn begin(tab: BrowserTab, job: Job) {
       tab.click("Cash grants in Old Ferry")
       tab.type("Male, 18–59", "25")
     }
-    :remove_village => tab.focus("Remove Tessero")
+    :remove_village => {
+      tab.click("Remove Tessero")
+      tab.focus("Remove")
+    }
   }
 }
 
@@ -81,10 +84,10 @@ test "whatever another tab saves meanwhile, a change and its Undo leave that alo
 
 test "while the browser's storage is full, changes still add up and can be undone" {
   tab = open_tab("/")
-  tab.click("Remove Tessero")
+  remove(tab, "Tessero")
   tab.set_storage_full(true)
-  tab.click("Remove Kalemba")
-  tab.click("Remove Mwanda")
+  remove(tab, "Kalemba")
+  remove(tab, "Mwanda")
   expect range(tab) == "125" and tab.is_visible("Your changes couldn't be saved on this device.")
   tab.click("Undo")
   expect range(tab) == "665 to 825"

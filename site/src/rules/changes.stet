@@ -4,7 +4,7 @@ import ./ages { Ages, Bands, share_no_age }
 import ./form { Activity, Fact, Form, Village, Year, are_distinct }
 import ./register { Headcount, Line, Register, Sex, people_where }
 
-pub type Refusal = blank_name | name_taken(Text) | too_many_people
+pub type Refusal = blank_name | name_taken(Text) | too_many_people | more_to_lose
 
 pub fn add_village(edit form: Form, name: Str, population: Headcount?) -> ignorable Int {
   claim if (old form).holds_together() { form.holds_together() }

@@ -1,8 +1,9 @@
 // The sentences in which the page gives its findings.
 import ./bounds { Conflict }
-import ./changes { Refusal }
+import ./changes { Refusal, ages_lost }
 import ./form { Fact, Form, Village }
 import ./headline { judge }
+import ./losses { Cut, Loss }
 import ./reach { Reach }
 
 pub fn people(count: Int) -> Text { count.with_noun("person", "people") }
@@ -99,7 +100,45 @@ pub fn explain_refusal(refusal: Refusal) -> Text {
     :blank_name => "Give it a name."
     :name_taken(name) => "“{name}” is already on the form."
     :too_many_people => "Those bands would put more people in one box than are alive."
+    :more_to_lose => "Another tab has entered more that would be lost, so nothing was changed."
   }
+}
+
+// What's asked before something is lost. `accept` is the label of the button that agrees.
+pub data Warning { title: Text, detail: Text, accept: Text }
+
+pub fn warn_of(form: Form, cut: Cut, loss: Loss) -> Warning {
+  match cut {
+    :remove_village(id) => warn_of_removal(village_name(form, id), loss)
+    :remove_activity(id) => warn_of_removal(activity_name(form, id), loss)
+    :set_bands(id, bands) => {
+      unknown = ages_lost(form, id, bands)
+      warn_of_bands(unknown, widened: loss.attendances() - unknown)
+    }
+  }
+}
+
+fn warn_of_removal(name: Str, loss: Loss) -> Warning {
+  attendances = loss.attendances().with_noun("attendance", "attendances")
+  detail = "Its {attendances} and {loss.facts.size.with_noun("fact", "facts")} would go with it."
+  Warning { title: "Remove {name}?", detail, accept: "Remove" }
+}
+
+fn warn_of_bands(unknown: Int, widened: Int) -> Warning {
+  accept = "Change the bands"
+  if unknown == 0 {
+    detail = "The finer ages that were entered for them would be lost."
+    return Warning { title: "Put {people(widened)} in wider bands?", detail, accept }
+  }
+
+  var detail = "Their counts fit in none of the new bands, so their ages would become unknown."
+  if widened > 0 {
+    detail.add(
+      " Another {widened.with_commas()} would go in wider bands, and lose their finer ages."
+    )
+  }
+
+  Warning { title: "Forget the ages of {people(unknown)}?", detail, accept }
 }
 
 pub fn state_fact(form: Form, fact: Fact) -> Text {

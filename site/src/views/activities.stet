@@ -1,10 +1,8 @@
 // The activities, each with the age bands that its registers use.
 import icons { Icon }
-import widgets/dialog
 import ../rules/ages { write_bands }
 import ../rules/changes
 import ../rules/form { Activity }
-import ../rules/wording
 import ../state
 import ./bands_field { typed_bands }
 
@@ -38,35 +36,17 @@ view ActivityRow(activity: Activity) {
       aria-label="Age bands of {activity.name}"
       placeholder="No ages recorded"
       value={write_bands(activity.bands)}
-      on.change={change_bands(activity.id, value)}
+      on.change={state.propose(:set_bands(activity.id, typed_bands(value) else return))}
     />
     <button
       class="ghost icon"
       aria-label="Remove {activity.name}"
       data-tip="Remove, with its counts"
-      on.click={state.change(form => changes.remove_activity(edit form, activity.id))}
+      on.click={state.propose(:remove_activity(activity.id))}
     >
       <Icon name={icons.trash_2}/>
     </button>
   </li>
-}
-
-action change_bands(activity: Int, text: Text) {
-  queue if running
-
-  bands = typed_bands(text) else return
-  lost = changes.ages_lost(state.form, activity, bands)
-  if lost > 0 {
-    is_sure = await dialog.confirm(
-      "Forget the ages of {wording.people(lost)}?",
-      detail: "Their counts fit in none of the new bands, so their ages would become unknown.",
-      accept: "Change the bands",
-      is_destructive: true,
-    )
-    if not is_sure { return }
-  }
-
-  state.attempt(form => changes.set_bands(edit form, activity, bands))
 }
 
 // These are outside their view, so that they last while another part of the form is shown.

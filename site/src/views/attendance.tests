@@ -1,5 +1,5 @@
 import test_tabs { css, open_tab }
-import ./driving { enter, open_part, problems, question, range }
+import ./driving { enter, open_part, problems, question, range, remove }
 
 with test_tabs
 
@@ -136,7 +136,7 @@ test "a register that's open in one tab is saved on top of another tab's work" {
   tab.click("Cash grants in Old Ferry")
   tab.type("Male, 18–59", "25")
   other = open_tab("/")
-  other.click("Remove Kalemba")
+  remove(other, "Kalemba")
   tab.click("Save counts")
   expect range(tab) == "1,010 to 1,395" and range(other) == "1,010 to 1,395"
 }

@@ -1,5 +1,5 @@
 import test_tabs { BrowserTab, css, open_tab, role }
-import ./driving { open_part, problems, range }
+import ./driving { open_part, problems, range, remove }
 
 with test_tabs
 
@@ -59,7 +59,7 @@ test "a fact whose village has gone meanwhile isn't dropped in silence" {
   tab = open_part("Repeats")
   tab.click("Answer for Tessero")
   tab.type("People", "100")
-  open_tab("/").click("Remove Tessero")
+  remove(open_tab("/"), "Tessero")
   tab.click("Add fact")
   expect tab.is_visible("Choose the village where that number was counted.")
   expect tab.value("People") == "100"

@@ -1,5 +1,5 @@
 import test_tabs { css, role }
-import ./driving { enter, open_part, table_rows }
+import ./driving { enter, open_part, remove, table_rows }
 
 with test_tabs
 
@@ -66,9 +66,9 @@ test "there's no report while the figures contradict each other" {
 
 test "the report says that nobody was counted twice only when that's certain" {
   tab = open_part("Villages")
-  tab.click("Remove Kalemba")
-  tab.click("Remove Mwanda")
-  tab.click("Remove Tessero")
+  remove(tab, "Kalemba")
+  remove(tab, "Mwanda")
+  remove(tab, "Tessero")
   tab.click(role(:tab, "Report"))
   expect tab.has_text(css(".finding"), "reached exactly 125 people, in 1 village")
   expect tab.has_text(css(".overlap > p"), "Nobody can have been counted twice.")

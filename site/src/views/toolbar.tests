@@ -1,5 +1,5 @@
 import test_tabs { BrowserTab, css, open_tab, role }
-import ./driving { enter, range }
+import ./driving { enter, range, remove }
 
 with test_tabs
 
@@ -16,7 +16,7 @@ fn open_file_of(tab: BrowserTab, bytes: [u8]) {
 test "Undo brings back a village with its counts and facts, and Redo removes it again" {
   tab = open_tab("/")
   expect tab.is_disabled("Undo")
-  tab.click("Remove Kalemba")
+  remove(tab, "Kalemba")
   tab.click("Undo")
   expect range(tab) == "1,980 to 2,495"
   tab.click("Redo")
@@ -25,15 +25,15 @@ test "Undo brings back a village with its counts and facts, and Redo removes it 
 
 test "Undo can't erase what another tab has done" {
   (tab, other) = (open_tab("/"), open_tab("/"))
-  tab.click("Remove Kalemba")
-  other.click("Remove Mwanda")
+  remove(tab, "Kalemba")
+  remove(other, "Mwanda")
   expect range(tab) == "460 to 685" and tab.is_disabled("Undo")
 }
 
 test "a tab that slept through another's save doesn't erase it" {
   (tab, other) = (open_tab("/"), open_tab("/", browser: "elsewhere"))
   enter(tab, "Project", "Upland")
-  other.click("Remove Kalemba")
+  remove(other, "Kalemba")
   tab.store(:unsent, "people-reached", other.stored(:unsent, "people-reached"), is_heard: false)
   if each(true, false) { enter(tab, "Field officer", "Ines") } else { tab.click("Undo") }
   expect range(tab) == "1,000 to 1,385"
@@ -43,7 +43,7 @@ test "a tab that slept through another's save doesn't erase it" {
 
 test "a tab that slept on the example asks before it replaces the form that's been saved since" {
   (tab, other) = (open_tab("/"), open_tab("/", browser: "elsewhere"))
-  other.click("Remove Kalemba")
+  remove(other, "Kalemba")
   tab.store(:unsent, "people-reached", other.stored(:unsent, "people-reached"), is_heard: false)
   pick(tab, each("Start a blank form", "Start the next quarter", "Show the example"))
   tab.click("Cancel")
@@ -87,7 +87,7 @@ test "the next quarter has the same villages, and no counts" {
 
 test "a saved file opens in another browser" {
   tab = open_tab("/")
-  tab.click("Remove Kalemba")
+  remove(tab, "Kalemba")
   pick(tab, "Save to a file")
   file = tab.downloads()[0]
   expect file.name == "people-reached-Q4-2026.json"

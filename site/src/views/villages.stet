@@ -46,7 +46,7 @@ view VillageCard(village: Village) {
         class="ghost icon"
         aria-label="Remove {village.name}"
         data-tip="Remove, with its counts"
-        on.click={state.change(form => changes.remove_village(edit form, village.id))}
+        on.click={state.propose(:remove_village(village.id))}
       >
         <Icon name={icons.trash_2}/>
       </button>
