@@ -85,6 +85,16 @@ test "the browser asks before the page is left just while something typed isn't 
   expect tab.browser_messages().has("Leave site?") == (is_full or not is_finished)
 }
 
+test "a population that's been typed isn't lost at a reload without a word" {
+  tab = open_tab("/")
+  tab.type("Population of Mwanda", "777")
+  is_put_back = each(false, true)
+  if is_put_back { tab.type("Population of Mwanda", "700") }
+  tab.reload()
+  expect tab.browser_messages().has("Leave site?") == not is_put_back
+  expect tab.value("Population of Mwanda") == "700"
+}
+
 test "nothing moves from under the pointer when a field is left" {
   tab = open_tab("/")
   before = tab.bounding_box("Add village")
