@@ -2,9 +2,10 @@ import json
 import test_tabs { BrowserTab, css, open_tab, role }
 import ./rules/ages { read_bands }
 import ./rules/changes { add_activity, add_village, set_count }
+import ./rules/example { example }
 import ./rules/form { Form }
 import ./rules/register { Line, Sex }
-import ./views/driving { open_part, range, table_rows }
+import ./views/driving { enter, open_part, range, remove, table_rows }
 
 with test_tabs
 
@@ -93,6 +94,93 @@ test "a population that's been typed isn't lost at a reload without a word" {
   tab.reload()
   expect tab.browser_messages().has("Leave site?") == not is_put_back
   expect tab.value("Population of Mwanda") == "700"
+}
+
+// Every other box in the example, each of which shows something that's saved.
+fn saved_boxes(shown: Part) -> List<Text> {
+  boxes: List<Text> = match shown {
+    :villages => example.villages.flat_map(it => ["Name of {it.name}", "Population of {it.name}"])
+      + ["Project", "District", "Field officer", "Year"]
+    :attendance =>
+      example.activities.flat_map(it => ["Name of {it.name}", "Age bands of {it.name}"])
+    :age_bands => ["Bands for the report"]
+    :repeats | :report => []
+  }
+
+  boxes + ["Your headline"]
+}
+
+fn asks_at_reload(tab: BrowserTab) -> Bool {
+  asked = tab.browser_messages().size
+  tab.reload()
+  tab.browser_messages()[asked..].has("Leave site?")
+}
+
+test "in any box of any part, the browser asks just while what's typed would be lost" {
+  set_time_limit(120s)
+  shown = Part.all[each(0..5)]
+  boxes = saved_boxes(shown) + draft_boxes(shown)
+  tab = open_part(shown.label)
+  expect tab.count(css(".desk input")) == boxes.size
+
+  is_put_back = each(false, true)
+  for box in boxes {
+    tab.click(role(:tab, shown.label))
+    was = tab.value(box)
+    tab.type(box, "12")
+    if is_put_back { tab.type(box, was) }
+    expect (box, asks_at_reload(tab)) == (box, not is_put_back)
+  }
+}
+
+test "the browser doesn't ask about an entry that's been taken or turned down" {
+  (shown, box, typed) = each(
+    ("Villages", "Population of Mwanda", "777"),
+    ("Villages", "Name of Mwanda", "Upper Mwanda"),
+    ("Villages", "Name of Mwanda", "Kalemba"),
+    ("Villages", "Year", "12"),
+    ("Attendance", "Age bands of Seed fair", "18+"),
+    ("Attendance", "Age bands of Seed fair", "adults"),
+  )
+  tab = open_part(shown)
+  tab.type(box, typed)
+  tab.press(each("enter", "tab"))
+  expect not asks_at_reload(tab)
+}
+
+test "the browser doesn't ask about another spelling of what's saved" {
+  (shown, box, typed) = each(
+    ("Villages", "Population of Kalemba", "1,200"),
+    ("Villages", "Name of Mwanda", "Mwanda "),
+    ("Attendance", "Age bands of Cash grants", "18-59,60+"),
+  )
+  tab = open_part(shown)
+  tab.type(box, typed)
+  expect not asks_at_reload(tab)
+}
+
+test "an entry outlasts another tab's change, and is asked about unless its box has gone" {
+  (tab, other) = (open_tab("/"), open_tab("/"))
+  tab.type("Population of Mwanda", "777")
+  is_kept = each(false, true)
+  if is_kept { enter(other, "Population of Mwanda", "600") } else { remove(other, "Mwanda") }
+  expect tab.screen().contains("777") == is_kept and asks_at_reload(tab) == is_kept
+}
+
+test "an entry that was put back isn't asked about when its value changes later" {
+  tab = open_tab("/")
+  tab.type("Your headline", "2000")
+  tab.type("Your headline", "3340")
+  tab.click("Say “at least 1,980”")
+  expect not asks_at_reload(tab)
+}
+
+test "the bands that stay for the next activity aren't asked about" {
+  tab = open_part("Attendance")
+  tab.type("New activity", "Literacy")
+  tab.type("Its age bands", "10-14, 15+")
+  tab.click("Add activity")
+  expect tab.value("Its age bands") == "10-14, 15+" and not asks_at_reload(tab)
 }
 
 test "nothing moves from under the pointer when a field is left" {
