@@ -24,7 +24,7 @@ It opens on a made-up example. Change that, or press **Start your own form**.
 The form is kept in this browser as you go. The **Form** menu saves it to a file, or starts the next
 quarter with the same villages and activities. Tabs share the one form, and each changes only what
 was edited in it. The browser asks before you leave a half-filled register, fact, village or activity,
-or a form that it had no room to save.
+an entry that's still being typed over a saved one, or a form that it had no room to save.
 
 The page asks before it removes a village or an activity that has counts or facts, and says how many
 would go. A fact about every village goes only with one of its activities. It also asks, once, before

@@ -171,8 +171,8 @@ main, [role=tabpanel] { grid-template-columns: minmax(0, 1fr) }
   align-items: end;
   gap: 0.75rem;
 
-  > label { flex: 1 1 7rem; min-width: 0 }
-  > .grow { flex: 3 1 12rem }
+  > label, > .guarded > label { flex: 1 1 7rem; min-width: 0 }
+  > .grow, > .guarded > .grow { flex: 3 1 12rem }
   > button { align-self: end }
   input, select { width: 100% }
 }
@@ -187,6 +187,7 @@ main, [role=tabpanel] { grid-template-columns: minmax(0, 1fr) }
   input:not(:hover, :focus) { border-color: transparent; background: none; box-shadow: none }
 }
 
+.guarded { display: contents }
 .input { white-space: nowrap }
 .input input { min-width: 0; width: 100% }
 
@@ -227,7 +228,7 @@ main, [role=tabpanel] { grid-template-columns: minmax(0, 1fr) }
   small { display: block; color: var(--muted-foreground) }
 }
 
-.activity > input { width: 42% }
+.activity > .guarded > input { width: 42% }
 .new-fact { max-width: none }
 
 /* Tables */
@@ -302,7 +303,7 @@ main, [role=tabpanel] { grid-template-columns: minmax(0, 1fr) }
   [role=tablist] { justify-content: space-between; gap: 0 }
   .rows > .activity { flex-wrap: wrap }
   .rows > .activity > .title { flex-basis: 100% }
-  .activity > input { flex: 1 }
+  .activity > .guarded > input { flex: 1 }
   .ladder { grid-template-columns: 1fr; gap: 0.15rem }
   .sheet :is(table, th), .reached { font-size: 0.75rem }
   .figures .wrap { min-width: 4rem }

@@ -5,6 +5,7 @@ import ../rules/changes
 import ../rules/form { Activity }
 import ../state
 import ./bands_field { typed_bands }
+import ./guarded { Guarded }
 
 pub view Activities() {
   <section class="sheet" tabindex="-1">
@@ -26,18 +27,22 @@ pub view Activities() {
 view ActivityRow(activity: Activity) {
   <li class="activity">
     <div class="title">
-      <input
-        aria-label="Name of {activity.name}"
-        value={activity.name}
-        on.change={state.attempt(form => changes.rename_activity(edit form, activity.id, value))}
-      />
+      <Guarded saved={:name(activity.name)}>
+        <input
+          aria-label="Name of {activity.name}"
+          value={activity.name}
+          on.change={state.attempt(form => changes.rename_activity(edit form, activity.id, value))}
+        />
+      </Guarded>
     </div>
-    <input
-      aria-label="Age bands of {activity.name}"
-      placeholder="No ages recorded"
-      value={write_bands(activity.bands)}
-      on.change={state.propose(:set_bands(activity.id, typed_bands(value) else return))}
-    />
+    <Guarded saved={:bands(activity.bands)}>
+      <input
+        aria-label="Age bands of {activity.name}"
+        placeholder="No ages recorded"
+        value={write_bands(activity.bands)}
+        on.change={state.propose(:set_bands(activity.id, typed_bands(value) else return))}
+      />
+    </Guarded>
     <button
       class="ghost icon"
       aria-label="Remove {activity.name}"
@@ -53,8 +58,11 @@ view ActivityRow(activity: Activity) {
 var new_name = ""
 var new_bands = "0–4, 5–17, 18–59, 60+"
 
+// The bands stay in their box once they've been used, where they're no longer work to lose.
+var offered_bands = @new_bands
+
 task keep_new_activity {
-  run while not @new_name.is_blank()
+  run while not @new_name.is_blank() or @new_bands != @offered_bands
 
   await state.ask_before_leaving()
 }
@@ -65,6 +73,7 @@ view NewActivity() {
     name = copy @new_name
     if not state.attempt(form => changes.add_activity(edit form, name, bands)) { return }
     @new_name = ""
+    @offered_bands = @new_bands
     Window.focus("new-activity")
   }
 

@@ -5,6 +5,7 @@ import ../rules/tables
 import ../state
 import ./bands_field { typed_bands }
 import ./figures { Figures }
+import ./guarded { Guarded }
 import ./scale { percent }
 
 // A band such as "60+" is drawn this many years past the last age that any band names.
@@ -23,10 +24,12 @@ pub view AgeBands() {
       </p>
     </hgroup>
     <div class="fields">
-      <label class="grow">
-        "Bands for the report"
-        <input value={write_bands(@bands)} on.change={choose(typed_bands(value) else return)}/>
-      </label>
+      <Guarded saved={:bands(@bands)}>
+        <label class="grow">
+          "Bands for the report"
+          <input value={write_bands(@bands)} on.change={choose(typed_bands(value) else return)}/>
+        </label>
+      </Guarded>
       <button
         disabled={state.form.report_bands is none}
         data-tip="The finest bands that cut through no count"

@@ -5,6 +5,7 @@ import ../rules/reach { Reach }
 import ../rules/register { Headcount }
 import ../rules/wording
 import ../state
+import ./guarded { Guarded }
 import ./scale { Scale }
 
 pub view Summary() {
@@ -51,20 +52,22 @@ pub view Problems() {
 }
 
 view HeadlineCheck(reach: Reach) {
-  <label>
-    "Your headline"
-    <span class="input">
-      <input
-        id="headline"
-        aria-label="Your headline"
-        inputmode="numeric"
-        autocomplete="off"
-        value={state.form.headline}
-        on.change={state.change(form => form.headline = value)}
-      />
-      <span>"people reached"</span>
-    </span>
-  </label>
+  <Guarded saved={:number(state.form.headline)}>
+    <label>
+      "Your headline"
+      <span class="input">
+        <input
+          id="headline"
+          aria-label="Your headline"
+          inputmode="numeric"
+          autocomplete="off"
+          value={state.form.headline}
+          on.change={state.change(form => form.headline = value)}
+        />
+        <span>"people reached"</span>
+      </span>
+    </label>
+  </Guarded>
   <button on.click={state.change(form => form.headline = Headcount.of(reach.lower))}>
     "Say “at least {reach.lower.with_commas()}”"
   </button>

@@ -7,6 +7,7 @@ import ../rules/reach { is_served }
 import ../rules/register { Headcount }
 import ../rules/wording
 import ../state
+import ./guarded { Guarded }
 
 pub view Villages() {
   <section class="sheet" tabindex="-1">
@@ -37,11 +38,13 @@ view VillageCard(village: Village) {
 
   <li>
     <div class="title">
-      <input
-        aria-label="Name of {village.name}"
-        value={village.name}
-        on.change={state.attempt(form => changes.rename_village(edit form, village.id, value))}
-      />
+      <Guarded saved={:name(village.name)}>
+        <input
+          aria-label="Name of {village.name}"
+          value={village.name}
+          on.change={state.attempt(form => changes.rename_village(edit form, village.id, value))}
+        />
+      </Guarded>
       <button
         class="ghost icon"
         aria-label="Remove {village.name}"
@@ -51,15 +54,17 @@ view VillageCard(village: Village) {
         <Icon name={icons.trash_2}/>
       </button>
     </div>
-    <span class="input">
-      <input
-        aria-label="Population of {village.name}"
-        inputmode="numeric"
-        value={village.population}
-        on.change={state.change(form => changes.set_population(edit form, village.id, value))}
-      />
-      <span>"live here"</span>
-    </span>
+    <Guarded saved={:number(village.population)}>
+      <span class="input">
+        <input
+          aria-label="Population of {village.name}"
+          inputmode="numeric"
+          value={village.population}
+          on.change={state.change(form => changes.set_population(edit form, village.id, value))}
+        />
+        <span>"live here"</span>
+      </span>
+    </Guarded>
     <Dots bounds={@place?.bounds}/>
     if @place is some(place) {
       <p class="reached">
@@ -104,7 +109,7 @@ var new_name = ""
 var new_population: Headcount? = none
 
 task keep_new_village {
-  run while not @new_name.is_blank()
+  run while not @new_name.is_blank() or @new_population is not none
 
   await state.ask_before_leaving()
 }
@@ -132,34 +137,45 @@ view Project() {
   <section class="sheet">
     <h2>"Project and quarter"</h2>
     <div class="fields">
-      <label class="grow">
-        "Project"
-        <input value={state.form.project} on.change={state.change(form => form.project = value)}/>
-      </label>
-      <label class="grow">
-        "District"
-        <input value={state.form.district} on.change={state.change(form => form.district = value)}/>
-      </label>
+      <Guarded saved={:text(state.form.project)}>
+        <label class="grow">
+          "Project"
+          <input value={state.form.project} on.change={state.change(form => form.project = value)}/>
+        </label>
+      </Guarded>
+      <Guarded saved={:text(state.form.district)}>
+        <label class="grow">
+          "District"
+          <input
+            value={state.form.district}
+            on.change={state.change(form => form.district = value)}
+          />
+        </label>
+      </Guarded>
     </div>
     <div class="fields">
-      <label class="grow">
-        "Field officer"
-        <input value={state.form.officer} on.change={state.change(form => form.officer = value)}/>
-      </label>
+      <Guarded saved={:text(state.form.officer)}>
+        <label class="grow">
+          "Field officer"
+          <input value={state.form.officer} on.change={state.change(form => form.officer = value)}/>
+        </label>
+      </Guarded>
       <label>
         "Quarter"
         <select value={state.form.quarter} on.change={state.change(form => form.quarter = value)}>
           for quarter in 1..=4 { <option value="{quarter}">"Q{quarter}"</option> }
         </select>
       </label>
-      <label>
-        "Year"
-        <input
-          inputmode="numeric"
-          value={state.form.year}
-          on.change={state.change(form => form.year = value)}
-        />
-      </label>
+      <Guarded saved={:number(state.form.year)}>
+        <label>
+          "Year"
+          <input
+            inputmode="numeric"
+            value={state.form.year}
+            on.change={state.change(form => form.year = value)}
+          />
+        </label>
+      </Guarded>
     </div>
   </section>
 }
