@@ -1,6 +1,8 @@
 // Evidence for tests, either written out or counted from a made-up crowd.
 import ./ages { Ages, read_bands }
+import ./changes { add_activity, add_fact, add_village, set_count }
 import ./evidence { Evidence, Overlap }
+import ./form { Fact, Form }
 import ./register { Headcount, Line, Register, Sex }
 
 // A blank band is an unknown age.
@@ -25,6 +27,20 @@ pub fn village(
 
 pub fn overlap(first: Size, second: Size, least: Int = 0, most: Int = 9999) -> Overlap {
   Overlap { first, second, least, most }
+}
+
+// Everyone's sex was recorded, but the fact doesn't say of which sex the repeats are.
+pub fn fifty_came_to_both() -> Form {
+  var form = Form()
+  ridge = add_village(edit form, "Ridge", 500)
+  ids = ["Clinic", "Talk"].map(name => add_activity(edit form, name, read_bands("18-59")))
+  for id in ids {
+    for sex in [Sex.female, Sex.male] { set_count(edit form, ridge, id, line(50, sex, "18-59")) }
+  }
+
+  fact = Fact { share: :exactly, people: 50, first: ids[0], second: ids[1], village: ridge }
+  add_fact(edit form, fact)
+  form
 }
 
 // Four activities, whose bands cross each other.

@@ -1,5 +1,7 @@
+import json
 import test_tabs { css, role }
-import ./driving { enter, open_part, remove, table_rows }
+import ../rules/samples { fifty_came_to_both }
+import ./driving { enter, open_part, range, remove, table_rows }
 
 with test_tabs
 
@@ -29,10 +31,16 @@ test "every table has the figures that were worked out by hand" {
     "Old Ferry | 300 | 125 | 125 | 125",
     "Total | 2,850 | 3,340 | 1,980 | 2,495",
   ]
-  expect table_rows(tab, "The lower bound by age")
-    == ["0–4 | 405", "5–17 | 575", "18–59 | 785", "60+ | 165", "Band unknown | 50", "Total | 1,980"]
+  expect table_rows(tab, "The lower bound by age") == [
+    "0–4 | 405",
+    "5–17 | 575",
+    "18–59 | 785",
+    "60+ | 165",
+    "Unknown or not settled | 50",
+    "Total | 1,980",
+  ]
   expect table_rows(tab, "The lower bound by sex")
-    == ["Female | 1,152", "Male | 768", "Other or unknown | 60", "Total | 1,980"]
+    == ["Female | 1,152", "Male | 768", "Other, unknown or not settled | 60", "Total | 1,980"]
   expect table_rows(tab, "Attendances by activity") == [
     "Hygiene sessions | 1,360",
     "Cash grants | 865",
@@ -43,6 +51,20 @@ test "every table has the figures that were worked out by hand" {
   ]
   expect table_rows(tab, "Attendances by age and sex").last()
     == "Total | 1,917 | 1,263 | 160 | 3,340"
+}
+
+test "people whose sex was recorded but isn't settled aren't just called unknown" {
+  tab = open_part("Report")
+  tab.store(:unsent, "people-reached", json.encode(fifty_came_to_both()))
+  expect range(tab) == "150" and tab.is_visible(role(:heading, "The lower bound by sex"))
+  expect table_rows(tab, "The lower bound by sex")
+    == ["Female | 50", "Male | 50", "Other, unknown or not settled | 50", "Total | 150"]
+  expect table_rows(tab, "The lower bound by age")
+    == ["18–59 | 150", "Unknown or not settled | 0", "Total | 150"]
+  tab.click("Download the tables")
+  rows = tab.downloads()[0].text()
+  expect rows.contains("\"Other, unknown or not settled\",50\r\n")
+  expect rows.replace("\"", "").contains("\nUnknown or not settled,0\r\n")
 }
 
 test "the project's details go in the report" {

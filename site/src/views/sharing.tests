@@ -21,7 +21,7 @@ test "the download has every table, and no name that a spreadsheet would run" {
     "Village,Population,Attendances,At least,At most",
     "'=1+1,700,945,540,700",
     "Total,2850,3340,1980,2495",
-    "Band unknown,50",
+    "Unknown or not settled,50",
     "Female,1152",
     "Age unknown,190,240,160,590",
     "Seed fair,560",
