@@ -134,7 +134,7 @@ pub proof fn attendances_agree(form: Form) {
 pub fn people_by_age(form: Form, reach: Reach) -> Table {
   claim result.totals == [reach.lower]
   claim result.rows.map(row => row.label)
-    == report_bands(form).map(band => band.label()) + ["Band unknown"]
+    == report_bands(form).map(band => band.label()) + ["Unknown or not settled"]
   claim if reach.is_of(form) {
     are_fair_shares(result.rows, report_bands(form).map(ages => Kind { ages }), form)
   }
@@ -160,7 +160,7 @@ pub fn people_by_age(form: Form, reach: Reach) -> Table {
 
 pub fn people_by_sex(reach: Reach) -> Table {
   claim result.totals == [reach.lower]
-  claim result.rows.map(row => row.label) == ["Female", "Male", "Other or unknown"]
+  claim result.rows.map(row => row.label) == ["Female", "Male", "Other, unknown or not settled"]
   claim every form: Form {
     if reach.is_of(form) {
       are_fair_shares(result.rows, [Kind { sex: :female }, Kind { sex: :male }], form)

@@ -67,6 +67,22 @@ test "people whose sex was recorded but isn't settled aren't just called unknown
   expect rows.replace("\"", "").contains("\nUnknown or not settled,0\r\n")
 }
 
+test "each table of the download is on the page and on paper, under its title and with its rows" {
+  tab = open_part("Report")
+  tab.click("Download the tables")
+  tab.set_printing(each(false, true))
+  blocks = tab.downloads()[0].text().replace("\"", "").trim().split_text("\r\n\r\n").list()[1..]
+  expect blocks.size == tab.count(css(".report table"))
+  for block in blocks {
+    lines = block.lines()
+    title = tab.bounding_box(role(:heading, lines[0]))
+    gap = tab.bounding_box(role(:table, lines[0])).y - (title.y + title.height)
+    expect 0.0 <= gap < 20.0
+    expect table_rows(tab, lines[0]).map(row => row.replace(",", "").replace(" | ", ""))
+      == lines[2..].map(row => row.replace(",", ""))
+  }
+}
+
 test "the project's details go in the report" {
   tab = open_part("Villages")
   enter(tab, "Project", " ")
