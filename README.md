@@ -35,23 +35,23 @@ A saved change outlasts a browser that's killed, as by a flat battery, and is ba
 page opens. A form that an older build saved opens as it is. It moves when it's first changed, which
 takes room for a second copy, and from then on older builds can't see it or change it.
 
-## Open questions
+## Its rules and limits
 
-The brief doesn't settle these, so this is what the page does.
-
-- **People who attend outside their own village.** Everyone is taken to be counted where they live.
-  Villages that attend together have to be entered as one place, or the lower bound can be too high.
-- **A register that's larger than its village.** No range could keep both of the brief's rules then,
-  so the page gives none, and says what to put right. It does the same for a missing population, and
-  for facts that it finds to be impossible.
-- **Sessions.** A register counts each person once. Sessions that were counted separately are
-  separate activities.
-- **Birthdays.** A person is taken to have one age, in whole years, for the whole quarter. A
-  child who is 4 on one register and 5 on another can be counted twice in the lower bound.
-- **Bands that all cross.** If 15–24 is used beside 0–17 and 18+, the finest band that fits is "0+".
-  Type the donor's bands to get a breakdown, with the counts that cross them in a row of their own.
-- **The last row of the lower bound.** "Band unknown" and "Other or unknown" also hold people whose
-  age and sex were recorded, if a fact shows that they exist but not which row they're in.
+- **People are counted where they live.** Villages that attend together have to be entered as one
+  place, or the lower bound can be too high.
+- **A register counts each person once.** Sessions that were counted separately are separate
+  activities.
+- **A person has one age, in whole years, for the whole quarter.** A child who is 4 on one register
+  and 5 on another can be counted twice in the lower bound.
+- **A register that's larger than its village gives no range,** and the page says what to put right.
+  It does the same for a missing population, and for facts that it finds to be impossible.
+- **With three or more activities, the range may be wider than it need be,** and some contradictions
+  may go unnoticed. "Where the proofs stop" says which.
+- **Bands that all cross fit only "0+",** as when 15–24 is used beside 0–17 and 18+. Type the donor's
+  bands to get a breakdown, with the counts that cross them in a row of their own.
+- **The lower bound's last rows** are "Unknown or not settled" and "Other, unknown or not settled".
+  They also hold people whose age and sex were recorded, if the form shows that they exist but not
+  which row they're in.
 
 ## The rules, and what's proved
 

@@ -269,6 +269,7 @@ main, [role=tabpanel] { grid-template-columns: minmax(0, 1fr) }
   h3 { font: 700 1.25rem var(--font-heading) }
 }
 
+.titled h4 { margin-bottom: 0.4rem; font: 700 1.05rem var(--font-heading) }
 .finding { padding-inline-start: 1rem; border-inline-start: 4px solid var(--certain); font: 1.4rem/1.35 var(--font-heading) }
 .track.tall { height: 1.75rem }
 
@@ -318,5 +319,5 @@ main, [role=tabpanel] { grid-template-columns: minmax(0, 1fr) }
   .desk, main, [role=tabpanel], .report { display: block; padding: 0; border: 0 }
   .report > * { margin-bottom: 1.5rem }
   .report section:not(.overlap, :has(.working)), .working { break-inside: avoid }
-  .report h3, .report h3 + p { break-after: avoid }
+  .report h3, .report h3 + p, .titled h4 { break-after: avoid }
 }

@@ -153,7 +153,7 @@ pub fn people_by_age(form: Form, reach: Reach) -> Table {
     reach,
     bands.map(ages => Kind { ages }),
     bands.map(band => band.label()),
-    "Band unknown",
+    "Unknown or not settled",
   )
   Table("The lower bound by age", "Age", ["People"], rows)
 }
@@ -168,11 +168,13 @@ pub fn people_by_sex(reach: Reach) -> Table {
   }
 
   kinds = [Kind { sex: :female }, Kind { sex: :male }]
-  rows = split_rows(reach, kinds, [Sex.female.label, Sex.male.label], Sex.unknown.label)
+  rows =
+    split_rows(reach, kinds, [Sex.female.label, Sex.male.label], "Other, unknown or not settled")
   Table("The lower bound by sex", "Sex", ["People"], rows)
 }
 
-// There's a row for each kind, and a last one for those who can't be placed.
+// There's a row for each kind, and a last one for those who can't be placed. Those may have been
+// recorded in full, if a fact shows that they exist but not which row they're in.
 pub spec fn are_fair_shares(rows: [Row], kinds: [Kind], form: Form) -> Bool {
   rows.size == kinds.size + 1
     and (every row in rows { row.figures.size == 1 and row.figures[0] >= 0 })

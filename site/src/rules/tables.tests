@@ -102,5 +102,6 @@ test "unknown ages stay unknown when the registers' bands cross so much that onl
   set_count(edit form, village, add_activity(edit form, "Fair", []), line(100))
 
   rows = people_by_age(form, reach_of(form) else panic("it has no problems")).rows
-  expect rows.map(row => "{row.label}: {row.figures[0]}") == ["0+: 20", "Unknown or not settled: 80"]
+  expect rows.map(row => "{row.label}: {row.figures[0]}")
+    == ["0+: 20", "Unknown or not settled: 80"]
 }

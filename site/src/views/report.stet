@@ -1,7 +1,7 @@
 // The report that's sent on, which explains the overlap.
 import ../rules/form { Form }
 import ../rules/reach { Reach }
-import ../rules/tables
+import ../rules/tables { Table }
 import ../rules/wording
 import ../state
 import ./figures { Figures }
@@ -63,7 +63,7 @@ view Overlap(form: Form, reach: Reach) {
       <li><i class="possible"></i>"Could be either: {@undecided.with_commas()}"</li>
       <li><i class="tally"></i>"Repeats: {@repeats.with_commas()}"</li>
     </ul>
-    <Figures table={tables.people_by_village(reach)}/>
+    <TitledFigures table={tables.people_by_village(reach)}/>
   </section>
   <section>
     <h3>"What's known about repeats"</h3>
@@ -90,8 +90,8 @@ view Breakdowns(form: Form, reach: Reach) {
       "Each age and sex has as many people as the registers prove. The rest were reached too, but the registers don't settle where they belong."
     </p>
     <div class="pair">
-      <Figures table={tables.people_by_age(form, reach)}/>
-      <Figures table={tables.people_by_sex(reach)}/>
+      <TitledFigures table={tables.people_by_age(form, reach)}/>
+      <TitledFigures table={tables.people_by_sex(reach)}/>
     </div>
   </section>
   <section>
@@ -99,9 +99,13 @@ view Breakdowns(form: Form, reach: Reach) {
     <p>
       "These aren't numbers of people. A count that crosses the report's age bands is kept whole, and an unknown age stays unknown."
     </p>
-    <Figures table={tables.attendance_by_age_and_sex(form)}/>
-    <Figures table={tables.attendance_by_activity(form)}/>
+    <TitledFigures table={tables.attendance_by_age_and_sex(form)}/>
+    <TitledFigures table={tables.attendance_by_activity(form)}/>
   </section>
+}
+
+view TitledFigures(table: Table) {
+  <div class="titled"><h4>{table.title}</h4><Figures table={table}/></div>
 }
 
 view Working(form: Form, reach: Reach) {
