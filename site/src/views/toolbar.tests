@@ -1,4 +1,6 @@
+import json
 import test_tabs { BrowserTab, css, open_tab, role }
+import ../rules/samples { fifty_came_to_both }
 import ./driving { enter, range, remove }
 
 with test_tabs
@@ -94,6 +96,15 @@ test "a saved file opens in another browser" {
   office = open_tab("/", browser: "office")
   open_file_of(office, file.body)
   expect range(office) == "1,000 to 1,385"
+}
+
+test "a file whose ids have run out opens, and can be added to" {
+  tab = open_tab("/")
+  open_file_of(tab, json.encode(Form { ..fifty_came_to_both(), last_id: 4294967295 }).bytes)
+  tab.type("New village", "Far Hill")
+  tab.click("Add village")
+  tab.reload()
+  expect range(tab) == "150" and tab.count(css(".villages li")) == 2
 }
 
 test "any other file is refused" {
