@@ -176,8 +176,12 @@ fn apply(edit form: Form, change: Change) {
   }
 }
 
-test "after any changes, the form can be saved and read back" (changes: List<Change>) {
+test "after any changes, the form can be saved and read back" (
+  changes: List<Change>,
+  ids_left: Sixth?,
+) {
   var form = small_form()
+  if ids_left is some(left) { form.last_id = u32.max_value() - u32(left) }
   for change in changes {
     apply(edit form, change) catch Refusal(_) {}
   }
