@@ -106,6 +106,7 @@ with eight activities.
 - That the question before a loss has the right numbers, isn't asked needlessly, and has its yes
   carried out. Also that the page asks before it replaces the form, or starts the next quarter.
 - That each village's row has its own population and attendances, and its working matches its bounds.
+- That a form whose ids have run out can still be added to.
 - Reading and naming age bands, and finding the finest that fit.
 - All that's drawn, saved, opened, copied and downloaded, and Undo. Page tests compare the figures
   and drawings with answers that were worked out by hand. What's printed is tested, but not where

@@ -227,7 +227,17 @@ fn check_name(typed: Str, others: List<Text>) -> Text {
   name
 }
 
+// A file may have no new ids left, and then it gets the first that isn't in use.
 fn next_id(edit form: Form) -> Int {
-  form.last_id += 1
-  form.last_id
+  if form.last_id < u32.max_value() {
+    form.last_id += 1
+    return form.last_id
+  }
+
+  used = Set.of(form.ids())
+  for id in 1..=Int(form.last_id) {
+    if not used.has(id) { return id }
+  }
+
+  panic("no page can hold four billion villages, activities and facts")
 }

@@ -50,7 +50,7 @@ pub data Form {
 
 Form is Json
 
-// What the rules rely on. No two villages or activities have the same id, and no new one will.
+// What the rules rely on. No two villages or activities have the same id, and none is past the last.
 // Each count belongs to just one activity, and each fact is about activities that are on the form.
 pub spec fn Form.holds_together(self) -> Bool {
   @villages.all_distinct(it => it.id)
@@ -124,6 +124,10 @@ pub fn Form.village(self, id: Int) -> read Village? { @villages.first_where(it =
 
 pub fn Form.activity(self, id: Int) -> read Activity? { @activities.first_where(it => it.id == id) }
 
+pub fn Form.ids(self) -> List<Int> {
+  @villages.map(it => it.id) + @activities.map(it => it.id) + @facts.map(it => it.id)
+}
+
 pub fn Form.period(self) -> Text {
   if @year is some(year) { "Q{@quarter} {year}" } else { "Q{@quarter}" }
 }
@@ -144,7 +148,7 @@ pub fn read_form(text: Str) -> Form? {
 pub fn Form.is_whole(self) -> Bool {
   claim if result { @holds_together() }
 
-  ids = @villages.map(it => it.id) + @activities.map(it => it.id) + @facts.map(it => it.id)
+  ids = @ids()
   Set.of(ids).size == ids.size
     and ids.all(id => id <= @last_id)
     and are_distinct(@villages.map(it => it.name))
