@@ -120,16 +120,16 @@ test "in any box of any part, the browser asks just while what's typed would be 
   set_time_limit(120s)
   shown = Part.all[each(0..5)]
   boxes = saved_boxes(shown) + draft_boxes(shown)
-  tab = open_part(shown.label)
-  expect tab.count(css(".desk input")) == boxes.size
+  expect open_part(shown.label).count(css(".desk input")) == boxes.size
 
   is_put_back = each(false, true)
   for box in boxes {
-    tab.click(role(:tab, shown.label))
+    tab = open_part(shown.label)
     was = tab.value(box)
     tab.type(box, "12")
     if is_put_back { tab.type(box, was) }
     expect (box, asks_at_reload(tab)) == (box, not is_put_back)
+    tab.close()
   }
 }
 

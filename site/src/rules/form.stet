@@ -50,8 +50,9 @@ pub data Form {
 
 Form is Json
 
-// What the rules rely on. No two villages or activities have the same id, and none is past the last.
-// Each count belongs to just one activity, and each fact is about activities that are on the form.
+// What the rules rely on. No two villages or activities have the same id, and none is past the
+// last. Each count belongs to just one activity, and each fact is about activities that are on the
+// form.
 pub spec fn Form.holds_together(self) -> Bool {
   @villages.all_distinct(it => it.id)
     and @activities.all_distinct(it => it.id)
