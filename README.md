@@ -32,8 +32,8 @@ new bands put a count in a wider band or make its ages unknown. If another tab e
 be lost while it's asking, nothing is changed. Undo lasts until a reload or another tab's save.
 
 A saved change outlasts a browser that's killed, as by a flat battery, and is back a moment after the
-page opens. A form that an older build saved opens as it is. It moves when it's first changed, which
-takes room for a second copy, and from then on older builds can't see it or change it.
+page opens. A form that an older build saved opens as it is. It moves when it's first changed, and
+from then on older builds can't see it or change it.
 
 ## Its rules and limits
 
@@ -49,6 +49,9 @@ takes room for a second copy, and from then on older builds can't see it or chan
   may go unnoticed. "Where the proofs stop" says which.
 - **Bands that all cross fit only "0+",** as when 15–24 is used beside 0–17 and 18+. Type the donor's
   bands to get a breakdown, with the counts that cross them in a row of their own.
+- **The browser has about 5 MB of room.** Moving an older build's form takes room for a second copy,
+  and without that it stays as it was, and the page says that changes couldn't be saved. Save it to a
+  file, start a blank form and open the file. A change that a kill took also needs room to come back.
 - **The lower bound's last rows** are "Unknown or not settled" and "Other, unknown or not settled".
   They also hold people whose age and sex were recorded, if the form shows that they exist but not
   which row they're in.
@@ -84,6 +87,8 @@ and crowd.stet say just what that means. These rules are proved for every form t
   as three separate groups that can't all fit in a fourth, and some among three that turn on ages, sexes
   or the population. Such a form gets a range though no real people fit it, and then the rules about
   real people say nothing.
+- That a removal or new bands lose no more than was agreed to is checked on every call, and the
+  change is refused if they would. What's proved is that the check misses nothing, and can't be skipped.
 - That the lower bound isn't above the upper is checked on every call. If it is, there's no range.
 - That the bands, or the sexes, don't add up to more than the lower bound is checked on every call
   too. Only a bug in the search could make them, and the report would then stop with an error.
