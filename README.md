@@ -3,6 +3,7 @@
 Adding up attendance can make an aid project seem to reach more people than live in its district.
 This page is a quarterly form that gives a lower and an upper bound on the number of *different*
 people, challenges a headline that's outside them, and writes a report that explains the overlap.
+It does the same for the year to date.
 
 It runs in the browser, with no server. It's written in Stet, whose pages are experimental, and it
 has been tried only in Chromium.
@@ -21,8 +22,10 @@ It opens on a made-up example. Change that, or press **Start your own form**.
 4. **Age bands.** Type your donor's bands, or let the page find the finest that fit every count.
 5. **Report.** Print it, download its tables or copy its summary. It shows each village's working.
 
-The form is kept in this browser as you go. The **Form** menu saves it to a file, or starts the next
-quarter with the same villages and activities. Tabs share the one form, and each changes only what
+The form is kept in this browser as you go. The **Form** menu saves it to a file, starts the next
+quarter with the same villages and activities, or adds quarters from a file. With two quarters or more,
+a bar shows which is open, and its **Year to date** has the year's range, headline and report, and the
+facts that join two quarters. Tabs share the one form, and each changes only what
 was edited in it. The browser asks before you leave a half-filled register, fact, village or activity,
 an entry that's still being typed over a saved one, or a form that it had no room to save.
 
@@ -55,6 +58,31 @@ from then on older builds can't see it or change it.
 - **The lower bound's last rows** are "Unknown or not settled" and "Other, unknown or not settled".
   They also hold people whose age and sex were recorded, if the form shows that they exist but not
   which row they're in.
+
+### The year
+
+- **A form holds one year's quarters,** each with its own number. The next quarter follows the latest.
+  After Q4 it starts a new year, and the page first asks, and says which quarters would go.
+- **Each quarter has its own** villages, populations, activities, bands, counts, facts, headline and
+  field officer. The project, the district and the year are those of the whole form.
+- **A village is known by its name.** One that's added under a name that another quarter has is that
+  village. A new name goes to every quarter, and is refused if any quarter has it for another village.
+- **A file's quarters can be added** if it's for the same year, and has none that the form holds. Its
+  villages match by name, and the page asks about the rest. No two of them can be the same village.
+  The form keeps its own names, project, district and year's headline, and takes the file's only where
+  it has none.
+- **A fact across quarters affects only the year.** It goes with either of its activities, or with its
+  village in either quarter, and is counted in the question that's asked first.
+- **People keep their village and their sex.** Between quarters they may turn one year older, once in
+  the year, and they never get younger.
+- **A village's population for the year is its largest** among the quarters in which it was served.
+  That's taken to include everyone who lived there during the year.
+- **The year's range adds up its villages' ranges.** A village's lower bound is never below any
+  quarter's, and adds up groups who can't be the same people. Its upper bound is never above its
+  population, nor above its quarters' upper bounds added up, less the repeats that any one fact across
+  quarters gives.
+- **The year has no range** while a quarter has none, or a village's quarters are found not to fit
+  together. The page names the village and the quarters to put right.
 
 ## The rules, and what's proved
 
