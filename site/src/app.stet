@@ -19,7 +19,7 @@ const config = site.Config { base: "./" }
 
 // A removal or a change of bands loses no count or fact without a yes, wherever on the page it's
 // made.
-claim before state.carry_out(_, agreed) { agreed.is_empty() or dialog.confirm returned true }
+claim before state.carry_out(_, _, agreed) { agreed.is_empty() or dialog.confirm returned true }
 claim never uses losses.make_cut except [state.carry_out]
 claim never uses changes.remove_village except [losses.loss_from, state.carry_out]
 claim never uses changes.remove_activity except [losses.loss_from, state.carry_out]

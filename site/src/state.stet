@@ -1,4 +1,5 @@
-// The form that's open, and what follows from it.
+// The year's quarters, the one that's open, and what follows from them.
+import page
 import router
 import storage
 import extra/undo { History }
@@ -10,34 +11,65 @@ import ./rules/form { Form, read_form }
 import ./rules/losses { Cut, Loss }
 import ./rules/reach { problems_in, reach_of }
 import ./rules/wording
+import ./rules/year_changes
+import ./rules/yearbook { Yearbook, read_yearbook }
 
-var history = History<Form>.new(max_steps: 100)
+var history = History<Yearbook>.new(max_steps: 100)
 
-const key = "people-reached"
+const key = "people-reached-year"
 
-// Older builds kept the form here. It stays until a change to it has been saved in the new place,
-// so opening it needs no room, and writes nothing over a save that's coming back after a crash.
-live earlier = storage.slot(key, example, from_text: read_form)
+// Older builds kept one quarter's form under this key, first in `:local` and then in `:unsent`. A
+// tab that's still running one would write over a year that was kept there.
+const older_key = "people-reached"
 
-// After that it's out of date, and doesn't stand in even for a form that can't be read.
-var had_moved = has_moved()
+// An older form stays until a change to it has been saved in the new place, so opening it needs no
+// room, and writes nothing over a save that's coming back after a crash. After that it's out of
+// date, and doesn't stand in even for a form that can't be read.
+live oldest = storage.slot(older_key, example, from_text: read_form)
+var had_older = is_stored(older_key)
+
+live older = storage.slot(
+  older_key,
+  if @had_older { example } else { @oldest.value },
+  from_text: read_form,
+  area: :unsent,
+)
+
+var had_moved = is_stored(key)
 
 // Only `:unsent` outlasts a browser that's killed. The history is cleared when another tab saves,
 // or Undo would erase that tab's work.
 live saved = storage.slot(
   key,
-  if @had_moved { example } else { @earlier.value },
-  from_text: read_form,
+  Yearbook.of(if @had_moved { example } else { @older.value }),
+  from_text: read_yearbook,
   area: :unsent,
   on.outside_change: @history.clear(),
 )
 
-fn has_moved() -> Bool { Storage.get(:unsent, key) is not none }
+fn is_stored(name: Str) -> Bool { Storage.get(:unsent, name) is not none }
 
-pub live form = @saved.value
+pub live book = @saved.value
+pub live has_several = @book.quarters.size > 1
+
+// The id of the quarter that's open in this tab.
+var opened = @book.latest().id
+
+pub fn open_quarter(id: Int) { @opened = id }
+
+// If the open quarter goes, the latest is open from then on, even once another tab adds a later
+// one.
+task stay_in_quarter {
+  restart on @form.id, @opened
+
+  @opened = @form.id
+}
+
+pub live form = @book.quarter(@opened) else @book.latest()
 pub live reach = reach_of(@form)
 pub live problems = if @reach is none { problems_in(@form) } else { [] }
-pub live is_unreadable = @saved.is_unreadable or (@saved.found is none and @earlier.is_unreadable)
+live is_older_unreadable = @older.is_unreadable or (@older.found is none and @oldest.is_unreadable)
+pub live is_unreadable = @saved.is_unreadable or (@saved.found is none and @is_older_unreadable)
 pub live can_undo = @history.can_undo()
 pub live can_redo = @history.can_redo()
 
@@ -51,47 +83,58 @@ task keep_failed_save {
   await ask_before_leaving()
 }
 
-// Makes a change to the newest saved form, and saves it. That may not be the one on the screen,
-// since a tab that's frozen misses the others' saves. A change that fails leaves the form as it
-// was.
-pub fn change<E>(make_change: pure fn(edit Form) fails E) fails E {
-  seen = copy @form
-  @earlier.read_again()
-  is_moving = @earlier.found is not none and not has_moved()
-  before = @saved.change(form => {
-    newest = copy form
-    make_change(edit form)
+// Makes a change to the newest saved year, and saves it. That may not be the one on the screen,
+// since a tab that's frozen misses the others' saves. A change that's refused leaves the year as it
+// was, and the person is told why.
+pub fn change_year(make_change: pure fn(edit Yearbook) fails Refusal) -> ignorable Bool {
+  seen = copy @book
+  source = area_to_move_from()
+  before = @saved.change(book => {
+    newest = copy book
+    make_change(edit book)
 
-    // The proofs rely on this, and a form that isn't whole couldn't be read back once it was saved.
-    if not form.is_whole() { panic("a change keeps the form whole") }
+    // The proofs rely on this, and a year that isn't whole couldn't be read back once it was saved.
+    if not book.is_whole() { panic("a change keeps the year whole") }
     newest
-  })
-
-  if is_moving and has_moved() { _ = Storage.set(:local, key, none) }
-  if before != seen { @history.clear() }
-  if before != @form { @history.record(before) }
-}
-
-// The same, but if the change is refused, the person is told why.
-pub fn attempt(make_change: pure fn(edit Form) fails Refusal) -> ignorable Bool {
-  change(make_change) catch refusal {
+  }) catch refusal {
     explain(refusal)
     return false
   }
 
+  if source is some(area) and is_stored(key) { _ = Storage.set(area, older_key, none) }
+  if before != seen { @history.clear() }
+  if before != @book { @history.record(before) }
   true
+}
+
+// Where an older build's form is, if that's still the one in use.
+fn area_to_move_from() -> page.StorageArea? {
+  if is_stored(key) { return none }
+  catch_up()
+  if @older.found is not none { return :unsent }
+  if @oldest.found is not none and not is_stored(older_key) { :local } else { none }
+}
+
+// Makes a change to the open quarter alone.
+pub fn change(make_change: pure fn(edit Form) fails Refusal) -> ignorable Bool {
+  id = @form.id
+  change_year(book => year_changes.change_quarter(edit book, id, make_change))
+}
+
+pub fn change_details(make_change: pure fn(edit Form)) {
+  change_year(book => year_changes.change_details(edit book, make_change))
 }
 
 fn explain(refusal: Refusal) { toasts.show(wording.explain_refusal(refusal), kind: :error) }
 
-// Makes a change that could take counts or facts with it, and asks first if it would.
-pub action propose(cut: Cut) {
+// Makes a change to a quarter that could take counts or facts with it, and asks first if it would.
+pub action propose(quarter: Int, cut: Cut) {
   queue if running
 
   catch_up()
-  loss = losses.loss_from(@form, cut) catch refusal { return explain(refusal) }
+  loss = losses.loss_from(@book, quarter, cut) catch refusal { return explain(refusal) }
   if not loss.is_empty() {
-    warning = wording.warn_of(@form, cut, loss)
+    warning = wording.warn_of(@book, quarter, cut, loss)
     is_sure = await dialog.confirm(
       warning.title,
       warning.detail,
@@ -101,36 +144,39 @@ pub action propose(cut: Cut) {
     if not is_sure { return }
   }
 
-  carry_out(cut, loss)
+  carry_out(quarter, cut, loss)
 }
 
-fn carry_out(cut: Cut, agreed: Loss) { attempt(form => losses.make_cut(edit form, cut, agreed)) }
+fn carry_out(quarter: Int, cut: Cut, agreed: Loss) {
+  change_year(book => losses.make_cut(edit book, quarter, cut, agreed))
+}
 
 // Takes in any save that this tab has missed.
-fn catch_up() {
-  @earlier.read_again()
+pub fn catch_up() {
+  @oldest.read_again()
+  @older.read_again()
   @saved.read_again()
 }
 
 // Whether there's nothing to lose.
 pub fn has_only_example() -> Bool {
   catch_up()
-  @form == example
+  @book == Yearbook.of(example)
 }
 
 pub fn step_back() {
-  var restored = copy @form
+  var restored = copy @book
   if @history.undo(edit restored) { restore(restored) }
 }
 
 pub fn step_forward() {
-  var restored = copy @form
+  var restored = copy @book
   if @history.redo(edit restored) { restore(restored) }
 }
 
 // The history only holds if no other tab has saved since.
-fn restore(restored: Form) {
-  seen = copy @form
-  @saved.change(form => if form == seen { form = copy restored })
-  if @form != restored { @history.clear() }
+fn restore(restored: Yearbook) {
+  seen = copy @book
+  @saved.change(book => if book == seen { book = copy restored })
+  if @book != restored { @history.clear() }
 }

@@ -1,13 +1,11 @@
 import json
-import test_tabs { BrowserTab, css, open_blank_tab, open_tab, role }
+import test_tabs { BrowserTab, css, open_tab, role }
 import ./rules/ages { Ages }
 import ./rules/changes
 import ./rules/register { Line, Sex }
-import ./views/driving { enter, range, remove }
+import ./views/driving { enter, range, remove, saved_by, store_form, stored_as }
 
 with test_tabs
-
-const stored_as = "people-reached"
 
 // In the example, Old Ferry's id is 4 and that of the cash grants is 6.
 const old_ferry = 4
@@ -55,14 +53,18 @@ fn make(edit form: Form, change: Edit) {
   }
 }
 
-// No other area outlasts a browser that's killed.
-fn saved_by(tab: BrowserTab) -> Form? { read_form(try tab.stored(:unsent, stored_as)) }
+// The two places where older builds kept the form.
+type Older = first | second
+
+fn Older.area(self) -> test_tabs.TabStorageArea {
+  if self == :first { :local } else { :unsent }
+}
 
 test "whatever another tab saves meanwhile, a change and its Undo leave that alone" (
   edits: [Edit; 3],
   job: Job,
   is_heard: Bool,
-  is_older_build: Bool,
+  build: Older?,
 ) {
   set_time_limit(120s)
   var theirs = example
@@ -73,7 +75,11 @@ test "whatever another tab saves meanwhile, a change and its Undo leave that alo
 
   tab = open_tab("/")
   begin(tab, job)
-  tab.store(if is_older_build { :local } else { :unsent }, stored_as, json.encode(theirs), is_heard)
+  match build {
+    some(it) => tab.store(it.area(), "people-reached", json.encode(theirs), is_heard)
+    none => store_form(tab, theirs, is_heard)
+  }
+
   tab.press("enter")
   expect saved_by(tab) == both
   if both == theirs { return }
@@ -97,57 +103,68 @@ test "while the browser's storage is full, changes still add up and can be undon
 fn older_save() -> Text {
   var changed = example
   apply(edit changed, :population)
-  json.encode(changed)
+  json.encode(changed).replace(`{"id":0,`, "\{")
 }
 
-fn open_older_save(is_full: Bool = false) -> BrowserTab {
-  tab = open_blank_tab()
-  tab.store(:local, stored_as, older_save())
+fn open_older_save(build: Older, is_full: Bool = false) -> BrowserTab {
+  tab = open_tab("/")
+  tab.store(build.area(), "people-reached", older_save())
   tab.set_storage_full(is_full)
-  tab.visit("/")
+  tab.reload()
   tab
 }
 
 test "a form that an older build saved opens, and nothing is written until it's changed" {
-  tab = open_older_save(is_full: each(false, true))
+  build = each(Older.first, Older.second)
+  tab = open_older_save(build, is_full: each(false, true))
   expect range(tab) == "1,980 to 2,572"
   tab.click("Start your own form")
   tab.click("Cancel")
   tab.reload()
   expect range(tab) == "1,980 to 2,572" and tab.browser_messages().is_empty()
-  expect tab.stored_keys(:unsent).is_empty()
+  expect tab.stored_keys(:unsent).size == Int(build == :second)
+  expect tab.stored(build.area(), "people-reached") == older_save()
 }
 
 test "an older build's form moves with its first change, and never comes back" {
-  tab = open_older_save()
+  build = each(Older.first, Older.second)
+  tab = open_older_save(build)
   enter(tab, "Population of Mwanda", "700")
-  expect saved_by(tab) == example and tab.stored(:local, stored_as) is none
-  if each(false, true) { tab.store(:local, stored_as, older_save()) }
+  expect saved_by(tab) == example and tab.stored(build.area(), "people-reached") is none
+  if each(false, true) { tab.store(build.area(), "people-reached", older_save()) }
   expect range(tab) == "1,980 to 2,495"
   tab.reload()
   expect range(tab) == "1,980 to 2,495"
 }
 
 test "an older build's form stays where it is until there's room to move it" {
-  tab = open_older_save(is_full: true)
+  build = each(Older.first, Older.second)
+  tab = open_older_save(build, is_full: true)
   enter(tab, "Population of Mwanda", "600")
   expect range(tab) == "1,980 to 2,395" and range(open_tab("/")) == "1,980 to 2,572"
   tab.set_storage_full(false)
   enter(tab, "Project", "Upland")
-  expect range(open_tab("/")) == "1,980 to 2,395" and tab.stored(:local, stored_as) is none
+  expect range(open_tab("/")) == "1,980 to 2,395"
+    and tab.stored(build.area(), "people-reached") is none
 }
 
 test "an older build's form doesn't stand in for a newer one that can't be read" {
-  tab = open_older_save()
-  tab.store(:unsent, stored_as, "damaged")
+  build = each(Older.first, Older.second)
+  tab = open_older_save(build)
+  tab.store(
+    :unsent,
+    if build == :first { each("people-reached", stored_as) } else { stored_as },
+    "damaged",
+  )
   tab.reload()
   expect range(tab) == "1,980 to 2,495" and tab.has_text(css(".welcome"), "couldn't be read")
 }
 
 test "an older build's form that can't be read isn't erased by a new one" {
+  build = each(Older.first, Older.second)
   tab = open_tab("/")
-  tab.store(:local, stored_as, "damaged")
+  tab.store(build.area(), "people-reached", "damaged")
   enter(tab, "Project", "Upland")
-  expect tab.stored(:local, stored_as) == "damaged"
+  expect tab.stored(build.area(), "people-reached") == "damaged"
   expect not tab.has_text(css(".welcome"), "couldn't be read")
 }

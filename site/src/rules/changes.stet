@@ -1,10 +1,17 @@
 // Every way in which the form's villages, activities, counts and facts can be changed.
 import unicode
 import ./ages { Ages, Bands, share_no_age }
-import ./form { Activity, Fact, Form, Village, Year, are_distinct }
+import ./form { Activity, Fact, Form, Quarter, Village, Year, are_distinct }
 import ./register { Headcount, Line, Register, Sex, people_where }
 
-pub type Refusal = blank_name | name_taken(Text) | too_many_people | more_to_lose
+pub type Refusal =
+  | blank_name
+  | name_taken(Text)
+  | too_many_people
+  | more_to_lose
+  | quarter_taken(Quarter)
+  | quarter_gone
+  | quarters_changed
 
 pub fn add_village(edit form: Form, name: Str, population: Headcount?) -> ignorable Int {
   claim if (old form).holds_together() { form.holds_together() }
@@ -220,7 +227,7 @@ pub fn start_next_quarter(edit form: Form) {
 }
 
 // A village that was listed twice would have its people counted twice.
-fn check_name(typed: Str, others: List<Text>) -> Text {
+pub fn check_name(typed: Str, others: List<Text>) -> Text {
   name: Text = unicode.trim(typed)
   if name.is_empty() { fail Refusal.blank_name }
   if not are_distinct(others + [name]) { fail Refusal.name_taken(name) }

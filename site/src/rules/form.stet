@@ -1,4 +1,4 @@
-// What the field officer enters. This is also what's saved, in the browser and in files.
+// What the field officer enters for one quarter.
 import json { Json }
 import unicode
 import ./ages { Bands }
@@ -32,8 +32,10 @@ pub data Fact {
   source: Text = "",
 } where first != second and (village is not none or not share.has_number)
 
-// With no `report_bands`, the report uses the finest bands that fit every register.
+// With no `report_bands`, the report uses the finest bands that fit every register. `id` tells it
+// from the year's other quarters, and stays the same when its number is changed.
 pub data Form {
+  key id: Int = 0,
   project: Text = "",
   district: Text = "",
   officer: Text = "",
@@ -122,6 +124,10 @@ pub fn Village.register(self, activity: Int) -> Register {
 }
 
 pub fn Form.village(self, id: Int) -> read Village? { @villages.first_where(it => it.id == id) }
+
+pub fn Form.village_named(self, name: Str) -> read Village? {
+  @villages.first_where(it => it.name == name)
+}
 
 pub fn Form.activity(self, id: Int) -> read Activity? { @activities.first_where(it => it.id == id) }
 

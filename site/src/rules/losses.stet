@@ -3,6 +3,8 @@ import ./ages { Bands }
 import ./changes { Refusal }
 import ./form { Fact, Form }
 import ./register { Line }
+import ./year_changes { changes_only, place_of }
+import ./yearbook { Yearbook }
 
 pub type Cut = remove_village(Int) | remove_activity(Int) | set_bands(Int, Bands)
 
@@ -16,22 +18,34 @@ pub fn Loss.is_empty(self) -> Bool { @counts.is_empty() and @facts.is_empty() }
 
 pub fn Loss.attendances(self) -> Int { @counts.sum(count => count.line.people) }
 
-pub fn loss_from(form: Form, cut: Cut) -> Loss { lost_between(form, after_cut(form, cut)) }
+pub fn loss_from(book: Yearbook, quarter: Int, cut: Cut) -> Loss {
+  form = book.quarters[place_of(book, quarter)]
+  lost_between(form, after_cut(form, cut))
+}
 
 // It's refused if more would go than was agreed to, as when another tab has added to the form.
-pub fn make_cut(edit form: Form, cut: Cut, agreed: Loss) {
-  claim if (old form).holds_together() { form.holds_together() }
-  claim if fails { identical(form, old form) }
-  claim if succeeds { loses_only(agreed, old form, form) }
+pub fn make_cut(edit book: Yearbook, quarter: Int, cut: Cut, agreed: Loss) {
+  claim changes_only(quarter, old book, book)
+  claim every at, was in (old book).quarters {
+    if was.holds_together() { book.quarters[at].holds_together() }
+  }
 
-  after = after_cut(form, cut)
-  loss = lost_between(form, after)
+  claim if fails { identical(book, old book) }
+  claim if succeeds {
+    every at, was in (old book).quarters {
+      identical(book.quarters[at], was) or loses_only(agreed, was, book.quarters[at])
+    }
+  }
+
+  at = place_of(book, quarter)
+  after = after_cut(copy book.quarters[at], cut)
+  loss = lost_between(book.quarters[at], after)
   (counts, facts) = (Set.of(agreed.counts), Set.of(agreed.facts))
   if not (loss.counts.all(it => counts.has(it)) and loss.facts.all(it => facts.has(it))) {
     fail Refusal.more_to_lose
   }
 
-  form = after
+  book.quarters[at] = after
 }
 
 pub spec fn loses_only(loss: Loss, before: Form, after: Form) -> Bool {

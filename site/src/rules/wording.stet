@@ -5,6 +5,7 @@ import ./form { Fact, Form, Village }
 import ./headline { judge }
 import ./losses { Cut, Loss }
 import ./reach { Reach }
+import ./yearbook { Yearbook }
 
 pub fn people(count: Int) -> Text { count.with_noun("person", "people") }
 
@@ -101,16 +102,21 @@ pub fn explain_refusal(refusal: Refusal) -> Text {
     :name_taken(name) => "“{name}” is already on the form."
     :too_many_people => "Those bands would put more people in one box than are alive."
     :more_to_lose => "Another tab has entered more that would be lost, so nothing was changed."
+    :quarter_taken(number) => "The form already has Q{number}."
+    :quarter_gone => "Another tab has replaced that quarter, so nothing was changed."
+    :quarters_changed => "Another tab has changed the form's quarters, so nothing was changed."
   }
 }
 
 // What's asked before something is lost. `accept` is the label of the button that agrees.
 pub data Warning { title: Text, detail: Text, accept: Text }
 
-pub fn warn_of(form: Form, cut: Cut, loss: Loss) -> Warning {
+pub fn warn_of(book: Yearbook, quarter: Int, cut: Cut, loss: Loss) -> Warning {
+  form = book.quarter(quarter) else panic("the loss was found in this quarter")
+  from = if book.quarters.size > 1 { " from Q{form.quarter}" } else { "" }
   match cut {
-    :remove_village(id) => warn_of_removal(village_name(form, id), loss)
-    :remove_activity(id) => warn_of_removal(activity_name(form, id), loss)
+    :remove_village(id) => warn_of_removal(village_name(form, id) + from, loss)
+    :remove_activity(id) => warn_of_removal(activity_name(form, id) + from, loss)
     :set_bands(id, bands) => {
       unknown = ages_lost(form, id, bands)
       warn_of_bands(unknown, widened: loss.attendances() - unknown)

@@ -31,7 +31,7 @@ view ActivityRow(activity: Activity) {
         <input
           aria-label="Name of {activity.name}"
           value={activity.name}
-          on.change={state.attempt(form => changes.rename_activity(edit form, activity.id, value))}
+          on.change={state.change(form => changes.rename_activity(edit form, activity.id, value))}
         />
       </Guarded>
     </div>
@@ -40,14 +40,17 @@ view ActivityRow(activity: Activity) {
         aria-label="Age bands of {activity.name}"
         placeholder="No ages recorded"
         value={write_bands(activity.bands)}
-        on.change={state.propose(:set_bands(activity.id, typed_bands(value) else return))}
+        on.change={state.propose(
+          state.form.id,
+          :set_bands(activity.id, typed_bands(value) else return),
+        )}
       />
     </Guarded>
     <button
       class="ghost icon"
       aria-label="Remove {activity.name}"
       data-tip="Remove, with its counts"
-      on.click={state.propose(:remove_activity(activity.id))}
+      on.click={state.propose(state.form.id, :remove_activity(activity.id))}
     >
       <Icon name={icons.trash_2}/>
     </button>
@@ -71,7 +74,7 @@ view NewActivity() {
   fn add() {
     bands = typed_bands(@new_bands) else return
     name = copy @new_name
-    if not state.attempt(form => changes.add_activity(edit form, name, bands)) { return }
+    if not state.change(form => changes.add_activity(edit form, name, bands)) { return }
     @new_name = ""
     @offered_bands = @new_bands
     Window.focus("new-activity")

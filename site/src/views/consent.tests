@@ -1,18 +1,16 @@
 // Counts and facts go only when that's been agreed to, whatever other tabs are doing.
-import json
 import test_tabs { BrowserTab, open_tab, role }
 import ../rules/ages { read_bands }
 import ../rules/changes
 import ../rules/districts { Eighth, Inquiry, Resident, Third, honest_form }
 import ../rules/example { example }
-import ../rules/form { Fact, Form, read_form }
+import ../rules/form { Fact, Form }
 import ../rules/register { Line }
 import ../rules/samples { Quarter, line }
-import ./driving { enter, question, range }
+import ./driving { enter, question, range, saved_by, store_form }
 
 with test_tabs
 
-const stored_as = "people-reached"
 const new_bands: List<Text> = ["", "0+", "0-4, 5-59, 70+", "0-4, 5-17, 18-59, 60+"]
 
 type Step = remove_village(Third) | remove_activity(Eighth) | reband(Eighth, Quarter)
@@ -62,8 +60,6 @@ fn warning(form: Form, step: Step) -> Text? {
   " {people.with_noun("attendance", "attendances")} and {facts.with_noun("fact", "facts")} "
 }
 
-fn saved_by(tab: BrowserTab) -> Form? { read_form(try tab.stored(:unsent, stored_as)) }
-
 test "a step asks once just if it would lose something, even in a save that the tab has missed" (
   residents: List<Resident>,
   inquiries: List<Inquiry>,
@@ -74,8 +70,8 @@ test "a step asks once just if it would lose something, even in a save that the 
   set_time_limit(120s)
   form = honest_form(residents, inquiries)
   tab = open_tab("/")
-  tab.store(:unsent, stored_as, json.encode(honest_form([], [])))
-  tab.store(:unsent, stored_as, json.encode(form), is_heard)
+  store_form(tab, honest_form([], []))
+  store_form(tab, form, is_heard)
   begin(tab, step)
 
   expected = warning(form, step)
@@ -114,7 +110,7 @@ test "a yes doesn't cover what another tab enters while the page is asking" {
     tab.click("Remove {control}")
   }
 
-  tab.store(:unsent, stored_as, json.encode(theirs), is_heard: each(false, true))
+  store_form(tab, theirs, is_heard: each(false, true))
   tab.click(if control == "18+" { "Change the bands" } else { "Remove" })
   expect saved_by(tab) == theirs and question(tab) == ""
   expect tab.is_visible("Another tab has entered more that would be lost, so nothing was changed.")

@@ -1,5 +1,22 @@
 // Steps that several page tests take.
+import json
 import test_tabs { BrowserTab, css, open_tab, role }
+import ../rules/form { Form }
+import ../rules/yearbook { Yearbook, read_yearbook }
+
+// No other area than `:unsent` outlasts a browser that's killed.
+pub const stored_as = "people-reached-year"
+
+// Saves a form of one quarter, as another tab would.
+pub fn store_form(tab: BrowserTab, form: Form, is_heard: Bool = true) {
+  tab.store(:unsent, stored_as, json.encode(Yearbook.of(form)), is_heard)
+}
+
+// What's saved, if that's just one quarter.
+pub fn saved_by(tab: BrowserTab) -> Form? {
+  [form] = (try read_yearbook(try tab.stored(:unsent, stored_as))).quarters else return none
+  form
+}
 
 // Types in a field and leaves it, which is when the page takes what was typed.
 pub fn enter(tab: BrowserTab, label: Str, text: Str) {

@@ -1,7 +1,6 @@
-import json
 import test_tabs { css, role }
 import ../rules/samples { fifty_came_to_both }
-import ./driving { enter, open_part, range, remove, table_rows }
+import ./driving { enter, open_part, range, remove, store_form, table_rows }
 
 with test_tabs
 
@@ -55,7 +54,7 @@ test "every table has the figures that were worked out by hand" {
 
 test "people whose sex was recorded but isn't settled aren't just called unknown" {
   tab = open_part("Report")
-  tab.store(:unsent, "people-reached", json.encode(fifty_came_to_both()))
+  store_form(tab, fifty_came_to_both())
   expect range(tab) == "150" and tab.is_visible(role(:heading, "The lower bound by sex"))
   expect table_rows(tab, "The lower bound by sex")
     == ["Female | 50", "Male | 50", "Other, unknown or not settled | 50", "Total | 150"]

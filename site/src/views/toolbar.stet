@@ -9,7 +9,8 @@ import widgets/menus
 import widgets/toasts
 import ../rules/changes
 import ../rules/example { example }
-import ../rules/form { Form, Year, read_form }
+import ../rules/form { Form, Year }
+import ../rules/yearbook { Yearbook, read_yearbook }
 import ../state
 
 pub view Toolbar() {
@@ -47,7 +48,7 @@ pub view Toolbar() {
       <menus.MenuItem on.click={save_file()}>"Save to a file"</menus.MenuItem>
       <menus.MenuItem on.click={start_next_quarter()}>"Start the next quarter"</menus.MenuItem>
       <menus.MenuItem on.click={start_blank()}>"Start a blank form"</menus.MenuItem>
-      <menus.MenuItem on.click={replace_form(example, "Show the example?")}>
+      <menus.MenuItem on.click={replace_form(Yearbook.of(example), "Show the example?")}>
         "Show the example"
       </menus.MenuItem>
     </menus.Menu>
@@ -66,19 +67,21 @@ pub view Welcome() {
       }
     </p>
     <button class="primary" on.click={start_blank()}>"Start your own form"</button>
-    <button class="ghost" on.click={state.change(form => form.is_example = false)}>"Hide"</button>
+    <button class="ghost" on.click={state.change_details(form => form.is_example = false)}>
+      "Hide"
+    </button>
   </div>
 }
 
 fn save_file() {
-  Files.download(File([json.encode(state.form)], state.form.file_name("json")))
+  Files.download(File([json.encode(state.book)], state.book.file_name("json")))
 }
 
 action open_file(file: File) {
   queue if running
 
   text = await Files.read_text(file)
-  if text is some(saved) and read_form(saved) is some(opened) {
+  if text is some(saved) and read_yearbook(saved) is some(opened) {
     replace_form(opened, "Open this file?")
   } else {
     toasts.show("That file isn't a form that this page saved.", kind: :error)
@@ -92,7 +95,7 @@ fn start_blank() {
     blank.year = Year.of(today.year)
   }
 
-  replace_form(blank, "Start a blank form?")
+  replace_form(Yearbook.of(blank), "Start a blank form?")
 }
 
 action start_next_quarter() {
@@ -111,10 +114,12 @@ action start_next_quarter() {
   })
 }
 
-action replace_form(next: Form, question: Text) {
+action replace_form(next: Yearbook, question: Text) {
   skip if running
 
-  if await may_replace(question) { state.change(form => form = copy next) }
+  if not await may_replace(question) { return }
+  state.change_year(book => book = copy next)
+  state.open_quarter(next.latest().id)
 }
 
 fn may_replace(question: Str) -> Bool {

@@ -1,7 +1,7 @@
 import json
 import test_tabs { BrowserTab, css, open_tab, role }
 import ../rules/samples { fifty_came_to_both }
-import ./driving { enter, range, remove }
+import ./driving { enter, range, remove, stored_as }
 
 with test_tabs
 
@@ -36,7 +36,7 @@ test "a tab that slept through another's save doesn't erase it" {
   (tab, other) = (open_tab("/"), open_tab("/", browser: "elsewhere"))
   enter(tab, "Project", "Upland")
   remove(other, "Kalemba")
-  tab.store(:unsent, "people-reached", other.stored(:unsent, "people-reached"), is_heard: false)
+  tab.store(:unsent, stored_as, other.stored(:unsent, stored_as), is_heard: false)
   if each(true, false) { enter(tab, "Field officer", "Ines") } else { tab.click("Undo") }
   expect range(tab) == "1,000 to 1,385"
   tab.reload()
@@ -46,7 +46,7 @@ test "a tab that slept through another's save doesn't erase it" {
 test "a tab that slept on the example asks before it replaces the form that's been saved since" {
   (tab, other) = (open_tab("/"), open_tab("/", browser: "elsewhere"))
   remove(other, "Kalemba")
-  tab.store(:unsent, "people-reached", other.stored(:unsent, "people-reached"), is_heard: false)
+  tab.store(:unsent, stored_as, other.stored(:unsent, stored_as), is_heard: false)
   pick(tab, each("Start a blank form", "Start the next quarter", "Show the example"))
   tab.click("Cancel")
   expect range(tab) == "1,000 to 1,385"
@@ -56,7 +56,7 @@ test "a tab that catches up in order to ask can't then undo the save that it had
   (tab, other) = (open_tab("/"), open_tab("/", browser: "elsewhere"))
   enter(tab, "Project", "Upland")
   enter(other, "Population of Mwanda", "600")
-  tab.store(:unsent, "people-reached", other.stored(:unsent, "people-reached"), is_heard: false)
+  tab.store(:unsent, stored_as, other.stored(:unsent, stored_as), is_heard: false)
   pick(tab, "Start a blank form")
   tab.click("Cancel")
   expect range(tab) == "1,980 to 2,395" and tab.is_disabled("Undo")
@@ -116,7 +116,12 @@ test "any other file is refused" {
 
 test "the page says so if what it saved can't be read" {
   tab = open_tab("/")
-  tab.store(each(:local, :unsent), "people-reached", "damaged")
+  if each(false, true) {
+    tab.store(:unsent, stored_as, "damaged")
+  } else {
+    tab.store(each(:local, :unsent), "people-reached", "damaged")
+  }
+
   tab.reload()
   expect tab.has_text(css(".welcome"), "couldn't be read")
 }

@@ -2,10 +2,11 @@
 import icons { Icon }
 import ../rules/bounds { Bounds }
 import ../rules/changes
-import ../rules/form { Village }
+import ../rules/form { Quarter, Village }
 import ../rules/reach { is_served }
 import ../rules/register { Headcount }
 import ../rules/wording
+import ../rules/year_changes
 import ../state
 import ./guarded { Guarded }
 
@@ -36,20 +37,21 @@ pub view Villages() {
 view VillageCard(village: Village) {
   live place = state.reach?.places.first_where(it => it.id == village.id)
 
+  fn rename(name: Text) {
+    (quarter, id) = (state.form.id, village.id)
+    state.change_year(book => year_changes.rename_village(edit book, quarter, id, name))
+  }
+
   <li>
     <div class="title">
       <Guarded saved={:name(village.name)}>
-        <input
-          aria-label="Name of {village.name}"
-          value={village.name}
-          on.change={state.attempt(form => changes.rename_village(edit form, village.id, value))}
-        />
+        <input aria-label="Name of {village.name}" value={village.name} on.change={rename(value)}/>
       </Guarded>
       <button
         class="ghost icon"
         aria-label="Remove {village.name}"
         data-tip="Remove, with its counts"
-        on.click={state.propose(:remove_village(village.id))}
+        on.click={state.propose(state.form.id, :remove_village(village.id))}
       >
         <Icon name={icons.trash_2}/>
       </button>
@@ -116,8 +118,9 @@ task keep_new_village {
 
 view NewVillage() {
   fn add() {
-    typed = (copy @new_name, @new_population)
-    if not state.attempt(form => changes.add_village(edit form, typed.0, typed.1)) { return }
+    (quarter, name, people) = (state.form.id, copy @new_name, @new_population)
+    is_added = state.change_year(book => year_changes.add_village(edit book, quarter, name, people))
+    if not is_added { return }
     (@new_name, @new_population) = ("", none)
     Window.focus("new-village")
   }
@@ -134,13 +137,21 @@ view NewVillage() {
 }
 
 view Project() {
+  fn renumber(number: Quarter) {
+    id = state.form.id
+    state.change_year(book => year_changes.renumber(edit book, id, number))
+  }
+
   <section class="sheet">
     <h2>"Project and quarter"</h2>
     <div class="fields">
       <Guarded saved={:text(state.form.project)}>
         <label class="grow">
           "Project"
-          <input value={state.form.project} on.change={state.change(form => form.project = value)}/>
+          <input
+            value={state.form.project}
+            on.change={state.change_details(form => form.project = value)}
+          />
         </label>
       </Guarded>
       <Guarded saved={:text(state.form.district)}>
@@ -148,7 +159,7 @@ view Project() {
           "District"
           <input
             value={state.form.district}
-            on.change={state.change(form => form.district = value)}
+            on.change={state.change_details(form => form.district = value)}
           />
         </label>
       </Guarded>
@@ -162,7 +173,7 @@ view Project() {
       </Guarded>
       <label>
         "Quarter"
-        <select value={state.form.quarter} on.change={state.change(form => form.quarter = value)}>
+        <select value={state.form.quarter} on.change={renumber(value)}>
           for quarter in 1..=4 { <option value="{quarter}">"Q{quarter}"</option> }
         </select>
       </label>
@@ -172,7 +183,7 @@ view Project() {
           <input
             inputmode="numeric"
             value={state.form.year}
-            on.change={state.change(form => form.year = value)}
+            on.change={state.change_details(form => form.year = value)}
           />
         </label>
       </Guarded>

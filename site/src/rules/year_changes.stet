@@ -1,0 +1,105 @@
+// The changes that concern more than one quarter. Those within a quarter are in changes.stet.
+import ./changes { Refusal }
+import ./form { Form, Quarter, Village }
+import ./register { Headcount }
+import ./yearbook { Yearbook }
+
+// Whether no quarter but this one has changed at all.
+pub spec fn changes_only(id: Int, before: Yearbook, after: Yearbook) -> Bool {
+  after.quarters.size == before.quarters.size
+    and every at, was in before.quarters { was.id == id or identical(after.quarters[at], was) }
+}
+
+// Changes one quarter, and no other. Another tab may have replaced it since it was opened.
+pub fn change_quarter<E>(edit book: Yearbook, id: Int, make_change: pure fn(edit Form) fails E) {
+  at = place_of(book, id)
+  make_change(edit book.quarters[at])
+}
+
+pub fn place_of(book: Yearbook, id: Int) -> Size {
+  book.quarters.find_where(it => it.id == id) else fail Refusal.quarter_gone
+}
+
+// For what's the same all year, such as the project's name.
+pub fn change_details(edit book: Yearbook, make_change: pure fn(edit Form)) {
+  for edit form in book.quarters { make_change(edit form) }
+}
+
+pub fn renumber(edit book: Yearbook, id: Int, number: Quarter) {
+  at = place_of(book, id)
+  if book.quarters.any(it => it.quarter == number and it.id != id) {
+    fail Refusal.quarter_taken(number)
+  }
+
+  book.quarters[at].quarter = number
+  book.quarters.sort_by(it => it.quarter)
+}
+
+// A village that another quarter has is added as it's spelled there.
+pub fn add_village(edit book: Yearbook, quarter: Int, typed: Str, population: Headcount?) {
+  claim changes_only(quarter, old book, book)
+
+  at = place_of(book, quarter)
+  checked = changes.check_name(typed, book.quarters[at].villages.map(it => it.name))
+  name = book.village_called(checked) else checked
+  changes.add_village(edit book.quarters[at], name, population)
+}
+
+// Taking the name of a village in any quarter would make the two into one.
+pub fn rename_village(edit book: Yearbook, quarter: Int, village: Int, typed: Str) {
+  claim book.quarters.size == (old book).quarters.size
+  claim every at, was in (old book).quarters { differs_in_names(was, book.quarters[at]) }
+
+  was = copy (book.quarters[place_of(book, quarter)].village(village) else return).name
+  name = changes.check_name(typed, book.village_names().filter(it => it != was))
+  rename_villages(edit book, Map.of([was], it => (it, name)))
+}
+
+// Gives each village whose name is a key its new one, in every quarter.
+pub fn rename_villages(edit book: Yearbook, names: Map<Text, Text>) {
+  claim book.quarters.size == (old book).quarters.size
+  claim every at, was in (old book).quarters { differs_in_names(was, book.quarters[at]) }
+
+  for edit form in book.quarters {
+    for edit village in form.villages { village.name = names.get(village.name) else continue }
+  }
+}
+
+// Whether nothing has changed but what the villages are called.
+pub spec fn differs_in_names(before: Form, after: Form) -> Bool {
+  after == Form { ..before, villages: after.villages }
+    and after.villages.size == before.villages.size
+    and every at, was in before.villages {
+      after.villages[at] == Village { ..was, name: after.villages[at].name }
+    }
+}
+
+// The quarter after the latest, with its villages and activities.
+pub fn next_quarter(book: Yearbook) -> Form {
+  var next = Form { ..book.latest(), id: unused_id(book) }
+  changes.start_next_quarter(edit next)
+  next
+}
+
+// Returns the new quarter's id.
+pub fn start_next_quarter(edit book: Yearbook) -> ignorable Int {
+  claim if fails { identical(book, old book) }
+  claim if succeeds { book.quarters == (old book).quarters + [book.latest()] }
+
+  if book.latest().quarter == 4 { fail Refusal.quarters_changed }
+  book.quarters.push(next_quarter(book))
+  book.latest().id
+}
+
+// It's refused unless the quarters that would go are those of the period that was agreed to.
+pub fn start_next_year(edit book: Yearbook, agreed: Str) {
+  if book.period() != agreed { fail Refusal.quarters_changed }
+  book = Yearbook.of(next_quarter(book))
+}
+
+pub fn unused_id(book: Yearbook) -> Int {
+  var id = 0
+  while book.quarter(id) is not none { id += 1 }
+
+  id
+}

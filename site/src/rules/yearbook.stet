@@ -1,0 +1,85 @@
+// One year's quarters, each with a Form of its own. This is what's saved, in the browser and in
+// files.
+import json { Json }
+import unicode
+import ./form { Form, Quarter, Year, are_distinct, read_form }
+import ./register { Headcount }
+
+// The quarters are in order. Their ids for villages and activities mean nothing to each other, so a
+// village is known by its name, which is spelled alike in all of them. `headline` is the year's.
+pub data Yearbook { quarters: List<Form>, headline: Headcount? = none } where quarters.size > 0
+
+Yearbook is Json
+
+// What the rules rely on. No quarter is there twice, and none has a village twice.
+pub spec fn Yearbook.holds_together(self) -> Bool {
+  @quarters.all_distinct(it => it.id) and every form in @quarters {
+    form.holds_together() and form.villages.all_distinct(it => it.name)
+  }
+}
+
+pub fn Yearbook.of(form: Form) -> Yearbook { Yearbook { quarters: [form] } }
+
+pub fn Yearbook.quarter(self, id: Int) -> read Form? { @quarters.first_where(it => it.id == id) }
+
+pub fn Yearbook.latest(self) -> read Form { @quarters[@quarters.size - 1] }
+
+pub fn Yearbook.year(self) -> Year? { @latest().year }
+
+pub fn Yearbook.numbers(self) -> List<Quarter> { @quarters.map(it => it.quarter) }
+
+// Each village of any quarter, once.
+pub fn Yearbook.village_names(self) -> List<Text> {
+  var names = Set<Text>()
+  for form in @quarters {
+    for village in form.villages { names.add(village.name) }
+  }
+
+  names.keys()
+}
+
+// The village that goes by this name, however it's typed.
+pub fn Yearbook.village_called(self, typed: Str) -> Text? {
+  wanted = unicode.name_key(typed)
+  @village_names().first_where(name => unicode.name_key(name) == wanted)
+}
+
+pub fn Yearbook.period(self) -> Text {
+  if @quarters.size == 1 { return @latest().period() }
+  numbers = @numbers()
+  (first, last) = (numbers[0], @latest().quarter)
+  is_run = numbers.size > 2 and last - first == numbers.size - 1
+  quarters = if is_run { "Q{first} to Q{last}" } else { list_quarters(numbers) }
+  if @year() is some(year) { "{quarters} of {year}" } else { quarters }
+}
+
+// As in "Q1, Q2 and Q4".
+pub fn list_quarters(numbers: [Quarter]) -> Text {
+  var names = numbers.map(number => "Q{number}")
+  last = names.pop() else return ""
+  if names.is_empty() { last } else { "{names.join(", ")} and {last}" }
+}
+
+pub fn Yearbook.file_name(self, extension: Str) -> Text {
+  year = @year().map(it => "-{it}") else ""
+  "people-reached{@quarters.map(it => "-Q{it.quarter}").join("")}{year}.{extension}"
+}
+
+// Reads what was saved. Older builds saved the form of just one quarter.
+pub fn read_yearbook(text: Str) -> Yearbook? {
+  claim if result is some(opened) { opened.holds_together() }
+
+  book = json.try_decode<Yearbook>(text) else Yearbook.of(try read_form(text))
+  if book.is_whole() { book } else { none }
+}
+
+pub fn Yearbook.is_whole(self) -> Bool {
+  claim if result { @holds_together() }
+
+  numbers = @numbers()
+  Set.of(numbers).size == numbers.size
+    and numbers == numbers.sorted()
+    and Set.of(@quarters.map(it => it.id)).size == @quarters.size
+    and @quarters.all(form => form.is_whole() and form.year == @year())
+    and are_distinct(@village_names())
+}
