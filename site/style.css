@@ -46,6 +46,25 @@ html, body { background: var(--paper) }
   p { flex: 1 1 20rem; margin: 0; max-width: none }
 }
 
+.quarters {
+  position: sticky;
+  top: 0;
+  z-index: 5;
+  display: flex;
+  align-items: center;
+  justify-content: space-between;
+  gap: 1rem;
+  height: 3.25rem;
+  padding-inline: max(1rem, (100% - 78rem) / 2);
+  background: var(--card);
+  border-bottom: 1px solid var(--border);
+
+  p { margin: 0; font: 700 1.1rem var(--font-heading); font-variant-numeric: lining-nums; white-space: nowrap }
+  [aria-pressed=true] { background: var(--certain); color: var(--card) }
+}
+
+html:has(.quarters) { --bar: 3.25rem; scroll-padding-top: 4rem }
+
 .desk {
   display: grid;
   grid-template-columns: minmax(0, 1fr);
@@ -63,7 +82,7 @@ html { scroll-padding-bottom: 3.5rem }
   .glance { display: none }
   .desk { grid-template: "form summary" / minmax(0, 1fr) 23rem }
   .desk > main { grid-area: form }
-  .summary { grid-area: summary; position: sticky; top: 1rem; max-height: calc(100dvh - 2rem); overflow-y: auto }
+  .summary { grid-area: summary; position: sticky; top: calc(1rem + var(--bar, 0rem)); max-height: calc(100dvh - 2rem - var(--bar, 0rem)); overflow-y: auto }
 }
 
 .summary, .sheet {
@@ -315,7 +334,7 @@ main, [role=tabpanel] { grid-template-columns: minmax(0, 1fr) }
 
 @media print {
   html, body { background: none }
-  .top, .welcome, .summary, .glance, .sharing, [role=tablist] { display: none }
+  .top, .welcome, .quarters, .summary, .glance, .sharing, [role=tablist] { display: none }
   .desk, main, [role=tabpanel], .report { display: block; padding: 0; border: 0 }
   .report > * { margin-bottom: 1.5rem }
   .report section:not(.overlap, :has(.working)), .working { break-inside: avoid }

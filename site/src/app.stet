@@ -9,6 +9,7 @@ import ./rules/losses
 import ./state
 import ./views/age_bands { AgeBands }
 import ./views/attendance { Attendance }
+import ./views/quarters { Quarters }
 import ./views/repeats { Repeats }
 import ./views/report { Report }
 import ./views/summary { Glance, Summary }
@@ -43,7 +44,9 @@ view Page() {
       <Toolbar/>
     </header>
     <Welcome/>
-    <div class="desk">
+    <Quarters/>
+    // What's been typed in one quarter's field must never be saved in another's.
+    <div class="desk" key={state.form.id}>
       <Parts/>
       <Summary/>
     </div>

@@ -178,5 +178,9 @@ pub fn step_forward() {
 fn restore(restored: Yearbook) {
   seen = copy @book
   @saved.change(book => if book == seen { book = copy restored })
-  if @book != restored { @history.clear() }
+  if @book != restored { return @history.clear() }
+
+  // A step may be in a quarter that isn't on the screen.
+  changed = seen.quarters.filter(was => restored.quarter(was.id) is some(now) and now != was)
+  if changed is [only] and only.id != @opened { toasts.show("That changed Q{only.quarter}.") }
 }

@@ -81,14 +81,12 @@ pub fn next_quarter(book: Yearbook) -> Form {
   next
 }
 
-// Returns the new quarter's id.
-pub fn start_next_quarter(edit book: Yearbook) -> ignorable Int {
+pub fn start_next_quarter(edit book: Yearbook) {
   claim if fails { identical(book, old book) }
   claim if succeeds { book.quarters == (old book).quarters + [book.latest()] }
 
   if book.latest().quarter == 4 { fail Refusal.quarters_changed }
   book.quarters.push(next_quarter(book))
-  book.latest().id
 }
 
 // It's refused unless the quarters that would go are those of the period that was agreed to.

@@ -9,8 +9,8 @@ test "the next quarter follows the latest, and leaves the others whole" {
   renumber(edit book, 0, 3)
   book.quarters[1].villages[0].population = 520
   before = copy book.quarters
-  id = start_next_quarter(edit book)
-  expect book.numbers() == [2, 3, 4] and book.quarters[..2] == before and book.latest().id == id
+  start_next_quarter(edit book)
+  expect book.numbers() == [2, 3, 4] and book.quarters[..2] == before
   expect book.latest().villages == [Village { id: ridge, name: "Ridge", population: 520 }]
   expect start_next_quarter(edit book) fails Refusal.quarters_changed
 }

@@ -12,6 +12,39 @@ pub fn store_form(tab: BrowserTab, form: Form, is_heard: Bool = true) {
   tab.store(:unsent, stored_as, json.encode(Yearbook.of(form)), is_heard)
 }
 
+// Opens the page on a year that's been saved, at its latest quarter.
+pub fn open_book(book: Yearbook) -> BrowserTab {
+  tab = open_tab("/")
+  tab.store(:unsent, stored_as, json.encode(book))
+  tab.reload()
+  tab
+}
+
+pub fn pick(tab: BrowserTab, item: Str) {
+  tab.click("Form")
+  tab.click(role(:menuitem, item))
+}
+
+pub fn open_file_of(tab: BrowserTab, bytes: [u8]) {
+  tab.add_file("form.json", "application/json", bytes)
+  tab.type("Open a saved form", "form.json")
+}
+
+// Presses one of the buttons in the bar of quarters.
+pub fn go_to(tab: BrowserTab, label: Str) { tab.click(css(".quarters button", text: label)) }
+
+pub fn range_in(tab: BrowserTab, label: Str) -> Text {
+  go_to(tab, label)
+  range(tab)
+}
+
+pub fn count_women(tab: BrowserTab, register: Str, people: Str) {
+  tab.click(role(:tab, "Attendance"))
+  tab.click(register)
+  tab.type("Female, 18–59", people)
+  tab.click("Save counts")
+}
+
 // What's saved, if that's just one quarter.
 pub fn saved_by(tab: BrowserTab) -> Form? {
   [form] = (try read_yearbook(try tab.stored(:unsent, stored_as))).quarters else return none

@@ -69,7 +69,9 @@ pub view RegisterDialog(village: Village, activity: Activity, on.close) {
   <dialog.AlertDialog aria-label="Register" on.close={on.close()}>
     <form class="register" on.submit={save()}>
       <hgroup>
-        <h2>"{activity.name} in {village.name}"</h2>
+        <h2>
+          "{activity.name} in {village.name}" if state.has_several { ", Q{state.form.quarter}" }
+        </h2>
         <p>"Count each person once, however often they came. Don't guess an age."</p>
       </hgroup>
       <data_table.Table table={@table} label="Counts by age and sex" cards={false}>

@@ -7,9 +7,9 @@ import uploads
 import widgets/dialog
 import widgets/menus
 import widgets/toasts
-import ../rules/changes
 import ../rules/example { example }
 import ../rules/form { Form, Year }
+import ../rules/year_changes
 import ../rules/yearbook { Yearbook, read_yearbook }
 import ../state
 
@@ -101,17 +101,21 @@ fn start_blank() {
 action start_next_quarter() {
   skip if running
 
-  var next = copy state.form
-  changes.start_next_quarter(edit next)
-  if not await may_replace("Start {next.period()}, with the same villages and activities?") {
-    return
+  state.catch_up()
+  next = year_changes.next_quarter(state.book)
+  is_started = if state.book.latest().quarter < 4 {
+    state.change_year(book => year_changes.start_next_quarter(edit book))
+  } else {
+    going = state.book.period()
+    await dialog.confirm(
+      "Start {next.period()}, with the same villages and activities?",
+      "That starts a new year, so {going} would go. To keep that work, save it to a file first.",
+      accept: "Replace",
+      is_destructive: true,
+    ) and state.change_year(book => year_changes.start_next_year(edit book, going))
   }
 
-  // Another tab may have changed the form meanwhile, but the quarter is the one that was agreed to.
-  state.change(form => {
-    changes.start_next_quarter(edit form)
-    (form.quarter, form.year) = (next.quarter, next.year)
-  })
+  if is_started { state.open_quarter(state.book.latest().id) }
 }
 
 action replace_form(next: Yearbook, question: Text) {

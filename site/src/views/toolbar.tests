@@ -1,19 +1,9 @@
 import json
-import test_tabs { BrowserTab, css, open_tab, role }
+import test_tabs { css, open_tab }
 import ../rules/samples { fifty_came_to_both }
-import ./driving { enter, range, remove, stored_as }
+import ./driving { enter, open_file_of, pick, range, remove, stored_as }
 
 with test_tabs
-
-fn pick(tab: BrowserTab, item: Str) {
-  tab.click("Form")
-  tab.click(role(:menuitem, item))
-}
-
-fn open_file_of(tab: BrowserTab, bytes: [u8]) {
-  tab.add_file("form.json", "application/json", bytes)
-  tab.type("Open a saved form", "form.json")
-}
 
 test "Undo brings back a village with its counts and facts, and Redo removes it again" {
   tab = open_tab("/")
@@ -83,6 +73,7 @@ test "a form that has been changed isn't replaced without asking" {
 test "the next quarter has the same villages, and no counts" {
   tab = open_tab("/")
   pick(tab, "Start the next quarter")
+  tab.click("Replace")
   expect (tab.value("Quarter"), tab.value("Year")) == ("1", "2027")
   expect tab.value("Population of Mwanda") == "700" and range(tab) == ""
 }
