@@ -4,7 +4,7 @@ import ./changes { Refusal }
 import ./form { Fact, Form }
 import ./register { Line }
 import ./year_changes { changes_only, place_of }
-import ./yearbook { Yearbook }
+import ./yearbook { Link, Yearbook }
 
 pub type Cut = remove_village(Int) | remove_activity(Int) | set_bands(Int, Bands)
 
@@ -12,15 +12,21 @@ pub type Cut = remove_village(Int) | remove_activity(Int) | set_bands(Int, Bands
 pub data Count { village: Int, activity: Int, line: Line }
 
 // A count is lost if it leaves its box, even for a wider one.
-pub data Loss { counts: List<Count>, facts: List<Fact> }
+pub data Loss { counts: List<Count>, facts: List<Fact>, links: List<Link> = [] }
 
-pub fn Loss.is_empty(self) -> Bool { @counts.is_empty() and @facts.is_empty() }
+pub fn Loss.is_empty(self) -> Bool {
+  @counts.is_empty() and @facts.is_empty() and @links.is_empty()
+}
 
 pub fn Loss.attendances(self) -> Int { @counts.sum(count => count.line.people) }
 
 pub fn loss_from(book: Yearbook, quarter: Int, cut: Cut) -> Loss {
-  form = book.quarters[place_of(book, quarter)]
-  lost_between(form, after_cut(form, cut))
+  at = place_of(book, quarter)
+  after = after_cut(book, at, cut)
+  Loss {
+    ..lost_between(book.quarters[at], after.quarters[at]),
+    links: book.links.filter(link => not after.links.has(link)),
+  }
 }
 
 // It's refused if more would go than was agreed to, as when another tab has added to the form.
@@ -37,15 +43,18 @@ pub fn make_cut(edit book: Yearbook, quarter: Int, cut: Cut, agreed: Loss) {
     }
   }
 
-  at = place_of(book, quarter)
-  after = after_cut(copy book.quarters[at], cut)
-  loss = lost_between(book.quarters[at], after)
-  (counts, facts) = (Set.of(agreed.counts), Set.of(agreed.facts))
-  if not (loss.counts.all(it => counts.has(it)) and loss.facts.all(it => facts.has(it))) {
-    fail Refusal.more_to_lose
-  }
+  claim every link in (old book).links { book.links.has(link) or agreed.links.has(link) }
 
-  book.quarters[at] = after
+  at = place_of(book, quarter)
+  after = after_cut(book, at, cut)
+  loss = lost_between(book.quarters[at], after.quarters[at])
+  (counts, facts) = (Set.of(agreed.counts), Set.of(agreed.facts))
+  is_agreed = loss.counts.all(it => counts.has(it))
+    and loss.facts.all(it => facts.has(it))
+    and book.links.all(link => after.links.has(link) or agreed.links.has(link))
+  if not is_agreed { fail Refusal.more_to_lose }
+
+  book = after
 }
 
 pub spec fn loses_only(loss: Loss, before: Form, after: Form) -> Bool {
@@ -71,14 +80,16 @@ pub spec fn is_kept(count: Count, form: Form) -> Bool {
   }
 }
 
-fn after_cut(take form: Form, cut: Cut) -> Form {
+fn after_cut(take book: Yearbook, at: Size, cut: Cut) -> Yearbook {
+  edit form = book.quarters[at]
   match cut {
     :remove_village(id) => changes.remove_village(edit form, id)
     :remove_activity(id) => changes.remove_activity(edit form, id)
     :set_bands(id, bands) => changes.set_bands(edit form, id, bands)
   }
 
-  form
+  book.links = book.links.filter(link => book.knows_parts_of(link))
+  book
 }
 
 fn lost_between(before: Form, after: Form) -> Loss {

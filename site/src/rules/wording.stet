@@ -126,7 +126,8 @@ pub fn warn_of(book: Yearbook, quarter: Int, cut: Cut, loss: Loss) -> Warning {
 
 fn warn_of_removal(name: Str, loss: Loss) -> Warning {
   attendances = loss.attendances().with_noun("attendance", "attendances")
-  detail = "Its {attendances} and {loss.facts.size.with_noun("fact", "facts")} would go with it."
+  facts = (loss.facts.size + loss.links.size).with_noun("fact", "facts")
+  detail = "Its {attendances} and {facts} would go with it."
   Warning { title: "Remove {name}?", detail, accept: "Remove" }
 }
 

@@ -2,7 +2,7 @@
 import ./changes { Refusal }
 import ./form { Form, Quarter, Village }
 import ./register { Headcount }
-import ./yearbook { Yearbook }
+import ./yearbook { Link, Yearbook }
 
 // Whether no quarter but this one has changed at all.
 pub spec fn changes_only(id: Int, before: Yearbook, after: Yearbook) -> Bool {
@@ -63,6 +63,10 @@ pub fn rename_villages(edit book: Yearbook, names: Map<Text, Text>) {
   for edit form in book.quarters {
     for edit village in form.villages { village.name = names.get(village.name) else continue }
   }
+
+  for edit link in book.links {
+    link.village = names.get(link.village else continue) else continue
+  }
 }
 
 // Whether nothing has changed but what the villages are called.
@@ -72,6 +76,19 @@ pub spec fn differs_in_names(before: Form, after: Form) -> Bool {
     and every at, was in before.villages {
       after.villages[at] == Village { ..was, name: after.villages[at].name }
     }
+}
+
+pub fn add_link(edit book: Yearbook, link: Link) {
+  claim identical(book.quarters, (old book).quarters)
+
+  if not book.knows_parts_of(link) { fail Refusal.quarters_changed }
+  book.links.push(link)
+}
+
+pub fn remove_link(edit book: Yearbook, link: Link) {
+  claim identical(book.quarters, (old book).quarters)
+
+  _ = book.links.remove(book.links.find(link) else return)
 }
 
 // The quarter after the latest, with its villages and activities.

@@ -1,4 +1,4 @@
-import ./years { ridge, ridge_form, women }
+import ./years { came_again, ridge, ridge_form, women }
 
 fn names_in(book: Yearbook) -> List<Text> {
   book.quarters.map(form => form.villages.map(it => it.name).join(", "))
@@ -48,4 +48,12 @@ test "a village can't take the name of another, even one in a different quarter"
   expect rename_village(edit book, 1, ridge, "lakeside") fails Refusal.name_taken("lakeside")
   rename_village(edit book, 1, ridge, "RIDGE")
   expect names_in(book) == ["RIDGE, Lakeside", "RIDGE"]
+}
+
+test "a fact across quarters follows its village's name and its quarter's number" {
+  var book = ridge_form()
+  add_link(edit book, came_again(:everyone))
+  rename_village(edit book, 0, ridge, "High Ridge")
+  renumber(edit book, 0, 4)
+  expect book.links == [Link { ..came_again(:everyone), village: "High Ridge" }] and book.is_whole()
 }

@@ -2,12 +2,26 @@
 // files.
 import json { Json }
 import unicode
-import ./form { Form, Quarter, Year, are_distinct, read_form }
+import ./form { Form, Quarter, Share, Year, are_distinct, read_form }
 import ./register { Headcount }
+
+// An activity in one quarter. Both are named by id.
+pub data Session { quarter: Int, activity: Int }
+
+// A fact that joins two quarters. With no `village`, it's true of every one.
+pub data Link {
+  share: Share,
+  people: Headcount = 0,
+  first: Session,
+  second: Session,
+  village: Text? = none,
+  source: Text = "",
+} where first.quarter != second.quarter and (village is not none or not share.has_number)
 
 // The quarters are in order. Their ids for villages and activities mean nothing to each other, so a
 // village is known by its name, which is spelled alike in all of them. `headline` is the year's.
-pub data Yearbook { quarters: List<Form>, headline: Headcount? = none } where quarters.size > 0
+pub data Yearbook { quarters: List<Form>, links: List<Link> = [], headline: Headcount? = none }
+  where quarters.size > 0
 
 Yearbook is Json
 
@@ -82,4 +96,13 @@ pub fn Yearbook.is_whole(self) -> Bool {
     and Set.of(@quarters.map(it => it.id)).size == @quarters.size
     and @quarters.all(form => form.is_whole() and form.year == @year())
     and are_distinct(@village_names())
+    and @links.all(link => @knows_parts_of(link))
+}
+
+pub fn Yearbook.knows_parts_of(self, link: Link) -> Bool {
+  [link.first, link.second].all(session => {
+    form = @quarter(session.quarter) else return false
+    if link.village is some(name) and form.village_named(name) is none { return false }
+    form.activity(session.activity) is not none
+  })
 }

@@ -1,5 +1,5 @@
 import ./example { example }
-import ./years { ridge_form, women }
+import ./years { came_again, ridge_form, women }
 
 test "a form that an older build saved is a year with one quarter" {
   expect read_yearbook(json.encode(example).replace(`{"id":0,`, "\{")) == Yearbook.of(example)
@@ -29,4 +29,16 @@ test "a year's period and its file name have just the quarters that it holds" {
   expect book.file_name("json") == "people-reached-Q1-Q2-Q4-2027.json"
   expect ridge_form().period() == "Q1 and Q2 of 2027"
   expect ridge_form([women(1)]).period() == "Q1 2027"
+}
+
+test "a year is refused if a fact across quarters names something that isn't there" {
+  saved = json.encode(Yearbook { ..ridge_form(), links: [came_again(:exactly, 120)] })
+  (right, wrong) = each(
+    (`{"quarter":1,"activity":2}`, `{"quarter":0,"activity":2}`),
+    (`{"quarter":1,"activity":2}`, `{"quarter":2,"activity":2}`),
+    (`{"quarter":1,"activity":2}`, `{"quarter":1,"activity":1}`),
+    (`"village":"Ridge"`, `"village":"Lakeside"`),
+    (`"village":"Ridge",`, ""),
+  )
+  expect read_yearbook(saved) is not none and read_yearbook(saved.replace(right, wrong)) is none
 }

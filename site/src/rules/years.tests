@@ -1,11 +1,11 @@
 // Forms of several quarters, for tests.
 import ./ages { read_bands }
 import ./changes { add_activity, add_village, set_count }
-import ./form { Form }
+import ./form { Form, Share }
 import ./register { Headcount, Line }
 import ./samples { line }
 import ./year_changes { start_next_quarter }
-import ./yearbook { Yearbook }
+import ./yearbook { Link, Session, Yearbook }
 
 // The ids of the village and the activity, in every quarter.
 pub const ridge = 1
@@ -26,4 +26,15 @@ pub fn ridge_form(counts: [Line] = [women(200), women(150)]) -> Yearbook {
   }
 
   book
+}
+
+// How many at Ridge's clinic in one quarter also came in another.
+pub fn came_again(share: Share, people: Headcount = 0, first: Int = 2, second: Int = 1) -> Link {
+  Link {
+    share,
+    people,
+    first: Session { quarter: first - 1, activity: clinic },
+    second: Session { quarter: second - 1, activity: clinic },
+    village: "Ridge",
+  }
 }
