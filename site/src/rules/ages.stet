@@ -4,7 +4,10 @@ import json { Json }
 // A band such as "60+" ends at an age that nobody reaches.
 pub const no_limit = 150
 
-pub type Age = Int where 0 <= it <= no_limit
+// The same for a whole year's evidence, whose ages are in quarters of a year.
+pub const no_limit_in_quarters = 4 * no_limit + 3
+
+pub type Age = Int where 0 <= it <= no_limit_in_quarters
 
 // Whole years from `from` up to but not including `until`, so "5–17" has an `until` of 18.
 pub data Ages { from: Age, until: Age } where from < until
@@ -16,13 +19,26 @@ pub fn Ages.contains(self, other: Ages) -> Bool { @from <= other.from and other.
 
 pub fn Ages.meets(self, other: Ages) -> Bool { @from < other.until and other.from < @until }
 
+// Over a year, a person's age is how many quarters old they are in Q4. That's one number for the
+// whole year, and it gives their age in whole years in each quarter, which can go up just once. So
+// a band in any quarter is a stretch of such ages, and two bands meet just if someone could be in
+// both.
+pub fn Ages.in_quarters(self, quarter: Int) -> Ages {
+  Ages { from: 4 * @from + 4 - quarter, until: 4 * @until + 4 - quarter }
+}
+
+// The widest band in that quarter which lies within these ages in quarters.
+pub fn Ages.in_years(self, quarter: Int) -> Ages {
+  Ages { from: (@from + quarter - 1) / 4, until: (@until + quarter - 4) / 4 }
+}
+
 pub fn Ages.label(self) -> Text {
   if @until == no_limit { return "{@from}+" }
   if @until == @from + 1 { "{@from}" } else { "{@from}–{@until - 1}" }
 }
 
 // Bands from youngest to oldest, of which no two share an age. There may be gaps between them.
-pub type Bands = List<Ages> where are_in_order(it)
+pub type Bands = List<Ages> where are_in_order(it) and it.all(band => band.until <= no_limit)
 
 pub fn are_in_order(bands: [Ages]) -> Bool {
   for i in 1..bands.size {

@@ -23,7 +23,10 @@ test "bands that share an age are refused" {
   expect read_bands(each("0-5, 5-17", "18+, 60+", "3, 3")) fails BandsError.overlapping(_, _)
 }
 
-test "written bands read back the same" (given: List<Ages>) {
+// No band that's typed or opened is older than this.
+type Band = Ages where it.until <= no_limit
+
+test "written bands read back the same" (given: List<Band>) {
   bands = shared_bands(given)
   expect read_bands(write_bands(bands)) == bands
 }
@@ -33,13 +36,32 @@ test "mismatched bands are joined just where they cross" {
   expect write_bands(shared_bands(given)) == "0–4, 5–59, 60+"
 }
 
-test "every given band fits in exactly one shared band" (given: List<Ages>) {
+test "every given band fits in exactly one shared band" (given: List<Band>) {
   shared = shared_bands(given)
   expect given.all(band => shared.count(wide => wide.contains(band)) == 1)
 }
 
-test "a shared band couldn't be cut without cutting a given one" (given: List<Ages>) {
+test "a shared band couldn't be cut without cutting a given one" (given: List<Band>) {
   for band in shared_bands(given) {
     for cut in band.from + 1..band.until { expect given.any(it => it.from < cut < it.until) }
+  }
+}
+
+test "bands in two quarters meet just if someone who ages once at most could be in both" {
+  (early, late) = (each(1..5), each(1..5))
+  bands = ["3", "4", "5", "6", "0-4", "4-5", "5+"].flat_map(it => read_bands(it))
+  for a in bands {
+    expect a.in_quarters(early).in_years(early) == a
+    for b in bands {
+      var could_be = false
+      for age in 0..10 {
+        for birthday in 2..=5 {
+          (then, now) = (age + Int(early >= birthday), age + Int(late >= birthday))
+          if a.from <= then < a.until and b.from <= now < b.until { could_be = true }
+        }
+      }
+
+      expect a.in_quarters(early).meets(b.in_quarters(late)) == could_be
+    }
   }
 }

@@ -98,6 +98,7 @@ pub fn room_for_repeats(evidence: Evidence, first: Size, second: Size) -> Int {
   pair = Evidence {
     population: evidence.population,
     registers: [evidence.registers[first], evidence.registers[second]],
+    is_year: evidence.is_year,
   }
 
   fewest = lower_bound(pair).people

@@ -128,6 +128,10 @@ test "a file is refused if two of the report's bands share an age" {
   expect read_form(saved.replace(`"from":30`, `"from":29`)) is none
 }
 
+test "a file is refused if a band goes past the oldest age" {
+  expect read_form(json.encode(small_form()).replace(`"until":150`, `"until":151`)) is none
+}
+
 test "a file is refused if it would count a village, an activity or a box twice" {
   var form = small_form()
   match each("village", "activity", "register", "box") {

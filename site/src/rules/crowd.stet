@@ -1,11 +1,11 @@
 // What the bounds are bounds on. Nobody has a list of the real people who came, so the page never
 // runs this file. The proofs use it to speak of every list that would agree with the evidence.
-import ./ages { no_limit }
+import ./ages { no_limit_in_quarters }
 import ./evidence { Evidence }
 import ./register { Kind, Line, Sex, anyone }
 
 // `lines` has each register that the person is on, by its position, and their line in it.
-pub data Person { sex: Sex, age: Int, lines: Map<Int, Int> } where 0 <= age < no_limit
+pub data Person { sex: Sex, age: Int, lines: Map<Int, Int> } where 0 <= age < no_limit_in_quarters
 
 pub spec fn Person.is_on(self, register: Int) -> Bool { @lines.has(register) }
 

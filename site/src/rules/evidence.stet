@@ -1,10 +1,21 @@
 // All that's known about one village.
+import ./ages { Ages, all_ages, no_limit_in_quarters }
 import ./register { Headcount, Register }
 
 // From `least` to `most` people are on both of two registers, which are named by their positions.
 pub data Overlap { first: Size, second: Size, least: Int, most: Int }
 
-pub data Evidence { population: Headcount, registers: List<Register>, overlaps: List<Overlap> = [] }
+// A year's evidence has the registers of several quarters, with their ages as `Ages.in_quarters`.
+pub data Evidence {
+  population: Headcount,
+  registers: List<Register>,
+  overlaps: List<Overlap> = [],
+  is_year: Bool = false,
+}
+
+pub fn Evidence.all_ages(self) -> Ages {
+  if @is_year { Ages { from: 0, until: no_limit_in_quarters } } else { all_ages }
+}
 
 pub fn Overlap.joins(self, a: Int, b: Int) -> Bool {
   (@first == a and @second == b) or (@first == b and @second == a)

@@ -1,6 +1,6 @@
-import ./ages { Ages, all_ages }
+import ./ages { Ages }
 import ./register { Line, Sex }
-import ./samples { Comparison, Villager, line, overlap, survey, village }
+import ./samples { Comparison, Quarter, Villager, line, overlap, survey, village }
 
 fn fewest(registers: [List<Line>]) -> Int { lower_bound(village(9999, registers)).people }
 
@@ -48,7 +48,7 @@ fn smallest_crowd(evidence: Evidence, sex: Sex) -> Int {
   var needs = List<(Ages, Int)>()
   for register in evidence.registers {
     lines = register.lines.filter(it => it.sex == sex)
-    needs.push((all_ages, lines.sum(it => it.people)))
+    needs.push((evidence.all_ages(), lines.sum(it => it.people)))
     for known in lines { needs.push((known.ages else continue, known.people)) }
   }
 
@@ -60,10 +60,8 @@ fn smallest_crowd(evidence: Evidence, sex: Sex) -> Int {
   ages.size
 }
 
-test "with every sex recorded and no facts, some crowd is as small as the bound" (
-  villagers: List<Villager>,
-) {
-  recorded = villagers.map(villager => {
+fn with_every_sex(villagers: [Villager]) -> List<Villager> {
+  villagers.map(villager => {
     var changed = villager
     for edit visit in changed.visits {
       if visit is :without_sex | :without_either { visit = :counted }
@@ -71,8 +69,47 @@ test "with every sex recorded and no facts, some crowd is as small as the bound"
 
     changed
   })
+}
 
-  evidence = survey(recorded, [])
+test "with every sex recorded and no facts, some crowd is as small as the bound" (
+  villagers: List<Villager>,
+) {
+  evidence = survey(with_every_sex(villagers), [])
   expect lower_bound(evidence).people
     == smallest_crowd(evidence, :female) + smallest_crowd(evidence, :male)
+}
+
+// The registers as a year's evidence, with each in the quarter that's given.
+fn spread(take evidence: Evidence, quarters: [Quarter]) -> Evidence {
+  for at, quarter in quarters {
+    for edit counted in evidence.registers[at].lines {
+      counted.ages = counted.ages.map(band => band.in_quarters(quarter + 1))
+    }
+  }
+
+  Evidence { ..evidence, is_year: true }
+}
+
+test "with no facts, the year's search finds in one quarter what the quarter's does" (
+  villagers: List<Villager>,
+  quarter: Quarter,
+) {
+  evidence = survey(villagers, [])
+  expect lower_bound(spread(evidence, [quarter; 4])).people == lower_bound(evidence).people
+}
+
+test "with every sex recorded and no facts, some crowd is as small as the year's bound" (
+  villagers: List<Villager>,
+  quarters: [Quarter; 4],
+) {
+  evidence = spread(survey(with_every_sex(villagers), []), quarters)
+  expect lower_bound(evidence).people
+    == smallest_crowd(evidence, :female) + smallest_crowd(evidence, :male)
+}
+
+test "over a year, a limit on repeats adds to groups who can't be the same people" {
+  adults = [line(100, :female, "18-59")]
+  registers: List<List<Line>> = [adults, adults, adults, [line(50, :female, "0-4")]]
+  apart = [overlap(0, 1, most: 0), overlap(1, 2, most: 0), overlap(2, 0, most: 30)]
+  expect lower_bound(spread(village(999, registers, apart), [0, 1, 2, 3])).people == 320
 }

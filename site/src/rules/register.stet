@@ -1,6 +1,6 @@
 // A register is the count that was taken at one activity in one village.
 import json { Json }
-import ./ages { Ages, all_ages }
+import ./ages { Ages }
 
 // The limit is more than everyone alive.
 pub type Headcount = Int where 0 <= it <= 10_000_000_000, "Enter a whole number of people."
@@ -74,20 +74,15 @@ fn Kind.has_ages(self, ages: Ages?) -> Bool {
   band.contains(ages else return false)
 }
 
-// How old someone of this kind could be.
-pub fn Kind.span(self) -> Ages { @ages else all_ages }
-
 // The people who are of both kinds, if there can be any.
 pub fn Kind.shared_with(self, other: Kind) -> Kind? {
   if @sex is not none and other.sex is not none and @sex != other.sex { return none }
-  (a, b) = (@span(), other.span())
+  sex = if @sex is none { other.sex } else { @sex }
+  a = @ages else return Kind { sex, ages: other.ages }
+  b = other.ages else a
   if not a.meets(b) { return none }
 
-  ages = Ages { from: max(a.from, b.from), until: min(a.until, b.until) }
-  Kind {
-    sex: if @sex is none { other.sex } else { @sex },
-    ages: if @ages is none and other.ages is none { none } else { ages },
-  }
+  Kind { sex, ages: Ages { from: max(a.from, b.from), until: min(a.until, b.until) } }
 }
 
 pub fn Register.attendance(self) -> Int {

@@ -1,6 +1,6 @@
 // Looks for the groups that give the best lower bound. Nothing here is trusted: a poor choice can
 // make the bound weak, but not wrong.
-import ./ages { Age, Ages, all_ages }
+import ./ages { Age, Ages }
 import ./evidence { Evidence }
 import ./groups { Group, fewest_added, most_in_both }
 import ./register { Kind, Sex }
@@ -11,6 +11,11 @@ fn Choice.plus(self, other: Choice) -> Choice {
   Choice { people: @people + other.people, groups: @groups + other.groups }
 }
 
+// Cutting tries far more pairs than it keeps, so this joins them only if they're better.
+fn Choice.loses_to(self, a: Choice, b: Choice) -> Bool {
+  (a.people + b.people, -a.groups.size - b.groups.size) > (@people, -@groups.size)
+}
+
 // A tie goes to the shorter argument, which is the easier one to read.
 fn Choice.keep_better(edit self, take other: Choice) {
   if (other.people, -other.groups.size) > (@people, -@groups.size) { self = other }
@@ -19,7 +24,7 @@ fn Choice.keep_better(edit self, take other: Choice) {
 // Chooses among people of one kind. The ages are cut into stretches, and each stretch is counted
 // either as a whole or by sex, whichever shows more people.
 pub fn choose_groups(evidence: Evidence, kind: Kind) -> List<Group> {
-  cuts = cuts_within(evidence, kind.span())
+  cuts = cuts_within(evidence, kind.ages else evidence.all_ages())
   var stretches = each_stretch(evidence, kind, cuts)
   if kind.sex is not none { return best_of_all(stretches).groups }
 
@@ -88,6 +93,7 @@ fn cuts_within(evidence: Evidence, ages: Ages) -> List<Age> {
 type Stretches = List<List<Choice>>
 
 fn each_stretch(evidence: Evidence, kind: Kind, cuts: [Age]) -> Stretches {
+  if evidence.is_year { return stretches_of_year(evidence, kind, cuts) }
   var stretches = List.filled_by(cuts.size, end => List.filled_by(end, start => {
     best_registers(evidence, Kind { ..kind, ages: Ages { from: cuts[start], until: cuts[end] } })
   }))
@@ -101,14 +107,80 @@ fn each_stretch(evidence: Evidence, kind: Kind, cuts: [Age]) -> Stretches {
   stretches
 }
 
+// A year has four times the registers and the cuts, so it would be slow to try every register in
+// every stretch. Each is tried just in its own bands, along with those that a fact keeps it apart
+// from, and the choice goes in the narrowest stretch that holds it. Cutting fills in the rest.
+fn stretches_of_year(evidence: Evidence, kind: Kind, cuts: [Age]) -> Stretches {
+  var stretches = List.filled_by(cuts.size, end => List.filled(end, Choice {}))
+  for register in 0..evidence.registers.size {
+    team = [register] + kept_apart_from(evidence, register)
+    for part in parts_of(evidence, team, kind) {
+      first = narrowest_group(evidence, register, part) else continue
+      offer(edit stretches, cuts, Choice { people: first.size_in(evidence), groups: [first] })
+      if team.size == 1 { continue }
+      candidates = team.filter_map(other => narrowest_group(evidence, other, part))
+      offer(edit stretches, cuts, grow_from(evidence, first, candidates))
+    }
+  }
+
+  stretches
+}
+
+// The registers that a fact says have fewer people in common with this one than they might.
+fn kept_apart_from(evidence: Evidence, register: Size) -> List<Size> {
+  var others = List<Size>()
+  for overlap in evidence.overlaps {
+    other = if overlap.first == register { overlap.second } else { overlap.first }
+    if not overlap.joins(register, other) or others.has(other) { continue }
+    room = min(evidence.registers[register].attendance(), evidence.registers[other].attendance())
+    if overlap.most < room { others.push(other) }
+  }
+
+  others
+}
+
+// The kind as a whole, and each run of these registers' bands, in whichever quarter they're used.
+fn parts_of(evidence: Evidence, team: [Size], kind: Kind) -> List<Kind> {
+  var years = Set<Int>()
+  for register in team {
+    for line in evidence.registers[register].lines {
+      band = line.ages else continue
+      for cut in [band.from, band.until] { years.add(cut / 4) }
+    }
+  }
+
+  var parts: List<Kind> = [kind]
+  for from in years {
+    for until in years {
+      if from >= until { continue }
+      run = Kind { ages: Ages { from: 4 * from, until: 4 * until + 3 } }
+      parts.push(kind.shared_with(run) else continue)
+    }
+  }
+
+  parts
+}
+
+fn offer(edit stretches: Stretches, cuts: [Age], take choice: Choice) {
+  var start = cuts.size - 1, end = 0
+  for group in choice.groups {
+    ages = group.kind.ages else Ages { from: cuts[0], until: cuts[cuts.size - 1] }
+    start = min(start, cuts.partition_point(cut => cut < ages.from))
+    end = max(end, cuts.partition_point(cut => cut < ages.until))
+  }
+
+  stretches[end][start].keep_better(choice)
+}
+
 // Improves each stretch by cutting it in two, wherever the two parts show more people.
 fn best_cuts(take uncut: Stretches) -> Stretches {
   var best = uncut
   for end in 2..best.size {
     for start in reverse 0..end {
       for middle in start + 1..end {
-        halves = best[middle][start].plus(best[end][middle])
-        best[end][start].keep_better(halves)
+        if best[end][start].loses_to(best[middle][start], best[end][middle]) {
+          best[end][start] = best[middle][start].plus(best[end][middle])
+        }
       }
     }
   }
@@ -163,7 +235,7 @@ fn grow_from(evidence: Evidence, first: Group, candidates: [Group]) -> Choice {
 fn narrowest_group(evidence: Evidence, register: Size, kind: Kind) -> Group? {
   lines = evidence.registers[register].lines.filter(line => line.people > 0 and kind.covers(line))
   sex = (try lines.first()).sex
-  bands = lines.map(line => line.ages else all_ages)
+  bands = lines.map(line => line.ages else evidence.all_ages())
   ages = Ages {
     from: try bands.map(it => it.from).min(),
     until: try bands.map(it => it.until).max(),
@@ -174,7 +246,7 @@ fn narrowest_group(evidence: Evidence, register: Size, kind: Kind) -> Group? {
     register,
     kind: Kind {
       sex: if is_one_sex { sex } else { none },
-      ages: if ages == all_ages { kind.ages } else { ages },
+      ages: if ages == evidence.all_ages() { kind.ages } else { ages },
     },
   }
 }
