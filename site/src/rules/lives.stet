@@ -1,0 +1,46 @@
+// What the year's bounds are bounds on. As with crowd.stet, the page never runs this file.
+import ./ages { no_limit }
+import ./crowd { Person, agrees }
+import ./register { Sex }
+import ./year_evidence { Seat, YearEvidence }
+
+// One person over a year. They're `age` years old in Q1, and one more from the quarter of their
+// `birthday`, which is 5 if they don't turn older. `visits` has each quarter in which they came, by
+// its position, with what a Person has as `lines`.
+pub data Life { sex: Sex, age: Int, birthday: Int, visits: Map<Int, Map<Int, Int>> }
+  where 0 <= age < no_limit and 2 <= birthday <= 5
+
+pub spec fn Life.came_in(self, season: Int) -> Bool { @visits.has(season) }
+
+pub spec fn Life.line_at(self, seat: Seat) -> Int? {
+  lines = @visits.get(seat.season) else return none
+  lines.get(seat.register)
+}
+
+pub spec fn Life.is_at(self, seat: Seat) -> Bool { @line_at(seat) is not none }
+
+// Who they were in the quarter that has this position and this number.
+pub spec fn Life.seen_in(self, season: Int, number: Int) -> Person {
+  age = if number >= @birthday { @age + 1 } else { @age }
+  Person { sex: @sex, age, lines: @visits.get(season) else Map() }
+}
+
+pub spec fn crowd_in(lives: [Life], season: Int, number: Int) -> [Person] {
+  lives.filter(life => life.came_in(season)).map(life => life.seen_in(season, number))
+}
+
+pub spec fn at_both(lives: [Life], a: Seat, b: Seat) -> Int {
+  lives.count(life => life.is_at(a) and life.is_at(b))
+}
+
+// Whether these could be the different people who were reached in the village over the year.
+pub spec fn lives_agree(lives: [Life], evidence: YearEvidence) -> Bool {
+  lives.size <= evidence.population
+    and (every life in lives { any at in 0..evidence.seasons.size { life.came_in(at) } })
+    and (every at, season in evidence.seasons {
+      agrees(crowd_in(lives, at, season.number), season.bounds.evidence)
+    })
+    and every tie in evidence.ties {
+      tie.least <= at_both(lives, tie.first, tie.second) <= tie.most
+    }
+}
