@@ -31,12 +31,13 @@ pub data Resident {
   is_female: Bool,
   age_choice: Eighth,
   visits: List<(Eighth, Visit)>,
+  is_older: Bool = false,
 }
 
 // Something that the field officer looked into. It goes on the form only if it's true.
 pub data Inquiry { share: Share, first: Eighth, second: Eighth, village: Third?, doubt: Quarter }
 
-pub fn Resident.age(self) -> Int { sample_ages[@age_choice] }
+pub fn Resident.age(self) -> Int { sample_ages[@age_choice] + Int(@is_older) }
 
 pub fn Resident.sex(self) -> Sex {
   if @is_female { :female } else { :male }
@@ -94,24 +95,27 @@ fn count_in(edit form: Form, resident: Resident, activity: Int) {
   set_count(edit form, village_id, activity_id, Line { ..box, people: so_far + 1 })
 }
 
+// The fact's number, given that `both` of those who were asked came to both, or none if it's false.
+pub fn Inquiry.people_for(self, both: Int, asked: Int) -> Int? {
+  match @share {
+    :exactly => both
+    :at_least => max(0, both - @doubt)
+    :at_most => both + @doubt
+    :everyone if both == asked => 0
+    :nobody if both == 0 => 0
+    else => none
+  }
+}
+
 fn finding(form: Form, residents: [Resident], inquiry: Inquiry) -> Fact? {
   if inquiry.first == inquiry.second { return none }
   village = if inquiry.share.has_number { some(inquiry.village else 0) } else { inquiry.village }
   asked =
     residents.filter(it => it.came_to(inquiry.first) and (village else it.village) == it.village)
   both = asked.count(it => it.came_to(inquiry.second))
-  people = match inquiry.share {
-    :exactly => both
-    :at_least => max(0, both - inquiry.doubt)
-    :at_most => both + inquiry.doubt
-    :everyone if both == asked.size => 0
-    :nobody if both == 0 => 0
-    else => return none
-  }
-
   Fact {
     share: inquiry.share,
-    people,
+    people: try inquiry.people_for(both, asked.size),
     first: form.activities[inquiry.first].id,
     second: form.activities[inquiry.second].id,
     village: village.map(at => form.villages[at].id),

@@ -6,7 +6,7 @@ import ./census {
 }
 import ./crowd { Person, agrees, on_both, register_adds_up }
 import ./evidence { Evidence, Overlap }
-import ./form { Fact, Form, Village, activities_cover, has_id }
+import ./form { Fact, Form, Share, Village, activities_cover, has_id }
 
 pub data Place { key id: Int, name: Text, bounds: Bounds }
 
@@ -189,7 +189,7 @@ spec fn population_served(village: Village) -> Int {
 }
 
 // Gives none for a village where nobody came.
-fn bounds_of(form: Form, village: Village) -> Bounds? fails Conflict {
+pub fn bounds_of(form: Form, village: Village) -> Bounds? fails Conflict {
   claim if succeeds { (result is none) == not is_served(village) }
   claim if succeeds and result is some(bounds) {
     village.population == bounds.evidence.population and every activity in form.activities {
@@ -289,14 +289,7 @@ fn overlap_of(form: Form, village: Village, fact: Fact) -> Overlap? {
   if fact.village is some(id) and id != village.id { return none }
 
   everyone = village.register(fact.first).attendance()
-  (least, most): (Int, Int) = match fact.share {
-    :exactly => (fact.people, fact.people)
-    :at_least => (fact.people, everyone)
-    :at_most => (0, fact.people)
-    :everyone => (everyone, everyone)
-    :nobody => (0, 0)
-  }
-
+  (least, most) = limits_on_repeats(fact.share, fact.people, everyone)
   first = try form.activities.find_where(it => it.id == fact.first)
   second = try form.activities.find_where(it => it.id == fact.second)
   prove every crowd: List<Person> {
@@ -311,4 +304,15 @@ fn overlap_of(form: Form, village: Village, fact: Fact) -> Overlap? {
   }
 
   Overlap { first, second, least, most }
+}
+
+// The least and the most who came to both, by a fact whose first register has `everyone` on it.
+pub fn limits_on_repeats(share: Share, people: Int, everyone: Int) -> (Int, Int) {
+  match share {
+    :exactly => (people, people)
+    :at_least => (people, everyone)
+    :at_most => (0, people)
+    :everyone => (everyone, everyone)
+    :nobody => (0, 0)
+  }
 }

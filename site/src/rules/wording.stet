@@ -5,6 +5,7 @@ import ./form { Fact, Form, Village }
 import ./headline { judge }
 import ./losses { Cut, Loss }
 import ./reach { Reach }
+import ./year_evidence { Seat }
 import ./yearbook { Yearbook }
 
 pub fn people(count: Int) -> Text { count.with_noun("person", "people") }
@@ -71,13 +72,21 @@ pub fn explain_verdict(headline: Int, reach: Reach) -> Text {
 
 pub fn explain_conflict(form: Form, village: Village, conflict: Conflict) -> Text {
   names = form.activities.map(activity => activity.name)
-  population = village.population else 0
+  attendances = form.activities.map(activity => village.register(activity.id).attendance())
+  explain_among(names, attendances, village.population else 0, conflict)
+}
 
+// The lists have each register that the conflict could name.
+pub fn explain_among(
+  names: [Text],
+  attendances: [Int],
+  population: Int,
+  conflict: Conflict,
+) -> Text {
   match conflict {
     :no_population => "Enter its population, since people attended there."
-    :overfull(at) =>
-      "{names[at]} counted {people(village.register(form.activities[at].id).attendance())}, "
-        + "but the population is {population.with_commas()}. Count each person once, in the village where they live."
+    :overfull(at) => "{names[at]} counted {people(attendances[at])}, "
+      + "but the population is {population.with_commas()}. Count each person once, in the village where they live."
     :crowded(least) => "The registers need at least {people(least)}, but the population is {population.with_commas()}."
     :facts_disagree(first, second, least, most) => "One fact puts at least {people(least)} at both "
       + "{names[first]} and {names[second]}, and another at most {most.with_commas()}."
@@ -165,4 +174,9 @@ pub fn village_name(form: Form, id: Int) -> Text {
 
 pub fn activity_name(form: Form, id: Int) -> Text {
   form.activity(id)?.name else panic("a form names only its own activities")
+}
+
+pub fn seat_name(book: Yearbook, seat: Seat) -> Text {
+  form = book.quarters[seat.season]
+  "{form.activities[seat.register].name} in Q{form.quarter}"
 }

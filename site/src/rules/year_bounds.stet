@@ -8,6 +8,7 @@ import ./year_evidence { Tie, YearEvidence }
 pub type YearBounds {
   pub readonly evidence: YearEvidence,
   pub readonly joined: Bounds,
+  pub readonly attendance: Int,
   pub readonly lower: Int,
   pub readonly upper: Int,
 }
@@ -36,7 +37,8 @@ pub fn YearBounds.of(evidence: YearEvidence) -> YearBounds fails Conflict {
   upper = min(joined.upper.people, upper_by_quarters(evidence))
   if lower > upper { fail Conflict.too_many_people(lower, upper) }
 
-  YearBounds { evidence, joined, lower, upper }
+  attendance = evidence.seasons.sum(season => season.bounds.evidence.attendance())
+  YearBounds { evidence, joined, attendance, lower, upper }
 }
 
 // The quarters' upper bounds added up, less the most repeats that any one fact gives.
@@ -47,8 +49,4 @@ pub fn upper_by_quarters(evidence: YearEvidence) -> Int {
 
 pub fn strongest_tie(evidence: YearEvidence) -> Tie? {
   evidence.ties.filter(tie => tie.least > 0).max_by(tie => tie.least)
-}
-
-pub fn YearBounds.attendance(self) -> Int {
-  @evidence.seasons.sum(season => season.bounds.evidence.attendance())
 }

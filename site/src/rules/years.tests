@@ -1,10 +1,11 @@
 // Forms of several quarters, for tests.
 import ./ages { read_bands }
 import ./changes { add_activity, add_village, set_count }
+import ./districts { Eighth, Inquiry, Resident, Third, honest_form }
 import ./form { Form, Share }
 import ./register { Headcount, Line }
-import ./samples { line }
-import ./year_changes { start_next_quarter }
+import ./samples { Quarter, Visit, line }
+import ./year_changes { add_link, start_next_quarter }
 import ./yearbook { Link, Session, Yearbook }
 
 // The ids of the village and the activity, in every quarter.
@@ -36,5 +37,68 @@ pub fn came_again(share: Share, people: Headcount = 0, first: Int = 2, second: I
     first: Session { quarter: first - 1, activity: clinic },
     second: Session { quarter: second - 1, activity: clinic },
     village: "Ridge",
+  }
+}
+
+// A resident over a year. Quarters are counted from 0 here, and `birthday` is the last one in which
+// they're still of their first age.
+pub data Native {
+  village: Third,
+  is_female: Bool,
+  age_choice: Eighth,
+  birthday: Quarter,
+  visits: List<(Quarter, Eighth, Visit)>,
+}
+
+pub fn Native.during(self, quarter: Int) -> Resident {
+  Resident {
+    village: @village,
+    is_female: @is_female,
+    age_choice: @age_choice,
+    visits: @visits.filter(it => it.0 == quarter).map(it => (it.1, it.2)),
+    is_older: quarter > @birthday,
+  }
+}
+
+pub fn Native.came(self) -> Bool { [0, 1, 2, 3].any(quarter => @during(quarter).came()) }
+
+// Something that was looked into, about its first activity in one quarter and its second in another,
+// or in the same one.
+pub data YearInquiry { first: Quarter, second: Quarter, about: Inquiry }
+
+// Four quarters, filled in honestly. Every other one lists its villages and activities backward.
+pub fn honest_year(natives: [Native], inquiries: [YearInquiry]) -> Yearbook {
+  var book = Yearbook {
+    quarters: List.filled_by(4, at => {
+      within = inquiries.filter(it => it.first == at and it.second == at).map(it => it.about)
+      Form { ..honest_form(natives.map(it => it.during(at)), within), id: 7 - at, quarter: at + 1 }
+    }),
+  }
+
+  for inquiry in inquiries { add_link(edit book, finding(book, natives, inquiry) else continue) }
+
+  for at in [1, 3] {
+    book.quarters[at].villages.reverse()
+    book.quarters[at].activities.reverse()
+  }
+
+  book
+}
+
+fn finding(book: Yearbook, natives: [Native], inquiry: YearInquiry) -> Link? {
+  if inquiry.first == inquiry.second { return none }
+  about = inquiry.about
+  village = if about.share.has_number { some(about.village else 0) } else { about.village }
+  asked = natives.filter(
+    it => it.during(inquiry.first).came_to(about.first) and (village else it.village) == it.village
+  )
+  both = asked.count(it => it.during(inquiry.second).came_to(about.second))
+  (first, second) = (book.quarters[inquiry.first], book.quarters[inquiry.second])
+  Link {
+    share: about.share,
+    people: try about.people_for(both, asked.size),
+    first: Session { quarter: first.id, activity: first.activities[about.first].id },
+    second: Session { quarter: second.id, activity: second.activities[about.second].id },
+    village: village.map(at => "Village {at}"),
   }
 }
