@@ -46,8 +46,8 @@ view Page() {
     <Welcome/>
     <Quarters/>
     // What's been typed in one quarter's field must never be saved in another's.
-    <div class="desk" key={state.form.id}>
-      <Parts/>
+    <div class="desk" key={if state.is_year_open { none } else { some(state.form.id) }}>
+      if not state.is_year_open { <Parts/> }
       <Summary/>
     </div>
     <Glance/>

@@ -10,8 +10,11 @@ import ./rules/example { example }
 import ./rules/form { Form, read_form }
 import ./rules/losses { Cut, Loss }
 import ./rules/reach { problems_in, reach_of }
+import ./rules/register { Headcount }
 import ./rules/wording
 import ./rules/year_changes
+import ./rules/year_problems { year_problems_in }
+import ./rules/year_reach { year_reach_of }
 import ./rules/yearbook { Yearbook, read_yearbook }
 
 var history = History<Yearbook>.new(max_steps: 100)
@@ -55,19 +58,37 @@ pub live has_several = @book.quarters.size > 1
 // The id of the quarter that's open in this tab.
 var opened = @book.latest().id
 
-pub fn open_quarter(id: Int) { @opened = id }
+// The year to date is shown in its place.
+var wants_year = false
+pub live is_year_open = @wants_year and @has_several
+
+pub fn open_quarter(id: Int) { (@opened, @wants_year) = (id, false) }
+
+pub fn open_year() { @wants_year = true }
 
 // If the open quarter goes, the latest is open from then on, even once another tab adds a later
 // one.
 task stay_in_quarter {
-  restart on @form.id, @opened
+  restart on @form.id, @opened, @is_year_open
 
-  @opened = @form.id
+  (@opened, @wants_year) = (@form.id, @is_year_open)
 }
 
 pub live form = @book.quarter(@opened) else @book.latest()
 pub live reach = reach_of(@form)
 pub live problems = if @reach is none { problems_in(@form) } else { [] }
+
+// The year is worked out only while it's shown, so that it can't slow the entering of counts.
+live year_figures: Yearbook? = if @is_year_open { Yearbook { ..@book, headline: none } } else { none }
+pub live year_reach = if @year_figures is some(figures) { year_reach_of(figures) } else { none }
+pub live year_problems =
+  if @year_figures is some(figures) and @year_reach is none { year_problems_in(figures) } else { [] }
+
+// These are the open quarter's, or else the year's.
+pub live period = if @is_year_open { @book.period() } else { @form.period() }
+pub live totals = if @is_year_open { @year_reach?.totals() } else { @reach?.totals() }
+pub live headline = if @is_year_open { @book.headline } else { @form.headline }
+
 live is_older_unreadable = @older.is_unreadable or (@older.found is none and @oldest.is_unreadable)
 pub live is_unreadable = @saved.is_unreadable or (@saved.found is none and @is_older_unreadable)
 pub live can_undo = @history.can_undo()
@@ -119,6 +140,14 @@ fn area_to_move_from() -> page.StorageArea? {
 pub fn change(make_change: pure fn(edit Form) fails Refusal) -> ignorable Bool {
   id = @form.id
   change_year(book => year_changes.change_quarter(edit book, id, make_change))
+}
+
+pub fn set_headline(people: Headcount?) {
+  if @is_year_open {
+    change_year(book => book.headline = people)
+  } else {
+    change(form => form.headline = people)
+  }
 }
 
 pub fn change_details(make_change: pure fn(edit Form)) {
@@ -182,5 +211,5 @@ fn restore(restored: Yearbook) {
 
   // A step may be in a quarter that isn't on the screen.
   changed = seen.quarters.filter(was => restored.quarter(was.id) is some(now) and now != was)
-  if changed is [only] and only.id != @opened { toasts.show("That changed Q{only.quarter}.") }
+  if changed is [only] and (@is_year_open or only.id != @opened) { toasts.show("That changed Q{only.quarter}.") }
 }

@@ -1,5 +1,5 @@
 // Checks the number that a project wants to publish.
-import ./reach { Reach }
+import ./totals { Totals }
 
 pub table Verdict  | is_challenged: Bool | title: Str {
   too_low          | true                | "Fewer than your own registers show"
@@ -9,15 +9,15 @@ pub table Verdict  | is_challenged: Bool | title: Str {
   above_population | true                | "More people than live there"
 }
 
-pub fn judge(headline: Int, reach: Reach) -> Verdict {
-  claim result.is_challenged == not (reach.lower <= headline <= reach.upper)
+pub fn judge(headline: Int, totals: Totals) -> Verdict {
+  claim result.is_challenged == not (totals.lower <= headline <= totals.upper)
 
   // No headline gets by with more people than live there, or is called safe while it's in doubt.
-  claim if headline > reach.population { result == :above_population }
-  claim if result == :certain { headline <= reach.lower }
+  claim if headline > totals.population { result == :above_population }
+  claim if result == :certain { headline <= totals.lower }
 
-  if headline < reach.lower { return :too_low }
-  if headline == reach.lower { return :certain }
-  if headline <= reach.upper { return :possible }
-  if headline <= reach.population { :too_high } else { :above_population }
+  if headline < totals.lower { return :too_low }
+  if headline == totals.lower { return :certain }
+  if headline <= totals.upper { return :possible }
+  if headline <= totals.population { :too_high } else { :above_population }
 }

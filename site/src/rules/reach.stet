@@ -7,6 +7,7 @@ import ./census {
 import ./crowd { Person, agrees, on_both, register_adds_up }
 import ./evidence { Evidence, Overlap }
 import ./form { Fact, Form, Share, Village, activities_cover, has_id }
+import ./totals { Totals }
 
 pub data Place { key id: Int, name: Text, bounds: Bounds }
 
@@ -27,6 +28,16 @@ pub type Reach {
   )
   claim @lower == @places.sum(place => place.bounds.lower.people)
   claim @upper == @places.sum(place => place.bounds.upper.people)
+
+pub fn Reach.totals(self) -> Totals {
+  Totals {
+    villages: @places.size,
+    population: @population,
+    attendance: @attendance,
+    lower: @lower,
+    upper: @upper,
+  }
+}
 
 fn Reach.add(edit self, take place: Place) {
   @population += place.bounds.evidence.population

@@ -10,7 +10,7 @@ const byte_order_mark = "\u{feff}"
 
 pub fn report_csv(form: Form, reach: Reach) -> Text {
   var sheet = csv.Writer.for_people(',')
-  for paragraph in wording.summarize(form, reach) { sheet.write_row([paragraph]) }
+  for paragraph in wording.summarize(form, reach.totals()) { sheet.write_row([paragraph]) }
 
   for figures in [
     tables.people_by_village(reach),

@@ -4,7 +4,7 @@ import ./changes { Refusal, ages_lost }
 import ./form { Fact, Form, Village }
 import ./headline { judge }
 import ./losses { Cut, Loss }
-import ./reach { Reach }
+import ./totals { Totals }
 import ./year_evidence { Seat }
 import ./yearbook { Yearbook }
 
@@ -19,54 +19,56 @@ pub fn range(lower: Int, upper: Int) -> Text {
 }
 
 // The report in a few paragraphs. A challenge to the headline goes wherever the headline does.
-pub fn summarize(form: Form, reach: Reach) -> List<Text> {
-  var paragraphs: List<Text> = [state_finding(form, reach), explain_overlap(reach)]
-  if form.headline is some(headline) {
-    verdict = "{judge(headline, reach).title}. {explain_verdict(headline, reach)}"
-    paragraphs.push("The proposed headline is {people(headline)}. {verdict}")
-  }
-
-  paragraphs
+pub fn summarize(form: Form, totals: Totals) -> List<Text> {
+  [state_finding(form.project, form.period(), totals), explain_overlap(totals)]
+    + state_verdict(form.headline, totals)
 }
 
-pub fn state_finding(form: Form, reach: Reach) -> Text {
-  project: Str = if form.project.is_blank() { "the project" } else { form.project.trim() }
-  reached = if reach.lower == reach.upper {
-    "exactly {people(reach.lower)}"
+// It has no paragraph if there's no headline.
+pub fn state_verdict(proposed: Int?, totals: Totals) -> List<Text> {
+  headline = proposed else return []
+  verdict = "{judge(headline, totals).title}. {explain_verdict(headline, totals)}"
+  ["The proposed headline is {people(headline)}. {verdict}"]
+}
+
+pub fn state_finding(name: Str, period: Str, totals: Totals) -> Text {
+  project: Str = if name.is_blank() { "the project" } else { name.trim() }
+  reached = if totals.lower == totals.upper {
+    "exactly {people(totals.lower)}"
   } else {
-    "at least {reach.lower.with_commas()} and at most {reach.upper.with_commas()} different people"
+    "at least {totals.lower.with_commas()} and at most {totals.upper.with_commas()} different people"
   }
 
-  "In {form.period()}, {project} reached {reached}, in {reach.places.size.with_noun("village", "villages")} "
-    + "with a population of {reach.population.with_commas()}."
+  "In {period}, {project} reached {reached}, in {totals.villages.with_noun("village", "villages")} "
+    + "with a population of {totals.population.with_commas()}."
 }
 
-pub fn explain_overlap(reach: Reach) -> Text {
-  total = "The registers add up to {reach.attendance.with_noun("attendance", "attendances")}."
-  if reach.lower == reach.attendance { return "{total} Nobody can have been counted twice." }
+pub fn explain_overlap(totals: Totals) -> Text {
+  total = "The registers add up to {totals.attendance.with_noun("attendance", "attendances")}."
+  if totals.lower == totals.attendance { return "{total} Nobody can have been counted twice." }
 
-  repeats = range(reach.attendance - reach.upper, reach.attendance - reach.lower)
+  repeats = range(totals.attendance - totals.upper, totals.attendance - totals.lower)
   "{total} That counts a person once for each activity that they came to, and such repeats make up {repeats} of it."
 }
 
-pub fn explain_verdict(headline: Int, reach: Reach) -> Text {
-  (lower, upper) = (reach.lower.with_commas(), reach.upper.with_commas())
+pub fn explain_verdict(headline: Int, totals: Totals) -> Text {
+  (lower, upper) = (totals.lower.with_commas(), totals.upper.with_commas())
   too_many = "The most you could have reached is {upper}, so this is at least "
-    + "{(headline - reach.upper).with_commas()} too many."
-  cause = if headline == reach.attendance {
+    + "{(headline - totals.upper).with_commas()} too many."
+  cause = if headline == totals.attendance {
     " It adds up attendances, which counts some people more than once."
   } else {
     ""
   }
 
-  match judge(headline, reach) {
+  match judge(headline, totals) {
     :too_low => "However many came twice, you reached {lower} or more, so this leaves out at least "
-      + "{people(reach.lower - headline)}."
+      + "{people(totals.lower - headline)}."
     :certain => "Your registers show at least this many different people."
-    :possible => "You can be sure of {lower}. The other {(headline - reach.lower).with_commas()} "
+    :possible => "You can be sure of {lower}. The other {(headline - totals.lower).with_commas()} "
       + "may have been counted already."
     :too_high => "{too_many}{cause}"
-    :above_population => "The villages served have {people(reach.population)}. {too_many}{cause}"
+    :above_population => "The villages served have {people(totals.population)}. {too_many}{cause}"
   }
 }
 

@@ -4,6 +4,7 @@ import ./evidence { Evidence }
 import ./form { Form }
 import ./reach { bounds_of, limits_on_repeats }
 import ./register { Register }
+import ./totals { Totals }
 import ./year_bounds { YearBounds }
 import ./year_census { YearCensus }
 import ./year_evidence { Season, Seat, Tie, YearEvidence }
@@ -24,6 +25,16 @@ pub type YearReach {
   claim @attendance == @places.sum(place => place.bounds.attendance)
   claim @lower == @places.sum(place => place.bounds.lower)
   claim @upper == @places.sum(place => place.bounds.upper)
+
+pub fn YearReach.totals(self) -> Totals {
+  Totals {
+    villages: @places.size,
+    population: @population,
+    attendance: @attendance,
+    lower: @lower,
+    upper: @upper,
+  }
+}
 
 fn YearReach.add(edit self, take place: YearPlace) {
   @population += place.bounds.evidence.population

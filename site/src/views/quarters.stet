@@ -1,4 +1,4 @@
-// The bar that shows which quarter is open, and opens another.
+// The bar that shows which quarter is open, and opens another or the year to date.
 import ../state
 
 pub view Quarters() {
@@ -6,11 +6,15 @@ pub view Quarters() {
   <nav class="quarters" aria-label="Quarters">
     <div class="segmented">
       for form in state.book.quarters {
-        <button aria-pressed={form.id == state.form.id} on.click={state.open_quarter(form.id)}>
+        <button
+          aria-pressed={not state.is_year_open and form.id == state.form.id}
+          on.click={state.open_quarter(form.id)}
+        >
           "Q{form.quarter}"
         </button>
       }
+      <button aria-pressed={state.is_year_open} on.click={state.open_year()}>"Year to date"</button>
     </div>
-    <p>{state.form.period()}</p>
+    <p>{state.period}</p>
   </nav>
 }

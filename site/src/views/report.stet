@@ -37,11 +37,11 @@ view Finding(form: Form, reach: Reach) {
     <h2>"People reached, {form.period()}"</h2>
     <p class="byline">{@details.join(" · ")}</p>
   </hgroup>
-  <p class="finding">{wording.state_finding(form, reach)}</p>
+  <p class="finding">{wording.state_finding(form.project, form.period(), reach.totals())}</p>
   if form.headline is some(headline) {
     <section>
       <h3>"The proposed headline: {wording.people(headline)}"</h3>
-      <VerdictBox headline={headline} reach={reach}/>
+      <VerdictBox headline={headline} totals={reach.totals()}/>
     </section>
   }
 }
@@ -52,7 +52,7 @@ view Overlap(form: Form, reach: Reach) {
 
   <section class="overlap">
     <h3>"Where the counts overlap"</h3>
-    <p>{wording.explain_overlap(reach)}</p>
+    <p>{wording.explain_overlap(reach.totals())}</p>
     <div class="track tall" aria-hidden="true">
       <span class="certain" style.width="{percent(reach.lower, reach.attendance)}%"></span>
       <span class="possible" style.width="{percent(@undecided, reach.attendance)}%"></span>

@@ -15,7 +15,7 @@ pub view Sharing(form: Form, reach: Reach) {
     <button on.click={Files.download(File([report_csv(form, reach)], form.file_name("csv")))}>
       <Icon name={icons.download}/>"Download the tables"
     </button>
-    <button on.click={copy_text(wording.summarize(form, reach).join("\n\n"))}>
+    <button on.click={copy_text(wording.summarize(form, reach.totals()).join("\n\n"))}>
       <Icon name={icons.clipboard}/>"Copy the summary"
     </button>
   </div>

@@ -1,25 +1,29 @@
-// The panel beside the form, which has the bounds and checks the headline.
+// The panel beside the form, which has the bounds and checks the headline. It's about the open
+// quarter, or else the year.
 import icons { Icon }
 import ../rules/headline { judge }
-import ../rules/reach { Reach }
 import ../rules/register { Headcount }
+import ../rules/totals { Totals }
 import ../rules/wording
+import ../rules/yearbook { list_quarters }
 import ../state
 import ./guarded { Guarded }
 import ./scale { Scale }
 
 pub view Summary() {
   <aside id="summary" class="summary" aria-label="Result">
-    <h2 class="eyebrow">"Different people reached"</h2>
-    match state.reach {
+    <h2 class="eyebrow">
+      "Different people reached" if state.has_several { " in {state.period}" }
+    </h2>
+    match state.totals {
       none => <Problems/>
-      some(reach) if reach.places.is_empty() => <p class="muted">
+      some(totals) if totals.villages == 0 => <p class="muted">
         "Add a village, an activity and its attendance, and the range will show here."
       </p>
-      some(reach) => {
-        <p class="range">{wording.range(reach.lower, reach.upper)}</p>
-        <Scale reach={reach} headline={state.form.headline}/>
-        <HeadlineCheck reach={reach}/>
+      some(totals) => {
+        <p class="range">{wording.range(totals.lower, totals.upper)}</p>
+        <Scale totals={totals} headline={state.headline}/>
+        <HeadlineCheck totals={totals}/>
       }
     }
   </aside>
@@ -28,9 +32,9 @@ pub view Summary() {
 // On a narrow screen the summary is under the form, so this keeps the range in sight.
 pub view Glance() {
   <button class="glance primary" on.click={Window.scroll_to("summary")}>
-    if state.reach is some(reach) {
-      <span>"People reached: "<b>{wording.range(reach.lower, reach.upper)}</b></span>
-      if state.form.headline is some(headline) and judge(headline, reach).is_challenged {
+    if state.totals is some(totals) {
+      <span>"People reached: "<b>{wording.range(totals.lower, totals.upper)}</b></span>
+      if state.headline is some(headline) and judge(headline, totals).is_challenged {
         <span class="badge danger">"Check headline"</span>
       }
     } else {
@@ -42,17 +46,25 @@ pub view Glance() {
 pub view Problems() {
   <div class="verdict challenged" role="alert">
     <strong><Icon name={icons.triangle_alert}/>"No range until this is put right"</strong>
-    for problem in state.problems {
-      village = state.form.village(problem.id) else continue
-      <p class="problem">
-        <b>"{village.name}: "</b>{wording.explain_conflict(state.form, village, problem.conflict)}
-      </p>
+    if state.is_year_open {
+      for at, problem in state.year_problems key at {
+        <p class="problem">
+          <b>"{problem.village}, {list_quarters(problem.quarters)}: "</b>{problem.reason}
+        </p>
+      }
+    } else {
+      for problem in state.problems {
+        village = state.form.village(problem.id) else continue
+        <p class="problem">
+          <b>"{village.name}: "</b>{wording.explain_conflict(state.form, village, problem.conflict)}
+        </p>
+      }
     }
   </div>
 }
 
-view HeadlineCheck(reach: Reach) {
-  <Guarded saved={:number(state.form.headline)}>
+view HeadlineCheck(totals: Totals) {
+  <Guarded saved={:number(state.headline)}>
     <label>
       "Your headline"
       <span class="input">
@@ -61,27 +73,27 @@ view HeadlineCheck(reach: Reach) {
           aria-label="Your headline"
           inputmode="numeric"
           autocomplete="off"
-          value={state.form.headline}
-          on.change={state.change(form => form.headline = value)}
+          value={state.headline}
+          on.change={state.set_headline(value)}
         />
         <span>"people reached"</span>
       </span>
     </label>
   </Guarded>
-  <button on.click={state.change(form => form.headline = Headcount.of(reach.lower))}>
-    "Say “at least {reach.lower.with_commas()}”"
+  <button on.click={state.set_headline(Headcount.of(totals.lower))}>
+    "Say “at least {totals.lower.with_commas()}”"
   </button>
   <div role="status">
-    if state.form.headline is some(headline) {
-      <VerdictBox headline={headline} reach={reach}/>
+    if state.headline is some(headline) {
+      <VerdictBox headline={headline} totals={totals}/>
     } else {
       <p class="muted">"Type the number that you plan to publish, and press Enter to check it."</p>
     }
   </div>
 }
 
-pub view VerdictBox(headline: Int, reach: Reach) {
-  live verdict = judge(headline, reach)
+pub view VerdictBox(headline: Int, totals: Totals) {
+  live verdict = judge(headline, totals)
 
   <div class="verdict" class.challenged={@verdict.is_challenged} class.safe={@verdict == :certain}>
     <strong>
@@ -92,6 +104,6 @@ pub view VerdictBox(headline: Int, reach: Reach) {
       }
       {@verdict.title}
     </strong>
-    <p>{wording.explain_verdict(headline, reach)}</p>
+    <p>{wording.explain_verdict(headline, totals)}</p>
   </div>
 }
