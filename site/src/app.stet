@@ -15,6 +15,7 @@ import ./views/report { Report }
 import ./views/summary { Glance, Summary }
 import ./views/toolbar { Toolbar, Welcome }
 import ./views/villages { Villages }
+import ./views/year_report { YearReport }
 
 const config = site.Config { base: "./" }
 
@@ -47,7 +48,7 @@ view Page() {
     <Quarters/>
     // What's been typed in one quarter's field must never be saved in another's.
     <div class="desk" key={if state.is_year_open { none } else { some(state.form.id) }}>
-      if not state.is_year_open { <Parts/> }
+      if state.is_year_open { <main class="stack"><YearReport/></main> } else { <Parts/> }
       <Summary/>
     </div>
     <Glance/>

@@ -23,7 +23,7 @@ pub type Table {
   claim every row in @rows { row.figures.size == @headings.size }
   claim every column, total in @totals { total == @rows.sum(row => row.figures[column]) }
 
-fn Table.new(title: Str, corner: Str, headings: List<Text>, rows: List<Row>) -> Table {
+pub fn Table.new(title: Str, corner: Str, headings: List<Text>, rows: List<Row>) -> Table {
   proved require every row in rows { row.figures.size == headings.size }
 
   totals = List.filled_by(headings.size, column => rows.sum(row => row.figures[column]))

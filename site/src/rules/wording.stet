@@ -1,7 +1,7 @@
 // The sentences in which the page gives its findings.
 import ./bounds { Conflict }
 import ./changes { Refusal, ages_lost }
-import ./form { Fact, Form, Village }
+import ./form { Fact, Form, Share, Village }
 import ./headline { judge }
 import ./losses { Cut, Loss }
 import ./totals { Totals }
@@ -43,12 +43,12 @@ pub fn state_finding(name: Str, period: Str, totals: Totals) -> Text {
     + "with a population of {totals.population.with_commas()}."
 }
 
-pub fn explain_overlap(totals: Totals) -> Text {
+pub fn explain_overlap(totals: Totals, counted_for: Str = "each activity that they came to") -> Text {
   total = "The registers add up to {totals.attendance.with_noun("attendance", "attendances")}."
   if totals.lower == totals.attendance { return "{total} Nobody can have been counted twice." }
 
   repeats = range(totals.attendance - totals.upper, totals.attendance - totals.lower)
-  "{total} That counts a person once for each activity that they came to, and such repeats make up {repeats} of it."
+  "{total} That counts a person once for {counted_for}, and such repeats make up {repeats} of it."
 }
 
 pub fn explain_verdict(headline: Int, totals: Totals) -> Text {
@@ -160,14 +160,13 @@ fn warn_of_bands(unknown: Int, widened: Int) -> Warning {
 }
 
 pub fn state_fact(form: Form, fact: Fact) -> Text {
-  who = if fact.share.has_number {
-    "{fact.share.label} {people(fact.people)}"
-  } else {
-    "{fact.share.label}"
-  }
+  (first, second) = (activity_name(form, fact.first), activity_name(form, fact.second))
+  state_share(fact.village.map(id => village_name(form, id)), fact.share, fact.people, first, second)
+}
 
-  place = if fact.village is some(id) { village_name(form, id) } else { "every village" }
-  "In {place}, {who.lower_ascii()} at {activity_name(form, fact.first)} also came to {activity_name(form, fact.second)}."
+pub fn state_share(village: Text?, share: Share, count: Int, first: Str, second: Str) -> Text {
+  who = if share.has_number { "{share.label} {people(count)}" } else { "{share.label}" }
+  "In {village else "every village"}, {who.lower_ascii()} at {first} also came to {second}."
 }
 
 pub fn village_name(form: Form, id: Int) -> Text {

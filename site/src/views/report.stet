@@ -1,8 +1,12 @@
 // The report that's sent on, which explains the overlap.
+import browser
 import ../rules/form { Form }
 import ../rules/reach { Reach }
+import ../rules/spreadsheet { report_csv }
 import ../rules/tables { Table }
+import ../rules/totals { Totals }
 import ../rules/wording
+import ../rules/working { lower_terms, upper_terms }
 import ../state
 import ./figures { Figures }
 import ./scale { percent }
@@ -11,60 +15,85 @@ import ./summary { Problems, VerdictBox }
 import ./village_working { VillageWorking }
 
 pub view Report() {
-  match state.reach {
-    none => <section class="sheet"><h2>"Report"</h2><Problems/></section>
-    some(reach) if reach.places.is_empty() => <section class="sheet">
-      <h2>"Report"</h2>
+  form = state.form
+
+  if state.reach is some(reach) and not reach.places.is_empty() {
+    <Sharing
+      on.download={Files.download(File([report_csv(form, reach)], form.file_name("csv")))}
+      on.copy_summary={sharing.copy_paragraphs(wording.summarize(form, reach.totals()))}
+    />
+    <article class="sheet report">
+      <Finding
+        period={form.period()}
+        details={[form.project, form.district, form.officer]}
+        finding={wording.state_finding(form.project, form.period(), reach.totals())}
+        headline={form.headline}
+        totals={reach.totals()}
+      />
+      <Overlap
+        explanation={wording.explain_overlap(reach.totals())}
+        totals={reach.totals()}
+        table={tables.people_by_village(reach)}
+      />
+      <Facts form={form}/>
+      <Breakdowns form={form} reach={reach}/>
+      <Working form={form} reach={reach}/>
+      <Assumptions>
+        <li>"A person has the same age and sex on every register that records them."</li>
+      </Assumptions>
+    </article>
+  } else {
+    <NoReport/>
+  }
+}
+
+pub view NoReport() {
+  <section class="sheet">
+    <h2>"Report"</h2>
+    if state.totals is none {
+      <Problems/>
+    } else {
       <p class="empty">"There's nothing to report until some attendance is entered."</p>
-    </section>
-    some(reach) => {
-      <Sharing form={state.form} reach={reach}/>
-      <article class="sheet report">
-        <Finding form={state.form} reach={reach}/>
-        <Overlap form={state.form} reach={reach}/>
-        <Breakdowns form={state.form} reach={reach}/>
-        <Working form={state.form} reach={reach}/>
-        <Assumptions/>
-      </article>
     }
-  }
+  </section>
 }
 
-view Finding(form: Form, reach: Reach) {
-  live details = [form.project, form.district, form.officer].filter(text => not text.is_blank())
-
+pub view Finding(period: Str, details: List<Text>, finding: Str, headline: Int?, totals: Totals) {
   <hgroup>
-    <h2>"People reached, {form.period()}"</h2>
-    <p class="byline">{@details.join(" · ")}</p>
+    <h2>"People reached, {period}"</h2>
+    <p class="byline">{details.filter(text => not text.is_blank()).join(" · ")}</p>
   </hgroup>
-  <p class="finding">{wording.state_finding(form.project, form.period(), reach.totals())}</p>
-  if form.headline is some(headline) {
+  <p class="finding">{finding}</p>
+  if headline is some(people) {
     <section>
-      <h3>"The proposed headline: {wording.people(headline)}"</h3>
-      <VerdictBox headline={headline} totals={reach.totals()}/>
+      <h3>"The proposed headline: {wording.people(people)}"</h3>
+      <VerdictBox headline={people} totals={totals}/>
     </section>
   }
 }
 
-view Overlap(form: Form, reach: Reach) {
-  live undecided = reach.upper - reach.lower
-  live repeats = reach.attendance - reach.upper
+pub view Overlap(explanation: Str, totals: Totals, table: Table) {
+  live undecided = totals.upper - totals.lower
+  live repeats = totals.attendance - totals.upper
 
   <section class="overlap">
     <h3>"Where the counts overlap"</h3>
-    <p>{wording.explain_overlap(reach.totals())}</p>
+    <p>{explanation}</p>
     <div class="track tall" aria-hidden="true">
-      <span class="certain" style.width="{percent(reach.lower, reach.attendance)}%"></span>
-      <span class="possible" style.width="{percent(@undecided, reach.attendance)}%"></span>
-      <span class="tally" style.width="{percent(@repeats, reach.attendance)}%"></span>
+      <span class="certain" style.width="{percent(totals.lower, totals.attendance)}%"></span>
+      <span class="possible" style.width="{percent(@undecided, totals.attendance)}%"></span>
+      <span class="tally" style.width="{percent(@repeats, totals.attendance)}%"></span>
     </div>
     <ul class="legend">
-      <li><i class="certain"></i>"Different people: {reach.lower.with_commas()}"</li>
+      <li><i class="certain"></i>"Different people: {totals.lower.with_commas()}"</li>
       <li><i class="possible"></i>"Could be either: {@undecided.with_commas()}"</li>
       <li><i class="tally"></i>"Repeats: {@repeats.with_commas()}"</li>
     </ul>
-    <TitledFigures table={tables.people_by_village(reach)}/>
+    <TitledFigures table={table}/>
   </section>
+}
+
+view Facts(form: Form) {
   <section>
     <h3>"What's known about repeats"</h3>
     if form.facts.is_empty() {
@@ -72,15 +101,17 @@ view Overlap(form: Form, reach: Reach) {
     } else {
       <ul class="known">
         for fact in form.facts {
-          <li>
-            {wording.state_fact(form, fact)} if not fact.source.is_blank() {
-              <span class="muted">" ({fact.source})"</span>
-            }
-          </li>
+          <Known sentence={wording.state_fact(form, fact)} source={fact.source}/>
         }
       </ul>
     }
   </section>
+}
+
+pub view Known(sentence: Str, source: Str) {
+  <li>
+    {sentence} if not source.is_blank() { <span class="muted">" ({source})"</span> }
+  </li>
 }
 
 view Breakdowns(form: Form, reach: Reach) {
@@ -104,7 +135,7 @@ view Breakdowns(form: Form, reach: Reach) {
   </section>
 }
 
-view TitledFigures(table: Table) {
+pub view TitledFigures(table: Table) {
   <div class="titled"><h4>{table.title}</h4><Figures table={table}/></div>
 }
 
@@ -114,16 +145,24 @@ view Working(form: Form, reach: Reach) {
     <p>
       "The first sum counts only those who must be different people. The second takes everyone to be new, unless they're known to be a repeat. Repeats are in amber."
     </p>
-    for place in reach.places { <VillageWorking form={form} place={place}/> }
+    for place in reach.places {
+      <VillageWorking
+        name={place.name}
+        lower={lower_terms(form, place.bounds)}
+        upper={upper_terms(form, place.bounds)}
+        least={place.bounds.lower.people}
+        most={place.bounds.upper.people}
+      />
+    }
   </section>
 }
 
-view Assumptions() {
+pub view Assumptions(children: view()) {
   <section>
     <h3>"What this takes for granted"</h3>
     <ul>
       <li>"Each person is on a register once, and in the village where they live."</li>
-      <li>"A person has the same age and sex on every register that records them."</li>
+      children()
       <li>
         "The counts, populations and facts are right. If so, the true number is in the range. The range doesn't say which number in it is likeliest."
       </li>

@@ -1,30 +1,27 @@
 // Shows how one village's bounds were reached.
-import ../rules/form { Form }
-import ../rules/reach { Place }
-import ../rules/working { Term, lower_terms, upper_terms }
+import ../rules/working { Term }
 import ./scale { percent }
 
-pub view VillageWorking(form: Form, place: Place) {
-  live upper = upper_terms(form, place.bounds)
-  live uncapped = @upper.sum(term => term.added())
-  live excess = @uncapped - place.bounds.upper.people
+pub view VillageWorking(name: Str, lower: List<Term>, upper: List<Term>, least: Int, most: Int) {
+  live uncapped = upper.sum(term => term.added())
+  live excess = @uncapped - most
 
-  <div class="working" role="group" aria-label="Working for {place.name}">
-    <h4>{place.name}</h4>
+  <div class="working" role="group" aria-label="Working for {name}">
+    <h4>{name}</h4>
     <div class="pair">
       <ol class="lower">
-        <Terms terms={lower_terms(form, place.bounds)} scale={@uncapped} color="certain"/>
+        <Terms terms={lower} scale={@uncapped} color="certain"/>
         <li class="result">
-          <span>"At least"</span><b>{place.bounds.lower.people.with_commas()}</b>
+          <span>"At least"</span><b>{least.with_commas()}</b>
         </li>
       </ol>
       <ol class="upper">
-        <Terms terms={@upper} scale={@uncapped} color="possible"/>
+        <Terms terms={upper} scale={@uncapped} color="possible"/>
         if @excess > 0 {
           <li><span>"More than live there"</span><b>"−{@excess.with_commas()}"</b></li>
         }
         <li class="result">
-          <span>"At most"</span><b>{place.bounds.upper.people.with_commas()}</b>
+          <span>"At most"</span><b>{most.with_commas()}</b>
         </li>
       </ol>
     </div>
@@ -39,9 +36,7 @@ view Terms(terms: List<Term>, scale: Int, color: Literal) {
       <span>{term.label}</span>
       <b>{term.added().with_commas()}</b>
       if term.repeats > 0 {
-        <small>
-          "{term.counted.with_commas()}, less {term.repeats.with_commas()} {term.reason}"
-        </small>
+        <small>{term.explain()}</small>
       }
       <div class="track" aria-hidden="true">
         <i

@@ -1,0 +1,21 @@
+import ./reach { reach_of }
+import ./year_reach { year_reach_of }
+import ./years { Native, YearInquiry, honest_year }
+
+test "the year's tables agree, and no sex has more people than it really has" (
+  natives: List<Native>,
+  inquiries: List<YearInquiry>,
+) {
+  set_time_limit(120s)
+  book = honest_year(natives, inquiries)
+  year = year_reach_of(book) else panic("it's honest")
+  expect attendance_by_quarter(book).totals == [people_by_village(year).totals[1]]
+  for at, is_female in [true, false] {
+    people = people_by_sex(year).rows[at].figures[0]
+    expect people <= natives.count(it => it.came() and it.is_female == is_female)
+    for form in book.quarters {
+      reach = reach_of(form) else panic("it's honest")
+      expect people >= tables.people_by_sex(reach).rows[at].figures[0]
+    }
+  }
+}

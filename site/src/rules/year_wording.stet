@@ -1,0 +1,48 @@
+// The sentences of the year's report.
+import ./reach { reach_of }
+import ./totals { Totals }
+import ./wording
+import ./yearbook { Link, Session, Yearbook }
+
+pub const why_not_added = "These can't be added up. Someone who came in several quarters is in the "
+  + "range of each, but is counted just once in the year's."
+
+pub const assumptions: List<Text> = [
+  "People keep their village and their sex. Between quarters they may turn one year older, once in "
+    + "the year, and they never get younger.",
+  "A village's population is its largest among the quarters in which it was served. That's taken "
+    + "to include everyone who lived there during the year.",
+]
+
+// The report in a few paragraphs. The quarters' ranges and the assumptions go wherever it does.
+pub fn summarize(book: Yearbook, totals: Totals) -> List<Text> {
+  ranges = "Each quarter has its own range. {quarter_ranges(book).join(". ")}. {why_not_added}"
+  [state_finding(book, totals), explain_overlap(totals), ranges]
+    + wording.state_verdict(book.headline, totals)
+    + [assumptions.join(" ")]
+}
+
+pub fn state_finding(book: Yearbook, totals: Totals) -> Text {
+  wording.state_finding(book.latest().project, book.period(), totals)
+}
+
+pub fn explain_overlap(totals: Totals) -> Text {
+  wording.explain_overlap(totals, counted_for: "each activity that they came to in each quarter")
+}
+
+pub fn quarter_ranges(book: Yearbook) -> List<Text> {
+  book.quarters.map(form => {
+    reach = reach_of(form) else panic("a year has a range only if its quarters do")
+    "{form.period()}: {wording.range(reach.lower, reach.upper)}"
+  })
+}
+
+pub fn state_link(book: Yearbook, link: Link) -> Text {
+  (first, second) = (session_name(book, link.first), session_name(book, link.second))
+  wording.state_share(link.village, link.share, link.people, first, second)
+}
+
+pub fn session_name(book: Yearbook, session: Session) -> Text {
+  form = book.quarter(session.quarter) else panic("a year names only its own quarters")
+  "{wording.activity_name(form, session.activity)} in Q{form.quarter}"
+}

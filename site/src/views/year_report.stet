@@ -1,0 +1,96 @@
+// The report for the year to date, which explains why it isn't the quarters added up.
+import browser
+import ../rules/spreadsheet { year_report_csv }
+import ../rules/working { year_lower_terms, year_upper_terms }
+import ../rules/year_reach { YearReach }
+import ../rules/year_tables
+import ../rules/year_wording
+import ../rules/yearbook { Yearbook }
+import ../state
+import ./report { Assumptions, Finding, Known, NoReport, Overlap, TitledFigures }
+import ./sharing { Sharing }
+import ./village_working { VillageWorking }
+
+pub view YearReport() {
+  if state.year_reach is some(year) and not year.places.is_empty() {
+    <Sharing
+      on.download={Files.download(
+        File([year_report_csv(state.book, year)], state.book.file_name("csv"))
+      )}
+      on.copy_summary={sharing.copy_paragraphs(year_wording.summarize(state.book, year.totals()))}
+    />
+    <Article book={state.book} year={year}/>
+  } else {
+    <NoReport/>
+  }
+}
+
+view Article(book: Yearbook, year: YearReach) {
+  live officers = Set.of(book.quarters.map(form => form.officer)).keys()
+
+  <article class="sheet report">
+    <Finding
+      period={book.period()}
+      details={[book.latest().project, book.latest().district] + @officers}
+      finding={year_wording.state_finding(book, year.totals())}
+      headline={book.headline}
+      totals={year.totals()}
+    />
+    <section class="by-quarter">
+      <h3>"Each quarter's own range"</h3>
+      <ul>
+        for range in year_wording.quarter_ranges(book) { <li>{range}</li> }
+      </ul>
+      <p>{year_wording.why_not_added}</p>
+    </section>
+    <Overlap
+      explanation={year_wording.explain_overlap(year.totals())}
+      totals={year.totals()}
+      table={year_tables.people_by_village(year)}
+    />
+    <section>
+      <h3>"Facts across quarters"</h3>
+      if book.links.is_empty() {
+        <p>"None was recorded, so nothing is assumed about who came back."</p>
+      } else {
+        <ul class="known">
+          for at, link in book.links key at {
+            <Known sentence={year_wording.state_link(book, link)} source={link.source}/>
+          }
+        </ul>
+      }
+    </section>
+    <section>
+      <h3>"Who was reached, and when"</h3>
+      <p>
+        "Each sex has as many people as the registers prove. Attendances aren't numbers of people, so those can be added up."
+      </p>
+      <div class="pair">
+        <TitledFigures table={year_tables.people_by_sex(year)}/>
+        <TitledFigures table={year_tables.attendance_by_quarter(book)}/>
+      </div>
+    </section>
+    <Working book={book} year={year}/>
+    <Assumptions>
+      for assumption in year_wording.assumptions { <li>{assumption}</li> }
+    </Assumptions>
+  </article>
+}
+
+view Working(book: Yearbook, year: YearReach) {
+  <section>
+    <h3>"The working, village by village"</h3>
+    <p>
+      "The first sum counts only those who must be different people, even after a birthday. The second takes everyone to be new, unless they're known to be a repeat. Repeats are in amber. Each quarter's report has the working for its own bounds."
+    </p>
+    for place in year.places {
+      <VillageWorking
+        name={place.name}
+        lower={year_lower_terms(book, place.bounds)}
+        upper={year_upper_terms(book, place.bounds)}
+        least={place.bounds.lower}
+        most={place.bounds.upper}
+      />
+    }
+  </section>
+}
