@@ -9,6 +9,7 @@ import ./rules/losses
 import ./state
 import ./views/age_bands { AgeBands }
 import ./views/attendance { Attendance }
+import ./views/links { Links }
 import ./views/quarters { Quarters }
 import ./views/repeats { Repeats }
 import ./views/report { Report }
@@ -27,15 +28,17 @@ claim never uses changes.remove_village except [losses.loss_from, state.carry_ou
 claim never uses changes.remove_activity except [losses.loss_from, state.carry_out]
 claim never uses changes.set_bands except [losses.loss_from, state.carry_out]
 
-table Part   | label: Str {
-  villages   | "Villages"
-  attendance | "Attendance"
-  repeats    | "Repeats"
-  age_bands  | "Age bands"
-  report     | "Report"
+table Part   | label: Str | is_yearly: Bool {
+  villages   | "Villages" | false
+  attendance | "Attendance" | false
+  repeats    | "Repeats" | true
+  age_bands  | "Age bands" | false
+  report     | "Report" | true
 }
 
-var part = Part.villages
+var quarter_part = Part.villages
+var year_part = Part.report
+live part = if state.is_year_open { @year_part } else { @quarter_part }
 
 view Page() {
   <div class="app">
@@ -48,7 +51,7 @@ view Page() {
     <Quarters/>
     // What's been typed in one quarter's field must never be saved in another's.
     <div class="desk" key={if state.is_year_open { none } else { some(state.form.id) }}>
-      if state.is_year_open { <main class="stack"><YearReport/></main> } else { <Parts/> }
+      <Parts/>
       <Summary/>
     </div>
     <Glance/>
@@ -63,9 +66,9 @@ view Parts() {
     <tabs.Tabs
       id="parts"
       aria-label="Parts of the form"
-      items={Part.all}
+      items={Part.all.filter(it => it.is_yearly or not state.is_year_open)}
       selected={@part}
-      on.select={@part = value}
+      on.select={if state.is_year_open { @year_part = value } else { @quarter_part = value }}
     >
       view label(item) { {item.label} }
     </tabs.Tabs>
@@ -73,9 +76,9 @@ view Parts() {
       match @part {
         :villages => <Villages/>
         :attendance => <Attendance/>
-        :repeats => <Repeats/>
+        :repeats => if state.is_year_open { <Links/> } else { <Repeats/> }
         :age_bands => <AgeBands/>
-        :report => <Report/>
+        :report => if state.is_year_open { <YearReport/> } else { <Report/> }
       }
     </tabs.Panel>
   </main>

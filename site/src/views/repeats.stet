@@ -65,6 +65,9 @@ pub view Repeats() {
     } else {
       <NewFact/>
     }
+    if state.has_several {
+      <p class="muted">"Facts that join two quarters go under Year to date."</p>
+    }
   </section>
   <Questions on.answer={answer(value)}/>
 }
@@ -73,27 +76,33 @@ view Facts() {
   if state.form.facts.is_empty() { return }
   <ul class="rows facts">
     for fact in state.form.facts {
-      sentence = wording.state_fact(state.form, fact)
-      <li>
-        <div><p>{sentence}</p><small>{fact.source}</small></div>
-        <button
-          class="ghost icon"
-          aria-label="Remove: {sentence}"
-          data-tip="Remove"
-          on.click={state.change(form => changes.remove_fact(edit form, fact.id))}
-        >
-          <Icon name={icons.trash_2}/>
-        </button>
-      </li>
+      <FactRow
+        sentence={wording.state_fact(state.form, fact)}
+        source={fact.source}
+        on.remove={state.change(form => changes.remove_fact(edit form, fact.id))}
+      />
     }
   </ul>
+}
+
+pub view FactRow(sentence: Str, source: Str, on.remove) {
+  <li>
+    <div><p>{sentence}</p><small>{source}</small></div>
+    <button
+      class="ghost icon"
+      aria-label="Remove: {sentence}"
+      data-tip="Remove"
+      on.click={on.remove()}
+    >
+      <Icon name={icons.trash_2}/>
+    </button>
+  </li>
 }
 
 view NewFact() {
   fn add() {
     fact = @draft.to_fact(state.form) catch gap { return toasts.show(gap.advice, kind: :error) }
-    state.change(form => changes.add_fact(edit form, fact))
-    @draft = Draft {}
+    if state.change(form => changes.add_fact(edit form, fact)) { @draft = Draft {} }
   }
 
   <form class="new-fact" on.submit={add()}>
@@ -109,36 +118,39 @@ view NewFact() {
           }
         </select>
       </label>
-      <label>
-        "How many"
-        <select value={edit @draft.share}>
-          for share in Share.all { <option value={share.name}>{share.label}</option> }
-        </select>
-      </label>
-      if @draft.share.has_number {
-        <label>
-          "People"
-          <input
-            id="fact-people"
-            inputmode="numeric"
-            autocomplete="off"
-            value={edit @draft.people}
-          />
-        </label>
-      }
+      <ShareFields share={edit @draft.share} people={edit @draft.people}/>
     </div>
     <div class="fields">
       <ActivityChoice label="Who came to" chosen={edit @draft.first}/>
       <ActivityChoice label="Also came to" chosen={edit @draft.second}/>
     </div>
-    <div class="fields">
-      <label class="grow">
-        "How you know"
-        <input placeholder="Optional. It goes in the report." value={edit @draft.source}/>
-      </label>
-      <button><Icon name={icons.plus}/>"Add fact"</button>
-    </div>
+    <SourceFields source={edit @draft.source}/>
   </form>
+}
+
+pub view ShareFields(edit share: Share, edit people: Headcount?) {
+  <label>
+    "How many"
+    <select value={edit @share}>
+      for it in Share.all { <option value={it.name}>{it.label}</option> }
+    </select>
+  </label>
+  if @share.has_number {
+    <label>
+      "People"
+      <input id="fact-people" inputmode="numeric" autocomplete="off" value={edit @people}/>
+    </label>
+  }
+}
+
+pub view SourceFields(edit source: Text) {
+  <div class="fields">
+    <label class="grow">
+      "How you know"
+      <input placeholder="Optional. It goes in the report." value={edit @source}/>
+    </label>
+    <button><Icon name={icons.plus}/>"Add fact"</button>
+  </div>
 }
 
 view ActivityChoice(label: Str, edit chosen: Int?) {

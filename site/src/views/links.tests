@@ -1,0 +1,113 @@
+import json
+import test_tabs { BrowserTab, css, open_tab, role }
+import ../rules/form { Form }
+import ../rules/years { came_again, ridge_form, women }
+import ./driving { count_women, enter, go_to, open_book, pick, problems, question, range, range_in }
+
+with test_tabs
+
+const year = "Year to date"
+
+fn fill_in(tab: BrowserTab, share: Str, first: Str, second: Str) {
+  go_to(tab, year)
+  tab.click(role(:tab, "Repeats"))
+  tab.type("How many", share)
+  tab.type("Who came to", first)
+  tab.type("Also came to", second)
+}
+
+test "each kind of fact moves the year's range, and leaves the quarters alone" {
+  (share, people, expected) = each(
+    ("Exactly", "120", "230"),
+    ("At least", "120", "200 to 230"),
+    ("At most", "120", "230 to 350"),
+    ("Everyone", "", "200"),
+    ("Nobody", "", "350"),
+    ("Exactly", "160", ""),
+  )
+  tab = open_book(ridge_form())
+  fill_in(tab, share, "Clinic in Q2", "Clinic in Q1")
+  tab.type("In", "Ridge")
+  if people != "" { tab.type("People", people) }
+  tab.click("Add fact")
+  expect range(tab) == expected
+  if expected == "" {
+    expect problems(tab)[0].starts_with("Ridge, Q1 and Q2: A fact puts 160 people")
+  }
+
+  expect [range_in(tab, "Q1"), range_in(tab, "Q2")] == ["200", "150"]
+
+  go_to(tab, year)
+  tab.click("Remove: {tab.texts(css(".facts p"))[0]}")
+  expect range(tab) == "200 to 350"
+}
+
+test "a fact across quarters is counted in what a removal takes, and comes back with Undo" {
+  tab = open_book(Yearbook { ..ridge_form(), links: [came_again(:exactly, 120)] })
+  name = each("Clinic", "Ridge")
+  if name == "Clinic" { tab.click(role(:tab, "Attendance")) }
+  tab.click("Remove {name}")
+  expect question(tab) == "Remove {name} from Q2? Its 150 attendances and 1 fact would go with it."
+  tab.click("Remove")
+  expect [range_in(tab, "Q1"), range_in(tab, year)] == ["200", "200"]
+  tab.click("Undo")
+  expect range(tab) == "230"
+}
+
+test "the same women all year are counted once, and a new year starts with nothing counted" {
+  tab = open_book(ridge_form([women(200), women(200), women(200), women(200)]))
+  expect range_in(tab, year) == "200 to 500" and tab.texts(css(".scale .figure"))[0] == "800"
+  for quarter in 2..=4 {
+    fill_in(tab, "Everyone", "Clinic in Q{quarter}", "Clinic in Q{quarter - 1}")
+    tab.click("Add fact")
+  }
+
+  expect range(tab) == "200"
+  enter(tab, "Your headline", "200")
+  pick(tab, "Start the next quarter")
+  tab.click("Replace")
+  form = driving.saved_by(tab) else panic("it has just one quarter")
+  expect form == Form { ..ridge_form([women(0)]).latest(), id: form.id, year: 2028 }
+  expect tab.stored(:unsent, driving.stored_as) == json.encode(Yearbook.of(form))
+}
+
+test "a fact about every village narrows the example's year, and its download" {
+  tab = open_tab("/")
+  tab.type("Quarter", "Q1")
+  pick(tab, "Start the next quarter")
+  count_women(tab, "Cash grants in Old Ferry", "50")
+  fill_in(tab, "Everyone", "Cash grants in Q2", "Cash grants in Q1")
+  tab.click("Add fact")
+  expect range(tab) == "1,980 to 2,495"
+  expect tab.texts(css(".facts p"))
+    == ["In every village, everyone at Cash grants in Q2 also came to Cash grants in Q1."]
+  tab.click(role(:tab, "Report"))
+  tab.click("Download the tables")
+  sheet = tab.downloads()[0].text().replace("\"", "")
+  expect sheet.contains("\nOld Ferry,300,175,125,125\r\nTotal,2850,3390,1980,2495\r")
+}
+
+test "a half-filled fact across quarters says what it lacks, and isn't lost without a word" {
+  tab = open_book(ridge_form())
+  tab.type("New village", "Far Hill")
+  tab.click("Add village")
+  fill_in(tab, "At most", "Clinic in Q2", "Clinic in Q2")
+  for (advice, box, typed) in [
+    ("Choose activities in two different quarters.", "Also came to", "Clinic in Q1"),
+    ("Choose the village where that number was counted.", "In", "Far Hill"),
+    ("Say how many people.", "People", "7"),
+    ("Choose a village that's in both quarters.", "In", "Ridge"),
+  ] {
+    tab.click("Add fact")
+    expect tab.is_visible(advice) and not tab.is_visible(css(".facts"))
+    tab.type(box, typed)
+  }
+
+  go_to(tab, "Q1")
+  go_to(tab, year)
+  is_added = each(false, true)
+  if is_added { tab.click("Add fact") }
+  expect range(tab) == if is_added { "343 to 350" } else { "200 to 350" }
+  tab.reload()
+  expect tab.browser_messages().has("Leave site?") == not is_added
+}
