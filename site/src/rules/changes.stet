@@ -12,6 +12,9 @@ pub type Refusal =
   | quarter_taken(Quarter)
   | quarter_gone
   | quarters_changed
+  | other_year(file: Year?, form: Year?)
+  | unmatched(Text)
+  | same_village(Text, Text)
 
 pub fn add_village(edit form: Form, name: Str, population: Headcount?) -> ignorable Int {
   claim if (old form).holds_together() { form.holds_together() }

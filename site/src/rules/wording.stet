@@ -116,8 +116,15 @@ pub fn explain_refusal(refusal: Refusal) -> Text {
     :quarter_taken(number) => "The form already has Q{number}."
     :quarter_gone => "Another tab has replaced that quarter, so nothing was changed."
     :quarters_changed => "Another tab has changed the form's quarters, so nothing was changed."
+    :other_year(file, form) => "That file {state_year(file)}, but this form {state_year(form)}."
+    :unmatched(name) => "Say which village “{name}” is, or that it's another."
+    :same_village(a, b) => "“{a}” and “{b}” are both in the file, so they can't be the same village."
   }
 }
+
+fn state_year(year: Int?) -> Text { year.map(it => "is for {it}") else "has no year" }
+
+pub const not_a_form = "That file isn't a form that this page saved."
 
 // What's asked before something is lost. `accept` is the label of the button that agrees.
 pub data Warning { title: Text, detail: Text, accept: Text }

@@ -9,11 +9,15 @@ import widgets/menus
 import widgets/toasts
 import ../rules/example { example }
 import ../rules/form { Form, Year }
+import ../rules/wording
 import ../rules/year_changes
 import ../rules/yearbook { Yearbook, read_yearbook }
 import ../state
+import ./add_quarters { AddQuarters }
 
 pub view Toolbar() {
+  var is_adding = false
+
   <div class="toolbar">
     <button
       class="ghost icon"
@@ -47,12 +51,14 @@ pub view Toolbar() {
       view label() { "Form" <Icon name={icons.chevron_down}/> }
       <menus.MenuItem on.click={save_file()}>"Save to a file"</menus.MenuItem>
       <menus.MenuItem on.click={start_next_quarter()}>"Start the next quarter"</menus.MenuItem>
+      <menus.MenuItem on.click={@is_adding = true}>"Add quarters from a file"</menus.MenuItem>
       <menus.MenuItem on.click={start_blank()}>"Start a blank form"</menus.MenuItem>
       <menus.MenuItem on.click={replace_form(Yearbook.of(example), "Show the example?")}>
         "Show the example"
       </menus.MenuItem>
     </menus.Menu>
   </div>
+  if @is_adding { <AddQuarters on.close={@is_adding = false}/> }
 }
 
 pub view Welcome() {
@@ -84,7 +90,7 @@ action open_file(file: File) {
   if text is some(saved) and read_yearbook(saved) is some(opened) {
     replace_form(opened, "Open this file?")
   } else {
-    toasts.show("That file isn't a form that this page saved.", kind: :error)
+    toasts.show(wording.not_a_form, kind: :error)
   }
 }
 

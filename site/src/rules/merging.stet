@@ -1,0 +1,74 @@
+// Adds the quarters of a saved file to a year.
+import unicode
+import ./changes { Refusal }
+import ./form { Form }
+import ./year_changes { change_details, rename_villages, unused_id }
+import ./yearbook { Link, Session, Yearbook }
+
+pub fn check_file(book: Yearbook, file: Yearbook) {
+  claim succeeds
+    == (file.year() == book.year() and every form in file.quarters {
+      every held in book.quarters { held.quarter != form.quarter }
+    })
+
+  if file.year() != book.year() { fail Refusal.other_year(file.year(), book.year()) }
+  if file.numbers().first_where(it => book.numbers().has(it)) is some(number) {
+    fail Refusal.quarter_taken(number)
+  }
+}
+
+// The file's villages whose names match none of the year's.
+pub fn unmatched(book: Yearbook, file: Yearbook) -> List<Text> {
+  known = Set.of(book.village_names().map(name => unicode.name_key(name)))
+  file.village_names().filter(name => not known.has(unicode.name_key(name)))
+}
+
+// `answers` has the year's name for each unmatched village, or none if it's another village.
+pub fn add_quarters(edit book: Yearbook, take file: Yearbook, answers: Map<Text, Text?>) {
+  check_file(book, file)
+  rename_villages(edit file, new_names(book, file, answers))
+
+  (ours, theirs) = (copy book.latest(), copy file.latest())
+  var ids = Map<Int, Int>()
+  for form in file.quarters {
+    id = unused_id(book)
+    ids[form.id] = id
+    book.quarters.push(Form { ..form, id })
+  }
+
+  book.quarters.sort_by(form => form.quarter)
+  for link in file.links {
+    book.links.push(Link { ..link, first: moved(link.first, ids), second: moved(link.second, ids) })
+  }
+
+  if book.headline is none { book.headline = file.headline }
+  change_details(edit book, form => {
+    form.project = if ours.project.is_blank() { theirs.project } else { ours.project }
+    form.district = if ours.district.is_blank() { theirs.district } else { ours.district }
+    form.is_example = ours.is_example
+  })
+}
+
+fn moved(session: Session, ids: Map<Int, Int>) -> Session {
+  Session { ..session, quarter: ids.get(session.quarter) else panic("the file is whole") }
+}
+
+// What each of the file's villages will be called. Another tab may have renamed or removed one of
+// the year's since the answers were given.
+fn new_names(book: Yearbook, file: Yearbook, answers: Map<Text, Text?>) -> Map<Text, Text> {
+  known = Map.of(book.village_names(), name => (unicode.name_key(name), name))
+  var names = Map<Text, Text>(), taken_by = Map<Text, Text>()
+  for name in file.village_names() {
+    new_name = known.get(unicode.name_key(name)) else match answers.get(name) {
+      some(none) => name
+      some(some(answer)) if known.get(unicode.name_key(answer)) == answer => answer
+      else => fail Refusal.unmatched(name)
+    }
+
+    if taken_by.get(new_name) is some(other) { fail Refusal.same_village(other, name) }
+    taken_by[new_name] = name
+    names[name] = new_name
+  }
+
+  names
+}
