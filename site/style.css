@@ -320,7 +320,7 @@ main, [role=tabpanel] { grid-template-columns: minmax(0, 1fr) }
   .top h1 { font-size: 1.1rem }
   .top h1 svg, [role=tab]::before { display: none }
   .toolbar { gap: 0 }
-  [role=tablist] { justify-content: space-between; gap: 0 }
+  [role=tablist]:has(> :nth-child(3)) { justify-content: space-between; gap: 0 }
   .rows > .activity { flex-wrap: wrap }
   .rows > .activity > .title { flex-basis: 100% }
   .activity > .guarded > input { flex: 1 }

@@ -28,12 +28,12 @@ claim never uses changes.remove_village except [losses.loss_from, state.carry_ou
 claim never uses changes.remove_activity except [losses.loss_from, state.carry_out]
 claim never uses changes.set_bands except [losses.loss_from, state.carry_out]
 
-table Part   | label: Str | is_yearly: Bool {
-  villages   | "Villages" | false
+table Part   | label: Str   | is_yearly: Bool {
+  villages   | "Villages"   | false
   attendance | "Attendance" | false
-  repeats    | "Repeats" | true
-  age_bands  | "Age bands" | false
-  report     | "Report" | true
+  repeats    | "Repeats"    | true
+  age_bands  | "Age bands"  | false
+  report     | "Report"     | true
 }
 
 var quarter_part = Part.villages

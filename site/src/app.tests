@@ -5,7 +5,11 @@ import ./rules/changes { add_activity, add_village, set_count }
 import ./rules/example { example }
 import ./rules/form { Form }
 import ./rules/register { Line, Sex }
-import ./views/driving { enter, open_part, range, remove, table_rows }
+import ./rules/yearbook { Yearbook }
+import ./rules/years { came_again, ridge_form, women }
+import ./views/driving {
+  count_women, enter, go_to, open_book, open_part, pick, range, remove, table_rows,
+}
 
 with test_tabs
 
@@ -247,4 +251,43 @@ test "a whole district's report has every village" {
   tab.click(role(:tab, "Report"))
   rows = table_rows(tab, "People by village")
   expect rows.size == 41 and rows[40] == "Total | 40,000 | 41,600 | 4,000 | 40,000"
+}
+
+test "a whole district's year has every village, and follows a count that's corrected" {
+  set_time_limit(120s)
+  book = Yearbook { quarters: List.filled_by(4, id => Form { ..district(), id, quarter: id + 1 }) }
+  tab = open_book(book)
+  count_women(tab, "Activity 0 in Village 7", "11")
+  go_to(tab, "Year to date")
+
+  // Those 11 women can't be the 30 in three bands under 18, or the 10 over 59, so they add one.
+  rows = table_rows(tab, "People by village")
+  expect rows.size == 41 and rows[40] == "Total | 40,000 | 166,401 | 4,001 | 40,000"
+}
+
+fn linked_year() -> Yearbook {
+  book = ridge_form([women(200), women(150), women(90), women(10)])
+  Yearbook { ..book, links: [came_again(:exactly, 120), came_again(:everyone, first: 4)] }
+}
+
+test "clicking and typing at random never breaks a year" {
+  set_time_limit(120s)
+  tab = open_book(linked_year())
+  go_to(tab, each("Q2", "Year to date"))
+  tab.click(role(:tab, "Repeats"))
+  tab.run_random_steps(40)
+}
+
+test "a year fits a phone, and the open quarter stays in sight" {
+  set_time_limit(120s)
+  tab = open_book(linked_year())
+  tab.resize(360, 740)
+  go_to(tab, "Year to date")
+  for shown in ["Repeats", "Report"] {
+    tab.click(role(:tab, shown))
+    expect not tab.overflows_horizontally(css("html"))
+  }
+
+  tab.focus("Your headline")
+  expect tab.bounding_box(css(".quarters")).y == 0.0
 }

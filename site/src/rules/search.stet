@@ -112,14 +112,16 @@ fn each_stretch(evidence: Evidence, kind: Kind, cuts: [Age]) -> Stretches {
 // from, and the choice goes in the narrowest stretch that holds it. Cutting fills in the rest.
 fn stretches_of_year(evidence: Evidence, kind: Kind, cuts: [Age]) -> Stretches {
   var stretches = List.filled_by(cuts.size, end => List.filled(end, Choice {}))
+  var among_team = copy evidence
   for register in 0..evidence.registers.size {
     team = [register] + kept_apart_from(evidence, register)
+    among_team.overlaps = evidence.overlaps.filter(it => team.has(it.first) and team.has(it.second))
     for part in parts_of(evidence, team, kind) {
       first = narrowest_group(evidence, register, part) else continue
       offer(edit stretches, cuts, Choice { people: first.size_in(evidence), groups: [first] })
       if team.size == 1 { continue }
       candidates = team.filter_map(other => narrowest_group(evidence, other, part))
-      offer(edit stretches, cuts, grow_from(evidence, first, candidates))
+      offer(edit stretches, cuts, grow_from(among_team, first, candidates))
     }
   }
 

@@ -32,7 +32,7 @@ pub fn report_csv(form: Form, reach: Reach) -> Text {
 
 pub fn year_report_csv(book: Yearbook, year: YearReach) -> Text {
   var sheet = csv.Writer.for_people(',')
-  for paragraph in year_wording.summarize(book, year.totals()) { sheet.write_row([paragraph]) }
+  for paragraph in year_wording.summarize(book, year) { sheet.write_row([paragraph]) }
 
   for figures in [
     year_tables.people_by_village(year),

@@ -1,5 +1,4 @@
 import ./evidence { Evidence }
-import ./register { Line }
 import ./samples { line, overlap, village }
 import ./year_evidence { Season, Seat }
 

@@ -1,8 +1,10 @@
 import ./reach { reach_of }
+import ./wording
 import ./year_reach { year_reach_of }
+import ./year_wording { quarter_ranges }
 import ./years { Native, YearInquiry, honest_year }
 
-test "the year's tables agree, and no sex has more people than it really has" (
+test "the year's tables agree with its quarters', and no sex has more people than it really has" (
   natives: List<Native>,
   inquiries: List<YearInquiry>,
 ) {
@@ -10,12 +12,12 @@ test "the year's tables agree, and no sex has more people than it really has" (
   book = honest_year(natives, inquiries)
   year = year_reach_of(book) else panic("it's honest")
   expect attendance_by_quarter(book).totals == [people_by_village(year).totals[1]]
+  reaches = book.quarters.map(form => reach_of(form) else panic("it's honest"))
+  expect quarter_ranges(book, year)
+    == List.filled_by(4, at => "Q{at + 1}: {wording.range(reaches[at].lower, reaches[at].upper)}")
   for at, is_female in [true, false] {
     people = people_by_sex(year).rows[at].figures[0]
     expect people <= natives.count(it => it.came() and it.is_female == is_female)
-    for form in book.quarters {
-      reach = reach_of(form) else panic("it's honest")
-      expect people >= tables.people_by_sex(reach).rows[at].figures[0]
-    }
+    expect reaches.all(reach => people >= tables.people_by_sex(reach).rows[at].figures[0])
   }
 }

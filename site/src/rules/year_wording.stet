@@ -1,7 +1,7 @@
 // The sentences of the year's report.
-import ./reach { reach_of }
 import ./totals { Totals }
 import ./wording
+import ./year_reach { YearReach }
 import ./yearbook { Link, Session, Yearbook }
 
 pub const why_not_added = "These can't be added up. Someone who came in several quarters is in the "
@@ -15,8 +15,9 @@ pub const assumptions: List<Text> = [
 ]
 
 // The report in a few paragraphs. The quarters' ranges and the assumptions go wherever it does.
-pub fn summarize(book: Yearbook, totals: Totals) -> List<Text> {
-  ranges = "Each quarter has its own range. {quarter_ranges(book).join(". ")}. {why_not_added}"
+pub fn summarize(book: Yearbook, year: YearReach) -> List<Text> {
+  totals = year.totals()
+  ranges = "Each quarter has its own range. {quarter_ranges(book, year).join(". ")}. {why_not_added}"
   [state_finding(book, totals), explain_overlap(totals), ranges]
     + wording.state_verdict(book.headline, totals)
     + [assumptions.join(" ")]
@@ -30,10 +31,11 @@ pub fn explain_overlap(totals: Totals) -> Text {
   wording.explain_overlap(totals, counted_for: "each activity that they came to in each quarter")
 }
 
-pub fn quarter_ranges(book: Yearbook) -> List<Text> {
-  book.quarters.map(form => {
-    reach = reach_of(form) else panic("a year has a range only if its quarters do")
-    "{form.period()}: {wording.range(reach.lower, reach.upper)}"
+pub fn quarter_ranges(book: Yearbook, year: YearReach) -> List<Text> {
+  List.filled_by(book.quarters.size, at => {
+    lower = year.places.sum(place => place.bounds.evidence.seasons[at].bounds.lower.people)
+    upper = year.places.sum(place => place.bounds.evidence.seasons[at].bounds.upper.people)
+    "{book.quarters[at].period()}: {wording.range(lower, upper)}"
   })
 }
 

@@ -15,6 +15,6 @@ pub view Quarters() {
       }
       <button aria-pressed={state.is_year_open} on.click={state.open_year()}>"Year to date"</button>
     </div>
-    <p>{state.period}</p>
+    <p class="wide-only">{state.period}</p>
   </nav>
 }

@@ -17,7 +17,7 @@ pub view YearReport() {
       on.download={Files.download(
         File([year_report_csv(state.book, year)], state.book.file_name("csv"))
       )}
-      on.copy_summary={sharing.copy_paragraphs(year_wording.summarize(state.book, year.totals()))}
+      on.copy_summary={sharing.copy_paragraphs(year_wording.summarize(state.book, year))}
     />
     <Article book={state.book} year={year}/>
   } else {
@@ -27,6 +27,9 @@ pub view YearReport() {
 
 view Article(book: Yearbook, year: YearReach) {
   live officers = Set.of(book.quarters.map(form => form.officer)).keys()
+
+  // This searches every village again, so it mustn't follow the headline.
+  live by_sex = year_tables.people_by_sex(year)
 
   <article class="sheet report">
     <Finding
@@ -39,7 +42,7 @@ view Article(book: Yearbook, year: YearReach) {
     <section class="by-quarter">
       <h3>"Each quarter's own range"</h3>
       <ul>
-        for range in year_wording.quarter_ranges(book) { <li>{range}</li> }
+        for range in year_wording.quarter_ranges(book, year) { <li>{range}</li> }
       </ul>
       <p>{year_wording.why_not_added}</p>
     </section>
@@ -66,7 +69,7 @@ view Article(book: Yearbook, year: YearReach) {
         "Each sex has as many people as the registers prove. Attendances aren't numbers of people, so those can be added up."
       </p>
       <div class="pair">
-        <TitledFigures table={year_tables.people_by_sex(year)}/>
+        <TitledFigures table={@by_sex}/>
         <TitledFigures table={year_tables.attendance_by_quarter(book)}/>
       </div>
     </section>
