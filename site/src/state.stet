@@ -79,10 +79,19 @@ pub live reach = reach_of(@form)
 pub live problems = if @reach is none { problems_in(@form) } else { [] }
 
 // The year is worked out only while it's shown, so that it can't slow the entering of counts.
-live year_figures: Yearbook? = if @is_year_open { Yearbook { ..@book, headline: none } } else { none }
+live year_figures: Yearbook? = if @is_year_open {
+  Yearbook { ..@book, headline: none }
+} else {
+  none
+}
+
 pub live year_reach = if @year_figures is some(figures) { year_reach_of(figures) } else { none }
-pub live year_problems =
-  if @year_figures is some(figures) and @year_reach is none { year_problems_in(figures) } else { [] }
+
+pub live year_problems = if @year_figures is some(figures) and @year_reach is none {
+  year_problems_in(figures)
+} else {
+  []
+}
 
 // These are the open quarter's, or else the year's.
 pub live period = if @is_year_open { @book.period() } else { @form.period() }
@@ -211,5 +220,7 @@ fn restore(restored: Yearbook) {
 
   // A step may be in a quarter that isn't on the screen.
   changed = seen.quarters.filter(was => restored.quarter(was.id) is some(now) and now != was)
-  if changed is [only] and (@is_year_open or only.id != @opened) { toasts.show("That changed Q{only.quarter}.") }
+  if changed is [only] and (@is_year_open or only.id != @opened) {
+    toasts.show("That changed Q{only.quarter}.")
+  }
 }

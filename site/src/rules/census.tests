@@ -1,7 +1,7 @@
 // The proofs speak of crowds that could be the real one. They'd say nothing if no crowd could.
 import ./districts { Inquiry, Resident, honest_form }
 
-fn person_for(resident: Resident, form: Form) -> Person {
+pub fn person_for(resident: Resident, form: Form) -> Person {
   var lines = Map<Int, Int>()
   for at, activity in form.activities {
     if not resident.came_to(at) { continue }

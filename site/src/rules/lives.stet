@@ -2,7 +2,7 @@
 import ./ages { no_limit }
 import ./crowd { Person, agrees }
 import ./register { Sex }
-import ./year_evidence { Seat, YearEvidence }
+import ./year_evidence { Season, Seat, YearEvidence }
 
 // One person over a year. They're `age` years old in Q1, and one more from the quarter of their
 // `birthday`, which is 5 if they don't turn older. `visits` has each quarter in which they came, by
@@ -36,11 +36,74 @@ pub spec fn at_both(lives: [Life], a: Seat, b: Seat) -> Int {
 // Whether these could be the different people who were reached in the village over the year.
 pub spec fn lives_agree(lives: [Life], evidence: YearEvidence) -> Bool {
   lives.size <= evidence.population
-    and (every life in lives { any at in 0..evidence.seasons.size { life.came_in(at) } })
+    and (every life in lives {
+      any at in 0..evidence.seasons.size { life.came_in(at) }
+    })
     and (every at, season in evidence.seasons {
       agrees(crowd_in(lives, at, season.number), season.bounds.evidence)
     })
     and every tie in evidence.ties {
       tie.least <= at_both(lives, tie.first, tie.second) <= tie.most
     }
+}
+
+// Those who came in a quarter are within its bounds.
+pub proof fn seasons_hold_everyone(evidence: YearEvidence) {
+  claim every lives: List<Life> {
+    if lives_agree(lives, evidence) {
+      every at, season in evidence.seasons {
+        season.bounds.lower.people
+          <= lives.count(life => life.came_in(at))
+          <= season.bounds.upper.people
+      }
+    }
+  }
+}
+
+// The quarters count everyone at least once, and those whom a tie is about at least twice.
+pub proof fn seasons_count_everyone(lives: List<Life>, evidence: YearEvidence) {
+  require lives_agree(lives, evidence)
+  claim lives.size <= evidence.seasons.sum(it => it.bounds.upper.people)
+  claim every tie in evidence.ties {
+    lives.size + tie.least <= evidence.seasons.sum(it => it.bounds.upper.people)
+  }
+
+  seasons_hold_everyone(evidence)
+  size = evidence.seasons.size
+  visits_add_up(lives, evidence.seasons)
+  prove every life in lives { quarters_of(life, size) >= 1 }
+  prove every tie in evidence.ties {
+    lives.size + at_both(lives, tie.first, tie.second) <= lives.sum(life => quarters_of(life, size))
+  } by {
+    prove every life in lives {
+      if life.is_at(tie.first) and life.is_at(tie.second) { quarters_of(life, size) >= 2 }
+    }
+  }
+}
+
+// In how many of the first seasons they came.
+spec fn quarters_of(life: Life, size: Int) -> Int {
+  claim result >= 0
+  claim every a in 0..size {
+    if life.came_in(a) { result >= 1 }
+  }
+
+  claim every b in 0..size {
+    every a in 0..b {
+      if life.came_in(a) and life.came_in(b) { result >= 2 }
+    }
+  }
+
+  if size <= 0 { 0 } else { quarters_of(life, size - 1) + Int(life.came_in(size - 1)) }
+}
+
+proof fn visits_add_up(lives: [Life], seasons: [Season]) {
+  require every at, season in seasons {
+    lives.count(life => life.came_in(at)) <= season.bounds.upper.people
+  }
+
+  claim lives.sum(life => quarters_of(life, seasons.size))
+    <= seasons.sum(it => it.bounds.upper.people)
+
+  if seasons.size > 0 { visits_add_up(lives, seasons[..seasons.size - 1]) }
 }

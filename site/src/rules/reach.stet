@@ -189,7 +189,7 @@ pub proof fn no_range_has_a_reason(form: Form) {
   }
 }
 
-spec fn has_problem(form: Form, village: Village) -> Bool { bounds_of(form, village) fails _ }
+pub spec fn has_problem(form: Form, village: Village) -> Bool { bounds_of(form, village) fails _ }
 
 pub fn is_served(village: Village) -> Bool {
   village.registers.any(register => register.lines.any(line => line.people > 0))

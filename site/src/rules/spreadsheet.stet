@@ -43,7 +43,9 @@ pub fn year_report_csv(book: Yearbook, year: YearReach) -> Text {
   }
 
   if not book.links.is_empty() { write_title(edit sheet, "Facts across quarters") }
-  for link in book.links { sheet.write_row([year_wording.state_link(book, link), link.source]) }
+  for link in book.links {
+    sheet.write_row([year_wording.state_link(book, link), link.source])
+  }
 
   for place in year.places {
     write_title(edit sheet, "Working for {place.name}")
@@ -69,7 +71,11 @@ fn write_table(edit sheet: csv.Writer, figures: Table) {
 
 fn write_sum(edit sheet: csv.Writer, terms: [Term], label: Str, bound: Int) {
   for term in terms {
-    sheet.write_row([term.label, "{term.added()}", if term.repeats > 0 { term.explain() } else { "" }])
+    sheet.write_row([
+      term.label,
+      "{term.added()}",
+      if term.repeats > 0 { term.explain() } else { "" },
+    ])
   }
 
   excess = terms.sum(term => term.added()) - bound

@@ -43,7 +43,10 @@ pub fn state_finding(name: Str, period: Str, totals: Totals) -> Text {
     + "with a population of {totals.population.with_commas()}."
 }
 
-pub fn explain_overlap(totals: Totals, counted_for: Str = "each activity that they came to") -> Text {
+pub fn explain_overlap(
+  totals: Totals,
+  counted_for: Str = "each activity that they came to",
+) -> Text {
   total = "The registers add up to {totals.attendance.with_noun("attendance", "attendances")}."
   if totals.lower == totals.attendance { return "{total} Nobody can have been counted twice." }
 
@@ -118,7 +121,8 @@ pub fn explain_refusal(refusal: Refusal) -> Text {
     :quarters_changed => "Another tab has changed the form's quarters, so nothing was changed."
     :other_year(file, form) => "That file {state_year(file)}, but this form {state_year(form)}."
     :unmatched(name) => "Say which village “{name}” is, or that it's another."
-    :same_village(a, b) => "“{a}” and “{b}” are both in the file, so they can't be the same village."
+    :same_village(a, b) =>
+      "“{a}” and “{b}” are both in the file, so they can't be the same village."
   }
 }
 
@@ -168,7 +172,13 @@ fn warn_of_bands(unknown: Int, widened: Int) -> Warning {
 
 pub fn state_fact(form: Form, fact: Fact) -> Text {
   (first, second) = (activity_name(form, fact.first), activity_name(form, fact.second))
-  state_share(fact.village.map(id => village_name(form, id)), fact.share, fact.people, first, second)
+  state_share(
+    fact.village.map(id => village_name(form, id)),
+    fact.share,
+    fact.people,
+    first,
+    second,
+  )
 }
 
 pub fn state_share(village: Text?, share: Share, count: Int, first: Str, second: Str) -> Text {

@@ -1,6 +1,7 @@
 // What it means for a whole year to be true. As in census.stet, it's put in terms of what was
 // entered, and the page never runs this file.
 import ./census { came_to, could_be, has_anyone }
+import ./crowd { Person }
 import ./form { Form }
 import ./lives { Life, crowd_in }
 import ./yearbook { Link, Session, Yearbook }
@@ -16,8 +17,12 @@ pub spec fn YearCensus.bears_out(self, book: Yearbook) -> Bool {
 
 pub spec fn could_have_lived(lives: [Life], book: Yearbook, name: Str) -> Bool {
   fit_population(lives.size, book, name)
-    and (every life in lives { any at in 0..book.quarters.size { life.came_in(at) } })
-    and (every at, form in book.quarters { fit_quarter(lives, at, form, name) })
+    and (every life in lives {
+      any at in 0..book.quarters.size { life.came_in(at) }
+    })
+    and (every at, form in book.quarters {
+      could_be_in(crowd_in(lives, at, form.quarter), form, name)
+    })
     and every link in book.links {
       if is_link_about(link, name) { is_link_true(link, lives, book) }
     }
@@ -32,8 +37,7 @@ pub spec fn fit_population(people: Int, book: Yearbook, name: Str) -> Bool {
   }
 }
 
-pub spec fn fit_quarter(lives: [Life], at: Int, form: Form, name: Str) -> Bool {
-  crowd = crowd_in(lives, at, form.quarter)
+pub spec fn could_be_in(crowd: [Person], form: Form, name: Str) -> Bool {
   match form.village_named(name) {
     some(village) => could_be(crowd, form, village)
     none => crowd.size == 0

@@ -12,6 +12,8 @@ pub spec fn changes_only(id: Int, before: Yearbook, after: Yearbook) -> Bool {
 
 // Changes one quarter, and no other. Another tab may have replaced it since it was opened.
 pub fn change_quarter<E>(edit book: Yearbook, id: Int, make_change: pure fn(edit Form) fails E) {
+  claim changes_only(id, old book, book)
+
   at = place_of(book, id)
   make_change(edit book.quarters[at])
 }
@@ -26,6 +28,12 @@ pub fn change_details(edit book: Yearbook, make_change: pure fn(edit Form)) {
 }
 
 pub fn renumber(edit book: Yearbook, id: Int, number: Quarter) {
+  claim if (old book).quarters.any(it => it.quarter == number and it.id != id) { fails }
+  claim book.quarters.size == (old book).quarters.size
+  claim every was in (old book).quarters {
+    book.quarters.has(was) or (was.id == id and book.quarters.has(Form { ..was, quarter: number }))
+  }
+
   at = place_of(book, id)
   if book.quarters.any(it => it.quarter == number and it.id != id) {
     fail Refusal.quarter_taken(number)

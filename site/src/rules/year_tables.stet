@@ -1,7 +1,6 @@
 // The tables of the year's report.
 import ./breakdown { all_lines }
-import ./lower { lower_bound_among }
-import ./register { Kind, Sex }
+import ./register { Sex }
 import ./tables { Row, Table }
 import ./year_reach { YearReach }
 import ./yearbook { Yearbook }
@@ -47,7 +46,7 @@ pub fn people_by_sex(year: YearReach) -> Table {
 fn certainly_of(year: YearReach, sex: Sex) -> Int {
   claim result >= 0
 
-  year.places.sum(place => lower_bound_among(place.bounds.joined.evidence, Kind { sex }).people)
+  year.places.sum(place => place.bounds.certainly_of(sex))
 }
 
 pub fn attendance_by_quarter(book: Yearbook) -> Table {

@@ -17,7 +17,8 @@ pub const assumptions: List<Text> = [
 // The report in a few paragraphs. The quarters' ranges and the assumptions go wherever it does.
 pub fn summarize(book: Yearbook, year: YearReach) -> List<Text> {
   totals = year.totals()
-  ranges = "Each quarter has its own range. {quarter_ranges(book, year).join(". ")}. {why_not_added}"
+  ranges =
+    "Each quarter has its own range. {quarter_ranges(book, year).join(". ")}. {why_not_added}"
   [state_finding(book, totals), explain_overlap(totals), ranges]
     + wording.state_verdict(book.headline, totals)
     + [assumptions.join(" ")]

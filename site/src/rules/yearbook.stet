@@ -2,7 +2,7 @@
 // files.
 import json { Json }
 import unicode
-import ./form { Form, Quarter, Share, Year, are_distinct, read_form }
+import ./form { Form, Quarter, Share, Year, are_distinct, has_id, read_form }
 import ./register { Headcount }
 
 // An activity in one quarter. Both are named by id.
@@ -25,10 +25,19 @@ pub data Yearbook { quarters: List<Form>, links: List<Link> = [], headline: Head
 
 Yearbook is Json
 
-// What the rules rely on. No quarter is there twice, and none has a village twice.
+// What the rules rely on. No quarter is there twice, none has a village twice, and each fact across
+// quarters is about activities that are in them.
 pub spec fn Yearbook.holds_together(self) -> Bool {
-  @quarters.all_distinct(it => it.id) and every form in @quarters {
-    form.holds_together() and form.villages.all_distinct(it => it.name)
+  @quarters.all_distinct(it => it.id)
+    and (every form in @quarters {
+      form.holds_together() and form.villages.all_distinct(it => it.name)
+    })
+    and every link in @links { @has_session(link.first) and @has_session(link.second) }
+}
+
+pub spec fn Yearbook.has_session(self, session: Session) -> Bool {
+  any form in @quarters {
+    form.id == session.quarter and has_id(form.activities, session.activity)
   }
 }
 
@@ -44,12 +53,12 @@ pub fn Yearbook.numbers(self) -> List<Quarter> { @quarters.map(it => it.quarter)
 
 // Each village of any quarter, once.
 pub fn Yearbook.village_names(self) -> List<Text> {
-  var names = Set<Text>()
-  for form in @quarters {
-    for village in form.villages { names.add(village.name) }
+  claim result.all_distinct(it => it)
+  claim every form in @quarters {
+    every village in form.villages { result.has(village.name) }
   }
 
-  names.keys()
+  Set.of(@quarters.flat_map(form => form.villages.map(village => village.name))).keys()
 }
 
 // The village that goes by this name, however it's typed.

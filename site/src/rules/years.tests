@@ -62,8 +62,8 @@ pub fn Native.during(self, quarter: Int) -> Resident {
 
 pub fn Native.came(self) -> Bool { [0, 1, 2, 3].any(quarter => @during(quarter).came()) }
 
-// Something that was looked into, about its first activity in one quarter and its second in another,
-// or in the same one.
+// Something that was looked into, about its first activity in one quarter and its second in
+// another, or in the same one.
 pub data YearInquiry { first: Quarter, second: Quarter, about: Inquiry }
 
 // Four quarters, filled in honestly. Every other one lists its villages and activities backward.
@@ -75,7 +75,9 @@ pub fn honest_year(natives: [Native], inquiries: [YearInquiry]) -> Yearbook {
     }),
   }
 
-  for inquiry in inquiries { add_link(edit book, finding(book, natives, inquiry) else continue) }
+  for inquiry in inquiries {
+    add_link(edit book, finding(book, natives, inquiry) else continue)
+  }
 
   for at in [1, 3] {
     book.quarters[at].villages.reverse()
