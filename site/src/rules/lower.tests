@@ -113,3 +113,29 @@ test "over a year, a limit on repeats adds to groups who can't be the same peopl
   apart = [overlap(0, 1, most: 0), overlap(1, 2, most: 0), overlap(2, 0, most: 30)]
   expect lower_bound(spread(village(999, registers, apart), [0, 1, 2, 3])).people == 320
 }
+
+test "over a year, a chain of facts keeps apart groups whose bands each cross the next" {
+  registers: List<List<Line>> =
+    ["0-17", "15-24", "18-59", "50+"].map(band => [line(100, :female, band)])
+  chain = [overlap(0, 1, most: 0), overlap(1, 2, most: 0), overlap(2, 3, most: 0)]
+  expect lower_bound(spread(village(999, registers, chain), [0, 0, 0, 0])).people == 400
+}
+
+test "over a year, any one limit on repeats counts in full" (
+  villagers: List<Villager>,
+  pairs: List<Comparison>,
+  quarters: [Quarter; 4],
+) {
+  evidence = spread(survey(villagers, pairs), quarters)
+  people = lower_bound(evidence).people
+  for it in evidence.overlaps.filter(it => it.first != it.second) {
+    expect people
+      >= evidence.registers[it.first].attendance()
+        + evidence.registers[it.second].attendance()
+        - it.most
+  }
+
+  // The report would stop if the sexes came to more than the whole.
+  expect [Sex.female, Sex.male].sum(sex => lower_bound_among(evidence, Kind { sex }).people)
+    <= people
+}

@@ -114,7 +114,7 @@ fn stretches_of_year(evidence: Evidence, kind: Kind, cuts: [Age]) -> Stretches {
   var stretches = List.filled_by(cuts.size, end => List.filled(end, Choice {}))
   var among_team = copy evidence
   for register in 0..evidence.registers.size {
-    team = [register] + kept_apart_from(evidence, register)
+    team = team_of(evidence, register)
     among_team.overlaps = evidence.overlaps.filter(it => team.has(it.first) and team.has(it.second))
     for part in parts_of(evidence, team, kind) {
       first = narrowest_group(evidence, register, part) else continue
@@ -126,6 +126,19 @@ fn stretches_of_year(evidence: Evidence, kind: Kind, cuts: [Age]) -> Stretches {
   }
 
   stretches
+}
+
+// A team grows along chains of facts only while it's smaller than this, to keep the search quick.
+const small_team = 6
+
+fn team_of(evidence: Evidence, register: Size) -> List<Size> {
+  var team: List<Size> = [register], done = 0
+  while done < team.size and team.size < small_team {
+    team.append(kept_apart_from(evidence, team[done]).filter(other => not team.has(other)))
+    done += 1
+  }
+
+  team
 }
 
 // The registers that a fact says have fewer people in common with this one than they might.
