@@ -25,15 +25,6 @@ pub fn add_village(edit form: Form, name: Str, population: Headcount?) -> ignora
   id
 }
 
-pub fn rename_village(edit form: Form, id: Int, name: Str) {
-  claim if (old form).holds_together() { form.holds_together() }
-
-  checked = check_name(name, form.villages.filter(it => it.id != id).map(it => it.name))
-  for edit village in form.villages {
-    if village.id == id { village.name = checked }
-  }
-}
-
 pub fn set_population(edit form: Form, id: Int, population: Headcount?) {
   claim if (old form).holds_together() { form.holds_together() }
 

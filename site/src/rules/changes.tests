@@ -29,8 +29,6 @@ test "a name can't be blank, or the same as another however it's typed" {
   expect add_village(edit form, " éDEN ", 9) fails Refusal.name_taken("éDEN")
   expect rename_activity(edit form, 3, "clinic") fails Refusal.name_taken("clinic")
   expect form == small_form()
-  rename_village(edit form, 1, "ÉDEN")
-  expect form.villages[0].name == "ÉDEN"
 }
 
 test "a count replaces the one in its own box" {
@@ -156,7 +154,6 @@ type Change =
   | count(Sixth, Sixth, u8)
   | fact(Sixth, Sixth?)
   | drop_fact(Sixth)
-  | name_village(Sixth, Sixth)
   | name_activity(Sixth, Sixth)
   | population(Sixth, Headcount?)
   | next_quarter
@@ -173,7 +170,6 @@ fn apply(edit form: Form, change: Change) {
     :fact(first, village) =>
       add_fact(edit form, Fact { share: :nobody, first, second: first + 1, village })
     :drop_fact(id) => remove_fact(edit form, id)
-    :name_village(id, n) => rename_village(edit form, id, "v{n}")
     :name_activity(id, n) => rename_activity(edit form, id, "a{n}")
     :population(id, people) => set_population(edit form, id, people)
     :next_quarter => start_next_quarter(edit form)

@@ -1,4 +1,13 @@
-import ./years { came_again, ridge, ridge_form, women }
+import json
+import unicode
+import ./totals { Totals }
+import ./losses { Cut, loss_from, make_cut }
+import ./merging { add_quarters }
+import ./reach { reach_of }
+import ./samples { Sixth }
+import ./districts { Third }
+import ./yearbook { Session, read_yearbook }
+import ./years { came_again, clinic, ridge, ridge_form, women }
 
 fn names_in(book: Yearbook) -> List<Text> {
   book.quarters.map(form => form.villages.map(it => it.name).join(", "))
@@ -56,4 +65,67 @@ test "a fact across quarters follows its village's name and its quarter's number
   rename_village(edit book, 0, ridge, "High Ridge")
   renumber(edit book, 0, 4)
   expect book.links == [Link { ..came_again(:everyone), village: "High Ridge" }] and book.is_whole()
+}
+
+// Each is made in one quarter, or to the year while that quarter is open.
+type Step =
+  | village(Third, Bool)
+  | name(Sixth, Third, Bool)
+  | population(Sixth, u8)
+  | count(Sixth, u8)
+  | drop_village(Sixth)
+  | drop_clinic
+  | number(Quarter)
+  | link(Third, Third?)
+  | next_quarter
+  | file(Quarter, Third?)
+
+fn spelled(at: Third, is_loud: Bool) -> Text {
+  name = ["Ridge", "Lakeside", "Éden"][at]
+  if is_loud { " {unicode.upper(name)}" } else { name }
+}
+
+fn take_step(edit book: Yearbook, id: Int, step: Step) {
+  match step {
+    :village(at, is_loud) => add_village(edit book, id, spelled(at, is_loud), 300)
+    :name(village, at, is_loud) => rename_village(edit book, id, village, spelled(at, is_loud))
+    :population(village, n) =>
+      change_quarter(edit book, id, form => changes.set_population(edit form, village, n))
+    :count(village, n) =>
+      change_quarter(edit book, id, form => changes.set_count(edit form, village, clinic, women(n)))
+    :drop_village(village) => cut_from(edit book, id, :remove_village(village))
+    :drop_clinic => cut_from(edit book, id, :remove_activity(clinic))
+    :number(number) => renumber(edit book, id, number)
+    :link(other, at) => if other != id {
+      link = came_again(:nobody, first: id + 1, second: other + 1)
+      add_link(edit book, Link { ..link, village: at.map(it => spelled(it, false)) })
+    }
+    :next_quarter => start_next_quarter(edit book)
+    :file(number, answer) => {
+      var file = ridge_form([women(9)])
+      file.quarters[0].quarter = number
+      answers = Map.of(file.village_names(), it => (it, answer.map(at => spelled(at, false))))
+      add_quarters(edit book, file, answers)
+    }
+  }
+}
+
+fn cut_from(edit book: Yearbook, id: Int, cut: Cut) {
+  make_cut(edit book, id, cut, loss_from(book, id, cut))
+}
+
+fn figures_of(form: Form) -> (Totals?, Int?) { (reach_of(form)?.totals(), form.headline) }
+
+test "after any steps the year can be read back, and none changes another quarter's figures" (
+  steps: List<(Third, Step)>,
+) {
+  var book = Yearbook { ..ridge_form(), links: [came_again(:at_least, 5)] }
+  for (id, step) in steps {
+    before = copy book
+    take_step(edit book, id, step) catch Refusal(_) { expect book == before }
+    expect read_yearbook(json.encode(book)) == book
+    for was in before.quarters.filter(it => it.id != id) {
+      expect book.quarter(was.id).map(figures_of) == figures_of(was)
+    }
+  }
 }
