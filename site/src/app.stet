@@ -6,6 +6,7 @@ import widgets/toasts
 import widgets/tooltips
 import ./rules/changes
 import ./rules/losses
+import ./rules/year_changes
 import ./state
 import ./views/age_bands { AgeBands }
 import ./views/attendance { Attendance }
@@ -27,6 +28,9 @@ claim never uses losses.make_cut except [state.carry_out]
 claim never uses changes.remove_village except [losses.loss_from, state.carry_out]
 claim never uses changes.remove_activity except [losses.loss_from, state.carry_out]
 claim never uses changes.set_bands except [losses.loss_from, state.carry_out]
+
+// Nor does a new year take the old one's quarters.
+claim before year_changes.start_next_year(_, _) { dialog.confirm returned true }
 
 table Part   | label: Str   | is_yearly: Bool {
   villages   | "Villages"   | false

@@ -218,9 +218,11 @@ fn restore(restored: Yearbook) {
   @saved.change(book => if book == seen { book = copy restored })
   if @book != restored { return @history.clear() }
 
-  // A step may be in a quarter that isn't on the screen.
+  // What a step changed may not be on the screen.
   changed = seen.quarters.filter(was => restored.quarter(was.id) is some(now) and now != was)
   if changed is [only] and (@is_year_open or only.id != @opened) {
     toasts.show("That changed Q{only.quarter}.")
+  } else if seen.quarters == restored.quarters and not @is_year_open {
+    toasts.show("That changed the year to date.")
   }
 }

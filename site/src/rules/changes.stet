@@ -7,6 +7,7 @@ import ./register { Headcount, Line, Register, Sex, people_where }
 pub type Refusal =
   | blank_name
   | name_taken(Text)
+  | name_elsewhere(Text)
   | too_many_people
   | more_to_lose
   | quarter_taken(Quarter)

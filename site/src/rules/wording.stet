@@ -114,6 +114,7 @@ pub fn explain_refusal(refusal: Refusal) -> Text {
   match refusal {
     :blank_name => "Give it a name."
     :name_taken(name) => "“{name}” is already on the form."
+    :name_elsewhere(name) => "Another quarter has a different village called “{name}”."
     :too_many_people => "Those bands would put more people in one box than are alive."
     :more_to_lose => "Another tab has entered more that would be lost, so nothing was changed."
     :quarter_taken(number) => "The form already has Q{number}."

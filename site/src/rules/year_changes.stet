@@ -58,8 +58,13 @@ pub fn rename_village(edit book: Yearbook, quarter: Int, village: Int, typed: St
   claim book.quarters.size == (old book).quarters.size
   claim every at, was in (old book).quarters { differs_in_names(was, book.quarters[at]) }
 
-  was = copy (book.quarters[place_of(book, quarter)].village(village) else return).name
-  name = changes.check_name(typed, book.village_names().filter(it => it != was))
+  form = book.quarters[place_of(book, quarter)]
+  was = copy (form.village(village) else return).name
+  name = changes.check_name(typed, form.villages.filter(it => it.id != village).map(it => it.name))
+  if book.village_called(name) is some(other) and other != was {
+    fail Refusal.name_elsewhere(other)
+  }
+
   rename_villages(edit book, Map.of([was], it => (it, name)))
 }
 

@@ -54,7 +54,8 @@ test "a village that's added under another quarter's name is that village" {
 test "a village can't take the name of another, even one in a different quarter" {
   var book = ridge_form()
   add_village(edit book, 0, "Lakeside", 300)
-  expect rename_village(edit book, 1, ridge, "lakeside") fails Refusal.name_taken("lakeside")
+  expect rename_village(edit book, 1, ridge, "lakeside") fails Refusal.name_elsewhere("Lakeside")
+  expect rename_village(edit book, 0, ridge, "lakeside") fails Refusal.name_taken("lakeside")
   rename_village(edit book, 1, ridge, "RIDGE")
   expect names_in(book) == ["RIDGE, Lakeside", "RIDGE"]
 }

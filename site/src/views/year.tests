@@ -53,6 +53,9 @@ test "the year has its own headline, which is challenged just outside its range"
   tab.click("Say “at least 150”")
   go_to(tab, year)
   expect tab.value("Your headline") == "351"
+  go_to(tab, "Q2")
+  tab.double_click("Undo")
+  expect tab.is_visible("That changed the year to date.")
 }
 
 test "a village that's renamed is still one village" {
