@@ -26,14 +26,6 @@ pub fn join(year: YearEvidence) -> Evidence {
     is_year: true,
   }
 
-  prove every at, seat in seats {
-    are_in_quarters(
-      year.register_at(seat).lines,
-      year.seasons[seat.season].number,
-      joined.registers[at].lines,
-    )
-  }
-
   prove every lives: List<Life> {
     if lives_agree(lives, year) {
       any crowd: List<Person> { agrees(crowd, joined) and are_same_people(crowd, lives) }
@@ -147,7 +139,6 @@ proof fn lives_fit_joined(
   claim any crowd: List<Person> { agrees(crowd, joined) and are_same_people(crowd, lives) }
 
   crowd = lives.map(life => all_year(life, seats))
-  prove every i, life in lives { is_all_year(crowd[i], life, seats) }
   prove every at, register in joined.registers { is_counted(crowd, at, register.lines) } by {
     seat = seats[at]
     seat_is_counted(
@@ -242,7 +233,6 @@ fn all_year(life: Life, seats: [Seat]) -> Person {
 
   var lines = Map<Int, Int>()
   for at, seat in seats {
-    invariant lines.size <= at
     invariant every i: Int {
       lines.get(i) == if 0 <= i < at { life.line_at(seats[i]) } else { none }
     }

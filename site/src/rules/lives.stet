@@ -48,7 +48,7 @@ pub spec fn lives_agree(lives: [Life], evidence: YearEvidence) -> Bool {
 }
 
 // Those who came in a quarter are within its bounds.
-pub proof fn seasons_hold_everyone(evidence: YearEvidence) {
+proof fn seasons_hold_everyone(evidence: YearEvidence) {
   claim every lives: List<Life> {
     if lives_agree(lives, evidence) {
       every at, season in evidence.seasons {
@@ -74,10 +74,6 @@ pub proof fn seasons_count_everyone(lives: List<Life>, evidence: YearEvidence) {
   prove every life in lives { quarters_of(life, size) >= 1 }
   prove every tie in evidence.ties {
     lives.size + at_both(lives, tie.first, tie.second) <= lives.sum(life => quarters_of(life, size))
-  } by {
-    prove every life in lives {
-      if life.is_at(tie.first) and life.is_at(tie.second) { quarters_of(life, size) >= 2 }
-    }
   }
 }
 

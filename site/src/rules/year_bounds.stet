@@ -1,7 +1,7 @@
 // Both bounds for one village over a year, or the reason why its quarters can't all be true.
 import ./bounds { Bounds, Conflict }
 import ./joining { join, loses_nobody }
-import ./lives { Life, crowd_in, lives_agree, seasons_count_everyone, seasons_hold_everyone }
+import ./lives { Life, lives_agree, seasons_count_everyone }
 import ./lower { lower_bound_among }
 import ./register { Kind, Sex }
 import ./year_evidence { Tie, YearEvidence }
@@ -50,7 +50,6 @@ fn lower_by_quarters(evidence: YearEvidence) -> Int {
     if lives_agree(lives, evidence) { result <= lives.size }
   }
 
-  proof seasons_hold_everyone(evidence)
   evidence.seasons.map(season => season.bounds.lower.people).max() else 0
 }
 
