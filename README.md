@@ -82,7 +82,15 @@ from then on older builds can't see it or change it.
   population, nor above its quarters' upper bounds added up, less the repeats that any one fact across
   quarters gives.
 - **The year has no range** while a quarter has none, or a village's quarters are found not to fit
-  together. The page names the village and the quarters to put right.
+  together, as when they need more people than live there. The page names the village and the quarters
+  to put right.
+- **A fact about one village needs it in both quarters.** One about every village also holds where a
+  quarter lacks the village, and there nobody came.
+- **A quarter can't be removed,** other than by Undo. After a reload, the latest is open.
+- **The year is worked out only while it's shown.** With four quarters of 40 villages and 12
+  activities, saving a register takes about 0.1 s, and opening the year about 0.4 s. Opening it takes
+  2 s or more if every register has unknown ages and sexes, or if there are a hundred facts that each
+  keep two activities apart in every village, and over 10 s with three hundred.
 
 ## The rules, and what's proved
 
@@ -105,15 +113,30 @@ and crowd.stet say just what that means. These rules are proved for every form t
 | A count that's entered goes in its own box, and changes no other. | changes.stet |
 | Removing a village or an activity, or changing an activity's bands, loses no fact and takes no count out of its box, unless the page asked and got a yes. | losses.stet, with the claims in ../app.stet |
 
+A year could be true if some real people fit every quarter and every fact, and age as the rules above
+allow. year_census.stet and lives.stet say just what that means.
+
+| Rule for the year | In site/src/rules |
+|-|-|
+| **The true number is in the year's range.** A year that could be true gets a range, and any real people who fit it are of a number between the bounds. | year_reach.stet |
+| If a quarter has no range, the year has none. | year_reach.stet |
+| A village's lower bound is never below its lower bound in any quarter. Its upper bound is never above its largest population while it was served, nor above its quarters' upper bounds added up, less the repeats that any one fact across quarters gives. | year_bounds.stet, year_reach.stet |
+| Each column of the year's tables adds up to its total. The villages add up to both bounds, the sexes to the lower bound, and the quarters to all the attendances that were entered. | year_tables.stet |
+| No village adds more to a sex than really are of it. | year_bounds.stet |
+| A change within a quarter, a new village or a removal leaves every other quarter just as it was. A village's new name changes only names, a new number only that number, and the next quarter none of the earlier ones. A fact across quarters changes no quarter. | year_changes.stet, losses.stet |
+| No removal takes a fact across quarters, and no new year starts, unless the page asked and got a yes. | losses.stet, with the claims in ../app.stet |
+
 ### Where the proofs stop
 
 - A proof says nothing of a call that panics or never ends, or of what a view draws.
 - Several rules need the form to hold together: no id is used twice, and every count and fact belongs
   to an activity. That's proved of a blank form, of any that's read, and of each function in
-  changes.stet. The example is tested, and state.stet checks it at run time after every change.
+  changes.stet. The example is tested, and state.stet checks it at run time after every change. A year
+  also needs each of its quarters, and each quarter's villages, to be there just once. That's proved of
+  any year that's read, and checked at run time after every change.
 - Some contradictions go unnoticed: those that take four activities and aren't a chain of facts, such
   as three separate groups that can't all fit in a fourth, and some among three that turn on ages, sexes
-  or the population. Such a form gets a range though no real people fit it, and then the rules about
+  or the population. The same goes for facts across quarters. Such a form gets a range though no real people fit it, and then the rules about
   real people say nothing.
 - That a removal or new bands lose no more than was agreed to is checked on every call, and the
   change is refused if they would. What's proved is that the check misses nothing, and can't be skipped.
@@ -139,6 +162,14 @@ with eight activities.
 - That the question before a loss has the right numbers, isn't asked needlessly, and has its yes
   carried out. Also that the page asks before it replaces the form, or starts the next quarter.
 - That each village's row has its own population and attendances, and its working matches its bounds.
+- That the year's range is narrow. With every sex recorded and no facts, its lower bound matches the
+  smallest crowd that a separate model can build, and each fact raises it at least as far as it would
+  alone. Its search follows only short chains of facts, so in a tangle of them a sex may have fewer
+  people in the year's table than in a quarter's.
+- That the year's report has each quarter's own range and the same attendances in both its tables, that
+  its working matches its bounds, and that its problems name the right village and quarters.
+- That villages are matched and renamed rightly, that a file's quarters are added whole, and that the
+  page makes each change in the quarter where it was typed.
 - That a form whose ids have run out can still be added to.
 - Reading and naming age bands, and finding the finest that fit.
 - All that's drawn, saved, opened, copied and downloaded, and Undo. Page tests compare the figures
@@ -157,6 +188,10 @@ picks the groups, and proved code counts them. The upper bound adds up the regis
 known repeats without taking anyone off twice (Hunter's bound), and stops at the population. Facts are
 checked in pairs of activities, along with the repeats that follow from any chain of them.
 
+For the year, a person's age is how many quarters old they are in Q4. That one number gives their age
+in every quarter, so all the year's registers can be treated as one quarter's are, with a quicker
+search. The result is then narrowed to what the quarters' own bounds allow.
+
 The rules are in site/src/rules, the open form is in site/src/state.stet, and the views are in
 site/src/views. To check it all, run `stet prove --thorough` and `stet test --thorough --scripts`.
 
@@ -167,5 +202,8 @@ menus and tooltips widgets. It leaves out these.
 
 - **data_table's grid.** A register has a dozen or so boxes, and plain fields in a data table bring
   up a phone's number pad at the first tap.
-- **combobox.** A fact names one village and two activities from short lists, which suits a select.
+- **combobox.** A fact names one village and two activities from short lists, which suits a select. So
+  does matching a file's village.
+- **tabs, for the quarters.** The parts of the form are tabs already, so the quarters are the look's
+  segmented buttons.
 - **shortcuts.** The focus is nearly always in a field, which keeps its own keys for undoing.

@@ -30,6 +30,8 @@ pub type Reach {
   claim @upper == @places.sum(place => place.bounds.upper.people)
 
 pub fn Reach.totals(self) -> Totals {
+  claim (result.lower, result.upper, result.population) == (@lower, @upper, @population)
+
   Totals {
     villages: @places.size,
     population: @population,

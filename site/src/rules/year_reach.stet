@@ -32,6 +32,8 @@ pub type YearReach {
   claim @upper == @places.sum(place => place.bounds.upper)
 
 pub fn YearReach.totals(self) -> Totals {
+  claim (result.lower, result.upper, result.population) == (@lower, @upper, @population)
+
   Totals {
     villages: @places.size,
     population: @population,
