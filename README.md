@@ -3,7 +3,7 @@
 Adding up attendance can make an aid project seem to reach more people than live in its district.
 This page is a quarterly form that gives a lower and an upper bound on the number of *different*
 people, challenges a headline that's outside them, and writes a report that explains the overlap.
-It does the same for the year to date.
+It does the same for the year to date, and says how many people were new in each quarter.
 
 It runs in the browser, with no server. It's written in Stet, whose pages are experimental, and it
 has been tried only in Chromium.
@@ -87,10 +87,23 @@ from then on older builds can't see it or change it.
 - **A fact about one village needs it in both quarters.** One about every village also holds where a
   quarter lacks the village, and there nobody came.
 - **A quarter can't be removed,** other than by Undo. After a reload, the latest is open.
+- **A village that was misspelled in one quarter** can't be merged with the right one. It has to be
+  removed there and entered again.
 - **The year is worked out only while it's shown.** With four quarters of 40 villages and 12
   activities, saving a register takes about 0.1 s, and opening the year about 0.4 s. Opening it takes
   2 s or more if every register has unknown ages and sexes, or if there are a hundred facts that each
   keep two activities apart in every village, and over 10 s with three hundred.
+
+### New people
+
+- **A person is new** in the earliest of the form's quarters in which they came to anything. Earlier
+  years, and quarters that aren't on the form, aren't taken into account.
+- **The year's report gives them beside each quarter's own range,** as in "Q2 2027: 150 (new: 0 to
+  150)", on the page, in print, in the download and in the copied summary. A quarter's own report doesn't.
+- **Everyone in the earliest quarter is new,** so its two ranges are the same. That also goes for a
+  village's part of the first quarter in which it was served.
+- **They rest on the whole year,** with the year's population for each village. So a later quarter's
+  counts or facts can narrow an earlier one's new people, and its larger population can widen them.
 
 ## The rules, and what's proved
 
