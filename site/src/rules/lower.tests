@@ -60,7 +60,7 @@ fn smallest_crowd(evidence: Evidence, sex: Sex) -> Int {
   ages.size
 }
 
-fn with_every_sex(villagers: [Villager]) -> List<Villager> {
+pub fn with_every_sex(villagers: [Villager]) -> List<Villager> {
   villagers.map(villager => {
     var changed = villager
     for edit visit in changed.visits {
@@ -80,7 +80,7 @@ test "with every sex recorded and no facts, some crowd is as small as the bound"
 }
 
 // The registers as a year's evidence, with each in the quarter that's given.
-fn spread(take evidence: Evidence, quarters: [Quarter]) -> Evidence {
+pub fn spread(take evidence: Evidence, quarters: [Quarter]) -> Evidence {
   for at, quarter in quarters {
     for edit counted in evidence.registers[at].lines {
       counted.ages = counted.ages.map(band => band.in_quarters(quarter + 1))

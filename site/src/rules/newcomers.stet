@@ -3,6 +3,9 @@
 import ./chains { are_shared, chained_repeats }
 import ./crowd { Person, agrees }
 import ./evidence { Evidence }
+import ./groups { Group, fewest_in }
+import ./register { Kind, Line, anyone }
+import ./search { groups_that_may_be_new }
 
 pub spec fn is_on_any(person: Person, registers: [Size]) -> Bool {
   any register in registers { person.is_on(register) }
@@ -36,6 +39,57 @@ pub fn Turnout.most_new(self, earlier: [Size], now: [Size]) -> Int {
   }
 
   most
+}
+
+// Counts some groups on the registers of now, less all who could be on an earlier one. That holds
+// for any groups, so the search that offers them needs no proof.
+pub fn Turnout.fewest_new(self, earlier: [Size], now: [Size]) -> Int {
+  claim result >= 0
+  claim every crowd: List<Person> {
+    if agrees(crowd, @evidence) { result <= new_among(crowd, earlier, now) }
+  }
+
+  // A register whose people all came to a larger one then adds nobody.
+  largest_first = earlier.sorted_by(it => -@evidence.registers[it].attendance())
+  var fewest = 0
+  for offered in groups_that_may_be_new(@evidence, earlier, now) {
+    groups = offered.filter(group => now.has(group.register))
+    fewest = max(fewest, @fewest_new_in(groups, largest_first))
+  }
+
+  fewest
+}
+
+fn Turnout.fewest_new_in(self, groups: [Group], earlier: [Size]) -> Int {
+  var fewest = fewest_in(@evidence, groups, anyone)
+  for at, register in earlier {
+    if fewest <= 0 { return 0 }
+    fewest -= min(@most_also_on(register, groups), @most_added(earlier[..at], register))
+  }
+
+  fewest
+}
+
+// The most people in the groups who could be on this register too, by their kinds or by the facts.
+fn Turnout.most_also_on(self, register: Size, groups: [Group]) -> Int {
+  by_facts =
+    groups.sum(it => @evidence.most_shared(register, it.register, @count_like(register, [it])))
+  min(by_facts, @count_like(register, groups))
+}
+
+// How many on a register are of an age and a sex that some group could have.
+fn Turnout.count_like(self, register: Size, groups: [Group]) -> Int {
+  var people = 0
+  for line in @evidence.registers[register].lines {
+    if groups.any(group => could_have(group.kind, line)) { people += line.people }
+  }
+
+  people
+}
+
+fn could_have(kind: Kind, line: Line) -> Bool {
+  recorded = Kind { sex: if line.sex == :unknown { none } else { line.sex }, ages: line.ages }
+  kind.shared_with(recorded) is not none
 }
 
 // How many on a register could be on none of the others.

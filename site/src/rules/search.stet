@@ -1,9 +1,9 @@
 // Looks for the groups that give the best lower bound. Nothing here is trusted: a poor choice can
 // make the bound weak, but not wrong.
 import ./ages { Age, Ages }
-import ./evidence { Evidence }
+import ./evidence { Evidence, Overlap }
 import ./groups { Group, fewest_added, most_in_both }
-import ./register { Kind, Sex }
+import ./register { Kind, Line, Register, Sex, anyone }
 
 type Choice { people: Int = 0, groups: List<Group> = [] }
 
@@ -264,4 +264,36 @@ fn narrowest_group(evidence: Evidence, register: Size, kind: Kind) -> Group? {
       ages: if ages == evidence.all_ages() { kind.ages } else { ages },
     },
   }
+}
+
+// Some choices of groups on the registers of `now`, which may hold more people than the `earlier`
+// registers can account for. Each whole register is one, so that any fact about it counts in full.
+pub fn groups_that_may_be_new(
+  evidence: Evidence,
+  earlier: [Size],
+  now: [Size],
+) -> List<List<Group>> {
+  var choices: List<List<Group>> = [groups_that_outnumber(evidence, earlier, now)]
+  alike = earlier.filter(it => not kept_apart_from(evidence, it).any(other => now.has(other)))
+  if alike.size < earlier.size { choices.push(groups_that_outnumber(evidence, alike, now)) }
+
+  choices + now.map(register => [Group { register, kind: anyone }])
+}
+
+// The fewest are new if the earlier registers hold all different people, as though they were one.
+// Beside that one, the search picks a group of now just where it shows more people.
+fn groups_that_outnumber(evidence: Evidence, earlier: [Size], now: [Size]) -> List<Group> {
+  lines = earlier.flat_map(at => evidence.registers[at].lines)
+  side_by_side = Evidence {
+    ..evidence,
+    registers: now.map(at => evidence.registers[at]) + [Register { activity: 0, lines }],
+    overlaps: evidence.overlaps.filter_map(it => Overlap {
+      ..it,
+      first: try now.find(it.first),
+      second: try now.find(it.second),
+    }),
+  }
+
+  choose_groups(side_by_side, anyone)
+    .filter_map(group => Group { ..group, register: try now.get(group.register) })
 }
