@@ -33,6 +33,15 @@ pub spec fn at_both(lives: [Life], a: Seat, b: Seat) -> Int {
   lives.count(life => life.is_at(a) and life.is_at(b))
 }
 
+// How many first came in the quarter that has this position.
+pub spec fn new_in(lives: [Life], season: Int) -> Int {
+  lives.count(life => life.came_in(season) and not life.came_before(season))
+}
+
+pub spec fn Life.came_before(self, season: Int) -> Bool {
+  any at in 0..season { @came_in(at) }
+}
+
 // Whether these could be the different people who were reached in the village over the year.
 pub spec fn lives_agree(lives: [Life], evidence: YearEvidence) -> Bool {
   lives.size <= evidence.population
