@@ -5,6 +5,7 @@ import ./reach { Reach }
 import ./tables { Table }
 import ./wording
 import ./working { Term, year_lower_terms, year_upper_terms }
+import ./year_newcomers { Span }
 import ./year_reach { YearReach }
 import ./year_tables
 import ./year_wording
@@ -30,9 +31,9 @@ pub fn report_csv(form: Form, reach: Reach) -> Text {
   "{byte_order_mark}{sheet.take_text()}"
 }
 
-pub fn year_report_csv(book: Yearbook, year: YearReach) -> Text {
+pub fn year_report_csv(book: Yearbook, year: YearReach, new_people: [Span]) -> Text {
   var sheet = csv.Writer.for_people(',')
-  for paragraph in year_wording.summarize(book, year) { sheet.write_row([paragraph]) }
+  for paragraph in year_wording.summarize(book, year, new_people) { sheet.write_row([paragraph]) }
 
   for figures in [
     year_tables.people_by_village(year),

@@ -1,11 +1,15 @@
 // The sentences of the year's report.
 import ./totals { Totals }
 import ./wording
+import ./year_newcomers { Span }
 import ./year_reach { YearReach }
 import ./yearbook { Link, Session, Yearbook }
 
 pub const why_not_added = "These can't be added up. Someone who came in several quarters is in the "
   + "range of each, but is counted just once in the year's."
+
+pub const what_new_means = "A person is new in the earliest of this form's quarters in which they "
+  + "came to anything, so earlier years, and quarters that aren't on the form, aren't taken into account."
 
 pub const assumptions: List<Text> = [
   "People keep their village and their sex. Between quarters they may turn one year older, once in "
@@ -15,10 +19,10 @@ pub const assumptions: List<Text> = [
 ]
 
 // The report in a few paragraphs. The quarters' ranges and the assumptions go wherever it does.
-pub fn summarize(book: Yearbook, year: YearReach) -> List<Text> {
+pub fn summarize(book: Yearbook, year: YearReach, new_people: [Span]) -> List<Text> {
   totals = year.totals()
-  ranges =
-    "Each quarter has its own range. {quarter_ranges(book, year).join(". ")}. {why_not_added}"
+  ranges = "Each quarter has its own range. {quarter_ranges(book, year, new_people).join(". ")}. "
+    + "{why_not_added} {what_new_means}"
   [state_finding(book, totals), explain_overlap(totals), ranges]
     + wording.state_verdict(book.headline, totals)
     + [assumptions.join(" ")]
@@ -32,11 +36,12 @@ pub fn explain_overlap(totals: Totals) -> Text {
   wording.explain_overlap(totals, counted_for: "each activity that they came to in each quarter")
 }
 
-pub fn quarter_ranges(book: Yearbook, year: YearReach) -> List<Text> {
+pub fn quarter_ranges(book: Yearbook, year: YearReach, new_people: [Span]) -> List<Text> {
   List.filled_by(book.quarters.size, at => {
     lower = year.places.sum(place => place.bounds.evidence.seasons[at].bounds.lower.people)
     upper = year.places.sum(place => place.bounds.evidence.seasons[at].bounds.upper.people)
-    "{book.quarters[at].period()}: {wording.range(lower, upper)}"
+    new = wording.range(new_people[at].least, new_people[at].most)
+    "{book.quarters[at].period()}: {wording.range(lower, upper)} (new: {new})"
   })
 }
 

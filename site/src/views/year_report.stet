@@ -2,6 +2,7 @@
 import browser
 import ../rules/spreadsheet { year_report_csv }
 import ../rules/working { year_lower_terms, year_upper_terms }
+import ../rules/year_newcomers { new_by_quarter }
 import ../rules/year_reach { YearReach }
 import ../rules/year_tables
 import ../rules/year_wording
@@ -13,12 +14,6 @@ import ./village_working { VillageWorking }
 
 pub view YearReport() {
   if state.year_reach is some(year) and not year.places.is_empty() {
-    <Sharing
-      on.download={Files.download(
-        File([year_report_csv(state.book, year)], state.book.file_name("csv"))
-      )}
-      on.copy_summary={sharing.copy_paragraphs(year_wording.summarize(state.book, year))}
-    />
     <Article book={state.book} year={year}/>
   } else {
     <NoReport/>
@@ -27,10 +22,18 @@ pub view YearReport() {
 
 view Article(book: Yearbook, year: YearReach) {
   live officers = Set.of(book.quarters.map(form => form.officer)).keys()
+  live quarters = book.quarters.size
 
-  // This searches every village again, so it mustn't follow the headline.
+  // These search every village again, so they mustn't follow the headline.
   live by_sex = year_tables.people_by_sex(year)
+  live new_people = new_by_quarter(year, @quarters)
 
+  <Sharing
+    on.download={Files.download(
+      File([year_report_csv(book, year, @new_people)], book.file_name("csv"))
+    )}
+    on.copy_summary={sharing.copy_paragraphs(year_wording.summarize(book, year, @new_people))}
+  />
   <article class="sheet report">
     <Finding
       period={book.period()}
@@ -42,9 +45,9 @@ view Article(book: Yearbook, year: YearReach) {
     <section class="by-quarter">
       <h3>"Each quarter's own range"</h3>
       <ul>
-        for range in year_wording.quarter_ranges(book, year) { <li>{range}</li> }
+        for range in year_wording.quarter_ranges(book, year, @new_people) { <li>{range}</li> }
       </ul>
-      <p>{year_wording.why_not_added}</p>
+      <p>"{year_wording.why_not_added} {year_wording.what_new_means}"</p>
     </section>
     <Overlap
       explanation={year_wording.explain_overlap(year.totals())}

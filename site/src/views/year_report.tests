@@ -26,7 +26,8 @@ test "the year's report has the figures that were worked out by hand" {
       + "people, in 4 villages with a population of 2,850.",
   ]
   expect tab.texts(css(".byline")) == ["Lower River Recovery · Senga District · A. Phiri"]
-  expect tab.texts(css(".by-quarter li")) == ["Q1 2026: 1,980 to 2,495", "Q2 2026: 50"]
+  expect tab.texts(css(".by-quarter li"))
+    == ["Q1 2026: 1,980 to 2,495 (new: 1,980 to 2,495)", "Q2 2026: 50 (new: 0 to 50)"]
   expect tab.has_text(css(".by-quarter p"), "can't be added up")
   expect table_rows(tab, "People by village")[3..]
     == ["Old Ferry | 300 | 175 | 125 | 175", "Total | 2,850 | 3,390 | 1,980 | 2,545"]
@@ -76,7 +77,7 @@ test "the year's report is printed, downloaded and copied with its challenge" {
   sheet = tab.downloads()[0].text().replace("\"", "")
   for words in year_wording.assumptions + [
     "In Q1 and Q2 of 2027, the project reached at least 430 and at most 500 different people",
-    "Q1 2027: 400. Q2 2027: 150. These can't be added up.",
+    "Q1 2027: 400 (new: 400). Q2 2027: 150 (new: 30 to 100). These can't be added up.",
     "The proposed headline is 550 people. More people than live there.",
   ] {
     expect sheet.contains(words) and (tab.copied() else "").contains(words)
