@@ -30,6 +30,12 @@ pub fn fewest_in(evidence: Evidence, groups: [Group], kind: Kind) -> Int {
     }
   }
 
+  claim every crowd: List<Person> {
+    if agrees(crowd, evidence) {
+      result <= crowd.count(person => is_in_any(person, evidence, groups))
+    }
+  }
+
   var fewest = 0
   for at, group in groups {
     invariant every crowd: List<Person> {
@@ -80,12 +86,12 @@ pub fn most_in_both(evidence: Evidence, a: Group, b: Group) -> Int {
   evidence.most_shared(a.register, b.register, min(a.size_in(evidence), b.size_in(evidence)))
 }
 
-spec fn is_in(person: Person, evidence: Evidence, group: Group) -> Bool {
+pub spec fn is_in(person: Person, evidence: Evidence, group: Group) -> Bool {
   group.register < evidence.registers.size
     and person.is_listed(group.register, evidence.registers[group.register].lines, group.kind)
 }
 
-spec fn is_in_any(person: Person, evidence: Evidence, groups: [Group]) -> Bool {
+pub spec fn is_in_any(person: Person, evidence: Evidence, groups: [Group]) -> Bool {
   any group in groups { is_in(person, evidence, group) }
 }
 

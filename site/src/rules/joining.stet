@@ -28,7 +28,9 @@ pub fn join(year: YearEvidence) -> Evidence {
 
   prove every lives: List<Life> {
     if lives_agree(lives, year) {
-      any crowd: List<Person> { agrees(crowd, joined) and are_same_people(crowd, lives) }
+      any crowd: List<Person> {
+        agrees(crowd, joined) and are_same_people(crowd, lives, seats)
+      }
     }
   } by {
     lives_fit_joined(lives, year, seats, joined)
@@ -40,15 +42,21 @@ pub fn join(year: YearEvidence) -> Evidence {
 pub spec fn loses_nobody(year: YearEvidence, joined: Evidence) -> Bool {
   every lives: List<Life> {
     if lives_agree(lives, year) {
-      any crowd: List<Person> { agrees(crowd, joined) and are_same_people(crowd, lives) }
+      any crowd: List<Person> {
+        agrees(crowd, joined) and are_same_people(crowd, lives, year.seats())
+      }
     }
   }
 }
 
-pub spec fn are_same_people(crowd: [Person], lives: [Life]) -> Bool {
-  crowd.size == lives.size and every sex: Sex {
-    crowd.count(it => it.sex == sex) == lives.count(it => it.sex == sex)
-  }
+pub spec fn are_same_people(crowd: [Person], lives: [Life], seats: [Seat]) -> Bool {
+  crowd.size == lives.size
+    and (every sex: Sex {
+      crowd.count(it => it.sex == sex) == lives.count(it => it.sex == sex)
+    })
+    and every i, life in lives {
+      every at, seat in seats { crowd[i].is_on(at) == life.is_at(seat) }
+    }
 }
 
 fn in_quarters(register: Register, quarter: Quarter) -> Register {
@@ -136,7 +144,9 @@ proof fn lives_fit_joined(
     )
   }
 
-  claim any crowd: List<Person> { agrees(crowd, joined) and are_same_people(crowd, lives) }
+  claim any crowd: List<Person> {
+    agrees(crowd, joined) and are_same_people(crowd, lives, seats)
+  }
 
   crowd = lives.map(life => all_year(life, seats))
   prove every at, register in joined.registers { is_counted(crowd, at, register.lines) } by {
@@ -164,16 +174,21 @@ proof fn lives_fit_joined(
   }
 
   prove agrees(crowd, joined)
-  prove are_same_people(crowd, lives)
+  prove are_same_people(crowd, lives, seats)
 }
 
-proof fn has_a_seat(lives: List<Life>, year: YearEvidence, seats: [Seat], life: Life) {
+pub proof fn has_a_seat(lives: List<Life>, year: YearEvidence, seats: [Seat], life: Life) {
   require lives_agree(lives, year) and year.has_just(seats) and lives.has(life)
   claim any seat in seats { life.is_at(seat) }
+  claim every at in 0..year.seasons.size {
+    if life.came_in(at) {
+      any seat in seats { seat.season == at and life.is_at(seat) }
+    }
+  }
 
   prove every at, season in year.seasons {
     if life.came_in(at) {
-      any seat in seats { life.is_at(seat) }
+      any seat in seats { seat.season == at and life.is_at(seat) }
     }
   } by {
     person = life.seen_in(at, season.number)

@@ -38,6 +38,11 @@ pub spec fn new_in(lives: [Life], season: Int) -> Int {
   lives.count(life => life.came_in(season) and not life.came_before(season))
 }
 
+// How many came in any quarter before that one.
+pub spec fn reached_before(lives: [Life], season: Int) -> Int {
+  lives.count(life => life.came_before(season))
+}
+
 pub spec fn Life.came_before(self, season: Int) -> Bool {
   any at in 0..season { @came_in(at) }
 }
@@ -57,7 +62,7 @@ pub spec fn lives_agree(lives: [Life], evidence: YearEvidence) -> Bool {
 }
 
 // Those who came in a quarter are within its bounds.
-proof fn seasons_hold_everyone(evidence: YearEvidence) {
+pub proof fn seasons_hold_everyone(evidence: YearEvidence) {
   claim every lives: List<Life> {
     if lives_agree(lives, evidence) {
       every at, season in evidence.seasons {

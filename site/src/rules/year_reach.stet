@@ -4,7 +4,7 @@ import ./census { has_anyone }
 import ./crowd { Person, agrees, register_adds_up }
 import ./evidence { Evidence }
 import ./form { Form }
-import ./lives { Life, at_both, crowd_in, lives_agree }
+import ./lives { Life, at_both, crowd_in, lives_agree, new_in }
 import ./reach { bounds_of, has_problem, limits_on_repeats }
 import ./register { Register }
 import ./totals { Totals }
@@ -67,6 +67,12 @@ pub fn year_reach_of(book: Yearbook) -> YearReach? {
     every place in year.places { is_evidence_of(place.bounds.evidence, book, place.name) }
   }
 
+  claim every census: YearCensus {
+    if book.holds_together() and census.bears_out(book) and result is some(year) {
+      have_everyone(year.places, census, book.village_names())
+    }
+  }
+
   // If a quarter has no range, the year has none.
   claim if book.holds_together() and result is not none {
     every form in book.quarters {
@@ -87,6 +93,12 @@ pub fn year_reach_of(book: Yearbook) -> YearReach? {
       every place in year.places { is_evidence_of(place.bounds.evidence, book, place.name) }
     }
 
+    invariant every census: YearCensus {
+      if book.holds_together() and census.bears_out(book) {
+        have_everyone(year.places, census, names[..at])
+      }
+    }
+
     invariant every done in names[..at] { has_no_problem(book, done) }
 
     bounds = YearBounds.of(evidence_for(book, name)) catch Conflict(_) { return none }
@@ -94,6 +106,17 @@ pub fn year_reach_of(book: Yearbook) -> YearReach? {
   }
 
   year
+}
+
+// Whether each place's people fit its evidence, and nobody first came in a village that's left out.
+pub spec fn have_everyone(places: [YearPlace], census: YearCensus, names: [Text]) -> Bool {
+  (every place in places {
+    lives_agree(census.lives_in(place.name), place.bounds.evidence)
+  })
+    and every season: Int {
+      places.sum(it => new_in(census.lives_in(it.name), season))
+        == names.sum(it => new_in(census.lives_in(it), season))
+    }
 }
 
 // Whether the evidence has the village's own bounds in each quarter, the largest of its populations
