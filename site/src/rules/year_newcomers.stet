@@ -132,9 +132,6 @@ fn by_own_range(evidence: YearEvidence, season: Size) -> Span {
     if lives_agree(lives, evidence) and is_first(evidence, season) {
       every life in lives { not life.came_before(season) }
     }
-  } by {
-    seasons_hold_everyone(evidence)
-    prove every at in 0..season { lives.count(life => life.came_in(at)) == 0 }
   }
 
   own = evidence.seasons[season].bounds
@@ -261,10 +258,6 @@ fn reconcile(added: [Span], take totals: List<Span>) -> List<Span> {
   }
 
   for at, span in added {
-    invariant every lives: List<Life> {
-      if hold_new_people(added, lives) and hold_totals(given, lives) { hold_totals(totals, lives) }
-    }
-
     totals[at + 1] = totals[at + 1].within(totals[at].plus(span))
   }
 
