@@ -88,11 +88,12 @@ from then on older builds can't see it or change it.
   quarter lacks the village, and there nobody came.
 - **A quarter can't be removed,** other than by Undo. After a reload, the latest is open.
 - **A village that was misspelled in one quarter** can't be merged with the right one. It has to be
-  removed there and entered again.
+  removed there and entered again. Until then it's another village, whose people all count as new.
 - **The year is worked out only while it's shown.** With four quarters of 40 villages and 12
   activities, saving a register takes about 0.1 s, and opening the year about 0.4 s. Opening it takes
   2 s or more if every register has unknown ages and sexes, or if there are a hundred facts that each
-  keep two activities apart in every village, and over 10 s with three hundred.
+  keep two activities apart in every village, and over 10 s with three hundred. New people are worked
+  out only for the year's report, and make it take up to twice as long as that to open.
 
 ### New people
 
@@ -104,6 +105,11 @@ from then on older builds can't see it or change it.
   village's part of the first quarter in which it was served.
 - **They rest on the whole year,** with the year's population for each village. So a later quarter's
   counts or facts can narrow an earlier one's new people, and its larger population can widen them.
+- **Their range can differ from one found by hand,** by taking one year to date from the next. It's
+  often narrower, since doubt about how many came earlier needn't be doubt about who is new.
+- **If their bounds cross in a village,** its figures hold a contradiction that the year's checks
+  missed. The year keeps its range and its report. After that village's first quarter, its new people
+  are then from 0 to each quarter's own upper bound.
 
 ## The rules, and what's proved
 
@@ -135,6 +141,8 @@ allow. year_census.stet and lives.stet say just what that means.
 | If a quarter has no range, the year has none. | year_reach.stet |
 | A village's lower bound is never below its lower bound in any quarter. Its upper bound is never above its largest population while it was served, nor above its quarters' upper bounds added up, less the repeats that any one fact across quarters gives. | year_bounds.stet, year_reach.stet |
 | Each column of the year's tables adds up to its total. The villages add up to both bounds, the sexes to the lower bound, and the quarters to all the attendances that were entered. | year_tables.stet |
+| **The true number of new people is in each quarter's range for them,** for any real people who fit the year. | year_newcomers.stet |
+| A range of new people is never backward or below 0, and never goes above the quarter's own upper bound. The earliest quarter's is its own range. | year_newcomers.stet |
 | No village adds more to a sex than really are of it. | year_bounds.stet |
 | A change within a quarter, a new village or a removal leaves every other quarter just as it was. A village's new name changes only names, a new number only that number, and the next quarter none of the earlier ones. A fact across quarters changes no quarter. | year_changes.stet, losses.stet |
 | No removal takes a fact across quarters, and no new year starts, unless the page asked and got a yes. | losses.stet, with the claims in ../app.stet |
@@ -153,7 +161,10 @@ allow. year_census.stet and lives.stet say just what that means.
   real people say nothing.
 - That a removal or new bands lose no more than was agreed to is checked on every call, and the
   change is refused if they would. What's proved is that the check misses nothing, and can't be skipped.
-- That the lower bound isn't above the upper is checked on every call. If it is, there's no range.
+- That the lower bound isn't above the upper is checked on every call. If it is, there's no range. The
+  same is checked of new people, whose range then goes by the quarters' own.
+- The proofs about new people take the quarters in the order that the form holds them. That it's the
+  order of their numbers is checked when a year is read, and after every change.
 - That the bands, or the sexes, don't add up to more than the lower bound is checked on every call
   too. Only a bug in the search could make them, and the report would then stop with an error.
 
@@ -181,6 +192,11 @@ with eight activities.
   people in the year's table than in a quarter's.
 - That the year's report has each quarter's own range and the same attendances in both its tables, that
   its working matches its bounds, and that its problems name the right village and quarters.
+- That the ranges of new people are narrow. While the populations stay the same, they're no wider than
+  one year to date taken from the next. With every sex recorded, no facts and one register in the
+  quarter, the lower bound matches a model that pairs its people with earlier attendances. Otherwise
+  a range may be wider than it need be.
+- That the page, the download and the copied summary give the same figures for new people.
 - That villages are matched and renamed rightly, that a file's quarters are added whole, and that the
   page makes each change in the quarter where it was typed.
 - That a form whose ids have run out can still be added to.
@@ -204,6 +220,11 @@ checked in pairs of activities, along with the repeats that follow from any chai
 For the year, a person's age is how many quarters old they are in Q4. That one number gives their age
 in every quarter, so all the year's registers can be treated as one quarter's are, with a quicker
 search. The result is then narrowed to what the quarters' own bounds allow.
+
+A quarter's new people are at least some groups on its registers, less all at earlier registers who
+could be in them, and at most its registers added up, less the known repeats. The year to date is
+bounded in the same way as each quarter begins, and since new people are how much that grows, each
+of these ranges narrows the others.
 
 The rules are in site/src/rules, the open form is in site/src/state.stet, and the views are in
 site/src/views. To check it all, run `stet prove --thorough` and `stet test --thorough --scripts`.

@@ -86,7 +86,7 @@ pub fn most_in_both(evidence: Evidence, a: Group, b: Group) -> Int {
   evidence.most_shared(a.register, b.register, min(a.size_in(evidence), b.size_in(evidence)))
 }
 
-pub spec fn is_in(person: Person, evidence: Evidence, group: Group) -> Bool {
+spec fn is_in(person: Person, evidence: Evidence, group: Group) -> Bool {
   group.register < evidence.registers.size
     and person.is_listed(group.register, evidence.registers[group.register].lines, group.kind)
 }

@@ -1,9 +1,9 @@
 // How many of those on some registers, `now`, are on none of some others, `earlier`. Registers are
 // named by their positions. With none earlier, that's everyone on them.
 import ./chains { are_shared, chained_repeats }
-import ./crowd { Person, agrees, on_both, registers_add_up }
+import ./crowd { Person, agrees, registers_add_up }
 import ./evidence { Evidence }
-import ./groups { Group, fewest_in, is_in, is_in_any }
+import ./groups { Group, fewest_in, is_in_any }
 import ./register { Kind, Line, anyone }
 import ./search { groups_that_may_be_new }
 

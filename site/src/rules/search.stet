@@ -3,7 +3,7 @@
 import ./ages { Age, Ages }
 import ./evidence { Evidence, Overlap }
 import ./groups { Group, fewest_added, most_in_both }
-import ./register { Kind, Line, Register, Sex, anyone }
+import ./register { Kind, Register, Sex, anyone }
 
 type Choice { people: Int = 0, groups: List<Group> = [] }
 
