@@ -193,9 +193,9 @@ with eight activities.
 - That the year's report has each quarter's own range and the same attendances in both its tables, that
   its working matches its bounds, and that its problems name the right village and quarters.
 - That the ranges of new people are narrow. While the populations stay the same, they're no wider than
-  one year to date taken from the next. With every sex recorded, no facts and one register in the
-  quarter, the lower bound matches a model that pairs its people with earlier attendances. Otherwise
-  a range may be wider than it need be.
+  one year to date taken from the next. With every sex recorded, no facts, ample populations and one
+  register in the quarter, the lower bound matches a model that pairs its people with earlier
+  attendances. Otherwise a range may be wider than it need be.
 - That the page, the download and the copied summary give the same figures for new people.
 - That villages are matched and renamed rightly, that a file's quarters are added whole, and that the
   page makes each change in the quarter where it was typed.
