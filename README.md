@@ -113,8 +113,10 @@ from then on older builds can't see it or change it.
 
 ## The rules, and what's proved
 
-A form *could be true* if some real people fit its populations, its counts and its facts. census.stet
-and crowd.stet say just what that means. These rules are proved for every form that the page can hold.
+A form *could be true* if some real people fit its populations, its counts and its facts, with each
+person in just one village, and of one age all quarter. census.stet and crowd.stet say just what that
+means. These rules are proved for every form that the page can hold. They're about what has been
+saved, and not what's still being typed.
 
 | Rule | In site/src/rules |
 |-|-|
@@ -129,8 +131,8 @@ and crowd.stet say just what that means. These rules are proved for every form t
 | Each attendance is under its own sex, and in the row for the band that holds its ages. If none does it's "In no single band", and if they weren't recorded it's "Age unknown". | tables.stet |
 | In the lower bound by age or by sex, no band or sex has more people than really are of it and were recorded as such. So an unknown age is in no band, not even "0+". Each has at least as many as any one activity recorded. | tables.stet |
 | When an activity's bands change, each count keeps its sex, and goes to the band that holds its ages, or else to unknown. An unknown age stays unknown, and no other count changes. | changes.stet |
-| A count that's entered goes in its own box, and changes no other. | changes.stet |
-| Removing a village or an activity, or changing an activity's bands, loses no fact and takes no count out of its box, unless the page asked and got a yes. | losses.stet, with the claims in ../app.stet |
+| Saving a count in a box changes that box, and no other. That it's the box where the count was typed is only tested. | changes.stet |
+| Removing a village or an activity, or changing an activity's bands, loses no saved fact and takes no saved count out of its box, unless the page asked and got a yes. | losses.stet, with the claims in ../app.stet |
 
 A year could be true if some real people fit every quarter and every fact, and age as the rules above
 allow. year_census.stet and lives.stet say just what that means.
@@ -142,14 +144,19 @@ allow. year_census.stet and lives.stet say just what that means.
 | A village's lower bound is never below its lower bound in any quarter. Its upper bound is never above its largest population while it was served, nor above its quarters' upper bounds added up, less the repeats that any one fact across quarters gives. | year_bounds.stet, year_reach.stet |
 | Each column of the year's tables adds up to its total. The villages add up to both bounds, the sexes to the lower bound, and the quarters to all the attendances that were entered. | year_tables.stet |
 | **The true number of new people is in each quarter's range for them,** for any real people who fit the year. | year_newcomers.stet |
-| A range of new people is never backward or below 0, and never goes above the quarter's own upper bound. The earliest quarter's is its own range. | year_newcomers.stet |
-| No village adds more to a sex than really are of it. | year_bounds.stet |
-| A change within a quarter, a new village or a removal leaves every other quarter just as it was. A village's new name changes only names, a new number only that number, and the next quarter none of the earlier ones. A fact across quarters changes no quarter. | year_changes.stet, losses.stet |
-| No removal takes a fact across quarters, and no new year starts, unless the page asked and got a yes. | losses.stet, with the claims in ../app.stet |
+| A quarter's range of new people is never backward, below 0 or above that quarter's upper bound. In the earliest quarter, it's the same as the quarter's range. | year_newcomers.stet |
+| The females and the males that are counted in each village are never more than really came. That the year's table by sex shows those counts, in the right rows, is only tested. | year_bounds.stet |
+| A change within one quarter, such as adding or removing a village, leaves the other quarters as they were. Starting the year's next quarter, or adding or removing a fact across quarters, changes none that's already there. | year_changes.stet, losses.stet |
+| In the quarters, renaming a village changes only names, and renumbering a quarter changes only its number. | year_changes.stet |
+| Removing a village or an activity takes no fact across quarters, and no new year starts, unless the page asked and got a yes. | losses.stet, with the claims in ../app.stet |
 
 ### Where the proofs stop
 
 - A proof says nothing of a call that panics or never ends, or of what a view draws.
+- Which quarter, village and activity a change is made to is the page's choice, and isn't proved. It can
+  go wrong for a register or a fact that's half filled in, as REVIEWS.md shows.
+- It isn't proved that renaming, renumbering or starting the next quarter keeps the facts across
+  quarters and the year's headline.
 - Several rules need the form to hold together: no id is used twice, and every count and fact belongs
   to an activity. That's proved of a blank form, of any that's read, and of each function in
   changes.stet. The example is tested, and state.stet checks it at run time after every change. A year
@@ -157,12 +164,13 @@ allow. year_census.stet and lives.stet say just what that means.
   any year that's read, and checked at run time after every change.
 - Some contradictions go unnoticed: those that take four activities and aren't a chain of facts, such
   as three separate groups that can't all fit in a fourth, and some among three that turn on ages, sexes
-  or the population. The same goes for facts across quarters. Such a form gets a range though no real people fit it, and then the rules about
-  real people say nothing.
+  or the population. The same goes for facts across quarters. Such a form gets a range though no real
+  people fit it, and then the rules about real people say nothing.
 - That a removal or new bands lose no more than was agreed to is checked on every call, and the
   change is refused if they would. What's proved is that the check misses nothing, and can't be skipped.
 - That the lower bound isn't above the upper is checked on every call. If it is, there's no range. The
-  same is checked of new people, whose range then goes by the quarters' own.
+  same is checked of new people. If their bounds cross, that village's later quarters get 0 to their
+  own upper bound, with no warning.
 - The proofs about new people take the quarters in the order that the form holds them. That it's the
   order of their numbers is checked when a year is read, and after every change.
 - That the bands, or the sexes, don't add up to more than the lower bound is checked on every call
@@ -207,7 +215,8 @@ with eight activities.
 - That a save outlasts a kill, for which a script kills a real Chromium, and that an older build's
   form is moved safely.
 - That a register saves just the boxes that were changed, and that no tab erases another's work. Two
-  saves within a few milliseconds of each other can still lose one.
+  saves within a few milliseconds of each other can still lose one, and new bands or a new year in one
+  tab can erase counts that are still being typed in another.
 
 ## How the bounds are found
 
