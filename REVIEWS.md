@@ -95,3 +95,82 @@ Each of these looks deliberate or is a known limit, but could hurt someone. I sa
   add a village and dismiss the notice. Change a population in a second tab, and then make room. The
   first tab's later changes show but aren't saved, with no new notice. The browser does ask before the
   page is left.
+
+## 2027-01-09, second review, at commit 5ca7f4e
+
+I looked where the review above didn't, again in a real Chromium. I found three more bugs, numbered on
+from its five. None is in the bounds themselves. The code hasn't changed, so those five still stand.
+
+### What I tried, and found no fault in
+
+- Real A4 sheets, as PDFs: the example, dark mode, 60 villages with 50 facts, and the year's report.
+  On the sheets that I looked at, no row was cut, headings repeated, and no notice was printed.
+- About 11,000 random forms that needn't be true, half of them with no range, and most with a donor's
+  bands. None panicked, and each had either a report or a problem. No added fact widened a range, and
+  no added quarter lowered the year's lower bound.
+- About 34,000 random clicks and entries, with odd names, bands and populations, and files added among
+  them. Nothing panicked, and the form came back the same after each reload.
+- Killing the browser three times running, after an Undo, after two tabs' saves and after a first save,
+  and then opening several tabs at once. Also a browser that blocks storage.
+- Real keystrokes in every kind of field, a double click on a village's or an activity's Remove, and
+  names that look like formulas in the downloads.
+
+I didn't try another browser, or a real phone. Bug 6 is from Chromium's emulation of one.
+
+### Bugs, worst first
+
+**6. On a phone, one long village name hides every register.**
+- Input: on a screen 360 pixels wide, have Ridge and three activities. Add a place called "Kalemba,
+  Mwanda, Tessero, Old Ferry, Lakeside and Upper Ridge", and open Attendance.
+- Right: each register can be seen and opened. The page itself says to enter villages that attend
+  together as one place, so such a name is to be expected.
+- Seen: the table shows only the names. They stay put as it's scrolled sideways, and no part of any
+  register ever shows, not even Ridge's. So no count can be entered or corrected by touch, and nothing
+  says why. The names also fill a screen of 390 pixels. At 360, "Kalemba, Mwanda, Tessero, Old Ferry
+  and Lakeside" leaves only a sliver of one register.
+
+**7. Within one quarter, entering a count or a fact can freeze the page for 20 s or more each time.**
+- Input: one quarter of 40 villages (5,000 people each), with 1 to 9 people in each female and male box
+  of a known age. Unlike bug 4, this needs no year.
+  - (a) Four activities with single years of age, "0, 1, 2, … 79, 80+". For each pair of them, in every
+    village, nobody came to both. That's six facts.
+  - (b) Four weekly activities whose sessions were counted separately, so 52 activities, with five-year
+    bands, "0-4, 5-9, … 80+", and no facts.
+- Right: a second or so, since a change to one register concerns one village, and a headline none.
+  README.md gives 0.1 s to save a register with this many villages, and warns of waits only for the
+  year. Both forms fit in the browser's room.
+- Seen: in (a), saving one count takes 26 s, checking a headline 25 s, and a reload 48 s. Going once
+  through its 160 registers would take over an hour of waiting. In (b), saving a count takes 0.6 s, but
+  Repeats takes about 20 s to open, and 20 s more to add a fact. With six single-year activities and no
+  facts, it takes 22 s to open.
+
+**8. A half-filled fact across quarters outlasts its form, and changes to other activities.**
+- Input, in one tab: make two forms, each from a blank one, with Ridge (500) in Q1 and Q2. The first
+  has the activities Seeds and Clinic, in that order, and is saved to a file. The second has Clinic and
+  Cash. In each quarter, the first activity has 200 women and the other 100. In the second form, under
+  Year to date, fill in Ridge, exactly 80, Clinic in Q2, Clinic in Q1. Open the file and agree to
+  replace the form. Go back to Year to date, and press Add fact.
+- Right: the fact goes with the form that it was typed for, or at least still names Clinic.
+- Seen: the page saves "In Ridge, exactly 80 people at Seeds in Q2 also came to Seeds in Q1", which
+  nobody chose. This is like bug 2, but in the year's own list, and with no change of quarter.
+
+### For the owner to decide
+
+- **The year's report can pass a headline that its own new people rule out.** Ridge has 300 people in
+  Q1, with 250 women at Clinic and 250 at Cash. In Q2 and Q3 it has 400 people, and 200 women at Clinic,
+  all of whom came to Clinic in Q1. The new people are "250 to 300", "0" and "0", so at most 300 came.
+  Yet the year is "250 to 400", and a headline of 400 is "In range, but not proven". A donor who adds
+  up the new people will see the difference. About 80 of my random forms had such a gap, at one end or
+  the other. The ticket keeps the year's figures as they were. Should new people narrow them?
+- **Escape throws away a half-filled register, and doesn't ask.** It does so even straight after Save
+  counts has been refused for one mistyped box, when it's natural to press it to clear the message.
+- **The example's made-up people can end up in a real report.** While the example is open, choose Add
+  quarters from a file, with a real Q3 of 2026 that has 200 people. The year's report says that "Lower
+  River Recovery reached at least 2,180", and drops the file's own project. Only the banner says that
+  the project is made up, and that isn't printed.
+- **A suggested question can offer answers that are then refused.** Ridge has 500 people, with 400 women
+  at Clinic and 400 at Cash. The page says "Those two registers allow 0 to 400", but the population
+  allows only 300 to 400, and an answer of 100 leaves the form with no range.
+- **The year's table by sex can have fewer women than one quarter's,** as README.md says. The report
+  still says "Each sex has as many people as the registers prove". I saw 440 beside Q1's 510, but in only
+  8 of 7,700 forms with many activities that facts kept apart.
