@@ -29,6 +29,20 @@ pub fn ridge_form(counts: [Line] = [women(200), women(150)]) -> Yearbook {
   book
 }
 
+// A quarter of 2027, entered on a blank form. Its villages have 500 people each, and the first had
+// these numbers of women at the activities.
+pub fn entered(quarter: Int, villages: [Str], activities: [(Str, Int)]) -> Yearbook {
+  var filled = Form { ..Form(), quarter, year: 2027 }
+  for name in villages { add_village(edit filled, name, 500) }
+
+  for (name, people) in activities {
+    id = add_activity(edit filled, name, read_bands("0-4, 5-17, 18-59, 60+"))
+    set_count(edit filled, filled.villages[0].id, id, women(people))
+  }
+
+  Yearbook.of(filled)
+}
+
 // How many at Ridge's clinic in one quarter also came in another.
 pub fn came_again(share: Share, people: Headcount = 0, first: Int = 2, second: Int = 1) -> Link {
   Link {

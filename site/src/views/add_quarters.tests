@@ -2,7 +2,7 @@ import test_tabs { BrowserTab, css, open_tab }
 import ../rules/changes { set_count }
 import ../rules/year_changes { add_village, rename_village, renumber }
 import ../rules/years { clinic, ridge, ridge_form, women }
-import ./driving { enter, open_book, pick, range_in, saved_by, table_rows }
+import ./driving { add_file, enter, open_book, range_in, saved_by, table_rows }
 
 with test_tabs
 
@@ -23,12 +23,6 @@ fn second_quarter() -> Yearbook {
   add_village(edit book, 0, "Lakeside", 300)
   set_count(edit book.quarters[0], 3, clinic, women(60))
   book
-}
-
-fn add_file(tab: BrowserTab, text: Str) {
-  pick(tab, "Add quarters from a file")
-  tab.add_file("form.json", "application/json", text.bytes)
-  tab.type("Choose a file", "form.json")
 }
 
 fn refusal(tab: BrowserTab) -> Text { tab.texts(css("dialog [role=alert]")).join("") }

@@ -30,6 +30,18 @@ pub fn open_file_of(tab: BrowserTab, bytes: [u8]) {
   tab.type("Open a saved form", "form.json")
 }
 
+// Opens a file, and agrees to replace the form.
+pub fn replace_with(tab: BrowserTab, book: Yearbook) {
+  open_file_of(tab, json.encode(book).bytes)
+  tab.click("Replace")
+}
+
+pub fn add_file(tab: BrowserTab, text: Str) {
+  pick(tab, "Add quarters from a file")
+  tab.add_file("form.json", "application/json", text.bytes)
+  tab.type("Choose a file", "form.json")
+}
+
 // Presses one of the buttons in the bar of quarters.
 pub fn go_to(tab: BrowserTab, label: Str) { tab.click(css(".quarters button", text: label)) }
 

@@ -1,0 +1,57 @@
+// What's half filled in stays with the quarter and the form that it was typed for.
+import json
+import test_tabs { BrowserTab, css, role }
+import ../rules/form { Form }
+import ../rules/yearbook { Yearbook }
+import ../rules/years { entered }
+import ./driving { add_file, go_to, open_book, range, replace_with }
+
+with test_tabs
+
+const year = "Year to date"
+const fact_boxes: List<Text> = ["In", "People", "Who came to", "Also came to"]
+
+fn fill_in_fact(tab: BrowserTab, typed: [Str]) {
+  tab.click(role(:tab, "Repeats"))
+  for at, box in fact_boxes { tab.type(box, typed[at]) }
+}
+
+fn fact_values(tab: BrowserTab) -> List<Text> { fact_boxes.map(box => tab.value(box)) }
+
+test "a half-filled fact stays with its quarter" {
+  tab = open_book(entered(1, ["Ridge", "Lake"], [("Clinic", 200), ("Cash", 100)]))
+  add_file(tab, json.encode(entered(2, ["Lake", "Ridge"], [("Seeds", 200), ("Clinic", 100)])))
+  fill_in_fact(tab, ["Ridge", "80", "Clinic", "Cash"])
+  as_left = fact_values(tab)
+
+  go_to(tab, "Q2")
+  expect fact_values(tab) == ["", "", "", ""]
+  tab.click("Add fact")
+  expect not tab.is_visible(css(".facts")) and range(tab) == "200 to 300"
+
+  go_to(tab, "Q1")
+  expect fact_values(tab) == as_left
+  tab.click("Add fact")
+  expect range(tab) == "220"
+}
+
+// In Ridge, 200 women came to the first activity and 100 to the second, in both Q1 and Q2.
+fn half_year(first: Str, second: Str) -> Yearbook {
+  form = entered(1, ["Ridge"], [(first, 200), (second, 100)]).latest()
+  Yearbook { quarters: [copy form, Form { ..form, id: 1, quarter: 2 }] }
+}
+
+test "a half-filled fact goes with its form, within a quarter or across quarters" {
+  (period, first, second, expected) = each(
+    (year, "Clinic in Q2", "Clinic in Q1", "200 to 500"),
+    ("Q2", "Clinic", "Cash", "200 to 300"),
+  )
+  tab = open_book(half_year("Clinic", "Cash"))
+  go_to(tab, period)
+  fill_in_fact(tab, ["Ridge", "80", first, second])
+  replace_with(tab, half_year("Seeds", "Clinic"))
+  go_to(tab, period)
+  expect fact_values(tab) == ["", "", "", ""]
+  tab.click("Add fact")
+  expect not tab.is_visible(css(".facts")) and range(tab) == expected
+}
