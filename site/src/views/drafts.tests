@@ -1,10 +1,10 @@
 // What's half filled in stays with the quarter and the form that it was typed for.
 import json
-import test_tabs { BrowserTab, css, role }
+import test_tabs { BrowserTab, css, open_tab, role, wait }
 import ../rules/form { Form }
 import ../rules/yearbook { Yearbook }
 import ../rules/years { entered }
-import ./driving { add_file, go_to, open_book, range, replace_with }
+import ./driving { add_file, count_women, enter, go_to, open_book, range, replace_with }
 
 with test_tabs
 
@@ -54,4 +54,33 @@ test "a half-filled fact goes with its form, within a quarter or across quarters
   expect fact_values(tab) == ["", "", "", ""]
   tab.click("Add fact")
   expect not tab.is_visible(css(".facts")) and range(tab) == expected
+}
+
+const not_saved = "Your counts weren't saved."
+
+fn type_men_in_ridge() -> BrowserTab {
+  tab = open_book(entered(1, ["Ridge"], [("Clinic", 200)]))
+  tab.click(role(:tab, "Attendance"))
+  tab.click("Clinic in Ridge")
+  tab.type("Male, 18–59", "77")
+  tab
+}
+
+test "a register's counts aren't saved in a file that another tab has opened" {
+  (tab, other) = (type_men_in_ridge(), open_tab("/"))
+  replace_with(other, entered(3, ["Hill"], [("Seeds", 10)]))
+
+  // The officer may not look at the first tab for a while.
+  wait(10m)
+  if tab.is_visible("Save counts") { tab.click("Save counts") }
+  expect range(tab) == "10" and range(other) == "10"
+  expect tab.screen().contains(not_saved)
+}
+
+test "a register's counts are saved though its village was renamed, and another count changed" {
+  (tab, other) = (type_men_in_ridge(), open_tab("/"))
+  enter(other, "Name of Ridge", "Upper Ridge")
+  count_women(other, "Clinic in Upper Ridge", "210")
+  tab.click("Save counts")
+  expect range(tab) == "287" and range(other) == "287" and not tab.screen().contains(not_saved)
 }

@@ -32,6 +32,7 @@ pub fn open_file_of(tab: BrowserTab, bytes: [u8]) {
 
 // Opens a file, and agrees to replace the form.
 pub fn replace_with(tab: BrowserTab, book: Yearbook) {
+  tab.click("Open a saved form")
   open_file_of(tab, json.encode(book).bytes)
   tab.click("Replace")
 }
