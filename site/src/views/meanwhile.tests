@@ -1,0 +1,157 @@
+// Whatever is typed is saved for just what it was typed for, whatever happens to the form before
+// it's finished. If that has gone, nothing is saved.
+import json
+import test_tabs { BrowserTab, css, open_tab, role }
+import ../rules/ages { read_bands }
+import ../rules/changes
+import ../rules/form { Fact }
+import ../rules/year_changes
+import ../rules/yearbook { Link, Session, Yearbook, read_yearbook }
+import ../rules/years { clinic, entered, women }
+import ./driving { add_file, enter, go_to, pick, replace_with, stored_as }
+
+with test_tabs
+
+// Each entry is for the form, and perhaps for its Q4, for Lake, or for Cash.
+type Subject = form | quarter | village | activity
+
+const lake = 3
+const cash = 4
+
+table Entry     | part: Str    | box: Str             | button: Str?   | is_for: List<Subject> {
+  fact          | "Repeats"    | "People"             | "Add fact"     | [:village, :activity]
+  link          | "Repeats"    | "People"             | "Add fact"     | [:village, :activity]
+  register      | "Attendance" | "Female, 18–59"      | "Save counts"  | [:village, :activity]
+  population    | "Villages"   | "Population of Lake" | none           | [:village]
+  bands         | "Attendance" | "Age bands of Cash"  | none           | [:activity]
+  new_village   | "Villages"   | "New village"        | "Add village"  | [:quarter]
+  new_activity  | "Attendance" | "New activity"       | "Add activity" | [:quarter]
+  headline      | "Villages"   | "Your headline"      | none           | [:quarter]
+  project       | "Villages"   | "Project"            | none           | [:form]
+  year_headline | "Repeats"    | "Your headline"      | none           | [:form]
+}
+
+fn begin(tab: BrowserTab, entry: Entry) {
+  if entry is :link | :year_headline { go_to(tab, "Year to date") }
+  tab.click(role(:tab, entry.part))
+  if entry == :register { tab.click("Cash in Lake") }
+  if entry is :fact | :link {
+    tab.type("In", "Lake")
+    tab.type("Who came to", if entry == :link { "Cash in Q4" } else { "Cash" })
+    tab.type("Also came to", if entry == :link { "Clinic in Q3" } else { "Clinic" })
+  }
+
+  tab.type(entry.box, "77")
+}
+
+fn finish(tab: BrowserTab, entry: Entry) {
+  button = entry.button else return tab.press("enter")
+  if tab.is_visible(button) { tab.click(button) }
+}
+
+// What the entry ought to do.
+fn apply(edit book: Yearbook, entry: Entry) {
+  (q3, q4) = (book.quarters.size - 2, book.quarters.size - 1)
+  match entry {
+    :fact => changes.add_fact(edit book.quarters[q4], Fact {
+      share: :exactly,
+      people: 77,
+      first: cash,
+      second: clinic,
+      village: lake,
+    })
+    :link => book.links.push(Link {
+      share: :exactly,
+      people: 77,
+      first: Session { quarter: book.quarters[q4].id, activity: cash },
+      second: Session { quarter: book.quarters[q3].id, activity: clinic },
+      village: book.quarters[q4].village(lake)?.name,
+    })
+    :register => changes.set_count(edit book.quarters[q4], lake, cash, women(77))
+    :population => changes.set_population(edit book.quarters[q4], lake, 77)
+    :bands => changes.set_bands(edit book.quarters[q4], cash, read_bands("77"))
+    :new_village => changes.add_village(edit book.quarters[q4], "77", none)
+    :new_activity =>
+      changes.add_activity(edit book.quarters[q4], "77", read_bands("0-4, 5-17, 18-59, 60+"))
+    :headline => book.quarters[q4].headline = 77
+    :project => for edit form in book.quarters { form.project = "77" }
+    :year_headline => book.headline = 77
+  }
+}
+
+// What another tab does meanwhile. Where it can, it puts a lookalike in the place of what it takes.
+table Upset       | takes: List<Subject> {
+  names_swapped   | []
+  quarter_added   | []
+  village_removed | [:village]
+  activity_undone | [:activity]
+  village_undone  | [:village, :activity]
+  quarter_undone  | [:quarter, :village, :activity]
+  file_opened     | [:form, :quarter, :village, :activity]
+  year_started    | [:form, :quarter, :village, :activity]
+}
+
+// These four steps lead from Q3, with Ridge and Clinic, to the form that the entries are made on.
+fn take_steps(tab: BrowserTab, from: Int) {
+  if from <= 0 { pick(tab, "Start the next quarter") }
+  for step in max(from, 1)..3 {
+    go_to(tab, "Q{step + 2}")
+    tab.click(role(:tab, "Villages"))
+    tab.type("New village", "Lake")
+    tab.click("Add village")
+  }
+
+  tab.click(role(:tab, "Attendance"))
+  tab.type("New activity", "Cash")
+  tab.click("Add activity")
+  tab.click(role(:tab, "Villages"))
+}
+
+fn start_again(tab: BrowserTab, from: Int) {
+  for _ in from..4 { tab.click("Undo") }
+
+  take_steps(tab, from)
+}
+
+fn cause(tab: BrowserTab, upset: Upset) {
+  match upset {
+    :names_swapped => for (was, name) in [("Lake", "Tarn"), ("Ridge", "Lake"), ("Tarn", "Ridge")] {
+      enter(tab, "Name of {was}", name)
+    }
+    :quarter_added => add_file(tab, json.encode(entered(2, ["Lake", "Ridge"], [("Seeds", 10)])))
+    :village_removed => tab.click("Remove Lake")
+    :activity_undone => start_again(tab, 3)
+    :village_undone => start_again(tab, 1)
+    :quarter_undone => start_again(tab, 0)
+    :file_opened => replace_with(tab, saved_in(tab))
+    :year_started => {
+      pick(tab, "Start the next quarter")
+      tab.click("Replace")
+    }
+  }
+}
+
+fn saved_in(tab: BrowserTab) -> Yearbook {
+  read_yearbook(tab.stored(:unsent, stored_as) else "") else panic("a year has been saved")
+}
+
+test "an entry is saved for just what it was typed for, or else not at all" {
+  set_time_limit(120s)
+  (entry, upset) = (Entry.all[each(0..10)], Upset.all[each(0..8)])
+  (tab, other) = (open_tab("/"), open_tab("/", browser: "elsewhere"))
+  other.store(:unsent, stored_as, json.encode(entered(3, ["Ridge"], [("Clinic", 200)])))
+  take_steps(other, 0)
+  tab.store(:unsent, stored_as, other.stored(:unsent, stored_as))
+  go_to(tab, "Q4")
+
+  begin(tab, entry)
+  cause(other, upset)
+  tab.store(:unsent, stored_as, other.stored(:unsent, stored_as), is_heard: each(false, true))
+  finish(tab, entry)
+
+  var expected = saved_in(other)
+  is_gone = entry.is_for.any(it => upset.takes.has(it))
+  if not is_gone { apply(edit expected, entry) }
+  expect saved_in(tab) == expected
+  expect tab.screen().contains("Your counts weren't saved.") == (is_gone and entry == :register)
+}
