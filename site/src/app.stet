@@ -30,7 +30,7 @@ claim never uses changes.remove_activity except [losses.loss_from, state.carry_o
 claim never uses changes.set_bands except [losses.loss_from, state.carry_out]
 
 // Nor does a new year take the old one's quarters.
-claim before year_changes.start_next_year(_, _) { dialog.confirm returned true }
+claim before year_changes.start_next_year(_, _, _) { dialog.confirm returned true }
 
 table Part   | label: Str   | is_yearly: Bool {
   villages   | "Villages"   | false
@@ -53,8 +53,11 @@ view Page() {
     </header>
     <Welcome/>
     <Quarters/>
-    // What's been typed in one quarter's field must never be saved in another's.
-    <div class="desk" key={if state.is_year_open { none } else { some(state.form.id) }}>
+    // What's been typed in a field must never be saved in another quarter, or another form.
+    <div
+      class="desk"
+      key={(state.book.id, if state.is_year_open { none } else { some(state.form.id) })}
+    >
       <Parts/>
       <Summary/>
     </div>

@@ -12,7 +12,7 @@ import ./rules/losses { Cut, Loss }
 import ./rules/reach { problems_in, reach_of }
 import ./rules/register { Headcount }
 import ./rules/wording
-import ./rules/year_changes
+import ./rules/year_changes { FreshId }
 import ./rules/year_problems { year_problems_in }
 import ./rules/year_reach { year_reach_of }
 import ./rules/yearbook { Yearbook, read_yearbook }
@@ -120,6 +120,7 @@ pub fn change_year(make_change: pure fn(edit Yearbook) fails Refusal) -> ignorab
   seen = copy @book
   source = area_to_move_from()
   before = @saved.change(book => {
+    if book.id != seen.id { fail Refusal.form_gone }
     newest = copy book
     make_change(edit book)
 
@@ -136,6 +137,8 @@ pub fn change_year(make_change: pure fn(edit Yearbook) fails Refusal) -> ignorab
   if before != @book { @history.record(before) }
   true
 }
+
+pub fn fresh_id() -> FreshId { u32(Random.below(u32.max_value())) }
 
 // Where an older build's form is, if that's still the one in use.
 fn area_to_move_from() -> page.StorageArea? {
@@ -199,7 +202,8 @@ pub fn catch_up() {
 // Whether there's nothing to lose.
 pub fn has_only_example() -> Bool {
   catch_up()
-  @book == Yearbook.of(example)
+  [only] = @book.quarters else return false
+  @book == Yearbook { id: @book.id, quarters: [Form { ..example, id: only.id }] }
 }
 
 pub fn step_back() {

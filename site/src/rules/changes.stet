@@ -11,6 +11,7 @@ pub type Refusal =
   | too_many_people
   | more_to_lose
   | quarter_taken(Quarter)
+  | form_gone
   | quarter_gone
   | quarters_changed
   | other_year(file: Year?, form: Year?)

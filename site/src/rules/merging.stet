@@ -1,9 +1,8 @@
 // Adds the quarters of a saved file to a year.
 import unicode
 import ./changes { Refusal }
-import ./form { Form }
-import ./year_changes { change_details, rename_villages, unused_id }
-import ./yearbook { Link, Session, Yearbook }
+import ./year_changes { FreshId, change_details, give_new_ids, rename_villages }
+import ./yearbook { Yearbook }
 
 pub fn check_file(book: Yearbook, file: Yearbook) {
   claim succeeds
@@ -24,22 +23,20 @@ pub fn unmatched(book: Yearbook, file: Yearbook) -> List<Text> {
 }
 
 // `answers` has the year's name for each unmatched village, or none if it's another village.
-pub fn add_quarters(edit book: Yearbook, take file: Yearbook, answers: Map<Text, Text?>) {
+pub fn add_quarters(
+  edit book: Yearbook,
+  take file: Yearbook,
+  answers: Map<Text, Text?>,
+  fresh: FreshId,
+) {
   check_file(book, file)
   rename_villages(edit file, new_names(book, file, answers))
 
   (ours, theirs) = (copy book.latest(), copy file.latest())
-  var ids = Map<Int, Int>()
-  for form in file.quarters {
-    id = unused_id(book)
-    ids[form.id] = id
-    book.quarters.push(Form { ..form, id })
-  }
-
+  give_new_ids(edit file, book, fresh)
+  book.quarters += file.quarters
   book.quarters.sort_by(form => form.quarter)
-  for link in file.links {
-    book.links.push(Link { ..link, first: moved(link.first, ids), second: moved(link.second, ids) })
-  }
+  book.links += file.links
 
   if book.headline is none { book.headline = file.headline }
   change_details(edit book, form => {
@@ -47,10 +44,6 @@ pub fn add_quarters(edit book: Yearbook, take file: Yearbook, answers: Map<Text,
     form.district = if ours.district.is_blank() { theirs.district } else { ours.district }
     form.is_example = ours.is_example
   })
-}
-
-fn moved(session: Session, ids: Map<Int, Int>) -> Session {
-  Session { ..session, quarter: ids.get(session.quarter) else panic("the file is whole") }
 }
 
 // What each of the file's villages will be called. Another tab may have renamed or removed one of

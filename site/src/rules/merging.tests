@@ -1,3 +1,4 @@
+import ./form { Form }
 import ./year_changes { add_village, renumber }
 import ./year_reach { year_reach_of }
 import ./years { Native, YearInquiry, came_again, honest_year, ridge_form, women }
@@ -13,7 +14,7 @@ fn third_quarter() -> Yearbook {
 test "a file's facts across quarters come with it, under the form's names" {
   var book = third_quarter(), file = Yearbook { ..ridge_form(), links: [came_again(:exactly, 120)] }
   rename_villages(edit file, Map.of(["Ridge"], it => (it, "Rigde")))
-  add_quarters(edit book, file, Map.of(["Rigde"], it => (it, some("Ridge"))))
+  add_quarters(edit book, file, Map.of(["Rigde"], it => (it, some("Ridge"))), 0)
   expect book.is_whole() and book.village_names() == ["Ridge", "Lakeside"]
   expect year_reach_of(book).map(it => (it.lower, it.upper)) == (230, 320)
 }
@@ -32,7 +33,7 @@ test "two villages of a file can't be the same one, even if they're in different
   answers["Lakesyde"] = first
   answers["Lake Side"] = second
   var found: Refusal? = none
-  add_quarters(edit book, file, answers) catch reason { found = reason }
+  add_quarters(edit book, file, answers, 0) catch reason { found = reason }
   expect found == refusal and book == third_quarter()
 }
 
@@ -46,7 +47,7 @@ test "the form keeps its own details, and takes the file's where it has none" {
     officer: "Ines",
   }
 
-  add_quarters(edit book, file, Map())
+  add_quarters(edit book, file, Map(), 0)
   expect book.quarters.map(it => "{it.project}/{it.district}/{it.officer}")
     == ["Ours/Upland/Ines", "Ours/Upland/"]
   expect book.headline == 7
@@ -63,7 +64,7 @@ test "a year that's split into two files and put together again has the same fig
   var book = part_of(whole, number => not in_file[number - 1])
   file = part_of(whole, number => in_file[number - 1])
   expected = Yearbook { ..whole, links: book.links + file.links }
-  add_quarters(edit book, file, Map())
+  add_quarters(edit book, file, Map(), 0)
   expect book.is_whole()
   expect book.quarters.map(it => Form { ..it, id: 0 })
     == whole.quarters.map(it => Form { ..it, id: 0 })

@@ -118,6 +118,7 @@ pub fn explain_refusal(refusal: Refusal) -> Text {
     :too_many_people => "Those bands would put more people in one box than are alive."
     :more_to_lose => "Another tab has entered more that would be lost, so nothing was changed."
     :quarter_taken(number) => "The form already has Q{number}."
+    :form_gone => "Another tab has replaced the form, so nothing was changed."
     :quarter_gone => "Another tab has replaced that quarter, so nothing was changed."
     :quarters_changed => "Another tab has changed the form's quarters, so nothing was changed."
     :other_year(file, form) => "That file {state_year(file)}, but this form {state_year(form)}."

@@ -2,7 +2,11 @@
 import ./changes { Refusal }
 import ./form { Form, Quarter, Village }
 import ./register { Headcount }
-import ./yearbook { Link, Yearbook }
+import ./yearbook { Link, Session, Yearbook }
+
+// Where the search for an unused id starts. The page draws it at random, since a tab may still hold
+// the id of a quarter that has gone, and that mustn't come to mean another.
+pub type FreshId = u32
 
 // Whether no quarter but this one has changed at all.
 pub spec fn changes_only(id: Int, before: Yearbook, after: Yearbook) -> Bool {
@@ -106,27 +110,58 @@ pub fn remove_link(edit book: Yearbook, link: Link) {
 
 // The quarter after the latest, with its villages and activities.
 pub fn next_quarter(book: Yearbook) -> Form {
-  var next = Form { ..book.latest(), id: unused_id(book) }
+  var next: Form = book.latest()
   changes.start_next_quarter(edit next)
   next
 }
 
-pub fn start_next_quarter(edit book: Yearbook) {
+pub fn start_next_quarter(edit book: Yearbook, fresh: FreshId) {
   claim if fails { identical(book, old book) }
   claim if succeeds { book.quarters == (old book).quarters + [book.latest()] }
 
   if book.latest().quarter == 4 { fail Refusal.quarters_changed }
-  book.quarters.push(next_quarter(book))
+  book.quarters.push(Form { ..next_quarter(book), id: unused_id(book, Int(fresh)) })
 }
 
 // It's refused unless the quarters that would go are those of the period that was agreed to.
-pub fn start_next_year(edit book: Yearbook, agreed: Str) {
+pub fn start_next_year(edit book: Yearbook, agreed: Str, fresh: FreshId) {
   if book.period() != agreed { fail Refusal.quarters_changed }
-  book = Yearbook.of(next_quarter(book))
+  replace_year(edit book, Yearbook.of(next_quarter(book)), fresh)
 }
 
-pub fn unused_id(book: Yearbook) -> Int {
-  var id = 0
+// Nothing that was begun on the old year can be finished on the new one, even if they look alike.
+pub fn replace_year(edit book: Yearbook, take next: Yearbook, fresh: FreshId) {
+  claim book.id != (old book).id
+  claim every form in book.quarters { (old book).quarter(form.id) is none }
+
+  give_new_ids(edit next, book, fresh)
+  next.id = if Int(fresh) == book.id { book.id + 1 } else { Int(fresh) }
+  book = next
+}
+
+// Gives a file's quarters ids that none of the book's has.
+pub fn give_new_ids(edit file: Yearbook, book: Yearbook, fresh: FreshId) {
+  claim every form in file.quarters { book.quarter(form.id) is none }
+
+  var ids = Map<Int, Int>(), from = Int(fresh)
+  for edit form in file.quarters {
+    id = unused_id(book, from)
+    ids[form.id] = id
+    form.id = id
+    from = id + 1
+  }
+
+  for edit link in file.links {
+    link = Link { ..link, first: moved(link.first, ids), second: moved(link.second, ids) }
+  }
+}
+
+fn moved(session: Session, ids: Map<Int, Int>) -> Session {
+  Session { ..session, quarter: ids.get(session.quarter) else panic("the file is whole") }
+}
+
+fn unused_id(book: Yearbook, from: Int) -> Int {
+  var id = from
   while book.quarter(id) is not none { id += 1 }
 
   id

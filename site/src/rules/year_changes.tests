@@ -18,16 +18,16 @@ test "the next quarter follows the latest, and leaves the others whole" {
   renumber(edit book, 0, 3)
   book.quarters[1].villages[0].population = 520
   before = copy book.quarters
-  start_next_quarter(edit book)
+  start_next_quarter(edit book, 0)
   expect book.numbers() == [2, 3, 4] and book.quarters[..2] == before
   expect book.latest().villages == [Village { id: ridge, name: "Ridge", population: 520 }]
-  expect start_next_quarter(edit book) fails Refusal.quarters_changed
+  expect start_next_quarter(edit book, 0) fails Refusal.quarters_changed
 }
 
 test "a new year drops just the quarters that were agreed to" {
   var book = Yearbook { ..ridge_form([women(1), women(1), women(1), women(1)]), headline: 4 }
-  expect start_next_year(edit book, "Q4 2027") fails Refusal.quarters_changed
-  start_next_year(edit book, "Q1 to Q4 of 2027")
+  expect start_next_year(edit book, "Q4 2027", 0) fails Refusal.quarters_changed
+  start_next_year(edit book, "Q1 to Q4 of 2027", 0)
   expect book.period() == "Q1 2028" and book.headline is none
 
   // A tab that still shows the old Q1 can't write in the new one.
@@ -101,12 +101,12 @@ fn take_step(edit book: Yearbook, id: Int, step: Step) {
       link = came_again(:nobody, first: id + 1, second: other + 1)
       add_link(edit book, Link { ..link, village: at.map(it => spelled(it, false)) })
     }
-    :next_quarter => start_next_quarter(edit book)
+    :next_quarter => start_next_quarter(edit book, 0)
     :file(number, answer) => {
       var file = ridge_form([women(9)])
       file.quarters[0].quarter = number
       answers = Map.of(file.village_names(), it => (it, answer.map(at => spelled(at, false))))
-      add_quarters(edit book, file, answers)
+      add_quarters(edit book, file, answers, 0)
     }
   }
 }

@@ -15,7 +15,7 @@ test "the population is the largest of the quarters in which the village was ser
   expect range_of(book) == (400, 500)
   set_population(edit book.quarters[1], ridge, 520)
   expect range_of(book) == (400, 520)
-  start_next_quarter(edit book)
+  start_next_quarter(edit book, 0)
   set_population(edit book.quarters[2], ridge, each(some(900), none))
   expect range_of(book) == (400, 520)
   set_population(edit book.quarters[0], ridge, none)

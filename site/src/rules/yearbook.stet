@@ -20,8 +20,13 @@ pub data Link {
 
 // The quarters are in order. Their ids for villages and activities mean nothing to each other, so a
 // village is known by its name, which is spelled alike in all of them. `headline` is the year's.
-pub data Yearbook { quarters: List<Form>, links: List<Link> = [], headline: Headcount? = none }
-  where quarters.size > 0
+// `id` tells it from the year that it replaced, and from the one that will replace it.
+pub data Yearbook {
+  id: Int = 0,
+  quarters: List<Form>,
+  links: List<Link> = [],
+  headline: Headcount? = none,
+} where quarters.size > 0
 
 Yearbook is Json
 

@@ -22,7 +22,7 @@ pub fn ridge_form(counts: [Line] = [women(200), women(150)]) -> Yearbook {
   add_activity(edit form, "Clinic", read_bands("0-4, 5-17, 18-59, 60+"))
   var book = Yearbook.of(form)
   for at, count in counts {
-    if at > 0 { start_next_quarter(edit book) }
+    if at > 0 { start_next_quarter(edit book, 0) }
     set_count(edit book.quarters[at], ridge, clinic, count)
   }
 

@@ -33,8 +33,9 @@ pub view AddQuarters(on.close) {
   fn add(opened: Yearbook, answers: Map<Text, Text?>) {
     // A trial puts the reason for a refusal here, where it can be read while it's put right.
     var trial = copy state.book
-    add_quarters(edit trial, opened, answers) catch reason { return refuse(reason) }
-    if not state.change_year(book => add_quarters(edit book, opened, answers)) { return }
+    fresh = state.fresh_id()
+    add_quarters(edit trial, opened, answers, fresh) catch reason { return refuse(reason) }
+    if not state.change_year(book => add_quarters(edit book, opened, answers, fresh)) { return }
     toasts.show("Added {opened.period()}.", kind: :success)
     on.close()
   }
@@ -42,6 +43,7 @@ pub view AddQuarters(on.close) {
   <dialog.AlertDialog aria-label="Add quarters" class="add-quarters" on.close={on.close()}>
     if @file is some(opened) {
       <Matches
+        key={state.book.id}
         file={opened}
         refusal={@refusal}
         on.done={add(opened, value)}

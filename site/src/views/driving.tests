@@ -58,6 +58,10 @@ pub fn count_women(tab: BrowserTab, register: Str, people: Str) {
   tab.click("Save counts")
 }
 
+pub fn saved_in(tab: BrowserTab) -> Yearbook {
+  read_yearbook(tab.stored(:unsent, stored_as) else "") else panic("a year has been saved")
+}
+
 // What's saved, if that's just one quarter.
 pub fn saved_by(tab: BrowserTab) -> Form? {
   [form] = (try read_yearbook(try tab.stored(:unsent, stored_as))).quarters else return none

@@ -1,4 +1,3 @@
-import json
 import test_tabs { BrowserTab, css, open_tab, role }
 import ../rules/form { Form }
 import ../rules/years { came_again, ridge_form, women }
@@ -68,7 +67,7 @@ test "the same women all year are counted once, and a new year starts with nothi
   tab.click("Replace")
   form = driving.saved_by(tab) else panic("it has just one quarter")
   expect form == Form { ..ridge_form([women(0)]).latest(), id: form.id, year: 2028 }
-  expect tab.stored(:unsent, driving.stored_as) == json.encode(Yearbook.of(form))
+  expect Yearbook { ..driving.saved_in(tab), id: 0 } == Yearbook.of(form)
 }
 
 test "a fact about every village narrows the example's year, and its download" {

@@ -5,10 +5,9 @@ import test_tabs { BrowserTab, css, open_tab, role }
 import ../rules/ages { read_bands }
 import ../rules/changes
 import ../rules/form { Fact }
-import ../rules/year_changes
-import ../rules/yearbook { Link, Session, Yearbook, read_yearbook }
+import ../rules/yearbook { Link, Session, Yearbook }
 import ../rules/years { clinic, entered, women }
-import ./driving { add_file, enter, go_to, pick, replace_with, stored_as }
+import ./driving { add_file, enter, go_to, pick, replace_with, saved_in, stored_as }
 
 with test_tabs
 
@@ -129,10 +128,6 @@ fn cause(tab: BrowserTab, upset: Upset) {
       tab.click("Replace")
     }
   }
-}
-
-fn saved_in(tab: BrowserTab) -> Yearbook {
-  read_yearbook(tab.stored(:unsent, stored_as) else "") else panic("a year has been saved")
 }
 
 test "an entry is saved for just what it was typed for, or else not at all" {

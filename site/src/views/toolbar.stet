@@ -108,9 +108,9 @@ action start_next_quarter() {
   skip if running
 
   state.catch_up()
-  next = year_changes.next_quarter(state.book)
+  (next, fresh) = (year_changes.next_quarter(state.book), state.fresh_id())
   is_started = if state.book.latest().quarter < 4 {
-    state.change_year(book => year_changes.start_next_quarter(edit book))
+    state.change_year(book => year_changes.start_next_quarter(edit book, fresh))
   } else {
     going = state.book.period()
     await dialog.confirm(
@@ -118,7 +118,7 @@ action start_next_quarter() {
       "That starts a new year, so {going} would go. To keep that work, save it to a file first.",
       accept: "Replace",
       is_destructive: true,
-    ) and state.change_year(book => year_changes.start_next_year(edit book, going))
+    ) and state.change_year(book => year_changes.start_next_year(edit book, going, fresh))
   }
 
   if is_started { state.open_quarter(state.book.latest().id) }
@@ -128,8 +128,9 @@ action replace_form(next: Yearbook, question: Text) {
   skip if running
 
   if not await may_replace(question) { return }
-  state.change_year(book => book = copy next)
-  state.open_quarter(next.latest().id)
+  fresh = state.fresh_id()
+  state.change_year(book => year_changes.replace_year(edit book, next, fresh))
+  state.open_quarter(state.book.latest().id)
 }
 
 fn may_replace(question: Str) -> Bool {

@@ -70,6 +70,22 @@ test "a form that has been changed isn't replaced without asking" {
   expect range(tab) == "1,980 to 2,395"
 }
 
+test "the example is replaced without asking, even once it's been shown again" {
+  tab = open_tab("/")
+  pick(tab, "Show the example")
+  pick(tab, "Start a blank form")
+  expect not tab.is_visible("Replace") and range(tab) == ""
+}
+
+test "a tab that slept through a new form says so when it's changed, and then shows that form" {
+  (tab, other) = (open_tab("/"), open_tab("/", browser: "elsewhere"))
+  other.click("Start your own form")
+  tab.store(:unsent, stored_as, other.stored(:unsent, stored_as), is_heard: false)
+  enter(tab, "Project", "Upland")
+  expect tab.is_visible("Another tab has replaced the form, so nothing was changed.")
+  expect range(tab) == "" and tab.value("Project") == ""
+}
+
 test "the next quarter has the same villages, and no counts" {
   tab = open_tab("/")
   pick(tab, "Start the next quarter")
