@@ -203,7 +203,8 @@ pub fn catch_up() {
 pub fn has_only_example() -> Bool {
   catch_up()
   [only] = @book.quarters else return false
-  @book == Yearbook { id: @book.id, quarters: [Form { ..example, id: only.id }] }
+  untouched = Form { ..example, id: only.id, last_id: only.last_id }
+  @book == Yearbook { id: @book.id, quarters: [untouched] }
 }
 
 pub fn step_back() {
@@ -217,8 +218,9 @@ pub fn step_forward() {
 }
 
 // The history only holds if no other tab has saved since.
-fn restore(restored: Yearbook) {
+fn restore(take restored: Yearbook) {
   seen = copy @book
+  year_changes.keep_ids_used(edit restored, seen)
   @saved.change(book => if book == seen { book = copy restored })
   if @book != restored { return @history.clear() }
 

@@ -166,3 +166,18 @@ fn unused_id(book: Yearbook, from: Int) -> Int {
 
   id
 }
+
+// Undo doesn't give back the ids of what it takes away, since a draft may still hold them.
+pub fn keep_ids_used(edit restored: Yearbook, undone: Yearbook) {
+  claim restored.quarters.size == (old restored).quarters.size
+  claim every at, was in (old restored).quarters {
+    now = restored.quarters[at]
+    now == Form { ..was, last_id: now.last_id }
+      and now.last_id >= was.last_id
+      and now.last_id >= (undone.quarter(was.id)?.last_id else 0)
+  }
+
+  for edit form in restored.quarters {
+    form.last_id = max(form.last_id, undone.quarter(form.id)?.last_id else continue)
+  }
+}

@@ -70,9 +70,15 @@ test "a form that has been changed isn't replaced without asking" {
   expect range(tab) == "1,980 to 2,395"
 }
 
-test "the example is replaced without asking, even once it's been shown again" {
+test "the example is replaced without asking, even once it's been shown again or put back" {
   tab = open_tab("/")
   pick(tab, "Show the example")
+  if each(false, true) {
+    tab.type("New village", "Far Hill")
+    tab.click("Add village")
+    tab.click("Undo")
+  }
+
   pick(tab, "Start a blank form")
   expect not tab.is_visible("Replace") and range(tab) == ""
 }
