@@ -53,6 +53,7 @@ live saved = storage.slot(
 fn is_stored(name: Str) -> Bool { Storage.get(:unsent, name) is not none }
 
 pub live book = @saved.value
+pub live quarter_ids = @book.quarters.map(it => it.id)
 pub live has_several = @book.quarters.size > 1
 
 // The id of the quarter that's open in this tab.

@@ -5,6 +5,7 @@ import ../rules/changes
 import ../rules/form { Activity }
 import ../state
 import ./bands_field { typed_bands }
+import ./drafts { drafts }
 import ./guarded { Guarded }
 
 pub view Activities() {
@@ -57,35 +58,39 @@ view ActivityRow(activity: Activity) {
   </li>
 }
 
-// These are outside their view, so that they last while another part of the form is shown.
-var new_name = ""
-var new_bands = "0–4, 5–17, 18–59, 60+"
+data Draft { name: Text = "", bands: Text }
 
 // The bands stay in their box once they've been used, where they're no longer work to lose.
-var offered_bands = @new_bands
+var offered_bands = "0–4, 5–17, 18–59, 60+"
 
-task keep_new_activity {
-  run while not @new_name.is_blank() or @new_bands != @offered_bands
+// This is outside its view, so that it lasts while another part of the form is shown.
+var draft = Draft { bands: @offered_bands }
 
-  await state.ask_before_leaving()
-}
+live kept = drafts(
+  @draft,
+  Draft { bands: @offered_bands },
+  it => not it.name.is_blank() or it.bands != @offered_bands,
+  state.form.id,
+  state.quarter_ids,
+  on.swap: @draft = value,
+)
 
 view NewActivity() {
   fn add() {
-    bands = typed_bands(@new_bands) else return
-    name = copy @new_name
+    bands = typed_bands(@draft.bands) else return
+    name = copy @draft.name
     if not state.change(form => changes.add_activity(edit form, name, bands)) { return }
-    @new_name = ""
-    @offered_bands = @new_bands
+    @draft.name = ""
+    @offered_bands = @draft.bands
     Window.focus("new-activity")
   }
 
   <form class="fields" on.submit={add()}>
     <label class="grow">
-      "New activity" <input id="new-activity" autocomplete="off" value={edit @new_name}/>
+      "New activity" <input id="new-activity" autocomplete="off" value={edit @draft.name}/>
     </label>
     <label class="grow">
-      "Its age bands" <input placeholder="No ages recorded" value={edit @new_bands}/>
+      "Its age bands" <input placeholder="No ages recorded" value={edit @draft.bands}/>
     </label>
     <button><Icon name={icons.plus}/>"Add activity"</button>
   </form>

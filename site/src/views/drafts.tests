@@ -56,6 +56,40 @@ test "a half-filled fact goes with its form, within a quarter or across quarters
   expect not tab.is_visible(css(".facts")) and range(tab) == expected
 }
 
+test "each quarter has its own drafts, which the browser asks about while it's on the form" {
+  (part, box) = each(
+    ("Villages", "New village"),
+    ("Villages", "Population"),
+    ("Attendance", "New activity"),
+    ("Attendance", "Its age bands"),
+    ("Repeats", "People"),
+  )
+  tab = open_book(half_year("Clinic", "Cash"))
+  tab.click(role(:tab, part))
+  blank = tab.value(box)
+  tab.type(box, "12")
+  go_to(tab, "Q1")
+  expect tab.value(box) == blank
+  tab.type(box, "34")
+  go_to(tab, "Q2")
+  expect tab.value(box) == "12"
+  tab.type(box, blank)
+
+  replace_with(tab, half_year("Clinic", "Cash"))
+  go_to(tab, "Q1")
+  expect tab.value(box) == blank
+  is_undone = each(false, true)
+  if is_undone {
+    tab.click("Undo")
+    go_to(tab, "Q1")
+    expect tab.value(box) == "34"
+    go_to(tab, "Q2")
+  }
+
+  tab.reload()
+  expect tab.browser_messages().has("Leave site?") == is_undone
+}
+
 const not_saved = "Your counts weren't saved."
 
 fn type_men_in_ridge() -> BrowserTab {

@@ -6,6 +6,7 @@ import ../rules/year_changes
 import ../rules/year_wording { session_name, state_link }
 import ../rules/yearbook { Link, Session, Yearbook }
 import ../state
+import ./drafts { drafts }
 import ./repeats { FactRow, ShareFields, SourceFields }
 
 // A session is chosen by its `code`.
@@ -49,11 +50,14 @@ fn Draft.to_link(self, book: Yearbook) -> Link {
 // This is outside its view, so that it lasts while a quarter is shown.
 var draft = Draft {}
 
-task keep_new_link {
-  run while @draft != Draft {}
-
-  await state.ask_before_leaving()
-}
+live kept = drafts(
+  @draft,
+  Draft {},
+  it => it != Draft {},
+  state.book.id,
+  [state.book.id],
+  on.swap: @draft = value,
+)
 
 pub view Links() {
   <section class="sheet" tabindex="-1">

@@ -7,6 +7,7 @@ import ../rules/questions { Question, open_questions }
 import ../rules/register { Headcount }
 import ../rules/wording { activity_name, village_name }
 import ../state
+import ./drafts { drafts }
 
 const questions_shown = 3
 
@@ -42,11 +43,14 @@ fn Draft.to_fact(self, form: Form) -> Fact {
 // This is outside its view, so that it lasts while another part of the form is shown.
 var draft = Draft {}
 
-task keep_new_fact {
-  run while @draft != Draft {}
-
-  await state.ask_before_leaving()
-}
+live kept = drafts(
+  @draft,
+  Draft {},
+  it => it != Draft {},
+  state.form.id,
+  state.quarter_ids,
+  on.swap: @draft = value,
+)
 
 pub view Repeats() {
   fn answer(question: Question) {

@@ -8,6 +8,7 @@ import ../rules/register { Headcount }
 import ../rules/wording
 import ../rules/year_changes
 import ../state
+import ./drafts { drafts }
 import ./guarded { Guarded }
 
 pub view Villages() {
@@ -106,31 +107,35 @@ fn dot_class(dot: Int, shares: (Int, Int)?) -> Literal {
   if dot < certain { "certain" } else if dot < possible { "possible" } else { "residents" }
 }
 
-// These are outside their view, so that they last while another part of the form is shown.
-var new_name = ""
-var new_population: Headcount? = none
+data Draft { name: Text = "", population: Headcount? = none }
 
-task keep_new_village {
-  run while not @new_name.is_blank() or @new_population is not none
+// This is outside its view, so that it lasts while another part of the form is shown.
+var draft = Draft {}
 
-  await state.ask_before_leaving()
-}
+live kept = drafts(
+  @draft,
+  Draft {},
+  it => not it.name.is_blank() or it.population is not none,
+  state.form.id,
+  state.quarter_ids,
+  on.swap: @draft = value,
+)
 
 view NewVillage() {
   fn add() {
-    (quarter, name, people) = (state.form.id, copy @new_name, @new_population)
+    (quarter, name, people) = (state.form.id, copy @draft.name, @draft.population)
     is_added = state.change_year(book => year_changes.add_village(edit book, quarter, name, people))
     if not is_added { return }
-    (@new_name, @new_population) = ("", none)
+    @draft = Draft {}
     Window.focus("new-village")
   }
 
   <form class="fields" on.submit={add()}>
     <label class="grow">
-      "New village" <input id="new-village" autocomplete="off" value={edit @new_name}/>
+      "New village" <input id="new-village" autocomplete="off" value={edit @draft.name}/>
     </label>
     <label>
-      "Population" <input inputmode="numeric" autocomplete="off" value={edit @new_population}/>
+      "Population" <input inputmode="numeric" autocomplete="off" value={edit @draft.population}/>
     </label>
     <button><Icon name={icons.plus}/>"Add village"</button>
   </form>
