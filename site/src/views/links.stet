@@ -1,5 +1,6 @@
 // Whatever is known about people who came in more than one quarter.
 import widgets/toasts
+import ../rules/changes { Refusal }
 import ../rules/form { Share }
 import ../rules/register { Headcount }
 import ../rules/year_changes
@@ -9,9 +10,10 @@ import ../state
 import ./drafts { drafts }
 import ./repeats { FactRow, ShareFields, SourceFields }
 
-// A session is chosen by its `code`.
+// A session is chosen by its `code`. A village's name may pass to another village, so it's held by
+// its id in each quarter that has it, under that quarter's id. With none, it's every village.
 data Draft {
-  village: Text? = none,
+  village: Map<Int, Int> = Map(),
   share: Share = :exactly,
   people: Headcount? = none,
   first: Text? = none,
@@ -35,14 +37,35 @@ fn sessions_in(book: Yearbook) -> List<Session> {
   }))
 }
 
+fn ids_of(book: Yearbook, village: Str) -> Map<Int, Int> {
+  var ids = Map<Int, Int>()
+  for form in book.quarters { ids[form.id] = form.village_named(village)?.id else continue }
+
+  ids
+}
+
+// Stands for a village that has been removed. No name is blank.
+const gone = " "
+
+// What the chosen village is called now.
+fn Draft.village_in(self, book: Yearbook) -> Text? {
+  if @village.is_empty() { return none }
+  for quarter, id in @village {
+    if book.quarter(quarter)?.village(id) is some(village) { return village.name }
+  }
+
+  gone
+}
+
 // What was chosen may have left the form since, by Undo or in another tab.
 fn Draft.to_link(self, book: Yearbook) -> Link {
   first = sessions_in(book).first_where(it => code(it) == @first) else fail Gap.sessions
   second = sessions_in(book).first_where(it => code(it) == @second) else fail Gap.sessions
   if first.quarter == second.quarter { fail Gap.sessions }
-  if @share.has_number and @village is none { fail Gap.village }
+  village = @village_in(book)
+  if @share.has_number and village is none { fail Gap.village }
   people = if @share.has_number { @people else fail Gap.people } else { 0 }
-  link = Link { share: @share, people, first, second, village: @village, source: @source.trim() }
+  link = Link { share: @share, people, first, second, village, source: @source.trim() }
   if not book.knows_parts_of(link) { fail Gap.absent }
   link
 }
@@ -81,19 +104,29 @@ pub view Links() {
 }
 
 view NewLink() {
+  live village = @draft.village_in(state.book) else ""
+
   fn add() {
-    link = @draft.to_link(state.book) catch gap { return toasts.show(gap.advice, kind: :error) }
-    if state.change_year(book => year_changes.add_link(edit book, link)) { @draft = Draft {} }
+    typed = copy @draft
+    _ = typed.to_link(state.book) catch gap { return toasts.show(gap.advice, kind: :error) }
+    is_added = state.change_year(book => {
+      // This tab may have missed a save that renamed the village.
+      link = typed.to_link(book) catch _ { fail Refusal.quarters_changed }
+      year_changes.add_link(edit book, link)
+    })
+
+    if is_added { @draft = Draft {} }
   }
 
   <form class="new-fact" on.submit={add()}>
     <div class="fields">
       <label class="grow">
         "In"
-        <select value={edit @draft.village}>
+        <select value={@village} on.change={@draft.village = ids_of(state.book, value)}>
           <option value="">
             if @draft.share.has_number { "Choose a village" } else { "Every village" }
           </option>
+          if @village == gone { <option value={gone}>"A village that was removed"</option> }
           for name in state.book.village_names() { <option value={name}>{name}</option> }
         </select>
       </label>

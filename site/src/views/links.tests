@@ -110,3 +110,24 @@ test "a half-filled fact across quarters says what it lacks, and isn't lost with
   tab.reload()
   expect tab.browser_messages().has("Leave site?") == not is_added
 }
+
+test "a half-filled fact follows its village's name, and never widens to every village" {
+  tab = open_book(ridge_form())
+  fill_in(tab, "Everyone", "Clinic in Q2", "Clinic in Q1")
+  tab.type("In", "Ridge")
+  other = open_tab("/")
+  enter(other, "Name of Ridge", "High Ridge")
+  expect tab.value("In") == "High Ridge"
+
+  for quarter in ["Q1", "Q2"] {
+    go_to(other, quarter)
+    driving.remove(other, "High Ridge")
+  }
+
+  tab.click("Add fact")
+  expect tab.is_visible("Choose a village that's in both quarters.")
+  tab.type("In", "Every village")
+  tab.click("Add fact")
+  expect tab.texts(css(".facts p"))
+    == ["In every village, everyone at Clinic in Q2 also came to Clinic in Q1."]
+}
