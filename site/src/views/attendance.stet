@@ -2,12 +2,11 @@
 import fields
 import icons { Icon }
 import extra/data_table
-import ../rules/ages { write_bands }
 import ../rules/form { Activity, Village }
 import ../state
 import ./activities { Activities }
 import ./figures { one_page }
-import ./register_dialog { RegisterDialog }
+import ./register_dialog { OpenRegister, open_register }
 
 pub data VillageRow { id: Int, name: Text }
 pub VillageRow is fields.Fields
@@ -30,9 +29,6 @@ pub view Attendance() {
 }
 
 view Registers() {
-  // The ids of the village and the activity whose register is open.
-  var opened: (Int, Int)? = none
-
   live rows = state.form.villages.map(village => VillageRow { id: village.id, name: village.name })
   live columns = [data_table.column("name", "Village", sortable: false)]
     + state.form.activities.map(
@@ -44,23 +40,13 @@ view Registers() {
     view cell(row, field) {
       village = state.form.village(row.id) else return
       if field.to_int() is some(id) and state.form.activity(id) is some(activity) {
-        <RegisterButton village={village} activity={activity} on.open={@opened = (row.id, id)}/>
+        <RegisterButton village={village} activity={activity} on.open={open_register(row.id, id)}/>
       } else {
         {row.name}
       }
     }
   </data_table.Table>
-  if @opened is some((village_id, activity_id)) {
-    village = state.form.village(village_id) else return
-    activity = state.form.activity(activity_id) else return
-    // If another tab changes the bands, the draft starts over with the new boxes.
-    <RegisterDialog
-      key={write_bands(activity.bands)}
-      village={village}
-      activity={activity}
-      on.close={@opened = none}
-    />
-  }
+  <OpenRegister/>
 }
 
 view RegisterButton(village: Village, activity: Activity, on.open) {

@@ -118,3 +118,16 @@ test "a register's counts are saved though its village was renamed, and another 
   tab.click("Save counts")
   expect range(tab) == "287" and range(other) == "287" and not tab.screen().contains(not_saved)
 }
+
+test "a register that goes says nothing if no count was waiting to be saved" {
+  tab = type_men_in_ridge()
+  match each("saved", "canceled", "put back") {
+    "saved" => tab.click("Save counts")
+    "canceled" => tab.click("Cancel")
+    else => tab.type("Male, 18–59", "")
+  }
+
+  if not tab.is_visible("Save counts") and each(false, true) { tab.click("Clinic in Ridge") }
+  replace_with(open_tab("/"), entered(3, ["Hill"], [("Seeds", 10)]))
+  expect not tab.is_visible("Save counts") and not tab.screen().contains(not_saved)
+}

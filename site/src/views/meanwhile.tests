@@ -1,13 +1,15 @@
 // Whatever is typed is saved for just what it was typed for, whatever happens to the form before
 // it's finished. If that has gone, nothing is saved.
 import json
-import test_tabs { BrowserTab, css, open_tab, role }
+import test_tabs { BrowserTab, role }
 import ../rules/ages { read_bands }
 import ../rules/changes
 import ../rules/form { Fact }
 import ../rules/yearbook { Link, Session, Yearbook }
 import ../rules/years { clinic, entered, women }
-import ./driving { add_file, enter, go_to, pick, replace_with, saved_in, stored_as }
+import ./driving {
+  add_file, count_women, enter, go_to, open_book, pick, replace_with, saved_in, stored_as,
+}
 
 with test_tabs
 
@@ -90,14 +92,20 @@ table Upset       | takes: List<Subject> {
   year_started    | [:form, :quarter, :village, :activity]
 }
 
-// These four steps lead from Q3, with Ridge and Clinic, to the form that the entries are made on.
+// These five steps lead from Q3, with Ridge and Clinic, to the form that the entries are made on.
 fn take_steps(tab: BrowserTab, from: Int) {
-  if from <= 0 { pick(tab, "Start the next quarter") }
-  for step in max(from, 1)..3 {
-    go_to(tab, "Q{step + 2}")
-    tab.click(role(:tab, "Villages"))
-    tab.type("New village", "Lake")
-    tab.click("Add village")
+  if from == 0 {
+    pick(tab, "Start the next quarter")
+    count_women(tab, "Clinic in Ridge", "150")
+  }
+
+  if from <= 2 {
+    for quarter in ["Q3", "Q4"] {
+      go_to(tab, quarter)
+      tab.click(role(:tab, "Villages"))
+      tab.type("New village", "Lake")
+      tab.click("Add village")
+    }
   }
 
   tab.click(role(:tab, "Attendance"))
@@ -107,7 +115,7 @@ fn take_steps(tab: BrowserTab, from: Int) {
 }
 
 fn start_again(tab: BrowserTab, from: Int) {
-  for _ in from..4 { tab.click("Undo") }
+  for _ in from..5 { tab.click("Undo") }
 
   take_steps(tab, from)
 }
@@ -119,8 +127,8 @@ fn cause(tab: BrowserTab, upset: Upset) {
     }
     :quarter_added => add_file(tab, json.encode(entered(2, ["Lake", "Ridge"], [("Seeds", 10)])))
     :village_removed => tab.click("Remove Lake")
-    :activity_undone => start_again(tab, 3)
-    :village_undone => start_again(tab, 1)
+    :activity_undone => start_again(tab, 4)
+    :village_undone => start_again(tab, 2)
     :quarter_undone => start_again(tab, 0)
     :file_opened => replace_with(tab, saved_in(tab))
     :year_started => {
@@ -132,21 +140,27 @@ fn cause(tab: BrowserTab, upset: Upset) {
 
 test "an entry is saved for just what it was typed for, or else not at all" {
   set_time_limit(120s)
-  (entry, upset) = (Entry.all[each(0..10)], Upset.all[each(0..8)])
-  (tab, other) = (open_tab("/"), open_tab("/", browser: "elsewhere"))
-  other.store(:unsent, stored_as, json.encode(entered(3, ["Ridge"], [("Clinic", 200)])))
+  (upset, is_heard) = (Upset.all[each(0..8)], each(false, true))
+  other = open_book(entered(3, ["Ridge"], [("Clinic", 200)]))
   take_steps(other, 0)
-  tab.store(:unsent, stored_as, other.stored(:unsent, stored_as))
-  go_to(tab, "Q4")
-
-  begin(tab, entry)
+  before = saved_in(other)
   cause(other, upset)
-  tab.store(:unsent, stored_as, other.stored(:unsent, stored_as), is_heard: each(false, true))
-  finish(tab, entry)
+  after = saved_in(other)
+  other.close()
 
-  var expected = saved_in(other)
-  is_gone = entry.is_for.any(it => upset.takes.has(it))
-  if not is_gone { apply(edit expected, entry) }
-  expect saved_in(tab) == expected
-  expect tab.screen().contains("Your counts weren't saved.") == (is_gone and entry == :register)
+  for entry in Entry.all {
+    tab = open_book(before)
+    begin(tab, entry)
+    tab.store(:unsent, stored_as, json.encode(after), is_heard)
+    finish(tab, entry)
+
+    // The project's box is on a quarter's page, and goes when that does.
+    is_gone = entry.is_for.any(it => upset.takes.has(it))
+      or (entry == :project and is_heard and upset.takes.has(:quarter))
+    var expected = copy after
+    if not is_gone { apply(edit expected, entry) }
+    expect (entry, saved_in(tab)) == (entry, expected)
+    expect tab.screen().contains("Your counts weren't saved.") == (is_gone and entry == :register)
+    tab.close()
+  }
 }

@@ -107,8 +107,7 @@ test "counts for a quarter that has gone aren't saved in another" {
   store_form(tab, first, is_heard)
   if not is_heard { tab.click("Save counts") }
   expect saved_by(tab) == first and not tab.is_visible("Save counts")
-  expect is_heard
-    or tab.is_visible("Another tab has replaced that quarter, so nothing was changed.")
+  expect tab.screen().contains("Your counts weren't saved.")
 }
 
 test "an entry that's left for another quarter's button is saved in its own" {

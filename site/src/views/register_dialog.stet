@@ -2,9 +2,10 @@
 import fields
 import extra/data_table
 import widgets/dialog
-import ../rules/ages { Ages }
+import widgets/toasts
+import ../rules/ages { Ages, write_bands }
 import ../rules/changes
-import ../rules/form { Activity, Village }
+import ../rules/form { Activity, Form, Village }
 import ../rules/register { Headcount, Line, Register, Sex }
 import ../rules/wording
 import ../state
@@ -34,7 +35,43 @@ fn lines_in(rows: [Boxes]) -> List<Line> {
   }))
 }
 
-pub view RegisterDialog(village: Village, activity: Activity, on.close) {
+// The ids of the open register's quarter, village and activity, and whether its counts have been
+// changed. They're outside the dialog, which is no longer drawn once the register has gone.
+var opened: (Int, Int, Int)? = none
+var has_changes = false
+
+live register = if @opened is some((quarter, village, activity)) and quarter == state.form.id {
+  register_in(state.form, village, activity)
+} else {
+  none
+}
+
+fn register_in(form: Form, village: Int, activity: Int) -> (Village, Activity)? {
+  (try form.village(village), try form.activity(activity))
+}
+
+pub fn open_register(village: Int, activity: Int) { @opened = (state.form.id, village, activity) }
+
+// The notice stays until it's dismissed, since the person is likely to be in the other tab.
+task close_if_gone {
+  run while @opened is not none and @register is none
+
+  if @has_changes { toasts.show(wording.counts_not_saved, kind: :error, duration: 0s) }
+  @opened = none
+}
+
+pub view OpenRegister() {
+  (village, activity) = @register else return
+  // If another tab changes the bands, the draft starts over with the new boxes.
+  <RegisterDialog
+    key={write_bands(activity.bands)}
+    village={village}
+    activity={activity}
+    on.close={@opened = none}
+  />
+}
+
+view RegisterDialog(village: Village, activity: Activity, on.close) {
   var as_opened = boxes_for(village.register(activity.id), activity.bands)
   var draft = @as_opened
 
@@ -52,12 +89,16 @@ pub view RegisterDialog(village: Village, activity: Activity, on.close) {
   live table = data_table.table(@rows, row => row.label, @columns, query: one_page(@rows.size))
 
   task keep_counts {
-    run while not @changed.is_empty()
+    restart on @changed.is_empty()
 
-    await state.ask_before_leaving()
+    @has_changes = not @changed.is_empty()
+    if @has_changes { await state.ask_before_leaving() }
   }
 
   fn save() {
+    state.catch_up()
+    if @register is none { return }
+
     (village_id, activity_id, lines) = (village.id, activity.id, copy @changed)
     state.change(form => {
       for line in lines { changes.set_count(edit form, village_id, activity_id, line) }
