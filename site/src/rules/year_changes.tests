@@ -130,3 +130,48 @@ test "after any steps the year can be read back, and none changes another quarte
     }
   }
 }
+
+// One way to type one of three villages. The last differs from the first by more than a run's size.
+data Spelling { village: Third, gap: Third, is_loud: Bool }
+
+fn Spelling.typed(self) -> Text {
+  name = plain(self).replace(" ", [" ", "  ", "\u{a0} \u{202f}"][@gap])
+  if @is_loud { unicode.upper(name) } else { name }
+}
+
+fn plain(spelling: Spelling) -> Text { ["Old Ferry", "Far Hill Top", "OldFerry"][spelling.village] }
+
+// The ways in which a name comes to a quarter.
+type Naming = add(Third, Spelling) | rename(Third, Sixth, Spelling) | file(Quarter, Spelling)
+
+// Returns false if it's refused.
+fn give_name(edit book: Yearbook, naming: Naming, write: fn(Spelling) -> Text) -> Bool {
+  match naming {
+    :add(id, name) => add_village(edit book, id, write(name), 300)
+    :rename(id, village, name) => rename_village(edit book, id, village, write(name))
+    :file(number, name) => {
+      file = years.entered(number, [write(name)], [])
+      add_quarters(edit book, file, Map.of([write(name)], it => (it, none)), 0)
+    }
+  } catch Refusal(_) {
+    return false
+  }
+
+  true
+}
+
+// For each quarter's villages, their places in the year's list.
+fn who_is_who(book: Yearbook) -> List<List<Int>> {
+  names = book.village_names()
+  book.quarters.map(form => form.villages.filter_map(it => names.find(it.name)))
+}
+
+test "however names are spaced, the same villages result as if they were typed alike" (
+  namings: List<Naming>,
+) {
+  var book = ridge_form(), alike = ridge_form()
+  for naming in namings {
+    expect give_name(edit book, naming, it => it.typed()) == give_name(edit alike, naming, plain)
+    expect who_is_who(book) == who_is_who(alike) and book.is_whole()
+  }
+}
