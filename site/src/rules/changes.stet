@@ -1,7 +1,7 @@
 // Every way in which the form's villages, activities, counts and facts can be changed.
 import unicode
 import ./ages { Ages, Bands, share_no_age }
-import ./form { Activity, Fact, Form, Quarter, Village, Year, are_distinct }
+import ./form { Activity, Fact, Form, Quarter, Village, Year, village_key }
 import ./register { Headcount, Line, Register, Sex, people_where }
 
 pub type Refusal =
@@ -21,7 +21,7 @@ pub type Refusal =
 pub fn add_village(edit form: Form, name: Str, population: Headcount?) -> ignorable Int {
   claim if (old form).holds_together() { form.holds_together() }
 
-  checked = check_name(name, form.villages.map(it => it.name))
+  checked = check_name(name, form.villages.map(it => it.name), village_key)
   id = next_id(edit form)
   form.villages.push(Village { id, name: checked, population })
   id
@@ -45,7 +45,7 @@ pub fn remove_village(edit form: Form, id: Int) {
 pub fn add_activity(edit form: Form, name: Str, bands: Bands) -> ignorable Int {
   claim if (old form).holds_together() { form.holds_together() }
 
-  checked = check_name(name, form.activities.map(it => it.name))
+  checked = check_name(name, form.activities.map(it => it.name), unicode.name_key)
   id = next_id(edit form)
   form.activities.push(Activity { id, name: checked, bands })
   id
@@ -54,7 +54,8 @@ pub fn add_activity(edit form: Form, name: Str, bands: Bands) -> ignorable Int {
 pub fn rename_activity(edit form: Form, id: Int, name: Str) {
   claim if (old form).holds_together() { form.holds_together() }
 
-  checked = check_name(name, form.activities.filter(it => it.id != id).map(it => it.name))
+  others = form.activities.filter(it => it.id != id).map(it => it.name)
+  checked = check_name(name, others, unicode.name_key)
   for edit activity in form.activities {
     if activity.id == id { activity.name = checked }
   }
@@ -223,10 +224,11 @@ pub fn start_next_quarter(edit form: Form) {
 }
 
 // A village that was listed twice would have its people counted twice.
-pub fn check_name(typed: Str, others: List<Text>) -> Text {
+pub fn check_name(typed: Str, others: List<Text>, key_of: fn(Str) -> Text) -> Text {
   name: Text = unicode.trim(typed)
   if name.is_empty() { fail Refusal.blank_name }
-  if not are_distinct(others + [name]) { fail Refusal.name_taken(name) }
+  wanted = key_of(name)
+  if others.any(other => key_of(other) == wanted) { fail Refusal.name_taken(name) }
   name
 }
 

@@ -164,6 +164,12 @@ pub fn Form.is_whole(self) -> Bool {
     and @facts.all(fact => @knows_parts_of(fact))
 }
 
+// Two names are the same village's if they differ only in capitals, or in the runs of spaces
+// between their words.
+pub fn village_key(name: Str) -> Text { unicode.name_key(unicode.words(name).join(" ")) }
+
+// This asks less than `village_key`, since older builds let in villages that differ only in their
+// spaces, and those forms still open.
 pub fn are_distinct(names: [Text]) -> Bool {
   Set.of(names.map(name => unicode.name_key(name))).size == names.size
 }

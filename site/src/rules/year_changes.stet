@@ -1,6 +1,7 @@
 // The changes that concern more than one quarter. Those within a quarter are in changes.stet.
+import unicode
 import ./changes { Refusal }
-import ./form { Form, Quarter, Village }
+import ./form { Form, Quarter, Village, village_key }
 import ./register { Headcount }
 import ./yearbook { Link, Session, Yearbook }
 
@@ -52,7 +53,7 @@ pub fn add_village(edit book: Yearbook, quarter: Int, typed: Str, population: He
   claim changes_only(quarter, old book, book)
 
   at = place_of(book, quarter)
-  checked = changes.check_name(typed, book.quarters[at].villages.map(it => it.name))
+  checked = changes.check_name(typed, book.quarters[at].villages.map(it => it.name), village_key)
   name = book.village_called(checked) else checked
   changes.add_village(edit book.quarters[at], name, population)
 }
@@ -64,8 +65,14 @@ pub fn rename_village(edit book: Yearbook, quarter: Int, village: Int, typed: St
 
   form = book.quarters[place_of(book, quarter)]
   was = copy (form.village(village) else return).name
-  name = changes.check_name(typed, form.villages.filter(it => it.id != village).map(it => it.name))
-  if book.village_called(name) is some(other) and other != was {
+
+  // Its capitals can change even if an older build let in another that differs only in its spaces.
+  is_recased = unicode.name_key(typed) == unicode.name_key(was)
+  others = book.village_names().filter(it => it != was and not is_recased)
+  here = Set.of(form.villages.map(it => it.name))
+  name = changes.check_name(typed, others.filter(it => here.has(it)), village_key)
+  wanted = village_key(name)
+  if others.first_where(it => village_key(it) == wanted) is some(other) {
     fail Refusal.name_elsewhere(other)
   }
 

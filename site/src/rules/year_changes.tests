@@ -175,3 +175,41 @@ test "however names are spaced, the same villages result as if they were typed a
     expect who_is_who(book) == who_is_who(alike) and book.is_whole()
   }
 }
+
+// An older build saved Q1 with both spellings, and Q2 with neither.
+fn with_twins() -> Yearbook {
+  var book = ridge_form()
+  add_village(edit book, 0, "A", 300)
+  add_village(edit book, 0, "B", 400)
+  rename_villages(edit book, Map.of([("A", "Old Ferry"), ("B", "Old  Ferry")], it => it))
+  book
+}
+
+test "villages that were saved with both spellings stay two, and each can still be changed" {
+  var book = with_twins()
+  expect read_yearbook(json.encode(book)) == book
+  add_village(edit book, 0, "Lakeside", 300)
+  rename_village(edit book, 0, ridge, "High Ridge")
+  add_village(edit book, 1, "old  ferry", 400)
+  rename_village(edit book, 0, 4, "OLD  FERRY")
+  expect names_in(book) == ["High Ridge, Old Ferry, OLD  FERRY, Lakeside", "High Ridge, OLD  FERRY"]
+
+  expect rename_village(edit book, 0, 4, "Old Ferry") fails Refusal.name_taken("Old Ferry")
+  expect rename_village(edit book, 1, 3, "Old Ferry") fails Refusal.name_elsewhere("Old Ferry")
+  rename_village(edit book, 0, 3, "New Ferry")
+  expect names_in(book) == ["High Ridge, New Ferry, OLD  FERRY, Lakeside", "High Ridge, OLD  FERRY"]
+}
+
+test "a file with both spellings keeps two villages, and matches those that are spaced alike" {
+  var book = years.entered(3, ["Old  Ferry"], [])
+  expect merging.unmatched(book, with_twins()) == ["Ridge", "Old Ferry"]
+  add_quarters(edit book, with_twins(), Map.of(["Ridge", "Old Ferry"], it => (it, none)), 0)
+  expect names_in(book) == ["Ridge, Old Ferry, Old  Ferry", "Ridge", "Old  Ferry"]
+
+  add_quarters(edit book, years.entered(4, ["OLD  FERRY"], []), Map(), 0)
+  expect names_in(book)[3] == "Old  Ferry" and book.is_whole()
+}
+
+test "an activity's spaces still count" {
+  expect years.entered(1, ["Ridge"], [("Seed fair", 1), ("Seed  fair", 2)]).is_whole()
+}

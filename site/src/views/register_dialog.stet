@@ -56,12 +56,16 @@ pub fn open_register(village: Int, activity: Int) { @opened = (state.form.id, vi
 task close_if_gone {
   run while @opened is not none and @register is none
 
-  if @has_changes { toasts.show(wording.counts_not_saved, kind: :error, duration: 0s) }
+  if @has_changes {
+    toasts.show(wording.counts_not_saved, kind: :error, duration: 0s)
+  }
+
   @opened = none
 }
 
 pub view OpenRegister() {
   (village, activity) = @register else return
+
   // If another tab changes the bands, the draft starts over with the new boxes.
   <RegisterDialog
     key={write_bands(activity.bands)}
