@@ -18,6 +18,9 @@ fn expect_registers_in_reach(villages: [Str], activities: [Str], width: Int) {
   tab.resize(width, 740)
   tab.click(role(:tab, "Attendance"))
   expect not tab.overflows_horizontally(css("html"))
+
+  // The headings stay in view too, so they have to leave room below them.
+  expect tab.bounding_box(css(".registers thead")).height < 740.0 / 3.0
   for village in villages {
     name = css(".registers td", text: village)
     expect not tab.overflows_horizontally(name)
@@ -42,5 +45,16 @@ test "a long village name hides no register" {
     ["Ridge", each(together, "Abcdefghij".repeat(6))],
     ["Clinic", "Cash", "Seeds"],
     360,
+  )
+}
+
+test "no length of a village's name or an activity's hides a register, on any screen" {
+  set_time_limit(120s)
+  (word, size) = (each("Kalemba ", "Kalembaa"), each(3, 60))
+  (village, activity) = each((size, 0), (0, size), (size, size))
+  expect_registers_in_reach(
+    ["Ridge", "{word.repeat(village)}Hill"],
+    ["{word.repeat(activity)}Clinic", "Cash"],
+    each(320, 1280),
   )
 }
