@@ -257,7 +257,15 @@ main, [role=tabpanel] { grid-template-columns: minmax(0, 1fr) }
 .sheet :is(th, td) { padding-inline: 0.4rem }
 .registers { max-height: 70dvh }
 .registers td button { width: 100%; min-width: 3.5rem; justify-content: end; font-variant-numeric: tabular-nums }
+.registers td:has(button) { vertical-align: top }
+
+/* The names stay in view as the table scrolls, so however long they are, they leave room for a register. */
+.registers :is(.name, th > span) { max-width: min(30vw, 14rem); white-space: normal; overflow-wrap: break-word }
+.registers .name { width: max-content }
+.registers th > span { display: inline-block; max-height: 25dvh; overflow-y: auto; vertical-align: middle }
+
 .register { grid-template-columns: minmax(0, 1fr) }
+.register h2 { overflow-wrap: anywhere }
 .register td input { width: 100%; min-width: 3rem; text-align: end }
 .figures :is(tr, td) { height: auto; padding-block: 0.35rem }
 .figures tr:has(.sum) td { border-top: 1px solid var(--foreground); font-weight: 700 }

@@ -42,7 +42,7 @@ view Registers() {
       if field.to_int() is some(id) and state.form.activity(id) is some(activity) {
         <RegisterButton village={village} activity={activity} on.open={open_register(row.id, id)}/>
       } else {
-        {row.name}
+        <div class="name">{row.name}</div>
       }
     }
   </data_table.Table>
