@@ -131,3 +131,15 @@ test "a half-filled fact follows its village's name, and never widens to every v
   expect tab.texts(css(".facts p"))
     == ["In every village, everyone at Clinic in Q2 also came to Clinic in Q1."]
 }
+
+test "a double click on Remove takes just that fact across quarters" {
+  links = [came_again(:at_least, 50), came_again(:at_most, 120), came_again(:at_most, 130)]
+  tab = open_book(Yearbook { ..ridge_form(), links })
+  go_to(tab, year)
+  tab.click(role(:tab, "Repeats"))
+  sentences = tab.texts(css(".facts p"))
+  tab.double_click("Remove: {sentences[0]}")
+  expect tab.texts(css(".facts p")) == sentences[1..] and range(tab) == "230 to 350"
+  tab.click("Undo")
+  expect tab.texts(css(".facts p")) == sentences and range(tab) == "230 to 300"
+}
