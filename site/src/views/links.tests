@@ -1,6 +1,7 @@
 import test_tabs { BrowserTab, css, open_tab, role }
-import ../rules/form { Form }
-import ../rules/years { came_again, ridge_form, women }
+import ../rules/changes { add_activity, add_fact }
+import ../rules/form { Fact, Form }
+import ../rules/years { came_again, clinic, ridge, ridge_form, women }
 import ./driving { count_women, enter, go_to, open_book, pick, problems, question, range, range_in }
 
 with test_tabs
@@ -142,4 +143,25 @@ test "a double click on Remove takes just that fact across quarters" {
   expect tab.texts(css(".facts p")) == sentences[1..] and range(tab) == "230 to 350"
   tab.click("Undo")
   expect tab.texts(css(".facts p")) == sentences and range(tab) == "230 to 300"
+}
+
+test "in either list, Remove takes the fact that it was pressed on, even among its doubles" {
+  set_time_limit(120s)
+  var book = ridge_form()
+  cash = add_activity(edit book.quarters[1], "Cash", [])
+  for people in [120, 130, 120, 120] {
+    book.links.push(came_again(:at_most, people))
+    fact = Fact { share: :at_most, people, first: clinic, second: cash, village: ridge }
+    add_fact(edit book.quarters[1], fact)
+  }
+
+  tab = open_book(book)
+  go_to(tab, each("Q2", year))
+  tab.click(role(:tab, "Repeats"))
+  var sentences = tab.texts(css(".facts p"))
+  at = each(0..4)
+  button = css(".facts li:nth-child({at + 1}) button")
+  if each(false, true) { tab.double_click(button) } else { tab.click(button) }
+  _ = sentences.remove(at)
+  expect tab.texts(css(".facts p")) == sentences
 }
