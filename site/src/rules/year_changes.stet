@@ -109,10 +109,16 @@ pub fn add_link(edit book: Yearbook, link: Link) {
   book.links.push(link)
 }
 
-pub fn remove_link(edit book: Yearbook, link: Link) {
+// `shown_at` tells the fact from its doubles, unless another tab has moved it since it was shown.
+pub fn remove_link(edit book: Yearbook, link: Link, shown_at: Size) {
+  spec was = (old book).links
   claim identical(book.quarters, (old book).quarters)
+  claim if was.get(shown_at) == link { book.links == was[..shown_at] + was[shown_at + 1..] }
+  claim book.links.filter(it => it != link) == was.filter(it => it != link)
+  claim book.links.size == was.size - Int(was.has(link))
 
-  _ = book.links.remove(book.links.find(link) else return)
+  at = if book.links.get(shown_at) == link { shown_at } else { book.links.find(link) else return }
+  _ = book.links.remove(at)
 }
 
 // The quarter after the latest, with its villages and activities.

@@ -90,11 +90,13 @@ pub view Links() {
     </hgroup>
     if not state.book.links.is_empty() {
       <ul class="rows facts">
-        for at, link in state.book.links key at {
+        // These have no ids. A row that outlasted a removal would stand for the next fact, and take
+        // the second half of a double click.
+        for at, link in state.book.links key (state.book.links.size, at) {
           <FactRow
             sentence={state_link(state.book, link)}
             source={link.source}
-            on.remove={state.change_year(book => year_changes.remove_link(edit book, link))}
+            on.remove={state.change_year(book => year_changes.remove_link(edit book, link, at))}
           />
         }
       </ul>
