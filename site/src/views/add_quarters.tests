@@ -2,7 +2,7 @@ import test_tabs { BrowserTab, css, open_tab }
 import ../rules/changes { set_count }
 import ../rules/year_changes { add_village, rename_village, renumber }
 import ../rules/years { clinic, ridge, ridge_form, women }
-import ./driving { add_file, enter, open_book, range_in, saved_by, table_rows }
+import ./driving { add_file, enter, open_book, range_in, replace_with, saved_by, table_rows }
 
 with test_tabs
 
@@ -104,4 +104,12 @@ test "what another tab does while the page is asking is taken into account" {
   expect refusal(tab)
     .starts_with(if is_renamed { "Say which village" } else { "The form already has Q1" })
   expect saved_by(tab) is not none
+}
+
+test "the answers about a file's villages go with the form that they were given for" {
+  tab = open_book(second_quarter())
+  add_file(tab, older_file)
+  tab.type("Lakesyde", "Lakeside")
+  replace_with(open_tab("/"), second_quarter())
+  expect tab.value("Lakesyde") == ""
 }
