@@ -3,7 +3,7 @@ import ./crowd { Person, agrees, lines_add_up, on_both }
 import ./evidence { Evidence }
 import ./register { anyone }
 
-// The registers are taken in turn, and everyone on each is assumed to be new, apart from the
+// The registers are taken in turn, and everyone on each counts as another person, apart from the
 // `repeats` who are known to be on the `earlier` one.
 pub data Step { register: Size, attendance: Int, repeats: Int = 0, earlier: Size? = none }
 

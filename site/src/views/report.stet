@@ -143,7 +143,7 @@ view Working(form: Form, reach: Reach) {
   <section>
     <h3>"The working, village by village"</h3>
     <p>
-      "The first sum counts only those who must be different people. The second takes everyone to be new, unless they're known to be a repeat. Repeats are in amber."
+      "The first sum counts only those who must be different people. The second counts each attendance as a different person, unless it's known to be a repeat. Repeats are in amber."
     </p>
     for place in reach.places {
       <VillageWorking

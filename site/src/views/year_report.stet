@@ -87,7 +87,7 @@ view Working(book: Yearbook, year: YearReach) {
   <section>
     <h3>"The working, village by village"</h3>
     <p>
-      "The first sum counts only those who must be different people, even after a birthday. The second takes everyone to be new, unless they're known to be a repeat. Repeats are in amber. Each quarter's report has the working for its own bounds."
+      "The first sum counts only those who must be different people, even after a birthday. The second counts each attendance as a different person, unless it's known to be a repeat. Repeats are in amber. Each quarter's report has the working for its own bounds."
     </p>
     for place in year.places {
       <VillageWorking

@@ -105,3 +105,12 @@ test "there's no report for a year with no attendance, or with a problem" {
   expect open_year(ridge_form([women(0), women(0)])).is_visible(css("main .empty"))
   expect open_year(ridge_form([women(501), women(0)])).is_visible(css("main .problem"))
 }
+
+test "in neither report does the working call anyone new" {
+  tab = open_book(ridge_form())
+  go_to(tab, each("Q2", "Year to date"))
+  tab.click(role(:tab, "Report"))
+  section = css("section:has(> .working)")
+  expect tab.has_text(section, "counts each attendance as a different person, unless it's known")
+  expect not tab.has_text(section, "new")
+}
