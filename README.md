@@ -32,7 +32,14 @@ an entry that's still being typed over a saved one, or a form that it had no roo
 The page asks before it removes a village or an activity that has counts or facts, and says how many
 would go. A fact about every village goes only with one of its activities. It also asks, once, before
 new bands put a count in a wider band or make its ages unknown. If another tab enters more that would
-be lost while it's asking, nothing is changed. Undo lasts until a reload or another tab's save.
+be lost while it's asking, nothing is changed. Undo keeps the last 100 changes, until a reload or another
+tab's save.
+
+What's typed is saved only for the form, quarter, village and activities that it was typed for, even if
+they've been renamed since. A half-filled fact, village or activity stays with its quarter, and a fact
+across quarters with its form. They go when the form is replaced, even by a file of the same form, and
+Undo brings them back with it. If another tab takes away the register that's open, nothing is saved,
+and the page says so until that's dismissed.
 
 A saved change outlasts a browser that's killed, as by a flat battery, and is back a moment after the
 page opens. A form that an older build saved opens as it is. It moves when it's first changed, and
@@ -49,12 +56,25 @@ from then on older builds can't see it or change it.
 - **A register that's larger than its village gives no range,** and the page says what to put right.
   It does the same for a missing population, and for facts that it finds to be impossible.
 - **With three or more activities, the range may be wider than it need be,** and some contradictions
-  may go unnoticed. "Where the proofs stop" says which.
+  may go unnoticed. "Where the proofs stop" says which. A headline can then be called "Safe to
+  publish" though the facts are impossible.
+- **A suggested question allows for just its two registers,** so an answer within its range can still
+  be ruled out by the population, and leave the form with no range.
+- **Spelling isn't guessed at.** Two names are the same village if they differ only in capitals, in
+  how an accent was typed, or in runs of spaces, including no-break spaces. So "OldFerry" and
+  "Old-Ferry" aren't "Old Ferry", and each is counted as another village. A form that was saved with two
+  names that differ only in their spaces keeps them as two villages. A name then goes to the one that's
+  spaced the same way, or else to the first.
+- **Escape throws away a half-filled register** without asking, as Cancel does.
+- **New bands in one tab erase the counts that are being typed** for that activity in another, with no
+  warning.
 - **Bands that all cross fit only "0+",** as when 15–24 is used beside 0–17 and 18+. Type the donor's
   bands to get a breakdown, with the counts that cross them in a row of their own.
 - **The browser has about 5 MB of room.** Moving an older build's form takes room for a second copy,
   and without that it stays as it was, and the page says that changes couldn't be saved. Save it to a
   file, start a blank form and open the file. A change that a kill took also needs room to come back.
+- **After a save has failed,** a change in a second tab can stop the first from saving again, with no
+  new notice, though the browser still asks before the page is left.
 - **The lower bound's last rows** are "Unknown or not settled" and "Other, unknown or not settled".
   They also hold people whose age and sex were recorded, if the form shows that they exist but not
   which row they're in.
@@ -71,6 +91,8 @@ from then on older builds can't see it or change it.
   villages match by name, and the page asks about the rest. No two of them can be the same village.
   The form keeps its own names, project, district and year's headline, and takes the file's only where
   it has none.
+- **Quarters that are added to the example join its made-up people,** under its project's name, and
+  the printed report doesn't say that they're made up. Start your own form first.
 - **A fact across quarters affects only the year.** It goes with either of its activities, or with its
   village in either quarter, and is counted in the question that's asked first.
 - **People keep their village and their sex.** Between quarters they may turn one year older, once in
@@ -81,6 +103,8 @@ from then on older builds can't see it or change it.
   quarter's, and adds up groups who can't be the same people. Its upper bound is never above its
   population, nor above its quarters' upper bounds added up, less the repeats that any one fact across
   quarters gives.
+- **The year's table by sex can have fewer women or men than one quarter's,** in a tangle of facts,
+  though the report says that each sex has as many as the registers prove.
 - **The year has no range** while a quarter has none, or a village's quarters are found not to fit
   together, as when they need more people than live there. The page names the village and the quarters
   to put right.
@@ -89,11 +113,6 @@ from then on older builds can't see it or change it.
 - **A quarter can't be removed,** other than by Undo. After a reload, the latest is open.
 - **A village that was misspelled in one quarter** can't be merged with the right one. It has to be
   removed there and entered again. Until then it's another village, whose people all count as new.
-- **The year is worked out only while it's shown.** With four quarters of 40 villages and 12
-  activities, saving a register takes about 0.1 s, and opening the year about 0.4 s. Opening it takes
-  2 s or more if every register has unknown ages and sexes, or if there are a hundred facts that each
-  keep two activities apart in every village, and over 10 s with three hundred. New people are worked
-  out only for the year's report, and make it take up to twice as long as that to open.
 
 ### New people
 
@@ -104,12 +123,33 @@ from then on older builds can't see it or change it.
 - **Everyone in the earliest quarter is new,** so its two ranges are the same. That also goes for a
   village's part of the first quarter in which it was served.
 - **They rest on the whole year,** with the year's population for each village. So a later quarter's
-  counts or facts can narrow an earlier one's new people, and its larger population can widen them.
+  counts or facts can narrow an earlier one's new people, and its larger population can widen them,
+  even after the figure has gone to a donor.
 - **Their range can differ from one found by hand,** by taking one year to date from the next. It's
   often narrower, since doubt about how many came earlier needn't be doubt about who is new.
 - **If their bounds cross in a village,** its figures hold a contradiction that the year's checks
   missed. The year keeps its range and its report. After that village's first quarter, its new people
-  are then from 0 to each quarter's own upper bound.
+  are then from 0 to each quarter's own upper bound, with no warning.
+- **They don't narrow the year's range,** so its report can pass a headline that its own new people,
+  added up, rule out.
+
+### How long it takes
+
+These times are for 40 villages. The page is frozen while it works.
+
+- **With 12 activities in a few broad bands,** and four quarters, saving a register takes about 0.1 s,
+  and opening the year about 0.4 s. The year is worked out only while it's shown.
+- **Unknown ages and many facts slow the year.** Opening it takes 2 s or more if every register has
+  unknown ages and sexes, or if there are a hundred facts that each keep two activities apart in every
+  village, and over 10 s with three hundred. New people are worked out only for the year's report, and
+  make it take up to twice as long as that to open.
+- **With fine age bands, opening the year can take over a minute.** It took 68 s when one of three
+  activities had single years of age, and 78 s with 12 activities in five-year bands and a chain of facts.
+- **Fine bands can slow a single quarter too.** With four activities in single years and six facts that
+  keep them apart, each saved count or headline takes about 25 s, and a reload 48 s. With six such
+  activities and no facts, Repeats takes 22 s to open.
+- **So can dozens of activities.** With 52 in five-year bands, Repeats takes about 20 s to open, and as
+  long again to add each fact.
 
 ## The rules, and what's proved
 
@@ -147,14 +187,17 @@ allow. year_census.stet and lives.stet say just what that means.
 | A quarter's range of new people is never backward, below 0 or above that quarter's upper bound. In the earliest quarter, it's the same as the quarter's range. | year_newcomers.stet |
 | The females and the males that are counted in each village are never more than really came. That the year's table by sex shows those counts, in the right rows, is only tested. | year_bounds.stet |
 | A change within one quarter, such as adding or removing a village, leaves the other quarters as they were. Starting the year's next quarter, or adding or removing a fact across quarters, changes none that's already there. | year_changes.stet, losses.stet |
+| A year that takes another's place, as a file or a blank form does, never has the id of the form that it replaces, or of any of that form's quarters. Undo never lowers the count from which a quarter's villages, activities and facts get their ids. That the page takes these steps, and goes by these ids, is only tested. | year_changes.stet |
+| Removing a fact across quarters takes just one, and none that says anything else. That it's the one whose button was pressed is only tested. | year_changes.stet |
 | In the quarters, renaming a village changes only names, and renumbering a quarter changes only its number. | year_changes.stet |
 | Removing a village or an activity takes no fact across quarters, and no new year starts, unless the page asked and got a yes. | losses.stet, with the claims in ../app.stet |
 
 ### Where the proofs stop
 
 - A proof says nothing of a call that panics or never ends, or of what a view draws.
-- Which quarter, village and activity a change is made to is the page's choice, and isn't proved. It can
-  go wrong for a register or a fact that's half filled in, as REVIEWS.md shows.
+- Which quarter, village and activity a change is made to is the page's choice, and isn't proved. It goes
+  by ids, and a new form or quarter gets its own from one of four billion random starts. An id can be
+  used again by a tab that still runs an older build, or in a hand-made file whose ids have run out.
 - It isn't proved that renaming, renumbering or starting the next quarter keeps the facts across
   quarters and the year's headline.
 - Several rules need the form to hold together: no id is used twice, and every count and fact belongs
@@ -205,8 +248,11 @@ with eight activities.
   register in the quarter, the lower bound matches a model that pairs its people with earlier
   attendances. Otherwise a range may be wider than it need be.
 - That the page, the download and the copied summary give the same figures for new people.
-- That villages are matched and renamed rightly, that a file's quarters are added whole, and that the
-  page makes each change in the quarter where it was typed.
+- That villages are matched and renamed rightly, however their names are spaced, and that a file's
+  quarters are added whole.
+- That each kind of entry is saved for just what it was typed for, when another tab renames, removes,
+  undoes or replaces things meanwhile.
+- That every register can be seen and tapped on a phone, however long the names are.
 - That a form whose ids have run out can still be added to.
 - Reading and naming age bands, and finding the finest that fit.
 - All that's drawn, saved, opened, copied and downloaded, and Undo. Page tests compare the figures
@@ -215,8 +261,7 @@ with eight activities.
 - That a save outlasts a kill, for which a script kills a real Chromium, and that an older build's
   form is moved safely.
 - That a register saves just the boxes that were changed, and that no tab erases another's work. Two
-  saves within a few milliseconds of each other can still lose one, and new bands or a new year in one
-  tab can erase counts that are still being typed in another.
+  saves within a few milliseconds of each other can still lose one.
 
 ## How the bounds are found
 
