@@ -187,7 +187,7 @@ allow. year_census.stet and lives.stet say just what that means.
 | A quarter's range of new people is never backward, below 0 or above that quarter's upper bound. In the earliest quarter, it's the same as the quarter's range. | year_newcomers.stet |
 | The females and the males that are counted in each village are never more than really came. That the year's table by sex shows those counts, in the right rows, is only tested. | year_bounds.stet |
 | A change within one quarter, such as adding or removing a village, leaves the other quarters as they were. Starting the year's next quarter, or adding or removing a fact across quarters, changes none that's already there. | year_changes.stet, losses.stet |
-| A year that takes another's place, as a file or a blank form does, never has the id of the form that it replaces, or of any of that form's quarters. Undo never lowers the count from which a quarter's villages, activities and facts get their ids. That the page takes these steps, and goes by these ids, is only tested. | year_changes.stet |
+| A year that takes another's place, as a file or a blank form does, has a different id, and none of its quarters has the id of one that went. Undo never lowers the count from which a quarter's villages, activities and facts get their ids. That the page takes these steps, and goes by these ids, is only tested. | year_changes.stet |
 | Removing a fact across quarters takes just one, and none that says anything else. That it's the one whose button was pressed is only tested. | year_changes.stet |
 | In the quarters, renaming a village changes only names, and renumbering a quarter changes only its number. | year_changes.stet |
 | Removing a village or an activity takes no fact across quarters, and no new year starts, unless the page asked and got a yes. | losses.stet, with the claims in ../app.stet |

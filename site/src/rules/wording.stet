@@ -131,7 +131,7 @@ pub fn explain_refusal(refusal: Refusal) -> Text {
 fn state_year(year: Int?) -> Text { year.map(it => "is for {it}") else "has no year" }
 
 pub const counts_not_saved =
-  "Your counts weren't saved. Another tab has removed their register, " + "or replaced the form."
+  "Your counts weren't saved. Another tab has removed their register, or replaced the form."
 
 pub const not_a_form = "That file isn't a form that this page saved."
 
