@@ -68,6 +68,7 @@ from then on older builds can't see it or change it.
 - **Escape throws away a half-filled register** without asking, as Cancel does.
 - **New bands in one tab erase the counts that are being typed** for that activity in another, with no
   warning.
+- **A frozen tab can drop a fact without a word,** if another tab has removed its village or activity.
 - **Bands that all cross fit only "0+",** as when 15–24 is used beside 0–17 and 18+. Type the donor's
   bands to get a breakdown, with the counts that cross them in a row of their own.
 - **The browser has about 5 MB of room.** Moving an older build's form takes room for a second copy,
