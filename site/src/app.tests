@@ -1,14 +1,15 @@
 import json
 import test_tabs { BrowserTab, css, open_tab, role }
 import ./rules/ages { read_bands }
-import ./rules/changes { add_activity, add_village, set_count }
+import ./rules/changes
 import ./rules/example { example }
 import ./rules/form { Form }
 import ./rules/register { Line, Sex }
 import ./rules/yearbook { Yearbook }
 import ./rules/years { came_again, ridge_form, women }
 import ./views/driving {
-  count_women, enter, go_to, open_book, open_part, pick, range, remove, table_rows,
+  add_activity, add_village, count_women, enter, go_to, open_book, open_part, range, remove,
+  table_rows, year,
 }
 
 with test_tabs
@@ -18,8 +19,7 @@ test "the page opens on the example, with its range" {
 }
 
 fn count_activity(tab: BrowserTab, name: Str, box: Str, people: Str) {
-  tab.type("New activity", name)
-  tab.click("Add activity")
+  add_activity(tab, name)
   tab.click("{name} in Ridge")
   tab.type(box, people)
   tab.click("Save counts")
@@ -28,10 +28,7 @@ fn count_activity(tab: BrowserTab, name: Str, box: Str, people: Str) {
 test "a field officer goes from a blank form to a report" {
   tab = open_tab("/")
   tab.click("Start your own form")
-  tab.type("New village", "Ridge")
-  tab.type("Population", "100")
-  tab.click("Add village")
-  tab.click(role(:tab, "Attendance"))
+  add_village(tab, "Ridge", "100")
   count_activity(tab, "Clinic", "Female, 18–59", "70")
   expect range(tab) == "70"
   count_activity(tab, "Talk", "Female, Age unknown", "60")
@@ -227,15 +224,15 @@ fn district() -> Form {
   schemes = ["0-4, 5-17, 18-59, 60+", "0-1, 2-14, 15-24, 25-49, 50+", "0-5, 6-11, 12-17, 18+"]
   var form = Form()
   for n in 0..12 {
-    add_activity(edit form, "Activity {n}", read_bands(schemes[n % 3]))
+    changes.add_activity(edit form, "Activity {n}", read_bands(schemes[n % 3]))
   }
 
   for n in 0..40 {
-    village = add_village(edit form, "Village {n}", 1000)
+    village = changes.add_village(edit form, "Village {n}", 1000)
     for activity in copy form.activities {
       for ages in activity.bands {
         for sex in [Sex.female, Sex.male] {
-          set_count(edit form, village, activity.id, Line { sex, ages, people: 10 })
+          changes.set_count(edit form, village, activity.id, Line { sex, ages, people: 10 })
         }
       }
     }
@@ -258,7 +255,7 @@ test "a whole district's year has every village, and follows a count that's corr
   book = Yearbook { quarters: List.filled_by(4, id => Form { ..district(), id, quarter: id + 1 }) }
   tab = open_book(book)
   count_women(tab, "Activity 0 in Village 7", "11")
-  go_to(tab, "Year to date")
+  go_to(tab, year)
 
   // Those 11 women can't be the 30 in three bands under 18, or the 10 over 59, so they add one.
   rows = table_rows(tab, "People by village")
@@ -273,7 +270,7 @@ fn linked_year() -> Yearbook {
 test "clicking and typing at random never breaks a year" {
   set_time_limit(120s)
   tab = open_book(linked_year())
-  go_to(tab, each("Q2", "Year to date"))
+  go_to(tab, each("Q2", year))
   tab.click(role(:tab, "Repeats"))
   tab.run_random_steps(40)
 }
@@ -282,7 +279,7 @@ test "a year fits a phone, and the open quarter stays in sight" {
   set_time_limit(120s)
   tab = open_book(linked_year())
   tab.resize(360, 740)
-  go_to(tab, "Year to date")
+  go_to(tab, year)
   for shown in ["Repeats", "Report"] {
     tab.click(role(:tab, shown))
     expect not tab.overflows_horizontally(css("html"))

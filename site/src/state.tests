@@ -3,7 +3,7 @@ import test_tabs { BrowserTab, css, open_tab, role }
 import ./rules/ages { Ages }
 import ./rules/changes
 import ./rules/register { Line, Sex }
-import ./views/driving { enter, range, remove, saved_by, store_form, stored_as }
+import ./views/driving { enter, range, remove, saved_sole_quarter, store_form, stored_as }
 
 with test_tabs
 
@@ -81,11 +81,11 @@ test "whatever another tab saves meanwhile, a change and its Undo leave that alo
   }
 
   tab.press("enter")
-  expect saved_by(tab) == both
+  expect saved_sole_quarter(tab) == both
   if both == theirs { return }
 
   tab.click("Undo")
-  expect saved_by(tab) == theirs
+  expect saved_sole_quarter(tab) == theirs
 }
 
 test "while the browser's storage is full, changes still add up and can be undone" {
@@ -130,7 +130,7 @@ test "an older build's form moves with its first change, and never comes back" {
   build = each(Older.first, Older.second)
   tab = open_older_save(build)
   enter(tab, "Population of Mwanda", "700")
-  expect saved_by(tab) == example and tab.stored(build.area(), "people-reached") is none
+  expect saved_sole_quarter(tab) == example and tab.stored(build.area(), "people-reached") is none
   if each(false, true) { tab.store(build.area(), "people-reached", older_save()) }
   expect range(tab) == "1,980 to 2,495"
   tab.reload()

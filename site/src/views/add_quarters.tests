@@ -2,7 +2,9 @@ import test_tabs { BrowserTab, css, open_tab }
 import ../rules/changes { set_count }
 import ../rules/year_changes { add_village, rename_village, renumber }
 import ../rules/years { clinic, ridge, ridge_form, women }
-import ./driving { add_file, enter, open_book, range_in, replace_with, saved_by, table_rows }
+import ./driving {
+  add_file, enter, open_book, range_in, replace_with, saved_sole_quarter, table_rows, year,
+}
 
 with test_tabs
 
@@ -35,7 +37,7 @@ test "adding a file asks about the village that matches none, and Cancel changes
   expect refusal(tab) == "Say which village “Lakesyde” is, or that it's another."
   tab.type("Lakesyde", "Lakeside")
   tab.click("Cancel")
-  expect saved_by(tab) == second_quarter().latest() and tab.is_disabled("Undo")
+  expect saved_sole_quarter(tab) == second_quarter().latest() and tab.is_disabled("Undo")
 }
 
 test "a village that matches none is one of the form's, or another, and the file goes in once" {
@@ -45,14 +47,14 @@ test "a village that matches none is one of the form's, or another, and the file
   add_file(tab, older_file)
   tab.type("Lakesyde", answer)
   tab.click("Add quarters")
-  expect ["Q1", "Q2", "Year to date"].map(it => range_in(tab, it)) == ["300", "210", range]
+  expect ["Q1", "Q2", year].map(it => range_in(tab, it)) == ["300", "210", range]
   expect table_rows(tab, "People by village").size == villages + 1
 
   add_file(tab, older_file)
   expect refusal(tab) == "The form already has Q1."
   tab.click("Cancel")
   tab.click("Undo")
-  expect saved_by(tab) == second_quarter().latest()
+  expect saved_sole_quarter(tab) == second_quarter().latest()
 }
 
 test "a file for another year is refused, and so is one that isn't a form" {
@@ -66,13 +68,13 @@ test "a file for another year is refused, and so is one that isn't a form" {
   )
   tab = open_book(second_quarter())
   add_file(tab, text)
-  expect refusal(tab) == reason and saved_by(tab) == second_quarter().latest()
+  expect refusal(tab) == reason and saved_sole_quarter(tab) == second_quarter().latest()
 }
 
 test "a file whose villages all match is added at once" {
   tab = open_book(second_quarter())
   add_file(tab, older_file.replace("Lakesyde", "LAKESIDE"))
-  expect not tab.is_visible(css("dialog")) and range_in(tab, "Year to date") == "300 to 510"
+  expect not tab.is_visible(css("dialog")) and range_in(tab, year) == "300 to 510"
 }
 
 test "two of a file's villages can't both be the same one" {
@@ -85,7 +87,7 @@ test "two of a file's villages can't both be the same one" {
     == "“Rigde” and “Lakesyde” are both in the file, so they can't be the same village."
   tab.type("Rigde", "ridge")
   tab.click("Add quarters")
-  expect range_in(tab, "Year to date") == "300 to 510"
+  expect range_in(tab, year) == "300 to 510"
 }
 
 test "what another tab does while the page is asking is taken into account" {
@@ -103,7 +105,7 @@ test "what another tab does while the page is asking is taken into account" {
   tab.click("Add quarters")
   expect refusal(tab)
     .starts_with(if is_renamed { "Say which village" } else { "The form already has Q1" })
-  expect saved_by(tab) is not none
+  expect saved_sole_quarter(tab) is not none
 }
 
 test "the answers about a file's villages go with the form that they were given for" {

@@ -5,9 +5,8 @@ import ../rules/changes
 import ../rules/districts { Eighth, Inquiry, Resident, Third, honest_form }
 import ../rules/example { example }
 import ../rules/form { Fact, Form }
-import ../rules/register { Line }
 import ../rules/samples { Quarter, line }
-import ./driving { enter, question, range, saved_by, store_form }
+import ./driving { enter, question, saved_sole_quarter, store_form }
 
 with test_tabs
 
@@ -76,13 +75,14 @@ test "a step asks once just if it would lose something, even in a save that the 
 
   expected = warning(form, step)
   if expected is some(words) {
-    expect question(tab).contains(words) and saved_by(tab) == form
+    expect question(tab).contains(words) and saved_sole_quarter(tab) == form
     accept: Str = if step is :reband(..) { "Change the bands" } else { "Remove" }
     tab.click(if is_agreed { accept } else { "Cancel" })
   }
 
   expect question(tab) == ""
-  expect saved_by(tab) == if is_agreed or expected is none { after(form, step) } else { form }
+  expect saved_sole_quarter(tab)
+    == if is_agreed or expected is none { after(form, step) } else { form }
 }
 
 test "a yes doesn't cover what another tab enters while the page is asking" {
@@ -112,6 +112,6 @@ test "a yes doesn't cover what another tab enters while the page is asking" {
 
   store_form(tab, theirs, is_heard: each(false, true))
   tab.click(if control == "18+" { "Change the bands" } else { "Remove" })
-  expect saved_by(tab) == theirs and question(tab) == ""
+  expect saved_sole_quarter(tab) == theirs and question(tab) == ""
   expect tab.is_visible("Another tab has entered more that would be lost, so nothing was changed.")
 }

@@ -4,24 +4,20 @@ import test_tabs { BrowserTab, css, open_tab, role, wait }
 import ../rules/form { Form }
 import ../rules/yearbook { Yearbook }
 import ../rules/years { entered }
-import ./driving { add_file, count_women, enter, go_to, open_book, range, replace_with }
+import ./driving {
+  add_file, count_women, enter, fill_in_fact, go_to, open_book, range, replace_with, year,
+}
 
 with test_tabs
 
-const year = "Year to date"
-const fact_boxes: List<Text> = ["In", "People", "Who came to", "Also came to"]
-
-fn fill_in_fact(tab: BrowserTab, typed: [Str]) {
-  tab.click(role(:tab, "Repeats"))
-  for at, box in fact_boxes { tab.type(box, typed[at]) }
+fn fact_values(tab: BrowserTab) -> List<Text> {
+  ["In", "People", "Who came to", "Also came to"].map(box => tab.value(box))
 }
-
-fn fact_values(tab: BrowserTab) -> List<Text> { fact_boxes.map(box => tab.value(box)) }
 
 test "a half-filled fact stays with its quarter" {
   tab = open_book(entered(1, ["Ridge", "Lake"], [("Clinic", 200), ("Cash", 100)]))
   add_file(tab, json.encode(entered(2, ["Lake", "Ridge"], [("Seeds", 200), ("Clinic", 100)])))
-  fill_in_fact(tab, ["Ridge", "80", "Clinic", "Cash"])
+  fill_in_fact(tab, "Exactly", "Clinic", "Cash", village: "Ridge", people: "80")
   as_left = fact_values(tab)
 
   go_to(tab, "Q2")
@@ -48,7 +44,7 @@ test "a half-filled fact goes with its form, within a quarter or across quarters
   )
   tab = open_book(half_year("Clinic", "Cash"))
   go_to(tab, period)
-  fill_in_fact(tab, ["Ridge", "80", first, second])
+  fill_in_fact(tab, "Exactly", first, second, village: "Ridge", people: "80")
   replace_with(tab, half_year("Seeds", "Clinic"))
   go_to(tab, period)
   expect fact_values(tab) == ["", "", "", ""]

@@ -7,6 +7,9 @@ import ../rules/yearbook { Yearbook, read_yearbook }
 // No other area than `:unsent` outlasts a browser that's killed.
 pub const stored_as = "people-reached-year"
 
+// The year's button in the bar of quarters.
+pub const year = "Year to date"
+
 // Saves a form of one quarter, as another tab would.
 pub fn store_form(tab: BrowserTab, form: Form, is_heard: Bool = true) {
   tab.store(:unsent, stored_as, json.encode(Yearbook.of(form)), is_heard)
@@ -17,6 +20,12 @@ pub fn open_book(book: Yearbook) -> BrowserTab {
   tab = open_tab("/")
   tab.store(:unsent, stored_as, json.encode(book))
   tab.reload()
+  tab
+}
+
+pub fn open_year(book: Yearbook) -> BrowserTab {
+  tab = open_book(book)
+  go_to(tab, year)
   tab
 }
 
@@ -51,6 +60,39 @@ pub fn range_in(tab: BrowserTab, label: Str) -> Text {
   range(tab)
 }
 
+// A blank population is left out.
+pub fn add_village(tab: BrowserTab, name: Str, population: Str = "") {
+  tab.click(role(:tab, "Villages"))
+  tab.type("New village", name)
+  if population != "" { tab.type("Population", population) }
+  tab.click("Add village")
+}
+
+// It gets the bands that the page offers.
+pub fn add_activity(tab: BrowserTab, name: Str) {
+  tab.click(role(:tab, "Attendance"))
+  tab.type("New activity", name)
+  tab.click("Add activity")
+}
+
+// Fills in a fact for the open quarter or the year, but doesn't add it. A box for which nothing is
+// given is left as it is.
+pub fn fill_in_fact(
+  tab: BrowserTab,
+  share: Str,
+  first: Str,
+  second: Str,
+  village: Str = "",
+  people: Str = "",
+) {
+  tab.click(role(:tab, "Repeats"))
+  tab.type("How many", share)
+  tab.type("Who came to", first)
+  tab.type("Also came to", second)
+  if village != "" { tab.type("In", village) }
+  if people != "" { tab.type("People", people) }
+}
+
 pub fn count_women(tab: BrowserTab, register: Str, people: Str) {
   tab.click(role(:tab, "Attendance"))
   tab.click(register)
@@ -58,12 +100,12 @@ pub fn count_women(tab: BrowserTab, register: Str, people: Str) {
   tab.click("Save counts")
 }
 
-pub fn saved_in(tab: BrowserTab) -> Yearbook {
+pub fn saved_book(tab: BrowserTab) -> Yearbook {
   read_yearbook(tab.stored(:unsent, stored_as) else "") else panic("a year has been saved")
 }
 
-// What's saved, if that's just one quarter.
-pub fn saved_by(tab: BrowserTab) -> Form? {
+// It's none unless what's saved is a year of just one quarter.
+pub fn saved_sole_quarter(tab: BrowserTab) -> Form? {
   [form] = (try read_yearbook(try tab.stored(:unsent, stored_as))).quarters else return none
   form
 }

@@ -1,20 +1,13 @@
-import test_tabs { BrowserTab, css, open_tab, role }
-import ../rules/changes { add_activity, add_fact }
+import test_tabs { css, open_tab, role }
+import ../rules/changes
 import ../rules/form { Fact, Form }
 import ../rules/years { came_again, clinic, ridge, ridge_form, women }
-import ./driving { count_women, enter, go_to, open_book, pick, problems, question, range, range_in }
+import ./driving {
+  add_village, count_women, enter, fill_in_fact, go_to, open_book, open_year, pick, problems,
+  question, range, range_in, remove, saved_book, saved_sole_quarter, year,
+}
 
 with test_tabs
-
-const year = "Year to date"
-
-fn fill_in(tab: BrowserTab, share: Str, first: Str, second: Str) {
-  go_to(tab, year)
-  tab.click(role(:tab, "Repeats"))
-  tab.type("How many", share)
-  tab.type("Who came to", first)
-  tab.type("Also came to", second)
-}
 
 test "each kind of fact moves the year's range, and leaves the quarters alone" {
   (share, people, expected) = each(
@@ -25,10 +18,8 @@ test "each kind of fact moves the year's range, and leaves the quarters alone" {
     ("Nobody", "", "350"),
     ("Exactly", "160", ""),
   )
-  tab = open_book(ridge_form())
-  fill_in(tab, share, "Clinic in Q2", "Clinic in Q1")
-  tab.type("In", "Ridge")
-  if people != "" { tab.type("People", people) }
+  tab = open_year(ridge_form())
+  fill_in_fact(tab, share, "Clinic in Q2", "Clinic in Q1", village: "Ridge", people)
   tab.click("Add fact")
   expect range(tab) == expected
   if expected == "" {
@@ -58,7 +49,7 @@ test "the same women all year are counted once, and a new year starts with nothi
   tab = open_book(ridge_form([women(200), women(200), women(200), women(200)]))
   expect range_in(tab, year) == "200 to 500" and tab.texts(css(".scale .figure"))[0] == "800"
   for quarter in 2..=4 {
-    fill_in(tab, "Everyone", "Clinic in Q{quarter}", "Clinic in Q{quarter - 1}")
+    fill_in_fact(tab, "Everyone", "Clinic in Q{quarter}", "Clinic in Q{quarter - 1}")
     tab.click("Add fact")
   }
 
@@ -66,9 +57,9 @@ test "the same women all year are counted once, and a new year starts with nothi
   enter(tab, "Your headline", "200")
   pick(tab, "Start the next quarter")
   tab.click("Replace")
-  form = driving.saved_by(tab) else panic("it has just one quarter")
+  form = saved_sole_quarter(tab) else panic("it has just one quarter")
   expect form == Form { ..ridge_form([women(0)]).latest(), id: form.id, year: 2028 }
-  expect Yearbook { ..driving.saved_in(tab), id: 0 } == Yearbook.of(form)
+  expect Yearbook { ..saved_book(tab), id: 0 } == Yearbook.of(form)
 }
 
 test "a fact about every village narrows the example's year, and its download" {
@@ -76,7 +67,8 @@ test "a fact about every village narrows the example's year, and its download" {
   tab.type("Quarter", "Q1")
   pick(tab, "Start the next quarter")
   count_women(tab, "Cash grants in Old Ferry", "50")
-  fill_in(tab, "Everyone", "Cash grants in Q2", "Cash grants in Q1")
+  go_to(tab, year)
+  fill_in_fact(tab, "Everyone", "Cash grants in Q2", "Cash grants in Q1")
   tab.click("Add fact")
   expect range(tab) == "1,980 to 2,495"
   expect tab.texts(css(".facts p"))
@@ -89,9 +81,9 @@ test "a fact about every village narrows the example's year, and its download" {
 
 test "a half-filled fact across quarters says what it lacks, and isn't lost without a word" {
   tab = open_book(ridge_form())
-  tab.type("New village", "Far Hill")
-  tab.click("Add village")
-  fill_in(tab, "At most", "Clinic in Q2", "Clinic in Q2")
+  add_village(tab, "Far Hill")
+  go_to(tab, year)
+  fill_in_fact(tab, "At most", "Clinic in Q2", "Clinic in Q2")
   for (advice, box, typed) in [
     ("Choose activities in two different quarters.", "Also came to", "Clinic in Q1"),
     ("Choose the village where that number was counted.", "In", "Far Hill"),
@@ -113,16 +105,15 @@ test "a half-filled fact across quarters says what it lacks, and isn't lost with
 }
 
 test "a half-filled fact follows its village's name, and never widens to every village" {
-  tab = open_book(ridge_form())
-  fill_in(tab, "Everyone", "Clinic in Q2", "Clinic in Q1")
-  tab.type("In", "Ridge")
+  tab = open_year(ridge_form())
+  fill_in_fact(tab, "Everyone", "Clinic in Q2", "Clinic in Q1", village: "Ridge")
   other = open_tab("/")
   enter(other, "Name of Ridge", "High Ridge")
   expect tab.value("In") == "High Ridge"
 
   for quarter in ["Q1", "Q2"] {
     go_to(other, quarter)
-    driving.remove(other, "High Ridge")
+    remove(other, "High Ridge")
   }
 
   tab.click("Add fact")
@@ -135,8 +126,7 @@ test "a half-filled fact follows its village's name, and never widens to every v
 
 test "a double click on Remove takes just that fact across quarters" {
   links = [came_again(:at_least, 50), came_again(:at_most, 120), came_again(:at_most, 130)]
-  tab = open_book(Yearbook { ..ridge_form(), links })
-  go_to(tab, year)
+  tab = open_year(Yearbook { ..ridge_form(), links })
   tab.click(role(:tab, "Repeats"))
   sentences = tab.texts(css(".facts p"))
   tab.double_click("Remove: {sentences[0]}")
@@ -148,11 +138,11 @@ test "a double click on Remove takes just that fact across quarters" {
 test "in either list, Remove takes the fact that it was pressed on, even among its doubles" {
   set_time_limit(120s)
   var book = ridge_form()
-  cash = add_activity(edit book.quarters[1], "Cash", [])
+  cash = changes.add_activity(edit book.quarters[1], "Cash", [])
   for people in [120, 130, 120, 120] {
     book.links.push(came_again(:at_most, people))
     fact = Fact { share: :at_most, people, first: clinic, second: cash, village: ridge }
-    add_fact(edit book.quarters[1], fact)
+    changes.add_fact(edit book.quarters[1], fact)
   }
 
   tab = open_book(book)

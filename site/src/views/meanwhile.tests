@@ -8,7 +8,8 @@ import ../rules/form { Fact }
 import ../rules/yearbook { Link, Session, Yearbook }
 import ../rules/years { clinic, entered, women }
 import ./driving {
-  add_file, count_women, enter, go_to, open_book, pick, replace_with, saved_in, stored_as,
+  add_activity, add_file, add_village, count_women, enter, fill_in_fact, go_to, open_book, pick,
+  replace_with, saved_book, stored_as, year,
 }
 
 with test_tabs
@@ -33,13 +34,15 @@ table Entry     | part: Str    | box: Str             | button: Str?   | is_for:
 }
 
 fn begin(tab: BrowserTab, entry: Entry) {
-  if entry is :link | :year_headline { go_to(tab, "Year to date") }
+  if entry is :link | :year_headline { go_to(tab, year) }
   tab.click(role(:tab, entry.part))
   if entry == :register { tab.click("Cash in Lake") }
-  if entry is :fact | :link {
-    tab.type("In", "Lake")
-    tab.type("Who came to", if entry == :link { "Cash in Q4" } else { "Cash" })
-    tab.type("Also came to", if entry == :link { "Clinic in Q3" } else { "Clinic" })
+  if entry == :fact {
+    fill_in_fact(tab, "Exactly", "Cash", "Clinic", village: "Lake")
+  }
+
+  if entry == :link {
+    fill_in_fact(tab, "Exactly", "Cash in Q4", "Clinic in Q3", village: "Lake")
   }
 
   tab.type(entry.box, "77")
@@ -102,15 +105,11 @@ fn take_steps(tab: BrowserTab, from: Int) {
   if from <= 2 {
     for quarter in ["Q3", "Q4"] {
       go_to(tab, quarter)
-      tab.click(role(:tab, "Villages"))
-      tab.type("New village", "Lake")
-      tab.click("Add village")
+      add_village(tab, "Lake")
     }
   }
 
-  tab.click(role(:tab, "Attendance"))
-  tab.type("New activity", "Cash")
-  tab.click("Add activity")
+  add_activity(tab, "Cash")
   tab.click(role(:tab, "Villages"))
 }
 
@@ -130,7 +129,7 @@ fn cause(tab: BrowserTab, upset: Upset) {
     :activity_undone => start_again(tab, 4)
     :village_undone => start_again(tab, 2)
     :quarter_undone => start_again(tab, 0)
-    :file_opened => replace_with(tab, saved_in(tab))
+    :file_opened => replace_with(tab, saved_book(tab))
     :year_started => {
       pick(tab, "Start the next quarter")
       tab.click("Replace")
@@ -143,9 +142,9 @@ test "an entry is saved for just what it was typed for, or else not at all" {
   (upset, is_heard) = (Upset.all[each(0..8)], each(false, true))
   other = open_book(entered(3, ["Ridge"], [("Clinic", 200)]))
   take_steps(other, 0)
-  before = saved_in(other)
+  before = saved_book(other)
   cause(other, upset)
-  after = saved_in(other)
+  after = saved_book(other)
   other.close()
 
   for entry in Entry.all {
@@ -159,7 +158,7 @@ test "an entry is saved for just what it was typed for, or else not at all" {
       or (entry == :project and is_heard and upset.takes.has(:quarter))
     var expected = copy after
     if not is_gone { apply(edit expected, entry) }
-    expect (entry, saved_in(tab)) == (entry, expected)
+    expect (entry, saved_book(tab)) == (entry, expected)
     expect tab.screen().contains("Your counts weren't saved.") == (is_gone and entry == :register)
     tab.close()
   }

@@ -3,11 +3,11 @@ import test_tabs { BrowserTab, css, open_tab, role }
 import ../rules/samples { line }
 import ../rules/yearbook { Yearbook }
 import ../rules/years { came_again, ridge_form, women }
-import ./driving { count_women, go_to, open_book, pick, range }
+import ./driving {
+  add_village, count_women, fill_in_fact, go_to, open_book, open_year, pick, range, year,
+}
 
 with test_tabs
-
-const year = "Year to date"
 
 const meaning = "A person is new in the earliest of this form's quarters in which they came to "
   + "anything, so earlier years, and quarters that aren't on the form, aren't taken into account."
@@ -43,8 +43,7 @@ test "the year's report has each quarter's new people, and a quarter's own doesn
 }
 
 test "new people are printed, with what that means" {
-  tab = open_book(ridge_form())
-  go_to(tab, year)
+  tab = open_year(ridge_form())
   tab.set_printing(true)
   expect tab.is_visible("Q2 2027: 150 (new: 0 to 150)")
   expect tab.is_visible(css(".by-quarter p")) and tab.has_text(css(".by-quarter p"), meaning)
@@ -59,14 +58,8 @@ test "new people follow each kind of fact across quarters" {
     ("Nobody", "", "150"),
     ("Exactly", "160", ""),
   )
-  tab = open_book(ridge_form())
-  go_to(tab, year)
-  tab.click(role(:tab, "Repeats"))
-  tab.type("How many", share)
-  tab.type("Who came to", "Clinic in Q2")
-  tab.type("Also came to", "Clinic in Q1")
-  tab.type("In", "Ridge")
-  if people != "" { tab.type("People", people) }
+  tab = open_year(ridge_form())
+  fill_in_fact(tab, share, "Clinic in Q2", "Clinic in Q1", village: "Ridge", people)
   tab.click("Add fact")
   if expected == "" {
     tab.click(role(:tab, "Report"))
@@ -93,9 +86,7 @@ test "women can't be the infants of the quarter before, but older girls can" {
 
 test "everyone in a village that's added is new" {
   tab = open_book(ridge_form())
-  tab.type("New village", "Lakeside")
-  tab.type("Population", "300")
-  tab.click("Add village")
+  add_village(tab, "Lakeside", "300")
   count_women(tab, "Clinic in Lakeside", "60")
   expect reported(tab) == ["Q1 2027: 200 (new: 200)", "Q2 2027: 210 (new: 60 to 210)"]
 }
@@ -108,8 +99,7 @@ test "new people follow a renumbering, and the earliest quarter needn't be Q1" {
 }
 
 test "a quarter with no counts has no new people, even if it's started while the report is open" {
-  tab = open_book(Yearbook { ..ridge_form(), links: [came_again(:exactly, 120)] })
-  go_to(tab, year)
+  tab = open_year(Yearbook { ..ridge_form(), links: [came_again(:exactly, 120)] })
   pick(if each(false, true) { open_tab("/") } else { tab }, "Start the next quarter")
   expect reported(tab)[1..] == ["Q2 2027: 150 (new: 30)", "Q3 2027: 0 (new: 0)"]
   tab.reload()

@@ -2,8 +2,8 @@ import json
 import test_tabs { BrowserTab, css, open_tab, role }
 import ../rules/years { ridge_form, women }
 import ./driving {
-  count_women, enter, go_to, open_book, open_file_of, pick, question, range, range_in, saved_by,
-  store_form, stored_as,
+  count_women, enter, go_to, open_book, open_file_of, pick, question, range, range_in,
+  saved_sole_quarter, store_form, stored_as,
 }
 
 with test_tabs
@@ -69,7 +69,7 @@ test "after Q4, a new year asks first and names the quarters that would go" {
   expect tab.stored(:unsent, stored_as) == json.encode(book)
   pick(tab, "Start the next quarter")
   tab.click("Replace")
-  expect saved_by(tab)?.period() == "Q1 2028" and range(tab) == ""
+  expect saved_sole_quarter(tab)?.period() == "Q1 2028" and range(tab) == ""
   tab.click("Undo")
   expect range_in(tab, "Q2") == "200"
 }
@@ -80,7 +80,7 @@ test "a new year that another tab started meanwhile isn't wiped" {
   theirs = ridge_form([women(7)]).latest()
   store_form(tab, theirs, is_heard: each(false, true))
   tab.click("Replace")
-  expect saved_by(tab) == theirs
+  expect saved_sole_quarter(tab) == theirs
   expect tab.is_visible("Another tab has changed the form's quarters, so nothing was changed.")
 }
 
@@ -106,7 +106,7 @@ test "counts for a quarter that has gone aren't saved in another" {
   (first, is_heard) = (ridge_form([women(200)]).latest(), each(false, true))
   store_form(tab, first, is_heard)
   if not is_heard { tab.click("Save counts") }
-  expect saved_by(tab) == first and not tab.is_visible("Save counts")
+  expect saved_sole_quarter(tab) == first and not tab.is_visible("Save counts")
   expect tab.screen().contains("Your counts weren't saved.")
 }
 

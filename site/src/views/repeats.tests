@@ -1,13 +1,7 @@
-import test_tabs { BrowserTab, css, open_tab, role }
-import ./driving { open_part, problems, range, remove }
+import test_tabs { css, open_tab, role }
+import ./driving { fill_in_fact, open_part, problems, range, remove }
 
 with test_tabs
-
-fn choose(tab: BrowserTab, share: Str, first: Str, second: Str) {
-  tab.type("How many", share)
-  tab.type("Who came to", first)
-  tab.type("Also came to", second)
-}
 
 test "the facts are listed as sentences, and removing one widens the range" {
   tab = open_part("Repeats")
@@ -36,7 +30,7 @@ test "answering the most open question narrows the range" {
 
 test "a fact about every village is added once, however often the button is pressed" {
   tab = open_part("Repeats")
-  choose(tab, "Nobody", "Seed fair", "Nutrition screening")
+  fill_in_fact(tab, "Nobody", "Seed fair", "Nutrition screening")
   tab.double_click("Add fact")
   expect tab.texts(css(".facts p"))[3..]
     == ["In every village, nobody at Seed fair also came to Nutrition screening."]
@@ -44,7 +38,7 @@ test "a fact about every village is added once, however often the button is pres
 
 test "a half-filled fact says what it lacks" {
   tab = open_part("Repeats")
-  choose(tab, "At most", "Seed fair", "Seed fair")
+  fill_in_fact(tab, "At most", "Seed fair", "Seed fair")
   tab.click("Add fact")
   expect tab.is_visible("Choose two different activities.")
   tab.type("Also came to", "Cash grants")
@@ -67,8 +61,7 @@ test "a fact whose village has gone meanwhile isn't dropped in silence" {
 
 test "a fact that the ages rule out is challenged" {
   tab = open_part("Repeats")
-  choose(tab, "Everyone", "Nutrition screening", "Cash grants")
-  tab.type("In", "Old Ferry")
+  fill_in_fact(tab, "Everyone", "Nutrition screening", "Cash grants", village: "Old Ferry")
   tab.click("Add fact")
   expect problems(tab) == [
     "Old Ferry: A fact puts 45 people at both Nutrition screening and Cash grants, but their "

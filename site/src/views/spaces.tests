@@ -1,25 +1,20 @@
 // A run of spaces in a village's name is one space.
 import json
-import test_tabs { BrowserTab, css, open_tab }
+import test_tabs { css, open_tab }
 import ../rules/form { Form }
 import ../rules/yearbook { Yearbook }
 import ../rules/years { entered }
-import ./driving { add_file, count_women, go_to, open_book, open_file_of, range_in, table_rows }
+import ./driving {
+  add_file, add_village, count_women, go_to, open_book, open_file_of, range_in, table_rows, year,
+}
 
 with test_tabs
-
-const year = "Year to date"
 
 // The village has 300 people, and 200 women came to its clinic.
 fn ferry(quarter: Int, name: Str) -> Form {
   var form: Form = entered(quarter, [name], [("Clinic", 200)]).latest()
   form.villages[0].population = 300
   form
-}
-
-fn add_village(tab: BrowserTab, name: Str) {
-  tab.type("New village", name)
-  tab.click("Add village")
 }
 
 test "a second space doesn't make a second village" {

@@ -1,7 +1,7 @@
 import json
 import test_tabs { css, open_tab }
 import ../rules/samples { fifty_came_to_both }
-import ./driving { enter, open_file_of, pick, range, remove, stored_as }
+import ./driving { add_village, enter, open_file_of, pick, range, remove, stored_as }
 
 with test_tabs
 
@@ -56,8 +56,7 @@ test "the next quarter has a village that was added while the page was asking" {
   (tab, other) = (open_tab("/"), open_tab("/"))
   tab.click("Hide")
   pick(tab, "Start the next quarter")
-  other.type("New village", "Far Hill")
-  other.click("Add village")
+  add_village(other, "Far Hill")
   tab.click("Replace")
   expect tab.value("Quarter") == "1" and tab.count(css(".villages li")) == 5
 }
@@ -74,8 +73,7 @@ test "the example is replaced without asking, even once it's been shown again or
   tab = open_tab("/")
   pick(tab, "Show the example")
   if each(false, true) {
-    tab.type("New village", "Far Hill")
-    tab.click("Add village")
+    add_village(tab, "Far Hill")
     tab.click("Undo")
   }
 
@@ -114,8 +112,7 @@ test "a saved file opens in another browser" {
 test "a file whose ids have run out opens, and can be added to" {
   tab = open_tab("/")
   open_file_of(tab, json.encode(Form { ..fifty_came_to_both(), last_id: 4294967295 }).bytes)
-  tab.type("New village", "Far Hill")
-  tab.click("Add village")
+  add_village(tab, "Far Hill")
   tab.reload()
   expect range(tab) == "150" and tab.count(css(".villages li")) == 2
 }

@@ -1,5 +1,5 @@
 import test_tabs { css, open_tab }
-import ./driving { enter, problems, question, range, remove }
+import ./driving { add_village, enter, problems, question, range, remove }
 
 with test_tabs
 
@@ -16,9 +16,7 @@ test "each village has its own range, in words and in dots" {
 
 test "a new village changes nothing until someone attends there" {
   tab = open_tab("/")
-  tab.type("New village", "Far Hill")
-  tab.type("Population", "5000")
-  tab.click("Add village")
+  add_village(tab, "Far Hill", "5000")
   expect tab.value("Population of Far Hill") == "5000" and tab.is_visible("No attendance yet")
   expect tab.texts(css(".scale .figure"))[1] == "2,850"
   expect tab.value("New village") == "" and tab.value("Population") == ""
@@ -60,8 +58,7 @@ test "a village that's removed takes its people with it, once that's agreed to" 
 
 test "a village with no counts or facts is removed at once" {
   tab = open_tab("/")
-  tab.type("New village", "Far Hill")
-  tab.click("Add village")
+  add_village(tab, "Far Hill")
   tab.click("Remove Far Hill")
   expect question(tab) == "" and tab.count(css(".villages li")) == 4
 }

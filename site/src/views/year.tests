@@ -2,12 +2,11 @@
 import test_tabs { BrowserTab, css, open_tab, role }
 import ../rules/years { ridge_form, women }
 import ./driving {
-  count_women, enter, go_to, open_book, open_file_of, pick, problems, question, range, range_in,
+  add_activity, add_village, count_women, enter, go_to, open_book, open_file_of, open_year, pick,
+  problems, question, range, range_in, year,
 }
 
 with test_tabs
-
-const year = "Year to date"
 
 fn ranges(tab: BrowserTab) -> List<Text> { ["Q1", "Q2", year].map(it => range_in(tab, it)) }
 
@@ -16,12 +15,8 @@ fn enter_ridge_form() -> BrowserTab {
   tab.click("Start your own form")
   tab.type("Quarter", "Q1")
   enter(tab, "Year", "2027")
-  tab.type("New village", "Ridge")
-  tab.type("Population", "500")
-  tab.click("Add village")
-  tab.click(role(:tab, "Attendance"))
-  tab.type("New activity", "Clinic")
-  tab.click("Add activity")
+  add_village(tab, "Ridge", "500")
+  add_activity(tab, "Clinic")
   count_women(tab, "Clinic in Ridge", "200")
   pick(tab, "Start the next quarter")
   count_women(tab, "Clinic in Ridge", "150")
@@ -41,8 +36,7 @@ test "two quarters give the year a range, which outlasts a reload and a file" {
 }
 
 test "the year has its own headline, which is challenged just outside its range" {
-  tab = open_book(ridge_form())
-  go_to(tab, year)
+  tab = open_year(ridge_form())
   for (headline, is_challenged) in [("199", true), ("200", false), ("350", false), ("351", true)] {
     enter(tab, "Your headline", headline)
     expect tab.is_visible(css(".summary .verdict.challenged")) == is_challenged

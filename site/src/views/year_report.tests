@@ -2,15 +2,9 @@ import test_tabs { BrowserTab, css, open_tab, role }
 import ../rules/samples { line }
 import ../rules/years { came_again, ridge_form, women }
 import ../rules/yearbook { Link }
-import ./driving { count_women, enter, go_to, open_book, pick, range, table_rows }
+import ./driving { count_women, enter, go_to, open_book, open_year, pick, range, table_rows, year }
 
 with test_tabs
-
-fn open_year(book: Yearbook) -> BrowserTab {
-  tab = open_book(book)
-  go_to(tab, "Year to date")
-  tab
-}
 
 fn working(tab: BrowserTab) -> List<Text> { tab.texts(css(".working li > :is(span, b, small)")) }
 
@@ -20,7 +14,7 @@ test "the year's report has the figures that were worked out by hand" {
   pick(tab, "Start the next quarter")
   count_women(tab, "Cash grants in Old Ferry", "50")
   expect range(tab) == "50"
-  go_to(tab, "Year to date")
+  go_to(tab, year)
   expect tab.texts(css(".finding")) == [
     "In Q1 and Q2 of 2026, Lower River Recovery reached at least 1,980 and at most 2,545 different "
       + "people, in 4 villages with a population of 2,850.",
@@ -108,7 +102,7 @@ test "there's no report for a year with no attendance, or with a problem" {
 
 test "in neither report does the working call anyone new" {
   tab = open_book(ridge_form())
-  go_to(tab, each("Q2", "Year to date"))
+  go_to(tab, each("Q2", year))
   tab.click(role(:tab, "Report"))
   section = css("section:has(> .working)")
   expect tab.has_text(section, "counts each attendance as a different person, unless it's known")
