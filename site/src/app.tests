@@ -6,7 +6,7 @@ import ./rules/example { example }
 import ./rules/form { Form }
 import ./rules/register { Line, Sex }
 import ./rules/yearbook { Yearbook }
-import ./rules/years { came_again, ridge_form, women }
+import ./rules/years { book_of, came_again, ridge_book, women }
 import ./views/driving {
   add_activity, add_village, count_women, enter, go_to, open_book, open_part, range, remove,
   table_rows, year,
@@ -252,7 +252,7 @@ test "a whole district's report has every village" {
 
 test "a whole district's year has every village, and follows a count that's corrected" {
   set_time_limit(120s)
-  book = Yearbook { quarters: List.filled_by(4, id => Form { ..district(), id, quarter: id + 1 }) }
+  book = book_of([1, 2, 3, 4].map(quarter => Form { ..district(), quarter }))
   tab = open_book(book)
   count_women(tab, "Activity 0 in Village 7", "11")
   go_to(tab, year)
@@ -263,7 +263,7 @@ test "a whole district's year has every village, and follows a count that's corr
 }
 
 fn linked_year() -> Yearbook {
-  book = ridge_form([women(200), women(150), women(90), women(10)])
+  book = ridge_book([women(200), women(150), women(90), women(10)])
   Yearbook { ..book, links: [came_again(:exactly, 120), came_again(:everyone, first: 4)] }
 }
 

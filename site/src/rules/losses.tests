@@ -1,4 +1,4 @@
-import ./years { came_again, clinic, ridge, ridge_form, women }
+import ./years { came_again, clinic, ridge, ridge_book, women }
 
 // The first two facts join Q2 to Q1, and the last joins Q3 to Q1.
 fn linked() -> Yearbook {
@@ -7,7 +7,7 @@ fn linked() -> Yearbook {
     Link { ..came_again(:at_most, 130), share: :everyone, village: none },
     came_again(:nobody, first: 3),
   ]
-  Yearbook { ..ridge_form([women(200), women(150), women(0)]), links }
+  Yearbook { ..ridge_book([women(200), women(150), women(0)]), links }
 }
 
 test "a removal takes the facts across quarters that name what goes, and no others" {

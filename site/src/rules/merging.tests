@@ -1,18 +1,18 @@
 import ./form { Form }
 import ./year_changes { add_village, renumber }
 import ./year_reach { year_reach_of }
-import ./years { Native, YearInquiry, came_again, honest_year, ridge_form, women }
+import ./years { Native, YearInquiry, came_again, honest_year, ridge_book, women }
 
 // Q3 alone, with Ridge and Lakeside.
 fn third_quarter() -> Yearbook {
-  var book = ridge_form([women(90)])
+  var book = ridge_book([women(90)])
   renumber(edit book, 0, 3)
   add_village(edit book, 0, "Lakeside", 300)
   book
 }
 
 test "a file's facts across quarters come with it, under the form's names" {
-  var book = third_quarter(), file = Yearbook { ..ridge_form(), links: [came_again(:exactly, 120)] }
+  var book = third_quarter(), file = Yearbook { ..ridge_book(), links: [came_again(:exactly, 120)] }
   rename_villages(edit file, Map.of(["Ridge"], it => (it, "Rigde")))
   add_quarters(edit book, file, Map.of(["Rigde"], it => (it, some("Ridge"))), 0)
   expect book.is_whole() and book.village_names() == ["Ridge", "Lakeside"]
@@ -20,7 +20,7 @@ test "a file's facts across quarters come with it, under the form's names" {
 }
 
 test "two villages of a file can't be the same one, even if they're in different quarters" {
-  var file = ridge_form()
+  var file = ridge_book()
   add_village(edit file, 0, "Lakesyde", 300)
   add_village(edit file, 1, "Lake Side", 300)
   (first, second, refusal): (Text?, Text?, Refusal) = each(
@@ -38,7 +38,7 @@ test "two villages of a file can't be the same one, even if they're in different
 }
 
 test "the form keeps its own details, and takes the file's where it has none" {
-  var book = third_quarter(), file = Yearbook { ..ridge_form([women(1)]), headline: 7 }
+  var book = third_quarter(), file = Yearbook { ..ridge_book([women(1)]), headline: 7 }
   book.quarters[0].project = "Ours"
   file.quarters[0] = Form {
     ..file.latest(),

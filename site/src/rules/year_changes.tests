@@ -6,15 +6,15 @@ import ./merging { add_quarters }
 import ./reach { reach_of }
 import ./samples { Sixth }
 import ./districts { Third }
-import ./yearbook { Session, read_yearbook }
-import ./years { came_again, clinic, ridge, ridge_form, women }
+import ./yearbook { read_yearbook }
+import ./years { book_of, came_again, clinic, quarter_form, ridge, ridge_book, women }
 
 fn names_in(book: Yearbook) -> List<Text> {
   book.quarters.map(form => form.villages.map(it => it.name).join(", "))
 }
 
 test "the next quarter follows the latest, and leaves the others whole" {
-  var book = ridge_form()
+  var book = ridge_book()
   renumber(edit book, 0, 3)
   book.quarters[1].villages[0].population = 520
   before = copy book.quarters
@@ -25,7 +25,7 @@ test "the next quarter follows the latest, and leaves the others whole" {
 }
 
 test "a new year drops just the quarters that were agreed to" {
-  var book = Yearbook { ..ridge_form([women(1), women(1), women(1), women(1)]), headline: 4 }
+  var book = Yearbook { ..ridge_book([women(1), women(1), women(1), women(1)]), headline: 4 }
   expect start_next_year(edit book, "Q4 2027", 0) fails Refusal.quarters_changed
   start_next_year(edit book, "Q1 to Q4 of 2027", 0)
   expect book.period() == "Q1 2028" and book.headline is none
@@ -35,14 +35,14 @@ test "a new year drops just the quarters that were agreed to" {
 }
 
 test "two quarters can't have the same number" {
-  var book = ridge_form()
+  var book = ridge_book()
   expect renumber(edit book, 1, 1) fails Refusal.quarter_taken(1)
   renumber(edit book, 1, 2)
-  expect book == ridge_form()
+  expect book == ridge_book()
 }
 
 test "a village that's added under another quarter's name is that village" {
-  var book = ridge_form()
+  var book = ridge_book()
   add_village(edit book, 0, "Lakeside", 300)
   add_village(edit book, 1, " LAKESIDE ", 320)
   expect add_village(edit book, 1, "lakeside", 1) fails Refusal.name_taken("lakeside")
@@ -52,7 +52,7 @@ test "a village that's added under another quarter's name is that village" {
 }
 
 test "a village can't take the name of another, even one in a different quarter" {
-  var book = ridge_form()
+  var book = ridge_book()
   add_village(edit book, 0, "Lakeside", 300)
   expect rename_village(edit book, 1, ridge, "lakeside") fails Refusal.name_elsewhere("Lakeside")
   expect rename_village(edit book, 0, ridge, "lakeside") fails Refusal.name_taken("lakeside")
@@ -61,7 +61,7 @@ test "a village can't take the name of another, even one in a different quarter"
 }
 
 test "a fact across quarters follows its village's name and its quarter's number" {
-  var book = ridge_form()
+  var book = ridge_book()
   add_link(edit book, came_again(:everyone))
   rename_village(edit book, 0, ridge, "High Ridge")
   renumber(edit book, 0, 4)
@@ -103,7 +103,7 @@ fn take_step(edit book: Yearbook, id: Int, step: Step) {
     }
     :next_quarter => start_next_quarter(edit book, 0)
     :file(number, answer) => {
-      var file = ridge_form([women(9)])
+      var file = ridge_book([women(9)])
       file.quarters[0].quarter = number
       answers = Map.of(file.village_names(), it => (it, answer.map(at => spelled(at, false))))
       add_quarters(edit book, file, answers, 0)
@@ -120,7 +120,7 @@ fn figures_of(form: Form) -> (Totals?, Int?) { (reach_of(form)?.totals(), form.h
 test "after any steps the year can be read back, and none changes another quarter's figures" (
   steps: List<(Third, Step)>,
 ) {
-  var book = Yearbook { ..ridge_form(), links: [came_again(:at_least, 5)] }
+  var book = Yearbook { ..ridge_book(), links: [came_again(:at_least, 5)] }
   for (id, step) in steps {
     before = copy book
     take_step(edit book, id, step) catch Refusal(_) { expect book == before }
@@ -150,7 +150,7 @@ fn give_name(edit book: Yearbook, naming: Naming, write: fn(Spelling) -> Text) -
     :add(id, name) => add_village(edit book, id, write(name), 300)
     :rename(id, village, name) => rename_village(edit book, id, village, write(name))
     :file(number, name) => {
-      file = years.entered(number, [write(name)], [])
+      file = book_of([quarter_form(number, [write(name)])])
       add_quarters(edit book, file, Map.of([write(name)], it => (it, none)), 0)
     }
   } catch Refusal(_) {
@@ -169,7 +169,7 @@ fn who_is_who(book: Yearbook) -> List<List<Int>> {
 test "however names are spaced, the same villages result as if they were typed alike" (
   namings: List<Naming>,
 ) {
-  var book = ridge_form(), alike = ridge_form()
+  var book = ridge_book(), alike = ridge_book()
   for naming in namings {
     expect give_name(edit book, naming, it => it.typed()) == give_name(edit alike, naming, plain)
     expect who_is_who(book) == who_is_who(alike) and book.is_whole()
@@ -178,7 +178,7 @@ test "however names are spaced, the same villages result as if they were typed a
 
 // An older build saved Q1 with both spellings, and Q2 with neither.
 fn with_twins() -> Yearbook {
-  var book = ridge_form()
+  var book = ridge_book()
   add_village(edit book, 0, "A", 300)
   add_village(edit book, 0, "B", 400)
   rename_villages(edit book, Map.of([("A", "Old Ferry"), ("B", "Old  Ferry")], it => it))
@@ -201,15 +201,16 @@ test "villages that were saved with both spellings stay two, and each can still 
 }
 
 test "a file with both spellings keeps two villages, and matches those that are spaced alike" {
-  var book = years.entered(3, ["Old  Ferry"], [])
+  var book = book_of([quarter_form(3, ["Old  Ferry"])])
   expect merging.unmatched(book, with_twins()) == ["Ridge", "Old Ferry"]
   add_quarters(edit book, with_twins(), Map.of(["Ridge", "Old Ferry"], it => (it, none)), 0)
   expect names_in(book) == ["Ridge, Old Ferry, Old  Ferry", "Ridge", "Old  Ferry"]
 
-  add_quarters(edit book, years.entered(4, ["OLD  FERRY"], []), Map(), 0)
+  add_quarters(edit book, book_of([quarter_form(4, ["OLD  FERRY"])]), Map(), 0)
   expect names_in(book)[3] == "Old  Ferry" and book.is_whole()
 }
 
 test "an activity's spaces still count" {
-  expect years.entered(1, ["Ridge"], [("Seed fair", 1), ("Seed  fair", 2)]).is_whole()
+  form = quarter_form(1, ["Ridge"], [("Seed fair", women(1)), ("Seed  fair", women(2))])
+  expect book_of([form]).is_whole()
 }

@@ -7,7 +7,9 @@ import ./samples { line }
 import ./wording
 import ./year_reach { year_reach_of }
 import ./yearbook { Link, Session, Yearbook }
-import ./years { Native, YearInquiry, came_again, honest_year, ridge, ridge_form, women }
+import ./years {
+  Native, YearInquiry, came_again, honest_year, ridge, ridge_book, usual_bands, women,
+}
 
 fn spans_of(book: Yearbook) -> List<Span> {
   new_by_quarter(year_reach_of(book) else panic("it has a range"), book.quarters.size)
@@ -20,7 +22,7 @@ fn new_people(book: Yearbook, links: [Link] = []) -> List<Text> {
 // Adds an activity to one quarter, which is given by its position.
 fn with_talk(take book: Yearbook, at: Size, count: Line, name: Str = "Talk") -> Yearbook {
   edit form = book.quarters[at]
-  talk = add_activity(edit form, name, read_bands("0-4, 5-17, 18-59, 60+"))
+  talk = add_activity(edit form, name, read_bands(usual_bands))
   set_count(edit form, ridge, talk, count)
   book
 }
@@ -36,35 +38,35 @@ test "doubt about how many came earlier doesn't spread to those who are known to
     (women(150), :everyone, "0"),
     (women(150), :nobody, "50 to 150"),
   )
-  book = with_talk(ridge_form([women(200), count]), 0, women(100))
+  book = with_talk(ridge_book([women(200), count]), 0, women(100))
   links: List<Link> = if share is some(known) { [came_again(known)] } else { [] }
   expect new_people(book, links) == ["200 to 300", expected]
 }
 
 test "someone who misses a quarter isn't new when they come back" {
-  book = ridge_form([women(200), men(100), women(150)])
+  book = ridge_book([women(200), men(100), women(150)])
   expect new_people(book) == ["200", "100", "0 to 150"]
   expect new_people(book, [came_again(:nobody, first: 3, second: 2)]) == ["200", "100", "0 to 150"]
   expect new_people(book, [came_again(:exactly, 120, first: 1, second: 3)]) == ["200", "100", "30"]
 }
 
 test "everyone is new in the first quarter in which anyone came, whatever comes later" {
-  book = with_talk(ridge_form([women(0), women(100), men(350)]), 1, women(100))
+  book = with_talk(ridge_book([women(0), women(100), men(350)]), 1, women(100))
   expect new_people(book) == ["0", "100 to 200", "350"]
-  expect new_people(ridge_form([women(0), women(0)])) == ["0", "0"]
+  expect new_people(ridge_book([women(0), women(0)])) == ["0", "0"]
 }
 
 test "a later quarter's counts and facts narrow an earlier one's new people" {
-  expect new_people(ridge_form([women(200), women(150), men(250)])) == ["200", "0 to 50", "250"]
+  expect new_people(ridge_book([women(200), women(150), men(250)])) == ["200", "0 to 50", "250"]
 
-  book = ridge_form([women(200), women(150), women(150)])
+  book = ridge_book([women(200), women(150), women(150)])
   same = came_again(:everyone, first: 3, second: 2)
   expect new_people(book, [same, came_again(:at_least, 100, first: 3)]) == ["200", "0 to 50", "0"]
   expect new_people(book, [same, came_again(:nobody, first: 3)]) == ["200", "150", "0"]
 }
 
 test "new people fit in the year's population, and not just in that of the quarters so far" {
-  var book = ridge_form([women(400), women(150), women(10)])
+  var book = ridge_book([women(400), women(150), women(10)])
   expect new_people(book) == ["400", "0 to 100", "0 to 10"]
   set_population(edit book.quarters[2], ridge, 900)
   expect new_people(book) == ["400", "0 to 150", "0 to 10"]
@@ -73,14 +75,14 @@ test "new people fit in the year's population, and not just in that of the quart
 }
 
 test "a quarter's own population limits its new people" {
-  var book = with_talk(ridge_form([women(70), women(100)]), 1, women(100))
+  var book = with_talk(ridge_book([women(70), women(100)]), 1, women(100))
   set_population(edit book.quarters[1], ridge, 120)
   expect new_people(book, [came_again(:at_least, 30)]) == ["70", "30 to 90"]
 }
 
 test "a contradiction that the year misses leaves it its range, and no range of new people backward" {
   // Any two of Q3's three groups could be among the 100 people of Q2, but not all of them.
-  var book = with_talk(ridge_form([women(100), line(100), men(50)]), 0, women(100))
+  var book = with_talk(ridge_book([women(100), line(100), men(50)]), 0, women(100))
   book = with_talk(book, 2, line(50, :male, "0-4"))
   book = with_talk(book, 2, line(50, :male, "60+"), name: "Second talk")
   link = came_again(:everyone, first: 3, second: 2)

@@ -5,7 +5,7 @@ import ./samples { line }
 import ./year_changes { add_link }
 import ./year_reach { year_reach_of }
 import ./yearbook { Link, Session }
-import ./years { Native, YearInquiry, came_again, honest_year, ridge, ridge_form, women }
+import ./years { Native, YearInquiry, came_again, honest_year, ridge, ridge_book, women }
 
 fn problems_given(book: Yearbook, links: [Link] = []) -> List<Text> {
   year_problems_in(Yearbook { ..book, links })
@@ -13,14 +13,14 @@ fn problems_given(book: Yearbook, links: [Link] = []) -> List<Text> {
 }
 
 test "a quarter's own problem is named once, with that quarter" {
-  var book = ridge_form()
+  var book = ridge_book()
   set_population(edit book.quarters[0], ridge, none)
   expect problems_given(book, [came_again(:exactly, 160)])
     == ["Ridge Q1: Enter its population, since people attended there."]
 }
 
 test "a conflict across quarters names just the quarters that it needs" {
-  book = ridge_form([women(200), women(150), women(150), women(150)])
+  book = ridge_book([women(200), women(150), women(150), women(150)])
   expect problems_given(book, [
     came_again(:everyone, first: 3),
     came_again(:exactly, 160, first: 4),
@@ -36,7 +36,7 @@ test "a conflict across quarters names just the quarters that it needs" {
     came_again(:nobody, first: 4),
   ]
   expect problems_given(book, chain)[0].starts_with("Ridge Q1 Q2 Q4: ")
-  expect problems_given(ridge_form([women(400), women(10), line(400, :male)]))
+  expect problems_given(ridge_book([women(400), women(10), line(400, :male)]))
     == ["Ridge Q1 Q3: The registers need at least 800 people, but the population is 500."]
 }
 

@@ -4,14 +4,14 @@ import ./reach { reach_of }
 import ./register { Headcount }
 import ./samples { line }
 import ./year_changes { start_next_quarter }
-import ./years { Native, YearInquiry, came_again, honest_year, ridge, ridge_form, women }
+import ./years { Native, YearInquiry, came_again, honest_year, ridge, ridge_book, women }
 
 fn range_of(book: Yearbook, links: [Link] = []) -> (Int, Int)? {
   year_reach_of(Yearbook { ..book, links }).map(year => (year.lower, year.upper))
 }
 
 test "the population is the largest of the quarters in which the village was served" {
-  var book = ridge_form([women(400), women(150)])
+  var book = ridge_book([women(400), women(150)])
   expect range_of(book) == (400, 500)
   set_population(edit book.quarters[1], ridge, 520)
   expect range_of(book) == (400, 520)
@@ -24,11 +24,11 @@ test "the population is the largest of the quarters in which the village was ser
 
 test "groups who can't be the same people add up" {
   (infants, girls) = (line(100, :female, "0-4"), line(80, :female, "5-17"))
-  expect range_of(ridge_form([infants, girls])) == (100, 180)
-  expect range_of(ridge_form([infants, girls]), [came_again(:exactly, 30)]) == (150, 150)
-  expect range_of(ridge_form([girls, infants])) == (180, 180)
-  expect range_of(ridge_form([infants, women(80)])) == (180, 180)
-  expect range_of(ridge_form([infants, line(80, :male, "0-4")])) == (180, 180)
+  expect range_of(ridge_book([infants, girls])) == (100, 180)
+  expect range_of(ridge_book([infants, girls]), [came_again(:exactly, 30)]) == (150, 150)
+  expect range_of(ridge_book([girls, infants])) == (180, 180)
+  expect range_of(ridge_book([infants, women(80)])) == (180, 180)
+  expect range_of(ridge_book([infants, line(80, :male, "0-4")])) == (180, 180)
 }
 
 test "each kind of fact across quarters moves the right bound" {
@@ -40,18 +40,18 @@ test "each kind of fact across quarters moves the right bound" {
     (:nobody, 0, (350, 350)),
     (:exactly, 160, none),
   )
-  expect range_of(ridge_form(), [came_again(share, people)]) == expected
+  expect range_of(ridge_book(), [came_again(share, people)]) == expected
 }
 
 test "a chain of facts runs through the year" {
-  book = ridge_form([women(200), women(200), women(200), women(200)])
+  book = ridge_book([women(200), women(200), women(200), women(200)])
   expect range_of(book) == (200, 500) and year_reach_of(book)?.attendance == 800
   chain = [2, 3, 4].map(it => came_again(:everyone, first: it, second: it - 1))
   expect range_of(book, chain) == (200, 200)
 }
 
 test "a fact about every village holds where a quarter has none of it" {
-  var book = ridge_form()
+  var book = ridge_book()
   book.quarters[0].villages.clear()
   expect range_of(book, [Link { ..came_again(:nobody), village: none }]) == (150, 150)
   expect range_of(book, [Link { ..came_again(:everyone), village: none }]) is none

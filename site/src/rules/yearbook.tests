@@ -1,12 +1,12 @@
 import ./example { example }
-import ./years { came_again, ridge_form, women }
+import ./years { came_again, ridge_book, women }
 
 test "a form that an older build saved is a year with one quarter" {
   expect read_yearbook(json.encode(example).replace(`{"id":0,`, "\{")) == Yearbook.of(example)
 }
 
 test "a year is refused if its quarters don't fit together" {
-  var book = ridge_form()
+  var book = ridge_book()
   expect read_yearbook(json.encode(book)) == book
   match each("number", "order", "id", "year", "spelling", "register") {
     "number" => book.quarters[1].quarter = 1
@@ -22,17 +22,17 @@ test "a year is refused if its quarters don't fit together" {
 }
 
 test "a year's period and its file name have just the quarters that it holds" {
-  var book = ridge_form([women(1), women(1), women(1), women(1)])
+  var book = ridge_book([women(1), women(1), women(1), women(1)])
   expect book.period() == "Q1 to Q4 of 2027"
   book.quarters.remove(2)
   expect book.period() == "Q1, Q2 and Q4 of 2027"
   expect book.file_name("json") == "people-reached-Q1-Q2-Q4-2027.json"
-  expect ridge_form().period() == "Q1 and Q2 of 2027"
-  expect ridge_form([women(1)]).period() == "Q1 2027"
+  expect ridge_book().period() == "Q1 and Q2 of 2027"
+  expect ridge_book([women(1)]).period() == "Q1 2027"
 }
 
 test "a year is refused if a fact across quarters names something that isn't there" {
-  saved = json.encode(Yearbook { ..ridge_form(), links: [came_again(:exactly, 120)] })
+  saved = json.encode(Yearbook { ..ridge_book(), links: [came_again(:exactly, 120)] })
   (right, wrong) = each(
     (`{"quarter":1,"activity":2}`, `{"quarter":0,"activity":2}`),
     (`{"quarter":1,"activity":2}`, `{"quarter":2,"activity":2}`),

@@ -5,42 +5,46 @@ import ./districts { Eighth, Inquiry, Resident, Third, honest_form }
 import ./form { Form, Share }
 import ./register { Headcount, Line }
 import ./samples { Quarter, Visit, line }
-import ./year_changes { add_link, start_next_quarter }
+import ./year_changes { add_link }
 import ./yearbook { Link, Session, Yearbook }
 
-// The ids of the village and the activity, in every quarter.
+// The ids of the village and the activity, in every quarter of `ridge_book`.
 pub const ridge = 1
 pub const clinic = 2
 
 pub fn women(people: Headcount) -> Line { line(people, :female, "18-59") }
 
-// Ridge has 500 people, and a clinic with one count in each quarter of 2027. Q1's id is 0, and so
-// on.
-pub fn ridge_form(counts: [Line] = [women(200), women(150)]) -> Yearbook {
-  var form = Form { ..Form(), year: 2027 }
-  add_village(edit form, "Ridge", 500)
-  add_activity(edit form, "Clinic", read_bands("0-4, 5-17, 18-59, 60+"))
-  var book = Yearbook.of(form)
-  for at, count in counts {
-    if at > 0 { start_next_quarter(edit book, 0) }
-    set_count(edit book.quarters[at], ridge, clinic, count)
+pub const usual_bands = "0-4, 5-17, 18-59, 60+"
+
+// A quarter of 2027, as it would be entered on a blank form. Each activity has the usual bands, and
+// one count in the first village.
+pub fn quarter_form(
+  number: Int,
+  villages: [Str],
+  activities: [(Str, Line)] = [],
+  population: Headcount = 500,
+) -> Form {
+  var form = Form { ..Form(), quarter: number, year: 2027 }
+  for name in villages { add_village(edit form, name, population) }
+
+  for (name, count) in activities {
+    id = add_activity(edit form, name, read_bands(usual_bands))
+    set_count(edit form, form.villages[0].id, id, count)
   }
 
-  book
+  form
 }
 
-// A quarter of 2027, entered on a blank form. Its villages have 500 people each, and the first had
-// these numbers of women at the activities.
-pub fn entered(quarter: Int, villages: [Str], activities: [(Str, Int)]) -> Yearbook {
-  var filled = Form { ..Form(), quarter, year: 2027 }
-  for name in villages { add_village(edit filled, name, 500) }
+// Each quarter's id is its position.
+pub fn book_of(forms: [Form]) -> Yearbook {
+  Yearbook { quarters: List.filled_by(forms.size, id => Form { ..forms[id], id }) }
+}
 
-  for (name, people) in activities {
-    id = add_activity(edit filled, name, read_bands("0-4, 5-17, 18-59, 60+"))
-    set_count(edit filled, filled.villages[0].id, id, women(people))
-  }
-
-  Yearbook.of(filled)
+// The year that most tests start from. Ridge's clinic has one count in each quarter, from Q1 on.
+pub fn ridge_book(counts: [Line] = [women(200), women(150)]) -> Yearbook {
+  book_of(
+    List.filled_by(counts.size, at => quarter_form(at + 1, ["Ridge"], [("Clinic", counts[at])]))
+  )
 }
 
 // How many at Ridge's clinic in one quarter also came in another.

@@ -1,7 +1,7 @@
 import test_tabs { BrowserTab, css, open_tab }
 import ../rules/changes { set_count }
 import ../rules/year_changes { add_village, rename_village, renumber }
-import ../rules/years { clinic, ridge, ridge_form, women }
+import ../rules/years { clinic, ridge, ridge_book, women }
 import ./driving {
   add_file, enter, open_book, range_in, replace_with, saved_sole_quarter, table_rows, year,
 }
@@ -19,7 +19,7 @@ const older_file = `{"project":"","district":"","officer":"","quarter":1,"year":
 
 // Q2 alone, with 150 women in "ridge" and 60 in Lakeside.
 fn second_quarter() -> Yearbook {
-  var book = ridge_form([women(150)])
+  var book = ridge_book([women(150)])
   renumber(edit book, 0, 2)
   rename_village(edit book, 0, ridge, "ridge")
   add_village(edit book, 0, "Lakeside", 300)

@@ -1,9 +1,9 @@
 // What's half filled in stays with the quarter and the form that it was typed for.
 import json
 import test_tabs { BrowserTab, css, open_tab, role, wait }
-import ../rules/form { Form }
+import ../rules/register { Line }
 import ../rules/yearbook { Yearbook }
-import ../rules/years { entered }
+import ../rules/years { book_of, quarter_form, women }
 import ./driving {
   add_file, count_women, enter, fill_in_fact, go_to, open_book, range, replace_with, year,
 }
@@ -14,9 +14,16 @@ fn fact_values(tab: BrowserTab) -> List<Text> {
   ["In", "People", "Who came to", "Also came to"].map(box => tab.value(box))
 }
 
+const clinic_and_cash = [("Clinic", women(200)), ("Cash", women(100))]
+const seeds_and_clinic = [("Seeds", women(200)), ("Clinic", women(100))]
+
+fn in_q1_and_q2(activities: [(Str, Line)]) -> Yearbook {
+  book_of([1, 2].map(number => quarter_form(number, ["Ridge"], activities)))
+}
+
 test "a half-filled fact stays with its quarter" {
-  tab = open_book(entered(1, ["Ridge", "Lake"], [("Clinic", 200), ("Cash", 100)]))
-  add_file(tab, json.encode(entered(2, ["Lake", "Ridge"], [("Seeds", 200), ("Clinic", 100)])))
+  tab = open_book(book_of([quarter_form(1, ["Ridge", "Lake"], clinic_and_cash)]))
+  add_file(tab, json.encode(book_of([quarter_form(2, ["Lake", "Ridge"], seeds_and_clinic)])))
   fill_in_fact(tab, "Exactly", "Clinic", "Cash", village: "Ridge", people: "80")
   as_left = fact_values(tab)
 
@@ -31,21 +38,15 @@ test "a half-filled fact stays with its quarter" {
   expect range(tab) == "220"
 }
 
-// In Ridge, 200 women came to the first activity and 100 to the second, in both Q1 and Q2.
-fn half_year(first: Str, second: Str) -> Yearbook {
-  form = entered(1, ["Ridge"], [(first, 200), (second, 100)]).latest()
-  Yearbook { quarters: [copy form, Form { ..form, id: 1, quarter: 2 }] }
-}
-
 test "a half-filled fact goes with its form, within a quarter or across quarters" {
   (period, first, second, expected) = each(
     (year, "Clinic in Q2", "Clinic in Q1", "200 to 500"),
     ("Q2", "Clinic", "Cash", "200 to 300"),
   )
-  tab = open_book(half_year("Clinic", "Cash"))
+  tab = open_book(in_q1_and_q2(clinic_and_cash))
   go_to(tab, period)
   fill_in_fact(tab, "Exactly", first, second, village: "Ridge", people: "80")
-  replace_with(tab, half_year("Seeds", "Clinic"))
+  replace_with(tab, in_q1_and_q2(seeds_and_clinic))
   go_to(tab, period)
   expect fact_values(tab) == ["", "", "", ""]
   tab.click("Add fact")
@@ -60,7 +61,7 @@ test "each quarter has its own drafts, which the browser asks about while it's o
     ("Attendance", "Its age bands"),
     ("Repeats", "People"),
   )
-  tab = open_book(half_year("Clinic", "Cash"))
+  tab = open_book(in_q1_and_q2(clinic_and_cash))
   tab.click(role(:tab, part))
   blank = tab.value(box)
   tab.type(box, "12")
@@ -71,7 +72,7 @@ test "each quarter has its own drafts, which the browser asks about while it's o
   expect tab.value(box) == "12"
   tab.type(box, blank)
 
-  replace_with(tab, half_year("Clinic", "Cash"))
+  replace_with(tab, in_q1_and_q2(clinic_and_cash))
   go_to(tab, "Q1")
   expect tab.value(box) == blank
   is_undone = each(false, true)
@@ -89,7 +90,7 @@ test "each quarter has its own drafts, which the browser asks about while it's o
 const not_saved = "Your counts weren't saved."
 
 fn type_men_in_ridge() -> BrowserTab {
-  tab = open_book(entered(1, ["Ridge"], [("Clinic", 200)]))
+  tab = open_book(book_of([quarter_form(1, ["Ridge"], [("Clinic", women(200))])]))
   tab.click(role(:tab, "Attendance"))
   tab.click("Clinic in Ridge")
   tab.type("Male, 18–59", "77")
@@ -98,7 +99,7 @@ fn type_men_in_ridge() -> BrowserTab {
 
 test "a register's counts aren't saved in a file that another tab has opened" {
   (tab, other) = (type_men_in_ridge(), open_tab("/"))
-  replace_with(other, entered(3, ["Hill"], [("Seeds", 10)]))
+  replace_with(other, book_of([quarter_form(3, ["Hill"], [("Seeds", women(10))])]))
 
   // The officer may not look at the first tab for a while.
   wait(10m)
@@ -124,6 +125,6 @@ test "a register that goes says nothing if no count was waiting to be saved" {
   }
 
   if not tab.is_visible("Save counts") and each(false, true) { tab.click("Clinic in Ridge") }
-  replace_with(open_tab("/"), entered(3, ["Hill"], [("Seeds", 10)]))
+  replace_with(open_tab("/"), book_of([quarter_form(3, ["Hill"], [("Seeds", women(10))])]))
   expect not tab.is_visible("Save counts") and not tab.screen().contains(not_saved)
 }

@@ -1,7 +1,7 @@
 import test_tabs { css, open_tab, role }
 import ../rules/changes
 import ../rules/form { Fact, Form }
-import ../rules/years { came_again, clinic, ridge, ridge_form, women }
+import ../rules/years { came_again, clinic, ridge, ridge_book, women }
 import ./driving {
   add_village, count_women, enter, fill_in_fact, go_to, open_book, open_year, pick, problems,
   question, range, range_in, remove, saved_book, saved_sole_quarter, year,
@@ -18,7 +18,7 @@ test "each kind of fact moves the year's range, and leaves the quarters alone" {
     ("Nobody", "", "350"),
     ("Exactly", "160", ""),
   )
-  tab = open_year(ridge_form())
+  tab = open_year(ridge_book())
   fill_in_fact(tab, share, "Clinic in Q2", "Clinic in Q1", village: "Ridge", people)
   tab.click("Add fact")
   expect range(tab) == expected
@@ -34,7 +34,7 @@ test "each kind of fact moves the year's range, and leaves the quarters alone" {
 }
 
 test "a fact across quarters is counted in what a removal takes, and comes back with Undo" {
-  tab = open_book(Yearbook { ..ridge_form(), links: [came_again(:exactly, 120)] })
+  tab = open_book(Yearbook { ..ridge_book(), links: [came_again(:exactly, 120)] })
   name = each("Clinic", "Ridge")
   if name == "Clinic" { tab.click(role(:tab, "Attendance")) }
   tab.click("Remove {name}")
@@ -46,7 +46,7 @@ test "a fact across quarters is counted in what a removal takes, and comes back 
 }
 
 test "the same women all year are counted once, and a new year starts with nothing counted" {
-  tab = open_book(ridge_form([women(200), women(200), women(200), women(200)]))
+  tab = open_book(ridge_book([women(200), women(200), women(200), women(200)]))
   expect range_in(tab, year) == "200 to 500" and tab.texts(css(".scale .figure"))[0] == "800"
   for quarter in 2..=4 {
     fill_in_fact(tab, "Everyone", "Clinic in Q{quarter}", "Clinic in Q{quarter - 1}")
@@ -58,7 +58,7 @@ test "the same women all year are counted once, and a new year starts with nothi
   pick(tab, "Start the next quarter")
   tab.click("Replace")
   form = saved_sole_quarter(tab) else panic("it has just one quarter")
-  expect form == Form { ..ridge_form([women(0)]).latest(), id: form.id, year: 2028 }
+  expect form == Form { ..ridge_book([women(0)]).latest(), id: form.id, year: 2028 }
   expect Yearbook { ..saved_book(tab), id: 0 } == Yearbook.of(form)
 }
 
@@ -80,7 +80,7 @@ test "a fact about every village narrows the example's year, and its download" {
 }
 
 test "a half-filled fact across quarters says what it lacks, and isn't lost without a word" {
-  tab = open_book(ridge_form())
+  tab = open_book(ridge_book())
   add_village(tab, "Far Hill")
   go_to(tab, year)
   fill_in_fact(tab, "At most", "Clinic in Q2", "Clinic in Q2")
@@ -105,7 +105,7 @@ test "a half-filled fact across quarters says what it lacks, and isn't lost with
 }
 
 test "a half-filled fact follows its village's name, and never widens to every village" {
-  tab = open_year(ridge_form())
+  tab = open_year(ridge_book())
   fill_in_fact(tab, "Everyone", "Clinic in Q2", "Clinic in Q1", village: "Ridge")
   other = open_tab("/")
   enter(other, "Name of Ridge", "High Ridge")
@@ -126,7 +126,7 @@ test "a half-filled fact follows its village's name, and never widens to every v
 
 test "a double click on Remove takes just that fact across quarters" {
   links = [came_again(:at_least, 50), came_again(:at_most, 120), came_again(:at_most, 130)]
-  tab = open_year(Yearbook { ..ridge_form(), links })
+  tab = open_year(Yearbook { ..ridge_book(), links })
   tab.click(role(:tab, "Repeats"))
   sentences = tab.texts(css(".facts p"))
   tab.double_click("Remove: {sentences[0]}")
@@ -137,7 +137,7 @@ test "a double click on Remove takes just that fact across quarters" {
 
 test "in either list, Remove takes the fact that it was pressed on, even among its doubles" {
   set_time_limit(120s)
-  var book = ridge_form()
+  var book = ridge_book()
   cash = changes.add_activity(edit book.quarters[1], "Cash", [])
   for people in [120, 130, 120, 120] {
     book.links.push(came_again(:at_most, people))

@@ -6,7 +6,7 @@ import ../rules/ages { read_bands }
 import ../rules/changes
 import ../rules/form { Fact }
 import ../rules/yearbook { Link, Session, Yearbook }
-import ../rules/years { clinic, entered, women }
+import ../rules/years { book_of, clinic, quarter_form, usual_bands, women }
 import ./driving {
   add_activity, add_file, add_village, count_women, enter, fill_in_fact, go_to, open_book, pick,
   replace_with, saved_book, stored_as, year,
@@ -75,8 +75,7 @@ fn apply(edit book: Yearbook, entry: Entry) {
     :population => changes.set_population(edit book.quarters[q4], lake, 77)
     :bands => changes.set_bands(edit book.quarters[q4], cash, read_bands("77"))
     :new_village => changes.add_village(edit book.quarters[q4], "77", none)
-    :new_activity =>
-      changes.add_activity(edit book.quarters[q4], "77", read_bands("0-4, 5-17, 18-59, 60+"))
+    :new_activity => changes.add_activity(edit book.quarters[q4], "77", read_bands(usual_bands))
     :headline => book.quarters[q4].headline = 77
     :project => for edit form in book.quarters { form.project = "77" }
     :year_headline => book.headline = 77
@@ -124,7 +123,10 @@ fn cause(tab: BrowserTab, upset: Upset) {
     :names_swapped => for (was, name) in [("Lake", "Tarn"), ("Ridge", "Lake"), ("Tarn", "Ridge")] {
       enter(tab, "Name of {was}", name)
     }
-    :quarter_added => add_file(tab, json.encode(entered(2, ["Lake", "Ridge"], [("Seeds", 10)])))
+    :quarter_added => {
+      earlier = quarter_form(2, ["Lake", "Ridge"], [("Seeds", women(10))])
+      add_file(tab, json.encode(book_of([earlier])))
+    }
     :village_removed => tab.click("Remove Lake")
     :activity_undone => start_again(tab, 4)
     :village_undone => start_again(tab, 2)
@@ -140,7 +142,7 @@ fn cause(tab: BrowserTab, upset: Upset) {
 test "an entry is saved for just what it was typed for, or else not at all" {
   set_time_limit(120s)
   (upset, is_heard) = (Upset.all[each(0..8)], each(false, true))
-  other = open_book(entered(3, ["Ridge"], [("Clinic", 200)]))
+  other = open_book(book_of([quarter_form(3, ["Ridge"], [("Clinic", women(200))])]))
   take_steps(other, 0)
   before = saved_book(other)
   cause(other, upset)

@@ -2,7 +2,7 @@
 import test_tabs { BrowserTab, css, open_tab, role }
 import ../rules/samples { line }
 import ../rules/yearbook { Yearbook }
-import ../rules/years { came_again, ridge_form, women }
+import ../rules/years { came_again, ridge_book, women }
 import ./driving {
   add_village, count_women, fill_in_fact, go_to, open_book, open_year, pick, range, year,
 }
@@ -29,7 +29,7 @@ fn reported(tab: BrowserTab) -> List<Text> {
 }
 
 test "the year's report has each quarter's new people, and a quarter's own doesn't" {
-  tab = open_book(ridge_form())
+  tab = open_book(ridge_book())
   expect reported(tab) == ["Q1 2027: 200 (new: 200)", "Q2 2027: 150 (new: 0 to 150)"]
   expect range(tab) == "200 to 350"
 
@@ -43,7 +43,7 @@ test "the year's report has each quarter's new people, and a quarter's own doesn
 }
 
 test "new people are printed, with what that means" {
-  tab = open_year(ridge_form())
+  tab = open_year(ridge_book())
   tab.set_printing(true)
   expect tab.is_visible("Q2 2027: 150 (new: 0 to 150)")
   expect tab.is_visible(css(".by-quarter p")) and tab.has_text(css(".by-quarter p"), meaning)
@@ -58,7 +58,7 @@ test "new people follow each kind of fact across quarters" {
     ("Nobody", "", "150"),
     ("Exactly", "160", ""),
   )
-  tab = open_year(ridge_form())
+  tab = open_year(ridge_book())
   fill_in_fact(tab, share, "Clinic in Q2", "Clinic in Q1", village: "Ridge", people)
   tab.click("Add fact")
   if expected == "" {
@@ -70,7 +70,7 @@ test "new people follow each kind of fact across quarters" {
 }
 
 test "new people follow a correction, and its Undo" {
-  tab = open_book(ridge_form())
+  tab = open_book(ridge_book())
   go_to(tab, "Q1")
   count_women(tab, "Clinic in Ridge", "400")
   expect reported(tab) == ["Q1 2027: 400 (new: 400)", "Q2 2027: 150 (new: 0 to 100)"]
@@ -80,26 +80,26 @@ test "new people follow a correction, and its Undo" {
 
 test "women can't be the infants of the quarter before, but older girls can" {
   (count, expected) = each((women(80), "80"), (line(80, :female, "5-17"), "0 to 80"))
-  tab = open_book(ridge_form([line(100, :female, "0-4"), count]))
+  tab = open_book(ridge_book([line(100, :female, "0-4"), count]))
   expect reported(tab) == ["Q1 2027: 100 (new: 100)", "Q2 2027: 80 (new: {expected})"]
 }
 
 test "everyone in a village that's added is new" {
-  tab = open_book(ridge_form())
+  tab = open_book(ridge_book())
   add_village(tab, "Lakeside", "300")
   count_women(tab, "Clinic in Lakeside", "60")
   expect reported(tab) == ["Q1 2027: 200 (new: 200)", "Q2 2027: 210 (new: 60 to 210)"]
 }
 
 test "new people follow a renumbering, and the earliest quarter needn't be Q1" {
-  tab = open_book(ridge_form())
+  tab = open_book(ridge_book())
   go_to(tab, "Q1")
   tab.type("Quarter", "Q4")
   expect reported(tab) == ["Q2 2027: 150 (new: 150)", "Q4 2027: 200 (new: 50 to 200)"]
 }
 
 test "a quarter with no counts has no new people, even if it's started while the report is open" {
-  tab = open_year(Yearbook { ..ridge_form(), links: [came_again(:exactly, 120)] })
+  tab = open_year(Yearbook { ..ridge_book(), links: [came_again(:exactly, 120)] })
   pick(if each(false, true) { open_tab("/") } else { tab }, "Start the next quarter")
   expect reported(tab)[1..] == ["Q2 2027: 150 (new: 30)", "Q3 2027: 0 (new: 0)"]
   tab.reload()
@@ -111,7 +111,7 @@ test "a quarter with no counts has no new people, even if it's started while the
 }
 
 test "the same women all year are new just once" {
-  book = ridge_form([women(200), women(200), women(200), women(200)])
+  book = ridge_book([women(200), women(200), women(200), women(200)])
   chain = [2, 3, 4].map(it => came_again(:everyone, first: it, second: it - 1))
   expect reported(open_book(Yearbook { ..book, links: chain })) == [
     "Q1 2027: 200 (new: 200)",

@@ -1,6 +1,6 @@
 // Every register can be seen and tapped on a phone, however long the names are.
 import test_tabs { BrowserTab, css, role }
-import ../rules/years { entered }
+import ../rules/years { book_of, quarter_form, women }
 import ./driving { open_book }
 
 with test_tabs
@@ -14,7 +14,7 @@ fn bring_into_view(tab: BrowserTab, register: Str, name: Str) {
 }
 
 fn expect_registers_in_reach(villages: [Str], activities: [Str], width: Int) {
-  tab = open_book(entered(1, villages, activities.map(name => (name, 200))))
+  tab = open_book(book_of([quarter_form(1, villages, activities.map(name => (name, women(200))))]))
   tab.resize(width, 740)
   tab.click(role(:tab, "Attendance"))
   expect not tab.overflows_horizontally(css("html"))

@@ -1,6 +1,6 @@
 import json
 import test_tabs { BrowserTab, css, open_tab, role }
-import ../rules/years { ridge_form, women }
+import ../rules/years { ridge_book, women }
 import ./driving {
   count_women, enter, go_to, open_book, open_file_of, pick, question, range, range_in,
   saved_sole_quarter, store_form, stored_as,
@@ -13,7 +13,7 @@ fn open_period(tab: BrowserTab) -> List<Text> {
 }
 
 test "the next quarter is opened with no question, and the one before is kept" {
-  tab = open_book(ridge_form([women(200)]))
+  tab = open_book(ridge_book([women(200)]))
   expect not tab.is_visible(css(".quarters"))
   pick(tab, "Start the next quarter")
   expect question(tab) == "" and open_period(tab) == ["Q2", "Q2 2027"] and range(tab) == ""
@@ -28,7 +28,7 @@ test "the next quarter is opened with no question, and the one before is kept" {
 }
 
 test "every quarter is in a saved file, and has its own report" {
-  tab = open_book(ridge_form())
+  tab = open_book(ridge_book())
   pick(tab, "Save to a file")
   expect tab.downloads()[0].name == "people-reached-Q1-Q2-2027.json"
   office = open_tab("/", browser: "office")
@@ -40,7 +40,7 @@ test "every quarter is in a saved file, and has its own report" {
 }
 
 test "a quarter keeps its own figures and officer, and shares the project and the year" {
-  tab = open_book(ridge_form())
+  tab = open_book(ridge_book())
   boxes = ["Population of Ridge", "Your headline", "Field officer", "Project", "District", "Year"]
   for box in boxes { enter(tab, box, "2030") }
 
@@ -49,7 +49,7 @@ test "a quarter keeps its own figures and officer, and shares the project and th
 }
 
 test "a quarter stays open when it's renumbered, but can't take another's number" {
-  tab = open_book(ridge_form())
+  tab = open_book(ridge_book())
   tab.type("Quarter", "Q1")
   expect tab.is_visible("The form already has Q1.") and tab.value("Quarter") == "2"
   go_to(tab, "Q1")
@@ -59,7 +59,7 @@ test "a quarter stays open when it's renumbered, but can't take another's number
 }
 
 test "after Q4, a new year asks first and names the quarters that would go" {
-  book = ridge_form([women(200), women(200), women(200), women(200)])
+  book = ridge_book([women(200), women(200), women(200), women(200)])
   tab = open_book(book)
   go_to(tab, "Q2")
   pick(tab, "Start the next quarter")
@@ -75,9 +75,9 @@ test "after Q4, a new year asks first and names the quarters that would go" {
 }
 
 test "a new year that another tab started meanwhile isn't wiped" {
-  tab = open_book(ridge_form([women(200), women(200), women(200), women(200)]))
+  tab = open_book(ridge_book([women(200), women(200), women(200), women(200)]))
   pick(tab, "Start the next quarter")
-  theirs = ridge_form([women(7)]).latest()
+  theirs = ridge_book([women(7)]).latest()
   store_form(tab, theirs, is_heard: each(false, true))
   tab.click("Replace")
   expect saved_sole_quarter(tab) == theirs
@@ -85,7 +85,7 @@ test "a new year that another tab started meanwhile isn't wiped" {
 }
 
 test "counts go in the quarter that they were typed in, whatever another tab does meanwhile" {
-  tab = open_book(ridge_form())
+  tab = open_book(ridge_book())
   other = open_tab("/")
   tab.click(role(:tab, "Attendance"))
   tab.click("Clinic in Ridge")
@@ -99,11 +99,11 @@ test "counts go in the quarter that they were typed in, whatever another tab doe
 }
 
 test "counts for a quarter that has gone aren't saved in another" {
-  tab = open_book(ridge_form())
+  tab = open_book(ridge_book())
   tab.click(role(:tab, "Attendance"))
   tab.click("Clinic in Ridge")
   tab.type("Female, 18–59", "160")
-  (first, is_heard) = (ridge_form([women(200)]).latest(), each(false, true))
+  (first, is_heard) = (ridge_book([women(200)]).latest(), each(false, true))
   store_form(tab, first, is_heard)
   if not is_heard { tab.click("Save counts") }
   expect saved_sole_quarter(tab) == first and not tab.is_visible("Save counts")
@@ -111,7 +111,7 @@ test "counts for a quarter that has gone aren't saved in another" {
 }
 
 test "an entry that's left for another quarter's button is saved in its own" {
-  tab = open_book(ridge_form())
+  tab = open_book(ridge_book())
   tab.type("Population of Ridge", "520")
   go_to(tab, "Q1")
   expect tab.value("Population of Ridge") == "500"
@@ -123,8 +123,8 @@ test "an entry that's left for another quarter's button is saved in its own" {
 }
 
 test "a tab that still runs an older build can't write over the year" {
-  tab = open_book(ridge_form())
-  tab.store(each(:local, :unsent), "people-reached", json.encode(ridge_form([women(7)]).latest()))
+  tab = open_book(ridge_book())
+  tab.store(each(:local, :unsent), "people-reached", json.encode(ridge_book([women(7)]).latest()))
   tab.reload()
   expect range(tab) == "150" and range_in(tab, "Q1") == "200"
 }

@@ -1,25 +1,21 @@
 // A run of spaces in a village's name is one space.
 import json
 import test_tabs { css, open_tab }
-import ../rules/form { Form }
-import ../rules/yearbook { Yearbook }
-import ../rules/years { entered }
+import ../rules/years { book_of, quarter_form, women }
 import ./driving {
   add_file, add_village, count_women, go_to, open_book, open_file_of, range_in, table_rows, year,
 }
 
 with test_tabs
 
-// The village has 300 people, and 200 women came to its clinic.
-fn ferry(quarter: Int, name: Str) -> Form {
-  var form: Form = entered(quarter, [name], [("Clinic", 200)]).latest()
-  form.villages[0].population = 300
-  form
-}
+// Q1 and Q2 spell the village differently. It has 300 people, and 200 women came to its clinic.
+const spellings = [(1, "Old Ferry"), (2, "Old  Ferry")].map(
+  ((number, name)) => quarter_form(number, [name], [("Clinic", women(200))], population: 300)
+)
 
 test "a second space doesn't make a second village" {
-  tab = open_book(Yearbook.of(ferry(1, "Old Ferry")))
-  add_file(tab, json.encode(Yearbook.of(ferry(2, "Old  Ferry"))))
+  tab = open_book(book_of(spellings[..1]))
+  add_file(tab, json.encode(book_of(spellings[1..])))
   expect not tab.is_visible(css("dialog")) and range_in(tab, year) == "200 to 300"
   expect table_rows(tab, "People by village")
     == ["Old Ferry | 300 | 400 | 200 | 300", "Total | 300 | 400 | 200 | 300"]
@@ -32,7 +28,7 @@ test "a second space doesn't make a second village" {
 }
 
 test "a form that was saved with both spellings keeps two villages, and can be changed" {
-  book = Yearbook { quarters: [ferry(1, "Old Ferry"), Form { ..ferry(2, "Old  Ferry"), id: 1 }] }
+  book = book_of(spellings)
   is_file = each(false, true)
   tab = if is_file { open_tab("/") } else { open_book(book) }
   if is_file { open_file_of(tab, json.encode(book).bytes) }

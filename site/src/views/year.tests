@@ -1,6 +1,6 @@
 // The ticket's cases for the year to date, as an officer would enter them.
 import test_tabs { BrowserTab, css, open_tab, role }
-import ../rules/years { ridge_form, women }
+import ../rules/years { ridge_book, women }
 import ./driving {
   add_activity, add_village, count_women, enter, go_to, open_book, open_file_of, open_year, pick,
   problems, question, range, range_in, year,
@@ -10,7 +10,7 @@ with test_tabs
 
 fn ranges(tab: BrowserTab) -> List<Text> { ["Q1", "Q2", year].map(it => range_in(tab, it)) }
 
-fn enter_ridge_form() -> BrowserTab {
+fn enter_ridge_book() -> BrowserTab {
   tab = open_tab("/")
   tab.click("Start your own form")
   tab.type("Quarter", "Q1")
@@ -24,7 +24,7 @@ fn enter_ridge_form() -> BrowserTab {
 }
 
 test "two quarters give the year a range, which outlasts a reload and a file" {
-  tab = enter_ridge_form()
+  tab = enter_ridge_book()
   expect ranges(tab) == ["200", "150", "200 to 350"]
   expect tab.texts(css(".quarters [aria-pressed=true], .quarters p")) == [year, "Q1 and Q2 of 2027"]
   tab.reload()
@@ -36,7 +36,7 @@ test "two quarters give the year a range, which outlasts a reload and a file" {
 }
 
 test "the year has its own headline, which is challenged just outside its range" {
-  tab = open_year(ridge_form())
+  tab = open_year(ridge_book())
   for (headline, is_challenged) in [("199", true), ("200", false), ("350", false), ("351", true)] {
     enter(tab, "Your headline", headline)
     expect tab.is_visible(css(".summary .verdict.challenged")) == is_challenged
@@ -53,7 +53,7 @@ test "the year has its own headline, which is challenged just outside its range"
 }
 
 test "a village that's renamed is still one village" {
-  tab = open_book(ridge_form())
+  tab = open_book(ridge_book())
   enter(tab, "Name of Ridge", "High Ridge")
   expect range_in(tab, year) == "200 to 350"
   expect tab.texts(css(".scale .figure"))[..2] == ["350", "500"]
@@ -62,7 +62,7 @@ test "a village that's renamed is still one village" {
 }
 
 test "correcting a quarter changes the year, and no other quarter" {
-  tab = open_book(ridge_form())
+  tab = open_book(ridge_book())
   go_to(tab, "Q1")
   count_women(tab, "Clinic in Ridge", "400")
   expect ranges(tab) == ["400", "150", "400 to 500"]
@@ -81,7 +81,7 @@ test "correcting a quarter changes the year, and no other quarter" {
 }
 
 test "the year follows another tab, and gives way to a quarter when only one is left" {
-  tab = open_book(ridge_form([women(200)]))
+  tab = open_book(ridge_book([women(200)]))
   other = open_tab("/")
   pick(other, "Start the next quarter")
   go_to(tab, year)

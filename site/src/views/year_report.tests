@@ -1,6 +1,6 @@
 import test_tabs { BrowserTab, css, open_tab, role }
 import ../rules/samples { line }
-import ../rules/years { came_again, ridge_form, women }
+import ../rules/years { came_again, ridge_book, women }
 import ../rules/yearbook { Link }
 import ./driving { count_women, enter, go_to, open_book, open_year, pick, range, table_rows, year }
 
@@ -33,13 +33,13 @@ test "the year's report has the figures that were worked out by hand" {
 }
 
 test "girls in one quarter and boys in another are each under their sex" {
-  tab = open_year(ridge_form([line(100, :female, "0-4"), line(80, :male, "0-4")]))
+  tab = open_year(ridge_book([line(100, :female, "0-4"), line(80, :male, "0-4")]))
   expect table_rows(tab, "The lower bound by sex")
     == ["Female | 100", "Male | 80", "Other, unknown or not settled | 0", "Total | 180"]
 }
 
 test "the working says where each bound comes from, in each quarter's own bands" {
-  book = ridge_form([line(100, :female, "0-4"), line(80, :female, "5-17"), women(380)])
+  book = ridge_book([line(100, :female, "0-4"), line(80, :female, "5-17"), women(380)])
   link = Link { ..came_again(:at_least, 30), source: "Names compared" }
   tab = open_year(Yearbook { ..book, links: [link] })
   expect tab.texts(css(".known li"))
@@ -53,14 +53,14 @@ test "the working says where each bound comes from, in each quarter's own bands"
 
 test "the working goes by registers when several facts take people off" {
   chain = [2, 3].map(it => came_again(:everyone, first: it, second: it - 1))
-  tab = open_year(Yearbook { ..ridge_form([women(200), women(150), women(90)]), links: chain })
+  tab = open_year(Yearbook { ..ridge_book([women(200), women(150), women(90)]), links: chain })
   expect tab.texts(css(".working .upper small"))
     == ["150, less 150 also at Clinic in Q1", "90, less 90 also at Clinic in Q2"]
 }
 
 test "the year's report is printed, downloaded and copied with its challenge" {
   tab = open_year(Yearbook {
-    ..ridge_form([women(400), women(150)]),
+    ..ridge_book([women(400), women(150)]),
     links: [came_again(:at_most, 120)],
   })
 
@@ -96,12 +96,12 @@ test "the year's report is printed, downloaded and copied with its challenge" {
 }
 
 test "there's no report for a year with no attendance, or with a problem" {
-  expect open_year(ridge_form([women(0), women(0)])).is_visible(css("main .empty"))
-  expect open_year(ridge_form([women(501), women(0)])).is_visible(css("main .problem"))
+  expect open_year(ridge_book([women(0), women(0)])).is_visible(css("main .empty"))
+  expect open_year(ridge_book([women(501), women(0)])).is_visible(css("main .problem"))
 }
 
 test "in neither report does the working call anyone new" {
-  tab = open_book(ridge_form())
+  tab = open_book(ridge_book())
   go_to(tab, each("Q2", year))
   tab.click(role(:tab, "Report"))
   section = css("section:has(> .working)")
