@@ -1,7 +1,7 @@
 import ./ages { Ages, all_ages }
 import ./evidence { Overlap }
 import ./register { Line, Sex }
-import ./samples { Comparison, Quarter, Villager, line, overlap, survey, village }
+import ./samples { Comparison, Few, Villager, line, overlap, survey, village }
 
 test "a register may hold the whole village, but no more" {
   bounds = Bounds.of(village(80, [[line(10)], [line(80)]]))
@@ -68,8 +68,11 @@ test "two registers that can share nobody are added up, though some sexes and ag
   ])) fails Conflict.too_many_repeats(0, 1, 10, 0)
 }
 
-// A box of a register, by the position of its band. The last position is for unknown ages.
-data Count { sex: Sex, band: Quarter, people: Quarter }
+// The position of one of three bands. The last position is for unknown ages.
+type BandAt = Int where 0 <= it < 4
+
+// A box of a register.
+data Count { sex: Sex, band: BandAt, people: Few }
 
 fn lines_of(counts: [Count], bands: [Text]) -> List<Line> {
   counts[..min(counts.size, 5)].map(it => line(it.people, it.sex, bands.get(it.band) else ""))
@@ -119,8 +122,8 @@ fn pair_off(
 
 test "two activities get just the range that real people could have, or none if they couldn't" (
   counts: (List<Count>, List<Count>),
-  fact: (Quarter, Quarter)?,
-  spare: Quarter,
+  fact: (Few, Few)?,
+  spare: Few,
 ) {
   first = lines_of(counts.0, ["0-4", "5-17", "18+"])
   second = lines_of(counts.1, each(["0-1", "2-14", "60+"], ["0-4", "15-24", "25+"]))
@@ -137,7 +140,7 @@ test "two activities get just the range that real people could have, or none if 
 }
 
 // Tries every way in which three registers could overlap.
-fn could_all_be_true(sizes: [Quarter; 3], facts: [Overlap]) -> Bool {
+fn could_all_be_true(sizes: [Few; 3], facts: [Overlap]) -> Bool {
   for choice in 0..256 {
     on_all = choice % 4
     on_just_others = [choice / 4 % 4, choice / 16 % 4, choice / 64]
@@ -154,8 +157,8 @@ fn could_all_be_true(sizes: [Quarter; 3], facts: [Overlap]) -> Bool {
 }
 
 test "facts about three activities are refused just if they can't all be true, whatever else was held" (
-  sizes: [Quarter; 3],
-  shared: [Quarter; 3],
+  sizes: [Few; 3],
+  shared: [Few; 3],
   is_exact: [Bool; 3],
 ) {
   facts = List.filled_by(3, at => {

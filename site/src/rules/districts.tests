@@ -3,7 +3,7 @@ import ./ages { read_bands }
 import ./changes { add_activity, add_fact, add_village, remove_activity, set_count }
 import ./form { Fact, Form, Share }
 import ./register { Line, Sex }
-import ./samples { Quarter, Visit }
+import ./samples { Doubt, Visit }
 
 const village_count = 3
 
@@ -35,7 +35,7 @@ pub data Resident {
 }
 
 // Something that the field officer looked into. It goes on the form only if it's true.
-pub data Inquiry { share: Share, first: Eighth, second: Eighth, village: Third?, doubt: Quarter }
+pub data Inquiry { share: Share, first: Eighth, second: Eighth, village: Third?, doubt: Doubt }
 
 pub fn Resident.age(self) -> Int { sample_ages[@age_choice] + Int(@is_older) }
 

@@ -1,6 +1,6 @@
 import ./ages { Ages }
 import ./register { Line, Sex }
-import ./samples { Comparison, Quarter, Villager, line, overlap, survey, village }
+import ./samples { Comparison, QuarterAt, Villager, line, overlap, survey, village }
 
 fn fewest(registers: [List<Line>]) -> Int { lower_bound(village(9999, registers)).people }
 
@@ -80,7 +80,7 @@ test "with every sex recorded and no facts, some crowd is as small as the bound"
 }
 
 // The registers as a year's evidence, with each in the quarter that's given.
-pub fn spread(take evidence: Evidence, quarters: [Quarter]) -> Evidence {
+pub fn spread(take evidence: Evidence, quarters: [QuarterAt]) -> Evidence {
   for at, quarter in quarters {
     for edit counted in evidence.registers[at].lines {
       counted.ages = counted.ages.map(band => band.in_quarters(quarter + 1))
@@ -92,7 +92,7 @@ pub fn spread(take evidence: Evidence, quarters: [Quarter]) -> Evidence {
 
 test "with no facts, the year's search finds in one quarter what the quarter's does" (
   villagers: List<Villager>,
-  quarter: Quarter,
+  quarter: QuarterAt,
 ) {
   evidence = survey(villagers, [])
   expect lower_bound(spread(evidence, [quarter; 4])).people == lower_bound(evidence).people
@@ -100,7 +100,7 @@ test "with no facts, the year's search finds in one quarter what the quarter's d
 
 test "with every sex recorded and no facts, some crowd is as small as the year's bound" (
   villagers: List<Villager>,
-  quarters: [Quarter; 4],
+  quarters: [QuarterAt; 4],
 ) {
   evidence = spread(survey(with_every_sex(villagers), []), quarters)
   expect lower_bound(evidence).people
@@ -124,7 +124,7 @@ test "over a year, a chain of facts keeps apart groups whose bands each cross th
 test "over a year, any one limit on repeats counts in full" (
   villagers: List<Villager>,
   pairs: List<Comparison>,
-  quarters: [Quarter; 4],
+  quarters: [QuarterAt; 4],
 ) {
   evidence = spread(survey(villagers, pairs), quarters)
   people = lower_bound(evidence).people

@@ -1,7 +1,7 @@
 import ./evidence { Overlap }
 import ./lower { spread, with_every_sex }
 import ./register { Line }
-import ./samples { Comparison, Quarter, Villager, line, overlap, survey, village }
+import ./samples { Comparison, QuarterAt, RegisterAt, Villager, line, overlap, survey, village }
 
 fn turnout(registers: [List<Line>], overlaps: [Overlap] = []) -> Turnout {
   Turnout.of(village(9999, registers, overlaps))
@@ -121,12 +121,12 @@ fn find_match(
 
 test "with every sex recorded and no facts, one register's newcomers can be as few as the bound" (
   groups: [List<Villager>; 4],
-  now: Quarter,
-  earlier: (Quarter, Quarter),
+  now: RegisterAt,
+  earlier: (RegisterAt, RegisterAt),
 ) {
   // Each register is of different villagers, or few would be left over.
   registers = List.filled_by(4, at => survey(with_every_sex(groups[at]), []).registers[at].lines)
-  quarters = List.filled_by(4, at => if at == now { Quarter(3) } else { Quarter(at % 3) })
+  quarters = List.filled_by(4, at => if at == now { QuarterAt(3) } else { QuarterAt(at % 3) })
   evidence = spread(village(9999, registers), quarters)
   before = Set.of([Size(earlier.0), Size(earlier.1)]).keys().filter(it => it != now)
   expect Turnout.of(evidence).fewest_new(before, [now]) == left_unmatched(

@@ -2,7 +2,7 @@ import ./changes { add_activity, add_fact, add_village, set_count, set_populatio
 import ./districts { Eighth, Inquiry, Resident, Third, honest_form }
 import ./example { example }
 import ./form { Share }
-import ./samples { Quarter, line }
+import ./samples { Few, line }
 import ./wording { explain_conflict }
 
 test "the example's bounds are those worked out by hand" {
@@ -112,7 +112,7 @@ test "each fact narrows the range as far as it would alone" (
   }
 }
 
-type Slip = population(Third, Quarter?) | fact(Third, Share, Quarter, Eighth, Eighth)
+type Slip = population(Third, Few?) | fact(Third, Share, Few, Eighth, Eighth)
 
 test "a form with slips in it has a range, or else a problem in a village that has a slip" (
   residents: List<Resident>,

@@ -47,13 +47,24 @@ pub fn fifty_came_to_both() -> Form {
 const schemes: List<Text> = ["0-4, 5-17, 18-59, 60+", "0-14, 15-24, 25+", "0-17, 18+", "0-4, 5+"]
 const sample_ages = [2, 9, 16, 20, 40, 70]
 
-pub type Quarter = Int where 0 <= it < 4
+// A quarter's position in a full year, so Q1's is 0.
+pub type QuarterAt = Int where 0 <= it < 4
+
+// The position of one of a survey's four registers.
+pub type RegisterAt = Int where 0 <= it < 4
+
+// A number of people that's small enough for a model to try every case.
+pub type Few = Int where 0 <= it < 4
+
+// By how many people a count of repeats may be out.
+pub type Doubt = Int where 0 <= it < 4
+
 pub type Sixth = Int where 0 <= it < 6
 pub type Visit = absent | counted | without_age | without_sex | without_either
 pub data Villager { is_female: Bool, age_choice: Sixth, visits: [Visit; 4] }
 
 // Someone compared two registers, and was unsure of the result by `doubt` either way.
-pub data Comparison { first: Quarter, second: Quarter, doubt: Quarter }
+pub data Comparison { first: RegisterAt, second: RegisterAt, doubt: Doubt }
 
 pub fn Villager.age(self) -> Int { sample_ages[@age_choice] }
 

@@ -4,7 +4,7 @@ import ./changes { add_activity, add_village, set_count }
 import ./districts { Eighth, Inquiry, Resident, Third, honest_form }
 import ./form { Form, Share }
 import ./register { Headcount, Line }
-import ./samples { Quarter, Visit, line }
+import ./samples { QuarterAt, Visit, line }
 import ./year_changes { add_link }
 import ./yearbook { Link, Session, Yearbook }
 
@@ -64,8 +64,8 @@ pub data Native {
   village: Third,
   is_female: Bool,
   age_choice: Eighth,
-  birthday: Quarter,
-  visits: List<(Quarter, Eighth, Visit)>,
+  birthday: QuarterAt,
+  visits: List<(QuarterAt, Eighth, Visit)>,
 }
 
 pub fn Native.during(self, quarter: Int) -> Resident {
@@ -82,7 +82,7 @@ pub fn Native.came(self) -> Bool { [0, 1, 2, 3].any(quarter => @during(quarter).
 
 // Something that was looked into, about its first activity in one quarter and its second in
 // another, or in the same one.
-pub data YearInquiry { first: Quarter, second: Quarter, about: Inquiry }
+pub data YearInquiry { first: QuarterAt, second: QuarterAt, about: Inquiry }
 
 // Four quarters, filled in honestly. Every other one lists its villages and activities backward.
 pub fn honest_year(natives: [Native], inquiries: [YearInquiry]) -> Yearbook {

@@ -5,14 +5,15 @@ import ../rules/changes
 import ../rules/districts { Eighth, Inquiry, Resident, Third, honest_form }
 import ../rules/example { example }
 import ../rules/form { Fact, Form }
-import ../rules/samples { Quarter, line }
+import ../rules/samples { line }
 import ./driving { enter, question, saved_sole_quarter, store_form }
 
 with test_tabs
 
 const new_bands: List<Text> = ["", "0+", "0-4, 5-59, 70+", "0-4, 5-17, 18-59, 60+"]
 
-type Step = remove_village(Third) | remove_activity(Eighth) | reband(Eighth, Quarter)
+type BandsChoice = Int where 0 <= it < new_bands.size
+type Step = remove_village(Third) | remove_activity(Eighth) | reband(Eighth, BandsChoice)
 
 fn begin(tab: BrowserTab, step: Step) {
   if step is not :remove_village(_) { tab.click(role(:tab, "Attendance")) }
