@@ -1,4 +1,3 @@
-import json
 import test_tabs { BrowserTab, css, open_tab, role }
 import ./rules/ages { read_bands }
 import ./rules/changes
@@ -8,8 +7,8 @@ import ./rules/register { Line, Sex }
 import ./rules/yearbook { Yearbook }
 import ./rules/years { book_of, came_again, ridge_book, women }
 import ./views/driving {
-  add_activity, add_village, count_women, enter, go_to, open_book, open_part, range, remove,
-  table_rows, year,
+  add_activity, add_village, asks_at_reload, count_women, enter, go_to, open_book, open_part, range,
+  store_form, table_rows, year,
 }
 
 with test_tabs
@@ -111,12 +110,6 @@ fn saved_boxes(shown: Part) -> List<Text> {
   boxes + ["Your headline"]
 }
 
-fn asks_at_reload(tab: BrowserTab) -> Bool {
-  asked = tab.browser_messages().size
-  tab.reload()
-  tab.browser_messages()[asked..].has("Leave site?")
-}
-
 test "in any box of any part, the browser asks just while what's typed would be lost" {
   set_time_limit(120s)
   shown = Part.all[each(0..5)]
@@ -158,14 +151,6 @@ test "the browser doesn't ask about another spelling of what's saved" {
   tab = open_part(shown)
   tab.type(box, typed)
   expect not asks_at_reload(tab)
-}
-
-test "an entry outlasts another tab's change, and is asked about unless its box has gone" {
-  (tab, other) = (open_tab("/"), open_tab("/"))
-  tab.type("Population of Mwanda", "777")
-  is_kept = each(false, true)
-  if is_kept { enter(other, "Population of Mwanda", "600") } else { remove(other, "Mwanda") }
-  expect tab.screen().contains("777") == is_kept and asks_at_reload(tab) == is_kept
 }
 
 test "an entry that was put back isn't asked about when its value changes later" {
@@ -244,7 +229,7 @@ fn district() -> Form {
 test "a whole district's report has every village" {
   set_time_limit(120s)
   tab = open_tab("/")
-  tab.store(:local, "people-reached", json.encode(district()))
+  store_form(tab, district())
   tab.click(role(:tab, "Report"))
   rows = table_rows(tab, "People by village")
   expect rows.size == 41 and rows[40] == "Total | 40,000 | 41,600 | 4,000 | 40,000"

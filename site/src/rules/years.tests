@@ -47,6 +47,24 @@ pub fn ridge_book(counts: [Line] = [women(200), women(150)]) -> Yearbook {
   )
 }
 
+// This is what the build before years saved for Q1 2027.
+pub const older_file =
+  `{"project":"","district":"","officer":"","quarter":1,"year":2027,"villages":[`
+    + `{"id":1,"name":"Ridge","population":500,"registers":[{"activity":3,"lines":[`
+    + `{"sex":"female","ages":{"from":18,"until":60},"people":200}]}]},`
+    + `{"id":2,"name":"Lakesyde","population":300,"registers":[{"activity":3,"lines":[`
+    + `{"sex":"female","ages":{"from":18,"until":60},"people":100}]}]}],`
+    + `"activities":[{"id":3,"name":"Clinic","bands":[{"from":0,"until":5},{"from":5,"until":18},`
+    + `{"from":18,"until":60},{"from":60,"until":150}]}],"facts":[],"is_example":false,"last_id":3}`
+
+// Q2 alone, with 150 women in "ridge" and 60 in Lakeside. One village of `older_file` matches.
+pub fn second_quarter() -> Yearbook {
+  var form = quarter_form(2, ["ridge"], [("Clinic", women(150))])
+  lakeside = add_village(edit form, "Lakeside", 300)
+  set_count(edit form, lakeside, clinic, women(60))
+  book_of([form])
+}
+
 // How many at Ridge's clinic in one quarter also came in another.
 pub fn came_again(share: Share, people: Headcount = 0, first: Int = 2, second: Int = 1) -> Link {
   Link {

@@ -1,5 +1,5 @@
-import test_tabs { css, open_tab }
-import ./driving { enter, open_part, problems, question, range, remove }
+import test_tabs { css }
+import ./driving { enter, open_part, problems, question, range }
 
 with test_tabs
 
@@ -129,28 +129,6 @@ test "an activity that's removed takes its counts and facts with it, once that's
   expect question(tab) == "Remove Seed fair? Its 560 attendances and 1 fact would go with it."
   tab.click("Remove")
   expect range(tab) == "1,980 to 2,295"
-}
-
-test "a register that's open in one tab is saved on top of another tab's work" {
-  tab = open_part("Attendance")
-  tab.click("Cash grants in Old Ferry")
-  tab.type("Male, 18–59", "25")
-  other = open_tab("/")
-  remove(other, "Kalemba")
-  tab.click("Save counts")
-  expect range(tab) == "1,010 to 1,395" and range(other) == "1,010 to 1,395"
-}
-
-test "saving a register doesn't put back the counts that another tab has changed in it" {
-  (tab, other) = (open_part("Attendance"), open_part("Attendance"))
-  tab.click("Cash grants in Old Ferry")
-  tab.type("Male, 18–59", "25")
-  other.click("Cash grants in Old Ferry")
-  other.type("Female, 18–59", "90")
-  other.click("Save counts")
-  tab.click("Save counts")
-  other.click("Cash grants in Old Ferry")
-  expect (other.value("Female, 18–59"), other.value("Male, 18–59")) == ("90", "25")
 }
 
 test "the browser asks before counts that haven't been saved are left" {

@@ -1,11 +1,9 @@
-// Counts and facts go only when that's been agreed to, whatever other tabs are doing.
+// Counts and facts go only when that's been agreed to.
 import test_tabs { BrowserTab, open_tab, role }
 import ../rules/ages { read_bands }
 import ../rules/changes
 import ../rules/districts { Eighth, Inquiry, Resident, Third, honest_form }
-import ../rules/example { example }
-import ../rules/form { Fact, Form }
-import ../rules/samples { line }
+import ../rules/form { Form }
 import ./driving { enter, question, saved_sole_quarter, store_form }
 
 with test_tabs
@@ -84,35 +82,4 @@ test "a step asks once just if it would lose something, even in a save that the 
   expect question(tab) == ""
   expect saved_sole_quarter(tab)
     == if is_agreed or expected is none { after(form, step) } else { form }
-}
-
-test "a yes doesn't cover what another tab enters while the page is asking" {
-  // In the example, Kalemba's id is 1, and those of two activities are 5 and 6.
-  var theirs = example
-  (control, is_fact) = each(
-    ("Kalemba", false),
-    ("Kalemba", true),
-    ("Cash grants", false),
-    ("Cash grants", true),
-    ("18+", false),
-  )
-  if is_fact {
-    fact = Fact { share: :at_most, people: 400, first: 5, second: 6, village: 1 }
-    changes.add_fact(edit theirs, fact)
-  } else {
-    changes.set_count(edit theirs, 1, 6, line(1, :unknown, "60+"))
-  }
-
-  tab = open_tab("/")
-  if control != "Kalemba" { tab.click(role(:tab, "Attendance")) }
-  if control == "18+" {
-    enter(tab, "Age bands of Cash grants", control)
-  } else {
-    tab.click("Remove {control}")
-  }
-
-  store_form(tab, theirs, is_heard: each(false, true))
-  tab.click(if control == "18+" { "Change the bands" } else { "Remove" })
-  expect saved_sole_quarter(tab) == theirs and question(tab) == ""
-  expect tab.is_visible("Another tab has entered more that would be lost, so nothing was changed.")
 }

@@ -1,12 +1,10 @@
 // What's half filled in stays with the quarter and the form that it was typed for.
 import json
-import test_tabs { BrowserTab, css, open_tab, role, wait }
+import test_tabs { BrowserTab, css, role }
 import ../rules/register { Line }
 import ../rules/yearbook { Yearbook }
 import ../rules/years { book_of, quarter_form, women }
-import ./driving {
-  add_file, count_women, enter, fill_in_fact, go_to, open_book, range, replace_with, year,
-}
+import ./driving { add_file, fill_in_fact, go_to, open_book, range, replace_with, year }
 
 with test_tabs
 
@@ -85,46 +83,4 @@ test "each quarter has its own drafts, which the browser asks about while it's o
 
   tab.reload()
   expect tab.browser_messages().has("Leave site?") == is_undone
-}
-
-const not_saved = "Your counts weren't saved."
-
-fn type_men_in_ridge() -> BrowserTab {
-  tab = open_book(book_of([quarter_form(1, ["Ridge"], [("Clinic", women(200))])]))
-  tab.click(role(:tab, "Attendance"))
-  tab.click("Clinic in Ridge")
-  tab.type("Male, 18–59", "77")
-  tab
-}
-
-test "a register's counts aren't saved in a file that another tab has opened" {
-  (tab, other) = (type_men_in_ridge(), open_tab("/"))
-  replace_with(other, book_of([quarter_form(3, ["Hill"], [("Seeds", women(10))])]))
-
-  // The officer may not look at the first tab for a while.
-  wait(10m)
-  if tab.is_visible("Save counts") { tab.click("Save counts") }
-  expect range(tab) == "10" and range(other) == "10"
-  expect tab.screen().contains(not_saved)
-}
-
-test "a register's counts are saved though its village was renamed, and another count changed" {
-  (tab, other) = (type_men_in_ridge(), open_tab("/"))
-  enter(other, "Name of Ridge", "Upper Ridge")
-  count_women(other, "Clinic in Upper Ridge", "210")
-  tab.click("Save counts")
-  expect range(tab) == "287" and range(other) == "287" and not tab.screen().contains(not_saved)
-}
-
-test "a register that goes says nothing if no count was waiting to be saved" {
-  tab = type_men_in_ridge()
-  match each("saved", "canceled", "put back") {
-    "saved" => tab.click("Save counts")
-    "canceled" => tab.click("Cancel")
-    else => tab.type("Male, 18–59", "")
-  }
-
-  if not tab.is_visible("Save counts") and each(false, true) { tab.click("Clinic in Ridge") }
-  replace_with(open_tab("/"), book_of([quarter_form(3, ["Hill"], [("Seeds", women(10))])]))
-  expect not tab.is_visible("Save counts") and not tab.screen().contains(not_saved)
 }

@@ -7,6 +7,15 @@ import ../rules/yearbook { Yearbook, read_yearbook }
 // No other area than `:unsent` outlasts a browser that's killed.
 pub const stored_as = "people-reached-year"
 
+pub const was_stored_as = "people-reached"
+
+// The two places where older builds kept the form, under `was_stored_as`.
+pub type Older = first | second
+
+pub fn Older.area(self) -> test_tabs.TabStorageArea {
+  if self == :first { :local } else { :unsent }
+}
+
 // The year's button in the bar of quarters.
 pub const year = "Year to date"
 
@@ -124,6 +133,15 @@ pub fn remove(tab: BrowserTab, name: Str) {
 
 // What the page is asking, if anything.
 pub fn question(tab: BrowserTab) -> Text { tab.texts(css("dialog h2, dialog p")).join(" ") }
+
+// Why a file's quarters weren't added.
+pub fn refusal(tab: BrowserTab) -> Text { tab.texts(css("dialog [role=alert]")).join("") }
+
+pub fn asks_at_reload(tab: BrowserTab) -> Bool {
+  asked = tab.browser_messages().size
+  tab.reload()
+  tab.browser_messages()[asked..].has("Leave site?")
+}
 
 pub fn range(tab: BrowserTab) -> Text { tab.texts(css(".summary .range")).join("") }
 

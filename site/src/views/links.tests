@@ -4,7 +4,7 @@ import ../rules/form { Fact, Form }
 import ../rules/years { came_again, clinic, ridge, ridge_book, women }
 import ./driving {
   add_village, count_women, enter, fill_in_fact, go_to, open_book, open_year, pick, problems,
-  question, range, range_in, remove, saved_book, saved_sole_quarter, year,
+  question, range, range_in, saved_book, saved_sole_quarter, year,
 }
 
 with test_tabs
@@ -102,26 +102,6 @@ test "a half-filled fact across quarters says what it lacks, and isn't lost with
   expect range(tab) == if is_added { "343 to 350" } else { "200 to 350" }
   tab.reload()
   expect tab.browser_messages().has("Leave site?") == not is_added
-}
-
-test "a half-filled fact follows its village's name, and never widens to every village" {
-  tab = open_year(ridge_book())
-  fill_in_fact(tab, "Everyone", "Clinic in Q2", "Clinic in Q1", village: "Ridge")
-  other = open_tab("/")
-  enter(other, "Name of Ridge", "High Ridge")
-  expect tab.value("In") == "High Ridge"
-
-  for quarter in ["Q1", "Q2"] {
-    go_to(other, quarter)
-    remove(other, "High Ridge")
-  }
-
-  tab.click("Add fact")
-  expect tab.is_visible("Choose a village that's in both quarters.")
-  tab.type("In", "Every village")
-  tab.click("Add fact")
-  expect tab.texts(css(".facts p"))
-    == ["In every village, everyone at Clinic in Q2 also came to Clinic in Q1."]
 }
 
 test "a double click on Remove takes just that fact across quarters" {

@@ -1,4 +1,4 @@
-// The ticket's cases for each quarter's new people.
+// Each quarter's new people, as the year's report gives them.
 import test_tabs { BrowserTab, css, open_tab, role }
 import ../rules/samples { line }
 import ../rules/yearbook { Yearbook }

@@ -3,7 +3,7 @@ import test_tabs { BrowserTab, css, open_tab, role }
 import ../rules/years { ridge_book, women }
 import ./driving {
   count_women, enter, go_to, open_book, open_file_of, pick, question, range, range_in,
-  saved_sole_quarter, store_form, stored_as,
+  saved_sole_quarter, stored_as,
 }
 
 with test_tabs
@@ -74,42 +74,6 @@ test "after Q4, a new year asks first and names the quarters that would go" {
   expect range_in(tab, "Q2") == "200"
 }
 
-test "a new year that another tab started meanwhile isn't wiped" {
-  tab = open_book(ridge_book([women(200), women(200), women(200), women(200)]))
-  pick(tab, "Start the next quarter")
-  theirs = ridge_book([women(7)]).latest()
-  store_form(tab, theirs, is_heard: each(false, true))
-  tab.click("Replace")
-  expect saved_sole_quarter(tab) == theirs
-  expect tab.is_visible("Another tab has changed the form's quarters, so nothing was changed.")
-}
-
-test "counts go in the quarter that they were typed in, whatever another tab does meanwhile" {
-  tab = open_book(ridge_book())
-  other = open_tab("/")
-  tab.click(role(:tab, "Attendance"))
-  tab.click("Clinic in Ridge")
-  expect tab.is_visible("Clinic in Ridge, Q2")
-  tab.type("Female, 18–59", "160")
-  pick(other, "Start the next quarter")
-  go_to(other, "Q2")
-  other.type("Quarter", "Q4")
-  tab.click("Save counts")
-  expect ["Q1", "Q3", "Q4"].map(it => range_in(other, it)) == ["200", "", "160"]
-}
-
-test "counts for a quarter that has gone aren't saved in another" {
-  tab = open_book(ridge_book())
-  tab.click(role(:tab, "Attendance"))
-  tab.click("Clinic in Ridge")
-  tab.type("Female, 18–59", "160")
-  (first, is_heard) = (ridge_book([women(200)]).latest(), each(false, true))
-  store_form(tab, first, is_heard)
-  if not is_heard { tab.click("Save counts") }
-  expect saved_sole_quarter(tab) == first and not tab.is_visible("Save counts")
-  expect tab.screen().contains("Your counts weren't saved.")
-}
-
 test "an entry that's left for another quarter's button is saved in its own" {
   tab = open_book(ridge_book())
   tab.type("Population of Ridge", "520")
@@ -120,11 +84,4 @@ test "an entry that's left for another quarter's button is saved in its own" {
   tab.click("Redo")
   go_to(tab, "Q2")
   expect tab.value("Population of Ridge") == "520"
-}
-
-test "a tab that still runs an older build can't write over the year" {
-  tab = open_book(ridge_book())
-  tab.store(each(:local, :unsent), "people-reached", json.encode(ridge_book([women(7)]).latest()))
-  tab.reload()
-  expect range(tab) == "150" and range_in(tab, "Q1") == "200"
 }

@@ -1,5 +1,5 @@
-import test_tabs { css, open_tab, role }
-import ./driving { fill_in_fact, open_part, problems, range, remove }
+import test_tabs { css, role }
+import ./driving { fill_in_fact, open_part, problems, range }
 
 with test_tabs
 
@@ -47,16 +47,6 @@ test "a half-filled fact says what it lacks" {
   tab.type("In", "Mwanda")
   tab.click("Add fact")
   expect tab.is_visible("Say how many people.") and tab.count(css(".facts li")) == 3
-}
-
-test "a fact whose village has gone meanwhile isn't dropped in silence" {
-  tab = open_part("Repeats")
-  tab.click("Answer for Tessero")
-  tab.type("People", "100")
-  remove(open_tab("/"), "Tessero")
-  tab.click("Add fact")
-  expect tab.is_visible("Choose the village where that number was counted.")
-  expect tab.value("People") == "100"
 }
 
 test "a fact that the ages rule out is challenged" {

@@ -1,9 +1,9 @@
-// The ticket's cases for the year to date, as an officer would enter them.
+// The year to date's range and headline, as an officer would enter and correct its quarters.
 import test_tabs { BrowserTab, css, open_tab, role }
-import ../rules/years { ridge_book, women }
+import ../rules/years { ridge_book }
 import ./driving {
   add_activity, add_village, count_women, enter, go_to, open_book, open_file_of, open_year, pick,
-  problems, question, range, range_in, year,
+  problems, range_in, year,
 }
 
 with test_tabs
@@ -78,17 +78,4 @@ test "correcting a quarter changes the year, and no other quarter" {
   enter(tab, "Population of Ridge", "")
   expect ranges(tab) == ["", "150", ""]
   expect problems(tab) == ["Ridge, Q1: Enter its population, since people attended there."]
-}
-
-test "the year follows another tab, and gives way to a quarter when only one is left" {
-  tab = open_book(ridge_book([women(200)]))
-  other = open_tab("/")
-  pick(other, "Start the next quarter")
-  go_to(tab, year)
-  count_women(other, "Clinic in Ridge", "150")
-  expect range(tab) == "200 to 350"
-  other.double_click("Undo")
-  expect range(tab) == "200" and not tab.is_visible(css(".quarters"))
-  other.click("Redo")
-  expect tab.texts(css(".quarters p")) == ["Q1 2027"] and question(tab) == ""
 }

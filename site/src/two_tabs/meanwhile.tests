@@ -7,7 +7,7 @@ import ../rules/changes
 import ../rules/form { Fact }
 import ../rules/yearbook { Link, Session, Yearbook }
 import ../rules/years { book_of, clinic, quarter_form, usual_bands, women }
-import ./driving {
+import ../views/driving {
   add_activity, add_file, add_village, count_women, enter, fill_in_fact, go_to, open_book, pick,
   replace_with, saved_book, stored_as, year,
 }
