@@ -1,7 +1,7 @@
-import test_tabs { css, open_tab, role }
+import test_tabs { BrowserTab, css, open_tab, role }
 import ../rules/changes
 import ../rules/form { Fact, Form }
-import ../rules/years { came_again, clinic, ridge, ridge_book, women }
+import ../rules/years { book_of, came_again, clinic, quarter_form, ridge, ridge_book, women }
 import ./driving {
   add_village, count_women, enter, fill_in_fact, go_to, open_book, open_year, pick, problems,
   question, range, range_in, saved_book, saved_sole_quarter, year,
@@ -102,6 +102,30 @@ test "a half-filled fact across quarters says what it lacks, and isn't lost with
   expect range(tab) == if is_added { "343 to 350" } else { "200 to 350" }
   tab.reload()
   expect tab.browser_messages().has("Leave site?") == not is_added
+}
+
+test "a half-filled fact says that its village was removed, and has it again after Undo" {
+  forms = [1, 2].map(number => quarter_form(number, ["Ridge", "Lake"], [("Clinic", women(200))]))
+  tab = open_year(book_of(forms))
+  fill_in_fact(tab, "Nobody", "Clinic in Q2", "Clinic in Q1", village: "Lake")
+  for quarter in ["Q1", "Q2"] {
+    go_to(tab, quarter)
+    tab.click("Remove Lake")
+  }
+
+  go_to(tab, year)
+  expect village_shown(tab) == "A village that was removed"
+  tab.click("Undo")
+  tab.click("Undo")
+  expect village_shown(tab) == "Lake"
+  tab.click("Add fact")
+  expect tab.texts(css(".facts p"))
+    == ["In Lake, nobody at Clinic in Q2 also came to Clinic in Q1."]
+}
+
+// What the "In" box reads, which needn't be its value.
+fn village_shown(tab: BrowserTab) -> Text {
+  tab.texts(css(".new-fact option[value='{tab.value("In")}']"))[0]
 }
 
 test "a double click on Remove takes just that fact across quarters" {

@@ -2,9 +2,9 @@
 import test_tabs { BrowserTab, css, open_tab, role }
 import ../rules/samples { line }
 import ../rules/yearbook { Yearbook }
-import ../rules/years { came_again, ridge_book, women }
+import ../rules/years { book_of, came_again, quarter_form, ridge_book, women }
 import ./driving {
-  add_village, count_women, fill_in_fact, go_to, open_book, open_year, pick, range, year,
+  add_village, count_women, enter, fill_in_fact, go_to, open_book, open_year, pick, range, year,
 }
 
 with test_tabs
@@ -119,4 +119,18 @@ test "the same women all year are new just once" {
     "Q3 2027: 200 (new: 0)",
     "Q4 2027: 200 (new: 0)",
   ]
+}
+
+test "new people don't narrow the year's range, which can pass a headline that they rule out" {
+  book = book_of([
+    quarter_form(1, ["Ridge"], [("Clinic", women(250)), ("Cash", women(250))], population: 300),
+    quarter_form(2, ["Ridge"], [("Clinic", women(200))], population: 400),
+    quarter_form(3, ["Ridge"], [("Clinic", women(200))], population: 400),
+  ])
+  tab = open_book(Yearbook { ..book, links: [2, 3].map(it => came_again(:everyone, first: it)) })
+  expect reported(tab)
+    == ["Q1 2027: 250 to 300 (new: 250 to 300)", "Q2 2027: 200 (new: 0)", "Q3 2027: 200 (new: 0)"]
+  enter(tab, "Your headline", "400")
+  expect range(tab) == "250 to 400"
+  expect tab.texts(css(".summary .verdict strong")) == ["In range, but not proven"]
 }

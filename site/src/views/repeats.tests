@@ -1,5 +1,7 @@
 import test_tabs { css, role }
-import ./driving { fill_in_fact, open_part, problems, range }
+import ../rules/changes { set_count }
+import ../rules/years { book_of, quarter_form, women }
+import ./driving { fill_in_fact, open_book, open_part, problems, range }
 
 with test_tabs
 
@@ -26,6 +28,35 @@ test "answering the most open question narrows the range" {
   tab.type("People", "100")
   tab.click("Add fact")
   expect range(tab) == "2,005 to 2,395"
+}
+
+test "the three widest villages are asked about, and the population can rule out an answer" {
+  counts = [("Ridge", 200, 120), ("Lake", 200, 150), ("Hill", 200, 50), ("Ford", 400, 380)]
+  var form = quarter_form(1, counts.map(it => it.0), [("Clinic", women(0)), ("Cash", women(0))])
+  for at, (_, at_clinic, at_cash) in counts {
+    set_count(edit form, form.villages[at].id, form.activities[0].id, women(at_clinic))
+    set_count(edit form, form.villages[at].id, form.activities[1].id, women(at_cash))
+  }
+
+  tab = open_book(book_of([form]))
+  expect range(tab) == "1,000 to 1,420"
+  tab.click(role(:tab, "Repeats"))
+  expect tab.texts(css(".questions p"))
+    == ["Lake", "Ridge", "Ford"].map(it => "In {it}, how many came to both Clinic and Cash?")
+  expect tab.texts(css(".questions small"))
+    == [150, 120, 380].map(it => "Those two registers allow 0 to {it}.")
+
+  tab.click("Answer for Ford")
+  tab.type("People", "100")
+  tab.click("Add fact")
+  expect range(tab) == ""
+    and problems(tab) == [
+      "Ford: With the facts about repeats, the registers need at least 680 people, but the "
+        + "population is 500.",
+    ]
+  tab.click(role(:tab, "Villages"))
+  expect tab.texts(css(".reached"))
+    == ["No range yet", "No range yet", "No range yet", "Check its figures"]
 }
 
 test "a fact about every village is added once, however often the button is pressed" {

@@ -3,7 +3,8 @@ import json
 import test_tabs { css, open_tab }
 import ../rules/years { book_of, quarter_form, women }
 import ./driving {
-  add_file, add_village, count_women, go_to, open_book, open_file_of, range_in, table_rows, year,
+  add_file, add_village, count_women, enter, go_to, open_book, open_file_of, range_in, saved_book,
+  table_rows, year,
 }
 
 with test_tabs
@@ -25,6 +26,16 @@ test "a second space doesn't make a second village" {
   expect tab.screen().contains("is already on the form.") and tab.count(css(".villages li")) == 1
   add_village(tab, "OldFerry")
   expect tab.count(css(".villages li")) == 2
+}
+
+test "however it's spaced, another quarter's village can be added, but its name can't be taken" {
+  tab = open_book(book_of([quarter_form(1, ["Ridge", "Old Ferry"]), quarter_form(2, ["Ridge"])]))
+  enter(tab, "Name of Ridge", "old  ferry")
+  expect tab.is_visible("Another quarter has a different village called “Old Ferry”.")
+  expect tab.value("Name of Ridge") == "Ridge"
+  add_village(tab, "old  ferry")
+  expect saved_book(tab).latest().villages.map(it => it.name) == ["Ridge", "Old Ferry"]
+  expect tab.value("Name of Old Ferry") == "Old Ferry"
 }
 
 test "a form that was saved with both spellings keeps two villages, and can be changed" {

@@ -1,7 +1,10 @@
 import json
 import test_tabs { css, open_tab }
 import ../rules/samples { fifty_came_to_both }
-import ./driving { add_village, enter, was_stored_as, open_file_of, pick, range, remove, stored_as }
+import ../rules/years { book_of, quarter_form }
+import ./driving {
+  add_village, enter, open_book, open_file_of, pick, range, remove, stored_as, was_stored_as,
+}
 
 with test_tabs
 
@@ -13,6 +16,16 @@ test "Undo brings back a village with its counts and facts, and Redo removes it 
   expect range(tab) == "1,980 to 2,495"
   tab.click("Redo")
   expect range(tab) == "1,000 to 1,385"
+}
+
+test "Undo keeps just the last 100 changes" {
+  set_time_limit(120s)
+  tab = open_book(book_of([quarter_form(1, ["Ridge"])]))
+  for population in 501..=601 { enter(tab, "Population of Ridge", "{population}") }
+
+  for _ in 0..100 { tab.click("Undo") }
+
+  expect tab.is_disabled("Undo") and tab.value("Population of Ridge") == "501"
 }
 
 test "a form that has been changed isn't replaced without asking" {

@@ -1,6 +1,9 @@
 import test_tabs { BrowserTab, css, open_tab, role }
+import ../rules/ages { read_bands }
+import ../rules/changes { add_activity, add_fact, set_count }
+import ../rules/form { Fact, Form }
 import ../rules/samples { line }
-import ../rules/years { came_again, ridge_book, women }
+import ../rules/years { book_of, came_again, quarter_form, ridge, ridge_book, women }
 import ../rules/yearbook { Link }
 import ./driving { count_women, enter, go_to, open_book, open_year, pick, range, table_rows, year }
 
@@ -32,6 +35,23 @@ test "the year's report has the figures that were worked out by hand" {
   expect year_wording.assumptions.all(it => tab.is_visible(it))
 }
 
+test "the year's report names each officer once, and either report says when it has no facts" {
+  var book = ridge_book([women(200), women(150), women(100)])
+  for at, officer in ["Team A", "Team B", "Team A"] {
+    book.quarters[at] = Form { ..book.quarters[at], project: "Upland", officer }
+  }
+
+  tab = open_book(book)
+  tab.click(role(:tab, "Report"))
+  expect tab.texts(css(".byline")) == ["Upland · Team A"]
+  expect tab.is_visible(
+    "Nothing was recorded, so the range rests on ages, sexes and populations alone."
+  )
+  go_to(tab, year)
+  expect range(tab) == "200 to 450" and tab.texts(css(".byline")) == ["Upland · Team A · Team B"]
+  expect tab.is_visible("None was recorded, so nothing is assumed about who came back.")
+}
+
 test "girls in one quarter and boys in another are each under their sex" {
   tab = open_year(ridge_book([line(100, :female, "0-4"), line(80, :male, "0-4")]))
   expect table_rows(tab, "The lower bound by sex")
@@ -56,6 +76,29 @@ test "the working goes by registers when several facts take people off" {
   tab = open_year(Yearbook { ..ridge_book([women(200), women(150), women(90)]), links: chain })
   expect tab.texts(css(".working .upper small"))
     == ["150, less 150 also at Clinic in Q1", "90, less 90 also at Clinic in Q2"]
+}
+
+// The year's search doesn't follow so long a chain of facts, though the quarter's does.
+test "the working goes by a quarter's own bounds when they say more than the year's registers" {
+  var form = quarter_form(1, ["Ridge"])
+  for age in 0..12 {
+    band = "{age}-{age + 1}"
+    id = add_activity(edit form, "Aged {band}", read_bands(band))
+    set_count(edit form, ridge, id, line(10, :female, band))
+  }
+
+  ids = form.activities.map(it => it.id)
+  for at in 1..12 {
+    add_fact(edit form, Fact { share: :nobody, first: ids[at - 1], second: ids[at] })
+  }
+
+  tab = open_book(book_of([form]))
+  expect range(tab) == "120"
+  pick(tab, "Start the next quarter")
+  go_to(tab, year)
+  expect range(tab) == "120"
+    and working(tab).join(" | ")
+      == "Lower bound for Q1 | 120 | At least | 120 | Upper bound for Q1 | 120 | At most | 120"
 }
 
 test "the year's report is printed, downloaded and copied with its challenge" {
