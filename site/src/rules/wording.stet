@@ -130,6 +130,18 @@ pub fn explain_refusal(refusal: Refusal) -> Text {
 
 fn state_year(year: Int?) -> Text { year.map(it => "is for {it}") else "has no year" }
 
+// Says where a step of Undo or Redo made its change, if that's one place and it isn't the one
+// that's shown. `shown` is the id of the open quarter, or none for the year.
+pub fn point_to_change(before: Yearbook, after: Yearbook, shown: Int?) -> Text? {
+  changed = before.quarters.filter(was => after.quarter(was.id) is some(now) and now != was)
+  if changed is [only] and only.id != shown { return "That changed Q{only.quarter}." }
+  if before.quarters == after.quarters and shown is not none {
+    return "That changed the year to date."
+  }
+
+  none
+}
+
 pub const counts_not_saved =
   "Your counts weren't saved. Another tab has removed their register, or replaced the form."
 

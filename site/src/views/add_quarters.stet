@@ -7,6 +7,7 @@ import ../rules/changes { Refusal }
 import ../rules/merging { add_quarters, check_file, unmatched }
 import ../rules/wording { explain_refusal, not_a_form }
 import ../rules/yearbook { Yearbook, read_yearbook }
+import ../saving
 import ../state
 
 // The value of the option for another village. A village's own is "=" and then its name.
@@ -24,7 +25,7 @@ pub view AddQuarters(on.close) {
     text = await Files.read_text(chosen)
     @refusal = not_a_form
     opened = read_yearbook(text else return) else return
-    state.catch_up()
+    saving.catch_up()
     check_file(state.book, opened) catch reason { return refuse(reason) }
     @refusal = ""
     if unmatched(state.book, opened).is_empty() { add(opened, Map()) } else { @file = opened }
@@ -87,7 +88,7 @@ view Matches(file: Yearbook, refusal: Str, on.done: Map<Text, Text?>, on.cancel)
   task keep_answers {
     run while not @chosen.is_empty()
 
-    await state.ask_before_leaving()
+    await saving.ask_before_leaving()
   }
 
   fn choice_for(name: Str) -> Text {

@@ -1,5 +1,5 @@
 // Keeps what's half filled in with the quarter, or the form, that it was typed for.
-import ../state
+import ../saving
 
 // `shown` is the draft in the boxes, and `owner` is the id of the open quarter or form. When that
 // changes, the draft is put aside, and `on.swap` has the one to show in its place. Even a form that
@@ -27,6 +27,6 @@ pub helper drafts<T: Copy + Owned>(
   task keep_drafts {
     run while is_begun(shown) or owners.any(id => @put_aside.has(id))
 
-    await state.ask_before_leaving()
+    await saving.ask_before_leaving()
   }
 }

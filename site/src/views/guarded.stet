@@ -1,7 +1,7 @@
 // Has the browser ask before what's been typed over a saved value is lost.
 import unicode
 import ../rules/ages { Bands, read_bands }
-import ../state
+import ../saving
 
 pub type Saved = text(Text) | name(Text) | number(Int?) | bands(Bands)
 
@@ -24,7 +24,7 @@ pub view Guarded(saved: Saved, children: view()) {
   task keep_entry {
     run while @is_unsaved
 
-    await state.ask_before_leaving()
+    await saving.ask_before_leaving()
   }
 
   <div

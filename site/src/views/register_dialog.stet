@@ -8,6 +8,7 @@ import ../rules/changes
 import ../rules/form { Activity, Form, Village }
 import ../rules/register { Headcount, Line, Register, Sex }
 import ../rules/wording
+import ../saving
 import ../state
 import ./figures { one_page }
 
@@ -96,11 +97,11 @@ view RegisterDialog(village: Village, activity: Activity, on.close) {
     restart on @changed.is_empty()
 
     @has_changes = not @changed.is_empty()
-    if @has_changes { await state.ask_before_leaving() }
+    if @has_changes { await saving.ask_before_leaving() }
   }
 
   fn save() {
-    state.catch_up()
+    saving.catch_up()
     if @register is none { return }
 
     (village_id, activity_id, lines) = (village.id, activity.id, copy @changed)

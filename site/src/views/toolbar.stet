@@ -7,11 +7,13 @@ import uploads
 import widgets/dialog
 import widgets/menus
 import widgets/toasts
+import ../history
 import ../rules/example { example }
 import ../rules/form { Form, Year }
 import ../rules/wording
 import ../rules/year_changes
 import ../rules/yearbook { Yearbook, read_yearbook }
+import ../saving
 import ../state
 import ./add_quarters { AddQuarters }
 
@@ -23,8 +25,8 @@ pub view Toolbar() {
       class="ghost icon"
       aria-label="Undo"
       data-tip="Undo"
-      disabled={not state.can_undo}
-      on.click={state.step_back()}
+      disabled={not history.can_undo}
+      on.click={take_step(history.step_back)}
     >
       <Icon name={icons.undo_2}/>
     </button>
@@ -32,8 +34,8 @@ pub view Toolbar() {
       class="ghost icon"
       aria-label="Redo"
       data-tip="Redo"
-      disabled={not state.can_redo}
-      on.click={state.step_forward()}
+      disabled={not history.can_redo}
+      on.click={take_step(history.step_forward)}
     >
       <Icon name={icons.redo_2}/>
     </button>
@@ -65,7 +67,7 @@ pub view Welcome() {
   if not state.form.is_example { return }
   <div class="welcome">
     <p>
-      if state.is_unreadable {
+      if saving.is_unreadable {
         <b>"The form that was saved in this browser couldn't be read, so this is the example."</b>
       } else {
         <b>"Add up attendance, and you can “reach” more people than live there."</b>
@@ -77,6 +79,13 @@ pub view Welcome() {
       "Hide"
     </button>
   </div>
+}
+
+// What Undo or Redo changed may not be on the screen.
+fn take_step(step: fn() -> Bool) {
+  before = copy state.book
+  if not step() { return }
+  toasts.show(wording.point_to_change(before, state.book, state.shown_quarter) else return)
 }
 
 fn save_file() {
@@ -107,7 +116,7 @@ fn start_blank() {
 action start_next_quarter() {
   skip if running
 
-  state.catch_up()
+  saving.catch_up()
   (next, fresh) = (year_changes.next_quarter(state.book), state.fresh_id())
   is_started = if state.book.latest().quarter < 4 {
     state.change_year(book => year_changes.start_next_quarter(edit book, fresh))

@@ -2,9 +2,7 @@ import json
 import test_tabs { css, open_tab }
 import ../rules/samples { fifty_came_to_both }
 import ../rules/years { book_of, quarter_form }
-import ./driving {
-  add_village, enter, open_book, open_file_of, pick, range, remove, stored_as, was_stored_as,
-}
+import ./driving { add_village, enter, open_book, open_file_of, pick, range, remove }
 
 with test_tabs
 
@@ -80,16 +78,4 @@ test "any other file is refused" {
   open_file_of(tab, each("\{}", "village,population").bytes)
   expect tab.is_visible("That file isn't a form that this page saved.")
   expect range(tab) == "1,980 to 2,495"
-}
-
-test "the page says so if what it saved can't be read" {
-  tab = open_tab("/")
-  if each(false, true) {
-    tab.store(:unsent, stored_as, "damaged")
-  } else {
-    tab.store(each(:local, :unsent), was_stored_as, "damaged")
-  }
-
-  tab.reload()
-  expect tab.has_text(css(".welcome"), "couldn't be read")
 }

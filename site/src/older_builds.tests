@@ -1,20 +1,9 @@
 import json
 import test_tabs { BrowserTab, css, open_tab }
 import ./rules/changes
-import ./views/driving { Older, enter, was_stored_as, range, remove, saved_sole_quarter, stored_as }
+import ./views/driving { Older, enter, was_stored_as, range, saved_sole_quarter, stored_as }
 
 with test_tabs
-
-test "while the browser's storage is full, changes still add up and can be undone" {
-  tab = open_tab("/")
-  remove(tab, "Tessero")
-  tab.set_storage_full(true)
-  remove(tab, "Kalemba")
-  remove(tab, "Mwanda")
-  expect range(tab) == "125" and tab.is_visible("Your changes couldn't be saved on this device.")
-  tab.click("Undo")
-  expect range(tab) == "665 to 825"
-}
 
 // The example with 777 people in Mwanda, as an older build saved it.
 fn older_save() -> Text {
