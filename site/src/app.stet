@@ -4,6 +4,7 @@ import widgets/dialog
 import widgets/tabs
 import widgets/toasts
 import widgets/tooltips
+import ./consent
 import ./rules/changes
 import ./rules/losses
 import ./rules/year_changes
@@ -23,11 +24,11 @@ const config = site.Config { base: "./" }
 
 // A removal or a change of bands loses no count or fact without a yes, wherever on the page it's
 // made.
-claim before state.carry_out(_, _, agreed) { agreed.is_empty() or dialog.confirm returned true }
-claim never uses losses.make_cut except [state.carry_out]
-claim never uses changes.remove_village except [losses.loss_from, state.carry_out]
-claim never uses changes.remove_activity except [losses.loss_from, state.carry_out]
-claim never uses changes.set_bands except [losses.loss_from, state.carry_out]
+claim before consent.carry_out(_, _, agreed) { agreed.is_empty() or dialog.confirm returned true }
+claim never uses losses.make_cut except [consent.carry_out]
+claim never uses changes.remove_village except [losses.loss_from, consent.carry_out]
+claim never uses changes.remove_activity except [losses.loss_from, consent.carry_out]
+claim never uses changes.set_bands except [losses.loss_from, consent.carry_out]
 
 // Nor does a new year take the old one's quarters.
 claim before year_changes.start_next_year(_, _, _) { dialog.confirm returned true }

@@ -1,17 +1,12 @@
-// The year's quarters, the one that's open, and what follows from them.
-import widgets/dialog
+// The year, the quarter that's open in this tab, and the ways to change them.
 import widgets/toasts
 import ./history
 import ./rules/changes { Refusal }
 import ./rules/example { example }
 import ./rules/form { Form }
-import ./rules/losses { Cut, Loss }
-import ./rules/reach { problems_in, reach_of }
 import ./rules/register { Headcount }
 import ./rules/wording
 import ./rules/year_changes { FreshId }
-import ./rules/year_problems { year_problems_in }
-import ./rules/year_reach { year_reach_of }
 import ./rules/yearbook { Yearbook }
 import ./saving
 
@@ -42,27 +37,9 @@ task stay_in_quarter {
 }
 
 pub live form = @book.quarter(@opened) else @book.latest()
-pub live reach = reach_of(@form)
-pub live problems = if @reach is none { problems_in(@form) } else { [] }
-
-// The year is worked out only while it's shown, so that it can't slow the entering of counts.
-live year_figures: Yearbook? = if @is_year_open {
-  Yearbook { ..@book, headline: none }
-} else {
-  none
-}
-
-pub live year_reach = if @year_figures is some(figures) { year_reach_of(figures) } else { none }
-
-pub live year_problems = if @year_figures is some(figures) and @year_reach is none {
-  year_problems_in(figures)
-} else {
-  []
-}
 
 // These are the open quarter's, or else the year's.
 pub live period = if @is_year_open { @book.period() } else { @form.period() }
-pub live totals = if @is_year_open { @year_reach?.totals() } else { @reach?.totals() }
 pub live headline = if @is_year_open { @book.headline } else { @form.headline }
 
 // Makes a change to the year, and saves it. A change that's refused leaves the year as it was, and
@@ -104,31 +81,7 @@ pub fn change_details(make_change: pure fn(edit Form)) {
   change_year(book => year_changes.change_details(edit book, make_change))
 }
 
-fn explain(refusal: Refusal) { toasts.show(wording.explain_refusal(refusal), kind: :error) }
-
-// Makes a change to a quarter that could take counts or facts with it, and asks first if it would.
-pub action propose(quarter: Int, cut: Cut) {
-  queue if running
-
-  saving.catch_up()
-  loss = losses.loss_from(@book, quarter, cut) catch refusal { return explain(refusal) }
-  if not loss.is_empty() {
-    warning = wording.warn_of(@book, quarter, cut, loss)
-    is_sure = await dialog.confirm(
-      warning.title,
-      warning.detail,
-      accept: warning.accept,
-      is_destructive: true,
-    )
-    if not is_sure { return }
-  }
-
-  carry_out(quarter, cut, loss)
-}
-
-fn carry_out(quarter: Int, cut: Cut, agreed: Loss) {
-  change_year(book => losses.make_cut(edit book, quarter, cut, agreed))
-}
+pub fn explain(refusal: Refusal) { toasts.show(wording.explain_refusal(refusal), kind: :error) }
 
 // Whether there's nothing to lose.
 pub fn has_only_example() -> Bool {

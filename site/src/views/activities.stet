@@ -1,5 +1,6 @@
 // The activities, each with the age bands that its registers use.
 import icons { Icon }
+import ../consent
 import ../rules/ages { write_bands }
 import ../rules/changes
 import ../rules/form { Activity }
@@ -41,7 +42,7 @@ view ActivityRow(activity: Activity) {
         aria-label="Age bands of {activity.name}"
         placeholder="No ages recorded"
         value={write_bands(activity.bands)}
-        on.change={state.propose(
+        on.change={consent.propose(
           state.form.id,
           :set_bands(activity.id, typed_bands(value) else return),
         )}
@@ -51,7 +52,7 @@ view ActivityRow(activity: Activity) {
       class="ghost icon"
       aria-label="Remove {activity.name}"
       data-tip="Remove, with its counts"
-      on.click={state.propose(state.form.id, :remove_activity(activity.id))}
+      on.click={consent.propose(state.form.id, :remove_activity(activity.id))}
     >
       <Icon name={icons.trash_2}/>
     </button>

@@ -1,6 +1,7 @@
 // The third part of the form: whatever is known about people who came to more than one activity.
 import icons { Icon }
 import widgets/toasts
+import ../results
 import ../rules/changes
 import ../rules/form { Fact, Form, Share }
 import ../rules/questions { Question, open_questions }
@@ -170,7 +171,7 @@ view ActivityChoice(label: Str, edit chosen: Int?) {
 }
 
 view Questions(on.answer: Question) {
-  live questions = if state.reach is some(reach) { open_questions(reach) } else { [] }
+  live questions = if results.reach is some(reach) { open_questions(reach) } else { [] }
 
   if @questions.is_empty() { return }
   <section class="sheet">

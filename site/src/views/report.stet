@@ -1,5 +1,6 @@
 // The report that's sent on, which explains the overlap.
 import browser
+import ../results
 import ../rules/form { Form }
 import ../rules/reach { Reach }
 import ../rules/spreadsheet { report_csv }
@@ -17,7 +18,7 @@ import ./village_working { VillageWorking }
 pub view Report() {
   form = state.form
 
-  if state.reach is some(reach) and not reach.places.is_empty() {
+  if results.reach is some(reach) and not reach.places.is_empty() {
     <Sharing
       on.download={Files.download(File([report_csv(form, reach)], form.file_name("csv")))}
       on.copy_summary={sharing.copy_paragraphs(wording.summarize(form, reach.totals()))}
@@ -50,7 +51,7 @@ pub view Report() {
 pub view NoReport() {
   <section class="sheet">
     <h2>"Report"</h2>
-    if state.totals is none {
+    if results.totals is none {
       <Problems/>
     } else {
       <p class="empty">"There's nothing to report until some attendance is entered."</p>

@@ -1,6 +1,7 @@
 // The panel beside the form, which has the bounds and checks the headline. It's about the open
 // quarter, or else the year.
 import icons { Icon }
+import ../results
 import ../rules/headline { judge }
 import ../rules/register { Headcount }
 import ../rules/totals { Totals }
@@ -15,7 +16,7 @@ pub view Summary() {
     <h2 class="eyebrow">
       "Different people reached" if state.has_several { " in {state.period}" }
     </h2>
-    match state.totals {
+    match results.totals {
       none => <Problems/>
       some(totals) if totals.villages == 0 => <p class="muted">
         "Add a village, an activity and its attendance, and the range will show here."
@@ -32,7 +33,7 @@ pub view Summary() {
 // On a narrow screen the summary is under the form, so this keeps the range in sight.
 pub view Glance() {
   <button class="glance primary" on.click={Window.scroll_to("summary")}>
-    if state.totals is some(totals) {
+    if results.totals is some(totals) {
       <span>"People reached: "<b>{wording.range(totals.lower, totals.upper)}</b></span>
       if state.headline is some(headline) and judge(headline, totals).is_challenged {
         <span class="badge danger">"Check headline"</span>
@@ -47,13 +48,13 @@ pub view Problems() {
   <div class="verdict challenged" role="alert">
     <strong><Icon name={icons.triangle_alert}/>"No range until this is put right"</strong>
     if state.is_year_open {
-      for at, problem in state.year_problems key at {
+      for at, problem in results.year_problems key at {
         <p class="problem">
           <b>"{problem.village}, {list_quarters(problem.quarters)}: "</b>{problem.reason}
         </p>
       }
     } else {
-      for problem in state.problems {
+      for problem in results.problems {
         village = state.form.village(problem.id) else continue
         <p class="problem">
           <b>"{village.name}: "</b>{wording.explain_conflict(state.form, village, problem.conflict)}

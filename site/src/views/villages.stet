@@ -1,5 +1,7 @@
 // The first part of the form: the project, and the villages where it works.
 import icons { Icon }
+import ../consent
+import ../results
 import ../rules/bounds { Bounds }
 import ../rules/changes
 import ../rules/form { Quarter, Village }
@@ -36,7 +38,7 @@ pub view Villages() {
 }
 
 view VillageCard(village: Village) {
-  live place = state.reach?.places.first_where(it => it.id == village.id)
+  live place = results.reach?.places.first_where(it => it.id == village.id)
 
   fn rename(name: Text) {
     (quarter, id) = (state.form.id, village.id)
@@ -52,7 +54,7 @@ view VillageCard(village: Village) {
         class="ghost icon"
         aria-label="Remove {village.name}"
         data-tip="Remove, with its counts"
-        on.click={state.propose(state.form.id, :remove_village(village.id))}
+        on.click={consent.propose(state.form.id, :remove_village(village.id))}
       >
         <Icon name={icons.trash_2}/>
       </button>
@@ -73,7 +75,7 @@ view VillageCard(village: Village) {
       <p class="reached">
         <b>{wording.range(place.bounds.lower.people, place.bounds.upper.people)}</b>" reached"
       </p>
-    } else if state.problems.any(problem => problem.id == village.id) {
+    } else if results.problems.any(problem => problem.id == village.id) {
       <p class="reached danger">"Check its figures"</p>
     } else if is_served(village) {
       <p class="reached muted">"No range yet"</p>

@@ -1,5 +1,6 @@
 // The report for the year to date, which explains why it isn't the quarters added up.
 import browser
+import ../results
 import ../rules/spreadsheet { year_report_csv }
 import ../rules/working { year_lower_terms, year_upper_terms }
 import ../rules/year_newcomers { new_by_quarter }
@@ -13,7 +14,7 @@ import ./sharing { Sharing }
 import ./village_working { VillageWorking }
 
 pub view YearReport() {
-  if state.year_reach is some(year) and not year.places.is_empty() {
+  if results.year_reach is some(year) and not year.places.is_empty() {
     <Article book={state.book} year={year}/>
   } else {
     <NoReport/>

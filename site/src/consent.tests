@@ -1,10 +1,10 @@
 // Counts and facts go only when that's been agreed to.
 import test_tabs { BrowserTab, open_tab, role }
-import ../rules/ages { read_bands }
-import ../rules/changes
-import ../rules/districts { Eighth, Inquiry, Resident, Third, honest_form }
-import ../rules/form { Form }
-import ./driving { enter, question, saved_sole_quarter, store_form }
+import ./rules/ages { read_bands }
+import ./rules/changes
+import ./rules/districts { Eighth, Inquiry, Resident, Third, honest_form }
+import ./rules/form { Form }
+import ./views/driving { enter, question, saved_sole_quarter, store_form }
 
 with test_tabs
 
