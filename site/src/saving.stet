@@ -3,8 +3,8 @@ import router
 import storage
 import ./history
 import ./older_builds
-import ./rules/changes { Refusal }
 import ./rules/example { example }
+import ./rules/refusal { Refusal }
 import ./rules/yearbook { Yearbook, read_yearbook }
 
 const key = "people-reached-year"

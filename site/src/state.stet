@@ -1,9 +1,9 @@
 // The year, the quarter that's open in this tab, and the ways to change them.
 import widgets/toasts
 import ./history
-import ./rules/changes { Refusal }
 import ./rules/example { example }
 import ./rules/form { Form }
+import ./rules/refusal { Refusal }
 import ./rules/register { Headcount }
 import ./rules/wording
 import ./rules/year_changes { FreshId }

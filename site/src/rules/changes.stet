@@ -1,27 +1,20 @@
 // Every way in which the form's villages, activities, counts and facts can be changed.
-import unicode
 import ./ages { Ages, Bands, share_no_age }
-import ./form { Activity, Fact, Form, Quarter, Village, Year, village_key }
+import ./form { Activity, Fact, Form, Village, Year }
+import ./naming { name_activity, name_new_village }
+import ./refusal { Refusal }
 import ./register { Headcount, Line, Register, Sex, people_where }
 
-pub type Refusal =
-  | blank_name
-  | name_taken(Text)
-  | name_elsewhere(Text)
-  | too_many_people
-  | more_to_lose
-  | quarter_taken(Quarter)
-  | form_gone
-  | quarter_gone
-  | quarters_changed
-  | other_year(file: Year?, form: Year?)
-  | unmatched(Text)
-  | same_village(Text, Text)
-
-pub fn add_village(edit form: Form, name: Str, population: Headcount?) -> ignorable Int {
+// `in_year` has the names of the villages in all the year's quarters.
+pub fn add_village(
+  edit form: Form,
+  name: Str,
+  population: Headcount?,
+  in_year: [Text] = [],
+) -> ignorable Int {
   claim if (old form).holds_together() { form.holds_together() }
 
-  checked = check_name(name, form.villages.map(it => it.name), village_key)
+  checked = name_new_village(name, form.villages.map(it => it.name), in_year)
   id = next_id(edit form)
   form.villages.push(Village { id, name: checked, population })
   id
@@ -45,7 +38,7 @@ pub fn remove_village(edit form: Form, id: Int) {
 pub fn add_activity(edit form: Form, name: Str, bands: Bands) -> ignorable Int {
   claim if (old form).holds_together() { form.holds_together() }
 
-  checked = check_name(name, form.activities.map(it => it.name), unicode.name_key)
+  checked = name_activity(name, form.activities.map(it => it.name))
   id = next_id(edit form)
   form.activities.push(Activity { id, name: checked, bands })
   id
@@ -55,7 +48,7 @@ pub fn rename_activity(edit form: Form, id: Int, name: Str) {
   claim if (old form).holds_together() { form.holds_together() }
 
   others = form.activities.filter(it => it.id != id).map(it => it.name)
-  checked = check_name(name, others, unicode.name_key)
+  checked = name_activity(name, others)
   for edit activity in form.activities {
     if activity.id == id { activity.name = checked }
   }
@@ -221,15 +214,6 @@ pub fn start_next_quarter(edit form: Form) {
   form.facts.clear()
   form.headline = none
   for edit village in form.villages { village.registers.clear() }
-}
-
-// A village that was listed twice would have its people counted twice.
-pub fn check_name(typed: Str, others: List<Text>, key_of: fn(Str) -> Text) -> Text {
-  name: Text = unicode.trim(typed)
-  if name.is_empty() { fail Refusal.blank_name }
-  wanted = key_of(name)
-  if others.any(other => key_of(other) == wanted) { fail Refusal.name_taken(name) }
-  name
 }
 
 // A file may have no new ids left, and then it gets the first that isn't in use.

@@ -1,7 +1,7 @@
 // What the field officer enters for one quarter.
 import json { Json }
-import unicode
 import ./ages { Bands }
+import ./naming { are_distinct }
 import ./register { Headcount, Line, Register }
 
 pub type Quarter = Int where 1 <= it <= 4
@@ -162,16 +162,6 @@ pub fn Form.is_whole(self) -> Bool {
     and are_distinct(@activities.map(it => it.name))
     and @villages.all(village => @has_boxes_for(village))
     and @facts.all(fact => @knows_parts_of(fact))
-}
-
-// Two names are the same village's if they differ only in capitals, or in the runs of spaces
-// between their words.
-pub fn village_key(name: Str) -> Text { unicode.name_key(unicode.words(name).join(" ")) }
-
-// This asks less than `village_key`, since older builds let in villages that differ only in their
-// spaces, and those forms still open.
-pub fn are_distinct(names: [Text]) -> Bool {
-  Set.of(names.map(name => unicode.name_key(name))).size == names.size
 }
 
 fn Form.has_boxes_for(self, village: Village) -> Bool {

@@ -1,7 +1,8 @@
 // The changes that take counts or facts with them, and what each would take.
 import ./ages { Bands }
-import ./changes { Refusal }
+import ./changes
 import ./form { Fact, Form }
+import ./refusal { Refusal }
 import ./register { Line }
 import ./year_changes { changes_only, place_of }
 import ./yearbook { Link, Yearbook }

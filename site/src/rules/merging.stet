@@ -1,7 +1,6 @@
 // Adds the quarters of a saved file to a year.
-import unicode
-import ./changes { Refusal }
-import ./form { village_key }
+import ./naming { match_villages }
+import ./refusal { Refusal }
 import ./year_changes { FreshId, change_details, give_new_ids, rename_villages }
 import ./yearbook { Yearbook }
 
@@ -17,29 +16,11 @@ pub fn check_file(book: Yearbook, file: Yearbook) {
   }
 }
 
-// The year's name for each of the file's villages that matches one. Either may be an older build's,
-// with two villages that differ only in their spaces. So those that are spaced alike are paired
-// first, and none is paired twice.
-fn matches(book: Yearbook, file: Yearbook) -> Map<Text, Text> {
-  var found = Map<Text, Text>()
-  pair_up(edit found, book, file, unicode.name_key)
-  pair_up(edit found, book, file, village_key)
-  found
-}
-
-fn pair_up(edit found: Map<Text, Text>, book: Yearbook, file: Yearbook, key_of: fn(Str) -> Text) {
-  taken = Set.of(found.values())
-  var free = book.village_names().filter(it => not taken.has(it)).map(it => (key_of(it), it))
-  for name in file.village_names().filter(it => not found.has(it)) {
-    wanted = key_of(name)
-    found[name] = free.remove(free.find_where(it => it.0 == wanted) else continue).1
-  }
-}
-
 // The file's villages whose names match none of the year's.
 pub fn unmatched(book: Yearbook, file: Yearbook) -> List<Text> {
-  matched = matches(book, file)
-  file.village_names().filter(name => not matched.has(name))
+  names = file.village_names()
+  matched = match_villages(names, book.village_names())
+  names.filter(name => not matched.has(name))
 }
 
 // `answers` has the year's name for each unmatched village, or none if it's another village.
@@ -69,9 +50,10 @@ pub fn add_quarters(
 // What each of the file's villages will be called. Another tab may have renamed or removed one of
 // the year's since the answers were given.
 fn new_names(book: Yearbook, file: Yearbook, answers: Map<Text, Text?>) -> Map<Text, Text> {
-  (matched, known) = (matches(book, file), Set.of(book.village_names()))
+  (ours, theirs) = (book.village_names(), file.village_names())
+  (matched, known) = (match_villages(theirs, ours), Set.of(ours))
   var names = Map<Text, Text>(), taken_by = Map<Text, Text>()
-  for name in file.village_names() {
+  for name in theirs {
     new_name = matched.get(name) else match answers.get(name) {
       some(none) => name
       some(some(answer)) if known.has(answer) => answer

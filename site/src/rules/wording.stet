@@ -1,9 +1,10 @@
 // The sentences in which the page gives its findings.
 import ./bounds { Conflict }
-import ./changes { Refusal, ages_lost }
+import ./changes { ages_lost }
 import ./form { Fact, Form, Share, Village }
 import ./headline { judge }
 import ./losses { Cut, Loss }
+import ./refusal { Refusal }
 import ./totals { Totals }
 import ./year_evidence { Seat }
 import ./yearbook { Yearbook }

@@ -1,7 +1,8 @@
 // The changes that concern more than one quarter. Those within a quarter are in changes.stet.
-import unicode
-import ./changes { Refusal }
-import ./form { Form, Quarter, Village, village_key }
+import ./changes
+import ./form { Form, Quarter, Village }
+import ./naming { name_renamed_village }
+import ./refusal { Refusal }
 import ./register { Headcount }
 import ./yearbook { Link, Session, Yearbook }
 
@@ -48,34 +49,22 @@ pub fn renumber(edit book: Yearbook, id: Int, number: Quarter) {
   book.quarters.sort_by(it => it.quarter)
 }
 
-// A village that another quarter has is added as it's spelled there.
 pub fn add_village(edit book: Yearbook, quarter: Int, typed: Str, population: Headcount?) {
   claim changes_only(quarter, old book, book)
 
   at = place_of(book, quarter)
-  checked = changes.check_name(typed, book.quarters[at].villages.map(it => it.name), village_key)
-  name = book.village_called(checked) else checked
-  changes.add_village(edit book.quarters[at], name, population)
+  in_year = book.village_names()
+  changes.add_village(edit book.quarters[at], typed, population, in_year)
 }
 
-// Taking the name of a village in any quarter would make the two into one.
+// The new name goes to every quarter.
 pub fn rename_village(edit book: Yearbook, quarter: Int, village: Int, typed: Str) {
   claim book.quarters.size == (old book).quarters.size
   claim every at, was in (old book).quarters { differs_in_names(was, book.quarters[at]) }
 
   form = book.quarters[place_of(book, quarter)]
   was = copy (form.village(village) else return).name
-
-  // Its capitals can change even if an older build let in another that differs only in its spaces.
-  is_recased = unicode.name_key(typed) == unicode.name_key(was)
-  others = book.village_names().filter(it => it != was and not is_recased)
-  here = Set.of(form.villages.map(it => it.name))
-  name = changes.check_name(typed, others.filter(it => here.has(it)), village_key)
-  wanted = village_key(name)
-  if others.first_where(it => village_key(it) == wanted) is some(other) {
-    fail Refusal.name_elsewhere(other)
-  }
-
+  name = name_renamed_village(was, typed, form.villages.map(it => it.name), book.village_names())
   rename_villages(edit book, Map.of([was], it => (it, name)))
 }
 

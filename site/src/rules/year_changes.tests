@@ -51,6 +51,14 @@ test "a village that's added under another quarter's name is that village" {
   expect names_in(book) == ["Ridge, Lake End", "Ridge, Lake End"]
 }
 
+test "a village that a hand-made file has with spaces round its name is added as that village" {
+  var book = ridge_book()
+  add_village(edit book, 0, "Lake", 300)
+  book.quarters[0].villages[1].name = " Lake "
+  add_village(edit book, 1, "lake", 300)
+  expect book.village_names() == ["Ridge", " Lake "] and book.is_whole()
+}
+
 test "a village can't take the name of another, even one in a different quarter" {
   var book = ridge_book()
   add_village(edit book, 0, "Lakeside", 300)
@@ -198,6 +206,13 @@ test "villages that were saved with both spellings stay two, and each can still 
   expect rename_village(edit book, 1, 3, "Old Ferry") fails Refusal.name_elsewhere("Old Ferry")
   rename_village(edit book, 0, 3, "New Ferry")
   expect names_in(book) == ["High Ridge, New Ferry, OLD  FERRY, Lakeside", "High Ridge, OLD  FERRY"]
+}
+
+test "of two spellings, a refusal names the first, and a third spacing is added as the first" {
+  var book = with_twins()
+  expect rename_village(edit book, 1, ridge, "Old  Ferry") fails Refusal.name_elsewhere("Old Ferry")
+  add_village(edit book, 1, "old   ferry", 400)
+  expect names_in(book)[1] == "Ridge, Old Ferry"
 }
 
 test "a file with both spellings keeps two villages, and matches those that are spaced alike" {

@@ -1,8 +1,8 @@
 // One year's quarters, each with a Form of its own. This is what's saved, in the browser and in
 // files.
 import json { Json }
-import unicode
-import ./form { Form, Quarter, Share, Year, are_distinct, has_id, read_form, village_key }
+import ./form { Form, Quarter, Share, Year, has_id, read_form }
+import ./naming { are_distinct }
 import ./register { Headcount }
 
 // An activity in one quarter. Both are named by id.
@@ -64,14 +64,6 @@ pub fn Yearbook.village_names(self) -> List<Text> {
   }
 
   Set.of(@quarters.flat_map(form => form.villages.map(village => village.name))).keys()
-}
-
-// The village that goes by this name, however it's typed. Of two that differ only in their spaces,
-// it's the one that's spaced as typed.
-pub fn Yearbook.village_called(self, typed: Str) -> Text? {
-  (wanted, as_spaced) = (village_key(typed), unicode.name_key(typed))
-  found = @village_names().filter(name => village_key(name) == wanted)
-  found.first_where(name => unicode.name_key(name) == as_spaced) else found.first()
 }
 
 pub fn Yearbook.period(self) -> Text {

@@ -3,8 +3,8 @@ import browser
 import uploads
 import widgets/dialog
 import widgets/toasts
-import ../rules/changes { Refusal }
 import ../rules/merging { add_quarters, check_file, unmatched }
+import ../rules/refusal { Refusal }
 import ../rules/wording { explain_refusal, not_a_form }
 import ../rules/yearbook { Yearbook, read_yearbook }
 import ../saving

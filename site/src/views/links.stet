@@ -1,7 +1,7 @@
 // Whatever is known about people who came in more than one quarter.
 import widgets/toasts
-import ../rules/changes { Refusal }
 import ../rules/form { Share }
+import ../rules/refusal { Refusal }
 import ../rules/register { Headcount }
 import ../rules/year_changes
 import ../rules/year_wording { session_name, state_link }
