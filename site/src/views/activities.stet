@@ -6,7 +6,7 @@ import ../rules/changes
 import ../rules/form { Activity }
 import ../state
 import ./bands_field { typed_bands }
-import ./drafts { drafts }
+import ./drafts { keep_drafts }
 import ./guarded { Guarded }
 
 pub view Activities() {
@@ -67,13 +67,11 @@ var offered_bands = "0–4, 5–17, 18–59, 60+"
 // This is outside its view, so that it lasts while another part of the form is shown.
 var draft = Draft { bands: @offered_bands }
 
-live kept = drafts(
-  @draft,
-  Draft { bands: @offered_bands },
-  it => not it.name.is_blank() or it.bands != @offered_bands,
-  state.form.id,
-  state.quarter_ids,
-  on.swap: @draft = value,
+live drafts = keep_drafts(
+  shown: @draft,
+  blank: Draft { bands: @offered_bands },
+  is_begun: not @draft.name.is_blank() or @draft.bands != @offered_bands,
+  on.show: @draft = value,
 )
 
 view NewActivity() {
@@ -81,8 +79,8 @@ view NewActivity() {
     bands = typed_bands(@draft.bands) else return
     name = copy @draft.name
     if not state.change(form => changes.add_activity(edit form, name, bands)) { return }
-    @draft.name = ""
     @offered_bands = @draft.bands
+    @drafts.clear()
     Window.focus("new-activity")
   }
 

@@ -1,31 +1,38 @@
-// Keeps what's half filled in with the quarter, or the form, that it was typed for.
+// Keeps what's half filled in with the quarter, or the year, that it was typed for.
 import ../saving
+import ../state
 
-// `shown` is the draft in the boxes, and `owner` is the id of the open quarter or form. When that
-// changes, the draft is put aside, and `on.swap` has the one to show in its place. Even a form that
-// was replaced keeps its draft, since Undo can bring it back. The browser asks before the page is
-// left while any of `owners` has one.
-pub helper drafts<T: Copy + Owned>(
+pub type Owner = quarter | year
+
+// `shown` is the draft in the boxes. It's the caller's var, since a field can't be tied to a
+// helper's, and `on.show` has the one to put in its place when another quarter or year is opened.
+// Even one that was replaced keeps its draft, since Undo can bring it back.
+pub helper keep_drafts<T: Copy + Owned>(
   shown: T,
   blank: T,
-  is_begun: fn(T) -> Bool,
-  owner: Int,
-  owners: List<Int>,
-  on.swap: T,
+  is_begun: Bool,
+  owner: Owner = :quarter,
+  on.show: T,
 ) {
-  var shown_for = owner
+  live open_id = if owner == :year { state.book.id } else { state.form.id }
+  live present_ids: List<Int> = if owner == :year { [state.book.id] } else { state.quarter_ids }
+
+  var shown_for = @open_id
   var put_aside = Map<Int, T>()
 
-  task follow_owner {
-    restart on owner
+  // Empties the boxes, once what was in them has been saved.
+  pub fn clear() { on.show(blank) }
 
-    if is_begun(shown) { @put_aside[@shown_for] = shown }
-    @shown_for = owner
-    on.swap(@put_aside.swap_remove(owner) else blank)
+  task follow_owner {
+    restart on @open_id
+
+    if is_begun { @put_aside[@shown_for] = shown }
+    @shown_for = @open_id
+    on.show(@put_aside.swap_remove(@open_id) else blank)
   }
 
-  task keep_drafts {
-    run while is_begun(shown) or owners.any(id => @put_aside.has(id))
+  task ask_while_any_is_left {
+    run while is_begun or @present_ids.any(id => @put_aside.has(id))
 
     await saving.ask_before_leaving()
   }

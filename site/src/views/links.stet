@@ -7,7 +7,7 @@ import ../rules/year_changes
 import ../rules/year_wording { session_name, state_link }
 import ../rules/yearbook { Link, Session, Yearbook }
 import ../state
-import ./drafts { drafts }
+import ./drafts { keep_drafts }
 import ./repeats { FactRow, ShareFields, SourceFields }
 
 // A session is chosen by its `code`. A village's name may pass to another village, so it's held by
@@ -73,13 +73,12 @@ fn Draft.to_link(self, book: Yearbook) -> Link {
 // This is outside its view, so that it lasts while a quarter is shown.
 var draft = Draft {}
 
-live kept = drafts(
-  @draft,
-  Draft {},
-  it => it != Draft {},
-  state.book.id,
-  [state.book.id],
-  on.swap: @draft = value,
+live drafts = keep_drafts(
+  shown: @draft,
+  blank: Draft {},
+  is_begun: @draft != Draft {},
+  owner: :year,
+  on.show: @draft = value,
 )
 
 pub view Links() {
@@ -117,7 +116,7 @@ view NewLink() {
       year_changes.add_link(edit book, link)
     })
 
-    if is_added { @draft = Draft {} }
+    if is_added { @drafts.clear() }
   }
 
   <form class="new-fact" on.submit={add()}>

@@ -8,7 +8,7 @@ import ../rules/questions { Question, open_questions }
 import ../rules/register { Headcount }
 import ../rules/wording { activity_name, village_name }
 import ../state
-import ./drafts { drafts }
+import ./drafts { keep_drafts }
 
 const questions_shown = 3
 
@@ -44,13 +44,11 @@ fn Draft.to_fact(self, form: Form) -> Fact {
 // This is outside its view, so that it lasts while another part of the form is shown.
 var draft = Draft {}
 
-live kept = drafts(
-  @draft,
-  Draft {},
-  it => it != Draft {},
-  state.form.id,
-  state.quarter_ids,
-  on.swap: @draft = value,
+live drafts = keep_drafts(
+  shown: @draft,
+  blank: Draft {},
+  is_begun: @draft != Draft {},
+  on.show: @draft = value,
 )
 
 pub view Repeats() {
@@ -107,7 +105,7 @@ pub view FactRow(sentence: Str, source: Str, on.remove) {
 view NewFact() {
   fn add() {
     fact = @draft.to_fact(state.form) catch gap { return toasts.show(gap.advice, kind: :error) }
-    if state.change(form => changes.add_fact(edit form, fact)) { @draft = Draft {} }
+    if state.change(form => changes.add_fact(edit form, fact)) { @drafts.clear() }
   }
 
   <form class="new-fact" on.submit={add()}>

@@ -10,7 +10,7 @@ import ../rules/register { Headcount }
 import ../rules/wording
 import ../rules/year_changes
 import ../state
-import ./drafts { drafts }
+import ./drafts { keep_drafts }
 import ./guarded { Guarded }
 
 pub view Villages() {
@@ -114,13 +114,11 @@ data Draft { name: Text = "", population: Headcount? = none }
 // This is outside its view, so that it lasts while another part of the form is shown.
 var draft = Draft {}
 
-live kept = drafts(
-  @draft,
-  Draft {},
-  it => not it.name.is_blank() or it.population is not none,
-  state.form.id,
-  state.quarter_ids,
-  on.swap: @draft = value,
+live drafts = keep_drafts(
+  shown: @draft,
+  blank: Draft {},
+  is_begun: not @draft.name.is_blank() or @draft.population is not none,
+  on.show: @draft = value,
 )
 
 view NewVillage() {
@@ -128,7 +126,7 @@ view NewVillage() {
     (quarter, name, people) = (state.form.id, copy @draft.name, @draft.population)
     is_added = state.change_year(book => year_changes.add_village(edit book, quarter, name, people))
     if not is_added { return }
-    @draft = Draft {}
+    @drafts.clear()
     Window.focus("new-village")
   }
 
