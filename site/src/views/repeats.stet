@@ -1,59 +1,55 @@
 // The third part of the form: whatever is known about people who came to more than one activity.
-import icons { Icon }
 import widgets/toasts
 import ../results
 import ../rules/changes
-import ../rules/form { Fact, Form, Share }
+import ../rules/form { Fact, Form }
 import ../rules/questions { Question, open_questions }
-import ../rules/register { Headcount }
 import ../rules/wording { activity_name, village_name }
 import ../state
 import ./drafts { keep_drafts }
+import ./fact_form { Draft, FactForm, FactRow, Gap, people_in }
 
 const questions_shown = 3
 
-data Draft {
-  village: Int? = none,
-  share: Share = :exactly,
-  people: Headcount? = none,
-  first: Int? = none,
-  second: Int? = none,
-  source: Text = "",
-}
-
-table Gap    | advice: Str {
-  activities | "Choose two different activities."
-  village    | "Choose the village where that number was counted."
-  people     | "Say how many people."
-}
-
-// What was chosen may have left the form since, by Undo or in another tab.
-fn Draft.to_fact(self, form: Form) -> Fact {
-  first = @first else fail Gap.activities
-  second = @second else fail Gap.activities
-  if first == second or form.activity(first) is none or form.activity(second) is none {
-    fail Gap.activities
+// The draft holds its village by id, and each option's value is an id too. What was chosen may have
+// left the form since, by Undo or in another tab.
+fn to_fact(draft: Draft<Int>, form: Form) -> Fact {
+  (first, second) = (activity_id(form, draft.first), activity_id(form, draft.second))
+  if first == second { fail Gap.activities }
+  if draft.village is some(id) and form.village(id) is none { fail Gap.village }
+  people = people_in(draft)
+  Fact {
+    share: draft.share,
+    people,
+    first,
+    second,
+    village: draft.village,
+    source: draft.source.trim(),
   }
+}
 
-  if @village is some(id) and form.village(id) is none { fail Gap.village }
-  if @share.has_number and @village is none { fail Gap.village }
-  people = if @share.has_number { @people else fail Gap.people } else { 0 }
-  Fact { share: @share, people, first, second, village: @village, source: @source.trim() }
+fn activity_id(form: Form, chosen: Text?) -> Int {
+  form.activities.first_where(it => "{it.id}" == chosen)?.id else fail Gap.activities
 }
 
 // This is outside its view, so that it lasts while another part of the form is shown.
-var draft = Draft {}
+var draft = Draft<Int> {}
 
 live drafts = keep_drafts(
   shown: @draft,
-  blank: Draft {},
-  is_begun: @draft != Draft {},
+  blank: Draft<Int> {},
+  is_begun: @draft != Draft<Int> {},
   on.show: @draft = value,
 )
 
 pub view Repeats() {
   fn answer(question: Question) {
-    @draft = Draft { village: question.village, first: question.first, second: question.second }
+    @draft = Draft {
+      village: question.village,
+      first: "{question.first}",
+      second: "{question.second}",
+    }
+
     Window.focus("fact-people")
   }
 
@@ -88,84 +84,28 @@ view Facts() {
   </ul>
 }
 
-pub view FactRow(sentence: Str, source: Str, on.remove) {
-  <li>
-    <div><p>{sentence}</p><small>{source}</small></div>
-    <button
-      class="ghost icon"
-      aria-label="Remove: {sentence}"
-      data-tip="Remove"
-      on.click={on.remove()}
-    >
-      <Icon name={icons.trash_2}/>
-    </button>
-  </li>
-}
-
 view NewFact() {
   fn add() {
-    fact = @draft.to_fact(state.form) catch gap { return toasts.show(gap.advice, kind: :error) }
+    fact = to_fact(@draft, state.form) catch gap { return toasts.show(gap.advice, kind: :error) }
     if state.change(form => changes.add_fact(edit form, fact)) { @drafts.clear() }
   }
 
-  <form class="new-fact" on.submit={add()}>
-    <div class="fields">
-      <label class="grow">
-        "In"
-        <select value={edit @draft.village}>
-          <option value="">
-            if @draft.share.has_number { "Choose a village" } else { "Every village" }
-          </option>
-          for village in state.form.villages {
-            <option value="{village.id}">{village.name}</option>
-          }
-        </select>
-      </label>
-      <ShareFields share={edit @draft.share} people={edit @draft.people}/>
-    </div>
-    <div class="fields">
-      <ActivityChoice label="Who came to" chosen={edit @draft.first}/>
-      <ActivityChoice label="Also came to" chosen={edit @draft.second}/>
-    </div>
-    <SourceFields source={edit @draft.source}/>
-  </form>
-}
+  <FactForm
+    draft={edit @draft}
+    village={@draft.village.map(id => "{id}") else ""}
+    on.choose_village={@draft.village = value.to_int()}
+    on.add={add()}
+  >
+    view villages() {
+      for village in state.form.villages { <option value="{village.id}">{village.name}</option> }
+    }
 
-pub view ShareFields(edit share: Share, edit people: Headcount?) {
-  <label>
-    "How many"
-    <select value={edit @share}>
-      for it in Share.all { <option value={it.name}>{it.label}</option> }
-    </select>
-  </label>
-  if @share.has_number {
-    <label>
-      "People"
-      <input id="fact-people" inputmode="numeric" autocomplete="off" value={edit @people}/>
-    </label>
-  }
-}
-
-pub view SourceFields(edit source: Text) {
-  <div class="fields">
-    <label class="grow">
-      "How you know"
-      <input placeholder="Optional. It goes in the report." value={edit @source}/>
-    </label>
-    <button><Icon name={icons.plus}/>"Add fact"</button>
-  </div>
-}
-
-view ActivityChoice(label: Str, edit chosen: Int?) {
-  <label class="grow">
-    {label}
-    <select value={edit @chosen}>
-      <option value="">"Choose an activity"</option>
+    view activities() {
       for activity in state.form.activities {
         <option value="{activity.id}">{activity.name}</option>
       }
-    </select>
-  </label>
+    }
+  </FactForm>
 }
 
 view Questions(on.answer: Question) {
