@@ -11,6 +11,10 @@ pub const why_not_added = "These can't be added up. Someone who came in several 
 pub const what_new_means = "A person is new in the earliest of this form's quarters in which they "
   + "came to anything, so earlier years, and quarters that aren't on the form, aren't taken into account."
 
+pub const how_to_read_working = "The first sum counts only those who must be different people, "
+  + "even after a birthday. {wording.how_to_read_second_sum} Each quarter's report has the working "
+  + "for its own bounds."
+
 pub const assumptions: List<Text> = [
   "People keep their village and their sex. Between quarters they may turn one year older, once in "
     + "the year, and they never get younger.",

@@ -9,7 +9,9 @@ import ../rules/year_tables
 import ../rules/year_wording
 import ../rules/yearbook { Yearbook }
 import ../state
-import ./report { Assumptions, Finding, Known, NoReport, Overlap, TitledFigures }
+import ./report_parts {
+  Assumptions, Finding, KnownFacts, NoReport, Overlap, StatedFact, TitledFigures, Working,
+}
 import ./sharing { Sharing }
 import ./village_working { VillageWorking }
 
@@ -55,18 +57,11 @@ view Article(book: Yearbook, year: YearReach) {
       totals={year.totals()}
       table={year_tables.people_by_village(year)}
     />
-    <section>
-      <h3>"Facts across quarters"</h3>
-      if book.links.is_empty() {
-        <p>"None was recorded, so nothing is assumed about who came back."</p>
-      } else {
-        <ul class="known">
-          for at, link in book.links key at {
-            <Known sentence={year_wording.state_link(book, link)} source={link.source}/>
-          }
-        </ul>
-      }
-    </section>
+    <KnownFacts
+      title="Facts across quarters"
+      facts={stated_links(book)}
+      if_none="None was recorded, so nothing is assumed about who came back."
+    />
     <section>
       <h3>"Who was reached, and when"</h3>
       <p>
@@ -77,27 +72,26 @@ view Article(book: Yearbook, year: YearReach) {
         <TitledFigures table={year_tables.attendance_by_quarter(book)}/>
       </div>
     </section>
-    <Working book={book} year={year}/>
+    <Working explanation={year_wording.how_to_read_working}>
+      for place in year.places {
+        <VillageWorking
+          name={place.name}
+          lower={year_lower_terms(book, place.bounds)}
+          upper={year_upper_terms(book, place.bounds)}
+          least={place.bounds.lower}
+          most={place.bounds.upper}
+        />
+      }
+    </Working>
     <Assumptions>
       for assumption in year_wording.assumptions { <li>{assumption}</li> }
     </Assumptions>
   </article>
 }
 
-view Working(book: Yearbook, year: YearReach) {
-  <section>
-    <h3>"The working, village by village"</h3>
-    <p>
-      "The first sum counts only those who must be different people, even after a birthday. The second counts each attendance as a different person, unless it's known to be a repeat. Repeats are in amber. Each quarter's report has the working for its own bounds."
-    </p>
-    for place in year.places {
-      <VillageWorking
-        name={place.name}
-        lower={year_lower_terms(book, place.bounds)}
-        upper={year_upper_terms(book, place.bounds)}
-        least={place.bounds.lower}
-        most={place.bounds.upper}
-      />
-    }
-  </section>
+fn stated_links(book: Yearbook) -> List<StatedFact> {
+  book.links.map(it => StatedFact {
+    sentence: year_wording.state_link(book, it),
+    source: it.source,
+  })
 }
