@@ -32,6 +32,16 @@ pub fn Ages.in_years(self, quarter: Int) -> Ages {
   Ages { from: (@from + quarter - 1) / 4, until: (@until + quarter - 4) / 4 }
 }
 
+// The ages in quarters of anyone who's in this band in some quarter. The youngest are in it by Q4,
+// and the oldest are still in it in Q1.
+pub fn Ages.in_any_quarter(self) -> Ages {
+  Ages { from: @in_quarters(4).from, until: @in_quarters(1).until }
+}
+
+// Takes either end of a band that's `in_quarters` back to years. The quarter needn't be known,
+// since it adds less than a year.
+pub fn edge_in_years(edge: Age) -> Age { edge / 4 }
+
 pub fn Ages.label(self) -> Text {
   if @until == no_limit { return "{@from}+" }
   if @until == @from + 1 { "{@from}" } else { "{@from}–{@until - 1}" }

@@ -65,3 +65,16 @@ test "bands in two quarters meet just if someone who ages once at most could be 
     }
   }
 }
+
+test "a band's edges are found again from any quarter, and one stretch just holds it in all four" (
+  band: Band,
+) {
+  in_each = [1, 2, 3, 4].map(quarter => band.in_quarters(quarter))
+  for ages in in_each {
+    expect (edge_in_years(ages.from), edge_in_years(ages.until)) == (band.from, band.until)
+  }
+
+  stretch = band.in_any_quarter()
+  expect in_each.map(it => it.from).min() == stretch.from
+  expect in_each.map(it => it.until).max() == stretch.until
+}

@@ -4,8 +4,8 @@ import ./chains { are_shared, chained_repeats }
 import ./crowd { Person, agrees, registers_add_up }
 import ./evidence { Evidence }
 import ./groups { Group, fewest_in, is_in_any }
+import ./newcomer_search { groups_that_may_be_new }
 import ./register { Kind, Line, anyone }
-import ./search { groups_that_may_be_new }
 
 pub spec fn is_on_any(person: Person, registers: [Size]) -> Bool {
   any register in registers { person.is_on(register) }

@@ -55,8 +55,8 @@ pub fn explain_overlap(
   "{total} That counts a person once for {counted_for}, and such repeats make up {repeats} of it."
 }
 
-pub const how_to_read_working = "The first sum counts only those who must be different people. "
-  + how_to_read_second_sum
+pub const how_to_read_working =
+  "The first sum counts only those who must be different people. " + how_to_read_second_sum
 
 pub const how_to_read_second_sum = "The second counts each attendance as a different person, "
   + "unless it's known to be a repeat. Repeats are in amber."
