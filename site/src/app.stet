@@ -54,7 +54,7 @@ view Page() {
     </header>
     <Welcome/>
     <Quarters/>
-    // What's been typed in a field must never be saved in another quarter, or another form.
+    // What's been typed in a field must never be saved in another quarter, or another year.
     <div
       class="desk"
       key={(state.book.id, if state.is_year_open { none } else { some(state.form.id) })}

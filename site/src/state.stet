@@ -47,7 +47,7 @@ pub live headline = if @is_year_open { @book.headline } else { @form.headline }
 pub fn change_year(make_change: pure fn(edit Yearbook) fails Refusal) -> ignorable Bool {
   seen = copy @book
   before = saving.change(book => {
-    if book.id != seen.id { fail Refusal.form_gone }
+    if book.id != seen.id { fail Refusal.book_replaced }
     make_change(edit book)
 
     // The proofs rely on this, and a year that isn't whole couldn't be read back once it was saved.

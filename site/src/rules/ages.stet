@@ -9,7 +9,9 @@ pub const no_limit_in_quarters = 4 * no_limit + 3
 
 pub type Age = Int where 0 <= it <= no_limit_in_quarters
 
-// Whole years from `from` up to but not including `until`, so "5–17" has an `until` of 18.
+// The ages from `from` up to but not including `until`. All that's entered or saved is in whole
+// years, so "5–17" has an `until` of 18. In a year's evidence they're in quarters of a year, as
+// `in_quarters` explains.
 pub data Ages { from: Age, until: Age } where from < until
 Ages is Json
 

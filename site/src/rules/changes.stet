@@ -1,4 +1,5 @@
-// Every way in which the form's villages, activities, counts and facts can be changed.
+// The changes to one quarter's villages, activities, counts and facts. Renaming a village affects
+// every quarter, so that's in year_changes.stet.
 import ./ages { Ages, Bands, share_no_age }
 import ./form { Activity, Fact, Form, Village, Year }
 import ./naming { name_activity, name_new_village }

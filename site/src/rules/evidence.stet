@@ -1,4 +1,4 @@
-// All that's known about one village.
+// All that's known about one village. yearbook.stet says how its parts stand for what was entered.
 import ./ages { Ages, all_ages, no_limit_in_quarters }
 import ./register { Headcount, Register }
 

@@ -1,4 +1,5 @@
-// What the field officer enters for one quarter.
+// What the field officer enters for one quarter. What the page calls "the form" is the whole year,
+// which is in yearbook.stet.
 import json { Json }
 import ./ages { Bands }
 import ./naming { are_distinct }

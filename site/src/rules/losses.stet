@@ -30,7 +30,7 @@ pub fn loss_from(book: Yearbook, quarter: Int, cut: Cut) -> Loss {
   }
 }
 
-// It's refused if more would go than was agreed to, as when another tab has added to the form.
+// It's refused if more would go than was agreed to, as when another tab has entered more.
 pub fn make_cut(edit book: Yearbook, quarter: Int, cut: Cut, agreed: Loss) {
   claim changes_only(quarter, old book, book)
   claim every at, was in (old book).quarters {

@@ -2,8 +2,8 @@
 // twice.
 //
 // Capitals never tell two names apart. Runs of spaces tell activities apart, but not villages.
-// Older builds did let in *twins*, which are villages that differ only in their spaces, and a form
-// that has them keeps them as two. So a form's villages need only differ in `spelling`, while a
+// Older builds did let in *twins*, which are villages that differ only in their spaces, and a year
+// that has them keeps them as two. So saved villages need only differ in `spelling`, while a
 // name that's given now has to differ from the others in its `village_key`.
 import unicode
 import ./refusal { Refusal }
@@ -13,7 +13,7 @@ fn spelling(name: Str) -> Text { unicode.name_key(name) }
 
 fn village_key(name: Str) -> Text { spelling(unicode.words(name).join(" ")) }
 
-// Whether a saved form can have all these as villages, or as activities.
+// Whether a saved year can have all these as villages, or as activities.
 pub fn are_distinct(names: [Text]) -> Bool { Set.of(names.map(spelling)).size == names.size }
 
 pub fn name_activity(typed: Str, others: [Text]) -> Text {

@@ -151,13 +151,6 @@ pub fn reach_of(form: Form) -> Reach? {
   reach
 }
 
-// Whoever really came in each village, their number is within the totals.
-pub proof fn totals_hold_everyone(reach: Reach, crowds: [List<Person>]) {
-  require crowds.size == reach.places.size
-  require every at, crowd in crowds { agrees(crowd, reach.places[at].bounds.evidence) }
-  claim reach.lower <= crowds.sum(crowd => crowd.size) <= reach.upper
-}
-
 pub fn problems_in(form: Form) -> List<Problem> {
   claim result.map(problem => problem.id)
     == form.villages.filter(village => has_problem(form, village)).map(village => village.id)

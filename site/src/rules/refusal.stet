@@ -8,7 +8,7 @@ pub type Refusal =
   | too_many_people
   | more_to_lose
   | quarter_taken(Quarter)
-  | form_gone
+  | book_replaced
   | quarter_gone
   | quarters_changed
   | other_year(file: Year?, form: Year?)

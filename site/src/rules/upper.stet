@@ -9,7 +9,8 @@ pub data Step { register: Size, attendance: Int, repeats: Int = 0, earlier: Size
 
 pub data Upper { people: Int, steps: List<Step> }
 
-pub fn Step.newcomers(self) -> Int { @attendance - @repeats }
+// How many people the step adds to the bound.
+pub fn Step.added(self) -> Int { @attendance - @repeats }
 
 pub fn upper_bound(evidence: Evidence) -> Upper {
   claim result.people <= evidence.population
@@ -22,12 +23,12 @@ pub fn upper_bound(evidence: Evidence) -> Upper {
   steps = plan_steps(evidence)
   proof steps_take_off_repeats(evidence, steps)
   prove every crowd: List<Person> {
-    if agrees(crowd, evidence) { crowd.size <= steps.sum(step => step.newcomers()) }
+    if agrees(crowd, evidence) { crowd.size <= steps.sum(step => step.added()) }
   } by {
     steps_count_everyone(crowd, evidence, steps)
   }
 
-  Upper { people: min(steps.sum(step => step.newcomers()), evidence.population), steps }
+  Upper { people: min(steps.sum(step => step.added()), evidence.population), steps }
 }
 
 // The bound is never above the registers added up, less the known repeats between any two.
@@ -103,7 +104,7 @@ spec fn can_follow(evidence: Evidence, before: [Step], step: Step) -> Bool {
     })
 }
 
-// The step is for a new register, and takes off the most repeats that are known.
+// The step is for a register that has had none, and takes off the most repeats that are known.
 spec fn wastes_nothing(evidence: Evidence, before: [Step], step: Step) -> Bool {
   step.repeats >= 0 and every other in before {
     other.register != step.register
@@ -118,7 +119,7 @@ spec fn is_on_any(person: Person, steps: [Step]) -> Bool {
 proof fn steps_count_everyone(crowd: [Person], evidence: Evidence, steps: [Step]) {
   require agrees(crowd, evidence)
   require every i, step in steps { can_follow(evidence, steps[..i], step) }
-  claim crowd.count(person => is_on_any(person, steps)) <= steps.sum(step => step.newcomers())
+  claim crowd.count(person => is_on_any(person, steps)) <= steps.sum(step => step.added())
 
   last = steps.last() else return
   before = steps[..steps.size - 1]

@@ -125,7 +125,7 @@ pub fn explain_refusal(refusal: Refusal) -> Text {
     :too_many_people => "Those bands would put more people in one box than are alive."
     :more_to_lose => "Another tab has entered more that would be lost, so nothing was changed."
     :quarter_taken(number) => "The form already has Q{number}."
-    :form_gone => "Another tab has replaced the form, so nothing was changed."
+    :book_replaced => "Another tab has replaced the form, so nothing was changed."
     :quarter_gone => "Another tab has replaced that quarter, so nothing was changed."
     :quarters_changed => "Another tab has changed the form's quarters, so nothing was changed."
     :other_year(file, form) => "That file {state_year(file)}, but this form {state_year(form)}."
@@ -152,7 +152,7 @@ pub fn point_to_change(before: Yearbook, after: Yearbook, shown: Int?) -> Text? 
 pub const counts_not_saved =
   "Your counts weren't saved. Another tab has removed their register, or replaced the form."
 
-pub const not_a_form = "That file isn't a form that this page saved."
+pub const unreadable_file = "That file isn't a form that this page saved."
 
 // What's asked before something is lost. `accept` is the label of the button that agrees.
 pub data Warning { title: Text, detail: Text, accept: Text }

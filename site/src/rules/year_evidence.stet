@@ -1,4 +1,5 @@
-// All that's known about one village over a year.
+// All that's known about one village over a year. yearbook.stet says how its parts stand for what
+// was entered.
 import ./bounds { Bounds }
 import ./form { Quarter }
 import ./register { Headcount, Register }

@@ -1,5 +1,22 @@
 // One year's quarters, each with a Form of its own. This is what's saved, in the browser and in
 // files.
+//
+// The page calls a Yearbook "the form". In the code it's a `book`, and a `form` is always one
+// quarter.
+//
+// What's entered names quarters and activities by id. For the bounds, it's turned into evidence
+// about one village, which names them by position. These are the counterparts:
+//
+//                                    As entered        In a village's evidence
+//   One quarter                      Form              Evidence, and in a year's, a Season
+//   The year                         Yearbook          YearEvidence
+//   An activity in one quarter       Activity          a Register's position
+//   The same, named from the year    Session           Seat
+//   Repeats within a quarter         Fact              Overlap
+//   Repeats across quarters          Link              Tie
+//
+// The page calls both a Fact and a Link a "fact". joining.stet then makes a YearEvidence into one
+// Evidence, in which each Seat is a position and each Tie is an Overlap.
 import json { Json }
 import ./form { Form, Quarter, Share, Year, has_id, read_form }
 import ./naming { are_distinct }

@@ -64,7 +64,7 @@ data Draft { name: Text = "", bands: Text }
 // The bands stay in their box once they've been used, where they're no longer work to lose.
 var offered_bands = "0–4, 5–17, 18–59, 60+"
 
-// This is outside its view, so that it lasts while another part of the form is shown.
+// This is outside its view, so that it lasts while another part of the page is shown.
 var draft = Draft { bands: @offered_bands }
 
 live drafts = keep_drafts(

@@ -1,11 +1,11 @@
-// Adds the quarters of a saved file, and asks about its villages that match none on the form.
+// Adds the quarters of a saved file, and asks about its villages that match none in the year.
 import browser
 import uploads
 import widgets/dialog
 import widgets/toasts
 import ../rules/merging { add_quarters, check_file, unmatched }
 import ../rules/refusal { Refusal }
-import ../rules/wording { explain_refusal, not_a_form }
+import ../rules/wording { explain_refusal, unreadable_file }
 import ../rules/yearbook { Yearbook, read_yearbook }
 import ../saving
 import ../state
@@ -23,7 +23,7 @@ pub view AddQuarters(on.close) {
     queue if running
 
     text = await Files.read_text(chosen)
-    @refusal = not_a_form
+    @refusal = unreadable_file
     opened = read_yearbook(text else return) else return
     saving.catch_up()
     check_file(state.book, opened) catch reason { return refuse(reason) }
@@ -82,7 +82,7 @@ view Matches(file: Yearbook, refusal: Str, on.done: Map<Text, Text?>, on.cancel)
 
   live asked = unmatched(state.book, file)
 
-  // The form's other villages are each in the file already.
+  // The year's other villages are each in the file already.
   live offered = unmatched(file, state.book)
 
   task keep_answers {

@@ -6,7 +6,7 @@ import ../rules/year_wording { session_name, state_link }
 import ../rules/yearbook { Link, Session, Yearbook }
 import ../state
 import ./drafts { keep_drafts }
-import ./fact_form { Draft, FactForm, FactRow, Gap, people_in }
+import ./facts { Draft, FactFields, FactRow, Gap, people_in }
 
 // The value of a session's option.
 fn code(session: Session) -> Text { "{session.quarter}/{session.activity}" }
@@ -102,7 +102,7 @@ view NewLink() {
     if is_added { @drafts.clear() }
   }
 
-  <FactForm
+  <FactFields
     draft={edit @draft}
     village={if @is_removed { removed_label } else { @name else "" }}
     on.choose_village={@draft.village = hold_village(state.book, value)}
@@ -118,5 +118,5 @@ view NewLink() {
         <option value={code(session)}>{session_name(state.book, session)}</option>
       }
     }
-  </FactForm>
+  </FactFields>
 }

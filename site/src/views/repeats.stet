@@ -7,7 +7,7 @@ import ../rules/questions { Question, open_questions }
 import ../rules/wording { activity_name, village_name }
 import ../state
 import ./drafts { keep_drafts }
-import ./fact_form { Draft, FactForm, FactRow, Gap, people_in }
+import ./facts { Draft, FactFields, FactRow, Gap, people_in }
 
 const questions_shown = 3
 
@@ -32,7 +32,7 @@ fn activity_id(form: Form, chosen: Text?) -> Int {
   form.activities.first_where(it => "{it.id}" == chosen)?.id else fail Gap.activities
 }
 
-// This is outside its view, so that it lasts while another part of the form is shown.
+// This is outside its view, so that it lasts while another part of the page is shown.
 var draft = Draft<Int> {}
 
 live drafts = keep_drafts(
@@ -90,7 +90,7 @@ view NewFact() {
     if state.change(form => changes.add_fact(edit form, fact)) { @drafts.clear() }
   }
 
-  <FactForm
+  <FactFields
     draft={edit @draft}
     village={@draft.village.map(id => "{id}") else ""}
     on.choose_village={@draft.village = value.to_int()}
@@ -105,7 +105,7 @@ view NewFact() {
         <option value="{activity.id}">{activity.name}</option>
       }
     }
-  </FactForm>
+  </FactFields>
 }
 
 view Questions(on.answer: Question) {

@@ -68,7 +68,9 @@ pub view KnownFacts(title: Str, facts: List<StatedFact>, if_none: Str) {
       <ul class="known">
         for at, fact in facts key at {
           <li>
-            {fact.sentence} if not fact.source.is_blank() { <span class="muted">" ({fact.source})"</span> }
+            {fact.sentence} if not fact.source.is_blank() {
+              <span class="muted">" ({fact.source})"</span>
+            }
           </li>
         }
       </ul>

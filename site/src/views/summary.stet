@@ -1,4 +1,4 @@
-// The panel beside the form, which has the bounds and checks the headline. It's about the open
+// The panel beside the open part, which has the bounds and checks the headline. It's about the open
 // quarter, or else the year.
 import icons { Icon }
 import ../results
@@ -30,7 +30,7 @@ pub view Summary() {
   </aside>
 }
 
-// On a narrow screen the summary is under the form, so this keeps the range in sight.
+// On a narrow screen the summary is under the open part, so this keeps the range in sight.
 pub view Glance() {
   <button class="glance primary" on.click={Window.scroll_to("summary")}>
     if results.totals is some(totals) {

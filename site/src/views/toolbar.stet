@@ -1,4 +1,4 @@
-// What can be done with the form as a whole: undo, save, open and start again.
+// What can be done with the year as a whole: undo, save, open and start again.
 import browser
 import icons { Icon }
 import json
@@ -55,7 +55,7 @@ pub view Toolbar() {
       <menus.MenuItem on.click={start_next_quarter()}>"Start the next quarter"</menus.MenuItem>
       <menus.MenuItem on.click={@is_adding = true}>"Add quarters from a file"</menus.MenuItem>
       <menus.MenuItem on.click={start_blank()}>"Start a blank form"</menus.MenuItem>
-      <menus.MenuItem on.click={replace_form(Yearbook.of(example), "Show the example?")}>
+      <menus.MenuItem on.click={replace_book(Yearbook.of(example), "Show the example?")}>
         "Show the example"
       </menus.MenuItem>
     </menus.Menu>
@@ -97,9 +97,9 @@ action open_file(file: File) {
 
   text = await Files.read_text(file)
   if text is some(saved) and read_yearbook(saved) is some(opened) {
-    replace_form(opened, "Open this file?")
+    replace_book(opened, "Open this file?")
   } else {
-    toasts.show(wording.not_a_form, kind: :error)
+    toasts.show(wording.unreadable_file, kind: :error)
   }
 }
 
@@ -110,7 +110,7 @@ fn start_blank() {
     blank.year = Year.of(today.year)
   }
 
-  replace_form(Yearbook.of(blank), "Start a blank form?")
+  replace_book(Yearbook.of(blank), "Start a blank form?")
 }
 
 action start_next_quarter() {
@@ -133,7 +133,7 @@ action start_next_quarter() {
   if is_started { state.open_quarter(state.book.latest().id) }
 }
 
-action replace_form(next: Yearbook, question: Text) {
+action replace_book(next: Yearbook, question: Text) {
   skip if running
 
   if not await may_replace(question) { return }

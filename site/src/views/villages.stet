@@ -111,7 +111,7 @@ fn dot_class(dot: Int, shares: (Int, Int)?) -> Literal {
 
 data Draft { name: Text = "", population: Headcount? = none }
 
-// This is outside its view, so that it lasts while another part of the form is shown.
+// This is outside its view, so that it lasts while another part of the page is shown.
 var draft = Draft {}
 
 live drafts = keep_drafts(

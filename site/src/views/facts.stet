@@ -16,11 +16,11 @@ pub data Draft<Village> {
 
 // What keeps a draft from being a fact.
 pub table Gap | advice: Str {
-  activities | "Choose two different activities."
-  quarters | "Choose activities in two different quarters."
-  village | "Choose the village where that number was counted."
-  absent | "Choose a village that's in both quarters."
-  people | "Say how many people."
+  activities  | "Choose two different activities."
+  quarters    | "Choose activities in two different quarters."
+  village     | "Choose the village where that number was counted."
+  absent      | "Choose a village that's in both quarters."
+  people      | "Say how many people."
 }
 
 // It's 0 for a share that has no number.
@@ -32,7 +32,7 @@ pub fn people_in<Village>(draft: Draft<Village>) -> Headcount {
 
 // `villages` and `activities` are the options to choose from. The caller holds the village in its
 // own way, so `village` is the value of that one's option, or "" for none.
-pub view FactForm<Village: Copy + Owned>(
+pub view FactFields<Village: Copy + Owned>(
   edit draft: Draft<Village>,
   village: Str,
   villages: view(),
@@ -60,7 +60,12 @@ pub view FactForm<Village: Copy + Owned>(
       if @draft.share.has_number {
         <label>
           "People"
-          <input id="fact-people" inputmode="numeric" autocomplete="off" value={edit @draft.people}/>
+          <input
+            id="fact-people"
+            inputmode="numeric"
+            autocomplete="off"
+            value={edit @draft.people}
+          />
         </label>
       }
     </div>
