@@ -7,8 +7,8 @@ import ./rules/register { Line, Sex }
 import ./rules/yearbook { Yearbook }
 import ./rules/years { book_of, came_again, ridge_book, women }
 import ./views/driving {
-  add_activity, add_village, asks_at_reload, count_women, enter, go_to, open_book, open_part, range,
-  store_form, table_rows, year,
+  add_activity, add_village, asks_at_reload, count_women, enter, fill_in_fact, go_to, open_book,
+  open_part, pick, range, store_form, table_rows, year,
 }
 
 with test_tabs
@@ -37,6 +37,32 @@ test "a field officer goes from a blank form to a report" {
     css(".finding"),
     "at least 70 and at most 100 different people, in 1 village with",
   )
+}
+
+test "the steps in README.md give the figures that it says" {
+  tab = open_tab("/")
+  tab.click("Start your own form")
+  tab.type("Quarter", "Q1")
+  add_village(tab, "Ridge", "500")
+  for name in ["Clinic", "Cash"] { add_activity(tab, name) }
+
+  count_women(tab, "Clinic in Ridge", "200")
+  count_women(tab, "Cash in Ridge", "120")
+  expect range(tab) == "200 to 320"
+  fill_in_fact(tab, "At least", "Cash", "Clinic", village: "Ridge", people: "80")
+  tab.click("Add fact")
+  expect range(tab) == "200 to 240"
+  tab.type("Your headline", "320")
+  tab.press("enter")
+  expect tab.is_visible("More than your registers allow")
+  tab.click(role(:tab, "Report"))
+  expect tab.has_text(css(".finding"), "reached at least 200 and at most 240 different people")
+
+  pick(tab, "Start the next quarter")
+  count_women(tab, "Clinic in Ridge", "150")
+  go_to(tab, year)
+  expect range(tab) == "200 to 390"
+  expect tab.texts(css(".by-quarter li"))[1].ends_with(": 150 (new: 0 to 150)")
 }
 
 test "every part of a blank form says what to do" {
